@@ -9,10 +9,12 @@ import server/http
 import server/saved_state
 import ./access
 import ./hosts
+import ./owners
 import ./state { database }
 
 fn add_routes(edit router: http.Router<Text>) {
   hosts.add_routes(edit router)
+  owners.add_routes(edit router)
   router.health("/healthz", () => true)
 }
 

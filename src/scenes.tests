@@ -19,3 +19,10 @@ pub fn enroll(name: Str, labels: List<Text>) -> TestClient {
   expect reply.status() == 201
   as_user(name).with_login(reply)
 }
+
+// Returns a client that calls as the new owner.
+pub fn add_owner(name: Str) -> TestClient {
+  reply = admin().post("/owners", json.object().put("name", name).finish())
+  expect reply.status() == 201
+  as_user(name).with_login(reply)
+}
