@@ -5,15 +5,33 @@ import json { Json }
 import server/auth
 import server/http { Request, Response }
 import server/verbs { Verbs }
-import ./access { Admin }
+import ./access { Admin, Person }
+import ./paging { Page, Wanted }
 import ./names { Labels, Name }
 import ./state { database, Host }
 
-pub fn add_routes(edit router: http.Router<Text>) { router.write("POST /hosts", enroll) }
+pub fn add_routes(edit router: http.Router<Text>) {
+  router.read("GET /hosts", list)
+  router.write("POST /hosts", add)
+  router.write("PUT /hosts/:name/labels", set_labels)
+  router.write("POST /hosts/:name/token", replace_token)
+  router.write("DELETE /hosts/:name", retire)
+}
+
+data HostView is Json { name: Text, labels: Labels }
+
+fn view(name: Str, host: Host) -> HostView { HostView { name, labels: host.labels } }
+
+fn list(_: Person, request: Request, wanted: Wanted) -> Page<HostView> {
+  database.read(request, state => {
+    page = state.hosts.all().page(wanted.from, wanted.limit, (name, host) => view(name, host))
+    Page { items: page.items, next: page.next }
+  })
+}
 
 data NewHost is Json { name: Name, labels: Labels = [] }
 
-fn enroll(admin: Admin, request: Request, new: NewHost) -> Response {
+fn add(admin: Admin, request: Request, new: NewHost) -> Response {
   token = auth.new_token()
   host = Host { token_hash: codec.hex(token.hash), labels: names.normalized(new.labels) }
   database.write(request, admin, (state, _) => {
@@ -22,6 +40,35 @@ fn enroll(admin: Admin, request: Request, new: NewHost) -> Response {
     }
 
     state.hosts.insert(new.name, host)
-    http.json_of(201, NewHost { name: new.name, labels: host.labels }).with_token("token", token)
+    http.json_of(201, view(new.name, host)).with_token("token", token)
+  })
+}
+
+data NewLabels is Json { labels: Labels }
+
+fn set_labels(admin: Admin, request: Request, name: Name, new: NewLabels) -> Response {
+  database.write(request, admin, (state, _) => {
+    var host = error.found(state.hosts.get(name))
+    host.labels = names.normalized(new.labels)
+    state.hosts.put(name, host)
+    http.json_of(200, view(name, host))
+  })
+}
+
+fn replace_token(admin: Admin, request: Request, name: Name) -> Response {
+  token = auth.new_token()
+  database.write(request, admin, (state, _) => {
+    var host = error.found(state.hosts.get(name))
+    host.token_hash = codec.hex(token.hash)
+    state.hosts.put(name, host)
+    http.json_of(200, view(name, host)).with_token("token", token)
+  })
+}
+
+fn retire(admin: Admin, request: Request, name: Name) -> Response {
+  database.write(request, admin, (state, _) => {
+    if not state.hosts.has(name) { fail error.not_found() }
+    state.hosts.remove(name)
+    http.empty(204)
   })
 }
