@@ -7,7 +7,7 @@ import server/config
 import server/http
 import server/saved_state { AppUser }
 import server/verbs
-import ./state { database, State }
+import ./state { database, Application, State }
 
 pub const owner_role = 2
 pub const admin_role = 3
@@ -37,4 +37,9 @@ pub fn check_not_revoked(state: State, user: AppUser) {
   if user.key_hash is some(hash) and find_holder(state, hash) is :unknown {
     fail error.new(401, "This token has been revoked.", code: "token_revoked")
   }
+}
+
+pub fn may_set_policy(user_id: Str, role: Int, application: Application) -> Bool {
+  is_listed = application.owners.any(name => owner_id(name) == user_id)
+  role == admin_role or (role == owner_role and is_listed)
 }

@@ -8,6 +8,7 @@ import server/config
 import server/http
 import server/saved_state
 import ./access
+import ./applications
 import ./hosts
 import ./owners
 import ./state { database }
@@ -15,6 +16,7 @@ import ./state { database }
 fn add_routes(edit router: http.Router<Text>) {
   hosts.add_routes(edit router)
   owners.add_routes(edit router)
+  applications.add_routes(edit router)
   router.health("/healthz", () => true)
 }
 
@@ -24,7 +26,7 @@ fn main() {
   port = settings.port("PORT") else 8080
   admins = config.tokens_from_env("ADMIN_TOKENS")
   http_config = http.Config {
-    max_body: 262_144,
+    max_body: 1 << 20,
     staff_role: access.admin_role,
     logged_params: ["name"],
   }

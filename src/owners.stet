@@ -51,6 +51,10 @@ fn remove(admin: Admin, request: Request, name: Name) -> Response {
   database.write(request, admin, (state, _) => {
     if not state.owners.has(name) { fail error.not_found() }
     state.owners.remove(name)
+    for owned in state.applications.all_with_key(it => it.owner, name).keys() {
+      _ = state.applications.update(owned, row => row.owners.retain(owner => owner != name))
+    }
+
     http.empty(204)
   })
 }

@@ -26,3 +26,23 @@ pub fn add_owner(name: Str) -> TestClient {
   expect reply.status() == 201
   as_user(name).with_login(reply)
 }
+
+// Defines an application whose hosts have its name as a label.
+pub fn define(name: Str, owners: List<Text> = []) {
+  body = json.object().put("labels", [name]).put("owners", owners).finish()
+  expect admin().put("/applications/{name}", body).status() is 200 | 201
+}
+
+// Writes a policy's JSON from grants such as "web tcp 5432".
+pub fn policy(grants: [Str]) -> Text {
+  items = grants.map(grant => {
+    [from, protocol, ports] = grant.words().list() else panic("a grant has three words")
+    json.object().put("from", from).put("protocol", protocol).put("ports", ports).finish()
+  })
+
+  `{"allow":[` + items.join(",") + "]}"
+}
+
+pub fn allow(application: Str, grants: [Str]) {
+  expect admin().put("/applications/{application}/policy", policy(grants)).status() == 200
+}

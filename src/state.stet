@@ -1,8 +1,11 @@
 // The stored data, and the rules that every change to it has to follow.
+import json { Json }
 import server/saved_state { Tx }
 import server/store
 import ./access
-import ./names { Labels }
+import ./firewall { Protocol }
+import ./names { Labels, Name }
+import ./ranges { Ports }
 
 pub data Host { token_hash: Text, labels: Labels }
 
@@ -21,10 +24,34 @@ pub OwnerIndexes is store.Indexes<Text, Owner> {
   fn add_keys(edit self, _name: Text, owner: Owner) { @token.add_unique(owner.token_hash) }
 }
 
+// Lets the hosts of the application `from` reach some ports.
+pub data Grant { from: Name, protocol: Protocol, ports: Ports }
+pub Grant is Json
+
+pub type Grants = List<Grant> where it.size <= 1000, "must have at most 1000 grants"
+pub type OwnerNames = List<Name> where it.size <= 100, "must have at most 100 owners"
+
+// Picks the hosts that have all of these labels. An empty one would pick every host.
+pub type Selector = Labels where it.size >= 1, "must have a label"
+
+// `allow` is the application's policy, and `revision` counts the times that it has been set.
+pub data Application { labels: Selector, owners: OwnerNames, allow: Grants, revision: Int }
+
+pub data ApplicationIndexes { owner: store.Index<Text>, source: store.Index<Text> }
+
+pub ApplicationIndexes is store.Indexes<Text, Application> {
+  fn add_keys(edit self, _name: Text, application: Application) {
+    for owner in application.owners { @owner.add(owner) }
+    for grant in application.allow { @source.add(grant.from) }
+  }
+}
+
 // The tables are keyed by name.
 pub type State {
   pub hosts: store.Table<Text, Host, store.InMemory, HostIndexes> = store.Table(),
   pub owners: store.Table<Text, Owner, store.InMemory, OwnerIndexes> = store.Table(),
+  pub applications: store.Table<Text, Application, store.InMemory, ApplicationIndexes> =
+    store.Table(),
 }
 
 pub State is store.Tables
@@ -38,7 +65,7 @@ pub State is saved_state.Stored {
 
   // The routes refuse all of these themselves. This is for the day that one has a bug.
   fn rules(before: State, after: State, edit tx: Tx) {
-    State { hosts, owners } = after
+    State { hosts, owners, applications } = after
     is_admin = tx.role == access.admin_role
 
     same_labels = hosts.all_changes(before.hosts, (_, was, now) => was?.labels == now?.labels)
@@ -49,5 +76,34 @@ pub State is saved_state.Stored {
 
     same_owners = owners.all_changes(before.owners, (_, was, now) => was == now)
     tx.guard_rule("only an administrator manages owners", is_admin or same_owners)
+
+    only_own_policy = applications.all_changes(before.applications, (_, was, now) => {
+      was is some(a)
+        and now is some(b)
+        and a.labels == b.labels
+        and a.owners == b.owners
+        and access.may_set_policy(tx.user_id, tx.role, a)
+    })
+
+    tx.guard_rule("an owner changes only their own policies", is_admin or only_own_policy)
+
+    // Otherwise, whatever took a removed name next would inherit its rights.
+    sources_exist = applications.all_changes(before.applications, (name, _, now) => {
+      application = now else return applications.count_by(it => it.source, name) == 0
+      application.allow.all(grant => applications.has(grant.from))
+    })
+
+    tx.guard_rule("a policy names only applications that exist", sources_exist)
+
+    owners_exist = applications.all_new_values(
+      before.applications,
+      row => row.owners,
+      listed => listed.all(name => owners.has(name)),
+    )
+      and owners.all_changes(before.owners, (name, _, now) => {
+        now is not none or applications.count_by(it => it.owner, name) == 0
+      })
+
+    tx.guard_rule("an application's owners exist", owners_exist)
   }
 }

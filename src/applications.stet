@@ -1,0 +1,105 @@
+// The routes for applications, which administrators define, and for their policies.
+import error
+import json { Json }
+import server/http { Request, Response }
+import server/verbs { Verbs }
+import ./access { Admin, Person }
+import ./names { Name }
+import ./paging { Page, Wanted }
+import ./state { database, Application, Grants, OwnerNames, Selector, State }
+
+pub fn add_routes(edit router: http.Router<Text>) {
+  router.read("GET /applications", list)
+  router.read("GET /applications/:name", show)
+  router.write("PUT /applications/:name", put)
+  router.write("DELETE /applications/:name", remove)
+  router.write("PUT /applications/:name/policy", set_policy)
+}
+
+data ApplicationView is Json {
+  name: Text,
+  labels: Selector,
+  owners: OwnerNames,
+  allow: Grants,
+  revision: Int,
+}
+
+fn view(name: Str, application: Application) -> ApplicationView {
+  Application { labels, owners, allow, revision } = application
+  ApplicationView { name, labels, owners, allow, revision }
+}
+
+fn list(_: Person, request: Request, wanted: Wanted) -> Page<ApplicationView> {
+  database.read(request, state => {
+    page = state.applications.all().page(wanted.from, wanted.limit, (name, row) => view(name, row))
+    Page { items: page.items, next: page.next }
+  })
+}
+
+fn show(_: Person, name: Name) -> ApplicationView {
+  view(name, error.found(database.state().applications.get(name)))
+}
+
+data Definition is Json { labels: Selector, owners: OwnerNames }
+
+// Creates an application, or changes its labels and owners and keeps its policy.
+fn put(admin: Admin, request: Request, name: Name, new: Definition) -> Response {
+  database.write(request, admin, (state, _) => {
+    is_known = new.owners.all(owner => state.owners.has(owner))
+    error.check(is_known, "One of those owners doesn't exist.", code: "unknown_owner")
+
+    existing = state.applications.get(name)
+    application = Application {
+      labels: names.normalized(new.labels),
+      owners: new.owners,
+      allow: existing?.allow else [],
+      revision: existing?.revision else 0,
+    }
+
+    state.applications.put(name, application)
+    http.json_of(if existing is none { 201 } else { 200 }, view(name, application))
+  })
+}
+
+// A grant can't outlive the application that it names, or the next to take that name would get it.
+fn remove(admin: Admin, request: Request, name: Name) -> Response {
+  database.write(request, admin, (state, _) => {
+    if not state.applications.has(name) { fail error.not_found() }
+    state.applications.remove(name)
+    if state.applications.count_by(it => it.source, name) > 0 {
+      fail error.conflict("Another application's policy names this one.", code: "in_use")
+    }
+
+    http.empty(204)
+  })
+}
+
+// `revision` is that of the policy which this one is meant to replace.
+data NewPolicy is Json { allow: Grants, revision: Int? }
+
+fn set_policy(person: Person, request: Request, name: Name, new: NewPolicy) -> Response {
+  database.write(request, person.caller, (state, _) => {
+    application = with_new_policy(state, person, name, new)
+    state.applications.put(name, application)
+    http.json_of(200, view(name, application))
+  })
+}
+
+// Returns the application as it would be saved, or fails if the policy would be refused.
+fn with_new_policy(state: State, person: Person, name: Str, new: NewPolicy) -> Application {
+  current = error.found(state.applications.get(name))
+  if not access.may_set_policy(person.caller.id, person.caller.role, current) {
+    fail error.forbidden("You don't own this application.", code: "not_owner")
+  }
+
+  if new.revision is some(revision) and revision != current.revision {
+    fail error.conflict("The policy is now at revision {current.revision}.", code: "policy_changed")
+  }
+
+  for at, grant in new.allow {
+    is_known = state.applications.has(grant.from)
+    error.check(is_known, "allow[{at}].from isn't an application.", code: "unknown_application")
+  }
+
+  Application { ..current, allow: new.allow, revision: current.revision + 1 }
+}
