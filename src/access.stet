@@ -1,5 +1,5 @@
 // Who is calling, and what they may do. Administrators' tokens come from a setting. They issue the
-// owners' tokens, of which only hashes are stored.
+// owners' and hosts' tokens, of which only hashes are stored.
 import codec
 import error
 import server/auth
@@ -9,6 +9,7 @@ import server/saved_state { AppUser }
 import server/verbs
 import ./state { database, Application, State }
 
+pub const host_role = 1
 pub const owner_role = 2
 pub const admin_role = 3
 
@@ -17,6 +18,25 @@ pub type Admin = http.Staff<Text>
 // An owner or an administrator.
 pub type Person = verbs.HasRole<Text, owner_role>
 
+// The program on a host that checks in for it.
+pub check Agent { pub caller: http.SignedIn<Text>, pub name: Text }
+
+pub Agent is verbs.Caller<Text> {
+  checks = ["host"]
+
+  fn admit(take by: http.SignedIn<Text>, _given: (), edit _tx: verbs.NoDatabase) -> Agent {
+    if by.role != host_role {
+      fail error.forbidden("Only a host can do this.", code: "not_a_host")
+    }
+
+    name: Text = by.id.strip_prefix(host_prefix) else panic("a host's id has the prefix")
+    Agent { caller: by, name }
+  }
+}
+
+const host_prefix = "host:"
+
+pub fn host_id(name: Str) -> Text { "{host_prefix}{name}" }
 pub fn owner_id(name: Str) -> Text { "owner:{name}" }
 
 pub fn sign_in(admins: config.Tokens, request: http.SignInRequest) -> auth.SignIn<Text> {
@@ -28,6 +48,10 @@ pub fn sign_in(admins: config.Tokens, request: http.SignInRequest) -> auth.SignI
 }
 
 fn find_holder(state: State, token_hash: Str) -> auth.LookupResult<Text> {
+  if state.hosts.find(it => it.token, token_hash) is some((name, _)) {
+    return :found(host_id(name), host_role)
+  }
+
   (name, _) = state.owners.find(it => it.token, token_hash) else return :unknown
   :found(owner_id(name), owner_role)
 }
@@ -37,6 +61,10 @@ pub fn check_not_revoked(state: State, user: AppUser) {
   if user.key_hash is some(hash) and find_holder(state, hash) is :unknown {
     fail error.new(401, "This token has been revoked.", code: "token_revoked")
   }
+}
+
+pub fn is_host(user_id: Str, role: Int, name: Str) -> Bool {
+  role == host_role and user_id == host_id(name)
 }
 
 pub fn may_set_policy(user_id: Str, role: Int, application: Application) -> Bool {

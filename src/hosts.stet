@@ -1,4 +1,5 @@
 // The routes by which administrators manage hosts.
+import addr { Addr }
 import codec
 import error
 import json { Json }
@@ -18,9 +19,20 @@ pub fn add_routes(edit router: http.Router<Text>) {
   router.write("DELETE /hosts/:name", retire)
 }
 
-data HostView is Json { name: Text, labels: Labels }
+data HostView {
+  name: Text,
+  labels: Labels,
+  addresses: List<Addr>,
+  contested: List<Addr>,
+  checked_in_at: Moment?,
+}
 
-fn view(name: Str, host: Host) -> HostView { HostView { name, labels: host.labels } }
+HostView is Json { writes_null = true }
+
+fn view(name: Str, host: Host) -> HostView {
+  Host { labels, addresses, contested, checked_in_at, .. } = host
+  HostView { name, labels, addresses, contested, checked_in_at }
+}
 
 fn list(_: Person, request: Request, wanted: Wanted) -> Page<HostView> {
   database.read(request, state => {

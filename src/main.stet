@@ -9,6 +9,7 @@ import server/http
 import server/saved_state
 import ./access
 import ./applications
+import ./check_in
 import ./hosts
 import ./owners
 import ./state { database }
@@ -17,6 +18,7 @@ fn add_routes(edit router: http.Router<Text>) {
   hosts.add_routes(edit router)
   owners.add_routes(edit router)
   applications.add_routes(edit router)
+  check_in.add_routes(edit router)
   router.health("/healthz", () => true)
 }
 

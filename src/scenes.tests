@@ -1,6 +1,6 @@
 // Helpers for the tests that run the real server on a simulated network, disk and clock.
 import json
-import server/scenarios { TestClient, as_user }
+import server/scenarios { Reply, TestClient, as_user }
 import ./main
 
 const admin_token = "the-administrators-token"
@@ -45,4 +45,8 @@ pub fn policy(grants: [Str]) -> Text {
 
 pub fn allow(application: Str, grants: [Str]) {
   expect admin().put("/applications/{application}/policy", policy(grants)).status() == 200
+}
+
+pub fn report(host: TestClient, addresses: List<Text>) -> Reply {
+  host.post("/check-in", json.object().put("addresses", addresses).finish())
 }

@@ -1,4 +1,5 @@
 // The stored data, and the rules that every change to it has to follow.
+import addr { Addr }
 import json { Json }
 import server/saved_state { Tx }
 import server/store
@@ -7,12 +8,21 @@ import ./firewall { Protocol }
 import ./names { Labels, Name }
 import ./ranges { Ports }
 
-pub data Host { token_hash: Text, labels: Labels }
+pub data Host {
+  token_hash: Text,
+  labels: Labels,
+  addresses: List<Addr> = [],
+  contested: List<Addr> = [],  // It reported these too, but other hosts had them.
+  checked_in_at: Moment? = none,
+}
 
-pub data HostIndexes { token: store.Index<Text> }
+pub data HostIndexes { token: store.Index<Text>, address: store.Index<Text> }
 
 pub HostIndexes is store.Indexes<Text, Host> {
-  fn add_keys(edit self, _name: Text, host: Host) { @token.add_unique(host.token_hash) }
+  fn add_keys(edit self, _name: Text, host: Host) {
+    @token.add_unique(host.token_hash)
+    for address in host.addresses { @address.add_unique("{address}") }
+  }
 }
 
 // Someone who may be put in charge of applications.
@@ -58,6 +68,10 @@ pub State is store.Tables
 
 pub const database = saved_state.Database<State>.new()
 
+pub fn State.holder_of(self, address: Addr) -> (Text, Host)? {
+  @hosts.find(it => it.address, "{address}")
+}
+
 pub State is saved_state.Stored {
   fn check_caller(self, user: saved_state.AppUser, _now: Moment) {
     access.check_not_revoked(self, user)
@@ -68,11 +82,15 @@ pub State is saved_state.Stored {
     State { hosts, owners, applications } = after
     is_admin = tx.role == access.admin_role
 
-    same_labels = hosts.all_changes(before.hosts, (_, was, now) => was?.labels == now?.labels)
-    tx.guard_rule(
-      "only an administrator enrolls, labels or retires a host",
-      is_admin or same_labels,
-    )
+    only_own_report = hosts.all_changes(before.hosts, (name, was, now) => {
+      access.is_host(tx.user_id, tx.role, name)
+        and was is some(a)
+        and now is some(b)
+        and a.labels == b.labels
+        and a.token_hash == b.token_hash
+    })
+
+    tx.guard_rule("a host changes only what it reports about itself", is_admin or only_own_report)
 
     same_owners = owners.all_changes(before.owners, (_, was, now) => was == now)
     tx.guard_rule("only an administrator manages owners", is_admin or same_owners)
