@@ -6,6 +6,7 @@ import server/verbs { Verbs }
 import ./access { Admin, Person }
 import ./names { Name }
 import ./paging { Page, Wanted }
+import ./policies
 import ./state { database, Application, Grants, OwnerNames, Selector, State }
 
 pub fn add_routes(edit router: http.Router<Text>) {
@@ -101,5 +102,9 @@ fn with_new_policy(state: State, person: Person, name: Str, new: NewPolicy) -> A
     error.check(is_known, "allow[{at}].from isn't an application.", code: "unknown_application")
   }
 
-  Application { ..current, allow: new.allow, revision: current.revision + 1 }
+  application = Application { ..current, allow: new.allow, revision: current.revision + 1 }
+
+  // This fails if the policy is too large for its hosts to be sent their rules.
+  _ = policies.spell_out(state, policies.permits_of(state, application))
+  application
 }

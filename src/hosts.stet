@@ -8,11 +8,14 @@ import server/http { Request, Response }
 import server/verbs { Verbs }
 import ./access { Admin, Person }
 import ./paging { Page, Wanted }
+import ./firewall { Rule }
+import ./policies
 import ./names { Labels, Name }
 import ./state { database, Host }
 
 pub fn add_routes(edit router: http.Router<Text>) {
   router.read("GET /hosts", list)
+  router.read("GET /hosts/:name/rules", show_rules)
   router.write("POST /hosts", add)
   router.write("PUT /hosts/:name/labels", set_labels)
   router.write("POST /hosts/:name/token", replace_token)
@@ -38,6 +41,14 @@ fn list(_: Person, request: Request, wanted: Wanted) -> Page<HostView> {
   database.read(request, state => {
     page = state.hosts.all().page(wanted.from, wanted.limit, (name, host) => view(name, host))
     Page { items: page.items, next: page.next }
+  })
+}
+
+data RulesView is Json { rules: List<Rule> }
+
+fn show_rules(_: Person, request: Request, name: Name) -> RulesView {
+  database.read(request, state => {
+    RulesView { rules: policies.desired_rules(state, error.found(state.hosts.get(name)).labels) }
   })
 }
 

@@ -1,6 +1,7 @@
 // Helpers for the tests that run the real server on a simulated network, disk and clock.
 import json
 import server/scenarios { Reply, TestClient, as_user }
+import ./firewall { Rule }
 import ./main
 
 const admin_token = "the-administrators-token"
@@ -49,4 +50,10 @@ pub fn allow(application: Str, grants: [Str]) {
 
 pub fn report(host: TestClient, addresses: List<Text>) -> Reply {
   host.post("/check-in", json.object().put("addresses", addresses).finish())
+}
+
+// A host's desired rules, each written as "tcp 10.0.0.1 80".
+pub fn desired(name: Str) -> List<Text> {
+  rules = json.decode<List<Rule>>(admin().get("/hosts/{name}/rules").json_at("rules"))
+  rules.map(rule => "{rule.protocol.name} {rule.sources} {rule.ports}")
 }

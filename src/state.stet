@@ -16,11 +16,20 @@ pub data Host {
   checked_in_at: Moment? = none,
 }
 
-pub data HostIndexes { token: store.Index<Text>, address: store.Index<Text> }
+pub data HostIndexes {
+  token: store.Index<Text>,
+  address: store.Index<Text>,
+  label: store.Index<Text>,
+}
 
 pub HostIndexes is store.Indexes<Text, Host> {
   fn add_keys(edit self, _name: Text, host: Host) {
+    claim every label: Text {
+      @label.has(label) == ((old @label).has(label) or any given in host.labels { given == label })
+    }
+
     @token.add_unique(host.token_hash)
+    for label in host.labels { @label.add(label) }
     for address in host.addresses { @address.add_unique("{address}") }
   }
 }
