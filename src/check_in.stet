@@ -1,14 +1,22 @@
-// The route by which a host reports its addresses.
+// The route by which a host reports its addresses and rules, and is told how to change its rules.
 import addr { Addr }
 import error
 import json { Json }
-import server/http
+import server/http { Request }
 import server/verbs { Verbs }
 import ./access { Agent }
+import ./firewall { Changes, Rule }
+import ./policies
 import ./ranges
-import ./state { database, Host, State }
+import ./state { database, Host, RuleSets, State }
 
-pub fn add_routes(edit router: http.Router<Text>) { router.write("POST /check-in", check_in) }
+// There's room for `policies.max_rules` of the longest kind.
+const large_reports = http.Options { max_body: 32 << 20, cpu: 2s }
+
+pub fn add_routes(edit router: http.Router<Text>) {
+  // allow(mass-assignment): a host is meant to report every field of its rules.
+  router.with(large_reports, group => group.write("POST /check-in", check_in))
+}
 
 type ReportedAddress = Addr
   where identifies_a_host(it), "can't be a loopback, link-local, multicast or unspecified address"
@@ -18,17 +26,32 @@ fn identifies_a_host(address: Addr) -> Bool { address.scope() is :private | :pub
 type ReportedAddresses = List<ReportedAddress>
   where it.size <= 256, "must have at most 256 addresses"
 
-data Report is Json { addresses: ReportedAddresses }
-data Instructions is Json { contested: List<Addr> }
+type InstalledRules = List<Rule>
+  where it.size <= policies.max_rules, "must have at most 200000 rules"
+
+data Report is Json { addresses: ReportedAddresses, installed: InstalledRules }
+data Instructions is Json { add: List<Rule>, remove: List<Rule>, contested: List<Addr> }
 
 // A check-in is safe to repeat, and a stored reply would be out of date, so this doesn't use
 // `database.write` and its idempotency keys.
-fn check_in(agent: Agent, report: Report) -> Instructions {
+fn check_in(agent: Agent, request: Request, report: Report) -> Instructions {
   host = database.change(agent.caller, (state, tx) => {
+    save_rules(edit state.installed, agent.name, report.installed)
     record_addresses(edit state, agent.name, report.addresses, tx.now)
   })
 
-  Instructions { contested: host.contested }
+  // This can take a while, so it's kept out of the change, where other writers would wait for it.
+  Changes { add, remove } = database.read(request, state => {
+    labels = error.found(state.hosts.get(agent.name)).labels
+    firewall.changes(report.installed, policies.desired_rules(state, labels))
+  })
+
+  Instructions { add, remove, contested: host.contested }
+}
+
+// Most check-ins change no rules, and then there's no need to write them to the disk again.
+fn save_rules(edit saved: RuleSets, name: Str, rules: List<Rule>) {
+  if saved.read(name, earlier => earlier == rules) != true { saved.put(name, rules) }
 }
 
 // Gives the host the addresses that no other host has, and frees those that it no longer reports.

@@ -1,6 +1,8 @@
 import tasks
 import server/scenarios { as_user }
-import ./scenes { add_owner, admin, enroll, report, with_server }
+import ./scenes {
+  add_owner, admin, allow, boot, define, enroll, in_words, report, rules_at, with_server,
+}
 
 with scenarios
 
@@ -58,5 +60,59 @@ test "of two hosts that report one address at once, only one gets it" {
     }))
 
     expect contested.sorted() == [0, 1]
+  })
+}
+
+test "a host is sent only what it has to add and remove" {
+  with_server(() => {
+    for name in ["web", "db"] { define(name) }
+    allow("db", ["web tcp 5432"])
+    _ = (boot("web1", ["web"], ["10.0.0.1"]), boot("web9", ["web"], ["10.0.0.9"]))
+    var db1 = boot("db1", ["db"], ["10.0.1.1"])
+    expect admin().get("/hosts/db1/rules").json_at("in_sync") == "false"
+    db1.check_in()
+    expect admin().get("/hosts/db1/rules").json_at("in_sync") == "true"
+
+    _ = boot("web2", ["web"], ["10.0.0.2"])
+    reply = report(db1.client, db1.addresses, db1.installed)
+    expect in_words(rules_at(reply, "add")) == ["tcp 10.0.0.1-10.0.0.2 5432"]
+    expect in_words(rules_at(reply, "remove")) == ["tcp 10.0.0.1 5432"]
+  })
+}
+
+test "a rule is known by what it admits, and one that nobody asked for is removed" {
+  with_server(() => {
+    define("web")
+    allow("web", ["web tcp 80"])
+    reply = enroll("web1", ["web"]).post(
+      "/check-in",
+      `{"addresses":["10.0.0.2","10.0.0.3"],"installed":[`
+        + `{"protocol":"tcp","sources":"10.0.0.2/31","ports":"80-80"},`
+        + `{"protocol":"tcp","sources":"::/0","ports":"22"}]}`,
+    )
+
+    expect reply.json_at("add") == "[]"
+    expect in_words(rules_at(reply, "remove"))
+      == ["tcp ::-ffff:ffff:ffff:ffff:ffff:ffff:ffff:ffff 22"]
+  })
+}
+
+test "a check-in that races with its host's retirement doesn't bring the address back" {
+  with_server(() => {
+    for name in ["web", "db"] { define(name) }
+    allow("db", ["web tcp 5432"])
+    var db1 = boot("db1", ["db"], ["10.0.1.1"])
+    web1 = boot("web1", ["web"], ["10.0.0.1"])
+    db1.sync()
+    _ = simulate(
+      only: [],
+      () => tasks.all(
+        () => report(web1.client, ["10.0.0.1", "10.0.0.2"]),
+        () => admin().delete("/hosts/web1"),
+      ),
+    )
+
+    db1.check_in()
+    expect db1.installed.is_empty()
   })
 }

@@ -78,3 +78,23 @@ fn join(a: Rule, b: Rule, axis: Axis) -> Rule? {
     }
   }
 }
+
+pub data Changes { add: List<Rule>, remove: List<Rule> }
+
+// Returns what a host has to do to get from one set of rules to the other.
+pub fn changes(installed: [Rule], desired: [Rule]) -> Changes {
+  claim every rule: Rule {
+    desired.has(rule)
+      == ((installed.has(rule) or result.add.has(rule)) and not result.remove.has(rule))
+  }
+
+  // It's never asked to add a rule that it has, or to remove one that it lacks.
+  claim every rule in result.add { not installed.has(rule) }
+  claim every rule in result.remove { installed.has(rule) }
+
+  (present, wanted) = (Set.of(installed), Set.of(desired))
+  Changes {
+    add: desired.filter(rule => not present.has(rule)),
+    remove: installed.filter(rule => not wanted.has(rule)),
+  }
+}

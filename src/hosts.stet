@@ -8,7 +8,7 @@ import server/http { Request, Response }
 import server/verbs { Verbs }
 import ./access { Admin, Person }
 import ./paging { Page, Wanted }
-import ./firewall { Rule }
+import ./firewall { Changes, Rule }
 import ./policies
 import ./names { Labels, Name }
 import ./state { database, Host }
@@ -44,11 +44,14 @@ fn list(_: Person, request: Request, wanted: Wanted) -> Page<HostView> {
   })
 }
 
-data RulesView is Json { rules: List<Rule> }
+// `in_sync` says whether these are the rules that the host last reported.
+data RulesView is Json { rules: List<Rule>, in_sync: Bool }
 
 fn show_rules(_: Person, request: Request, name: Name) -> RulesView {
   database.read(request, state => {
-    RulesView { rules: policies.desired_rules(state, error.found(state.hosts.get(name)).labels) }
+    rules = policies.desired_rules(state, error.found(state.hosts.get(name)).labels)
+    pending = state.installed.read(name, installed => firewall.changes(installed, rules))
+    RulesView { rules, in_sync: pending == Changes { add: [], remove: [] } }
   })
 }
 
@@ -92,6 +95,7 @@ fn retire(admin: Admin, request: Request, name: Name) -> Response {
   database.write(request, admin, (state, _) => {
     if not state.hosts.has(name) { fail error.not_found() }
     state.hosts.remove(name)
+    state.installed.remove(name)
     http.empty(204)
   })
 }

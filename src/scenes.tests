@@ -48,12 +48,43 @@ pub fn allow(application: Str, grants: [Str]) {
   expect admin().put("/applications/{application}/policy", policy(grants)).status() == 200
 }
 
-pub fn report(host: TestClient, addresses: List<Text>) -> Reply {
-  host.post("/check-in", json.object().put("addresses", addresses).finish())
+pub fn report(host: TestClient, addresses: List<Text>, installed: List<Rule> = []) -> Reply {
+  body = json.object().put("addresses", addresses).put("installed", installed).finish()
+  host.post("/check-in", body)
 }
 
-// A host's desired rules, each written as "tcp 10.0.0.1 80".
-pub fn desired(name: Str) -> List<Text> {
-  rules = json.decode<List<Rule>>(admin().get("/hosts/{name}/rules").json_at("rules"))
+pub fn rules_at(reply: Reply, field: Str) -> List<Rule> {
+  json.decode<List<Rule>>(reply.json_at(field))
+}
+
+// Writes each rule as "tcp 10.0.0.1 80".
+pub fn in_words(rules: [Rule]) -> List<Text> {
   rules.map(rule => "{rule.protocol.name} {rule.sources} {rule.ports}")
+}
+
+pub fn desired(name: Str) -> List<Text> {
+  in_words(rules_at(admin().get("/hosts/{name}/rules"), "rules"))
+}
+
+// Does what a host's agent would.
+pub data Machine { client: TestClient, addresses: List<Text>, installed: List<Rule> = [] }
+
+// Enrolls a host, which then checks in for the first time.
+pub fn boot(name: Str, labels: List<Text>, addresses: List<Text>) -> Machine {
+  var machine = Machine { client: enroll(name, labels), addresses }
+  machine.check_in()
+  machine
+}
+
+// Reports, and then follows the instructions.
+pub fn Machine.check_in(edit self) {
+  reply = report(@client, @addresses, @installed)
+  removed = rules_at(reply, "remove")
+  @installed.append(rules_at(reply, "add"))
+  @installed.retain(rule => not removed.has(rule))
+}
+
+// Installs its rules, and then confirms them.
+pub fn Machine.sync(edit self) {
+  for _ in 0..2 { @check_in() }
 }

@@ -4,7 +4,7 @@ import json { Json }
 import server/saved_state { Tx }
 import server/store
 import ./access
-import ./firewall { Protocol }
+import ./firewall { Protocol, Rule }
 import ./names { Labels, Name }
 import ./ranges { Ports }
 
@@ -65,9 +65,13 @@ pub ApplicationIndexes is store.Indexes<Text, Application> {
   }
 }
 
+// A list of rules for each host. They're long and seldom change, so they aren't in the host's row.
+pub type RuleSets = store.Table<Text, List<Rule>>
+
 // The tables are keyed by name.
 pub type State {
   pub hosts: store.Table<Text, Host, store.InMemory, HostIndexes> = store.Table(),
+  pub installed: RuleSets = store.Table(),  // what each host last said that it has
   pub owners: store.Table<Text, Owner, store.InMemory, OwnerIndexes> = store.Table(),
   pub applications: store.Table<Text, Application, store.InMemory, ApplicationIndexes> =
     store.Table(),
@@ -88,7 +92,7 @@ pub State is saved_state.Stored {
 
   // The routes refuse all of these themselves. This is for the day that one has a bug.
   fn rules(before: State, after: State, edit tx: Tx) {
-    State { hosts, owners, applications } = after
+    State { hosts, installed, owners, applications } = after
     is_admin = tx.role == access.admin_role
 
     only_own_report = hosts.all_changes(before.hosts, (name, was, now) => {
@@ -100,6 +104,18 @@ pub State is saved_state.Stored {
     })
 
     tx.guard_rule("a host changes only what it reports about itself", is_admin or only_own_report)
+
+    only_own_rules = installed.all_changes(before.installed, (name, _, now) => {
+      now is none or access.is_host(tx.user_id, tx.role, name)
+    })
+
+    tx.guard_rule("only a host confirms its rules", only_own_rules)
+
+    leaves_nothing = hosts.all_changes(before.hosts, (name, _, now) => {
+      now is not none or not installed.has(name)
+    })
+
+    tx.guard_rule("a retired host's rules don't pass to the next with its name", leaves_nothing)
 
     same_owners = owners.all_changes(before.owners, (_, was, now) => was == now)
     tx.guard_rule("only an administrator manages owners", is_admin or same_owners)
