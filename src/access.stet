@@ -67,6 +67,10 @@ pub fn is_host(user_id: Str, role: Int, name: Str) -> Bool {
   role == host_role and user_id == host_id(name)
 }
 
+pub fn may_see_host(caller: http.SignedIn<Text>, name: Str) -> Bool {
+  caller.role >= owner_role or is_host(caller.id, caller.role, name)
+}
+
 pub fn may_set_policy(user_id: Str, role: Int, application: Application) -> Bool {
   is_listed = application.owners.any(name => owner_id(name) == user_id)
   role == admin_role or (role == owner_role and is_listed)

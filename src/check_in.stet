@@ -5,7 +5,7 @@ import json { Json }
 import server/http { Request }
 import server/verbs { Verbs }
 import ./access { Agent }
-import ./firewall { Changes, Rule }
+import ./firewall { Rule }
 import ./policies
 import ./ranges
 import ./state { database, Host, RuleSets, State }
@@ -40,13 +40,23 @@ fn check_in(agent: Agent, request: Request, report: Report) -> Instructions {
     record_addresses(edit state, agent.name, report.addresses, tx.now)
   })
 
-  // This can take a while, so it's kept out of the change, where other writers would wait for it.
-  Changes { add, remove } = database.read(request, state => {
-    labels = error.found(state.hosts.get(agent.name)).labels
-    firewall.changes(report.installed, policies.desired_rules(state, labels))
+  // This can take a while, so it's kept out of the changes, where other writers would wait for it.
+  (desired, changes) = database.read(request, state => {
+    rules = policies.desired_rules(state, error.found(state.hosts.get(agent.name)).labels)
+    (rules, firewall.changes(report.installed, rules))
   })
 
-  Instructions { add, remove, contested: host.contested }
+  // This has to be saved before the host can act on it, or a rule that it has removed could still
+  // count as confirmed.
+  database.change(agent.caller, (state, _) => {
+    if state.hosts.get(agent.name)?.check_ins != host.check_ins {
+      fail error.conflict("This host has checked in again since.", code: "superseded")
+    }
+
+    save_rules(edit state.sent, agent.name, desired)
+  })
+
+  Instructions { add: changes.add, remove: changes.remove, contested: host.contested }
 }
 
 // Most check-ins change no rules, and then there's no need to write them to the disk again.
@@ -66,6 +76,7 @@ pub fn record_addresses(edit state: State, name: Str, reported: [Addr], now: Mom
     addresses.filter(address => state.holder_of(address) is some((holder, _)) and holder != name)
   host.addresses = addresses.filter(address => not host.contested.has(address))
   host.checked_in_at = now
+  host.check_ins += 1
   state.hosts.put(name, host)
   host
 }

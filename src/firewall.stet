@@ -98,3 +98,48 @@ pub fn changes(installed: [Rule], desired: [Rule]) -> Changes {
     remove: installed.filter(rule => not wanted.has(rule)),
   }
 }
+
+// The rules that apply to one source, in the order of their first ports.
+pub type Openings { rules: List<Rule> }
+  claim every i in 0..@rules.size {
+    every j in i..@rules.size { @rules[i].ports.first <= @rules[j].ports.first }
+  }
+
+pub spec fn Openings.has(self, protocol: Protocol, port: Int) -> Bool {
+  any rule in @rules {
+    rule.protocol == protocol and rule.ports.first <= port <= rule.ports.last
+  }
+}
+
+pub fn openings_for(rules: [Rule], source: Addr) -> Openings {
+  claim every packet: Packet {
+    if packet.source == source {
+      result.has(packet.protocol, packet.port) == admits(rules, packet)
+    }
+  }
+
+  Openings {
+    rules: rules.filter(rule => rule.sources.has(source)).sorted_by(rule => rule.ports.first),
+  }
+}
+
+// Returns none if all of the ports are open, even if that takes several rules.
+pub fn Openings.first_closed(self, protocol: Protocol, ports: Ports) -> Port? {
+  claim if result is some(port) {
+    ports.has(port) and not @has(protocol, port)
+  } else {
+    every port in ports.first..=ports.last { @has(protocol, port) }
+  }
+
+  var next: Int = ports.first
+  for at, rule in @rules {
+    invariant next >= ports.first and every port in ports.first..next { @has(protocol, port) }
+    invariant every done in @rules[..at] {
+      not (done.protocol == protocol and done.ports.has(next))
+    }
+
+    if rule.protocol == protocol and rule.ports.has(next) { next = rule.ports.last + 1 }
+  }
+
+  if next <= ports.last { next } else { none }
+}

@@ -2,6 +2,7 @@
 import addr { Addr }
 import codec
 import error
+import format
 import json { Json }
 import server/auth
 import server/http { Request, Response }
@@ -11,10 +12,12 @@ import ./paging { Page, Wanted }
 import ./firewall { Changes, Rule }
 import ./policies
 import ./names { Labels, Name }
+import ./readiness { Readiness }
 import ./state { database, Host }
 
 pub fn add_routes(edit router: http.Router<Text>) {
   router.read("GET /hosts", list)
+  router.read("GET /hosts/:name", show)
   router.read("GET /hosts/:name/rules", show_rules)
   router.write("POST /hosts", add)
   router.write("PUT /hosts/:name/labels", set_labels)
@@ -41,6 +44,22 @@ fn list(_: Person, request: Request, wanted: Wanted) -> Page<HostView> {
   database.read(request, state => {
     page = state.hosts.all().page(wanted.from, wanted.limit, (name, host) => view(name, host))
     Page { items: page.items, next: page.next }
+  })
+}
+
+data Status is Json {
+  host: format.Flat<HostView>,
+  applications: List<Text>,
+  ready: Bool,
+  waiting_for: List<Text>,
+}
+
+fn show(caller: http.SignedIn<Text>, request: Request, name: Name) -> Status {
+  if not access.may_see_host(caller, name) { fail error.forbidden() }
+  database.read(request, state => {
+    host = error.found(state.hosts.get(name))
+    Readiness { is_ready, applications, waiting_for } = readiness.of(state, host)
+    Status { host: format.Flat(view(name, host)), applications, ready: is_ready, waiting_for }
   })
 }
 
@@ -96,6 +115,7 @@ fn retire(admin: Admin, request: Request, name: Name) -> Response {
     if not state.hosts.has(name) { fail error.not_found() }
     state.hosts.remove(name)
     state.installed.remove(name)
+    state.sent.remove(name)
     http.empty(204)
   })
 }

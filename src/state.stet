@@ -14,6 +14,7 @@ pub data Host {
   addresses: List<Addr> = [],
   contested: List<Addr> = [],  // It reported these too, but other hosts had them.
   checked_in_at: Moment? = none,
+  check_ins: Int = 0,
 }
 
 pub data HostIndexes {
@@ -72,6 +73,7 @@ pub type RuleSets = store.Table<Text, List<Rule>>
 pub type State {
   pub hosts: store.Table<Text, Host, store.InMemory, HostIndexes> = store.Table(),
   pub installed: RuleSets = store.Table(),  // what each host last said that it has
+  pub sent: RuleSets = store.Table(),       // what it was last told to have
   pub owners: store.Table<Text, Owner, store.InMemory, OwnerIndexes> = store.Table(),
   pub applications: store.Table<Text, Application, store.InMemory, ApplicationIndexes> =
     store.Table(),
@@ -92,7 +94,7 @@ pub State is saved_state.Stored {
 
   // The routes refuse all of these themselves. This is for the day that one has a bug.
   fn rules(before: State, after: State, edit tx: Tx) {
-    State { hosts, installed, owners, applications } = after
+    State { hosts, installed, sent, owners, applications } = after
     is_admin = tx.role == access.admin_role
 
     only_own_report = hosts.all_changes(before.hosts, (name, was, now) => {
@@ -105,14 +107,12 @@ pub State is saved_state.Stored {
 
     tx.guard_rule("a host changes only what it reports about itself", is_admin or only_own_report)
 
-    only_own_rules = installed.all_changes(before.installed, (name, _, now) => {
-      now is none or access.is_host(tx.user_id, tx.role, name)
-    })
-
+    only_own_rules =
+      only_own_changed(before.installed, installed, tx) and only_own_changed(before.sent, sent, tx)
     tx.guard_rule("only a host confirms its rules", only_own_rules)
 
     leaves_nothing = hosts.all_changes(before.hosts, (name, _, now) => {
-      now is not none or not installed.has(name)
+      now is not none or not (installed.has(name) or sent.has(name))
     })
 
     tx.guard_rule("a retired host's rules don't pass to the next with its name", leaves_nothing)
@@ -149,4 +149,14 @@ pub State is saved_state.Stored {
 
     tx.guard_rule("an application's owners exist", owners_exist)
   }
+}
+
+fn only_own_changed(before: RuleSets, after: RuleSets, tx: Tx) -> Bool {
+  after.all_changes(before, (name, _, now) => {
+    if now is none {
+      tx.role == access.admin_role
+    } else {
+      access.is_host(tx.user_id, tx.role, name)
+    }
+  })
 }

@@ -1,0 +1,76 @@
+import server/scenarios
+import ./scenes { admin, allow, boot, define, enroll, report, with_server }
+
+with scenarios
+
+fn is_ready(name: Str) -> Bool { admin().get("/hosts/{name}").json_at("ready") == "true" }
+fn waiting_for(name: Str) -> Text { admin().get("/hosts/{name}").json_at("waiting_for") }
+
+fn with_web_and_db(scene: fn()) {
+  with_server(() => {
+    for name in ["web", "db"] { define(name) }
+    allow("db", ["web tcp 5432"])
+    scene()
+  })
+}
+
+test "a new host is ready once every host that it needs has confirmed" {
+  with_web_and_db(() => {
+    var db1 = boot("db1", ["db"], ["10.0.1.1"])
+    var db2 = scenes.Machine { client: enroll("db2", ["db"]), addresses: ["10.0.1.2"] }
+    web1 = boot("web1", ["web"], ["10.0.0.1"])
+    expect waiting_for("web1") == `["db1","db2"]`
+
+    // Being sent a rule isn't confirming it.
+    db1.check_in()
+    expect waiting_for("web1") == `["db1","db2"]`
+    db1.check_in()
+    expect waiting_for("web1") == `["db2"]` and not is_ready("web1")
+    db2.sync()
+    expect web1.client.get("/hosts/web1").json_at("ready") == "true"
+    expect web1.client.get("/hosts/db1").status() == 403
+
+    // db1 restarts, and has lost its rules.
+    _ = report(db1.client, db1.addresses, [])
+    expect waiting_for("web1") == `["db1"]`
+    expect admin().delete("/hosts/db1").status() == 204
+    expect is_ready("web1")
+  })
+}
+
+test "a host stays ready while its rule is being combined with a new neighbor's" {
+  with_web_and_db(() => {
+    _ = boot("web1", ["web"], ["10.0.0.1"])
+    var db1 = boot("db1", ["db"], ["10.0.1.1"])
+    db1.check_in()
+    _ = boot("web2", ["web"], ["10.0.0.2"])
+    db1.check_in()
+    expect is_ready("web1") and not is_ready("web2")
+  })
+}
+
+test "a rule that's being removed doesn't make the next host with that address ready" {
+  with_web_and_db(() => {
+    _ = boot("old", ["web"], ["10.0.0.1"])
+    var db1 = boot("db1", ["db"], ["10.0.1.1"])
+    db1.check_in()
+    expect admin().delete("/hosts/old").status() == 204
+    db1.check_in()  // It reports the rule, and then removes it.
+
+    _ = boot("new", ["web"], ["10.0.0.1"])
+    expect waiting_for("new") == `["db1"]`
+    db1.sync()
+    expect is_ready("new")
+  })
+}
+
+test "a host isn't ready without an application, or without all of its addresses" {
+  with_web_and_db(() => {
+    _ = enroll("silent", ["web"])
+    _ = boot("unlabeled", [], ["10.0.0.1"])
+    _ = boot("second", ["web"], ["10.0.0.1", "10.0.0.2"])
+    for name in ["silent", "unlabeled", "second"] {
+      expect waiting_for(name) == "[]" and not is_ready(name)
+    }
+  })
+}
