@@ -10,6 +10,7 @@ import server/saved_state
 import ./access
 import ./applications
 import ./check_in
+import ./connections
 import ./hosts
 import ./owners
 import ./state { database }
@@ -19,6 +20,7 @@ fn add_routes(edit router: http.Router<Text>) {
   owners.add_routes(edit router)
   applications.add_routes(edit router)
   check_in.add_routes(edit router)
+  connections.add_routes(edit router)
   router.health("/healthz", () => true)
 }
 

@@ -88,3 +88,9 @@ pub fn Machine.check_in(edit self) {
 pub fn Machine.sync(edit self) {
   for _ in 0..2 { @check_in() }
 }
+
+// Reports a TCP connection to this host.
+pub fn Machine.accept(self, source: Str, number: Int) -> Reply {
+  connection = json.object().put("source", source).put("protocol", "tcp").put("port", number)
+  @client.post("/connections", `{"connections":[` + connection.finish() + "]}")
+}

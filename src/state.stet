@@ -6,7 +6,7 @@ import server/store
 import ./access
 import ./firewall { Protocol, Rule }
 import ./names { Labels, Name }
-import ./ranges { Ports }
+import ./ranges { Port, Ports }
 
 pub data Host {
   token_hash: Text,
@@ -66,16 +66,44 @@ pub ApplicationIndexes is store.Indexes<Text, Application> {
   }
 }
 
+// A connection is remembered by the labels that its two ends had, so it still speaks for their
+// applications after those hosts are replaced. The hosts' names are from its latest report.
+pub data Connection {
+  source_labels: Labels,
+  target_labels: Labels,
+  protocol: Protocol,
+  port: Port,
+  source_host: Text,
+  target_host: Text,
+  last_seen: Moment,
+}
+
+pub fn Connection.expires_at(self) -> Moment { @last_seen + 7 * 24h }
+
+// The target's labels, the source's labels, the protocol and the port. Labels are joined by commas,
+// which no label has.
+pub type ConnectionKey = (Text, Text, Text, Int)
+
+pub data ConnectionIndexes { expiry: store.Due }
+
+pub ConnectionIndexes is store.Indexes<ConnectionKey, Connection> {
+  fn add_keys(edit self, _key: ConnectionKey, connection: Connection) {
+    @expiry.add(connection.expires_at())
+  }
+}
+
 // A list of rules for each host. They're long and seldom change, so they aren't in the host's row.
 pub type RuleSets = store.Table<Text, List<Rule>>
 
-// The tables are keyed by name.
+// All but `connections` are keyed by name.
 pub type State {
   pub hosts: store.Table<Text, Host, store.InMemory, HostIndexes> = store.Table(),
   pub installed: RuleSets = store.Table(),  // what each host last said that it has
   pub sent: RuleSets = store.Table(),       // what it was last told to have
   pub owners: store.Table<Text, Owner, store.InMemory, OwnerIndexes> = store.Table(),
   pub applications: store.Table<Text, Application, store.InMemory, ApplicationIndexes> =
+    store.Table(),
+  pub connections: store.Table<ConnectionKey, Connection, store.InMemory, ConnectionIndexes> =
     store.Table(),
 }
 
@@ -94,7 +122,7 @@ pub State is saved_state.Stored {
 
   // The routes refuse all of these themselves. This is for the day that one has a bug.
   fn rules(before: State, after: State, edit tx: Tx) {
-    State { hosts, installed, sent, owners, applications } = after
+    State { hosts, installed, sent, owners, applications, connections } = after
     is_admin = tx.role == access.admin_role
 
     only_own_report = hosts.all_changes(before.hosts, (name, was, now) => {
@@ -116,6 +144,16 @@ pub State is saved_state.Stored {
     })
 
     tx.guard_rule("a retired host's rules don't pass to the next with its name", leaves_nothing)
+
+    honest_connections = connections.all_changes(before.connections, (_, was, now) => match now {
+      some(connection) => access.is_host(tx.user_id, tx.role, connection.target_host)
+      none => was is some(connection) and connection.expires_at() <= tx.now
+    })
+
+    tx.guard_rule(
+      "a connection is reported by its target, and kept until it expires",
+      honest_connections,
+    )
 
     same_owners = owners.all_changes(before.owners, (_, was, now) => was == now)
     tx.guard_rule("only an administrator manages owners", is_admin or same_owners)

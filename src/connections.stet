@@ -1,0 +1,82 @@
+// The connections that hosts have recently accepted, which new policies are tested against.
+import addr { Addr }
+import error
+import json { Json }
+import server/http { Request, Response }
+import server/jobs
+import server/saved_state { Tx }
+import server/verbs { Verbs }
+import ./access { Agent }
+import ./firewall { Protocol }
+import ./ranges { Port }
+import ./state { database, Connection, ConnectionKey, State }
+
+pub fn add_routes(edit router: http.Router<Text>) {
+  router.write("POST /connections", report_connections)
+  router.background(() => {
+    jobs.when_due(database, state => state.connections.times(it => it.expiry), forget)
+  })
+}
+
+// For all of the hosts that have one set of labels.
+const max_connections = 100_000
+
+pub data Accepted { source: Addr, protocol: Protocol, port: Port }
+pub Accepted is Json
+
+type Batch = List<Accepted> where it.size <= 5000, "must have at most 5000 connections"
+data Report is Json { connections: Batch }
+
+pub data Receipt { recorded: Int, unknown_sources: List<Addr> }
+pub Receipt is Json
+
+fn report_connections(agent: Agent, request: Request, report: Report) -> Response {
+  database.write(request, agent.caller, (state, tx) => {
+    http.json_of(200, record(edit state, agent.name, report.connections, tx.now))
+  })
+}
+
+// A source that isn't a host is only sent back, since no policy could ever allow it.
+pub fn record(
+  edit state: State,
+  name: Str,
+  accepted: [Accepted],
+  now: Moment,
+  quota: Int = max_connections,
+) -> Receipt {
+  target = error.found(state.hosts.get(name))
+  target_key = target.labels.join(",")
+  var recorded = 0, unknown = Set<Addr>()
+  for each in accepted {
+    (source_host, source) = state.holder_of(each.source.unmapped()) else {
+      unknown.add(each.source)
+      continue
+    }
+
+    state.connections.put(
+      (target_key, source.labels.join(","), each.protocol.name, each.port),
+      Connection {
+        source_labels: source.labels,
+        target_labels: target.labels,
+        protocol: each.protocol,
+        port: each.port,
+        source_host,
+        target_host: name,
+        last_seen: now,
+      },
+    )
+
+    recorded += 1
+  }
+
+  if state.connections.count_under(target_key) > quota {
+    fail error.conflict(
+      "Hosts with these labels have reported over {quota} kinds of connection.",
+      code: "too_many_connections",
+    )
+  }
+
+  Receipt { recorded, unknown_sources: unknown.keys() }
+}
+
+fn forget(edit state: State, edit _tx: Tx, key: ConnectionKey) { state.connections.remove(key) }

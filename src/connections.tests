@@ -1,0 +1,43 @@
+import server/scenarios { day, move_clock, stored_rows, wait }
+import ./scenes { boot, with_server }
+import ./state { Host }
+
+test "hosts with the same labels share a connection, which is kept for a week after its last report"
+    with scenarios {
+  with_server(() => {
+    db1 = boot("db1", ["db"], ["10.0.1.1"])
+    for i in 1..=2 {
+      _ = boot("web{i}", ["web"], ["10.0.0.{i}"])
+      expect db1.accept("::ffff:10.0.0.{i}", 5432).int_at("recorded") == 1
+      move_clock(day * 6)
+      wait(5s)
+      expect stored_rows("connections").size == 1
+    }
+
+    move_clock(day)
+    wait(5s)
+    expect stored_rows("connections").is_empty()
+  })
+}
+
+test "a source that isn't a host is sent back" with scenarios {
+  with_server(() => {
+    reply = boot("db1", ["db"], ["10.0.1.1"]).accept("192.0.2.7", 5432)
+    expect reply.body == `{"recorded":0,"unknown_sources":["192.0.2.7"]}`
+  })
+}
+
+test "at the quota, a connection can be reported again but a new one is refused" {
+  var state = State {}
+  state.hosts.put("db1", Host { token_hash: "", labels: [], addresses: [:v4(1)] })
+  known = Accepted { source: :v4(1), protocol: :tcp, port: 1 }
+  for _ in 0..2 {
+    expect record(edit state, "db1", [known], Moment.epoch(), quota: 1).recorded == 1
+  }
+
+  new = Accepted { ..known, port: 2 }
+  expect record(edit state, "db1", [new], Moment.epoch(), quota: 1) fails error.Error {
+    status: 409,
+    ..,
+  }
+}
