@@ -4,10 +4,12 @@ import json { Json }
 import server/http { Request, Response }
 import server/verbs { Verbs }
 import ./access { Admin, Person }
-import ./names { Name }
+import ./firewall { Protocol }
+import ./impact
+import ./names { Labels, Name }
 import ./paging { Page, Wanted }
 import ./policies
-import ./state { database, Application, Grants, OwnerNames, Selector, State }
+import ./state { database, Application, Connection, Grants, OwnerNames, Selector, State }
 
 pub fn add_routes(edit router: http.Router<Text>) {
   router.read("GET /applications", list)
@@ -15,6 +17,7 @@ pub fn add_routes(edit router: http.Router<Text>) {
   router.write("PUT /applications/:name", put)
   router.write("DELETE /applications/:name", remove)
   router.write("PUT /applications/:name/policy", set_policy)
+  router.read("POST /applications/:name/policy/test", test_policy)
 }
 
 data ApplicationView is Json {
@@ -83,6 +86,55 @@ fn set_policy(person: Person, request: Request, name: Name, new: NewPolicy) -> R
     application = with_new_policy(state, person, name, new)
     state.applications.put(name, application)
     http.json_of(200, view(name, application))
+  })
+}
+
+// `from` is the applications that a host with the source's labels runs.
+data ConnectionView is Json {
+  from: List<Text>,
+  protocol: Protocol,
+  port: Int,
+  source_host: Text,
+  target_host: Text,
+  last_seen: Moment,
+}
+
+// `revision` is that of the policy which the new one was compared with.
+data TestResult is Json {
+  revision: Int,
+  checked: Int,
+  cut_off: List<ConnectionView>,
+  never_allowed: List<ConnectionView>,
+}
+
+fn test_policy(person: Person, request: Request, name: Name, new: NewPolicy) -> TestResult {
+  now = Clock.now()
+  database.read(request, state => {
+    application = with_new_policy(state, person, name, new)
+    var proposed = copy state
+
+    // allow(lost-edit): a test mustn't save the policy.
+    proposed.applications.put(name, application)
+    found = impact.of(state, proposed, application.labels, now)
+    TestResult {
+      revision: application.revision - 1,
+      checked: found.checked,
+      cut_off: view_connections(state, found.cut_off),
+      never_allowed: view_connections(state, found.never_allowed),
+    }
+  })
+}
+
+fn view_connections(state: State, connections: [Connection]) -> List<ConnectionView> {
+  var applications = Map<Labels, List<Text>>()
+  connections.map(connection => {
+    Connection { source_labels, protocol, port, source_host, target_host, last_seen, .. } =
+      connection
+    from = applications.get_or_insert_by(
+      source_labels,
+      () => policies.applications_of(state, source_labels),
+    )
+    ConnectionView { from, protocol, port, source_host, target_host, last_seen }
   })
 }
 

@@ -1,0 +1,118 @@
+// What a new policy would do to the connections that hosts have recently reported.
+import ./firewall { Protocol }
+import ./ranges { Port }
+import ./names { Labels }
+import ./policies { Permit, allows, picks }
+import ./state { Connection, ConnectionKey, Selector, State }
+
+// `cut_off` are allowed now and wouldn't be. `never_allowed` aren't allowed either way, but were
+// accepted all the same, as happens before a host first installs its rules.
+pub data Impact { checked: Int, cut_off: List<Connection>, never_allowed: List<Connection> }
+
+spec fn is_allowed(state: State, connection: Connection) -> Bool {
+  allows(
+    state, connection.source_labels, connection.target_labels, connection.protocol, connection.port,
+  )
+}
+
+// Whether this connection was made in the last week, to a host that the selector picks.
+spec fn was_seen(state: State, selector: Selector, connection: Connection, now: Moment) -> Bool {
+  (any key: ConnectionKey { state.connections.row(key) == connection })
+    and now < connection.last_seen + 168h
+    and picks(selector, connection.target_labels)
+}
+
+// Compares two states that differ in the policy of the application whose labels are `selector`.
+pub fn of(current: State, proposed: State, selector: Selector, now: Moment) -> Impact {
+  claim every connection: Connection {
+    result.cut_off.has(connection)
+      == (was_seen(current, selector, connection, now)
+        and is_allowed(current, connection)
+        and not is_allowed(proposed, connection))
+  }
+
+  claim every connection: Connection {
+    result.never_allowed.has(connection)
+      == (was_seen(current, selector, connection, now)
+        and not is_allowed(current, connection)
+        and not is_allowed(proposed, connection))
+  }
+
+  recent = recent_connections(current, selector, now)
+  (_, refused) = split_by_allowed(proposed, recent)
+  (cut_off, never_allowed) = split_by_allowed(current, refused)
+  Impact { checked: recent.size, cut_off, never_allowed }
+}
+
+fn recent_connections(state: State, selector: Selector, now: Moment) -> List<Connection> {
+  claim every connection: Connection {
+    result.has(connection) == was_seen(state, selector, connection, now)
+  }
+
+  var keys = List<ConnectionKey>()
+  for row in state.connections.all() {
+    if row.read(each => now < each.expires_at() and picks(selector, each.target_labels)) {
+      keys.push(row.key())
+    }
+  }
+
+  prove every key: ConnectionKey {
+    keys.has(key)
+      == (state.connections.row(key) is some(each)
+        and now < each.expires_at()
+        and picks(selector, each.target_labels))
+  }
+
+  keys.map(key => state.connections.get(key) else panic("it was just found"))
+}
+
+// Returns the connections that the policies allow, and then the rest. Those with the same target
+// are stored next to each other, so its permits are looked up once for them all.
+fn split_by_allowed(
+  state: State,
+  connections: [Connection],
+) -> (List<Connection>, List<Connection>) {
+  claim every each: Connection {
+    result.0.has(each) == (connections.has(each) and is_allowed(state, each))
+  }
+
+  claim every each: Connection {
+    result.1.has(each) == (connections.has(each) and not is_allowed(state, each))
+  }
+
+  var allowed = List<Connection>(), refused = List<Connection>()
+  var target: Labels = [], permits = policies.permits_to(state, target)
+  for at, connection in connections {
+    invariant every source: Labels, protocol: Protocol, port: Port {
+      permits.any(permit => permit.allows(source, protocol, port))
+        == allows(state, source, target, protocol, port)
+    }
+
+    invariant every each: Connection {
+      allowed.has(each) == (connections[..at].has(each) and is_allowed(state, each))
+    }
+
+    invariant every each: Connection {
+      refused.has(each) == (connections[..at].has(each) and not is_allowed(state, each))
+    }
+
+    if connection.target_labels != target {
+      target = connection.target_labels
+      permits = policies.permits_to(state, target)
+    }
+
+    if permits.any(permit => is_for(permit, connection)) {
+      allowed.push(connection)
+    } else {
+      refused.push(connection)
+    }
+  }
+
+  (allowed, refused)
+}
+
+fn is_for(permit: Permit, connection: Connection) -> Bool {
+  permit.protocol == connection.protocol
+    and permit.ports.has(connection.port)
+    and picks(permit.from, connection.source_labels)
+}

@@ -1,0 +1,60 @@
+import server/scenarios { Reply, day, move_clock }
+import ./scenes { Machine, add_owner, admin, allow, boot, define, desired, policy, with_server }
+
+with scenarios
+
+fn try_policy(grants: [Str]) -> Reply {
+  admin().post("/applications/db/policy/test", policy(grants))
+}
+
+// web and batch may both reach db, and have done.
+fn with_traffic(scene: fn(Machine)) {
+  with_server(() => {
+    for name in ["web", "batch", "db", "monitored"] { define(name) }
+    allow("db", ["web tcp 5432", "batch tcp 5432"])
+    _ = (boot("web1", ["web"], ["10.0.0.1"]), boot("batch1", ["batch"], ["10.0.0.2"]))
+    db1 = boot("db1", ["db", "monitored"], ["10.0.1.1"])
+    for source in ["10.0.0.1", "10.0.0.2"] { _ = db1.accept(source, 5432) }
+    scene(db1)
+  })
+}
+
+test "a test names the application that would be cut off, and changes nothing" {
+  with_traffic(_ => {
+    reply = try_policy(["web tcp 5000-6000", "batch udp 5432"])
+    expect reply.int_at("checked") == 2 and reply.int_at("cut_off.size") == 1
+    expect reply.json_at("cut_off.0.from") == `["batch"]`
+    expect reply.text_at("cut_off.0.source_host") == "batch1"
+      and reply.int_at("cut_off.0.port") == 5432
+    expect reply.int_at("revision") == 1 and admin().get("/applications/db").int_at("revision") == 1
+    expect desired("db1") == ["tcp 10.0.0.1-10.0.0.2 5432"]
+    expect add_owner("bo").post("/applications/db/policy/test", policy([])).status() == 403
+  })
+}
+
+test "a connection that another application's policy allows isn't cut off" {
+  with_traffic(_ => {
+    allow("monitored", ["batch tcp 1-65535"])
+    expect try_policy(["web tcp 5432"]).int_at("cut_off.size") == 0
+  })
+}
+
+test "a connection counts for a week, even after its source is retired and its address is reused" {
+  with_traffic(_ => {
+    expect admin().delete("/hosts/batch1").status() == 204
+    _ = boot("web2", ["web"], ["10.0.0.2"])
+    move_clock(day * 7 - 1m)
+    expect try_policy(["web tcp 5432"]).json_at("cut_off.0.from") == `["batch"]`
+    move_clock(1m)
+    expect try_policy([]).int_at("checked") == 0
+  })
+}
+
+test "a working connection that no policy allows yet is listed apart" {
+  with_traffic(db1 => {
+    _ = db1.accept("10.0.0.1", 22)
+    reply = try_policy(["web tcp 5432", "batch tcp 5432"])
+    expect reply.int_at("cut_off.size") == 0 and reply.int_at("never_allowed.0.port") == 22
+    expect try_policy(["web tcp 22"]).int_at("never_allowed.size") == 0
+  })
+}
