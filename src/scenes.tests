@@ -54,7 +54,7 @@ pub fn report(host: TestClient, addresses: List<Text>, installed: List<Rule> = [
 }
 
 pub fn rules_at(reply: Reply, field: Str) -> List<Rule> {
-  json.decode<List<Rule>>(reply.json_at(field))
+  json.try_decode<List<Rule>>(reply.json_at(field)) else panic("those are not rules")
 }
 
 // Writes each rule as "tcp 10.0.0.1 80".

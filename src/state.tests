@@ -1,0 +1,102 @@
+// These tests break each of `State.rules` on purpose. The routes never do, so nothing else would
+// notice if one were weakened.
+
+data User { id: Text, role: Int }
+
+const root = User { id: "root", role: access.admin_role }
+const ann = User { id: "owner:ann", role: access.owner_role }
+const bo = User { id: "owner:bo", role: access.owner_role }
+const web1 = User { id: "host:web1", role: access.host_role }
+const db1 = User { id: "host:db1", role: access.host_role }
+
+const key: ConnectionKey = ("db", "web", "tcp", 5432)
+
+fn grant_to(from: Name) -> Grant {
+  Grant { from, protocol: :tcp, ports: Ports { first: 1, last: 1 } }
+}
+
+fn connection_to(target_host: Str) -> Connection {
+  Connection {
+    source_labels: ["web"],
+    target_labels: ["db"],
+    protocol: :tcp,
+    port: 5432,
+    source_host: "web1",
+    target_host,
+    last_seen: Moment.epoch(),
+  }
+}
+
+// Ann owns db, which web may reach, and db1 has checked in and reported a connection.
+fn is_allowed(user: User, make_edit: fn(edit State)) -> Bool {
+  var before = State {}
+  for name in ["ann", "bo"] { before.owners.put(name, Owner { token_hash: name }) }
+  for name in ["web1", "db1"] {
+    before.hosts.put(name, Host { token_hash: name, labels: [] })
+  }
+
+  before.applications.put("web", Application {
+    labels: ["web"],
+    owners: [],
+    allow: [],
+    revision: 0,
+  })
+
+  before.applications.put("db", Application {
+    labels: ["db"],
+    owners: ["ann"],
+    allow: [grant_to("web")],
+    revision: 1,
+  })
+
+  before.installed.put("db1", [])
+  before.connections.put(key, connection_to("db1"))
+
+  var after = copy before, tx = saved_state.fake_tx(user.id, Moment.epoch(), user.role)
+  make_edit(edit after)
+  saved_state.run_rules(before, after, edit tx)
+  tx.broken_rule is none
+}
+
+fn may_edit_web1(user: User, make_edit: fn(edit Host)) -> Bool {
+  is_allowed(user, state => { _ = state.hosts.update("web1", make_edit) })
+}
+
+fn may_edit_db(user: User, make_edit: fn(edit Application)) -> Bool {
+  is_allowed(user, state => { _ = state.applications.update("db", make_edit) })
+}
+
+test "a host changes only what it reports about itself" {
+  expect may_edit_web1(web1, host => { host.addresses = [:v4(1)] })
+  expect not may_edit_web1(db1, host => { host.addresses = [:v4(1)] })
+  expect may_edit_web1(root, host => { host.labels = ["db"] })
+  expect not may_edit_web1(each(web1, ann), host => { host.labels = ["db"] })
+}
+
+test "only a host confirms its rules, and they go when it's retired" {
+  expect is_allowed(web1, state => state.installed.put("web1", []))
+  expect not is_allowed(each(root, db1), state => state.installed.put("web1", []))
+  expect not is_allowed(db1, state => state.sent.put("web1", []))
+  expect not is_allowed(root, state => state.hosts.remove("db1"))
+}
+
+test "an owner changes only their own policies" {
+  expect may_edit_db(ann, row => { row.allow = [] })
+  expect not may_edit_db(each(bo, db1), row => { row.allow = [] })
+  expect not may_edit_db(ann, row => { row.labels = ["web"] })
+  expect not may_edit_db(ann, row => { row.owners = ["bo"] })
+  expect not is_allowed(ann, state => state.owners.remove("bo"))
+}
+
+test "an application names only what exists" {
+  expect not may_edit_db(root, row => { row.allow = [grant_to("nothing")] })
+  expect not may_edit_db(root, row => { row.owners = ["nobody"] })
+  expect not is_allowed(root, state => state.applications.remove("web"))
+  expect not is_allowed(root, state => state.owners.remove("ann"))
+}
+
+test "a connection is reported by its target, and kept until it expires" {
+  expect is_allowed(web1, state => state.connections.put(key, connection_to("web1")))
+  expect not is_allowed(db1, state => state.connections.put(key, connection_to("web1")))
+  expect not is_allowed(root, state => state.connections.remove(key))
+}
