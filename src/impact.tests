@@ -3,7 +3,7 @@ import ./scenes { Machine, add_owner, admin, allow, boot, define, desired, polic
 
 with scenarios
 
-fn try_policy(grants: [Str]) -> Reply {
+fn try_policy(grants: [Text]) -> Reply {
   admin().post("/applications/db/policy/test", policy(grants))
 }
 

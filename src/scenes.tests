@@ -35,7 +35,7 @@ pub fn define(name: Str, owners: List<Text> = []) {
 }
 
 // Writes a policy's JSON from grants such as "web tcp 5432".
-pub fn policy(grants: [Str]) -> Text {
+pub fn policy(grants: [Text]) -> Text {
   items = grants.map(grant => {
     [from, protocol, ports] = grant.words().list() else panic("a grant has three words")
     json.object().put("from", from).put("protocol", protocol).put("ports", ports).finish()
@@ -44,7 +44,7 @@ pub fn policy(grants: [Str]) -> Text {
   `{"allow":[` + items.join(",") + "]}"
 }
 
-pub fn allow(application: Str, grants: [Str]) {
+pub fn allow(application: Str, grants: [Text]) {
   expect admin().put("/applications/{application}/policy", policy(grants)).status() == 200
 }
 
