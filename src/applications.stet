@@ -17,7 +17,9 @@ pub fn add_routes(edit router: http.Router<Text>) {
   router.write("PUT /applications/:name", put)
   router.write("DELETE /applications/:name", remove)
   router.write("PUT /applications/:name/policy", set_policy)
-  router.read("POST /applications/:name/policy/test", test_policy)
+  router.with(http.Options { slow: :cut, cpu: 5s }, group => {
+    group.read("POST /applications/:name/policy/test", test_policy)
+  })
 }
 
 data ApplicationView is Json {

@@ -11,7 +11,7 @@ import ./ranges
 import ./state { database, Host, RuleSets, State }
 
 // There's room for `policies.max_rules` of the longest kind.
-const large_reports = http.Options { max_body: 32 << 20, cpu: 2s }
+const large_reports = http.Options { max_body: 32 << 20, cpu: 5s }
 
 pub fn add_routes(edit router: http.Router<Text>) {
   // allow(mass-assignment): a host is meant to report every field of its rules.

@@ -2,17 +2,22 @@
 import addr { Addr }
 import error
 import json { Json }
+import sha256
 import server/http { Request, Response }
 import server/jobs
 import server/saved_state { Tx }
 import server/verbs { Verbs }
 import ./access { Agent }
 import ./firewall { Protocol }
+import ./names { Labels }
 import ./ranges { Port }
 import ./state { database, Connection, ConnectionKey, State }
 
 pub fn add_routes(edit router: http.Router<Text>) {
-  router.write("POST /connections", report_connections)
+  router.with(
+    http.Options { cpu: 1s },
+    group => group.write("POST /connections", report_connections),
+  )
   router.background(() => {
     jobs.when_due(database, state => state.connections.times(it => it.expiry), forget)
   })
@@ -45,7 +50,7 @@ pub fn record(
   quota: Int = max_connections,
 ) -> Receipt {
   target = error.found(state.hosts.get(name))
-  target_key = target.labels.join(",")
+  target_key = digest(target.labels)
   var recorded = 0, unknown = Set<Addr>()
   for each in accepted {
     (source_host, source) = state.holder_of(each.source.unmapped()) else {
@@ -54,10 +59,10 @@ pub fn record(
     }
 
     state.connections.put(
-      (target_key, source.labels.join(","), each.protocol.name, each.port),
+      (target_key, digest(source.labels), each.protocol.name, each.port),
       Connection {
-        source_labels: source.labels,
-        target_labels: target.labels,
+        source_labels: Frozen.of(source.labels),
+        target_labels: Frozen.of(target.labels),
         protocol: each.protocol,
         port: each.port,
         source_host,
@@ -78,5 +83,8 @@ pub fn record(
 
   Receipt { recorded, unknown_sources: unknown.keys() }
 }
+
+// Stored labels are in order, and none has a comma.
+fn digest(labels: Labels) -> [u8; 32] { sha256.sha256(labels.join(",")) }
 
 fn forget(edit state: State, edit _tx: Tx, key: ConnectionKey) { state.connections.remove(key) }

@@ -17,12 +17,16 @@ import ./state { database, Host }
 
 pub fn add_routes(edit router: http.Router<Text>) {
   router.read("GET /hosts", list)
-  router.read("GET /hosts/:name", show)
-  router.read("GET /hosts/:name/rules", show_rules)
   router.write("POST /hosts", add)
   router.write("PUT /hosts/:name/labels", set_labels)
   router.write("POST /hosts/:name/token", replace_token)
   router.write("DELETE /hosts/:name", retire)
+
+  // These can take half a second for a host with the most rules.
+  router.with(http.Options { slow: :cut, cpu: 5s }, group => {
+    group.read("GET /hosts/:name", show)
+    group.read("GET /hosts/:name/rules", show_rules)
+  })
 }
 
 data HostView {

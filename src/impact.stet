@@ -96,8 +96,8 @@ fn split_by_allowed(
       refused.has(each) == (connections[..at].has(each) and not is_allowed(state, each))
     }
 
-    if connection.target_labels != target {
-      target = connection.target_labels
+    if connection.target_labels.value != target {
+      target = connection.target_labels.value
       permits = policies.permits_to(state, target)
     }
 

@@ -69,8 +69,8 @@ pub ApplicationIndexes is store.Indexes<Text, Application> {
 // A connection is remembered by the labels that its two ends had, so it still speaks for their
 // applications after those hosts are replaced. The hosts' names are from its latest report.
 pub data Connection {
-  source_labels: Labels,
-  target_labels: Labels,
+  source_labels: Frozen<Labels>,  // A policy's test copies many rows, which share these.
+  target_labels: Frozen<Labels>,
   protocol: Protocol,
   port: Port,
   source_host: Text,
@@ -80,9 +80,8 @@ pub data Connection {
 
 pub fn Connection.expires_at(self) -> Moment { @last_seen + 7 * 24h }
 
-// The target's labels, the source's labels, the protocol and the port. Labels are joined by commas,
-// which no label has.
-pub type ConnectionKey = (Text, Text, Text, Int)
+// Hashes of the target's labels and of the source's, and then the protocol and the port.
+pub type ConnectionKey = ([u8; 32], [u8; 32], Text, Int)
 
 pub data ConnectionIndexes { expiry: store.Due }
 

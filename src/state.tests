@@ -9,7 +9,7 @@ const bo = User { id: "owner:bo", role: access.owner_role }
 const web1 = User { id: "host:web1", role: access.host_role }
 const db1 = User { id: "host:db1", role: access.host_role }
 
-const key: ConnectionKey = ("db", "web", "tcp", 5432)
+const key: ConnectionKey = ([1; 32], [2; 32], "tcp", 5432)
 
 fn grant_to(from: Name) -> Grant {
   Grant { from, protocol: :tcp, ports: Ports { first: 1, last: 1 } }
@@ -17,8 +17,8 @@ fn grant_to(from: Name) -> Grant {
 
 fn connection_to(target_host: Str) -> Connection {
   Connection {
-    source_labels: ["web"],
-    target_labels: ["db"],
+    source_labels: Frozen.of<Labels>(["web"]),
+    target_labels: Frozen.of<Labels>(["db"]),
     protocol: :tcp,
     port: 5432,
     source_host: "web1",

@@ -1,0 +1,153 @@
+#!/usr/bin/env python3
+"""Runs the built server with the largest requests that it allows, and with a fleet of hosts."""
+import contextlib
+import http.client
+import json
+import os
+import subprocess
+import threading
+import time
+from concurrent.futures import ThreadPoolExecutor
+
+ADMIN = "the-administrators-token"
+FLEET = int(os.environ.get("FLEET", 2000))
+MAX_RULES = 200_000
+local = threading.local()
+
+
+def start():
+    settings = {**os.environ, "ADMIN_TOKENS": f"root:{ADMIN}"}
+    server = subprocess.Popen(
+        [os.environ["PROGRAM"]], env=settings, stdout=subprocess.PIPE, stderr=open("log", "a")
+    )
+    assert server.stdout.readline(), "the server didn't start"
+    local.__dict__.clear()
+    return server
+
+
+def call(method, path, body=None, token=ADMIN, status=200):
+    if not hasattr(local, "connection"):
+        local.connection = http.client.HTTPConnection("127.0.0.1", int(os.environ["PORT"]), timeout=60)
+    headers = {"authorization": f"Bearer {token}", "content-type": "application/json"}
+    local.connection.request(method, path, body and json.dumps(body), headers)
+    reply = local.connection.getresponse()
+    text = reply.read()
+    assert reply.status == status, (method, path, reply.status, text[:300])
+    return json.loads(text) if text else None
+
+
+@contextlib.contextmanager
+def timed(what):
+    began = time.monotonic()
+    yield
+    print(f"{time.monotonic() - began:6.2f} s  {what}", flush=True)
+
+
+def define(name, labels=None):
+    call("PUT", f"/applications/{name}", {"labels": labels or [name], "owners": []}, status=201)
+
+
+def enroll(name, labels):
+    return call("POST", "/hosts", {"name": name, "labels": labels}, status=201)["token"]
+
+
+def check_in(token, addresses, installed=(), status=200):
+    return call("POST", "/check-in", {"addresses": addresses, "installed": installed}, token, status)
+
+
+def long_address(number):
+    return f"fd00:ffff:ffff:ffff:ffff:ffff:ffff:{0x1000 + number:x}"
+
+
+def most_rules():
+    """200 addresses and 1000 grants, none of which can be combined."""
+    name = "c" * 253
+    labels = [f"{i:0100}" for i in range(32)]
+    define(name, labels)
+    define("wide")
+    client, target = enroll("client", labels), enroll("target", ["wide"])
+    addresses = [long_address(2 * i) for i in range(256)]
+    ports = [10_000 + 3 * i for i in range(1000)]
+    policy = {"allow": [{"from": name, "protocol": "tcp", "ports": f"{p}-{p + 1}"} for p in ports]}
+
+    check_in(client, addresses)
+    assert call("PUT", "/applications/wide/policy", policy, status=409)["error"] == "too_many_rules"
+    check_in(client, addresses[:200])
+    with timed("save the largest policy"):
+        call("PUT", "/applications/wide/policy", policy)
+    with timed("be sent the most rules"):
+        rules = check_in(target, ["10.9.0.1"])["add"]
+    assert len(rules) == MAX_RULES
+    with timed("confirm them"):
+        assert check_in(target, ["10.9.0.1"], rules) == {"add": [], "remove": [], "contested": []}
+    with timed("ask whether their client is ready"):
+        assert call("GET", "/hosts/client")["ready"]
+    with timed("read them"):
+        assert call("GET", "/hosts/target/rules") == {"rules": rules, "in_sync": True}
+    with timed("replace as many of the longest rules"):
+        longest = [{**rule, "sources": f"{rule['sources']}-{long_address(999)}"} for rule in rules]
+        assert len(check_in(target, ["10.9.0.1"], longest)["remove"]) == MAX_RULES
+
+    def report(batch, status=200):
+        seen = [(("tcp", "udp")[i % 2], 1 + i // 2) for i in range(batch * 5000, (batch + 1) * 5000)]
+        body = [{"source": addresses[0], "protocol": protocol, "port": port} for protocol, port in seen]
+        call("POST", "/connections", {"connections": body}, target, status)
+
+    with timed("report the most connections"):
+        for batch in range(20):
+            report(batch)
+    report(20, status=409)
+    with timed("test a policy against them"):
+        result = call("POST", "/applications/wide/policy/test", {"allow": policy["allow"][1:]})
+    assert (result["checked"], len(result["cut_off"])) == (100_000, 2)
+
+    # The fleet can outgrow a policy after it's saved.
+    check_in(client, addresses)
+    assert check_in(target, ["10.9.0.1"], status=409)["error"] == "too_many_rules"
+    call("PUT", "/applications/wide/policy", {"allow": []})
+    assert check_in(target, ["10.9.0.1"])["add"] == []
+
+
+def fleet():
+    """Web hosts that all reach a database, which reaches all of them."""
+    for name in ["web", "db"]:
+        define(name)
+    for name, source in [("web", "db"), ("db", "web")]:
+        grant = {"from": source, "protocol": "tcp", "ports": "5432"}
+        call("PUT", f"/applications/{name}/policy", {"allow": [grant]})
+    db = enroll("db1", ["db"])
+    check_in(db, ["10.8.0.1"])
+
+    def boot(number):
+        token, addresses = enroll(f"web{number}", ["web"]), [f"10.0.{number // 256}.{number % 256}"]
+        check_in(token, addresses, check_in(token, addresses)["add"])
+
+    with timed(f"enroll {FLEET} hosts, which each check in twice"), ThreadPoolExecutor(16) as pool:
+        list(pool.map(boot, range(FLEET)))
+    with timed("combine their addresses"):
+        rules = check_in(db, ["10.8.0.1"])["add"]
+    assert len(rules) == 1
+    check_in(db, ["10.8.0.1"], rules)
+    with timed("ask about a host that needs them all"):
+        assert call("GET", "/hosts/db1")["ready"]
+    assert len(call("GET", "/hosts?limit=1000")["items"]) == 1000
+    call("DELETE", "/hosts/web1", status=204)
+    return db, rules
+
+
+server = start()
+try:
+    most_rules()
+    db, rules = fleet()
+    server.kill()
+    server.wait()
+    with timed("start again after a kill"):
+        server = start()
+    assert call("GET", "/hosts/web0")["ready"]
+    changes = check_in(db, ["10.8.0.1"], rules)
+    assert changes["remove"] == rules and changes["add"][0]["sources"] == "10.0.0.0"
+    assert changes["add"][1]["sources"].startswith("10.0.0.2-")
+    server.terminate()
+    assert server.wait(30) == 0
+finally:
+    server.kill()
