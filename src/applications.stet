@@ -129,7 +129,7 @@ fn test_policy(person: Person, request: Request, name: Name, new: NewPolicy) -> 
 
 fn view_connections(state: State, connections: [Connection]) -> List<ConnectionView> {
   var applications = Map<Labels, List<Text>>()
-  connections.map(connection => {
+  views = connections.map(connection => {
     Connection { source_labels, protocol, port, source_host, target_host, last_seen, .. } =
       connection
     from = applications.get_or_insert_by(
@@ -138,6 +138,9 @@ fn view_connections(state: State, connections: [Connection]) -> List<ConnectionV
     )
     ConnectionView { from, protocol, port, source_host, target_host, last_seen }
   })
+
+  // One connection can be found under both its old labels and its new ones.
+  Set.of(views).keys()
 }
 
 // Returns the application as it would be saved, or fails if the policy would be refused.

@@ -61,8 +61,8 @@ pub fn record(
     state.connections.put(
       (target_key, digest(source.labels), each.protocol.name, each.port),
       Connection {
-        source_labels: Frozen.of(source.labels),
-        target_labels: Frozen.of(target.labels),
+        source_labels: source.labels,
+        target_labels: target.labels,
         protocol: each.protocol,
         port: each.port,
         source_host,

@@ -29,7 +29,12 @@ test "a source that isn't a host is sent back" with scenarios {
 
 test "at the quota, a connection can be reported again but a new one is refused" {
   var state = State {}
-  state.hosts.put("db1", Host { token_hash: "", labels: [], addresses: [:v4(1)] })
+  state.hosts.put("db1", Host {
+    token_hash: "",
+    labels: Frozen.of<Labels>([]),
+    addresses: [:v4(1)],
+  })
+
   known = Accepted { source: :v4(1), protocol: :tcp, port: 1 }
   for _ in 0..2 {
     expect record(edit state, "db1", [known], Moment.epoch(), quota: 1).recorded == 1

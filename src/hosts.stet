@@ -41,7 +41,7 @@ HostView is Json { writes_null = true }
 
 fn view(name: Str, host: Host) -> HostView {
   Host { labels, addresses, contested, checked_in_at, .. } = host
-  HostView { name, labels, addresses, contested, checked_in_at }
+  HostView { name, labels: labels.value, addresses, contested, checked_in_at }
 }
 
 fn list(_: Person, request: Request, wanted: Wanted) -> Page<HostView> {
@@ -82,7 +82,7 @@ data NewHost is Json { name: Name, labels: Labels = [] }
 
 fn add(admin: Admin, request: Request, new: NewHost) -> Response {
   token = auth.new_token()
-  host = Host { token_hash: codec.hex(token.hash), labels: names.normalized(new.labels) }
+  host = Host { token_hash: codec.hex(token.hash), labels: Frozen.of(names.normalized(new.labels)) }
   database.write(request, admin, (state, _) => {
     if state.hosts.has(new.name) {
       fail error.conflict("That name is in use.", code: "name_taken")
@@ -98,7 +98,7 @@ data NewLabels is Json { labels: Labels }
 fn set_labels(admin: Admin, request: Request, name: Name, new: NewLabels) -> Response {
   database.write(request, admin, (state, _) => {
     var host = error.found(state.hosts.get(name))
-    host.labels = names.normalized(new.labels)
+    host.labels = Frozen.of(names.normalized(new.labels))
     state.hosts.put(name, host)
     http.json_of(200, view(name, host))
   })

@@ -15,11 +15,24 @@ spec fn is_allowed(state: State, connection: Connection) -> Bool {
   )
 }
 
-// Whether this connection was made in the last week, to a host that the selector picks.
+// Returns the connection with the labels that its hosts have now, if they're still enrolled.
+fn relabeled(state: State, connection: Connection) -> Connection {
+  Connection {
+    ..connection,
+    source_labels: state.hosts.get(connection.source_host)?.labels else connection.source_labels,
+    target_labels: state.hosts.get(connection.target_host)?.labels else connection.target_labels,
+  }
+}
+
+// Whether this connection was made in the last week, to a host that the selector picks. It counts
+// with its hosts' old labels and with their new ones. A host that's relabeled may have been given
+// another job or may be doing the same one, and a needless warning is better than a missed one.
 spec fn was_seen(state: State, selector: Selector, connection: Connection, now: Moment) -> Bool {
-  (any key: ConnectionKey { state.connections.row(key) == connection })
-    and now < connection.last_seen + 168h
-    and picks(selector, connection.target_labels)
+  picks(selector, connection.target_labels) and any key: ConnectionKey {
+    state.connections.row(key) is some(stored)
+      and now < stored.last_seen + 168h
+      and (connection == stored or connection == relabeled(state, stored))
+  }
 }
 
 // Compares two states that differ in the policy of the application whose labels are `selector`.
@@ -49,21 +62,58 @@ fn recent_connections(state: State, selector: Selector, now: Moment) -> List<Con
     result.has(connection) == was_seen(state, selector, connection, now)
   }
 
+  rows = candidates(state, selector, now)
+    .map(key => { state.connections.get(key) else panic("it was just found") })
+
+  prove every each: Connection {
+    rows.has(each)
+      == (is_candidate(state, selector, each, now)
+        and any key: ConnectionKey { state.connections.row(key) == each })
+  }
+
+  with_new_labels(state, rows).filter(each => picks(selector, each.target_labels))
+}
+
+// Adds each connection again at the end, if its hosts' labels have changed.
+fn with_new_labels(state: State, connections: [Connection]) -> List<Connection> {
+  claim every each: Connection {
+    result.has(each)
+      == any given in connections { each == given or each == relabeled(state, given) }
+  }
+
+  var both = copy connections
+  for at, connection in connections {
+    invariant every each: Connection {
+      both.has(each)
+        == (connections.has(each)
+          or any done in connections[..at] { each == relabeled(state, done) })
+    }
+
+    today = relabeled(state, connection)
+    if today != connection { both.push(today) }
+  }
+
+  both
+}
+
+fn candidates(state: State, selector: Selector, now: Moment) -> List<ConnectionKey> {
+  claim every key: ConnectionKey {
+    result.has(key)
+      == (state.connections.row(key) is some(each) and is_candidate(state, selector, each, now))
+  }
+
   var keys = List<ConnectionKey>()
   for row in state.connections.all() {
-    if row.read(each => now < each.expires_at() and picks(selector, each.target_labels)) {
-      keys.push(row.key())
-    }
+    if row.read(each => is_candidate(state, selector, each, now)) { keys.push(row.key()) }
   }
 
-  prove every key: ConnectionKey {
-    keys.has(key)
-      == (state.connections.row(key) is some(each)
-        and now < each.expires_at()
-        and picks(selector, each.target_labels))
-  }
+  keys
+}
 
-  keys.map(key => state.connections.get(key) else panic("it was just found"))
+fn is_candidate(state: State, selector: Selector, connection: Connection, now: Moment) -> Bool {
+  now < connection.expires_at()
+    and (picks(selector, connection.target_labels)
+      or picks(selector, relabeled(state, connection).target_labels))
 }
 
 // Returns the connections that the policies allow, and then the rest. Those with the same target

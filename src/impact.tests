@@ -58,3 +58,23 @@ test "a working connection that no policy allows yet is listed apart" {
     expect try_policy(["web tcp 22"]).int_at("never_allowed.size") == 0
   })
 }
+
+test "a connection still counts after its hosts and their applications get new labels" {
+  with_traffic(_ => {
+    for name in ["batch", "db"] {
+      expect admin().put("/hosts/{name}1/labels", `{"labels":["app=` + name + `"]}`).status() == 200
+      body = `{"labels":["app=` + name + `"],"owners":[]}`
+      expect admin().put("/applications/{name}", body).status() == 200
+    }
+
+    reply = try_policy(["web tcp 5432"])
+    expect reply.int_at("cut_off.size") == 1 and reply.json_at("cut_off.0.from") == `["batch"]`
+  })
+}
+
+test "a connection is listed once after its source gets one more label" {
+  with_traffic(_ => {
+    expect admin().put("/hosts/batch1/labels", `{"labels":["batch","rack=1"]}`).status() == 200
+    expect try_policy(["web tcp 5432"]).int_at("cut_off.size") == 1
+  })
+}

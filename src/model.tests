@@ -35,8 +35,14 @@ data ModelHost {
   confirmed: Pairs = Set(),
 }
 
+// The latest source and target of each kind of connection are kept beside it.
 data Seen { source_apps: List<Int>, target_apps: List<Int>, port: Int }
-data Model { hosts: List<ModelHost>, policies: List<List<Wish>>, seen: Set<Seen> = Set() }
+
+data Model {
+  hosts: List<ModelHost>,
+  policies: List<List<Wish>>,
+  seen: Map<Seen, (Int, Int)> = Map(),
+}
 
 fn Model.allows(self, source_apps: [Int], target_apps: [Int], port: Int) -> Bool {
   target_apps.any(
@@ -97,12 +103,29 @@ fn check_in(edit model: Model, edit machine: Machine, id: Int) {
   expect admitted(machine.installed) == allowed
 }
 
+data Warning is json.Json { from: List<Text>, port: Int, source_host: Text, target_host: Text }
+
 fn set_policy(edit model: Model, app: Int, wishes: List<Wish>) {
   body = policy(wishes.map(wish => "a{wish.from} tcp {wish.first()}-{wish.last()}"))
-  working = model.seen.filter(seen => model.allows(seen.source_apps, seen.target_apps, seen.port))
-  model.policies[app] = wishes
-  lost = working.count(seen => not model.allows(seen.source_apps, seen.target_apps, seen.port))
-  expect admin().post("/applications/a{app}/policy/test", body).int_at("cut_off.size") == lost
+  var after = copy model, lost = Set<Warning>()
+  after.policies[app] = wishes
+  for seen, (source, target) in model.seen {
+    today = (model.hosts[source].apps, model.hosts[target].apps)
+    for (from, to) in [(seen.source_apps, seen.target_apps), today] {
+      if model.allows(from, to, seen.port) and not after.allows(from, to, seen.port) {
+        lost.add(Warning {
+          from: from.map(id => "a{id}"),
+          port: seen.port,
+          source_host: "h{source}",
+          target_host: "h{target}",
+        })
+      }
+    }
+  }
+
+  reply = admin().post("/applications/a{app}/policy/test", body)
+  expect Set.of(json.decode<List<Warning>>(reply.json_at("cut_off"))) == lost
+  model = after
   expect admin().put("/applications/a{app}/policy", body).status() == 200
 }
 
@@ -128,8 +151,14 @@ fn take_step(edit model: Model, edit machines: List<Machine>, step: Step) {
     :set_policy(app, a, b) => set_policy(edit model, app, [a, b])
     :connect(id, octet, port) => {
       expect machines[id].accept("10.0.0.{octet}", port).status() == 200
-      if model.hosts.first_where(host => host.held.has(octet)) is some(source) {
-        model.seen.add(Seen { source_apps: source.apps, target_apps: model.hosts[id].apps, port })
+      if model.hosts.find_where(host => host.held.has(octet)) is some(source) {
+        seen = Seen {
+          source_apps: model.hosts[source].apps,
+          target_apps: model.hosts[id].apps,
+          port,
+        }
+
+        model.seen[seen] = (source, id)
       }
     }
   }

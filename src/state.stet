@@ -10,7 +10,7 @@ import ./ranges { Port, Ports }
 
 pub data Host {
   token_hash: Text,
-  labels: Labels,
+  labels: Frozen<Labels>,  // Its connections share these.
   addresses: List<Addr> = [],
   contested: List<Addr> = [],  // It reported these too, but other hosts had them.
   checked_in_at: Moment? = none,

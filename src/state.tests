@@ -32,7 +32,7 @@ fn is_allowed(user: User, make_edit: fn(edit State)) -> Bool {
   var before = State {}
   for name in ["ann", "bo"] { before.owners.put(name, Owner { token_hash: name }) }
   for name in ["web1", "db1"] {
-    before.hosts.put(name, Host { token_hash: name, labels: [] })
+    before.hosts.put(name, Host { token_hash: name, labels: Frozen.of<Labels>([]) })
   }
 
   before.applications.put("web", Application {
@@ -69,8 +69,8 @@ fn may_edit_db(user: User, make_edit: fn(edit Application)) -> Bool {
 test "a host changes only what it reports about itself" {
   expect may_edit_web1(web1, host => { host.addresses = [:v4(1)] })
   expect not may_edit_web1(db1, host => { host.addresses = [:v4(1)] })
-  expect may_edit_web1(root, host => { host.labels = ["db"] })
-  expect not may_edit_web1(each(web1, ann), host => { host.labels = ["db"] })
+  expect may_edit_web1(root, host => { host.labels = Frozen.of<Labels>(["db"]) })
+  expect not may_edit_web1(each(web1, ann), host => { host.labels = Frozen.of<Labels>(["db"]) })
 }
 
 test "only a host confirms its rules, and they go when it's retired" {

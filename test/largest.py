@@ -100,6 +100,10 @@ def most_rules():
     with timed("test a policy against them"):
         result = call("POST", "/applications/wide/policy/test", {"allow": policy["allow"][1:]})
     assert (result["checked"], len(result["cut_off"])) == (100_000, 2)
+    call("PUT", "/hosts/target/labels", {"labels": ["wide", *labels[1:]]})
+    with timed("test it again, under both old labels and new"):
+        result = call("POST", "/applications/wide/policy/test", {"allow": policy["allow"][1:]})
+    assert (result["checked"], len(result["cut_off"])) == (200_000, 2)
 
     # The fleet can outgrow a policy after it's saved.
     check_in(client, addresses)
