@@ -10,8 +10,8 @@ import server/verbs { Verbs }
 import ./access { Admin, Person }
 import ./paging { Page, Wanted }
 import ./firewall { Changes, Rule }
-import ./policies
 import ./names { Labels, Name }
+import ./policies
 import ./readiness { Readiness }
 import ./state { database, Host }
 

@@ -220,5 +220,16 @@ pub fn desired_rules(state: State, labels: [Label]) -> List<Rule> {
     }
   }
 
+  // Whatever the policies say, an address that belongs to no enrolled host isn't let in.
+  claim if succeeds {
+    every packet: Packet {
+      if admits(result, packet) {
+        any name: Text {
+          state.hosts.row(name) is some(host) and host.addresses.has(packet.source)
+        }
+      }
+    }
+  }
+
   firewall.combine(spell_out(state, permits_to(state, labels)))
 }

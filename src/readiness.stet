@@ -37,6 +37,16 @@ pub fn of(state: State, host: Host) -> Readiness {
     }
   }
 
+  // Nothing else holds it back.
+  claim result.is_ready
+    == (result.waiting_for.is_empty()
+      and not host.addresses.is_empty()
+      and host.contested.is_empty()
+      and any name: Text {
+        state.applications.row(name) is some(application)
+          and policies.runs(host.labels, application)
+      })
+
   // Until a host has its addresses and its labels, it needs nobody, but it isn't ready either.
   applications = policies.applications_of(state, host.labels)
   is_set_up =
