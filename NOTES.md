@@ -19,3 +19,37 @@
 5. Only an application's owners and the administrators can change who may reach it. A host can't
    choose its labels, or take another host's address.
 6. Testing a policy shows every recent connection that it would cut off, and changes nothing.
+
+## Other rules
+- A policy names only applications, and never addresses. Traffic from outside the fleet needs rules
+  that this service doesn't manage.
+- A host's rules come from all of the applications that it runs, so any of their owners can open any
+  of its ports. Every owner can read about every host and application.
+- Sources are combined into ranges, and not CIDR networks, since that takes fewer rules. An installed
+  rule may be reported as a network, and is named as a range in `remove`.
+- An address belongs to the host that reported it first, until that one stops reporting it or is
+  retired. Another that reports it is told that it's `contested`, and gets it at a later check-in.
+- A report with a loopback, link-local, multicast or unspecified address gets 400. An IPv4-mapped
+  address counts as IPv4.
+- A host isn't ready until it has an address, runs an application and has no contested address.
+  Its own rules count only if it may reach itself. `in_sync` covers them.
+- A needed host that has never checked in holds others up. One that goes silent keeps its addresses
+  and its last confirmation until it's retired.
+- A rule that a host has been told to remove, and not to replace, no longer counts as confirmed.
+- If a host's check-ins overlap, the earlier may get 409 `superseded`.
+- A retired host is forgotten, apart from its recent connections, and its name can be used again.
+- An application can't be removed while another's policy names it. Removing an owner takes them off
+  their applications.
+- A policy's test is advice, and saving the policy doesn't depend on it. A `revision` that isn't the
+  current one gets 409 `policy_changed`.
+- Connections are timed, and tied to a source host, when they're reported. One from an address that
+  no host has isn't kept. Those with the same labels at each end, protocol and port count as one,
+  which names the latest two hosts.
+- A connection is tested with the labels that its hosts had, and again with those that they have
+  now. `from` lists every application that its source runs. `never_allowed` lists the connections
+  that neither the current policies nor the new one allow.
+- A host may have 32 labels and 256 addresses, and an application 32 labels, 100 owners and 1,000
+  grants. A report may have 5,000 connections, and hosts with the same labels 100,000 in all.
+- A host may have 200,000 rules before they're combined, which is one for each grant and address. A
+  policy that's over that gets 409 `too_many_rules`. If a host goes over later, its check-ins still
+  save its report, but get that error and no changes until a policy or the fleet shrinks.

@@ -1,3 +1,87 @@
 # Host firewall rule distributor
 
-An HTTP service that turns statements about which applications may talk into firewall rules for each host.
+An HTTP service that turns statements such as "web may reach db on TCP 5432" into compact inbound
+firewall rules for each host, and keeps them current as addresses change. Administrators enroll and
+label hosts, owners write their applications' policies, and each host checks in to learn what to add
+and remove. NOTES.md has the decisions that SPEC.md left open.
+
+## Running it
+
+    stet build
+    export ADMIN=$(openssl rand -hex 24)
+    ADMIN_TOKENS=root:$ADMIN tmp/main &
+
+`ADMIN_TOKENS` is a list of `name:token` pairs, separated by commas. `HOST` and `PORT` default to
+127.0.0.1:8080, and `DATA`, the folder for its data, to `data`. Put TLS in front of it, and set
+`HOSTS` to the names that it's called by.
+
+    api() { curl -s -X $2 127.0.0.1:8080$3 -H "Authorization: Bearer $1" ${4:+--json "$4"}; echo; }
+    token() { sed 's/.*"token":"\([^"]*\)".*/\1/'; }
+
+    ANN=$(api $ADMIN POST /owners '{"name":"ann"}' | token)
+    WEB1=$(api $ADMIN POST /hosts '{"name":"web1","labels":["web"]}' | token)
+    DB1=$(api $ADMIN POST /hosts '{"name":"db1","labels":["db"]}' | token)
+    api $ADMIN PUT /applications/web '{"labels":["web"],"owners":[]}'
+    api $ADMIN PUT /applications/db '{"labels":["db"],"owners":["ann"]}'
+    api $ANN PUT /applications/db/policy '{"allow":[{"from":"web","protocol":"tcp","ports":"5432"}]}'
+
+    # db1 is told to add one rule, and web1 is ready once db1 has reported it.
+    api $WEB1 POST /check-in '{"addresses":["10.0.0.4","10.0.0.5"],"installed":[]}'
+    api $DB1 POST /check-in '{"addresses":["10.0.1.1"],"installed":[]}'
+    RULE='{"protocol":"tcp","sources":"10.0.0.4-10.0.0.5","ports":"5432"}'
+    api $DB1 POST /check-in '{"addresses":["10.0.1.1"],"installed":['$RULE']}'
+    api $WEB1 GET /hosts/web1
+
+    # An empty policy would cut web off.
+    api $DB1 POST /connections '{"connections":[{"source":"10.0.0.4","protocol":"tcp","port":5432}]}'
+    api $ANN POST /applications/db/policy/test '{"allow":[]}'
+
+## Routes
+
+| Route | Who | Body | Reply |
+|-|-|-|-|
+| `POST /hosts` | admin | `name`, `labels` | The host, and its `token`, shown once |
+| `PUT /hosts/:name/labels` | admin | `labels` | The host |
+| `DELETE /hosts/:name` | admin | | 204, and the host is retired |
+| `POST /owners` | admin | `name` | `name`, `token` |
+| `DELETE /owners/:name` | admin | | 204 |
+| `POST /hosts/:name/token`, `/owners/:name/token` | admin | | A `token` that replaces the old one |
+| `PUT /applications/:name` | admin | `labels`, `owners` | The application |
+| `DELETE /applications/:name` | admin | | 204 |
+| `PUT /applications/:name/policy` | admin, its owners | `allow`, and optionally the `revision` it replaces | The application |
+| `POST /applications/:name/policy/test` | admin, its owners | The same | `cut_off`, `never_allowed`, `checked`, `revision` |
+| `GET /hosts`, `/owners`, `/applications` | admin, owners | | `items`, and `next` to pass as `?from=`. `?limit=` is 1 to 1000 |
+| `GET /applications/:name` | admin, owners | | `labels`, `owners`, `allow`, `revision` |
+| `GET /hosts/:name` | admin, owners, that host | | The host, `applications`, `ready`, `waiting_for` |
+| `GET /hosts/:name/rules` | admin, owners | | Its desired `rules`, and whether it's `in_sync` |
+| `POST /check-in` | host | `addresses`, `installed` | `add`, `remove`, `contested` |
+| `POST /connections` | host | The inbound `connections` that it accepted | `recorded`, `unknown_sources` |
+| `GET /healthz` | anyone | | 200 |
+
+A host runs each application whose labels it has all of. `protocol` is `tcp` or `udp`, `ports` is
+`"443"` or `"8000-8010"`, and `sources` is an IPv4 or IPv6 address or a range. An error is
+`{"error": code, "message": text}`.
+
+A host's agent, which isn't included, should keep these rules in a chain of their own, and deny what
+they don't admit. It sends one check-in at a time, makes the additions before the removals, and then
+checks in again to confirm them. Any check-in can be retried.
+
+## What's proved, and what isn't
+
+These are proved of the functions that work out each answer, for any stored data, taking the store's
+word for its tables and indexes:
+- A host's desired rules admit exactly the addresses and ports that the policies allow. Combining
+  adds none and loses none, and no rule admits an address that no enrolled host has.
+- Making the additions and removals leaves a host with exactly its desired rules.
+- A host is ready only if each host that it may reach has reported rules that let it in, and was
+  last sent rules that do. `waiting_for` is exactly those that haven't.
+- `cut_off` is exactly the last week's stored connections to the application's hosts that are
+  allowed now and wouldn't be.
+
+These are checked as every change is saved: who may change what, that no two hosts have one address,
+and that a policy names only applications that exist.
+
+The rest is only tested. That includes the routes and their JSON, saving what hosts report, removing
+a retired host, following a connection's hosts to their new labels, and that rules can't be combined
+further. The tests compare the server with a model that tries every packet, race requests, and crash
+it. test/largest.py sends the built server 200,000 rules, 100,000 connections and 2,000 hosts.
