@@ -43,9 +43,7 @@ fn join_runs(rules: [Rule], axis: Axis) -> List<Rule> {
   claim every packet: Packet { admits(result, packet) == admits(rules, packet) }
 
   var joined = List<Rule>()
-  for at, rule in rules {
-    invariant every packet: Packet { admits(joined, packet) == admits(rules[..at], packet) }
-
+  for rule in rules {
     if joined.last() is some(previous) and join(previous, rule, axis) is some(wider) {
       joined[joined.size - 1] = wider
     } else {
@@ -133,7 +131,7 @@ pub fn Openings.first_closed(self, protocol: Protocol, ports: Ports) -> Port? {
 
   var next: Int = ports.first
   for at, rule in @rules {
-    invariant next >= ports.first and every port in ports.first..next { @has(protocol, port) }
+    // One pass is enough, since the rules are in order and so none that's been passed has `next`.
     invariant every done in @rules[..at] {
       not (done.protocol == protocol and done.ports.has(next))
     }

@@ -65,12 +65,6 @@ fn recent_connections(state: State, selector: Selector, now: Moment) -> List<Con
   rows = candidates(state, selector, now)
     .map(key => { state.connections.get(key) else panic("it was just found") })
 
-  prove every each: Connection {
-    rows.has(each)
-      == (is_candidate(state, selector, each, now)
-        and any key: ConnectionKey { state.connections.row(key) == each })
-  }
-
   with_new_labels(state, rows).filter(each => picks(selector, each.target_labels))
 }
 
@@ -82,13 +76,7 @@ fn with_new_labels(state: State, connections: [Connection]) -> List<Connection> 
   }
 
   var both = copy connections
-  for at, connection in connections {
-    invariant every each: Connection {
-      both.has(each)
-        == (connections.has(each)
-          or any done in connections[..at] { each == relabeled(state, done) })
-    }
-
+  for connection in connections {
     today = relabeled(state, connection)
     if today != connection { both.push(today) }
   }

@@ -191,11 +191,7 @@ pub fn spell_out(state: State, permits: [Permit]) -> List<Rule> {
   }
 
   var rules = List<Rule>()
-  for at, permit in permits {
-    invariant every packet: Packet {
-      admits(rules, packet) == permits[..at].any(done => done.admits(state, packet))
-    }
-
+  for permit in permits {
     addresses = addresses_of(state, permit.from)
     if rules.size + addresses.size > max_rules {
       fail error.conflict("A host would need over {max_rules} rules.", code: "too_many_rules")

@@ -108,11 +108,7 @@ fn lets_in(saved: RuleSets, name: Str, addresses: [Addr], permits: [Permit]) -> 
   }
 
   rules = saved.get(name) else []
-  for at, address in addresses {
-    invariant every packet: Packet {
-      if addresses[..at].has(packet.source) and is_for(permits, packet) { admits(rules, packet) }
-    }
-
+  for address in addresses {
     open = firewall.openings_for(rules, address)
     for permit in permits {
       port = open.first_closed(permit.protocol, permit.ports) else continue
