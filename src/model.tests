@@ -1,91 +1,136 @@
 // Runs generated steps against the real server, and after each one compares its answers with a slow
 // model that tries every packet. The world is small, so that addresses and ports often touch.
 import json
-import server/scenarios
-import ./firewall { Rule }
+import server/scenarios { day, move_clock }
+import ./firewall { Protocol, Rule }
 import ./scenes { Machine, admin, enroll, policy, report, rules_at, with_server }
 
-type HostId = Int where 0 <= it <= 2
-type App = Int where 0 <= it <= 1
-type Octet = Int where 1 <= it <= 4
+type HostId = Int where 0 <= it <= 3
+type App = Int where 0 <= it <= 2
 type SmallPort = Int where 1 <= it <= 3
 
-data Wish { from: App, one_end: SmallPort, other_end: SmallPort }
+// Each family's addresses are consecutive, and carry from one part into the next.
+const addresses: List<Text> = [
+  "10.0.0.254", "10.0.0.255", "10.0.1.0", "10.0.1.1",
+  "fd00::ffff:ffff:ffff:ffff", "fd00:0:0:1::", "fd00:0:0:1::1",
+]
+
+type Place = Int where 0 <= it <= 6  // in `addresses`
+
+// A set of labels has a bit for each.
+type LabelBits = Int where 0 <= it <= 7
+type SelectorBits = Int where 1 <= it <= 7
+
+fn label_names(bits: Int) -> List<Text> {
+  var names = List<Text>()
+  for bit in 0..3 {
+    if (bits & (1 << bit)) != 0 { names.push("l{bit}") }
+  }
+
+  names
+}
+
+data Wish { from: App, protocol: Protocol, one_end: SmallPort, other_end: SmallPort }
 
 fn Wish.first(self) -> Int { min(@one_end, @other_end) }
 fn Wish.last(self) -> Int { max(@one_end, @other_end) }
 
 type Step =
-  | label(HostId, App, App)
-  | move(HostId, Octet, Octet)
+  | label(HostId, LabelBits)
+  | move(HostId, Place, Place)
   | check_in(HostId)
   | lose_rules(HostId)
   | replace(HostId)
+  | define(App, SelectorBits)
+  | remove(App)
   | set_policy(App, Wish, Wish)
-  | connect(HostId, Octet, SmallPort)
+  | clear_policy(App)
+  | connect(HostId, Place, Protocol, SmallPort)
+  | wait_four_days
 
-// A pair is the last byte of a source address, and a port.
-type Pairs = Set<(Int, Int)>
+// Each is a source, a protocol and a port.
+type Packets = Set<(Int, Protocol, Int)>
 
 data ModelHost {
-  apps: List<Int> = [],
+  labels: Int = 0,
   wanted: List<Int> = [],
   held: List<Int> = [],
   is_contested: Bool = false,
-  confirmed: Pairs = Set(),
+  confirmed: Packets = Set(),
 }
 
-// The latest source and target of each kind of connection are kept beside it.
-data Seen { source_apps: List<Int>, target_apps: List<Int>, port: Int }
+data ModelApp { selector: Int, wishes: List<Wish> = [] }
+
+// A kind of connection, by the labels at each end.
+data Kind { from: Int, to: Int, protocol: Protocol, port: Int }
+data Seen { source: Int, target: Int, day: Int }
 
 data Model {
   hosts: List<ModelHost>,
-  policies: List<List<Wish>>,
-  seen: Map<Seen, (Int, Int)> = Map(),
+  apps: List<ModelApp?>,
+  seen: Map<Kind, Seen> = Map(),
+  today: Int = 0,
 }
 
-fn Model.allows(self, source_apps: [Int], target_apps: [Int], port: Int) -> Bool {
-  target_apps.any(
-    app => @policies[app].any(
-      wish => source_apps.has(wish.from) and wish.first() <= port <= wish.last()
-    )
-  )
+fn Model.runs(self, labels: Int, id: Int) -> Bool {
+  @apps[id] is some(app) and (labels & app.selector) == app.selector
 }
 
-fn Model.allowed_from(self, source: ModelHost, target: ModelHost) -> Pairs {
-  var pairs = Pairs()
-  for octet in source.held {
+fn Model.apps_of(self, labels: Int) -> List<Int> { [0, 1, 2].filter(id => @runs(labels, id)) }
+
+fn Model.allows(self, kind: Kind) -> Bool {
+  @apps_of(kind.to).any(id => {
+    @apps[id] is some(app) and app.wishes.any(wish => {
+      @runs(kind.from, wish.from)
+        and wish.protocol == kind.protocol
+        and wish.first() <= kind.port <= wish.last()
+    })
+  })
+}
+
+fn Model.allowed_from(self, source: ModelHost, target: ModelHost) -> Packets {
+  var packets = Packets()
+  for protocol in Protocol.all {
     for port in 1..=3 {
-      if @allows(source.apps, target.apps, port) { pairs.add((octet, port)) }
+      if not @allows(Kind { from: source.labels, to: target.labels, protocol, port }) { continue }
+      for place in source.held { packets.add((place, protocol, port)) }
     }
   }
 
-  pairs
+  packets
 }
 
-fn Model.allowed_to(self, target: ModelHost) -> Pairs {
-  var pairs = Pairs()
-  for source in @hosts { pairs.add_all(@allowed_from(source, target)) }
-  pairs
+fn Model.allowed_to(self, target: ModelHost) -> Packets {
+  var packets = Packets()
+  for source in @hosts { packets.add_all(@allowed_from(source, target)) }
+  packets
+}
+
+fn Model.waiting_for(self, host: ModelHost) -> List<Text> {
+  var names = List<Text>()
+  for id, target in @hosts {
+    if not target.confirmed.has_all(@allowed_from(host, target)) { names.push("h{id}") }
+  }
+
+  names
 }
 
 fn Model.is_ready(self, host: ModelHost) -> Bool {
-  not (host.apps.is_empty() or host.held.is_empty() or host.is_contested)
-    and @hosts.all(target => target.confirmed.has_all(@allowed_from(host, target)))
+  not (@apps_of(host.labels).is_empty() or host.held.is_empty() or host.is_contested)
+    and @waiting_for(host).is_empty()
 }
 
-fn admitted(rules: [Rule]) -> Pairs {
-  var pairs = Pairs()
+fn admitted(rules: [Rule]) -> Packets {
+  var packets = Packets()
   for rule in rules {
-    (:v4(first), :v4(last)) = (rule.sources.first, rule.sources.last) else panic("it isn't IPv4")
-    for address in first..=last {
-      for port in rule.ports.first..=rule.ports.last {
-        pairs.add((Int(address) - 0x0a00_0000, port))
-      }
+    first = addresses.find("{rule.sources.first}") else panic("no host ever had that address")
+    last = addresses.find("{rule.sources.last}") else panic("no host ever had that address")
+    for place in first..=last {
+      for port in rule.ports.first..=rule.ports.last { packets.add((place, rule.protocol, port)) }
     }
   }
 
-  pairs
+  packets
 }
 
 fn new_machine(id: Int) -> Machine { Machine { client: enroll("h{id}", []), addresses: [] } }
@@ -93,47 +138,95 @@ fn new_machine(id: Int) -> Machine { Machine { client: enroll("h{id}", []), addr
 fn check_in(edit model: Model, edit machine: Machine, id: Int) {
   wanted = model.hosts[id].wanted
   model.hosts[id].held = []
-  model.hosts[id].held = wanted.filter(octet => not model.hosts.any(host => host.held.has(octet)))
+  model.hosts[id].held = wanted.filter(place => not model.hosts.any(host => host.held.has(place)))
   model.hosts[id].is_contested = model.hosts[id].held != wanted
   allowed = model.allowed_to(model.hosts[id])
   model.hosts[id].confirmed = admitted(machine.installed).intersection(allowed)
 
-  machine.addresses = wanted.map(octet => "10.0.0.{octet}")
+  machine.addresses = wanted.map(place => addresses[place])
   machine.check_in()
   expect admitted(machine.installed) == allowed
 }
 
-data Warning is json.Json { from: List<Text>, port: Int, source_host: Text, target_host: Text }
+data Warning is json.Json {
+  from: List<Text>,
+  protocol: Protocol,
+  port: Int,
+  source_host: Text,
+  target_host: Text,
+}
 
-fn set_policy(edit model: Model, app: Int, wishes: List<Wish>) {
-  body = policy(wishes.map(wish => "a{wish.from} tcp {wish.first()}-{wish.last()}"))
-  var after = copy model, lost = Set<Warning>()
-  after.policies[app] = wishes
-  for seen, (source, target) in model.seen {
-    today = (model.hosts[source].apps, model.hosts[target].apps)
-    for (from, to) in [(seen.source_apps, seen.target_apps), today] {
-      if model.allows(from, to, seen.port) and not after.allows(from, to, seen.port) {
-        lost.add(Warning {
-          from: from.map(id => "a{id}"),
-          port: seen.port,
-          source_host: "h{source}",
-          target_host: "h{target}",
-        })
-      }
+fn Model.warning(self, kind: Kind, source: Int, target: Int) -> Warning {
+  Warning {
+    from: @apps_of(kind.from).map(id => "a{id}"),
+    protocol: kind.protocol,
+    port: kind.port,
+    source_host: "h{source}",
+    target_host: "h{target}",
+  }
+}
+
+// The recent connections, as they were made and with the labels that their hosts have now.
+fn Model.connections(self) -> List<(Kind, Warning)> {
+  var found = List<(Kind, Warning)>()
+  for kind, seen in @seen {
+    if @today - seen.day >= 7 { continue }
+    now = Kind { ..kind, from: @hosts[seen.source].labels, to: @hosts[seen.target].labels }
+    for each in [kind, now] { found.push((each, @warning(each, seen.source, seen.target))) }
+  }
+
+  found
+}
+
+fn policy_of(wishes: [Wish]) -> Text {
+  policy(wishes.map(wish => "a{wish.from} {wish.protocol.name} {wish.first()}-{wish.last()}"))
+}
+
+// Returns the status that saving the policy should get too.
+fn test_policy(model: Model, id: Int, wishes: List<Wish>) -> Int {
+  reply = admin().post("/applications/a{id}/policy/test", policy_of(wishes))
+  is_known = wishes.all(wish => model.apps[wish.from] is not none)
+  expect reply.status() == if model.apps[id] is none { 404 } else if is_known { 200 } else { 400 }
+  if reply.status() != 200 { return reply.status() }
+
+  var after = copy model, cut_off = Set<Warning>(), never_allowed = Set<Warning>()
+  if edit after.apps[id] is some(app) { app.wishes = wishes }
+  for (kind, warning) in model.connections() {
+    if after.allows(kind) { continue }
+    if model.allows(kind) {
+      cut_off.add(warning)
+    } else if model.runs(kind.to, id) {
+      never_allowed.add(warning)
     }
   }
 
-  reply = admin().post("/applications/a{app}/policy/test", body)
-  expect Set.of(json.decode<List<Warning>>(reply.json_at("cut_off"))) == lost
-  model = after
-  expect admin().put("/applications/a{app}/policy", body).status() == 200
+  expect Set.of(json.decode<List<Warning>>(reply.json_at("cut_off"))) == cut_off
+  expect Set.of(json.decode<List<Warning>>(reply.json_at("never_allowed"))) == never_allowed
+  200
+}
+
+fn set_policy(edit model: Model, id: Int, wishes: List<Wish>) {
+  status = test_policy(model, id, wishes)
+  expect admin().put("/applications/a{id}/policy", policy_of(wishes)).status() == status
+  if status != 200 { return }
+  if edit model.apps[id] is some(app) { app.wishes = wishes }
+}
+
+fn remove_application(edit model: Model, id: Int) {
+  is_named = [0, 1, 2].any(other => {
+    other != id and model.apps[other] is some(app) and app.wishes.any(wish => wish.from == id)
+  })
+
+  expect admin().delete("/applications/a{id}").status()
+    == if model.apps[id] is none { 404 } else if is_named { 409 } else { 204 }
+  if not is_named { model.apps[id] = none }
 }
 
 fn take_step(edit model: Model, edit machines: List<Machine>, step: Step) {
   match step {
-    :label(id, a, b) => {
-      model.hosts[id].apps = if a == b { [a] } else { [0, 1] }
-      body = json.object().put("labels", ["a{a}", "a{b}"]).finish()
+    :label(id, labels) => {
+      model.hosts[id].labels = labels
+      body = json.object().put("labels", label_names(labels)).finish()
       expect admin().put("/hosts/h{id}/labels", body).status() == 200
     }
     :move(id, a, b) => {
@@ -148,54 +241,77 @@ fn take_step(edit model: Model, edit machines: List<Machine>, step: Step) {
       model.hosts[id] = ModelHost {}
       machines[id] = new_machine(id)
     }
-    :set_policy(app, a, b) => set_policy(edit model, app, [a, b])
-    :connect(id, octet, port) => {
-      expect machines[id].accept("10.0.0.{octet}", port).status() == 200
-      if model.hosts.find_where(host => host.held.has(octet)) is some(source) {
-        seen = Seen {
-          source_apps: model.hosts[source].apps,
-          target_apps: model.hosts[id].apps,
-          port,
-        }
-
-        model.seen[seen] = (source, id)
-      }
+    :define(id, selector) => {
+      body = json.object().put("labels", label_names(selector)).put("owners", List<Text>()).finish()
+      expect admin().put("/applications/a{id}", body).status()
+        == if model.apps[id] is none { 201 } else { 200 }
+      model.apps[id] = ModelApp { selector, wishes: model.apps[id]?.wishes else [] }
+    }
+    :remove(id) => remove_application(edit model, id)
+    :set_policy(id, a, b) => set_policy(edit model, id, [a, b])
+    :clear_policy(id) => set_policy(edit model, id, [])
+    :connect(id, place, protocol, port) => {
+      expect machines[id].accept(addresses[place], port, protocol).status() == 200
+      source = model.hosts.find_where(host => host.held.has(place)) else return
+      kind = Kind { from: model.hosts[source].labels, to: model.hosts[id].labels, protocol, port }
+      model.seen[kind] = Seen { source, target: id, day: model.today }
+    }
+    :wait_four_days => {
+      move_clock(day * 4)
+      model.today += 4
     }
   }
 }
 
-// Generated lists are short, so each run starts with a fleet that's already at work.
+fn compare(model: Model) {
+  for id, host in model.hosts {
+    expect admitted(rules_at(admin().get("/hosts/h{id}/rules"), "rules")) == model.allowed_to(host)
+    status = admin().get("/hosts/h{id}")
+    expect status.json_at("ready") == "{model.is_ready(host)}"
+    expect status.json_at("waiting_for") == json.encode(model.waiting_for(host))
+  }
+
+  for id in 0..3 { _ = test_policy(model, id, []) }
+}
+
+// Each run starts with a fleet that's already at work. h0 and h1 run a0, h2 runs a1, and h3 runs
+// all three, since a2 takes two labels.
 fn opening_steps() -> List<Step> {
-  (low, high) =
-    (Wish { from: 0, one_end: 1, other_end: 2 }, Wish { from: 1, one_end: 3, other_end: 3 })
+  low = Wish { from: 0, protocol: :tcp, one_end: 1, other_end: 2 }
+  high = Wish { from: 1, protocol: :tcp, one_end: 2, other_end: 3 }
   [
-    :label(0, 0, 0),
-    :label(1, 1, 1),
-    :label(2, 0, 1),
+    :define(0, 1),
+    :define(1, 2),
+    :define(2, 3),
+    :label(0, 1),
+    :label(1, 1),
+    :label(2, 2),
+    :label(3, 3),
     :set_policy(1, low, high),
-    :move(0, 1, 1),
-    :move(2, 2, 2),
-    :move(1, 4, 4),
-    :check_in(1),
-    :connect(1, 1, 2),
-    :connect(2, 4, 3),
+    :set_policy(2, Wish { ..low, protocol: :udp }, Wish { ..high, from: 2 }),
+    :move(0, 0, 4),
+    :move(1, 1, 5),
+    :move(2, 3, 3),
+    :move(3, 2, 2),
+    :check_in(2),
+    :check_in(2),
+    :check_in(3),
+    :connect(2, 0, :tcp, 2),
+    :connect(2, 5, :tcp, 2),
+    :connect(3, 4, :udp, 1),
   ]
 }
 
 test "the server agrees with a model that tries every packet" (steps: List<Step>) with scenarios {
-  set_time_limit(120s)
+  set_time_limit(5m)
   with_server(() => {
-    for app in 0..2 { scenes.define("a{app}") }
-    var machines = List.filled_by(3, id => new_machine(id))
-    var model = Model { hosts: List.filled(3, ModelHost {}), policies: [[], []] }
+    var machines = List.filled_by(4, id => new_machine(id))
+    var model = Model { hosts: List.filled(4, ModelHost {}), apps: [none, none, none] }
     for step in opening_steps() { take_step(edit model, edit machines, step) }
+    compare(model)
     for step in steps {
       take_step(edit model, edit machines, step)
-      for id, host in model.hosts {
-        expect admitted(rules_at(admin().get("/hosts/h{id}/rules"), "rules"))
-          == model.allowed_to(host)
-        expect admin().get("/hosts/h{id}").json_at("ready") == "{model.is_ready(host)}"
-      }
+      compare(model)
     }
   })
 }

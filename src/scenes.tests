@@ -1,7 +1,7 @@
 // Helpers for the tests that run the real server on a simulated network, disk and clock.
 import json
 import server/scenarios { Reply, TestClient, as_user }
-import ./firewall { Rule }
+import ./firewall { Protocol, Rule }
 import ./main
 
 const admin_token = "the-administrators-token"
@@ -89,8 +89,9 @@ pub fn Machine.sync(edit self) {
   for _ in 0..2 { @check_in() }
 }
 
-// Reports a TCP connection to this host.
-pub fn Machine.accept(self, source: Str, number: Int) -> Reply {
-  connection = json.object().put("source", source).put("protocol", "tcp").put("port", number)
+// Reports a connection to this host.
+pub fn Machine.accept(self, source: Str, number: Int, protocol: Protocol = :tcp) -> Reply {
+  connection =
+    json.object().put("source", source).put("protocol", protocol.name).put("port", number)
   @client.post("/connections", `{"connections":[` + connection.finish() + "]}")
 }
