@@ -50,6 +50,6 @@
   that neither the current policies nor the new one allow.
 - A host may have 32 labels and 256 addresses, and an application 32 labels, 100 owners and 1,000
   grants. A report may have 5,000 connections, and hosts with the same labels 100,000 in all.
-- A host may have 200,000 rules before they're combined, which is one for each grant and address. A
+- A host may have 200,000 rules, once they're combined. A
   policy that's over that gets 409 `too_many_rules`. If a host goes over later, its check-ins still
   save its report, but get that error and no changes until a policy or the fleet shrinks.

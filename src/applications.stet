@@ -161,7 +161,7 @@ fn with_new_policy(state: State, person: Person, name: Str, new: NewPolicy) -> A
 
   application = Application { ..current, allow: new.allow, revision: current.revision + 1 }
 
-  // This fails if the policy is too large for its hosts to be sent their rules.
-  _ = policies.spell_out(state, policies.permits_of(state, application))
+  allowed = policies.allowed_by(state, policies.permits_of(state, application))
+  if allowed.rules(policies.max_rules).size > policies.max_rules { fail policies.too_many_rules() }
   application
 }

@@ -43,6 +43,7 @@ fn check_in(agent: Agent, request: Request, report: Report) -> Instructions {
   // This can take a while, so it's kept out of the changes, where other writers would wait for it.
   (desired, changes) = database.read(request, state => {
     rules = policies.desired_rules(state, error.found(state.hosts.get(agent.name)).labels)
+      else fail policies.too_many_rules()
     (rules, firewall.changes(report.installed, rules))
   })
 

@@ -1,8 +1,8 @@
-// Firewall rules, and how to combine them. A rule admits inbound packets, and a host denies any
-// packet that none of its rules admits.
+// Firewall rules. A rule admits inbound packets, and a host denies any packet that none of its
+// rules admits.
 import addr { Addr }
 import json { Json }
-import ./ranges { Addresses, Port, Ports, is_at_most, is_just_before, position, sort_key }
+import ./ranges { Addresses, Port, Ports, position }
 
 pub type Protocol = tcp | udp
 
@@ -21,60 +21,9 @@ pub spec fn admits(rules: [Rule], packet: Packet) -> Bool {
   any rule in rules { rule.admits(packet) }
 }
 
-// Joins each source's neighboring ports, and then the neighboring sources that have the same ports.
-// If each rule given has one source, no two in the result overlap or could be joined, and the
-// result depends only on what's admitted. So rewording a policy doesn't disturb any host.
-pub fn combine(take rules: List<Rule>) -> List<Rule> {
-  claim every packet: Packet { admits(result, packet) == admits(old rules, packet) }
-
-  rules.sort_by(rule => (Int(rule.protocol), sort_key(rule.sources.first), rule.ports.first))
-  var by_source = join_runs(rules, :ports)
-  by_source.sort_by(rule => {
-    (Int(rule.protocol), rule.ports.first, rule.ports.last, sort_key(rule.sources.first))
-  })
-
-  join_runs(by_source, :sources)
-}
-
-type Axis = ports | sources
-
-// Joins each rule to the one before it, where it can.
-fn join_runs(rules: [Rule], axis: Axis) -> List<Rule> {
-  claim every packet: Packet { admits(result, packet) == admits(rules, packet) }
-
-  var joined = List<Rule>()
-  for rule in rules {
-    if joined.last() is some(previous) and join(previous, rule, axis) is some(wider) {
-      joined[joined.size - 1] = wider
-    } else {
-      joined.push(rule)
-    }
-  }
-
-  joined
-}
-
-// Returns one rule in place of two, if they differ only along `axis`, and the second starts inside
-// the first or just after it.
-fn join(a: Rule, b: Rule, axis: Axis) -> Rule? {
-  claim if result is some(wider) {
-    every packet: Packet {
-      wider.admits(packet) == (a.admits(packet) or b.admits(packet))
-    }
-  }
-
-  if a.protocol != b.protocol { return none }
-  match axis {
-    :ports => {
-      if a.sources != b.sources { return none }
-      if not (a.ports.first <= b.ports.first <= a.ports.last + 1) { return none }
-      Rule { ..a, ports: Ports { first: a.ports.first, last: max(a.ports.last, b.ports.last) } }
-    }
-    :sources => {
-      if a.ports != b.ports or not is_just_before(a.sources.last, b.sources.first) { return none }
-      Rule { ..a, sources: Addresses { first: a.sources.first, last: b.sources.last } }
-    }
-  }
+// The order in which a host's rules are listed.
+pub fn Rule.sort_key(self) -> (Int, Int, Int, (Bool, u64, u64)) {
+  (Int(@protocol), @ports.first, @ports.last, ranges.sort_key(@sources.first))
 }
 
 pub data Changes { add: List<Rule>, remove: List<Rule> }

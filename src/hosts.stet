@@ -73,6 +73,7 @@ data RulesView is Json { rules: List<Rule>, in_sync: Bool }
 fn show_rules(_: Person, request: Request, name: Name) -> RulesView {
   database.read(request, state => {
     rules = policies.desired_rules(state, error.found(state.hosts.get(name)).labels)
+      else fail policies.too_many_rules()
     pending = state.installed.read(name, installed => firewall.changes(installed, rules))
     RulesView { rules, in_sync: pending == Changes { add: [], remove: [] } }
   })

@@ -1,6 +1,7 @@
 // What the policies allow, and the rules that each host should therefore have.
 import addr { Addr }
 import error
+import ./combining { Allowed, Run, Service, Services, ends_before, in_runs, is_compact, serves }
 import ./firewall { Packet, Protocol, Rule, admits }
 import ./names { Label, Labels }
 import ./ranges { Addresses, Port, Ports }
@@ -72,14 +73,19 @@ pub fn hosts_of(state: State, selector: Selector) -> List<Text> {
     result.has(name) == (state.hosts.row(name) is some(host) and picks(selector, host.labels))
   }
 
-  rarest = selector.min_by(label => state.hosts.count_by(it => it.label, label))
-    else panic("a selector has a label")
   var found = List<Text>()
-  for row in state.hosts.all_with_key(it => it.label, rarest) {
+  for row in state.hosts.all_with_key(it => it.label, rarest_label(state, selector)) {
     if row.read(host => picks(selector, host.labels)) { found.push(row.key()) }
   }
 
   found
+}
+
+fn rarest_label(state: State, selector: Selector) -> Label {
+  claim selector.has(result)
+
+  selector.min_by(label => state.hosts.count_by(it => it.label, label))
+    else panic("a selector has a label")
 }
 
 // A grant, with the labels of the application that it's for in place of that one's name.
@@ -128,98 +134,165 @@ pub fn permits_to(state: State, target: [Label]) -> List<Permit> {
   permits
 }
 
-fn addresses_of(state: State, selector: Selector) -> List<Addr> {
-  claim every address: Addr {
-    result.has(address) == any name: Text {
-      state.hosts.row(name) is some(host)
-        and picks(selector, host.labels)
-        and host.addresses.has(address)
+spec fn is_permitted(permits: [Permit], source: [Label], protocol: Protocol, port: Int) -> Bool {
+  permits.any(permit => permit.allows(source, protocol, port))
+}
+
+// What the permits let a host with these labels reach.
+fn services_for(permits: [Permit], source: [Label]) -> Services {
+  claim every protocol: Protocol, port: Int {
+    serves(result.items, protocol, port) == is_permitted(permits, source, protocol, port)
+  }
+
+  combining.join_ports(permits
+    .filter(permit => picks(permit.from, source))
+    .map(permit => Service { protocol: permit.protocol, ports: permit.ports }))
+}
+
+// Hosts that differ only in labels that no permit asks for share one answer.
+type ServiceCache {
+  permits: List<Permit>,
+  asked_for: Set<Label>,
+  known: Map<List<Label>, Frozen<Services>> = Map(),
+}
+  claim every permit in @permits {
+    every label in permit.from { @asked_for.has(label) }
+  }
+  claim every labels, services in @known {
+    every protocol: Protocol, port: Int {
+      serves(services.items, protocol, port) == is_permitted(@permits, labels, protocol, port)
     }
   }
 
-  var addresses = List<Addr>()
-  members = hosts_of(state, selector)
-  for at, name in members {
-    invariant every address: Addr {
-      addresses.has(address) == any done in members[..at] {
-        state.hosts.row(done) is some(earlier) and earlier.addresses.has(address)
+fn ServiceCache.get(edit self, source: [Label]) -> Frozen<Services> {
+  claim @permits == old @permits
+  claim every protocol: Protocol, port: Int {
+    serves(result.items, protocol, port) == is_permitted(@permits, source, protocol, port)
+  }
+
+  labels = source.filter(label => @asked_for.has(label))
+  if @known.get(labels) is some(services) { return services }
+  services = Frozen.of(services_for(@permits, labels))
+  @known[labels] = services
+  services
+}
+
+spec fn is_permitted_from(state: State, permits: [Permit], name: Str, packet: Packet) -> Bool {
+  state.hosts.row(name) is some(host)
+    and host.addresses.has(packet.source)
+    and is_permitted(permits, host.labels, packet.protocol, packet.port)
+}
+
+// The packets that the permits let in from the addresses that hosts have now.
+pub fn allowed_by(state: State, permits: [Permit]) -> Allowed {
+  claim every packet: Packet {
+    result.has(packet) == any name: Text { is_permitted_from(state, permits, name, packet) }
+  }
+
+  selectors = Set.of(permits.map(permit => permit.from)).keys()
+  var cache = ServiceCache { permits, asked_for: Set.of(selectors.flat_map(selector => selector)) }
+  var runs = List<Run>(), added = Set<Text>()
+  for at, selector in selectors {
+    invariant cache.permits == permits
+    invariant are_runs_of(state, permits, added, runs)
+    invariant every name: Text {
+      if selectors[..at].any(done => is_picked(state, done, name)) { added.has(name) }
+    }
+
+    add_runs(state, selector, edit cache, edit added, edit runs)
+  }
+
+  Allowed.of(runs)
+}
+
+spec fn is_picked(state: State, selector: Selector, name: Str) -> Bool {
+  state.hosts.row(name) is some(host) and picks(selector, host.labels)
+}
+
+spec fn are_runs_of(state: State, permits: [Permit], names: Set<Text>, runs: [Run]) -> Bool {
+  every packet: Packet {
+    in_runs(runs, packet) == any name: Text {
+      names.has(name) and is_permitted_from(state, permits, name, packet)
+    }
+  }
+}
+
+// Adds a run for each address of the hosts that the selector picks, unless they've been added.
+fn add_runs(
+  state: State,
+  selector: Selector,
+  edit cache: ServiceCache,
+  edit added: Set<Text>,
+  edit runs: List<Run>,
+) {
+  proved require are_runs_of(state, cache.permits, added, runs)
+  claim cache.permits == old cache.permits and are_runs_of(state, cache.permits, added, runs)
+  claim every name: Text {
+    if (old added).has(name) or is_picked(state, selector, name) { added.has(name) }
+  }
+
+  for row in state.hosts.all_with_key(it => it.label, rarest_label(state, selector)) {
+    invariant cache.permits == old cache.permits and are_runs_of(state, cache.permits, added, runs)
+    invariant every name: Text {
+      if (old added).has(name) or is_picked(state, selector, name) {
+        added.has(name) or (is_picked(state, selector, name) and _rest.rows_left().has(name))
       }
     }
 
-    host = state.hosts.get(name) else panic("it was just found")
-    addresses.extend(host.addresses)
-  }
-
-  addresses
-}
-
-fn Permit.rules_for(self, addresses: [Addr]) -> List<Rule> {
-  claim every packet: Packet {
-    admits(result, packet)
-      == (addresses.has(packet.source)
-        and @protocol == packet.protocol
-        and @ports.first <= packet.port <= @ports.last)
-  }
-
-  addresses.map(address => {
-    Rule {
-      protocol: @protocol,
-      sources: Addresses { first: address, last: address },
-      ports: @ports,
+    (name, host) = (row.key(), row.value())
+    if picks(selector, host.labels) and not added.has(name) {
+      added.add(name)
+      runs.append(runs_for(host.addresses, cache.get(host.labels)))
     }
-  })
+  }
 }
 
-// The most rules that one host may have before they're combined. It bounds the work of a check-in,
-// and lets any host's rules fit in its next report.
+fn runs_for(addresses: [Addr], services: Frozen<Services>) -> List<Run> {
+  claim every packet: Packet {
+    in_runs(result, packet)
+      == (addresses.has(packet.source) and serves(services.items, packet.protocol, packet.port))
+  }
+
+  addresses.map(address => Run { sources: Addresses { first: address, last: address }, services })
+}
+
+// ## A host's rules
+
+// The most rules that one host may have. It lets any host's rules fit in its next report.
 pub const max_rules = 200_000
 
-spec fn Permit.admits(self, state: State, packet: Packet) -> Bool {
+pub fn too_many_rules() -> error.Error {
+  error.conflict("A host would need over {max_rules} rules.", code: "too_many_rules")
+}
+
+// Whether the policies let some enrolled host send this packet to one with the labels `target`.
+pub spec fn should_admit(state: State, target: [Label], packet: Packet) -> Bool {
   any name: Text {
     state.hosts.row(name) is some(host)
       and host.addresses.has(packet.source)
-      and @allows(host.labels, packet.protocol, packet.port)
+      and allows(state, host.labels, target, packet.protocol, packet.port)
   }
 }
 
-// Returns a rule for each permit and each address that it's for.
-pub fn spell_out(state: State, permits: [Permit]) -> List<Rule> {
-  claim if succeeds {
-    every packet: Packet {
-      admits(result, packet) == permits.any(permit => permit.admits(state, packet))
-    }
+// Whether these are fully combined rules for all that the policies allow, up to some address.
+spec fn is_start_of_rules(state: State, target: [Label], rules: [Rule]) -> Bool {
+  is_compact(rules) and every packet: Packet {
+    admits(rules, packet)
+      == (should_admit(state, target, packet) and not ends_before(rules, packet.source))
   }
-
-  var rules = List<Rule>()
-  for permit in permits {
-    addresses = addresses_of(state, permit.from)
-    if rules.size + addresses.size > max_rules {
-      fail error.conflict("A host would need over {max_rules} rules.", code: "too_many_rules")
-    }
-
-    rules.append(permit.rules_for(addresses))
-  }
-
-  rules
 }
 
-// The rules that a host with these labels should have. They're never stored, so an address that no
-// host has any longer is gone from them at once.
-pub fn desired_rules(state: State, labels: [Label]) -> List<Rule> {
-  claim if succeeds {
-    every packet: Packet {
-      admits(result, packet) == any name: Text {
-        state.hosts.row(name) is some(host)
-          and host.addresses.has(packet.source)
-          and allows(state, host.labels, labels, packet.protocol, packet.port)
-      }
-    }
+// The rules that a host with these labels should have, or none if that's over the limit. They're
+// never stored, so an address that no host has any longer is gone from them at once.
+pub fn desired_rules(state: State, labels: [Label], limit: Size = max_rules) -> List<Rule>? {
+  claim if result is some(rules) {
+    every packet: Packet { admits(rules, packet) == should_admit(state, labels, packet) }
   }
 
   // Whatever the policies say, an address that belongs to no enrolled host isn't let in.
-  claim if succeeds {
+  claim if result is some(rules) {
     every packet: Packet {
-      if admits(result, packet) {
+      if admits(rules, packet) {
         any name: Text {
           state.hosts.row(name) is some(host) and host.addresses.has(packet.source)
         }
@@ -227,5 +300,17 @@ pub fn desired_rules(state: State, labels: [Label]) -> List<Rule> {
     }
   }
 
-  firewall.combine(spell_out(state, permits_to(state, labels)))
+  claim if result is some(rules) { rules.size <= limit and is_compact(rules) }
+
+  // They're refused only if there are too many even when they're combined.
+  claim if result is none {
+    any rules: List<Rule> {
+      rules.size > limit and is_start_of_rules(state, labels, rules)
+    }
+  }
+
+  rules = allowed_by(state, permits_to(state, labels)).rules(limit)
+  prove is_start_of_rules(state, labels, rules)
+  if rules.size > limit { return none }
+  rules.sorted_by(rule => rule.sort_key())
 }

@@ -1,5 +1,5 @@
 import server/scenarios
-import ./scenes { admin, allow, define, desired, enroll, report, with_server }
+import ./scenes { admin, allow, boot, define, desired, enroll, in_words, report, with_server }
 
 test "rules follow addresses, labels and retirements" with scenarios {
   with_server(() => {
@@ -30,5 +30,26 @@ test "a host runs an application only if it has all of its labels" with scenario
     _ = report(enroll("trial", ["web", "env=test"]), ["10.0.0.2"])
     _ = report(enroll("other", ["env=prod"]), ["10.0.0.3"])
     expect desired("db1") == ["udp 10.0.0.1 53"]
+  })
+}
+
+test "2,048 neighbors on 100 ports take 100 rules, and the first can be retired" with scenarios {
+  with_server(() => {
+    for name in ["web", "api", "db"] { define(name) }
+    ports = List.filled_by(100, i => 1000 + 2 * i)
+    allow("db", ports.map(port => "web tcp {port}") + ports.map(port => "api tcp {port}"))
+    _ = boot("first", ["web"], ["10.100.0.1"])
+    var db1 = boot("db1", ["db"], ["10.200.0.1"])
+
+    // Either they're all web's, or the two applications take turns.
+    other = each("web", "api")
+    for i in 0..16 {
+      addresses = List.filled_by(128, at => "10.0.{i / 2}.{2 * at + i % 2}")
+      _ = boot("h{i}", if i % 2 == 0 { ["web"] } else { [other] }, addresses)
+    }
+
+    expect admin().delete("/hosts/first").status() == 204
+    db1.check_in()
+    expect in_words(db1.installed) == ports.map(port => "tcp 10.0.0.0-10.0.7.255 {port}")
   })
 }

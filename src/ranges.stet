@@ -79,6 +79,21 @@ pub fn Addresses.has(self, address: Addr) -> Bool {
   is_at_most(@first, address) and is_at_most(address, @last)
 }
 
+// Returns one range in place of two, if `next` starts just after this one ends.
+pub fn Addresses.joined(self, next: Addresses) -> Addresses? {
+  claim match result {
+    some(both) =>
+      both.first == @first and both.last == next.last and is_just_before(@last, next.first)
+    none => not is_just_before(@last, next.first)
+  }
+
+  if is_just_before(@last, next.first) {
+    Addresses { first: @first, last: next.last }
+  } else {
+    none
+  }
+}
+
 pub Addresses is Shown {
   fn text(self) -> Text {
     if @first == @last { "{@first}" } else { "{@first}-{@last}" }

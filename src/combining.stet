@@ -1,0 +1,249 @@
+// Turns what each address may reach into rules that can't be combined any further.
+import addr { Addr }
+import ./firewall { Packet, Protocol, Rule, admits }
+import ./ranges { Addresses, Ports, is_at_most, is_just_before, position, sort_key }
+
+// ## Joining ports
+
+pub data Service { protocol: Protocol, ports: Ports }
+
+pub spec fn serves(services: [Service], protocol: Protocol, port: Int) -> Bool {
+  any service in services {
+    service.protocol == protocol and service.ports.first <= port <= service.ports.last
+  }
+}
+
+// Whether `b` comes after `a`, and doesn't touch it.
+spec fn leaves_gap(a: Service, b: Service) -> Bool {
+  (a.protocol is :tcp and b.protocol is :udp)
+    or (a.protocol == b.protocol and a.ports.last + 1 < b.ports.first)
+}
+
+// All that one source may reach.
+pub type Services { pub readonly items: List<Service> }
+  claim every i in 0..@items.size {
+    every j in i + 1..@items.size { leaves_gap(@items[i], @items[j]) }
+  }
+
+pub fn join_ports(given: [Service]) -> Services {
+  claim every protocol: Protocol, port: Int {
+    serves(result.items, protocol, port) == serves(given, protocol, port)
+  }
+
+  in_order = given.sorted_by(service => (service.protocol is :udp, service.ports.first))
+  var items = List<Service>()
+  for at, service in in_order {
+    invariant every protocol: Protocol, port: Int {
+      serves(items, protocol, port) == serves(in_order[..at], protocol, port)
+    }
+
+    invariant every i in 0..items.size {
+      every j in i + 1..items.size { leaves_gap(items[i], items[j]) }
+    }
+
+    invariant if items.last() is some(previous) {
+      every later in in_order[at..] {
+        (previous.protocol is :tcp and later.protocol is :udp)
+          or (previous.protocol == later.protocol and previous.ports.first <= later.ports.first)
+      }
+    }
+
+    if items.last() is some(previous)
+        and previous.protocol == service.protocol
+        and service.ports.first <= previous.ports.last + 1 {
+      ports = Ports {
+        first: previous.ports.first,
+        last: max(previous.ports.last, service.ports.last),
+      }
+
+      items[items.size - 1] = Service { protocol: service.protocol, ports }
+    } else {
+      items.push(service)
+    }
+  }
+
+  Services { items }
+}
+
+// ## Joining addresses
+
+// Neighboring addresses that may all reach the same services.
+pub data Run { sources: Addresses, services: Frozen<Services> }
+
+pub spec fn Run.has(self, packet: Packet) -> Bool {
+  position(@sources.first) <= position(packet.source) <= position(@sources.last)
+    and serves(@services.items, packet.protocol, packet.port)
+}
+
+pub spec fn in_runs(runs: [Run], packet: Packet) -> Bool {
+  any run in runs { run.has(packet) }
+}
+
+// The packets that a host should admit. This stays small even if it would take too many rules,
+// since runs share their services.
+pub type Allowed { pub readonly runs: List<Run> }
+  claim every i in 0..@runs.size {
+    every j in i + 1..@runs.size {
+      position(@runs[i].sources.last) < position(@runs[j].sources.first)
+    }
+  }
+
+pub spec fn Allowed.has(self, packet: Packet) -> Bool { in_runs(@runs, packet) }
+
+// No address may be given twice.
+pub fn Allowed.of(given: [Run]) -> Allowed {
+  claim every packet: Packet { result.has(packet) == in_runs(given, packet) }
+
+  in_order = given.sorted_by(run => sort_key(run.sources.first))
+  var runs = List<Run>()
+  for at, run in in_order {
+    invariant every packet: Packet { in_runs(runs, packet) == in_runs(in_order[..at], packet) }
+    invariant every i in 0..runs.size {
+      every j in i + 1..runs.size {
+        position(runs[i].sources.last) < position(runs[j].sources.first)
+      }
+    }
+
+    if runs.last() is some(previous) {
+      if is_at_most(run.sources.first, previous.sources.last) {
+        panic("no two hosts have one address")
+      }
+
+      if previous.services == run.services
+          and previous.sources.joined(run.sources) is some(sources) {
+        runs[runs.size - 1] = Run { sources, services: run.services }
+        continue
+      }
+    }
+
+    runs.push(run)
+  }
+
+  Allowed { runs }
+}
+
+// ## Making rules
+
+// Two rules for the same source leave a gap between their ports, and two for the same ports leave
+// one between their sources. So they don't overlap, and no one rule could stand for both.
+pub spec fn are_apart(a: Rule, b: Rule) -> Bool {
+  gap = if a.ports == b.ports { 1 } else { 0 }
+  a.protocol != b.protocol
+    or a.ports.last + 1 < b.ports.first
+    or b.ports.last + 1 < a.ports.first
+    or position(a.sources.last) + gap < position(b.sources.first)
+    or position(b.sources.last) + gap < position(a.sources.first)
+}
+
+pub spec fn is_compact(rules: [Rule]) -> Bool {
+  every i in 0..rules.size {
+    every j in 0..rules.size { i == j or are_apart(rules[i], rules[j]) }
+  }
+}
+
+// Returns the rules that admit these packets. They depend only on what's admitted, so rewording a
+// policy doesn't disturb any host. It goes up through the addresses, and stops at the first that
+// takes it over the limit.
+pub fn Allowed.rules(self, limit: Size) -> List<Rule> {
+  claim is_compact(result)
+  claim every packet: Packet {
+    if admits(result, packet) { @has(packet) }
+  }
+
+  claim every packet: Packet {
+    if @has(packet) and not admits(result, packet) {
+      result.size > limit and ends_before(result, packet.source)
+    }
+  }
+
+  var joiner = Joiner {}
+  for at, run in @runs {
+    invariant joiner.is_tidy()
+    invariant every packet: Packet { admits(joiner.rules, packet) == in_runs(@runs[..at], packet) }
+    invariant every later in @runs[at..] { ends_before(joiner.rules, later.sources.first) }
+
+    if joiner.rules.size > limit { return joiner.rules }
+    joiner.add_run(run)
+  }
+
+  joiner.rules
+}
+
+pub spec fn ends_before(rules: [Rule], address: Addr) -> Bool {
+  every rule in rules { position(rule.sources.last) < position(address) }
+}
+
+// `latest` has the position of each service's latest rule, which the next may be able to widen.
+type Joiner { rules: List<Rule> = [], latest: Map<Service, Size> = Map() }
+
+fn service_of(rule: Rule) -> Service { Service { protocol: rule.protocol, ports: rule.ports } }
+
+spec fn Joiner.is_tidy(self) -> Bool {
+  is_compact(@rules)
+    and (every service, at in @latest { at < @rules.size and service_of(@rules[at]) == service })
+    and every rule in @rules {
+      @latest.get(service_of(rule)) is some(at)
+        and at < @rules.size
+        and position(rule.sources.last) <= position(@rules[at].sources.last)
+    }
+}
+
+fn Joiner.add_run(edit self, run: Run) {
+  proved require @is_tidy() and ends_before(@rules, run.sources.first)
+  claim @is_tidy()
+  claim every rule in @rules { position(rule.sources.last) <= position(run.sources.last) }
+  claim every packet: Packet {
+    admits(@rules, packet) == (admits(old @rules, packet) or run.has(packet))
+  }
+
+  services = run.services.items
+  for at, service in services {
+    invariant @is_tidy()
+    invariant every packet: Packet {
+      admits(@rules, packet)
+        == (admits(old @rules, packet)
+          or (run.sources.has(packet.source)
+            and serves(services[..at], packet.protocol, packet.port)))
+    }
+
+    invariant every rule in @rules {
+      position(rule.sources.last) < position(run.sources.first)
+        or (rule.sources.last == run.sources.last
+          and every later in services[at..] { leaves_gap(service_of(rule), later) })
+    }
+
+    @add(Rule { protocol: service.protocol, sources: run.sources, ports: service.ports })
+  }
+}
+
+fn Joiner.add(edit self, rule: Rule) {
+  claim every packet: Packet {
+    admits(@rules, packet) == (admits(old @rules, packet) or rule.admits(packet))
+  }
+
+  claim every each in @rules {
+    (old @rules).has(each)
+      or (service_of(each) == service_of(rule) and each.sources.last == rule.sources.last)
+  }
+
+  claim if (old self).is_tidy() and comes_next(old @rules, rule) { @is_tidy() }
+
+  if @latest.get(service_of(rule)) is some(at) and join(@rules[at], rule) is some(wider) {
+    @rules[at] = wider
+  } else {
+    @latest[service_of(rule)] = @rules.size
+    @rules.push(rule)
+  }
+}
+
+spec fn comes_next(rules: [Rule], next: Rule) -> Bool {
+  every rule in rules {
+    position(rule.sources.last) < position(next.sources.first)
+      or leaves_gap(service_of(rule), service_of(next))
+  }
+}
+
+fn join(a: Rule, b: Rule) -> Rule? {
+  if service_of(a) != service_of(b) { return none }
+  Rule { ..a, sources: try a.sources.joined(b.sources) }
+}

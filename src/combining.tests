@@ -1,0 +1,71 @@
+import ./sample_rules { SmallRule, count_admitting, parse_rule, parse_rules }
+
+// Each rule has to have one source.
+fn allowed_by(rules: [Rule]) -> Allowed {
+  var by_source = Map<Addresses, List<Service>>()
+  for rule in rules {
+    by_source.get_or_insert(rule.sources, []).push(service_of(rule))
+  }
+
+  Allowed.of(by_source.map((sources, given) => Run {
+    sources,
+    services: Frozen.of(join_ports(given)),
+  }))
+}
+
+fn combine(rules: [Rule]) -> List<Rule> {
+  allowed_by(rules).rules(1000).sorted_by(rule => rule.sort_key())
+}
+
+test "neighboring addresses and ports are combined" {
+  rules = parse_rules("tcp 10.0.1.0 81, tcp 10.0.0.255 80-81, tcp 10.0.1.0 80, tcp 10.0.1.0 80")
+  expect combine(rules) == parse_rules("tcp 10.0.0.255-10.0.1.0 80-81")
+}
+
+test "rules aren't combined across a gap, a protocol or a family" {
+  rules = parse_rules(
+    each(
+      "tcp 10.0.0.1 80, tcp 10.0.0.3 80",
+      "tcp 10.0.0.1 80, tcp 10.0.0.1 82",
+      "tcp 10.0.0.1 80, tcp 10.0.0.2 81",
+      "tcp 10.0.0.1 80, udp 10.0.0.1 81",
+      "tcp 255.255.255.255 80, tcp :: 80",
+    )
+  )
+
+  expect combine(rules) == rules
+}
+
+test "combined rules admit the same packets, by one rule each, and can't be combined further" (
+  small: List<SmallRule>,
+) {
+  given = small.map(each => each.rule())
+  combined = combine(given)
+  var singles = List<Rule>()
+  for protocol in Protocol.all {
+    for source in 0..=7 {
+      for port in 0..=7 {
+        is_admitted = count_admitting(given, protocol, source, port) > 0
+        expect count_admitting(combined, protocol, source, port) == if is_admitted { 1 } else { 0 }
+        if is_admitted {
+          singles.push(parse_rule("{protocol.name} 0.0.0.{source} {port}"))
+        }
+      }
+    }
+  }
+
+  expect combine(singles) == combined
+  for a in combined {
+    for b in combined {
+      touch = a.protocol == b.protocol and a.ports.first <= b.ports.first <= a.ports.last + 1
+      expect a == b or (not (touch and a.sources == b.sources) and join(a, b) is none)
+    }
+  }
+}
+
+test "the limit counts rules once they're combined" (small: List<SmallRule>) {
+  allowed = allowed_by(small.map(each => each.rule()))
+  whole = allowed.rules(1000)
+  expect allowed.rules(whole.size) == whole
+  for limit in 0..whole.size { expect allowed.rules(limit).size > limit }
+}
