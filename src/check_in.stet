@@ -6,6 +6,7 @@ import server/http { Request }
 import server/verbs { Verbs }
 import ./access { Agent }
 import ./firewall { Rule }
+import ./plans
 import ./policies
 import ./ranges
 import ./state { database, Host, RuleSets, State }
@@ -30,7 +31,14 @@ type InstalledRules = List<Rule>
   where it.size <= policies.max_rules, "must have at most 200000 rules"
 
 data Report is Json { addresses: ReportedAddresses, installed: InstalledRules }
-data Instructions is Json { add: List<Rule>, remove: List<Rule>, contested: List<Addr> }
+
+// `partial` is sent only if the host needs too many rules, so that these just take access away.
+data Instructions is Json {
+  add: List<Rule>,
+  remove: List<Rule>,
+  contested: List<Addr>,
+  partial: Bool?,
+}
 
 // A check-in is safe to repeat, and a stored reply would be out of date, so this doesn't use
 // `database.write` and its idempotency keys.
@@ -41,10 +49,8 @@ fn check_in(agent: Agent, request: Request, report: Report) -> Instructions {
   })
 
   // This can take a while, so it's kept out of the changes, where other writers would wait for it.
-  (desired, changes) = database.read(request, state => {
-    rules = policies.desired_rules(state, error.found(state.hosts.get(agent.name)).labels)
-      else fail policies.too_many_rules()
-    (rules, firewall.changes(report.installed, rules))
+  plan = database.read(request, state => {
+    plans.of(state, error.found(state.hosts.get(agent.name)).labels, report.installed)
   })
 
   // This has to be saved before the host can act on it, or a rule that it has removed could still
@@ -54,10 +60,16 @@ fn check_in(agent: Agent, request: Request, report: Report) -> Instructions {
       fail error.conflict("This host has checked in again since.", code: "superseded")
     }
 
-    save_rules(edit state.sent, agent.name, desired)
+    save_rules(edit state.sent, agent.name, plan.rules)
   })
 
-  Instructions { add: changes.add, remove: changes.remove, contested: host.contested }
+  if not plan.is_whole and plan.changes.remove.is_empty() { fail policies.too_many_rules() }
+  Instructions {
+    add: plan.changes.add,
+    remove: plan.changes.remove,
+    contested: host.contested,
+    partial: if plan.is_whole { none } else { true },
+  }
 }
 
 // Most check-ins change no rules, and then there's no need to write them to the disk again.

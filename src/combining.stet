@@ -247,3 +247,85 @@ fn join(a: Rule, b: Rule) -> Rule? {
   if service_of(a) != service_of(b) { return none }
   Rule { ..a, sources: try a.sources.joined(b.sources) }
 }
+
+// ## Trimming rules
+
+// Cuts out of these rules whatever isn't allowed. It stops once it's over the limit.
+pub fn Allowed.trim(self, rules: [Rule], limit: Size) -> List<Rule> {
+  claim every packet: Packet {
+    if admits(result, packet) { admits(rules, packet) and @has(packet) }
+  }
+
+  claim result.size > limit or every packet: Packet {
+    if admits(rules, packet) and @has(packet) { admits(result, packet) }
+  }
+
+  var joiner = Joiner {}
+  for done, rule in rules {
+    invariant every packet: Packet {
+      admits(joiner.rules, packet) == (admits(rules[..done], packet) and @has(packet))
+    }
+
+    runs = @runs_within(rule.sources)
+    for at, run in runs {
+      invariant every packet: Packet {
+        admits(joiner.rules, packet)
+          == ((admits(rules[..done], packet) and @has(packet))
+            or (rule.admits(packet) and in_runs(runs[..at], packet)))
+      }
+
+      if joiner.rules.size > limit { return joiner.rules }
+      joiner.add_overlap(rule, run)
+    }
+  }
+
+  joiner.rules
+}
+
+fn Allowed.runs_within(self, sources: Addresses) -> [Run] {
+  claim every packet: Packet {
+    if sources.has(packet.source) { in_runs(result, packet) == @has(packet) }
+  }
+
+  later = @runs[@runs.partition_point(run => not is_at_most(sources.first, run.sources.last))..]
+  later[..later.partition_point(run => is_at_most(run.sources.first, sources.last))]
+}
+
+fn Services.within(self, wanted: Service) -> [Service] {
+  claim every port: Int {
+    if wanted.ports.has(port) {
+      serves(result, wanted.protocol, port) == serves(@items, wanted.protocol, port)
+    }
+  }
+
+  later = @items[@items.partition_point(service => ends_sooner(service, wanted))..]
+  later[..later.partition_point(service => not ends_sooner(wanted, service))]
+}
+
+fn ends_sooner(a: Service, b: Service) -> Bool {
+  (a.protocol is :tcp and b.protocol is :udp)
+    or (a.protocol == b.protocol and a.ports.last < b.ports.first)
+}
+
+fn Joiner.add_overlap(edit self, rule: Rule, run: Run) {
+  claim every packet: Packet {
+    admits(@rules, packet)
+      == (admits(old @rules, packet) or (rule.admits(packet) and run.has(packet)))
+  }
+
+  sources = rule.sources.overlap(run.sources) else return
+  services = run.services.within(service_of(rule))
+  for at, service in services {
+    invariant every packet: Packet {
+      admits(@rules, packet)
+        == (admits(old @rules, packet)
+          or (rule.admits(packet)
+            and sources.has(packet.source)
+            and serves(services[..at], packet.protocol, packet.port)))
+    }
+
+    if service.protocol == rule.protocol and rule.ports.overlap(service.ports) is some(ports) {
+      @add(Rule { protocol: rule.protocol, sources, ports })
+    }
+  }
+}

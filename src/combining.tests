@@ -69,3 +69,10 @@ test "the limit counts rules once they're combined" (small: List<SmallRule>) {
   expect allowed.rules(whole.size) == whole
   for limit in 0..whole.size { expect allowed.rules(limit).size > limit }
 }
+
+test "trimming leaves the rules that are allowed as they were" (small: List<SmallRule>) {
+  given = small.map(each => each.rule())
+  rules = combine(given)
+  expect allowed_by(given + parse_rules("tcp 0.0.0.7 1-6, udp 0.0.0.3 4")).trim(rules, 1000)
+    == rules
+}

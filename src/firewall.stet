@@ -41,7 +41,7 @@ pub fn changes(installed: [Rule], desired: [Rule]) -> Changes {
 
   (present, wanted) = (Set.of(installed), Set.of(desired))
   Changes {
-    add: desired.filter(rule => not present.has(rule)),
+    add: wanted.filter(rule => not present.has(rule)).keys(),
     remove: installed.filter(rule => not wanted.has(rule)),
   }
 }

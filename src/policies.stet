@@ -282,6 +282,12 @@ spec fn is_start_of_rules(state: State, target: [Label], rules: [Rule]) -> Bool 
   }
 }
 
+pub spec fn needs_over(state: State, target: [Label], limit: Int) -> Bool {
+  any rules: List<Rule> {
+    rules.size > limit and is_start_of_rules(state, target, rules)
+  }
+}
+
 // The rules that a host with these labels should have, or none if that's over the limit. They're
 // never stored, so an address that no host has any longer is gone from them at once.
 pub fn desired_rules(state: State, labels: [Label], limit: Size = max_rules) -> List<Rule>? {
@@ -303,11 +309,7 @@ pub fn desired_rules(state: State, labels: [Label], limit: Size = max_rules) -> 
   claim if result is some(rules) { rules.size <= limit and is_compact(rules) }
 
   // They're refused only if there are too many even when they're combined.
-  claim if result is none {
-    any rules: List<Rule> {
-      rules.size > limit and is_start_of_rules(state, labels, rules)
-    }
-  }
+  claim if result is none { needs_over(state, labels, limit) }
 
   rules = allowed_by(state, permits_to(state, labels)).rules(limit)
   prove is_start_of_rules(state, labels, rules)

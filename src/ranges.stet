@@ -8,6 +8,11 @@ pub data Ports { first: Port, last: Port } where first <= last
 
 pub fn Ports.has(self, number: Int) -> Bool { @first <= number <= @last }
 
+pub fn Ports.overlap(self, other: Ports) -> Ports? {
+  (first, last) = (max(@first, other.first), min(@last, other.last))
+  if first <= last { Ports { first, last } } else { none }
+}
+
 pub Ports is Shown {
   fn text(self) -> Text {
     if @first == @last { "{@first}" } else { "{@first}-{@last}" }
@@ -92,6 +97,16 @@ pub fn Addresses.joined(self, next: Addresses) -> Addresses? {
   } else {
     none
   }
+}
+
+pub fn Addresses.overlap(self, other: Addresses) -> Addresses? {
+  claim every address: Addr {
+    (result is some(both) and both.has(address)) == (@has(address) and other.has(address))
+  }
+
+  first = if is_at_most(@first, other.first) { other.first } else { @first }
+  last = if is_at_most(@last, other.last) { @last } else { other.last }
+  if is_at_most(first, last) { Addresses { first, last } } else { none }
 }
 
 pub Addresses is Shown {

@@ -108,6 +108,15 @@ def most_rules():
     # The fleet can outgrow a policy after it's saved.
     check_in(client, addresses)
     assert check_in(target, ["10.9.0.1"], status=409)["error"] == "too_many_rules"
+    assert check_in(target, ["10.9.0.1"], rules, status=409)["error"] == "too_many_rules"
+
+    # The host then gains nothing, but an address that's given up still leaves its rules.
+    check_in(client, addresses[1:])
+    with timed("take an address out of them while they're over the limit"):
+        changes = check_in(target, ["10.9.0.1"], rules)
+    gone = [rule for rule in rules if rule["sources"] == addresses[0]]
+    assert len(gone) == 1000
+    assert changes == {"add": [], "remove": gone, "contested": [], "partial": True}
     call("PUT", "/applications/wide/policy", {"allow": []})
     assert check_in(target, ["10.9.0.1"])["add"] == []
 
