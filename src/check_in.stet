@@ -6,7 +6,7 @@ import server/http { Request }
 import server/verbs { Verbs }
 import ./access { Agent }
 import ./firewall { Rule }
-import ./plans
+import ./plans { Plan }
 import ./policies
 import ./ranges
 import ./state { database, Host, RuleSets, State }
@@ -44,25 +44,21 @@ data Instructions is Json {
 // `database.write` and its idempotency keys.
 fn check_in(agent: Agent, request: Request, report: Report) -> Instructions {
   host = database.change(agent.caller, (state, tx) => {
-    save_rules(edit state.installed, agent.name, report.installed)
-    record_addresses(edit state, agent.name, report.addresses, tx.now)
+    record_report(edit state, agent.name, report, tx.now)
   })
 
   // This can take a while, so it's kept out of the changes, where other writers would wait for it.
-  plan = database.read(request, state => {
+  draft = database.read(request, state => {
     plans.of(state, error.found(state.hosts.get(agent.name)).labels, report.installed)
   })
 
   // This has to be saved before the host can act on it, or a rule that it has removed could still
   // count as confirmed.
-  database.change(agent.caller, (state, _) => {
-    if state.hosts.get(agent.name)?.check_ins != host.check_ins {
-      fail error.conflict("This host has checked in again since.", code: "superseded")
-    }
-
-    save_rules(edit state.sent, agent.name, plan.rules)
+  revised = database.change(agent.caller, (state, _) => {
+    record_plan(edit state, agent.name, host.check_ins, report.installed, draft)
   })
 
+  plan = revised else draft
   if not plan.is_whole and plan.changes.remove.is_empty() { fail policies.too_many_rules() }
   Instructions {
     add: plan.changes.add,
@@ -72,24 +68,93 @@ fn check_in(agent: Agent, request: Request, report: Report) -> Instructions {
   }
 }
 
-// Most check-ins change no rules, and then there's no need to write them to the disk again.
-fn save_rules(edit saved: RuleSets, name: Str, rules: List<Rule>) {
-  if saved.read(name, earlier => earlier == rules) != true { saved.put(name, rules) }
-}
-
 // Gives the host the addresses that no other host has, and frees those that it no longer reports.
 // Refusing the whole report instead would lock out two hosts that have swapped addresses.
-pub fn record_addresses(edit state: State, name: Str, reported: [Addr], now: Moment) -> Host {
-  var host = error.found(state.hosts.get(name))
-  var addresses = reported.map(address => address.unmapped())
-  addresses.sort_by(address => ranges.sort_key(address))
-  addresses.dedup()
+fn record_report(edit state: State, name: Str, report: Report, now: Moment) -> Host {
+  claim succeeds == (old state).hosts.has(name)
+  claim identical(state, State { ..old state, hosts: state.hosts, installed: state.installed })
+  claim if succeeds {
+    state.installed.row(name) == report.installed and state.hosts.row(name) == result
+  }
 
+  claim every other: Text {
+    other == name
+      or (state.hosts.row(other) == (old state).hosts.row(other)
+        and state.installed.row(other) == (old state).installed.row(other))
+  }
+
+  claim if succeeds {
+    every address: Addr {
+      (result.addresses.has(address) or result.contested.has(address))
+        == report.addresses.any(reported => reported.unmapped() == address)
+    }
+  }
+
+  var host = error.found(state.hosts.get(name))
+  addresses = in_one_spelling(report.addresses)
   host.contested =
     addresses.filter(address => state.holder_of(address) is some((holder, _)) and holder != name)
   host.addresses = addresses.filter(address => not host.contested.has(address))
   host.checked_in_at = now
   host.check_ins += 1
   state.hosts.put(name, host)
+  save_rules(edit state.installed, name, report.installed)
   host
+}
+
+// Returns the addresses in order and without repeats.
+fn in_one_spelling(reported: [Addr]) -> List<Addr> {
+  claim every address: Addr {
+    result.has(address) == reported.any(each => each.unmapped() == address)
+  }
+
+  Set.of(reported.map(address => address.unmapped()))
+    .keys()
+    .sorted_by(address => ranges.sort_key(address))
+}
+
+// Saves the rules that the host is about to be told to have. Another host may have become ready on
+// the strength of a rule that the draft removes, so a stale draft is replaced, by the plan that
+// this returns.
+fn record_plan(
+  edit state: State,
+  name: Str,
+  check_ins: Int,
+  installed: [Rule],
+  draft: Plan,
+) -> Plan? {
+  claim succeeds == ((old state).hosts.row(name)?.check_ins == check_ins)
+  claim identical(state, State { ..old state, sent: state.sent })
+  claim if succeeds { state.sent.row(name) == (result else draft).rules }
+  claim every other: Text {
+    other == name or state.sent.row(other) == (old state).sent.row(other)
+  }
+
+  // Only a host with the most rules is told to shut out a packet that's allowed at this moment.
+  claim if succeeds and (old state).hosts.row(name) is some(host) {
+    match result {
+      some(plan) =>
+        not plan.cuts_off(old state, host.labels) or plan.rules.size == policies.max_rules
+      none => not draft.cuts_off(old state, host.labels) or draft.is_from(old state)
+    }
+  }
+
+  host = error.found(state.hosts.get(name))
+  if host.check_ins != check_ins {
+    fail error.conflict("This host has checked in again since.", code: "superseded")
+  }
+
+  revised: Plan? = if draft.is_stale(state) {
+    plans.of(state, host.labels, installed)
+  } else {
+    none
+  }
+
+  save_rules(edit state.sent, name, revised?.rules else draft.rules)
+  revised
+}
+
+// Most check-ins change no rules, and then there's no need to write them to the disk again.
+fn save_rules(edit saved: RuleSets, name: Str, rules: List<Rule>) {
+  if saved.read(name, earlier => earlier == rules) != true { saved.put(name, rules) }
 }

@@ -1,12 +1,39 @@
 // What a host is told to do with the rules that it has reported.
 import ./firewall { Changes, Packet, Rule, admits }
-import ./names { Label }
+import ./names { Label, Labels }
 import ./policies { needs_over, should_admit }
 import ./state { State }
 
 // `rules` is what the host has once it has made the changes. `is_whole` is false if its desired
 // rules are over the limit. It then gains nothing, but still loses what's no longer allowed.
-pub data Plan { rules: List<Rule>, changes: Changes, is_whole: Bool }
+pub type Plan {
+  pub readonly rules: List<Rule>,
+  pub readonly changes: Changes,
+  pub readonly is_whole: Bool,
+  takes_away: Bool,  // This is false if each removed rule gives way to a wider one.
+  edition: Int,      // of the state that it was worked out from
+}
+  claim @takes_away or every packet: Packet {
+    if admits(@changes.remove, packet) { admits(@rules, packet) }
+  }
+
+// Whether it takes from the host a packet that the policies allow.
+pub spec fn Plan.cuts_off(self, state: State, labels: [Label]) -> Bool {
+  any packet: Packet {
+    should_admit(state, labels, packet)
+      and admits(@changes.remove, packet)
+      and not admits(@rules, packet)
+  }
+}
+
+pub spec fn Plan.is_from(self, state: State) -> Bool { @edition == state.edition }
+
+// Whether it may take away access that has been granted since it was worked out.
+pub fn Plan.is_stale(self, state: State) -> Bool {
+  claim result or @is_from(state) or every labels: Labels { not @cuts_off(state, labels) }
+
+  @takes_away and @edition != state.edition
+}
 
 pub fn of(
   state: State,
@@ -29,7 +56,7 @@ pub fn of(
     if admits(result.rules, packet) { admits(installed, packet) }
   }
 
-  claim result.rules.size <= limit
+  claim result.is_from(state) and result.rules.size <= limit
   claim result.is_whole or needs_over(state, labels, limit)
 
   // It gets all that it should. If that's too many rules, it keeps what it had, as far as that
@@ -43,7 +70,26 @@ pub fn of(
   desired = policies.desired_rules(state, labels, limit)
   is_whole = desired is not none
   rules = desired else still_allowed(state, labels, installed, limit)
-  Plan { changes: firewall.changes(installed, rules), rules, is_whole }
+  changes = firewall.changes(installed, rules)
+  takes_away = not changes.remove.all(rule => is_covered(rule, rules))
+  Plan { rules, changes, is_whole, takes_away, edition: state.edition }
+}
+
+// Looks for a rule with the same ports and at least the same sources. It may miss one if `rules`
+// aren't in order, which only costs some time.
+fn is_covered(rule: Rule, rules: [Rule]) -> Bool {
+  claim if result {
+    every packet: Packet {
+      if rule.admits(packet) { admits(rules, packet) }
+    }
+  }
+
+  after = rules.partition_point(each => each.sort_key() <= rule.sort_key())
+  rules[..after].last() is some(wider)
+    and wider.protocol == rule.protocol
+    and wider.ports == rule.ports
+    and wider.sources.has(rule.sources.first)
+    and wider.sources.has(rule.sources.last)
 }
 
 fn still_allowed(state: State, labels: [Label], installed: [Rule], limit: Size) -> List<Rule> {

@@ -42,3 +42,12 @@ test "a rule that's left of two that overlapped is added once" {
   expect of(fleet([1, 3, 5, 7]), ["web"], installed, limit: 7).changes.add
     == parse_rules("tcp 0.0.0.1 80, tcp 0.0.0.3 80")
 }
+
+test "a plan goes stale only if it takes access away and the fleet has changed since" {
+  installed = parse_rules("tcp 0.0.0.2-0.0.0.3 80, tcp 0.0.0.2-0.0.0.3 443")
+  (grown, shrunk) = (fleet([1, 2, 3, 4]), fleet([1, 2]))
+  later = State { ..fleet([1, 2]), edition: 1 }
+  expect not of(grown, ["web"], installed).is_stale(later)
+  expect not of(shrunk, ["web"], installed).is_stale(shrunk)
+  expect of(shrunk, ["web"], installed).is_stale(later)
+}

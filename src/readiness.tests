@@ -1,4 +1,5 @@
-import server/scenarios
+import tasks
+import server/scenarios { set_disk_fault, wait }
 import ./scenes { admin, allow, boot, define, enroll, report, with_server }
 
 with scenarios
@@ -72,5 +73,34 @@ test "a host isn't ready without an application, or without all of its addresses
     for name in ["silent", "unlabeled", "second"] {
       expect waiting_for(name) == "[]" and not is_ready(name)
     }
+  })
+}
+
+// On a slow disk, there's time for another host's report between the two changes of a check-in.
+test "a host that's ready keeps its rule, if it takes a retired one's address during a check-in" {
+  with_web_and_db(() => {
+    _ = boot("old", ["web"], ["10.0.0.1"])
+    var db1 = boot("db1", ["db"], ["10.0.1.1"])
+    db1.check_in()
+    expect admin().delete("/hosts/old").status() == 204
+    new = enroll("new", ["web"])
+
+    delay = each(0ms, 500ms, 1500ms, 2500ms)
+    set_disk_fault(:slow(1s))
+    (reply, _, was_ready) = tasks.all(
+      () => report(db1.client, db1.addresses, db1.installed),
+      () => {
+        wait(delay)
+        report(new, ["10.0.0.1"])
+      },
+      () => List.filled_by(24, _ => {
+        wait(250ms)
+        is_ready("new")
+      }),
+    )
+
+    is_kept = reply.json_at("remove") == "[]"
+    expect was_ready.has(true) == is_kept and is_ready("new") == is_kept
+    if delay < 1s { expect is_kept }
   })
 }

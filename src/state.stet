@@ -4,8 +4,9 @@ import json { Json }
 import server/saved_state { Tx }
 import server/store
 import ./access
-import ./firewall { Protocol, Rule }
+import ./firewall { Packet, Protocol, Rule }
 import ./names { Labels, Name }
+import ./policies
 import ./ranges { Port, Ports }
 
 pub data Host {
@@ -104,6 +105,7 @@ pub type State {
     store.Table(),
   pub connections: store.Table<ConnectionKey, Connection, store.InMemory, ConnectionIndexes> =
     store.Table(),
+  pub edition: Int = 0,  // It goes up with each change that could alter a host's desired rules.
 }
 
 pub State is store.Tables
@@ -119,9 +121,13 @@ pub State is saved_state.Stored {
     access.check_not_revoked(self, user)
   }
 
+  fn add_to_change(before: State, edit after: State, edit _tx: Tx) {
+    after.edition = next_edition(before, after)
+  }
+
   // The routes refuse all of these themselves. This is for the day that one has a bug.
   fn rules(before: State, after: State, edit tx: Tx) {
-    State { hosts, installed, sent, owners, applications, connections } = after
+    State { hosts, installed, sent, owners, applications, connections, .. } = after
     is_admin = tx.role == access.admin_role
 
     only_own_report = hosts.all_changes(before.hosts, (name, was, now) => {
@@ -186,6 +192,46 @@ pub State is saved_state.Stored {
 
     tx.guard_rule("an application's owners exist", owners_exist)
   }
+}
+
+fn next_edition(before: State, after: State) -> Int {
+  claim result >= before.edition
+  claim if result == before.edition and is_one_change(before, after) {
+    every name: Text, packet: Packet {
+      would_admit(before, name, packet) == would_admit(after, name, packet)
+    }
+  }
+
+  same_hosts = after.hosts.all_changes(before.hosts, (_, was, now) => {
+    was is some(a) and now is some(b) and a.labels == b.labels and a.addresses == b.addresses
+  })
+
+  same_applications =
+    after.applications.all_changes(before.applications, (_, was, now) => was == now)
+  if not (same_hosts and same_applications) { return before.edition + 1 }
+  prove if is_one_change(before, after) {
+    every name: Text {
+      before.applications.row(name) == after.applications.row(name)
+    }
+  }
+
+  prove if is_one_change(before, after) {
+    every name: Text {
+      before.hosts.row(name)?.labels == after.hosts.row(name)?.labels
+        and before.hosts.row(name)?.addresses == after.hosts.row(name)?.addresses
+    }
+  }
+
+  before.edition
+}
+
+spec fn is_one_change(before: State, after: State) -> Bool {
+  after.hosts.has_same_origin(before.hosts)
+    and after.applications.has_same_origin(before.applications)
+}
+
+spec fn would_admit(state: State, name: Str, packet: Packet) -> Bool {
+  state.hosts.row(name) is some(host) and policies.should_admit(state, host.labels, packet)
 }
 
 fn only_own_changed(before: RuleSets, after: RuleSets, tx: Tx) -> Bool {
