@@ -68,6 +68,8 @@ pub fn record(
         source_host,
         target_host: name,
         last_seen: now,
+        source_serial: source.serial,
+        target_serial: target.serial,
       },
     )
 

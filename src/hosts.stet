@@ -83,12 +83,14 @@ data NewHost is Json { name: Name, labels: Labels = [] }
 
 fn add(admin: Admin, request: Request, new: NewHost) -> Response {
   token = auth.new_token()
-  host = Host { token_hash: codec.hex(token.hash), labels: Frozen.of(names.normalized(new.labels)) }
+  labels = Frozen.of(names.normalized(new.labels))
   database.write(request, admin, (state, _) => {
     if state.hosts.has(new.name) {
       fail error.conflict("That name is in use.", code: "name_taken")
     }
 
+    state.last_serial += 1
+    host = Host { token_hash: codec.hex(token.hash), labels, serial: state.last_serial }
     state.hosts.insert(new.name, host)
     http.json_of(201, view(new.name, host)).with_token("token", token)
   })

@@ -15,12 +15,28 @@ spec fn is_allowed(state: State, connection: Connection) -> Bool {
   )
 }
 
-// Returns the connection with the labels that its hosts have now, if they're still enrolled.
-fn relabeled(state: State, connection: Connection) -> Connection {
+// Whether `labels` are those of a host that had `then`. It keeps them once it's retired, whatever
+// another host with its name has.
+spec fn are_labels_of(state: State, name: Str, serial: Int, then: Labels, labels: Labels) -> Bool {
+  if state.hosts.row(name) is some(host) and host.serial == serial {
+    labels == host.labels.value
+  } else {
+    labels == then
+  }
+}
+
+fn labels_today(state: State, name: Str, serial: Int, then: Frozen<Labels>) -> Frozen<Labels> {
+  claim are_labels_of(state, name, serial, then, result)
+
+  if state.hosts.get(name) is some(host) and host.serial == serial { host.labels } else { then }
+}
+
+// Returns the connection with the labels that its hosts have now.
+fn relabeled(state: State, made: Connection) -> Connection {
   Connection {
-    ..connection,
-    source_labels: state.hosts.get(connection.source_host)?.labels else connection.source_labels,
-    target_labels: state.hosts.get(connection.target_host)?.labels else connection.target_labels,
+    ..made,
+    source_labels: labels_today(state, made.source_host, made.source_serial, made.source_labels),
+    target_labels: labels_today(state, made.target_host, made.target_serial, made.target_labels),
   }
 }
 

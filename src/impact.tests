@@ -78,3 +78,19 @@ test "a connection is listed once after its source gets one more label" {
     expect try_policy(["web tcp 5432"]).int_at("cut_off.size") == 1
   })
 }
+
+test "a new host doesn't take over the connections of a retired one with its name" {
+  with_traffic(_ => {
+    define("reports")
+    allow("db", ["web tcp 5432", "batch tcp 5432", "reports tcp 5432"])
+    expect admin().delete("/hosts/web1").status() == 204
+    _ = boot("web1", ["reports"], ["10.0.0.1"])
+    expect try_policy(["web tcp 5432", "batch tcp 5432"]).json_at("cut_off") == "[]"
+    expect try_policy(["batch tcp 5432"]).json_at("cut_off.0.from") == `["web"]`
+
+    // Nor does a new target.
+    expect admin().delete("/hosts/db1").status() == 204
+    _ = boot("db1", ["reports"], ["10.0.1.1"])
+    expect admin().post("/applications/reports/policy/test", policy([])).int_at("checked") == 0
+  })
+}

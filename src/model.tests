@@ -57,13 +57,15 @@ data ModelHost {
   held: List<Int> = [],
   is_contested: Bool = false,
   confirmed: Packets = Set(),
+  generation: Int = 0,  // how many hosts have had its name before
 }
 
 data ModelApp { selector: Int, wishes: List<Wish> = [] }
 
 // A kind of connection, by the labels at each end.
 data Kind { from: Int, to: Int, protocol: Protocol, port: Int }
-data Seen { source: Int, target: Int, day: Int }
+data Party { id: Int, generation: Int }
+data Seen { source: Party, target: Party, day: Int }
 
 data Model {
   hosts: List<ModelHost>,
@@ -166,13 +168,27 @@ fn Model.warning(self, kind: Kind, source: Int, target: Int) -> Warning {
   }
 }
 
+fn Model.party(self, id: Int) -> Party { Party { id, generation: @hosts[id].generation } }
+
+// This is none once the host is retired.
+fn Model.labels_of(self, party: Party) -> Int? {
+  if @party(party.id) == party { @hosts[party.id].labels } else { none }
+}
+
 // The recent connections, as they were made and with the labels that their hosts have now.
 fn Model.connections(self) -> List<(Kind, Warning)> {
   var found = List<(Kind, Warning)>()
   for kind, seen in @seen {
     if @today - seen.day >= 7 { continue }
-    now = Kind { ..kind, from: @hosts[seen.source].labels, to: @hosts[seen.target].labels }
-    for each in [kind, now] { found.push((each, @warning(each, seen.source, seen.target))) }
+    now = Kind {
+      ..kind,
+      from: @labels_of(seen.source) else kind.from,
+      to: @labels_of(seen.target) else kind.to,
+    }
+
+    for each in [kind, now] {
+      found.push((each, @warning(each, seen.source.id, seen.target.id)))
+    }
   }
 
   found
@@ -238,7 +254,7 @@ fn take_step(edit model: Model, edit machines: List<Machine>, step: Step) {
     :replace(id) => {
       expect admin().delete("/hosts/h{id}").status() == 204
       expect report(machines[id].client, []).status() == 401
-      model.hosts[id] = ModelHost {}
+      model.hosts[id] = ModelHost { generation: model.hosts[id].generation + 1 }
       machines[id] = new_machine(id)
     }
     :define(id, selector) => {
@@ -254,7 +270,11 @@ fn take_step(edit model: Model, edit machines: List<Machine>, step: Step) {
       expect machines[id].accept(addresses[place], port, protocol).status() == 200
       source = model.hosts.find_where(host => host.held.has(place)) else return
       kind = Kind { from: model.hosts[source].labels, to: model.hosts[id].labels, protocol, port }
-      model.seen[kind] = Seen { source, target: id, day: model.today }
+      model.seen[kind] = Seen {
+        source: model.party(source),
+        target: model.party(id),
+        day: model.today,
+      }
     }
     :wait_four_days => {
       move_clock(day * 4)

@@ -16,6 +16,7 @@ pub data Host {
   contested: List<Addr> = [],  // It reported these too, but other hosts had them.
   checked_in_at: Moment? = none,
   check_ins: Int = 0,
+  serial: Int = 0,  // This tells it from earlier hosts with its name.
 }
 
 pub data HostIndexes {
@@ -77,6 +78,8 @@ pub data Connection {
   source_host: Text,
   target_host: Text,
   last_seen: Moment,
+  source_serial: Int = 0,
+  target_serial: Int = 0,
 }
 
 pub fn Connection.expires_at(self) -> Moment { @last_seen + 7 * 24h }
@@ -105,6 +108,7 @@ pub type State {
     store.Table(),
   pub connections: store.Table<ConnectionKey, Connection, store.InMemory, ConnectionIndexes> =
     store.Table(),
+  pub last_serial: Int = 0,
   pub edition: Int = 0,  // It goes up with each change that could alter a host's desired rules.
 }
 
@@ -149,6 +153,15 @@ pub State is saved_state.Stored {
     })
 
     tx.guard_rule("a retired host's rules don't pass to the next with its name", leaves_nothing)
+
+    own_serials = after.last_serial >= before.last_serial
+      and hosts.all_changes(before.hosts, (_, was, now) => match (was, now) {
+        (some(a), some(b)) => a.serial == b.serial
+        (none, some(new)) => before.last_serial < new.serial <= after.last_serial
+        (_, none) => true
+      })
+
+    tx.guard_rule("a host keeps its serial, which no earlier host had", own_serials)
 
     honest_connections = connections.all_changes(before.connections, (_, was, now) => match now {
       some(connection) => access.is_host(tx.user_id, tx.role, connection.target_host)

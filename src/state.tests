@@ -100,3 +100,14 @@ test "a connection is reported by its target, and kept until it expires" {
   expect not is_allowed(db1, state => state.connections.put(key, connection_to("web1")))
   expect not is_allowed(root, state => state.connections.remove(key))
 }
+
+test "a host keeps its serial, which no earlier host had" {
+  expect not may_edit_web1(each(root, web1), host => { host.serial = 1 })
+  expect not is_allowed(root, state => { state.last_serial -= 1 })
+  for serial in 0..=2 {
+    expect (serial == 1) == is_allowed(root, state => {
+      state.last_serial = 1
+      state.hosts.put("new", Host { token_hash: "new", labels: Frozen.of<Labels>([]), serial })
+    })
+  }
+}
