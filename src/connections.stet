@@ -10,8 +10,9 @@ import server/verbs { Verbs }
 import ./access { Agent }
 import ./firewall { Protocol }
 import ./names { Labels }
+import ./parties
 import ./ranges { Port }
-import ./state { database, Connection, ConnectionKey, State }
+import ./state { database, Connection, ConnectionKey, PartyKey, State }
 
 pub fn add_routes(edit router: http.Router<Text>) {
   router.with(
@@ -21,10 +22,15 @@ pub fn add_routes(edit router: http.Router<Text>) {
   router.background(() => {
     jobs.when_due(database, state => state.connections.times(it => it.expiry), forget)
   })
+
+  router.background(() => {
+    jobs.when_due(database, state => state.earlier_parties.times(it => it.expiry), forget_party)
+  })
 }
 
 // For all of the hosts that have one set of labels.
 const max_connections = 100_000
+const parties_per_connection = 10
 
 pub data Accepted { source: Addr, protocol: Protocol, port: Port }
 pub Accepted is Json
@@ -58,7 +64,8 @@ pub fn record(
       continue
     }
 
-    state.connections.put(
+    parties.remember(
+      edit state,
       (target_key, digest(source.labels), each.protocol.name, each.port),
       Connection {
         source_labels: source.labels,
@@ -83,6 +90,14 @@ pub fn record(
     )
   }
 
+  max_parties = quota * parties_per_connection
+  if state.earlier_parties.count_under(target_key) > max_parties {
+    fail error.conflict(
+      "The connections to hosts with these labels name over {max_parties} earlier hosts.",
+      code: "too_many_connections",
+    )
+  }
+
   Receipt { recorded, unknown_sources: unknown.keys() }
 }
 
@@ -90,3 +105,7 @@ pub fn record(
 fn digest(labels: Labels) -> [u8; 32] { sha256.sha256(labels.join(",")) }
 
 fn forget(edit state: State, edit _tx: Tx, key: ConnectionKey) { state.connections.remove(key) }
+
+fn forget_party(edit state: State, edit _tx: Tx, key: PartyKey) {
+  state.earlier_parties.remove(key)
+}

@@ -12,6 +12,7 @@ test "hosts with the same labels share a connection, which is kept for a week af
       move_clock(day * 6)
       wait(5s)
       expect stored_rows("connections").size == 1
+      expect stored_rows("earlier_parties").is_empty()  // web1 goes a week after its own report.
     }
 
     move_clock(day)
@@ -42,6 +43,26 @@ test "at the quota, a connection can be reported again but a new one is refused"
 
   new = Accepted { ..known, port: 2 }
   expect record(edit state, "db1", [new], Moment.epoch(), quota: 1) fails error.Error {
+    status: 409,
+    ..,
+  }
+}
+
+test "the hosts that a connection names have a quota too" {
+  var state = State {}
+  for number in 0..=11 {
+    labels = Frozen.of<Labels>([])
+    state.hosts.put("h{number}", Host {
+      token_hash: "{number}",
+      labels,
+      addresses: [:v4(u32(number))],
+    })
+  }
+
+  seen =
+    List.filled_by(12, number => Accepted { source: :v4(u32(number)), protocol: :tcp, port: 1 })
+  expect record(edit state, "h0", seen[..11], Moment.epoch(), quota: 1).recorded == 11
+  expect record(edit state, "h0", seen[11..], Moment.epoch(), quota: 1) fails error.Error {
     status: 409,
     ..,
   }

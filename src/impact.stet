@@ -2,8 +2,9 @@
 import ./firewall { Protocol }
 import ./ranges { Port }
 import ./names { Labels }
+import ./parties { Party, Side, Sighting }
 import ./policies { Permit, allows, picks }
-import ./state { Connection, ConnectionKey, Selector, State }
+import ./state { Connection, ConnectionKey, Selector, State, expiry }
 
 // `cut_off` are allowed now and wouldn't be. `never_allowed` aren't allowed either way, but were
 // accepted all the same, as happens before a host first installs its rules.
@@ -15,56 +16,75 @@ spec fn is_allowed(state: State, connection: Connection) -> Bool {
   )
 }
 
-// Whether `labels` are those of a host that had `then`. It keeps them once it's retired, whatever
-// another host with its name has.
-spec fn are_labels_of(state: State, name: Str, serial: Int, then: Labels, labels: Labels) -> Bool {
-  if state.hosts.row(name) is some(host) and host.serial == serial {
-    labels == host.labels.value
-  } else {
-    labels == then
-  }
+// Whether the host was on this side of this kind of connection in the last week, when it had the
+// labels `then`, and has `labels` now. Once it's retired it keeps `then`, whatever another host
+// with its name has.
+spec fn took_part(
+  state: State,
+  key: ConnectionKey,
+  side: Side,
+  party: Party,
+  then: Labels,
+  labels: Labels,
+  now: Moment,
+) -> Bool {
+  is_enrolled = state.hosts.row(party.name)?.serial == party.serial
+  parties.seen_at(state, key, side, party) is some(last_seen)
+    and now < last_seen + 168h
+    and if is_enrolled {
+      state.hosts.row(party.name)?.labels.value == labels
+    } else {
+      then == labels
+    }
 }
 
-fn labels_today(state: State, name: Str, serial: Int, then: Frozen<Labels>) -> Frozen<Labels> {
-  claim are_labels_of(state, name, serial, then, result)
-
-  if state.hosts.get(name) is some(host) and host.serial == serial { host.labels } else { then }
+// Whether this is the stored connection, or is one between any of its hosts as they're labeled now.
+// A host that's relabeled may have been given another job or may be doing the same one, and a
+// needless warning is better than a missed one.
+spec fn comes_from(state: State, key: ConnectionKey, each: Connection, now: Moment) -> Bool {
+  (source, target) = (parties.latest(each, :source), parties.latest(each, :target))
+  state.connections.row(key) is some(stored)
+    and now < stored.last_seen + 168h
+    and (each == stored
+      or (each.protocol == stored.protocol
+        and each.port == stored.port
+        and took_part(state, key, :source, source, stored.source_labels, each.source_labels, now)
+        and took_part(state, key, :target, target, stored.target_labels, each.target_labels, now)))
 }
 
-// Returns the connection with the labels that its hosts have now.
-fn relabeled(state: State, made: Connection) -> Connection {
-  Connection {
-    ..made,
-    source_labels: labels_today(state, made.source_host, made.source_serial, made.source_labels),
-    target_labels: labels_today(state, made.target_host, made.target_serial, made.target_labels),
-  }
+spec fn was_seen(state: State, connection: Connection, now: Moment) -> Bool {
+  any key: ConnectionKey { comes_from(state, key, connection, now) }
 }
 
-// Whether this connection was made in the last week, to a host that the selector picks. It counts
-// with its hosts' old labels and with their new ones. A host that's relabeled may have been given
-// another job or may be doing the same one, and a needless warning is better than a missed one.
-spec fn was_seen(state: State, selector: Selector, connection: Connection, now: Moment) -> Bool {
-  picks(selector, connection.target_labels) and any key: ConnectionKey {
-    state.connections.row(key) is some(stored)
-      and now < stored.last_seen + 168h
-      and (connection == stored or connection == relabeled(state, stored))
+// Connections that no policy could tell apart are listed once.
+spec fn lists(listed: [Connection], connection: Connection) -> Bool {
+  any each in listed {
+    each.source_labels == connection.source_labels
+      and each.target_labels == connection.target_labels
+      and each.protocol == connection.protocol
+      and each.port == connection.port
   }
 }
 
 // Compares two states that differ in the policy of the application whose labels are `selector`.
 pub fn of(current: State, proposed: State, selector: Selector, now: Moment) -> Impact {
-  claim every connection: Connection {
-    result.cut_off.has(connection)
-      == (was_seen(current, selector, connection, now)
-        and is_allowed(current, connection)
-        and not is_allowed(proposed, connection))
+  claim every each in result.cut_off {
+    was_seen(current, each, now) and is_allowed(current, each) and not is_allowed(proposed, each)
   }
 
-  claim every connection: Connection {
-    result.never_allowed.has(connection)
-      == (was_seen(current, selector, connection, now)
-        and not is_allowed(current, connection)
-        and not is_allowed(proposed, connection))
+  claim every each in result.never_allowed {
+    was_seen(current, each, now)
+      and picks(selector, each.target_labels)
+      and not is_allowed(current, each)
+      and not is_allowed(proposed, each)
+  }
+
+  claim every each: Connection {
+    if was_seen(current, each, now)
+        and picks(selector, each.target_labels)
+        and not is_allowed(proposed, each) {
+      lists(if is_allowed(current, each) { result.cut_off } else { result.never_allowed }, each)
+    }
   }
 
   recent = recent_connections(current, selector, now)
@@ -74,50 +94,181 @@ pub fn of(current: State, proposed: State, selector: Selector, now: Moment) -> I
 }
 
 fn recent_connections(state: State, selector: Selector, now: Moment) -> List<Connection> {
-  claim every connection: Connection {
-    result.has(connection) == was_seen(state, selector, connection, now)
+  claim every each in result {
+    was_seen(state, each, now) and picks(selector, each.target_labels)
   }
 
-  rows = candidates(state, selector, now)
-    .map(key => { state.connections.get(key) else panic("it was just found") })
-
-  with_new_labels(state, rows).filter(each => picks(selector, each.target_labels))
-}
-
-// Adds each connection again at the end, if its hosts' labels have changed.
-fn with_new_labels(state: State, connections: [Connection]) -> List<Connection> {
-  claim every each: Connection {
-    result.has(each)
-      == any given in connections { each == given or each == relabeled(state, given) }
+  claim every key: ConnectionKey, each: Connection {
+    if comes_from(state, key, each, now) and picks(selector, each.target_labels) {
+      lists(result, each)
+    }
   }
 
-  var both = copy connections
-  for connection in connections {
-    today = relabeled(state, connection)
-    if today != connection { both.push(today) }
-  }
-
-  both
-}
-
-fn candidates(state: State, selector: Selector, now: Moment) -> List<ConnectionKey> {
-  claim every key: ConnectionKey {
-    result.has(key)
-      == (state.connections.row(key) is some(each) and is_candidate(state, selector, each, now))
-  }
-
-  var keys = List<ConnectionKey>()
+  var as_made = List<Connection>(), relabeled = List<Connection>()
   for row in state.connections.all() {
-    if row.read(each => is_candidate(state, selector, each, now)) { keys.push(row.key()) }
+    invariant every each in as_made + relabeled {
+      was_seen(state, each, now) and picks(selector, each.target_labels)
+    }
+
+    invariant every key: ConnectionKey, each: Connection {
+      if comes_from(state, key, each, now) and picks(selector, each.target_labels) {
+        _rest.rows_left().has(key) or lists(as_made, each) or lists(relabeled, each)
+      }
+    }
+
+    (key, stored) = (row.key(), row.value())
+    if stored.expires_at() <= now { continue }
+    relabeled.append(with_new_labels(state, key, stored, selector, now))
+    if picks(selector, stored.target_labels) { as_made.push(stored) }
   }
 
-  keys
+  as_made.append(relabeled)
+  as_made
 }
 
-fn is_candidate(state: State, selector: Selector, connection: Connection, now: Moment) -> Bool {
-  now < connection.expires_at()
-    and (picks(selector, connection.target_labels)
-      or picks(selector, relabeled(state, connection).target_labels))
+// Returns the connection again for each other pair of labels that its hosts have now.
+fn with_new_labels(
+  state: State,
+  key: ConnectionKey,
+  stored: Connection,
+  selector: Selector,
+  now: Moment,
+) -> List<Connection> {
+  proved require state.connections.row(key) == stored and now < stored.last_seen + 168h
+  claim every each in result {
+    comes_from(state, key, each, now) and picks(selector, each.target_labels)
+  }
+
+  claim every each: Connection {
+    if comes_from(state, key, each, now) and picks(selector, each.target_labels) {
+      lists([stored], each) or lists(result, each)
+    }
+  }
+
+  targets = ends(state, key, stored, :target, stored.target_labels, now)
+    .filter(end => picks(selector, end.labels))
+  if targets.is_empty() { return [] }
+  sources = ends(state, key, stored, :source, stored.source_labels, now)
+  prove every each: Connection {
+    if comes_from(state, key, each, now)
+        and picks(selector, each.target_labels)
+        and each != stored {
+      is_between(sources, targets, stored, each)
+    }
+  }
+
+  other_pairs(sources, targets, stored)
+}
+
+spec fn is_between(sources: [End], targets: [End], stored: Connection, each: Connection) -> Bool {
+  each.protocol == stored.protocol
+    and each.port == stored.port
+    and sources.any(source => source.labels == each.source_labels)
+    and targets.any(target => target.labels == each.target_labels)
+}
+
+fn other_pairs(sources: [End], targets: [End], stored: Connection) -> List<Connection> {
+  claim every each in result {
+    any source in sources {
+      any target in targets { each == between(source, target, stored) }
+    }
+  }
+
+  claim every each: Connection {
+    if is_between(sources, targets, stored, each) { lists([stored], each) or lists(result, each) }
+  }
+
+  var found = List<Connection>()
+  for done, target in targets {
+    invariant every each: Connection {
+      if is_between(sources, targets[..done], stored, each) {
+        lists([stored], each) or lists(found, each)
+      }
+    }
+
+    for at, source in sources {
+      invariant every each: Connection {
+        if is_between(sources, targets[..done], stored, each)
+            or is_between(sources[..at], [target], stored, each) {
+          lists([stored], each) or lists(found, each)
+        }
+      }
+
+      if source.labels != stored.source_labels or target.labels != stored.target_labels {
+        found.push(between(source, target, stored))
+      }
+    }
+  }
+
+  found
+}
+
+// A host at one end of a connection, with the labels that it has now.
+data End { party: Party, labels: Frozen<Labels>, last_seen: Moment }
+
+fn between(source: End, target: End, stored: Connection) -> Connection {
+  Connection {
+    source_labels: source.labels,
+    target_labels: target.labels,
+    protocol: stored.protocol,
+    port: stored.port,
+    source_host: source.party.name,
+    target_host: target.party.name,
+    last_seen: min(source.last_seen, target.last_seen),
+    source_serial: source.party.serial,
+    target_serial: target.party.serial,
+  }
+}
+
+// Returns one host for each set of labels that those on this side have now.
+fn ends(
+  state: State,
+  key: ConnectionKey,
+  stored: Connection,
+  side: Side,
+  then: Frozen<Labels>,
+  now: Moment,
+) -> List<End> {
+  proved require state.connections.row(key) == stored
+  claim every end in result {
+    took_part(state, key, side, end.party, then, end.labels, now)
+  }
+
+  claim every party: Party, labels: Labels {
+    if took_part(state, key, side, party, then, labels, now) {
+      result.any(end => end.labels.value == labels)
+    }
+  }
+
+  var found = List<End>(), known = Set<Frozen<Labels>>()
+  sightings = parties.of(state, key, stored, side)
+  for at, sighting in sightings {
+    invariant every labels in known { found.any(end => end.labels == labels) }
+    invariant every done in sightings[..at] {
+      expiry(done.last_seen) <= now or known.has(labels_of(state, done.party) else then)
+    }
+
+    Sighting { party, last_seen } = sighting
+    if expiry(last_seen) <= now { continue }
+    labels = labels_of(state, party) else then
+    if known.has(labels) { continue }
+    known.add(labels)
+    found.push(End { party, labels, last_seen })
+  }
+
+  prove every party: Party {
+    if parties.seen_at(state, key, side, party) is some(last_seen) {
+      sightings.has(Sighting { party, last_seen })
+    }
+  }
+
+  found
+}
+
+// This is none once the host is retired.
+fn labels_of(state: State, party: Party) -> Frozen<Labels>? {
+  host = try state.hosts.get(party.name)
+  if host.serial == party.serial { host.labels } else { none }
 }
 
 // Returns the connections that the policies allow, and then the rest. Those with the same target

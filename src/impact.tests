@@ -94,3 +94,35 @@ test "a new host doesn't take over the connections of a retired one with its nam
     expect admin().post("/applications/reports/policy/test", policy([])).int_at("checked") == 0
   })
 }
+
+test "a connection follows each host that made it, and not only the latest" {
+  with_traffic(db1 => {
+    define("canary")
+    allow("db", ["web tcp 5432", "batch tcp 5432", "canary tcp 5432"])
+    _ = boot("web2", ["web"], ["10.0.0.3"])
+    move_clock(day)
+    _ = db1.accept("10.0.0.3", 5432)
+    expect admin().put("/hosts/web1/labels", `{"labels":["canary"]}`).status() == 200
+
+    without_canary: List<Text> = ["web tcp 5432", "batch tcp 5432"]
+    reply = try_policy(without_canary)
+    expect reply.int_at("cut_off.size") == 1 and reply.json_at("cut_off.0.from") == `["canary"]`
+    expect reply.text_at("cut_off.0.source_host") == "web1"
+
+    // web2's connection doesn't make web1's last any longer.
+    move_clock(day * 6)
+    expect try_policy(without_canary).json_at("cut_off") == "[]"
+    expect try_policy([]).text_at("cut_off.0.source_host") == "web2"
+  })
+}
+
+test "a connection follows each host that accepted it" {
+  with_traffic(_ => {
+    define("archive")
+    allow("archive", ["web tcp 5432"])
+    _ = boot("db2", ["db", "monitored"], ["10.0.1.2"]).accept("10.0.0.1", 5432)
+    expect admin().put("/hosts/db1/labels", `{"labels":["archive"]}`).status() == 200
+    reply = admin().post("/applications/archive/policy/test", policy([]))
+    expect reply.int_at("cut_off.size") == 1 and reply.text_at("cut_off.0.target_host") == "db1"
+  })
+}

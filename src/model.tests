@@ -65,12 +65,12 @@ data ModelApp { selector: Int, wishes: List<Wish> = [] }
 // A kind of connection, by the labels at each end.
 data Kind { from: Int, to: Int, protocol: Protocol, port: Int }
 data Party { id: Int, generation: Int }
-data Seen { source: Party, target: Party, day: Int }
+data Seen { kind: Kind, source: Party, target: Party, day: Int }
 
 data Model {
   hosts: List<ModelHost>,
   apps: List<ModelApp?>,
-  seen: Map<Kind, Seen> = Map(),
+  seen: List<Seen> = [],  // every connection that was ever reported
   today: Int = 0,
 }
 
@@ -175,23 +175,35 @@ fn Model.labels_of(self, party: Party) -> Int? {
   if @party(party.id) == party { @hosts[party.id].labels } else { none }
 }
 
-// The recent connections, as they were made and with the labels that their hosts have now.
-fn Model.connections(self) -> List<(Kind, Warning)> {
-  var found = List<(Kind, Warning)>()
-  for kind, seen in @seen {
-    if @today - seen.day >= 7 { continue }
-    now = Kind {
-      ..kind,
-      from: @labels_of(seen.source) else kind.from,
-      to: @labels_of(seen.target) else kind.to,
-    }
+// The recent connections, as they were made and with the labels that their hosts have now, each
+// with the warnings that could stand for it. Any source of a kind of connection counts as having
+// reached any of its targets.
+fn Model.connections(self) -> Map<Kind, Set<Warning>> {
+  var found = Map<Kind, Set<Warning>>()
+  recent = @seen.filter(seen => @today - seen.day < 7)
+  for a in recent {
+    for b in recent {
+      if a.kind != b.kind { continue }
+      now = Kind {
+        ..a.kind,
+        from: @labels_of(a.source) else a.kind.from,
+        to: @labels_of(b.target) else a.kind.to,
+      }
 
-    for each in [kind, now] {
-      found.push((each, @warning(each, seen.source.id, seen.target.id)))
+      for kind in [a.kind, now] {
+        found.get_or_insert(kind, Set()).add(@warning(kind, a.source.id, b.target.id))
+      }
     }
   }
 
   found
+}
+
+// Each of these connections has a warning in the list, and there are no others.
+fn expect_warnings(listed: Str, connections: [Set<Warning>]) {
+  warnings = Set.of(json.decode<List<Warning>>(listed))
+  for choices in connections { expect warnings.has_any(choices) }
+  for warning in warnings { expect connections.any(choices => choices.has(warning)) }
 }
 
 fn policy_of(wishes: [Wish]) -> Text {
@@ -205,19 +217,19 @@ fn test_policy(model: Model, id: Int, wishes: List<Wish>) -> Int {
   expect reply.status() == if model.apps[id] is none { 404 } else if is_known { 200 } else { 400 }
   if reply.status() != 200 { return reply.status() }
 
-  var after = copy model, cut_off = Set<Warning>(), never_allowed = Set<Warning>()
+  var after = copy model, cut_off = List<Set<Warning>>(), never_allowed = List<Set<Warning>>()
   if edit after.apps[id] is some(app) { app.wishes = wishes }
-  for (kind, warning) in model.connections() {
+  for kind, warnings in model.connections() {
     if after.allows(kind) { continue }
     if model.allows(kind) {
-      cut_off.add(warning)
+      cut_off.push(warnings)
     } else if model.runs(kind.to, id) {
-      never_allowed.add(warning)
+      never_allowed.push(warnings)
     }
   }
 
-  expect Set.of(json.decode<List<Warning>>(reply.json_at("cut_off"))) == cut_off
-  expect Set.of(json.decode<List<Warning>>(reply.json_at("never_allowed"))) == never_allowed
+  expect_warnings(reply.json_at("cut_off"), cut_off)
+  expect_warnings(reply.json_at("never_allowed"), never_allowed)
   200
 }
 
@@ -270,11 +282,12 @@ fn take_step(edit model: Model, edit machines: List<Machine>, step: Step) {
       expect machines[id].accept(addresses[place], port, protocol).status() == 200
       source = model.hosts.find_where(host => host.held.has(place)) else return
       kind = Kind { from: model.hosts[source].labels, to: model.hosts[id].labels, protocol, port }
-      model.seen[kind] = Seen {
+      model.seen.push(Seen {
+        kind,
         source: model.party(source),
         target: model.party(id),
         day: model.today,
-      }
+      })
     }
     :wait_four_days => {
       move_clock(day * 4)

@@ -82,7 +82,9 @@ pub data Connection {
   target_serial: Int = 0,
 }
 
-pub fn Connection.expires_at(self) -> Moment { @last_seen + 7 * 24h }
+pub fn Connection.expires_at(self) -> Moment { expiry(@last_seen) }
+
+pub fn expiry(last_seen: Moment) -> Moment { last_seen + 7 * 24h }
 
 // Hashes of the target's labels and of the source's, and then the protocol and the port.
 pub type ConnectionKey = ([u8; 32], [u8; 32], Text, Int)
@@ -95,10 +97,21 @@ pub ConnectionIndexes is store.Indexes<ConnectionKey, Connection> {
   }
 }
 
+// When a connection's latest report names another host, the one that it replaces is kept, since
+// that may be relabeled later. This is the connection's key, and then the side that the host was
+// on, its name and its serial. The row is when it was last seen there.
+pub type PartyKey = ([u8; 32], [u8; 32], Text, Int, Text, Text, Int)
+
+pub data PartyIndexes { expiry: store.Due }
+
+pub PartyIndexes is store.Indexes<PartyKey, Moment> {
+  fn add_keys(edit self, _key: PartyKey, last_seen: Moment) { @expiry.add(expiry(last_seen)) }
+}
+
 // A list of rules for each host. They're long and seldom change, so they aren't in the host's row.
 pub type RuleSets = store.Table<Text, List<Rule>>
 
-// All but `connections` are keyed by name.
+// All but `connections` and `earlier_parties` are keyed by name.
 pub type State {
   pub hosts: store.Table<Text, Host, store.InMemory, HostIndexes> = store.Table(),
   pub installed: RuleSets = store.Table(),  // what each host last said that it has
@@ -108,6 +121,7 @@ pub type State {
     store.Table(),
   pub connections: store.Table<ConnectionKey, Connection, store.InMemory, ConnectionIndexes> =
     store.Table(),
+  pub earlier_parties: store.Table<PartyKey, Moment, store.InMemory, PartyIndexes> = store.Table(),
   pub last_serial: Int = 0,
   pub edition: Int = 0,  // It goes up with each change that could alter a host's desired rules.
 }
@@ -172,6 +186,17 @@ pub State is saved_state.Stored {
       "a connection is reported by its target, and kept until it expires",
       honest_connections,
     )
+
+    honest_parties = after.earlier_parties.all_changes(before.earlier_parties, (key, was, now) => {
+      if now is none {
+        return was is some(last_seen) and expiry(last_seen) <= tx.now
+      }
+
+      connections.get((key.0, key.1, key.2, key.3)) is some(connection)
+        and access.is_host(tx.user_id, tx.role, connection.target_host)
+    })
+
+    tx.guard_rule("a connection's earlier hosts are kept in the same way", honest_parties)
 
     same_owners = owners.all_changes(before.owners, (_, was, now) => was == now)
     tx.guard_rule("only an administrator manages owners", is_admin or same_owners)

@@ -10,6 +10,7 @@ const web1 = User { id: "host:web1", role: access.host_role }
 const db1 = User { id: "host:db1", role: access.host_role }
 
 const key: ConnectionKey = ([1; 32], [2; 32], "tcp", 5432)
+const party_key: PartyKey = ([1; 32], [2; 32], "tcp", 5432, "source", "web0", 0)
 
 fn grant_to(from: Name) -> Grant {
   Grant { from, protocol: :tcp, ports: Ports { first: 1, last: 1 } }
@@ -51,6 +52,7 @@ fn is_allowed(user: User, make_edit: fn(edit State)) -> Bool {
 
   before.installed.put("db1", [])
   before.connections.put(key, connection_to("db1"))
+  before.earlier_parties.put(party_key, Moment.epoch())
 
   var after = copy before, tx = saved_state.fake_tx(user.id, Moment.epoch(), user.role)
   make_edit(edit after)
@@ -110,4 +112,13 @@ test "a host keeps its serial, which no earlier host had" {
       state.hosts.put("new", Host { token_hash: "new", labels: Frozen.of<Labels>([]), serial })
     })
   }
+}
+
+test "a connection's earlier hosts are kept in the same way" {
+  expect is_allowed(db1, state => state.earlier_parties.put(party_key, Moment.epoch() + 1s))
+  expect not is_allowed(
+    each(root, web1),
+    state => state.earlier_parties.put(party_key, Moment.epoch() + 1s),
+  )
+  expect not is_allowed(each(root, db1), state => state.earlier_parties.remove(party_key))
 }

@@ -144,6 +144,22 @@ def fleet():
     with timed("ask about a host that needs them all"):
         assert call("GET", "/hosts/db1")["ready"]
     assert len(call("GET", "/hosts?limit=1000")["items"]) == 1000
+
+    sources = [f"10.0.{number // 256}.{number % 256}" for number in range(FLEET)]
+    with timed("report a connection from each of them on 100 ports"):
+        for port in range(5432, 5532):
+            body = [{"source": source, "protocol": "tcp", "port": port} for source in sources]
+            for at in range(0, FLEET, 5000):
+                call("POST", "/connections", {"connections": body[at : at + 5000]}, db)
+    define("canary")
+    call("PUT", "/hosts/web7/labels", {"labels": ["web", "canary"]})
+    with timed("test a policy against them, with one host relabeled"):
+        result = call("POST", "/applications/db/policy/test", {"allow": []})
+    assert result["checked"] == 200
+    assert [(each["from"], each["source_host"]) for each in result["cut_off"]] == [
+        (["web"], f"web{FLEET - 1}"),
+        (["canary", "web"], "web7"),
+    ]
     call("DELETE", "/hosts/web1", status=204)
     return db, rules
 
