@@ -5,7 +5,7 @@ import server/http { Request, Response }
 import server/verbs { Verbs }
 import ./access { Admin, Person }
 import ./firewall { Protocol }
-import ./impact
+import ./impact { Impact }
 import ./names { Labels, Name }
 import ./paging { Page, Wanted }
 import ./policies
@@ -84,10 +84,8 @@ fn remove(admin: Admin, request: Request, name: Name) -> Response {
 data NewPolicy is Json { allow: Grants, revision: Int? }
 
 fn set_policy(person: Person, request: Request, name: Name, new: NewPolicy) -> Response {
-  database.write(request, person.caller, (state, _) => {
-    application = with_new_policy(state, person, name, new)
-    state.applications.put(name, application)
-    http.json_of(200, view(name, application))
+  database.write(request, person.caller, (state, tx) => {
+    http.json_of(200, view(name, save_policy(edit state, tx.user_id, tx.role, name, new)))
   })
 }
 
@@ -112,14 +110,9 @@ data TestResult is Json {
 fn test_policy(person: Person, request: Request, name: Name, new: NewPolicy) -> TestResult {
   now = Clock.now()
   database.read(request, state => {
-    application = with_new_policy(state, person, name, new)
-    var proposed = copy state
-
-    // allow(lost-edit): a test mustn't save the policy.
-    proposed.applications.put(name, application)
-    found = impact.of(state, proposed, application.labels, now)
+    found = try_policy(state, person.caller.id, person.caller.role, name, new, now)
     TestResult {
-      revision: application.revision - 1,
+      revision: error.found(state.applications.get(name)).revision,
       checked: found.checked,
       cut_off: view_connections(state, found.cut_off),
       never_allowed: view_connections(state, found.never_allowed),
@@ -143,15 +136,80 @@ fn view_connections(state: State, connections: [Connection]) -> List<ConnectionV
   Set.of(views).keys()
 }
 
-// Returns the application as it would be saved, or fails if the policy would be refused.
-fn with_new_policy(state: State, person: Person, name: Str, new: NewPolicy) -> Application {
-  current = error.found(state.applications.get(name))
-  if not access.may_set_policy(person.caller.id, person.caller.role, current) {
+// Saves the policy in a copy of the state, and compares the two.
+fn try_policy(
+  state: State,
+  user_id: Str,
+  role: Int,
+  name: Str,
+  new: NewPolicy,
+  now: Moment,
+) -> Impact {
+  var proposed = copy state
+
+  // allow(lost-edit): a test mustn't save the policy.
+  _ = save_policy(edit proposed, user_id, role, name, new)
+  impact.of(state, proposed, name, now)
+}
+
+// Nothing calls this. It tests a policy and then saves it, to prove that either both are refused,
+// or the test lists just the connections that saving cuts off.
+pub fn test_foretells_saving(
+  edit state: State,
+  user_id: Str,
+  role: Int,
+  name: Str,
+  allow: Grants,
+  revision: Int?,
+  now: Moment,
+) -> ProofOnly<Bool> fails nothing {
+  claim result
+
+  new = NewPolicy { allow, revision }
+  spec before = state
+  tested: Impact? = try_policy(state, user_id, role, name, new, now) catch _ { none }
+  _ = save_policy(edit state, user_id, role, name, new) catch _ {
+    return proof_only(tested is none)
+  }
+
+  proof_only(tested is some(found) and impact.are_cut_off(found.cut_off, before, state, now))
+}
+
+// Returns the application as it's saved.
+fn save_policy(
+  edit state: State,
+  user_id: Str,
+  role: Int,
+  name: Str,
+  new: NewPolicy,
+) -> Application {
+  claim succeeds
+    == ((old state).applications.row(name) is some(current)
+      and access.may_set_policy(user_id, role, current)
+      and (new.revision else current.revision) == current.revision
+      and new.allow.all(grant => (old state).applications.has(grant.from))
+      and policies.fits(old state, Application { ..current, allow: new.allow }))
+
+  claim identical(state, State { ..old state, applications: state.applications })
+  claim if succeeds and (old state).applications.row(name) is some(current) {
+    state.applications.differs_only_at(old state.applications, name)
+      and state.applications.row(name) == result
+      and result.allow == new.allow
+      and result.labels == current.labels
+      and result.owners == current.owners
+      and result.revision == current.revision + 1
+  }
+
+  var application = error.found(state.applications.get(name))
+  if not access.may_set_policy(user_id, role, application) {
     fail error.forbidden("You don't own this application.", code: "not_owner")
   }
 
-  if new.revision is some(revision) and revision != current.revision {
-    fail error.conflict("The policy is now at revision {current.revision}.", code: "policy_changed")
+  if new.revision is some(revision) and revision != application.revision {
+    fail error.conflict(
+      "The policy is now at revision {application.revision}.",
+      code: "policy_changed",
+    )
   }
 
   for at, grant in new.allow {
@@ -159,9 +217,9 @@ fn with_new_policy(state: State, person: Person, name: Str, new: NewPolicy) -> A
     error.check(is_known, "allow[{at}].from isn't an application.", code: "unknown_application")
   }
 
-  application = Application { ..current, allow: new.allow, revision: current.revision + 1 }
-
-  allowed = policies.allowed_by(state, policies.permits_of(state, application))
-  if allowed.rules(policies.max_rules).size > policies.max_rules { fail policies.too_many_rules() }
+  application.allow = new.allow
+  if not policies.fits(state, application) { fail policies.too_many_rules() }
+  application.revision += 1
+  state.applications.put(name, application)
   application
 }

@@ -66,24 +66,56 @@ spec fn lists(listed: [Connection], connection: Connection) -> Bool {
   }
 }
 
-// Compares two states that differ in the policy of the application whose labels are `selector`.
-pub fn of(current: State, proposed: State, selector: Selector, now: Moment) -> Impact {
-  claim every each in result.cut_off {
-    was_seen(current, each, now) and is_allowed(current, each) and not is_allowed(proposed, each)
+// Whether these are just the recent connections, to any host, that are allowed before and not
+// after.
+pub spec fn are_cut_off(listed: [Connection], before: State, after: State, now: Moment) -> Bool {
+  (every each in listed { is_cut_off(each, before, after, now) }) and every each: Connection {
+    if is_cut_off(each, before, after, now) { lists(listed, each) }
   }
+}
 
-  claim every each in result.never_allowed {
-    was_seen(current, each, now)
-      and picks(selector, each.target_labels)
-      and not is_allowed(current, each)
-      and not is_allowed(proposed, each)
-  }
+spec fn is_cut_off(each: Connection, before: State, after: State, now: Moment) -> Bool {
+  was_seen(before, each, now) and is_allowed(before, each) and not is_allowed(after, each)
+}
 
+spec fn is_never_allowed(
+  each: Connection,
+  before: State,
+  after: State,
+  name: Str,
+  now: Moment,
+) -> Bool {
+  was_seen(before, each, now)
+    and before.applications.row(name) is some(application)
+    and policies.runs(each.target_labels, application)
+    and not is_allowed(before, each)
+    and not is_allowed(after, each)
+}
+
+// Whether the two have the same applications, apart from the policy of this one.
+spec fn differ_in_policy(current: State, proposed: State, name: Str) -> Bool {
+  current.applications.row(name) is some(a)
+    and proposed.applications.row(name) is some(b)
+    and a.labels == b.labels
+    and every other: Text {
+      other == name or current.applications.row(other) == proposed.applications.row(other)
+    }
+}
+
+// Compares two states that differ in the policy of the application `name`.
+pub fn of(current: State, proposed: State, name: Str, now: Moment) -> Impact {
+  proved require differ_in_policy(current, proposed, name)
+  claim are_cut_off(result.cut_off, current, proposed, now)
+  claim every each in result.never_allowed { is_never_allowed(each, current, proposed, name, now) }
   claim every each: Connection {
-    if was_seen(current, each, now)
-        and picks(selector, each.target_labels)
-        and not is_allowed(proposed, each) {
-      lists(if is_allowed(current, each) { result.cut_off } else { result.never_allowed }, each)
+    if is_never_allowed(each, current, proposed, name, now) { lists(result.never_allowed, each) }
+  }
+
+  // A policy has no say over the hosts that don't run its application.
+  selector = current.applications.get(name)?.labels else panic("the caller has found it")
+  prove every each: Connection {
+    if is_allowed(current, each) and not picks(selector, each.target_labels) {
+      is_allowed(proposed, each)
     }
   }
 

@@ -265,6 +265,11 @@ pub fn too_many_rules() -> error.Error {
   error.conflict("A host would need over {max_rules} rules.", code: "too_many_rules")
 }
 
+// Whether a host that ran only this application would be within the limit.
+pub fn fits(state: State, application: Application) -> Bool {
+  allowed_by(state, permits_of(state, application)).rules(max_rules).size <= max_rules
+}
+
 // Whether the policies let some enrolled host send this packet to one with the labels `target`.
 pub spec fn should_admit(state: State, target: [Label], packet: Packet) -> Bool {
   any name: Text {
