@@ -72,6 +72,13 @@ pub fn may_see_host(caller: http.SignedIn<Text>, name: Str) -> Bool {
 }
 
 pub fn may_set_policy(user_id: Str, role: Int, application: Application) -> Bool {
+  // A route and the store's rules both ask this, so neither would catch a slip here.
+  claim result == match role {
+    3 => true
+    2 => any name in application.owners { user_id == "owner:{name}" }
+    else => false
+  }
+
   is_listed = application.owners.any(name => owner_id(name) == user_id)
   role == admin_role or (role == owner_role and is_listed)
 }

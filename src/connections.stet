@@ -10,7 +10,7 @@ import server/verbs { Verbs }
 import ./access { Agent }
 import ./firewall { Protocol }
 import ./names { Labels }
-import ./parties
+import ./parties { Party, Side, seen_at }
 import ./ranges { Port }
 import ./state { database, Connection, ConnectionKey, PartyKey, State }
 
@@ -55,10 +55,28 @@ pub fn record(
   now: Moment,
   quota: Int = max_connections,
 ) -> Receipt {
+  // Each connection from a host's address is kept, with both of its hosts.
+  claim if succeeds {
+    every each in accepted { is_recorded(state, old state, name, each, now) }
+  }
+
+  // No host that was seen before is forgotten.
+  claim every key: ConnectionKey, side: Side, party: Party {
+    seen_at(state, key, side, party) == seen_at(old state, key, side, party)
+      or seen_at(state, key, side, party) == now
+  }
+
   target = error.found(state.hosts.get(name))
   target_key = digest(target.labels)
   var recorded = 0, unknown = Set<Addr>()
-  for each in accepted {
+  for at, each in accepted {
+    invariant identical(state.hosts, old state.hosts)
+    invariant every done in accepted[..at] { is_recorded(state, old state, name, done, now) }
+    invariant every key: ConnectionKey, side: Side, party: Party {
+      seen_at(state, key, side, party) == seen_at(old state, key, side, party)
+        or seen_at(state, key, side, party) == now
+    }
+
     (source_host, source) = state.holder_of(each.source.unmapped()) else {
       unknown.add(each.source)
       continue
@@ -99,6 +117,23 @@ pub fn record(
   }
 
   Receipt { recorded, unknown_sources: unknown.keys() }
+}
+
+spec fn is_recorded(
+  state: State,
+  before: State,
+  name: Str,
+  accepted: Accepted,
+  now: Moment,
+) -> Bool {
+  (source_name, source) = before.holder_of(accepted.source.unmapped()) else return true
+  target = before.hosts.row(name) else return false
+  any key: ConnectionKey {
+    key.2 == accepted.protocol.name
+      and key.3 == accepted.port
+      and seen_at(state, key, :source, Party { name: source_name, serial: source.serial }) == now
+      and seen_at(state, key, :target, Party { name, serial: target.serial }) == now
+  }
 }
 
 // Stored labels are in order, and none has a comma.

@@ -9,11 +9,11 @@ import server/http { Request, Response }
 import server/verbs { Verbs }
 import ./access { Admin, Person }
 import ./paging { Page, Wanted }
-import ./firewall { Changes, Rule }
+import ./firewall { Changes, Packet, Rule }
 import ./names { Labels, Name }
 import ./policies
 import ./readiness { Readiness }
-import ./state { database, Host }
+import ./state { database, Host, State }
 
 pub fn add_routes(edit router: http.Router<Text>) {
   router.read("GET /hosts", list)
@@ -119,10 +119,29 @@ fn replace_token(admin: Admin, request: Request, name: Name) -> Response {
 
 fn retire(admin: Admin, request: Request, name: Name) -> Response {
   database.write(request, admin, (state, _) => {
-    if not state.hosts.has(name) { fail error.not_found() }
-    state.hosts.remove(name)
-    state.installed.remove(name)
-    state.sent.remove(name)
+    remove_host(edit state, name)
     http.empty(204)
   })
+}
+
+fn remove_host(edit state: State, name: Str) {
+  claim succeeds == (old state).hosts.has(name)
+  claim if succeeds { state.hosts.row(name) is none }
+
+  // No host is left with a rule for an address that only this one had, and none loses any other.
+  claim if succeeds {
+    every labels: Labels, packet: Packet {
+      policies.should_admit(state, labels, packet) == any other: Text {
+        other != name
+          and (old state).hosts.row(other) is some(host)
+          and host.addresses.has(packet.source)
+          and policies.allows(old state, host.labels, labels, packet.protocol, packet.port)
+      }
+    }
+  }
+
+  if not state.hosts.has(name) { fail error.not_found() }
+  state.hosts.remove(name)
+  state.installed.remove(name)
+  state.sent.remove(name)
 }

@@ -166,7 +166,9 @@ pub State is saved_state.Stored {
       now is not none or not (installed.has(name) or sent.has(name))
     })
 
-    tx.guard_rule("a retired host's rules don't pass to the next with its name", leaves_nothing)
+    kept_leaves_nothing =
+      tx.keeps_rule("a retired host's rules don't pass to the next with its name", leaves_nothing)
+    proved require kept_leaves_nothing
 
     own_serials = after.last_serial >= before.last_serial
       and hosts.all_changes(before.hosts, (_, was, now) => match (was, now) {
@@ -175,7 +177,9 @@ pub State is saved_state.Stored {
         (_, none) => true
       })
 
-    tx.guard_rule("a host keeps its serial, which no earlier host had", own_serials)
+    kept_own_serials =
+      tx.keeps_rule("a host keeps its serial, which no earlier host had", own_serials)
+    proved require kept_own_serials
 
     honest_connections = connections.all_changes(before.connections, (_, was, now) => match now {
       some(connection) => access.is_host(tx.user_id, tx.role, connection.target_host)
