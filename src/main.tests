@@ -3,6 +3,7 @@ import tasks
 import server/access_test { Customer }
 import server/request_search
 import server/scenarios { anonymous, kill, power_loss, start }
+import server/two_worlds
 import ./scenes {
   add_owner, admin, allow, boot, define, desired, enroll, policy, report, with_server,
 }
@@ -103,4 +104,20 @@ test "each route refuses those that it isn't for" with scenarios {
 test "no sequence of requests breaks a rule or gets a 500" (seed: request_search.Seed)
     with scenarios {
   request_search.run(with_server, seed, set_up_team)
+}
+
+test "nobody else is sent anything that depends on a host's or an owner's token" with scenarios {
+  set_time_limit(5m)
+  is_host = each(true, false)
+  two_worlds.run(with_server, worlds => {
+    (ann, bo) = (add_owner("ann"), add_owner("bo"))
+    define("web", ["ann", "bo"])
+    allow("web", ["web tcp 80"])
+    (web1, web2) = (boot("web1", ["web"], ["10.0.0.1"]), boot("web2", ["web"], ["10.0.0.2"]))
+    _ = worlds.secretly(
+      owner: if is_host { web1.client } else { ann },
+      outsiders: [bo, web2.client, anonymous()],
+      () => admin().post(if is_host { "/hosts/web1/token" } else { "/owners/ann/token" }, ""),
+    )
+  })
 }
