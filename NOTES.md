@@ -1,6 +1,10 @@
 # Notes
 
 ## Open questions
+- **What about a host that needs more rules than it may have?** It can't be given exactly its rules,
+  so rules 1 and 2 can't be met, but rule 4 still is. It gains no access, and keeps what it has that
+  is still allowed. If cutting an address out of its ranges leaves over 200,000 rules, the excess is
+  dropped, and some allowed traffic with it, since that's safer than keeping a retired address.
 - **Which way do rules face?** The spec doesn't say. They admit inbound TCP and UDP, and whatever
   they don't admit is denied. So an application's policy says who may reach it, and the hosts that
   a host "needs" are those that it may reach.
@@ -36,20 +40,25 @@
 - A needed host that has never checked in holds others up. One that goes silent keeps its addresses
   and its last confirmation until it's retired.
 - A rule that a host has been told to remove, and not to replace, no longer counts as confirmed.
+- A check-in's reply doesn't take away access that was granted while it was being worked out.
 - If a host's check-ins overlap, the earlier may get 409 `superseded`.
 - A retired host is forgotten, apart from its recent connections, and its name can be used again.
+  A new host with that name has none of its connections.
 - An application can't be removed while another's policy names it. Removing an owner takes them off
   their applications.
 - A policy's test is advice, and saving the policy doesn't depend on it. A `revision` that isn't the
   current one gets 409 `policy_changed`.
 - Connections are timed, and tied to a source host, when they're reported. One from an address that
-  no host has isn't kept. Those with the same labels at each end, protocol and port count as one,
-  which names the latest two hosts.
-- A connection is tested with the labels that its hosts had, and again with those that they have
-  now. `from` lists every application that its source runs. `never_allowed` lists the connections
-  that neither the current policies nor the new one allow.
+  no host has isn't kept. Those with the same labels at each end, protocol and port are one kind,
+  and each host that made or accepted it is remembered for a week after it last did.
+- A kind of connection is tested with the labels that its hosts had, and again between each of its
+  sources and each of its targets, with the labels that they have now. So if both ends have been
+  relabeled, a warning may name two hosts that never met. One host stands for all with its labels.
+- `from` lists every application that a connection's source runs. `never_allowed` lists the
+  connections that neither the current policies nor the new one allow.
 - A host may have 32 labels and 256 addresses, and an application 32 labels, 100 owners and 1,000
-  grants. A report may have 5,000 connections, and hosts with the same labels 100,000 in all.
-- A host may have 200,000 rules, once they're combined. A
-  policy that's over that gets 409 `too_many_rules`. If a host goes over later, its check-ins still
-  save its report, but get that error and no changes until a policy or the fleet shrinks.
+  grants. A report may have 5,000 connections, and hosts with the same labels 100,000 kinds in all.
+  Those may name 1,000,000 hosts besides their latest two, counting a host once for each kind.
+- A host may have 200,000 rules, once they're combined. A policy that's over that gets 409
+  `too_many_rules`. If a host goes over later, its check-ins still save its report. They get a
+  `partial` reply if it has something to remove, and otherwise that error.

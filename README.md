@@ -54,7 +54,7 @@ and remove. NOTES.md has the decisions that SPEC.md left open.
 | `GET /applications/:name` | admin, owners | | `labels`, `owners`, `allow`, `revision` |
 | `GET /hosts/:name` | admin, owners, that host | | The host, `applications`, `ready`, `waiting_for` |
 | `GET /hosts/:name/rules` | admin, owners | | Its desired `rules`, and whether it's `in_sync` |
-| `POST /check-in` | host | `addresses`, `installed` | `add`, `remove`, `contested` |
+| `POST /check-in` | host | `addresses`, `installed` | `add`, `remove`, `contested`, and sometimes `partial` |
 | `POST /connections` | host | The inbound `connections` that it accepted | `recorded`, `unknown_sources` |
 | `GET /healthz` | anyone | | 200 |
 
@@ -64,24 +64,51 @@ A host runs each application whose labels it has all of. `protocol` is `tcp` or 
 
 A host's agent, which isn't included, should keep these rules in a chain of their own, and deny what
 they don't admit. It sends one check-in at a time, makes the additions before the removals, and then
-checks in again to confirm them. Any check-in can be retried.
+checks in again to confirm them. Any check-in can be retried. `"partial": true` means that the host
+needs over 200,000 rules. It should still make the changes, which only take access away.
 
 ## What's proved, and what isn't
 
 These are proved of the functions that work out each answer, for any stored data, taking the store's
-word for its tables and indexes:
-- A host's desired rules admit exactly the addresses and ports that the policies allow. Combining
-  adds none and loses none, and no rule admits an address that no enrolled host has.
-- Making the additions and removals leaves a host with exactly its desired rules.
+word for its tables and indexes. The proofs cover calls that return, and not time or memory.
+
+**Rules**
+- A host's desired rules admit exactly the addresses and ports that the policies allow, and no
+  address that no enrolled host has. No two of them overlap, or could be joined into one.
+- They're refused only if over 200,000 such rules are left after combining.
+- Making the additions and removals leaves a host with exactly its desired rules. If those are
+  refused, it's left admitting only what it admitted before and is still allowed, and all of that
+  unless it ends up with 200,000 rules.
+- Retiring a host takes its addresses out of what every host should admit, and nobody else's.
+
+**Readiness**
 - A host is ready only if each host that it may reach has reported rules that let it in, and was
   last sent rules that do. `waiting_for` is exactly those that haven't.
-- `cut_off` is exactly the last week's stored connections to the application's hosts that are
-  allowed now and wouldn't be.
+- A check-in's first change saves the rules that were reported, and each address as either held or
+  contested. Its second saves the rules that its plan leaves the host with. Neither touches another
+  host.
+- That plan shuts out nothing that's allowed as it's saved, unless it has 200,000 rules. This is two
+  proofs: a plan that takes access away is worked out again if a counter has moved, and a change
+  that leaves the counter alone leaves all desired rules alone. Only tests put the two together.
 
-These are checked as every change is saved: who may change what, that no two hosts have one address,
-and that a policy names only applications that exist.
+**Testing a policy**
+- A test is refused just when saving the policy would be. Otherwise `cut_off` has each of the last
+  week's stored connections, to any host, that's allowed before saving and not after, and no others.
+  Hosts count with their old labels and their current ones, and one stands for all with its labels.
+- A report that's accepted keeps both hosts of each connection from a known address, and forgets no
+  earlier host. Finding the host by its address, and the labels saved with it, are only tested.
+- Only an administrator or one of the application's owners can save its policy.
 
-The rest is only tested. That includes the routes and their JSON, saving what hosts report, removing
-a retired host, following a connection's hosts to their new labels, and that rules can't be combined
-further. The tests compare the server with a model that tries every packet, race requests, and crash
-it. test/largest.py sends the built server 200,000 rules, 100,000 connections and 2,000 hosts.
+It's proved for every route that a retired host's reported and sent rules go with it, and that a new
+host gets a serial that no earlier one had, which is how connections tell them apart.
+
+These are checked as every change is saved, and not proved: who may change what, that no two hosts
+have one address, that connections are kept until they expire, and that an application names only
+applications and owners that exist.
+
+The rest is only tested. That includes the routes and their JSON, the order of a check-in's steps,
+which addresses are contested, the quotas, when a policy is too large to save, and that a token stops
+working when it's revoked and shows in nobody else's replies. The tests compare the server with a
+model that tries every packet, over TCP, UDP, IPv4 and IPv6, as hosts and applications are relabeled
+and removed. They also race requests, and crash it. test/largest.py sends the built server 200,000
+rules, 100,000 kinds of connection and 2,000 hosts.
