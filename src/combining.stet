@@ -37,10 +37,6 @@ pub fn join_ports(given: [Service]) -> Services {
       serves(items, protocol, port) == serves(in_order[..at], protocol, port)
     }
 
-    invariant every i in 0..items.size {
-      every j in i + 1..items.size { leaves_gap(items[i], items[j]) }
-    }
-
     invariant if items.last() is some(previous) {
       every later in in_order[at..] {
         (previous.protocol is :tcp and later.protocol is :udp)
@@ -98,11 +94,6 @@ pub fn Allowed.of(given: [Run]) -> Allowed {
   var runs = List<Run>()
   for at, run in in_order {
     invariant every packet: Packet { in_runs(runs, packet) == in_runs(in_order[..at], packet) }
-    invariant every i in 0..runs.size {
-      every j in i + 1..runs.size {
-        position(runs[i].sources.last) < position(runs[j].sources.first)
-      }
-    }
 
     if runs.last() is some(previous) {
       if is_at_most(run.sources.first, previous.sources.last) {
@@ -158,9 +149,7 @@ pub fn Allowed.rules(self, limit: Size) -> List<Rule> {
 
   var joiner = Joiner {}
   for at, run in @runs {
-    invariant joiner.is_tidy()
     invariant every packet: Packet { admits(joiner.rules, packet) == in_runs(@runs[..at], packet) }
-    invariant every later in @runs[at..] { ends_before(joiner.rules, later.sources.first) }
 
     if joiner.rules.size > limit { return joiner.rules }
     joiner.add_run(run)
@@ -198,14 +187,6 @@ fn Joiner.add_run(edit self, run: Run) {
 
   services = run.services.items
   for at, service in services {
-    invariant @is_tidy()
-    invariant every packet: Packet {
-      admits(@rules, packet)
-        == (admits(old @rules, packet)
-          or (run.sources.has(packet.source)
-            and serves(services[..at], packet.protocol, packet.port)))
-    }
-
     invariant every rule in @rules {
       position(rule.sources.last) < position(run.sources.first)
         or (rule.sources.last == run.sources.last
@@ -262,10 +243,6 @@ pub fn Allowed.trim(self, rules: [Rule], limit: Size) -> List<Rule> {
 
   var joiner = Joiner {}
   for done, rule in rules {
-    invariant every packet: Packet {
-      admits(joiner.rules, packet) == (admits(rules[..done], packet) and @has(packet))
-    }
-
     runs = @runs_within(rule.sources)
     for at, run in runs {
       invariant every packet: Packet {

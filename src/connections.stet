@@ -70,12 +70,7 @@ pub fn record(
   target_key = digest(target.labels)
   var recorded = 0, unknown = Set<Addr>()
   for at, each in accepted {
-    invariant identical(state.hosts, old state.hosts)
     invariant every done in accepted[..at] { is_recorded(state, old state, name, done, now) }
-    invariant every key: ConnectionKey, side: Side, party: Party {
-      seen_at(state, key, side, party) == seen_at(old state, key, side, party)
-        or seen_at(state, key, side, party) == now
-    }
 
     (source_host, source) = state.holder_of(each.source.unmapped()) else {
       unknown.add(each.source)

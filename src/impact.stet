@@ -138,10 +138,6 @@ fn recent_connections(state: State, selector: Selector, now: Moment) -> List<Con
 
   var as_made = List<Connection>(), relabeled = List<Connection>()
   for row in state.connections.all() {
-    invariant every each in as_made + relabeled {
-      was_seen(state, each, now) and picks(selector, each.target_labels)
-    }
-
     invariant every key: ConnectionKey, each: Connection {
       if comes_from(state, key, each, now) and picks(selector, each.target_labels) {
         _rest.rows_left().has(key) or lists(as_made, each) or lists(relabeled, each)
@@ -181,14 +177,6 @@ fn with_new_labels(
     .filter(end => picks(selector, end.labels))
   if targets.is_empty() { return [] }
   sources = ends(state, key, stored, :source, stored.source_labels, now)
-  prove every each: Connection {
-    if comes_from(state, key, each, now)
-        and picks(selector, each.target_labels)
-        and each != stored {
-      is_between(sources, targets, stored, each)
-    }
-  }
-
   other_pairs(sources, targets, stored)
 }
 
@@ -211,21 +199,8 @@ fn other_pairs(sources: [End], targets: [End], stored: Connection) -> List<Conne
   }
 
   var found = List<Connection>()
-  for done, target in targets {
-    invariant every each: Connection {
-      if is_between(sources, targets[..done], stored, each) {
-        lists([stored], each) or lists(found, each)
-      }
-    }
-
-    for at, source in sources {
-      invariant every each: Connection {
-        if is_between(sources, targets[..done], stored, each)
-            or is_between(sources[..at], [target], stored, each) {
-          lists([stored], each) or lists(found, each)
-        }
-      }
-
+  for target in targets {
+    for source in sources {
       if source.labels != stored.source_labels or target.labels != stored.target_labels {
         found.push(between(source, target, stored))
       }

@@ -317,6 +317,8 @@ pub fn desired_rules(state: State, labels: [Label], limit: Size = max_rules) -> 
   claim if result is none { needs_over(state, labels, limit) }
 
   rules = allowed_by(state, permits_to(state, labels)).rules(limit)
+
+  // Even if these stop early, they're right as far as they go, which is what justifies a refusal.
   prove is_start_of_rules(state, labels, rules)
   if rules.size > limit { return none }
   rules.sorted_by(rule => rule.sort_key())

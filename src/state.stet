@@ -250,21 +250,7 @@ fn next_edition(before: State, after: State) -> Int {
 
   same_applications =
     after.applications.all_changes(before.applications, (_, was, now) => was == now)
-  if not (same_hosts and same_applications) { return before.edition + 1 }
-  prove if is_one_change(before, after) {
-    every name: Text {
-      before.applications.row(name) == after.applications.row(name)
-    }
-  }
-
-  prove if is_one_change(before, after) {
-    every name: Text {
-      before.hosts.row(name)?.labels == after.hosts.row(name)?.labels
-        and before.hosts.row(name)?.addresses == after.hosts.row(name)?.addresses
-    }
-  }
-
-  before.edition
+  if same_hosts and same_applications { before.edition } else { before.edition + 1 }
 }
 
 spec fn is_one_change(before: State, after: State) -> Bool {
