@@ -1,5 +1,5 @@
 import server/scenarios
-import ./scenes { add_owner, admin, enroll, with_server }
+import ./scenes { add_owner, admin, boot, define, enroll, policy, with_server }
 
 with scenarios
 
@@ -18,5 +18,19 @@ test "an administrator labels and retires a host, and an owner can only look" {
     expect admin().delete("/hosts/web1").status() == 404
     expect admin().put("/hosts/web1/labels", labels).status() == 404
     expect admin().post("/hosts/web1/token", "").status() == 404
+  })
+}
+
+test "a new host's report is recorded, though a retired one with its name used the same key" {
+  with_server(() => {
+    _ = boot("web1", ["web"], ["10.0.0.1"])
+    for name in ["db", "cache"] {
+      define(name)
+      var host = boot("host1", [name], ["10.0.1.1"])
+      host.client = host.client.with_header("idempotency-key", "report-1")
+      expect host.accept("10.0.0.1", 5432).int_at("recorded") == 1
+      expect admin().post("/applications/{name}/policy/test", policy([])).int_at("checked") == 1
+      expect admin().delete("/hosts/host1").status() == 204
+    }
   })
 }

@@ -1,5 +1,5 @@
 import server/scenarios { anonymous, as_user }
-import ./scenes { add_owner, admin, with_server }
+import ./scenes { add_owner, admin, allow, define, policy, with_server }
 
 with scenarios
 
@@ -27,5 +27,21 @@ test "owners are listed in pages" {
     expect first.json_at("items") == `["ann"]`
     expect admin().get("/owners?from={first.text_at("next")}").body
       == `{"items":["bo"],"next":null}`
+  })
+}
+
+test "a new owner's policy is saved, though a removed one with that name used the same key" {
+  with_server(() => {
+    for _ in 0..2 {
+      ann = add_owner("ann").with_header("idempotency-key", "close-db")
+      define("db", ["ann"])
+      allow("db", ["db tcp 5432"])
+      revision = ann.put("/applications/db/policy", policy([])).int_at("revision")
+      expect admin().get("/applications/db").json_at("allow") == "[]"
+
+      // Her own repeat still isn't done twice.
+      expect ann.put("/applications/db/policy", policy([])).int_at("revision") == revision
+      expect admin().delete("/owners/ann").status() == 204
+    }
   })
 }
