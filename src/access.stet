@@ -5,7 +5,7 @@ import error
 import server/auth
 import server/config
 import server/http
-import server/saved_state { AppUser }
+import server/saved_state { AppUser, Tx }
 import server/verbs
 import ./state { database, Application, State }
 
@@ -38,6 +38,12 @@ const host_prefix = "host:"
 
 pub fn host_id(name: Str) -> Text { "{host_prefix}{name}" }
 pub fn owner_id(name: Str) -> Text { "owner:{name}" }
+
+// Call this when a name is given out. Otherwise a write that used an idempotency key of the name's
+// last holder would get that one's reply, and not be done.
+pub fn forget_replies_to(edit tx: Tx, user_id: Str) {
+  while tx.remove_idempotency_keys(user_id) {}
+}
 
 pub fn sign_in(admins: config.Tokens, request: http.SignInRequest) -> auth.SignIn<Text> {
   if auth.verify_token(request.bearer(), admins) is some(proof) {

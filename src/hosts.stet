@@ -84,11 +84,12 @@ data NewHost is Json { name: Name, labels: Labels = [] }
 fn add(admin: Admin, request: Request, new: NewHost) -> Response {
   token = auth.new_token()
   labels = Frozen.of(names.normalized(new.labels))
-  database.write(request, admin, (state, _) => {
+  database.write(request, admin, (state, tx) => {
     if state.hosts.has(new.name) {
       fail error.conflict("That name is in use.", code: "name_taken")
     }
 
+    access.forget_replies_to(edit tx, access.host_id(new.name))
     state.last_serial += 1
     host = Host { token_hash: codec.hex(token.hash), labels, serial: state.last_serial }
     state.hosts.insert(new.name, host)

@@ -28,11 +28,12 @@ fn list(_: Person, request: Request, wanted: Wanted) -> Page<Text> {
 
 fn add(admin: Admin, request: Request, new: Named) -> Response {
   token = auth.new_token()
-  database.write(request, admin, (state, _) => {
+  database.write(request, admin, (state, tx) => {
     if state.owners.has(new.name) {
       fail error.conflict("That name is in use.", code: "name_taken")
     }
 
+    access.forget_replies_to(edit tx, access.owner_id(new.name))
     state.owners.insert(new.name, Owner { token_hash: codec.hex(token.hash) })
     http.json_of(201, new).with_token("token", token)
   })
