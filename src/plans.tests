@@ -51,3 +51,13 @@ test "a plan goes stale only if it takes access away and the fleet has changed s
   expect not of(shrunk, ["web"], installed).is_stale(shrunk)
   expect of(shrunk, ["web"], installed).is_stale(later)
 }
+
+test "a host that was interrupted between its additions and removals loses nothing that fits" {
+  installed = parse_rules(
+    "tcp 0.0.0.1-0.0.0.3 80, tcp 0.0.0.1 80, tcp 0.0.0.3 80, "
+      + "tcp 0.0.0.1-0.0.0.3 443, tcp 0.0.0.1 443, tcp 0.0.0.3 443"
+  )
+
+  expect of(fleet([1, 3, 5, 7]), ["web"], installed, limit: 5).changes
+    == Changes { add: [], remove: parse_rules("tcp 0.0.0.1-0.0.0.3 80, tcp 0.0.0.1-0.0.0.3 443") }
+}
