@@ -21,6 +21,12 @@ pub spec fn admits(rules: [Rule], packet: Packet) -> Bool {
   any rule in rules { rule.admits(packet) }
 }
 
+pub spec fn has_no_repeats(rules: [Rule]) -> Bool {
+  every i in 0..rules.size {
+    every j in i + 1..rules.size { rules[i] != rules[j] }
+  }
+}
+
 // The order in which a host's rules are listed.
 pub fn Rule.sort_key(self) -> (Int, Int, Int, (Bool, u64, u64)) {
   (Int(@protocol), @ports.first, @ports.last, ranges.sort_key(@sources.first))

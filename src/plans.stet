@@ -1,5 +1,5 @@
 // What a host is told to do with the rules that it has reported.
-import ./firewall { Changes, Packet, Rule, admits }
+import ./firewall { Changes, Packet, Rule, admits, has_no_repeats }
 import ./names { Label, Labels }
 import ./policies { needs_over, should_admit }
 import ./state { State }
@@ -56,6 +56,8 @@ pub fn of(
     if admits(result.rules, packet) { admits(installed, packet) }
   }
 
+  // So the limit counts the rules that the host really ends up with.
+  claim has_no_repeats(result.rules)
   claim result.is_from(state) and result.rules.size <= limit
   claim result.is_whole or needs_over(state, labels, limit)
 
