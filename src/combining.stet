@@ -1,6 +1,6 @@
 // Turns what each address may reach into rules that can't be combined any further.
 import addr { Addr }
-import ./firewall { Packet, Protocol, Rule, admits }
+import ./firewall { Packet, Protocol, Rule, admits, has_no_repeats }
 import ./ranges { Addresses, Ports, is_at_most, is_just_before, position, sort_key }
 
 // ## Joining ports
@@ -241,19 +241,46 @@ pub fn Allowed.trim(self, rules: [Rule], limit: Size) -> List<Rule> {
     if admits(rules, packet) and @has(packet) { admits(result, packet) }
   }
 
-  var joiner = Joiner {}
-  for done, rule in rules {
-    runs = @runs_within(rule.sources)
-    for at, run in runs {
-      invariant every packet: Packet {
-        admits(joiner.rules, packet)
-          == ((admits(rules[..done], packet) and @has(packet))
-            or (rule.admits(packet) and in_runs(runs[..at], packet)))
-      }
+  claim has_no_repeats(result)
 
-      if joiner.rules.size > limit { return joiner.rules }
-      joiner.add_overlap(rule, run)
+  // Rules overlap if a host was interrupted in replacing them, and then leave the same pieces.
+  var kept = Set<Rule>()
+  for done, rule in rules {
+    invariant every packet: Packet {
+      (any piece in kept { piece.admits(packet) })
+        == (admits(rules[..done], packet) and @has(packet))
     }
+
+    if kept.size > limit { return kept.keys() }
+    pieces = @pieces_of(rule, limit)
+    if pieces.size > limit { return pieces }
+    kept.extend(pieces)
+  }
+
+  kept.keys()
+}
+
+fn Allowed.pieces_of(self, rule: Rule, limit: Size) -> List<Rule> {
+  claim is_compact(result)
+  claim every packet: Packet {
+    if admits(result, packet) { rule.admits(packet) and @has(packet) }
+  }
+
+  claim result.size > limit or every packet: Packet {
+    if rule.admits(packet) and @has(packet) { admits(result, packet) }
+  }
+
+  var joiner = Joiner {}
+  runs = @runs_within(rule.sources)
+  for at, run in runs {
+    invariant joiner.is_tidy()
+    invariant every later in runs[at..] { ends_before(joiner.rules, later.sources.first) }
+    invariant every packet: Packet {
+      admits(joiner.rules, packet) == (rule.admits(packet) and in_runs(runs[..at], packet))
+    }
+
+    if joiner.rules.size > limit { return joiner.rules }
+    joiner.add_overlap(rule, run)
   }
 
   joiner.rules
@@ -285,6 +312,9 @@ fn ends_sooner(a: Service, b: Service) -> Bool {
 }
 
 fn Joiner.add_overlap(edit self, rule: Rule, run: Run) {
+  proved require @is_tidy() and ends_before(@rules, run.sources.first)
+  claim @is_tidy()
+  claim every each in @rules { position(each.sources.last) <= position(run.sources.last) }
   claim every packet: Packet {
     admits(@rules, packet)
       == (admits(old @rules, packet) or (rule.admits(packet) and run.has(packet)))
@@ -293,6 +323,12 @@ fn Joiner.add_overlap(edit self, rule: Rule, run: Run) {
   sources = rule.sources.overlap(run.sources) else return
   services = run.services.within(service_of(rule))
   for at, service in services {
+    invariant @is_tidy() and every each in @rules {
+      position(each.sources.last) < position(run.sources.first)
+        or (each.sources.last == sources.last
+          and every later in services[at..] { leaves_gap(service_of(each), later) })
+    }
+
     invariant every packet: Packet {
       admits(@rules, packet)
         == (admits(old @rules, packet)

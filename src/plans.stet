@@ -95,7 +95,7 @@ fn is_covered(rule: Rule, rules: [Rule]) -> Bool {
 }
 
 fn still_allowed(state: State, labels: [Label], installed: [Rule], limit: Size) -> List<Rule> {
-  claim result.size <= limit
+  claim result.size <= limit and has_no_repeats(result)
   claim every packet: Packet {
     if admits(result, packet) {
       admits(installed, packet) and should_admit(state, labels, packet)
