@@ -121,6 +121,31 @@ def most_rules():
     assert check_in(target, ["10.9.0.1"])["add"] == []
 
 
+def slow_plan():
+    """A host that's over the limit reports rules that each have to be cut at 2,000 addresses."""
+    for name in ["crowd", "busy"]:
+        define(name)
+    grants = [{"from": "crowd", "protocol": "tcp", "ports": str(2 * i + 1)} for i in range(100)]
+    call("PUT", "/applications/busy/policy", {"allow": grants})
+    for number in range(16):
+        check_in(enroll(f"crowd{number}", ["crowd"]), [f"10.7.{number}.{2 * i}" for i in range(128)])
+    busy, other = enroll("busy1", ["busy"]), enroll("other", [])
+    wide = [{"protocol": "udp", "sources": "0.0.0.0/0", "ports": str(1 + i)} for i in range(20_000)]
+
+    # Meanwhile another host keeps moving, so the plan is out of date by the time that it's saved.
+    with timed("take them away while the fleet changes"), ThreadPoolExecutor(1) as pool:
+        began, waits = time.monotonic(), []
+        reply = pool.submit(check_in, busy, ["10.6.0.1"], wide)
+        while not reply.done():
+            sent = time.monotonic()
+            check_in(other, [f"10.6.1.{len(waits) % 2}"])
+            waits.append(time.monotonic() - sent)
+            time.sleep(0.02)
+        took = time.monotonic() - began
+    assert reply.result()["partial"] and len(reply.result()["remove"]) == len(wide)
+    assert max(waits) < took / 4, f"another host waited {max(waits):.2f} s of {took:.2f}"
+
+
 def fleet():
     """Web hosts that all reach a database, which reaches all of them."""
     for name in ["web", "db"]:
@@ -167,6 +192,7 @@ def fleet():
 server = start()
 try:
     most_rules()
+    slow_plan()
     db, rules = fleet()
     server.kill()
     server.wait()
