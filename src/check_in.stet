@@ -47,10 +47,7 @@ fn check_in(agent: Agent, request: Request, report: Report) -> Instructions {
     record_report(edit state, agent.name, report, tx.now)
   })
 
-  // This can take a while, so it's kept out of the changes, where other writers would wait for it.
-  draft = database.read(request, state => {
-    plans.of(state, error.found(state.hosts.get(agent.name)).labels, report.installed)
-  })
+  draft = draft_plan(request, agent.name, report.installed)
 
   // This has to be saved before the host can act on it, or a rule that it has removed could still
   // count as confirmed.
@@ -66,6 +63,13 @@ fn check_in(agent: Agent, request: Request, report: Report) -> Instructions {
     contested: host.contested,
     partial: if plan.is_whole { none } else { true },
   }
+}
+
+// This can take a while, so it's kept out of the changes, where other writers would wait for it.
+fn draft_plan(request: Request, name: Str, installed: [Rule]) -> Plan {
+  database.read(request, state => {
+    plans.of(state, error.found(state.hosts.get(name)).labels, installed)
+  })
 }
 
 // Gives the host the addresses that no other host has, and frees those that it no longer reports.

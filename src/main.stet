@@ -10,10 +10,14 @@ import server/saved_state
 import ./access
 import ./applications
 import ./check_in
+import ./combining
 import ./connections
 import ./hosts
 import ./owners
 import ./state { database }
+
+// Trimming takes as long as a host likes, so it's never done where other writers would wait for it.
+claim never uses combining.Allowed.trim except [check_in.draft_plan]
 
 fn add_routes(edit router: http.Router<Text>) {
   hosts.add_routes(edit router)
