@@ -41,6 +41,8 @@
   and its last confirmation until it's retired.
 - A rule that a host has been told to remove, and not to replace, no longer counts as confirmed.
 - A check-in's reply doesn't take away access that was granted while it was being worked out.
+- If the fleet changes while a host that's over the limit is having access taken away, that host
+  counts as having confirmed nothing until its reply has been worked out again.
 - If a host's check-ins overlap, the earlier may get 409 `superseded`.
 - A retired host is forgotten, apart from its recent connections, and its name can be used again.
   A new host with that name has none of its connections.

@@ -51,11 +51,24 @@ fn check_in(agent: Agent, request: Request, report: Report) -> Instructions {
 
   // This has to be saved before the host can act on it, or a rule that it has removed could still
   // count as confirmed.
-  revised = database.change(agent.caller, (state, _) => {
+  outcome = database.change(agent.caller, (state, _) => {
     record_plan(edit state, agent.name, host.check_ins, report.installed, draft)
   })
 
-  plan = revised else draft
+  plan = match take outcome {
+    :saved => draft
+    :revised(revised) => revised
+    :withdrawn => {
+      // No host can become ready by this one's rules meanwhile, so this plan can't go stale.
+      again = draft_plan(request, agent.name, report.installed)
+      database.change(agent.caller, (state, _) => {
+        record_sent(edit state, agent.name, host.check_ins, again.rules)
+      })
+
+      again
+    }
+  }
+
   if not plan.is_whole and plan.changes.remove.is_empty() { fail policies.too_many_rules() }
   Instructions {
     add: plan.changes.add,
@@ -117,45 +130,59 @@ fn in_one_spelling(reported: [Addr]) -> List<Addr> {
     .sorted_by(address => ranges.sort_key(address))
 }
 
+// `withdrawn` means that the host counts as having confirmed nothing, until another plan is saved.
+type Outcome = saved | revised(Plan) | withdrawn
+
 // Saves the rules that the host is about to be told to have. Another host may have become ready on
-// the strength of a rule that the draft removes, so a stale draft is replaced, by the plan that
-// this returns.
+// the strength of a rule that the draft removes, so a stale draft is replaced, or is withdrawn if
+// the host is over the limit, since a partial plan takes too long to work out here.
 fn record_plan(
   edit state: State,
   name: Str,
   check_ins: Int,
   installed: [Rule],
   draft: Plan,
-) -> Plan? {
+) -> Outcome {
   claim succeeds == ((old state).hosts.row(name)?.check_ins == check_ins)
   claim identical(state, State { ..old state, sent: state.sent })
-  claim if succeeds { state.sent.row(name) == (result else draft).rules }
   claim every other: Text {
     other == name or state.sent.row(other) == (old state).sent.row(other)
   }
 
-  // Only a host with the most rules is told to shut out a packet that's allowed at this moment.
+  // A plan is saved only if it's up to date, or shuts out no packet that's allowed at this moment.
   claim if succeeds and (old state).hosts.row(name) is some(host) {
-    match result {
-      some(plan) =>
-        not plan.cuts_off(old state, host.labels) or plan.rules.size == policies.max_rules
-      none => not draft.cuts_off(old state, host.labels) or draft.is_from(old state)
+    state.sent.row(name) is some(sent) and match result {
+      :saved => sent == draft.rules
+        and (not draft.cuts_off(old state, host.labels) or draft.is_from(old state))
+      :revised(plan) => sent == plan.rules and not plan.cuts_off(old state, host.labels)
+      :withdrawn =>
+        sent.is_empty() and policies.needs_over(old state, host.labels, policies.max_rules)
     }
   }
 
-  host = error.found(state.hosts.get(name))
-  if host.check_ins != check_ins {
+  if not draft.is_stale(state) {
+    record_sent(edit state, name, check_ins, draft.rules)
+    return :saved
+  }
+
+  revised = plans.whole(state, error.found(state.hosts.get(name)).labels, installed)
+  record_sent(edit state, name, check_ins, revised?.rules else [])
+  if revised is some(plan) { :revised(plan) } else { :withdrawn }
+}
+
+fn record_sent(edit state: State, name: Str, check_ins: Int, rules: List<Rule>) {
+  claim succeeds == ((old state).hosts.row(name)?.check_ins == check_ins)
+  claim identical(state, State { ..old state, sent: state.sent })
+  claim if succeeds { state.sent.row(name) == rules }
+  claim every other: Text {
+    other == name or state.sent.row(other) == (old state).sent.row(other)
+  }
+
+  if error.found(state.hosts.get(name)).check_ins != check_ins {
     fail error.conflict("This host has checked in again since.", code: "superseded")
   }
 
-  revised: Plan? = if draft.is_stale(state) {
-    plans.of(state, host.labels, installed)
-  } else {
-    none
-  }
-
-  save_rules(edit state.sent, name, revised?.rules else draft.rules)
-  revised
+  save_rules(edit state.sent, name, rules)
 }
 
 // Most check-ins change no rules, and then there's no need to write them to the disk again.

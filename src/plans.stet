@@ -69,9 +69,21 @@ pub fn of(
     }
   }
 
-  desired = policies.desired_rules(state, labels, limit)
-  is_whole = desired is not none
-  rules = desired else still_allowed(state, labels, installed, limit)
+  if whole(state, labels, installed, limit) is some(plan) { return plan }
+  between(state, installed, still_allowed(state, labels, installed, limit), is_whole: false)
+}
+
+// Returns none if the host's desired rules are over the limit.
+pub fn whole(
+  state: State,
+  labels: [Label],
+  installed: [Rule],
+  limit: Size = policies.max_rules,
+) -> Plan? {
+  between(state, installed, try policies.desired_rules(state, labels, limit), is_whole: true)
+}
+
+fn between(state: State, installed: [Rule], take rules: List<Rule>, is_whole: Bool) -> Plan {
   changes = firewall.changes(installed, rules)
   takes_away = not changes.remove.all(rule => is_covered(rule, rules))
   Plan { rules, changes, is_whole, takes_away, edition: state.edition }

@@ -1,6 +1,6 @@
 import tasks
 import server/scenarios { set_disk_fault, wait }
-import ./scenes { admin, allow, boot, define, enroll, report, with_server }
+import ./scenes { admin, allow, boot, define, enroll, in_words, report, rules_at, with_server }
 
 with scenarios
 
@@ -101,6 +101,54 @@ test "a host that's ready keeps its rule, if it takes a retired one's address du
 
     is_kept = reply.json_at("remove") == "[]"
     expect was_ready.has(true) == is_kept and is_ready("new") == is_kept
+    if delay < 1s { expect is_kept }
+  })
+}
+
+test "a host that's ready keeps its rule in the same race, if the target is over the limit" {
+  set_time_limit(5m)
+  with_web_and_db(() => {
+    _ = (boot("old", ["web"], ["10.0.0.1"]), boot("stays", ["web"], ["10.0.0.3"]))
+    var db1 = boot("db1", ["db"], ["10.0.1.1"])
+    define("crowd")
+    allow("db", List.filled_by(1000, i => if i == 0 {
+      "web tcp 5432"
+    } else {
+      "crowd udp {2 * i}"
+    }))
+
+    _ = boot("crowd1", ["crowd"], List.filled_by(256, i => "10.1.{i}.1"))
+    expect admin().delete("/hosts/old").status() == 204
+    (new, mover) = (enroll("new", ["web"]), enroll("mover", []))
+
+    delay = each(500ms, 1500ms, 2500ms, 3500ms)
+    set_disk_fault(:slow(1s))
+    (reply, _, _, was_ready) = tasks.all(
+      () => report(db1.client, db1.addresses, db1.installed),
+      () => {
+        wait(250ms)
+        report(mover, ["10.0.0.9"])  // This makes db1's first plan stale.
+      },
+      () => {
+        wait(delay)
+        report(new, ["10.0.0.1"])
+      },
+      () => List.filled_by(32, _ => {
+        wait(250ms)
+        is_ready("new")
+      }),
+    )
+
+    // It gets the error only if it has nothing to remove.
+    is_kept = reply.status() != 200
+    if is_kept {
+      expect reply.text_at("error") == "too_many_rules"
+    } else {
+      expect in_words(rules_at(reply, "remove")) == ["tcp 10.0.0.1 5432"]
+    }
+
+    expect was_ready.has(true) == is_kept and is_ready("new") == is_kept
+    expect is_ready("stays")
     if delay < 1s { expect is_kept }
   })
 }
