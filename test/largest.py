@@ -87,6 +87,9 @@ def most_rules():
     with timed("replace as many of the longest rules"):
         longest = [{**rule, "sources": f"{rule['sources']}-{long_address(999)}"} for rule in rules]
         assert len(check_in(target, ["10.9.0.1"], longest)["remove"]) == MAX_RULES
+    with timed("do that again, after being interrupted before the removals"):
+        changes = check_in(target, ["10.9.0.1"], longest + rules)
+    assert changes == {"add": [], "remove": longest, "contested": []}
 
     def report(batch, status=200):
         seen = [(("tcp", "udp")[i % 2], 1 + i // 2) for i in range(batch * 5000, (batch + 1) * 5000)]
