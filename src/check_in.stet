@@ -27,8 +27,9 @@ fn identifies_a_host(address: Addr) -> Bool { address.scope() is :private | :pub
 type ReportedAddresses = List<ReportedAddress>
   where it.size <= 256, "must have at most 256 addresses"
 
-type InstalledRules = List<Rule>
-  where it.size <= policies.max_rules, "must have at most 200000 rules"
+const max_installed = policies.max_rules
+
+type InstalledRules = List<Rule> where it.size <= max_installed, "must have at most 200000 rules"
 
 data Report is Json { addresses: ReportedAddresses, installed: InstalledRules }
 
@@ -43,6 +44,11 @@ data Instructions is Json {
 // A check-in is safe to repeat, and a stored reply would be out of date, so this doesn't use
 // `database.write` and its idempotency keys.
 fn check_in(agent: Agent, request: Request, report: Report) -> Instructions {
+  // A host that stops between its additions and its removals can still report what it has.
+  claim if succeeds and report.installed.size <= policies.max_rules {
+    report.installed.size + result.add.size <= max_installed
+  }
+
   host = database.change(agent.caller, (state, tx) => {
     record_report(edit state, agent.name, report, tx.now)
   })

@@ -44,6 +44,7 @@ pub fn changes(installed: [Rule], desired: [Rule]) -> Changes {
   // It's never asked to add a rule that it has, or to remove one that it lacks.
   claim every rule in result.add { not installed.has(rule) }
   claim every rule in result.remove { installed.has(rule) }
+  claim result.add.size <= desired.size
 
   (present, wanted) = (Set.of(installed), Set.of(desired))
   Changes {

@@ -13,6 +13,7 @@ pub type Plan {
   takes_away: Bool,  // This is false if each removed rule gives way to a wider one.
   edition: Int,      // of the state that it was worked out from
 }
+  claim @changes.add.size <= policies.max_rules
   claim @takes_away or every packet: Packet {
     if admits(@changes.remove, packet) { admits(@rules, packet) }
   }
@@ -35,11 +36,14 @@ pub fn Plan.is_stale(self, state: State) -> Bool {
   @takes_away and @edition != state.edition
 }
 
+// Tests pass a small one.
+pub type Limit = Size where it <= policies.max_rules
+
 pub fn of(
   state: State,
   labels: [Label],
   installed: [Rule],
-  limit: Size = policies.max_rules,
+  limit: Limit = policies.max_rules,
 ) -> Plan {
   claim every rule: Rule {
     result.rules.has(rule)
@@ -78,12 +82,14 @@ pub fn whole(
   state: State,
   labels: [Label],
   installed: [Rule],
-  limit: Size = policies.max_rules,
+  limit: Limit = policies.max_rules,
 ) -> Plan? {
   between(state, installed, try policies.desired_rules(state, labels, limit), is_whole: true)
 }
 
 fn between(state: State, installed: [Rule], take rules: List<Rule>, is_whole: Bool) -> Plan {
+  proved require rules.size <= policies.max_rules
+
   changes = firewall.changes(installed, rules)
   takes_away = not changes.remove.all(rule => is_covered(rule, rules))
   Plan { rules, changes, is_whole, takes_away, edition: state.edition }
