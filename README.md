@@ -65,7 +65,8 @@ A host runs each application whose labels it has all of. `protocol` is `tcp` or 
 A host's agent, which isn't included, should keep these rules in a chain of their own, and deny what
 they don't admit. It sends one check-in at a time, makes the additions before the removals, and then
 checks in again to confirm them. Any check-in can be retried. `"partial": true` means that the host
-needs over 200,000 rules. It should still make the changes, which only take access away.
+needs over 200,000 rules. It should still make the changes, which only take access away. A report may
+have 400,000 rules, so an agent that repeated interruptions have left with more sends its oldest.
 
 ## What's proved, and what isn't
 

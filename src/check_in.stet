@@ -11,8 +11,8 @@ import ./policies
 import ./ranges
 import ./state { database, Host, RuleSets, State }
 
-// There's room for `policies.max_rules` of the longest kind.
-const large_reports = http.Options { max_body: 32 << 20, cpu: 5s }
+// There's room for `max_installed` rules of the longest kind.
+const large_reports = http.Options { max_body: 64 << 20, cpu: 5s }
 
 pub fn add_routes(edit router: http.Router<Text>) {
   // allow(mass-assignment): a host is meant to report every field of its rules.
@@ -27,9 +27,9 @@ fn identifies_a_host(address: Addr) -> Bool { address.scope() is :private | :pub
 type ReportedAddresses = List<ReportedAddress>
   where it.size <= 256, "must have at most 256 addresses"
 
-const max_installed = policies.max_rules
+const max_installed = 2 * policies.max_rules
 
-type InstalledRules = List<Rule> where it.size <= max_installed, "must have at most 200000 rules"
+type InstalledRules = List<Rule> where it.size <= max_installed, "must have at most 400000 rules"
 
 data Report is Json { addresses: ReportedAddresses, installed: InstalledRules }
 

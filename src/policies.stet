@@ -258,7 +258,7 @@ fn runs_for(addresses: [Addr], services: Frozen<Services>) -> List<Run> {
 
 // ## A host's rules
 
-// The most rules that one host may have. It lets any host's rules fit in its next report.
+// The most rules that one host may have.
 pub const max_rules = 200_000
 
 pub fn too_many_rules() -> error.Error {
