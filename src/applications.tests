@@ -1,6 +1,6 @@
 import tasks
 import server/scenarios
-import ./scenes { add_owner, admin, allow, define, policy, with_server }
+import ./scenes { add_owner, admin, allow, boot, define, in_words, policy, with_server }
 
 with scenarios
 
@@ -67,5 +67,38 @@ test "of two policies that replace the same revision at once, only one is saved"
     }))
 
     expect statuses.sorted() == [200, 409]
+  })
+}
+
+test "a policy that the fleet has outgrown can lose access, but can't gain any" {
+  with_server(() => {
+    for name in ["db", "web", "crowd"] { define(name) }
+    crowd = List.filled_by(999, i => "crowd udp {2 * i + 1}")
+    allow("db", crowd + ["web tcp 5432-5433"])
+    _ = boot("web1", ["web"], ["10.0.0.1"])
+    var db1 = boot("db1", ["db"], ["10.0.1.1"])
+    _ = boot("crowd1", ["crowd"], List.filled_by(256, i => "10.1.{i}.1"))
+
+    for wider in ["web tcp 5431-5433", "web tcp 5432-5434", "web udp 5432", "db tcp 5432"] {
+      reply = admin().put("/applications/db/policy", policy(crowd + [wider]))
+      expect reply.text_at("error") == "too_many_rules"
+    }
+
+    allow("db", crowd + ["web tcp 5432"])
+    db1.check_in()
+    expect in_words(db1.installed) == ["tcp 10.0.0.1 5432"]
+    allow("db", crowd)
+    db1.check_in()
+    expect db1.installed.is_empty()
+  })
+}
+
+test "a policy that fits can't be cut into more rules than a host may have" {
+  with_server(() => {
+    for name in ["db", "crowd"] { define(name) }
+    allow("db", ["crowd udp 1-2000"])
+    _ = boot("crowd1", ["crowd"], List.filled_by(256, i => "10.1.{i}.1"))
+    narrower = policy(List.filled_by(1000, i => "crowd udp {2 * i + 1}"))
+    expect admin().put("/applications/db/policy", narrower).text_at("error") == "too_many_rules"
   })
 }
