@@ -190,6 +190,17 @@ fn save_policy(
       and new.allow.all(grant => (old state).applications.has(grant.from))
       and policies.fits(old state, Application { ..current, allow: new.allow }))
 
+  // An owner can take any grants out of a policy that the fleet has outgrown.
+  claim if (old state).applications.row(name) is some(current)
+      and access.may_set_policy(user_id, role, current)
+      and new.revision is none
+      and new.allow.all(
+        grant => current.allow.has(grant) and (old state).applications.has(grant.from)
+      )
+      and not policies.fits(old state, current) {
+    succeeds
+  }
+
   claim identical(state, State { ..old state, applications: state.applications })
   claim if succeeds and (old state).applications.row(name) is some(current) {
     state.applications.differs_only_at(old state.applications, name)
