@@ -61,6 +61,7 @@
 - A host may have 32 labels and 256 addresses, and an application 32 labels, 100 owners and 1,000
   grants. A report may have 5,000 connections, and hosts with the same labels 100,000 kinds in all.
   Those may name 1,000,000 hosts besides their latest two, counting a host once for each kind.
-- A host may have 200,000 rules, once they're combined. A policy that's over that gets 409
-  `too_many_rules`. If a host goes over later, its check-ins still save its report. They get a
-  `partial` reply if it has something to remove, and otherwise that error.
+- A host may have 200,000 rules, once they're combined. A policy that by itself is over that gets
+  409 `too_many_rules`, unless the current one is too and each new grant lies within a current one.
+  If a host goes over, its check-ins still save its report. They get a `partial` reply if it has
+  something to remove, and otherwise that error.

@@ -188,7 +188,8 @@ fn save_policy(
       and access.may_set_policy(user_id, role, current)
       and (new.revision else current.revision) == current.revision
       and new.allow.all(grant => (old state).applications.has(grant.from))
-      and policies.fits(old state, Application { ..current, allow: new.allow }))
+      and (policies.fits(old state, Application { ..current, allow: new.allow })
+        or (adds_nothing(new.allow, current.allow) and not policies.fits(old state, current))))
 
   // An owner can take any grants out of a policy that the fleet has outgrown.
   claim if (old state).applications.row(name) is some(current)
@@ -228,9 +229,23 @@ fn save_policy(
     error.check(is_known, "allow[{at}].from isn't an application.", code: "unknown_application")
   }
 
+  if not policies.fits(state, Application { ..application, allow: new.allow })
+      and (not adds_nothing(new.allow, application.allow) or policies.fits(state, application)) {
+    fail policies.too_many_rules()
+  }
+
   application.allow = new.allow
-  if not policies.fits(state, application) { fail policies.too_many_rules() }
   application.revision += 1
   state.applications.put(name, application)
   application
+}
+
+// Whether each of the new grants lies within one of the current ones.
+fn adds_nothing(new: Grants, current: Grants) -> Bool {
+  new.all(grant => current.any(wider => {
+    wider.ports.first <= grant.ports.first
+      and grant.ports.last <= wider.ports.last
+      and wider.protocol == grant.protocol
+      and wider.from == grant.from
+  }))
 }
