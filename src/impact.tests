@@ -7,6 +7,17 @@ fn try_policy(grants: [Text]) -> Reply {
   admin().post("/applications/db/policy/test", policy(grants))
 }
 
+fn relabel(host: Str, label: Str) {
+  expect admin().put("/hosts/{host}/labels", `{"labels":["` + label + `"]}`).status() == 200
+}
+
+// Moves an application and its one host to a new label.
+fn rename_label(name: Str) {
+  relabel("{name}1", "app={name}")
+  body = `{"labels":["app=` + name + `"],"owners":[]}`
+  expect admin().put("/applications/{name}", body).status() == 200
+}
+
 // web and batch may both reach db, and have done.
 fn with_traffic(scene: fn(Machine)) {
   with_server(() => {
@@ -61,12 +72,7 @@ test "a working connection that no policy allows yet is listed apart" {
 
 test "a connection still counts after its hosts and their applications get new labels" {
   with_traffic(_ => {
-    for name in ["batch", "db"] {
-      expect admin().put("/hosts/{name}1/labels", `{"labels":["app=` + name + `"]}`).status() == 200
-      body = `{"labels":["app=` + name + `"],"owners":[]}`
-      expect admin().put("/applications/{name}", body).status() == 200
-    }
-
+    for name in ["batch", "db"] { rename_label(name) }
     reply = try_policy(["web tcp 5432"])
     expect reply.int_at("cut_off.size") == 1 and reply.json_at("cut_off.0.from") == `["batch"]`
   })
@@ -124,5 +130,25 @@ test "a connection follows each host that accepted it" {
     expect admin().put("/hosts/db1/labels", `{"labels":["archive"]}`).status() == 200
     reply = admin().post("/applications/archive/policy/test", policy([]))
     expect reply.int_at("cut_off.size") == 1 and reply.text_at("cut_off.0.target_host") == "db1"
+  })
+}
+
+test "a connection still counts after its application gets a new label, and then a new host" {
+  with_traffic(_ => {
+    name = each("batch", "db")
+    rename_label(name)
+    _ = boot("{name}2", ["app={name}"], ["10.0.2.1"])
+    if each(true, false) { relabel("{name}1", "draining") }
+    expect admin().delete("/hosts/{name}1").status() == 204
+    expect try_policy(["web tcp 5432"]).json_at("cut_off.0.from") == `["batch"]`
+  })
+}
+
+test "a connection still counts after one end gets a new label, and the other a new job" {
+  with_traffic(_ => {
+    rename_label("db")
+    _ = boot("batch2", ["batch"], ["10.0.2.1"])
+    relabel("batch1", "spare")
+    expect try_policy(["web tcp 5432"]).json_at("cut_off.0.from") == `["batch"]`
   })
 }
