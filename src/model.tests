@@ -65,7 +65,11 @@ data ModelApp { selector: Int, wishes: List<Wish> = [] }
 // A kind of connection, by the labels at each end.
 data Kind { from: Int, to: Int, protocol: Protocol, port: Int }
 data Party { id: Int, generation: Int }
-data Seen { kind: Kind, source: Party, target: Party, day: Int }
+
+// A host at one end of a connection, with all the labels that it has had since it was last there.
+data End { party: Party, labels: List<Int> }
+
+data Seen { kind: Kind, source: End, target: End, day: Int }
 
 data Model {
   hosts: List<ModelHost>,
@@ -170,28 +174,39 @@ fn Model.warning(self, kind: Kind, source: Int, target: Int) -> Warning {
 
 fn Model.party(self, id: Int) -> Party { Party { id, generation: @hosts[id].generation } }
 
-// This is none once the host is retired.
-fn Model.labels_of(self, party: Party) -> Int? {
-  if @party(party.id) == party { @hosts[party.id].labels } else { none }
+fn Model.relabel(edit self, id: Int, labels: Int) {
+  @hosts[id].labels = labels
+  party = @party(id)
+  for edit seen in @seen {
+    if seen.source.party == party { seen.source.labels.push(labels) }
+    if seen.target.party == party { seen.target.labels.push(labels) }
+  }
 }
 
-// The recent connections, as they were made and with the labels that their hosts have now, each
-// with the warnings that could stand for it. Any source of a kind of connection counts as having
-// reached any of its targets.
+fn Model.connect(edit self, kind: Kind, source_id: Int, target_id: Int) {
+  source = End { party: @party(source_id), labels: [kind.from] }
+  target = End { party: @party(target_id), labels: [kind.to] }
+  for edit seen in @seen {
+    if seen.kind == kind and seen.source.party == source.party { seen.source = source }
+    if seen.kind == kind and seen.target.party == target.party { seen.target = target }
+  }
+
+  @seen.push(Seen { kind, source, target, day: @today })
+}
+
+// The recent connections, each with the warnings that could stand for it. Any source of a kind of
+// connection counts as having reached any of its targets. Nothing that's done to a host takes one
+// away.
 fn Model.connections(self) -> Map<Kind, Set<Warning>> {
   var found = Map<Kind, Set<Warning>>()
   recent = @seen.filter(seen => @today - seen.day < 7)
   for a in recent {
-    for b in recent {
-      if a.kind != b.kind { continue }
-      now = Kind {
-        ..a.kind,
-        from: @labels_of(a.source) else a.kind.from,
-        to: @labels_of(b.target) else a.kind.to,
-      }
-
-      for kind in [a.kind, now] {
-        found.get_or_insert(kind, Set()).add(@warning(kind, a.source.id, b.target.id))
+    for b in recent.filter(seen => seen.kind == a.kind) {
+      for from in a.source.labels {
+        for to in b.target.labels {
+          kind = Kind { ..a.kind, from, to }
+          found.get_or_insert(kind, Set()).add(@warning(kind, a.source.party.id, b.target.party.id))
+        }
       }
     }
   }
@@ -253,7 +268,7 @@ fn remove_application(edit model: Model, id: Int) {
 fn take_step(edit model: Model, edit machines: List<Machine>, step: Step) {
   match step {
     :label(id, labels) => {
-      model.hosts[id].labels = labels
+      model.relabel(id, labels)
       body = json.object().put("labels", label_names(labels)).finish()
       expect admin().put("/hosts/h{id}/labels", body).status() == 200
     }
@@ -282,12 +297,7 @@ fn take_step(edit model: Model, edit machines: List<Machine>, step: Step) {
       expect machines[id].accept(addresses[place], port, protocol).status() == 200
       source = model.hosts.find_where(host => host.held.has(place)) else return
       kind = Kind { from: model.hosts[source].labels, to: model.hosts[id].labels, protocol, port }
-      model.seen.push(Seen {
-        kind,
-        source: model.party(source),
-        target: model.party(id),
-        day: model.today,
-      })
+      model.connect(kind, source, id)
     }
     :wait_four_days => {
       move_clock(day * 4)
