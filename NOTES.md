@@ -44,8 +44,8 @@
 - If the fleet changes while a host that's over the limit is having access taken away, that host
   counts as having confirmed nothing until its reply has been worked out again.
 - If a host's check-ins overlap, the earlier may get 409 `superseded`.
-- A retired host is forgotten, apart from its recent connections, and its name can be used again.
-  A new host with that name has none of its connections.
+- A retired host is forgotten, apart from its recent connections and labels, and its name can be
+  used again. A new host or owner with an old name has none of its connections or idempotency keys.
 - An application can't be removed while another's policy names it. Removing an owner takes them off
   their applications.
 - A policy's test is advice, and saving the policy doesn't depend on it. A `revision` that isn't the
@@ -53,9 +53,9 @@
 - Connections are timed, and tied to a source host, when they're reported. One from an address that
   no host has isn't kept. Those with the same labels at each end, protocol and port are one kind,
   and each host that made or accepted it is remembered for a week after it last did.
-- A kind of connection is tested with the labels that its hosts had, and again between each of its
-  sources and each of its targets, with the labels that they have now. So if both ends have been
-  relabeled, a warning may name two hosts that never met. One host stands for all with its labels.
+- A kind of connection is tested between each of its sources and each of its targets, with the labels
+  that they had then and any that they've had since, even if they're retired. So a warning may name
+  two hosts that never met, or labels that never did. One host stands for all with its labels.
 - `from` lists every application that a connection's source runs. `never_allowed` lists the
   connections that neither the current policies nor the new one allow.
 - A host may have 32 labels and 256 addresses, and an application 32 labels, 100 owners and 1,000

@@ -2,17 +2,16 @@
 import addr { Addr }
 import error
 import json { Json }
-import sha256
 import server/http { Request, Response }
 import server/jobs
 import server/saved_state { Tx }
 import server/verbs { Verbs }
 import ./access { Agent }
 import ./firewall { Protocol }
-import ./names { Labels }
+import ./names { digest }
 import ./parties { Party, Side, seen_at }
 import ./ranges { Port }
-import ./state { database, Connection, ConnectionKey, PartyKey, State }
+import ./state { database, Connection, ConnectionKey, FormerKey, PartyKey, State }
 
 pub fn add_routes(edit router: http.Router<Text>) {
   router.with(
@@ -25,6 +24,10 @@ pub fn add_routes(edit router: http.Router<Text>) {
 
   router.background(() => {
     jobs.when_due(database, state => state.earlier_parties.times(it => it.expiry), forget_party)
+  })
+
+  router.background(() => {
+    jobs.when_due(database, state => state.former_labels.times(it => it.expiry), forget_labels)
   })
 }
 
@@ -131,11 +134,12 @@ spec fn is_recorded(
   }
 }
 
-// Stored labels are in order, and none has a comma.
-fn digest(labels: Labels) -> [u8; 32] { sha256.sha256(labels.join(",")) }
-
 fn forget(edit state: State, edit _tx: Tx, key: ConnectionKey) { state.connections.remove(key) }
 
 fn forget_party(edit state: State, edit _tx: Tx, key: PartyKey) {
   state.earlier_parties.remove(key)
+}
+
+fn forget_labels(edit state: State, edit _tx: Tx, key: FormerKey) {
+  state.former_labels.remove(key)
 }

@@ -1,5 +1,6 @@
 import server/scenarios { day, move_clock, stored_rows, wait }
-import ./scenes { boot, with_server }
+import ./names { Labels }
+import ./scenes { admin, boot, with_server }
 import ./state { Host }
 
 test "hosts with the same labels share a connection, which is kept for a week after its last report"
@@ -66,4 +67,17 @@ test "the hosts that a connection names have a quota too" {
     status: 409,
     ..,
   }
+}
+
+test "a host's former labels are kept for a week" with scenarios {
+  with_server(() => {
+    _ = boot("web1", ["web"], ["10.0.0.1"])
+    expect admin().delete("/hosts/web1").status() == 204
+    move_clock(day * 7 - 1m)
+    wait(5s)
+    expect stored_rows("former_labels").size == 1
+    move_clock(1m)
+    wait(5s)
+    expect stored_rows("former_labels").is_empty()
+  })
 }

@@ -11,6 +11,7 @@ import ./access { Admin, Person }
 import ./paging { Page, Wanted }
 import ./firewall { Changes, Packet, Rule }
 import ./names { Labels, Name }
+import ./parties
 import ./policies
 import ./readiness { Readiness }
 import ./state { database, Host, State }
@@ -100,8 +101,9 @@ fn add(admin: Admin, request: Request, new: NewHost) -> Response {
 data NewLabels is Json { labels: Labels }
 
 fn set_labels(admin: Admin, request: Request, name: Name, new: NewLabels) -> Response {
-  database.write(request, admin, (state, _) => {
+  database.write(request, admin, (state, tx) => {
     var host = error.found(state.hosts.get(name))
+    parties.keep_labels(edit state, name, host, tx.now)
     host.labels = Frozen.of(names.normalized(new.labels))
     state.hosts.put(name, host)
     http.json_of(200, view(name, host))
@@ -119,13 +121,13 @@ fn replace_token(admin: Admin, request: Request, name: Name) -> Response {
 }
 
 fn retire(admin: Admin, request: Request, name: Name) -> Response {
-  database.write(request, admin, (state, _) => {
-    remove_host(edit state, name)
+  database.write(request, admin, (state, tx) => {
+    remove_host(edit state, name, tx.now)
     http.empty(204)
   })
 }
 
-fn remove_host(edit state: State, name: Str) {
+fn remove_host(edit state: State, name: Str, now: Moment) {
   claim succeeds == (old state).hosts.has(name)
   claim if succeeds { state.hosts.row(name) is none }
 
@@ -141,7 +143,7 @@ fn remove_host(edit state: State, name: Str) {
     }
   }
 
-  if not state.hosts.has(name) { fail error.not_found() }
+  parties.keep_labels(edit state, name, error.found(state.hosts.get(name)), now)
   state.hosts.remove(name)
   state.installed.remove(name)
   state.sent.remove(name)

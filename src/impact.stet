@@ -17,8 +17,7 @@ spec fn is_allowed(state: State, connection: Connection) -> Bool {
 }
 
 // Whether the host was on this side of this kind of connection in the last week, when it had the
-// labels `then`, and has `labels` now. Once it's retired it keeps `then`, whatever another host
-// with its name has.
+// labels `then`, and had `labels` at that time or at any since.
 spec fn took_part(
   state: State,
   key: ConnectionKey,
@@ -28,17 +27,12 @@ spec fn took_part(
   labels: Labels,
   now: Moment,
 ) -> Bool {
-  is_enrolled = state.hosts.row(party.name)?.serial == party.serial
   parties.seen_at(state, key, side, party) is some(last_seen)
     and now < last_seen + 168h
-    and if is_enrolled {
-      state.hosts.row(party.name)?.labels.value == labels
-    } else {
-      then == labels
-    }
+    and (labels == then or parties.has_had(state, party, labels, last_seen))
 }
 
-// Whether this is the stored connection, or is one between any of its hosts as they're labeled now.
+// Whether this is the stored connection, or is one between any of its hosts with later labels.
 // A host that's relabeled may have been given another job or may be doing the same one, and a
 // needless warning is better than a missed one.
 spec fn comes_from(state: State, key: ConnectionKey, each: Connection, now: Moment) -> Bool {
@@ -154,7 +148,7 @@ fn recent_connections(state: State, selector: Selector, now: Moment) -> List<Con
   as_made
 }
 
-// Returns the connection again for each other pair of labels that its hosts have now.
+// Returns the connection again for each other pair of labels that its hosts have had.
 fn with_new_labels(
   state: State,
   key: ConnectionKey,
@@ -210,7 +204,7 @@ fn other_pairs(sources: [End], targets: [End], stored: Connection) -> List<Conne
   found
 }
 
-// A host at one end of a connection, with the labels that it has now.
+// A host at one end of a connection, with labels that it had then or has had since.
 data End { party: Party, labels: Frozen<Labels>, last_seen: Moment }
 
 fn between(source: End, target: End, stored: Connection) -> Connection {
@@ -227,7 +221,7 @@ fn between(source: End, target: End, stored: Connection) -> Connection {
   }
 }
 
-// Returns one host for each set of labels that those on this side have now.
+// Returns one host for each set of labels that those on this side have had.
 fn ends(
   state: State,
   key: ConnectionKey,
@@ -236,7 +230,7 @@ fn ends(
   then: Frozen<Labels>,
   now: Moment,
 ) -> List<End> {
-  proved require state.connections.row(key) == stored
+  proved require state.connections.row(key) == stored and now < stored.last_seen + 168h
   claim every end in result {
     took_part(state, key, side, end.party, then, end.labels, now)
   }
@@ -247,20 +241,33 @@ fn ends(
     }
   }
 
-  var found = List<End>(), known = Set<Frozen<Labels>>()
+  first = End { party: parties.latest(stored, side), labels: then, last_seen: stored.last_seen }
+  var found: List<End> = [first], known = Set.of([then])
   sightings = parties.of(state, key, stored, side)
   for at, sighting in sightings {
+    invariant known.has(then)
     invariant every labels in known { found.any(end => end.labels == labels) }
     invariant every done in sightings[..at] {
-      expiry(done.last_seen) <= now or known.has(labels_of(state, done.party) else then)
+      expiry(done.last_seen) <= now or every labels: Labels {
+        if parties.has_had(state, done.party, labels, done.last_seen) {
+          found.any(end => end.labels.value == labels)
+        }
+      }
     }
 
     Sighting { party, last_seen } = sighting
     if expiry(last_seen) <= now { continue }
-    labels = labels_of(state, party) else then
-    if known.has(labels) { continue }
-    known.add(labels)
-    found.push(End { party, labels, last_seen })
+    had = parties.labels_since(state, party, last_seen)
+    spec before = found
+    for count, labels in had {
+      invariant known.has(then) and every end in before { found.has(end) }
+      invariant every each in known { found.any(end => end.labels == each) }
+      invariant every each in had[..count] { known.has(each) }
+
+      if known.has(labels) { continue }
+      known.add(labels)
+      found.push(End { party, labels, last_seen })
+    }
   }
 
   prove every party: Party {
@@ -270,12 +277,6 @@ fn ends(
   }
 
   found
-}
-
-// This is none once the host is retired.
-fn labels_of(state: State, party: Party) -> Frozen<Labels>? {
-  host = try state.hosts.get(party.name)
-  if host.serial == party.serial { host.labels } else { none }
 }
 
 // Returns the connections that the policies allow, and then the rest. Those with the same target

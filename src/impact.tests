@@ -1,4 +1,4 @@
-import server/scenarios { Reply, day, move_clock }
+import server/scenarios { Reply, day, move_clock, wait }
 import ./scenes { Machine, add_owner, admin, allow, boot, define, desired, policy, with_server }
 
 with scenarios
@@ -150,5 +150,16 @@ test "a connection still counts after one end gets a new label, and the other a 
     _ = boot("batch2", ["batch"], ["10.0.2.1"])
     relabel("batch1", "spare")
     expect try_policy(["web tcp 5432"]).json_at("cut_off.0.from") == `["batch"]`
+  })
+}
+
+test "a connection isn't tested with labels that its source gave up before making it" {
+  with_traffic(db1 => {
+    _ = boot("web2", ["batch"], ["10.0.0.3"])
+    relabel("web2", "web")
+    wait(1s)
+    allow("db", ["web tcp 80", "batch tcp 80"])
+    _ = db1.accept("10.0.0.3", 80)
+    expect try_policy(["web tcp 80"]).json_at("cut_off") == "[]"
   })
 }

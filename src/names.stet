@@ -1,4 +1,5 @@
 // The names of hosts, owners and applications, and the labels that tie hosts to applications.
+import sha256
 
 // Names have one spelling, and are safe in a path or a log.
 pub type Name = Text
@@ -26,6 +27,9 @@ pub fn normalized(labels: Labels) -> Labels {
   sorted.dedup()
   sorted
 }
+
+// Stored labels are in order, and none has a comma.
+pub fn digest(labels: Labels) -> [u8; 32] { sha256.sha256(labels.join(",")) }
 
 expect is_name("web-1.example") and not is_name("") and not is_name("..") and not is_name("Web")
 expect is_label("env=prod") and not is_label("a,b")

@@ -1,6 +1,7 @@
 // The hosts that have made or accepted each kind of connection. Its two sides are kept apart, so
 // this grows with the number of hosts, and not with the number of pairs.
-import ./state { Connection, ConnectionKey, PartyKey, State }
+import ./names { Labels }
+import ./state { Connection, ConnectionKey, FormerLabels, Host, PartyKey, State }
 
 pub type Side = source | target
 
@@ -80,6 +81,56 @@ pub fn of(state: State, key: ConnectionKey, connection: Connection, side: Side) 
     (_, _, _, _, _, name, serial) = row.key()
     party = Party { name, serial }
     if party != newest { found.push(Sighting { party, last_seen: row.value() }) }
+  }
+
+  found
+}
+
+// Call this before a host is relabeled or retired.
+pub fn keep_labels(edit state: State, name: Str, host: Host, now: Moment) {
+  key = (name, host.serial, names.digest(host.labels))
+  state.former_labels.put(key, FormerLabels { labels: host.labels, until: now })
+}
+
+// Whether the host has had these labels at some time from `since` on. Another with its name
+// doesn't count.
+pub spec fn has_had(state: State, party: Party, labels: Labels, since: Moment) -> Bool {
+  has_now(state, party, labels) or any hash: [u8; 32] { gave_up(state, party, hash, labels, since) }
+}
+
+spec fn has_now(state: State, party: Party, labels: Labels) -> Bool {
+  state.hosts.row(party.name) is some(host)
+    and host.serial == party.serial
+    and host.labels.value == labels
+}
+
+spec fn gave_up(state: State, party: Party, hash: [u8; 32], labels: Labels, since: Moment) -> Bool {
+  state.former_labels.row((party.name, party.serial, hash)) is some(former)
+    and former.labels.value == labels
+    and since <= former.until
+}
+
+pub fn labels_since(state: State, party: Party, since: Moment) -> List<Frozen<Labels>> {
+  claim every labels: Labels {
+    result.any(each => each.value == labels) == has_had(state, party, labels, since)
+  }
+
+  var found = List<Frozen<Labels>>()
+  if state.hosts.get(party.name) is some(host) and host.serial == party.serial {
+    found.push(host.labels)
+  }
+
+  for row in state.former_labels.all().under((party.name, party.serial)) {
+    invariant every labels: Labels {
+      found.any(each => each.value == labels)
+        == (has_now(state, party, labels) or any hash: [u8; 32] {
+          gave_up(state, party, hash, labels, since)
+            and not _rest.rows_left().has((party.name, party.serial, hash))
+        })
+    }
+
+    former = row.value()
+    if since <= former.until { found.push(former.labels) }
   }
 
   found

@@ -108,10 +108,23 @@ pub PartyIndexes is store.Indexes<PartyKey, Moment> {
   fn add_keys(edit self, _key: PartyKey, last_seen: Moment) { @expiry.add(expiry(last_seen)) }
 }
 
+// Labels that a host had until it was relabeled or retired. Its connections are tested with these
+// too. The key is its name, its serial and their hash.
+pub data FormerLabels { labels: Frozen<Labels>, until: Moment }
+pub type FormerKey = (Text, Int, [u8; 32])
+
+pub data FormerIndexes { expiry: store.Due }
+
+pub FormerIndexes is store.Indexes<FormerKey, FormerLabels> {
+  fn add_keys(edit self, _key: FormerKey, former: FormerLabels) {
+    @expiry.add(expiry(former.until))
+  }
+}
+
 // A list of rules for each host. They're long and seldom change, so they aren't in the host's row.
 pub type RuleSets = store.Table<Text, List<Rule>>
 
-// All but `connections` and `earlier_parties` are keyed by name.
+// The tables with Text keys are keyed by name.
 pub type State {
   pub hosts: store.Table<Text, Host, store.InMemory, HostIndexes> = store.Table(),
   pub installed: RuleSets = store.Table(),  // what each host last said that it has
@@ -122,6 +135,8 @@ pub type State {
   pub connections: store.Table<ConnectionKey, Connection, store.InMemory, ConnectionIndexes> =
     store.Table(),
   pub earlier_parties: store.Table<PartyKey, Moment, store.InMemory, PartyIndexes> = store.Table(),
+  pub former_labels: store.Table<FormerKey, FormerLabels, store.InMemory, FormerIndexes> =
+    store.Table(),
   pub last_serial: Int = 0,
   pub edition: Int = 0,  // It goes up with each change that could alter a host's desired rules.
 }
@@ -201,6 +216,18 @@ pub State is saved_state.Stored {
     })
 
     tx.guard_rule("a connection's earlier hosts are kept in the same way", honest_parties)
+
+    keeps_labels = hosts.all_changes(before.hosts, (name, was, now) => {
+      host = was else return true
+      now?.labels == host.labels
+        or after.former_labels.get((name, host.serial, names.digest(host.labels)))
+          == FormerLabels { labels: host.labels, until: tx.now }
+    })
+      and after.former_labels.all_changes(before.former_labels, (_, was, now) => {
+        if now is none { was is some(former) and expiry(former.until) <= tx.now } else { is_admin }
+      })
+
+    tx.guard_rule("the labels that a host gives up are kept until they expire", keeps_labels)
 
     same_owners = owners.all_changes(before.owners, (_, was, now) => was == now)
     tx.guard_rule("only an administrator manages owners", is_admin or same_owners)

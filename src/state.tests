@@ -1,5 +1,6 @@
 // These tests break each of `State.rules` on purpose. The routes never do, so nothing else would
 // notice if one were weakened.
+import ./parties
 
 data User { id: Text, role: Int }
 
@@ -53,6 +54,7 @@ fn is_allowed(user: User, make_edit: fn(edit State)) -> Bool {
   before.installed.put("db1", [])
   before.connections.put(key, connection_to("db1"))
   before.earlier_parties.put(party_key, Moment.epoch())
+  keep_labels(edit before, "db1")
 
   var after = copy before, tx = saved_state.fake_tx(user.id, Moment.epoch(), user.role)
   make_edit(edit after)
@@ -64,6 +66,16 @@ fn may_edit_web1(user: User, make_edit: fn(edit Host)) -> Bool {
   is_allowed(user, state => { _ = state.hosts.update("web1", make_edit) })
 }
 
+fn keep_labels(edit state: State, name: Str) {
+  host = state.hosts.get(name) else panic("there's such a host")
+  parties.keep_labels(edit state, name, host, Moment.epoch())
+}
+
+fn relabel_web1(edit state: State) {
+  keep_labels(edit state, "web1")
+  _ = state.hosts.update("web1", host => { host.labels = Frozen.of<Labels>(["db"]) })
+}
+
 fn may_edit_db(user: User, make_edit: fn(edit Application)) -> Bool {
   is_allowed(user, state => { _ = state.applications.update("db", make_edit) })
 }
@@ -71,8 +83,15 @@ fn may_edit_db(user: User, make_edit: fn(edit Application)) -> Bool {
 test "a host changes only what it reports about itself" {
   expect may_edit_web1(web1, host => { host.addresses = [:v4(1)] })
   expect not may_edit_web1(db1, host => { host.addresses = [:v4(1)] })
-  expect may_edit_web1(root, host => { host.labels = Frozen.of<Labels>(["db"]) })
-  expect not may_edit_web1(each(web1, ann), host => { host.labels = Frozen.of<Labels>(["db"]) })
+  expect is_allowed(root, relabel_web1)
+  expect not is_allowed(each(web1, ann), relabel_web1)
+}
+
+test "the labels that a host gives up are kept until they expire" {
+  expect not may_edit_web1(root, host => { host.labels = Frozen.of<Labels>(["db"]) })
+  expect not is_allowed(root, state => state.hosts.remove("web1"))
+  expect not is_allowed(root, state => state.former_labels.clear())
+  expect not is_allowed(web1, state => keep_labels(edit state, "web1"))
 }
 
 test "only a host confirms its rules, and they go when it's retired" {
