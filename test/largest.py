@@ -107,6 +107,10 @@ def most_rules():
     with timed("test it again, under both old labels and new"):
         result = call("POST", "/applications/wide/policy/test", {"allow": policy["allow"][1:]})
     assert (result["checked"], len(result["cut_off"])) == (200_000, 2)
+    call("PUT", "/hosts/target/labels", {"labels": ["wide", *labels[2:]]})
+    with timed("and under a third set"):
+        result = call("POST", "/applications/wide/policy/test", {"allow": policy["allow"][1:]})
+    assert (result["checked"], len(result["cut_off"])) == (300_000, 2)
 
     # The fleet can outgrow a policy after it's saved.
     check_in(client, addresses)
@@ -192,8 +196,32 @@ def fleet():
     return db, rules
 
 
+def mesh(size=1000):
+    """Hosts that each accept a connection from the next, and then get a label of their own."""
+    define("mesh")
+    call("PUT", "/applications/mesh/policy", {"allow": [{"from": "mesh", "protocol": "udp", "ports": "1"}]})
+    addresses = [f"10.5.{number // 256}.{number % 256}" for number in range(size)]
+
+    def connect(number):
+        seen = {"source": addresses[number - 1], "protocol": "udp", "port": 1}
+        call("POST", "/connections", {"connections": [seen]}, tokens[number])
+
+    def relabel(number):
+        call("PUT", f"/hosts/mesh{number}/labels", {"labels": ["mesh", f"id={number}"]})
+
+    with ThreadPoolExecutor(16) as pool:
+        tokens = list(pool.map(lambda number: enroll(f"mesh{number}", ["mesh"]), range(size)))
+        list(pool.map(check_in, tokens, [[address] for address in addresses]))
+        list(pool.map(connect, range(size)))
+        list(pool.map(relabel, range(size)))
+    with timed(f"test a policy between {size} hosts that were each given a label"):
+        result = call("POST", "/applications/mesh/policy/test", {"allow": []})
+    assert [each["from"] for each in result["cut_off"]] == [["mesh"]]
+
+
 server = start()
 try:
+    mesh()
     most_rules()
     slow_plan()
     db, rules = fleet()
