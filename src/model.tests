@@ -317,6 +317,24 @@ fn compare(model: Model) {
   for id in 0..3 { _ = test_policy(model, id, []) }
 }
 
+// How much each application's test looks at, and how much it lists.
+fn sizes_of_tests(model: Model) -> List<(Int, Int, Int)> {
+  [0, 1, 2].filter(id => model.apps[id] is not none).map(id => {
+    reply = admin().post("/applications/a{id}/policy/test", policy([]))
+    (reply.int_at("checked"), reply.int_at("cut_off.size"), reply.int_at("never_allowed.size"))
+  })
+}
+
+fn expect_unused_labels_to_add_nothing(model: Model) {
+  before = sizes_of_tests(model)
+  for id, host in model.hosts {
+    body = json.object().put("labels", label_names(host.labels) + ["id={id}"]).finish()
+    expect admin().put("/hosts/h{id}/labels", body).status() == 200
+  }
+
+  expect sizes_of_tests(model) == before
+}
+
 // Each run starts with a fleet that's already at work. h0 and h1 run a0, h2 runs a1, and h3 runs
 // all three, since a2 takes two labels.
 fn opening_steps() -> List<Step> {
@@ -356,5 +374,7 @@ test "the server agrees with a model that tries every packet" (steps: List<Step>
       take_step(edit model, edit machines, step)
       compare(model)
     }
+
+    expect_unused_labels_to_add_nothing(model)
   })
 }
