@@ -55,7 +55,8 @@
   and each host that made or accepted it is remembered for a week after it last did.
 - A kind of connection is tested between each of its sources and each of its targets, with the labels
   that they had then and any that they've had since, even if they're retired. So a warning may name
-  two hosts that never met, or labels that never did. One host stands for all with its labels.
+  two hosts that never met, or labels that never did. One host stands for all whose labels are the
+  same, apart from those that no application uses.
 - `from` lists every application that a connection's source runs. `never_allowed` lists the
   connections that neither the current policies nor the new one allow.
 - A host may have 32 labels and 256 addresses, and an application 32 labels, 100 owners and 1,000

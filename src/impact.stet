@@ -1,7 +1,7 @@
 // What a new policy would do to the connections that hosts have recently reported.
 import ./firewall { Protocol }
 import ./ranges { Port }
-import ./names { Labels }
+import ./names { Label, Labels }
 import ./parties { Party, Side, Sighting }
 import ./policies { Permit, allows, picks }
 import ./state { Connection, ConnectionKey, Selector, State, expiry }
@@ -50,11 +50,20 @@ spec fn was_seen(state: State, connection: Connection, now: Moment) -> Bool {
   any key: ConnectionKey { comes_from(state, key, connection, now) }
 }
 
-// Connections that no policy could tell apart are listed once.
-spec fn lists(listed: [Connection], connection: Connection) -> Bool {
+// Whether hosts with these labels run the same applications, so that no policy can tell them apart.
+spec fn are_alike(state: State, a: [Label], b: [Label]) -> Bool {
+  every name: Text {
+    if state.applications.row(name) is some(application) {
+      policies.runs(a, application) == policies.runs(b, application)
+    }
+  }
+}
+
+// One connection may stand for others between hosts that are alike.
+spec fn lists(state: State, listed: [Connection], connection: Connection) -> Bool {
   any each in listed {
-    each.source_labels == connection.source_labels
-      and each.target_labels == connection.target_labels
+    are_alike(state, each.source_labels, connection.source_labels)
+      and are_alike(state, each.target_labels, connection.target_labels)
       and each.protocol == connection.protocol
       and each.port == connection.port
   }
@@ -64,7 +73,7 @@ spec fn lists(listed: [Connection], connection: Connection) -> Bool {
 // after.
 pub spec fn are_cut_off(listed: [Connection], before: State, after: State, now: Moment) -> Bool {
   (every each in listed { is_cut_off(each, before, after, now) }) and every each: Connection {
-    if is_cut_off(each, before, after, now) { lists(listed, each) }
+    if is_cut_off(each, before, after, now) { lists(before, listed, each) }
   }
 }
 
@@ -102,7 +111,9 @@ pub fn of(current: State, proposed: State, name: Str, now: Moment) -> Impact {
   claim are_cut_off(result.cut_off, current, proposed, now)
   claim every each in result.never_allowed { is_never_allowed(each, current, proposed, name, now) }
   claim every each: Connection {
-    if is_never_allowed(each, current, proposed, name, now) { lists(result.never_allowed, each) }
+    if is_never_allowed(each, current, proposed, name, now) {
+      lists(current, result.never_allowed, each)
+    }
   }
 
   // A policy has no say over the hosts that don't run its application.
@@ -119,28 +130,34 @@ pub fn of(current: State, proposed: State, name: Str, now: Moment) -> Impact {
   Impact { checked: recent.size, cut_off, never_allowed }
 }
 
+spec fn is_selector(state: State, selector: Selector) -> Bool {
+  any name: Text { state.applications.row(name)?.labels == selector }
+}
+
 fn recent_connections(state: State, selector: Selector, now: Moment) -> List<Connection> {
+  proved require is_selector(state, selector)
   claim every each in result {
     was_seen(state, each, now) and picks(selector, each.target_labels)
   }
 
   claim every key: ConnectionKey, each: Connection {
     if comes_from(state, key, each, now) and picks(selector, each.target_labels) {
-      lists(result, each)
+      lists(state, result, each)
     }
   }
 
+  in_use = labels_in_use(state)
   var as_made = List<Connection>(), relabeled = List<Connection>()
   for row in state.connections.all() {
     invariant every key: ConnectionKey, each: Connection {
       if comes_from(state, key, each, now) and picks(selector, each.target_labels) {
-        _rest.rows_left().has(key) or lists(as_made, each) or lists(relabeled, each)
+        _rest.rows_left().has(key) or lists(state, as_made, each) or lists(state, relabeled, each)
       }
     }
 
     (key, stored) = (row.key(), row.value())
     if stored.expires_at() <= now { continue }
-    relabeled.append(with_new_labels(state, key, stored, selector, now))
+    relabeled.append(with_new_labels(state, in_use, key, stored, selector, now))
     if picks(selector, stored.target_labels) { as_made.push(stored) }
   }
 
@@ -148,37 +165,50 @@ fn recent_connections(state: State, selector: Selector, now: Moment) -> List<Con
   as_made
 }
 
+spec fn has_all_in_use(state: State, labels: Set<Label>) -> Bool {
+  every name: Text {
+    if state.applications.row(name) is some(application) {
+      every label in application.labels { labels.has(label) }
+    }
+  }
+}
+
+// The labels that some application picks its hosts by.
+fn labels_in_use(state: State) -> Set<Label> {
+  claim has_all_in_use(state, result)
+
+  var labels = Set<Label>()
+  for row in state.applications.all() { labels.extend(row.read(application => application.labels)) }
+
+  labels
+}
+
 // Returns the connection again for each other pair of labels that its hosts have had.
 fn with_new_labels(
   state: State,
+  in_use: Set<Label>,
   key: ConnectionKey,
   stored: Connection,
   selector: Selector,
   now: Moment,
 ) -> List<Connection> {
   proved require state.connections.row(key) == stored and now < stored.last_seen + 168h
+  proved require has_all_in_use(state, in_use) and is_selector(state, selector)
   claim every each in result {
     comes_from(state, key, each, now) and picks(selector, each.target_labels)
   }
 
   claim every each: Connection {
     if comes_from(state, key, each, now) and picks(selector, each.target_labels) {
-      lists([stored], each) or lists(result, each)
+      lists(state, [stored], each) or lists(state, result, each)
     }
   }
 
-  targets = ends(state, key, stored, :target, stored.target_labels, now)
+  targets = ends(state, in_use, key, stored, :target, stored.target_labels, now)
     .filter(end => picks(selector, end.labels))
   if targets.is_empty() { return [] }
-  sources = ends(state, key, stored, :source, stored.source_labels, now)
+  sources = ends(state, in_use, key, stored, :source, stored.source_labels, now)
   other_pairs(sources, targets, stored)
-}
-
-spec fn is_between(sources: [End], targets: [End], stored: Connection, each: Connection) -> Bool {
-  each.protocol == stored.protocol
-    and each.port == stored.port
-    and sources.any(source => source.labels == each.source_labels)
-    and targets.any(target => target.labels == each.target_labels)
 }
 
 fn other_pairs(sources: [End], targets: [End], stored: Connection) -> List<Connection> {
@@ -188,8 +218,11 @@ fn other_pairs(sources: [End], targets: [End], stored: Connection) -> List<Conne
     }
   }
 
-  claim every each: Connection {
-    if is_between(sources, targets, stored, each) { lists([stored], each) or lists(result, each) }
+  claim every source in sources {
+    every target in targets {
+      (source.labels == stored.source_labels and target.labels == stored.target_labels)
+        or result.has(between(source, target, stored))
+    }
   }
 
   var found = List<Connection>()
@@ -221,9 +254,11 @@ fn between(source: End, target: End, stored: Connection) -> Connection {
   }
 }
 
-// Returns one host for each set of labels that those on this side have had.
+// Returns one host for each set of labels that those on this side have had. Only the labels in use
+// count, or giving each host one of its own would make a pair of every source and every target.
 fn ends(
   state: State,
+  in_use: Set<Label>,
   key: ConnectionKey,
   stored: Connection,
   side: Side,
@@ -231,26 +266,27 @@ fn ends(
   now: Moment,
 ) -> List<End> {
   proved require state.connections.row(key) == stored and now < stored.last_seen + 168h
+  proved require has_all_in_use(state, in_use)
   claim every end in result {
     took_part(state, key, side, end.party, then, end.labels, now)
   }
 
   claim every party: Party, labels: Labels {
     if took_part(state, key, side, party, then, labels, now) {
-      result.any(end => end.labels.value == labels)
+      result.any(end => are_alike(state, end.labels, labels))
     }
   }
 
   first = End { party: parties.latest(stored, side), labels: then, last_seen: stored.last_seen }
-  var found: List<End> = [first], known = Set.of([then])
+  var found: List<End> = [first], known = Set.of([used(in_use, then)])
   sightings = parties.of(state, key, stored, side)
   for at, sighting in sightings {
-    invariant known.has(then)
-    invariant every labels in known { found.any(end => end.labels == labels) }
+    invariant known.has(used(in_use, then))
+    invariant every each in known { found.any(end => used(in_use, end.labels) == each) }
     invariant every done in sightings[..at] {
       expiry(done.last_seen) <= now or every labels: Labels {
         if parties.has_had(state, done.party, labels, done.last_seen) {
-          found.any(end => end.labels.value == labels)
+          known.has(used(in_use, labels))
         }
       }
     }
@@ -258,16 +294,20 @@ fn ends(
     Sighting { party, last_seen } = sighting
     if expiry(last_seen) <= now { continue }
     had = parties.labels_since(state, party, last_seen)
-    spec before = found
+    spec before = known
     for count, labels in had {
-      invariant known.has(then) and every end in before { found.has(end) }
-      invariant every each in known { found.any(end => end.labels == each) }
-      invariant every each in had[..count] { known.has(each) }
+      invariant every each in before { known.has(each) }
+      invariant every each in known { found.any(end => used(in_use, end.labels) == each) }
+      invariant every each in had[..count] { known.has(used(in_use, each)) }
 
-      if known.has(labels) { continue }
-      known.add(labels)
+      if labels == then or known.has(used(in_use, labels)) { continue }
+      known.add(used(in_use, labels))
       found.push(End { party, labels, last_seen })
     }
+  }
+
+  prove every a: Labels, b: Labels {
+    if used(in_use, a) == used(in_use, b) { are_alike(state, a, b) }
   }
 
   prove every party: Party {
@@ -277,6 +317,10 @@ fn ends(
   }
 
   found
+}
+
+fn used(in_use: Set<Label>, labels: Labels) -> List<Label> {
+  labels.filter(label => in_use.has(label))
 }
 
 // Returns the connections that the policies allow, and then the rest. Those with the same target

@@ -196,18 +196,23 @@ fn Model.connect(edit self, kind: Kind, source_id: Int, target_id: Int) {
 
 // The recent connections, each with the warnings that could stand for it. Any source of a kind of
 // connection counts as having reached any of its targets. Nothing that's done to a host takes one
-// away.
+// away, but a later label counts only if some application uses it.
 fn Model.connections(self) -> Map<Kind, Set<Warning>> {
   var found = Map<Kind, Set<Warning>>()
+  var in_use = 0
+  for app in @apps { in_use = in_use | (app?.selector else 0) }
   recent = @seen.filter(seen => @today - seen.day < 7)
   for a in recent {
     for b in recent.filter(seen => seen.kind == a.kind) {
       for from in a.source.labels {
         for to in b.target.labels {
-          kind = Kind { ..a.kind, from, to }
+          kind = Kind { ..a.kind, from: from & in_use, to: to & in_use }
           found.get_or_insert(kind, Set()).add(@warning(kind, a.source.party.id, b.target.party.id))
         }
       }
+
+      warning = @warning(a.kind, a.source.party.id, b.target.party.id)
+      found.get_or_insert(a.kind, Set()).add(warning)
     }
   }
 
