@@ -161,6 +161,8 @@ fn recent_connections(state: State, selector: Selector, now: Moment) -> List<Con
     if picks(selector, stored.target_labels) { as_made.push(stored) }
   }
 
+  // `split_by_allowed` is slow unless those with one target are together, as the stored ones are.
+  relabeled.sort_by(connection => connection.target_labels.value[..])
   as_made.append(relabeled)
   as_made
 }
@@ -323,8 +325,8 @@ fn used(in_use: Set<Label>, labels: Labels) -> List<Label> {
   labels.filter(label => in_use.has(label))
 }
 
-// Returns the connections that the policies allow, and then the rest. Those with the same target
-// are stored next to each other, so its permits are looked up once for them all.
+// Returns the connections that the policies allow, and then the rest. A target's permits are
+// looked up once for all of its connections that are next to each other.
 fn split_by_allowed(
   state: State,
   connections: [Connection],
