@@ -15,8 +15,8 @@ MAX_RULES = 200_000
 local = threading.local()
 
 
-def start():
-    settings = {**os.environ, "ADMIN_TOKENS": f"root:{ADMIN}"}
+def start(**more):
+    settings = {**os.environ, **more, "ADMIN_TOKENS": f"root:{ADMIN}"}
     server = subprocess.Popen(
         [os.environ["PROGRAM"]], env=settings, stdout=subprocess.PIPE, stderr=open("log", "a")
     )
@@ -25,14 +25,18 @@ def start():
     return server
 
 
-def call(method, path, body=None, token=ADMIN, status=200):
+def send(method, path, body, token):
     if not hasattr(local, "connection"):
         local.connection = http.client.HTTPConnection("127.0.0.1", int(os.environ["PORT"]), timeout=60)
     headers = {"authorization": f"Bearer {token}", "content-type": "application/json"}
     local.connection.request(method, path, body and json.dumps(body), headers)
     reply = local.connection.getresponse()
-    text = reply.read()
-    assert reply.status == status, (method, path, reply.status, text[:300])
+    return reply.status, reply.read()
+
+
+def call(method, path, body=None, token=ADMIN, status=200):
+    got, text = send(method, path, body, token)
+    assert got == status, (method, path, got, text[:300])
     return json.loads(text) if text else None
 
 
@@ -219,6 +223,31 @@ def mesh(size=1000):
     assert [each["from"] for each in result["cut_off"]] == [["mesh"]]
 
 
+def full_memory():
+    """Hosts report connections until the store has no room for more."""
+    for name in ["web", "db"]:
+        define(name)
+    call("PUT", "/applications/db/policy", {"allow": [{"from": "web", "protocol": "tcp", "ports": "1"}]})
+    for number in range(1, 4):
+        check_in(enroll(f"web{number}", ["web"]), [f"10.0.0.{number}"])
+    db = enroll("db1", ["db"])
+    rules = check_in(db, ["10.0.1.1"])["add"]
+
+    reporters = [enroll(f"reporter{number}", [f"id={number}"]) for number in range(40)]
+    for batch in range(100 * len(reporters)):
+        ports = range(1 + batch % 100 * 500, 1 + (batch % 100 + 1) * 500)
+        body = [{"source": "10.0.0.1", "protocol": "tcp", "port": port} for port in ports]
+        status, text = send("POST", "/connections", {"connections": body}, reporters[batch // 100])
+        if status != 200:
+            break
+    assert status == 507, (status, text)
+
+    call("DELETE", "/hosts/web2", status=204)
+    changes = check_in(db, ["10.0.1.1"], rules)
+    assert changes["remove"] == rules
+    assert [rule["sources"] for rule in changes["add"]] == ["10.0.0.1", "10.0.0.3"]
+
+
 server = start()
 try:
     mesh()
@@ -235,5 +264,9 @@ try:
     assert changes["add"][1]["sources"].startswith("10.0.0.2-")
     server.terminate()
     assert server.wait(30) == 0
+
+    server = start(DATA="small", STET_MEMORY="300M")
+    with timed("fill the memory, and then retire a host"):
+        full_memory()
 finally:
     server.kill()
