@@ -42,7 +42,8 @@ data Instructions is Json {
 }
 
 // A check-in is safe to repeat, and a stored reply would be out of date, so this doesn't use
-// `database.write` and its idempotency keys.
+// `database.write` and its idempotency keys. It's how access is taken away, so its changes may use
+// the store's reserve, which takes only small ones.
 fn check_in(agent: Agent, request: Request, report: Report) -> Instructions {
   // A host that stops between its additions and its removals can still report what it has.
   claim if succeeds and report.installed.size <= policies.max_rules {
@@ -50,6 +51,7 @@ fn check_in(agent: Agent, request: Request, report: Report) -> Instructions {
   }
 
   host = database.change(agent.caller, (state, tx) => {
+    tx.allow_when_full()
     record_report(edit state, agent.name, report, tx.now)
   })
 
@@ -57,7 +59,8 @@ fn check_in(agent: Agent, request: Request, report: Report) -> Instructions {
 
   // This has to be saved before the host can act on it, or a rule that it has removed could still
   // count as confirmed.
-  outcome = database.change(agent.caller, (state, _) => {
+  outcome = database.change(agent.caller, (state, tx) => {
+    tx.allow_when_full()
     record_plan(edit state, agent.name, host.check_ins, report.installed, draft)
   })
 
@@ -67,7 +70,8 @@ fn check_in(agent: Agent, request: Request, report: Report) -> Instructions {
     :withdrawn => {
       // No host can become ready by this one's rules meanwhile, so this plan can't go stale.
       again = draft_plan(request, agent.name, report.installed)
-      database.change(agent.caller, (state, _) => {
+      database.change(agent.caller, (state, tx) => {
+        tx.allow_when_full()
         record_sent(edit state, agent.name, host.check_ins, again.rules)
       })
 
