@@ -45,6 +45,9 @@ pub fn forget_replies_to(edit tx: Tx, user_id: Str) {
   while tx.remove_idempotency_keys(user_id) {}
 }
 
+// For the routes that call that, which takes about a second for a caller who had the most keys.
+pub const time_to_forget = http.Options { cpu: 5s }
+
 pub fn sign_in(admins: config.Tokens, request: http.SignInRequest) -> auth.SignIn<Text> {
   if auth.verify_token(request.bearer(), admins) is some(proof) {
     return auth.by_proof(proof, admin_role)

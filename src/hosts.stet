@@ -18,7 +18,7 @@ import ./state { database, Host, State }
 
 pub fn add_routes(edit router: http.Router<Text>) {
   router.read("GET /hosts", list)
-  router.write("POST /hosts", add)
+  router.with(access.time_to_forget, group => group.write("POST /hosts", add))
   router.write("PUT /hosts/:name/labels", set_labels)
   router.write("POST /hosts/:name/token", replace_token)
   router.write("DELETE /hosts/:name", retire)

@@ -12,7 +12,7 @@ import ./state { database, Owner }
 
 pub fn add_routes(edit router: http.Router<Text>) {
   router.read("GET /owners", list)
-  router.write("POST /owners", add)
+  router.with(access.time_to_forget, group => group.write("POST /owners", add))
   router.write("POST /owners/:name/token", replace_token)
   router.write("DELETE /owners/:name", remove)
 }
