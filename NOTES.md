@@ -1,6 +1,20 @@
 # Notes
 
 ## Open questions
+- **Should check-ins be numbered?** The last to arrive is believed. So one that the agent gave up on,
+  and that arrives after its retry, brings back old addresses and rules until the next. A host can
+  then be ready by a rule that's gone, against rule 3. A number from the agent would stop that.
+- **May a host report any address that no other host has?** Today it may, even one outside the fleet,
+  and that address gets its access. Administrators could instead list the networks that hosts use.
+- **Should connections follow an application to all-new hosts with new labels?** They follow hosts.
+  So if its labels are changed to pick only new hosts, a test shows none of its traffic as cut off
+  until those have reported some. Keeping its old labels for a week would, with more false warnings.
+- **Should a policy be refused if it takes a host over the limit together with others?** Each is
+  measured alone, so one owner can stop a shared host from gaining access for another's application.
+  Measuring every host would make saving much slower.
+- **How much may the fleet store and ask for?** The quotas on connections are for each set of labels,
+  and there's no total or rate limit. A report that goes over one is refused whole, and a test doesn't
+  say that any were. If they fill the store, all but small check-ins get 507 until some expire.
 - **What about a host that needs more rules than it may have?** It can't be given exactly its rules,
   so rules 1 and 2 can't be met, but rule 4 still is. It gains no access, and keeps what it has that
   is still allowed. If cutting an address out of its ranges leaves over 200,000 rules, the excess is
@@ -36,7 +50,8 @@
 - A report with a loopback, link-local, multicast or unspecified address gets 400. An IPv4-mapped
   address counts as IPv4.
 - A host isn't ready until it has an address, runs an application and has no contested address.
-  Its own rules count only if it may reach itself. `in_sync` covers them.
+  Its own rules count only if it may reach itself. `in_sync` covers them. An application that has
+  no hosts holds nobody up.
 - A needed host that has never checked in holds others up. One that goes silent keeps its addresses
   and its last confirmation until it's retired.
 - A rule that a host has been told to remove, and not to replace, no longer counts as confirmed.
@@ -49,7 +64,7 @@
 - An application can't be removed while another's policy names it. Removing an owner takes them off
   their applications.
 - A policy's test is advice, and saving the policy doesn't depend on it. A `revision` that isn't the
-  current one gets 409 `policy_changed`.
+  current one gets 409 `policy_changed`. An application that's removed and made again starts at 0.
 - Connections are timed, and tied to a source host, when they're reported. One from an address that
   no host has isn't kept. Those with the same labels at each end, protocol and port are one kind,
   and each host that made or accepted it is remembered for a week after it last did.
@@ -66,3 +81,5 @@
   409 `too_many_rules`, unless the current one is too and each new grant lies within a current one.
   If a host goes over, its check-ins still save its report. They get a `partial` reply if it has
   something to remove, and otherwise that error.
+- A read gets 504 after 30 s, or 507 past 256 MB. Asking whether a host is ready can take 0.7 s for
+  each needed host that has the most rules, and a policy's test has room for under a million rows.

@@ -79,7 +79,8 @@ word for its tables and indexes. The proofs cover calls that return, and not tim
 - They're refused only if over 200,000 such rules are left after combining.
 - Making the additions and removals leaves a host with exactly its desired rules. If those are
   refused, it's left admitting only what it admitted before and is still allowed, and all of that
-  unless it ends up with 200,000 rules.
+  unless it ends up with 200,000 different rules.
+- A host that has at most 200,000 rules is never told to add more than its next report may list.
 - Retiring a host takes its addresses out of what every host should admit, and nobody else's.
 
 **Readiness**
@@ -91,25 +92,29 @@ word for its tables and indexes. The proofs cover calls that return, and not tim
 - That plan shuts out nothing that's allowed as it's saved, unless it has 200,000 rules. This is two
   proofs: a plan that takes access away is worked out again if a counter has moved, and a change
   that leaves the counter alone leaves all desired rules alone. Only tests put the two together.
+- If the counter has moved and the host is over the limit, the second change saves no rules instead.
+  Working out and saving its plan after that is only tested.
 
 **Testing a policy**
 - A test is refused just when saving the policy would be. Otherwise `cut_off` has each of the last
   week's stored connections, to any host, that's allowed before saving and not after, and no others.
-  Hosts count with their old labels and their current ones, and one stands for all with its labels.
+  Hosts count with their labels then, their current ones and those stored in between, and one may
+  stand for others that run the same applications.
 - A report that's accepted keeps both hosts of each connection from a known address, and forgets no
   earlier host. Finding the host by its address, and the labels saved with it, are only tested.
-- Only an administrator or one of the application's owners can save its policy.
+- Only an administrator or one of the application's owners can save its policy. If it has become too
+  large, they can still take any grants out of it.
 
 It's proved for every route that a retired host's reported and sent rules go with it, and that a new
 host gets a serial that no earlier one had, which is how connections tell them apart.
 
 These are checked as every change is saved, and not proved: who may change what, that no two hosts
-have one address, that connections are kept until they expire, and that an application names only
-applications and owners that exist.
+have one address, that connections and the labels that hosts give up are kept until they expire, and
+that an application names only applications and owners that exist.
 
 The rest is only tested. That includes the routes and their JSON, the order of a check-in's steps,
 which addresses are contested, the quotas, when a policy is too large to save, and that a token stops
 working when it's revoked and shows in nobody else's replies. The tests compare the server with a
 model that tries every packet, over TCP, UDP, IPv4 and IPv6, as hosts and applications are relabeled
-and removed. They also race requests, and crash it. test/largest.py sends the built server 200,000
-rules, 100,000 kinds of connection and 2,000 hosts.
+and removed. They also race requests, and crash it. test/largest.py sends the built server 400,000
+rules, 100,000 kinds of connection and 2,000 hosts, and fills its memory.

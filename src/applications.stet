@@ -229,6 +229,7 @@ fn save_policy(
     error.check(is_known, "allow[{at}].from isn't an application.", code: "unknown_application")
   }
 
+  // Refusing to narrow a policy that's already too large would only keep access open.
   if not policies.fits(state, Application { ..application, allow: new.allow })
       and (not adds_nothing(new.allow, application.allow) or policies.fits(state, application)) {
     fail policies.too_many_rules()

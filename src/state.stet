@@ -124,7 +124,7 @@ pub FormerIndexes is store.Indexes<FormerKey, FormerLabels> {
 // A list of rules for each host. They're long and seldom change, so they aren't in the host's row.
 pub type RuleSets = store.Table<Text, List<Rule>>
 
-// The tables with Text keys are keyed by name.
+// A key that's a Text is a name.
 pub type State {
   pub hosts: store.Table<Text, Host, store.InMemory, HostIndexes> = store.Table(),
   pub installed: RuleSets = store.Table(),  // what each host last said that it has
