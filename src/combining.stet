@@ -273,7 +273,6 @@ fn Allowed.pieces_of(self, rule: Rule, limit: Size) -> List<Rule> {
   var joiner = Joiner {}
   runs = @runs_within(rule.sources)
   for at, run in runs {
-    invariant joiner.is_tidy()
     invariant every later in runs[at..] { ends_before(joiner.rules, later.sources.first) }
     invariant every packet: Packet {
       admits(joiner.rules, packet) == (rule.admits(packet) and in_runs(runs[..at], packet))

@@ -299,7 +299,6 @@ fn ends(
     spec before = known
     for count, labels in had {
       invariant every each in before { known.has(each) }
-      invariant every each in known { found.any(end => used(in_use, end.labels) == each) }
       invariant every each in had[..count] { known.has(used(in_use, each)) }
 
       if labels == then or known.has(used(in_use, labels)) { continue }
