@@ -82,4 +82,5 @@
   If a host goes over, its check-ins still save its report. They get a `partial` reply if it has
   something to remove, and otherwise that error.
 - A read gets 504 after 30 s, or 507 past 256 MB. Asking whether a host is ready can take 0.7 s for
-  each needed host that has the most rules, and a policy's test has room for under a million rows.
+  each needed host that has the most rules, and a policy's test has room for 300,000 connections
+  or so.
