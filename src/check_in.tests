@@ -1,7 +1,7 @@
 import tasks
-import server/scenarios { as_user }
+import server/scenarios { Reply, as_user, kill, start, wait }
 import ./scenes {
-  add_owner, admin, allow, boot, define, enroll, in_words, report, rules_at, with_server,
+  add_owner, admin, allow, boot, define, desired, enroll, in_words, report, rules_at, with_server,
 }
 
 with scenarios
@@ -114,5 +114,103 @@ test "a check-in that races with its host's retirement doesn't bring the address
 
     db1.check_in()
     expect db1.installed.is_empty()
+  })
+}
+
+fn is_conflict(reply: Reply, code: Str) -> Bool {
+  reply.status() == 409 and reply.text_at("error") == code
+}
+
+test "a check-in that arrives after a later one doesn't make a host ready by a rule that's gone" {
+  with_server(() => {
+    for name in ["web", "db"] { define(name) }
+    allow("db", ["web tcp 5432"])
+    _ = boot("web1", ["web"], ["10.0.0.4"])
+    db1 = enroll("db1", ["db"])
+    rules = rules_at(report(db1, ["10.0.1.1"], sequence: 1), "add")
+    expect in_words(rules) == ["tcp 10.0.0.4 5432"]
+    expect admin().delete("/hosts/web1").status() == 204
+    expect rules_at(report(db1, ["10.0.1.1"], rules, sequence: 3), "remove") == rules
+
+    _ = boot("web2", ["web"], ["10.0.0.4"])
+    for sequence in [2, 3] {
+      expect is_conflict(report(db1, ["10.0.1.1"], rules, sequence), "superseded")
+    }
+
+    status = admin().get("/hosts/web2")
+    expect status.json_at("ready") == "false" and status.json_at("waiting_for") == `["db1"]`
+    expect rules_at(report(db1, ["10.0.1.1"], sequence: 4), "add") == rules
+    expect report(db1, ["10.0.1.1"], rules, sequence: 5).status() == 200
+    expect admin().get("/hosts/web2").json_at("ready") == "true"
+  })
+}
+
+test "a late check-in doesn't bring back an old address, even after a restart" {
+  with_server(() => {
+    for name in ["web", "db"] { define(name) }
+    allow("db", ["web tcp 5432"])
+    _ = boot("db1", ["db"], ["10.0.1.1"])
+    web1 = boot("web1", ["web"], ["10.0.0.4"]).client
+    expect report(web1, ["10.0.0.9"], sequence: 20).status() == 200
+    before = web1.get("/hosts/web1")
+    expect before.json_at("addresses") == `["10.0.0.9"]` and before.int_at("sequence") == 20
+
+    kill()
+    start([])
+    wait(1s)
+    expect is_conflict(report(web1, ["10.0.0.4"], sequence: 19), "superseded")
+    expect is_conflict(report(web1, ["10.0.0.4"]), "sequence_needed")
+    expect web1.get("/hosts/web1").body == before.body
+    expect desired("db1") == ["tcp 10.0.0.9 5432"]
+  })
+}
+
+test "a check-in's number has to be whole and in range, and one that gets 400 isn't used up" {
+  with_server(() => {
+    web1 = enroll("web1", [])
+    for number in ["0", "-1", "1.5", `"7"`, "9007199254740992", "null", "true"] {
+      body = `{"addresses":["10.0.0.4"],"installed":[],"sequence":` + number + "}"
+      expect web1.post("/check-in", body).status() == 400
+    }
+
+    expect report(web1, ["127.0.0.1"], sequence: 50).status() == 400
+    for sequence in [50, 9_007_199_254_740_991] {
+      expect report(web1, ["10.0.0.4"], [], sequence).status() == 200
+      expect admin().get("/hosts/web1").int_at("sequence") == sequence
+    }
+  })
+}
+
+test "a new token, or a new host with an old name, starts without a number" {
+  with_server(() => {
+    web1 = enroll("web1", [])
+    expect report(web1, ["10.0.0.4"], sequence: 9_007_199_254_740_991).status() == 200
+    renewed = if each(true, false) {
+      as_user("web1").with_login(admin().post("/hosts/web1/token", ""))
+    } else {
+      expect admin().delete("/hosts/web1").status() == 204
+      enroll("web1", [])
+    }
+
+    expect not admin().get("/hosts/web1").contains("sequence")
+    expect report(renewed, ["10.0.0.4"]).status() == 200
+    expect report(renewed, ["10.0.0.4"], sequence: 1).status() == 200
+  })
+}
+
+test "of numbered check-ins that are sent at once, the highest is answered and kept" {
+  with_server(() => {
+    web1 = enroll("web1", [])
+    replies = simulate(only: [], () => tasks.map_index(3, i => {
+      report(web1, ["10.0.0.{i + 1}"], sequence: i + 1)
+    }))
+
+    expect replies[2].status() == 200
+    for reply in replies {
+      expect reply.status() == 200 or is_conflict(reply, "superseded")
+    }
+
+    status = admin().get("/hosts/web1")
+    expect status.json_at("addresses") == `["10.0.0.3"]` and status.int_at("sequence") == 3
   })
 }

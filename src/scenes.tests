@@ -48,9 +48,15 @@ pub fn allow(application: Str, grants: [Text]) {
   expect admin().put("/applications/{application}/policy", policy(grants)).status() == 200
 }
 
-pub fn report(host: TestClient, addresses: List<Text>, installed: List<Rule> = []) -> Reply {
-  body = json.object().put("addresses", addresses).put("installed", installed).finish()
-  host.post("/check-in", body)
+data CheckIn is json.Json { addresses: List<Text>, installed: List<Rule>, sequence: Int? }
+
+pub fn report(
+  host: TestClient,
+  addresses: List<Text>,
+  installed: List<Rule> = [],
+  sequence: Int? = none,
+) -> Reply {
+  host.post("/check-in", json.encode(CheckIn { addresses, installed, sequence }))
 }
 
 pub fn rules_at(reply: Reply, field: Str) -> List<Rule> {
