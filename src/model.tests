@@ -1,7 +1,7 @@
 // Runs generated steps against the real server, and after each one compares its answers with a slow
 // model that tries every packet. The world is small, so that addresses and ports often touch.
 import json
-import server/scenarios { day, move_clock }
+import server/scenarios { as_user, day, move_clock }
 import ./firewall { Protocol, Rule }
 import ./scenes { Machine, admin, enroll, policy, report, rules_at, with_server }
 
@@ -39,7 +39,10 @@ type Step =
   | label(HostId, LabelBits)
   | move(HostId, Place, Place)
   | check_in(HostId)
+  | hold_up(HostId, Place)
+  | deliver(HostId, is_newest: Bool)
   | lose_rules(HostId)
+  | replace_token(HostId)
   | replace(HostId)
   | define(App, SelectorBits)
   | remove(App)
@@ -58,7 +61,11 @@ data ModelHost {
   is_contested: Bool = false,
   confirmed: Packets = Set(),
   generation: Int = 0,  // how many hosts have had its name before
+  sequence: Int? = none,
 }
+
+// A check-in that's still on its way, and whose agent has given up on it.
+data HeldUp { id: Int, sender: Machine, wanted: List<Int>, is_revoked: Bool = false }
 
 data ModelApp { selector: Int, wishes: List<Wish> = [] }
 
@@ -75,6 +82,7 @@ data Model {
   hosts: List<ModelHost>,
   apps: List<ModelApp?>,
   seen: List<Seen> = [],  // every connection that was ever reported
+  held_up: List<HeldUp> = [],
   today: Int = 0,
 }
 
@@ -139,19 +147,47 @@ fn admitted(rules: [Rule]) -> Packets {
   packets
 }
 
-fn new_machine(id: Int) -> Machine { Machine { client: enroll("h{id}", []), addresses: [] } }
+// h0's agent doesn't number its check-ins.
+fn new_machine(id: Int) -> Machine {
+  Machine { client: enroll("h{id}", []), addresses: [], sequence: if id == 0 { none } else { 0 } }
+}
+
+fn Model.believe(edit self, id: Int, sender: Machine, wanted: List<Int>) {
+  @hosts[id].held = []
+  @hosts[id].held = wanted.filter(place => not @hosts.any(host => host.held.has(place)))
+  @hosts[id].is_contested = @hosts[id].held != wanted
+  @hosts[id].confirmed = admitted(sender.installed).intersection(@allowed_to(@hosts[id]))
+  @hosts[id].sequence = sender.sequence
+}
 
 fn check_in(edit model: Model, edit machine: Machine, id: Int) {
   wanted = model.hosts[id].wanted
-  model.hosts[id].held = []
-  model.hosts[id].held = wanted.filter(place => not model.hosts.any(host => host.held.has(place)))
-  model.hosts[id].is_contested = model.hosts[id].held != wanted
-  allowed = model.allowed_to(model.hosts[id])
-  model.hosts[id].confirmed = admitted(machine.installed).intersection(allowed)
-
   machine.addresses = wanted.map(place => addresses[place])
+  installed = machine.installed
   machine.check_in()
-  expect admitted(machine.installed) == allowed
+  model.believe(id, Machine { ..machine, installed }, wanted)
+  expect admitted(machine.installed) == model.allowed_to(model.hosts[id])
+}
+
+fn deliver(edit model: Model, late: HeldUp) {
+  reply = late.sender.report()
+  if late.is_revoked {
+    expect reply.status() == 401
+  } else if late.sender.sequence is some(number)
+      and model.hosts[late.id].sequence is some(last)
+      and number <= last {
+    expect reply.status() == 409 and reply.text_at("error") == "superseded"
+  } else {
+    expect reply.status() == 200
+    model.believe(late.id, late.sender, late.wanted)
+  }
+}
+
+fn Model.revoke(edit self, id: Int) {
+  @hosts[id].sequence = none
+  for edit late in @held_up {
+    if late.id == id { late.is_revoked = true }
+  }
 }
 
 data Warning is json.Json {
@@ -282,10 +318,30 @@ fn take_step(edit model: Model, edit machines: List<Machine>, step: Step) {
       check_in(edit model, edit machines[id], id)
     }
     :check_in(id) => check_in(edit model, edit machines[id], id)
+    :hold_up(id, place) => {
+      machines[id].next_attempt()
+      sender = Machine { ..machines[id], addresses: [addresses[place]] }
+      model.held_up.push(HeldUp { id, sender, wanted: [place] })
+    }
+    :deliver(id, is_newest) => {
+      found = if is_newest {
+        model.held_up.find_last_where(late => late.id == id)
+      } else {
+        model.held_up.find_where(late => late.id == id)
+      }
+
+      late = model.held_up.remove(found else return)
+      deliver(edit model, late)
+    }
     :lose_rules(id) => machines[id].installed = []
+    :replace_token(id) => {
+      machines[id].client = as_user("h{id}").with_login(admin().post("/hosts/h{id}/token", ""))
+      model.revoke(id)
+    }
     :replace(id) => {
       expect admin().delete("/hosts/h{id}").status() == 204
       expect report(machines[id].client, []).status() == 401
+      model.revoke(id)
       model.hosts[id] = ModelHost { generation: model.hosts[id].generation + 1 }
       machines[id] = new_machine(id)
     }
@@ -317,6 +373,7 @@ fn compare(model: Model) {
     status = admin().get("/hosts/h{id}")
     expect status.json_at("ready") == "{model.is_ready(host)}"
     expect status.json_at("waiting_for") == json.encode(model.waiting_for(host))
+    expect json.parse(status.body).at("sequence").opt_int() == host.sequence
   }
 
   for id in 0..3 { _ = test_policy(model, id, []) }
@@ -362,6 +419,8 @@ fn opening_steps() -> List<Step> {
     :check_in(2),
     :check_in(2),
     :check_in(3),
+    :hold_up(2, 3),
+    :hold_up(3, 2),
     :connect(2, 0, :tcp, 2),
     :connect(2, 5, :tcp, 2),
     :connect(3, 4, :udp, 1),
@@ -380,6 +439,8 @@ test "the server agrees with a model that tries every packet" (steps: List<Step>
       compare(model)
     }
 
+    for late in replace(edit model.held_up, []) { deliver(edit model, late) }
+    compare(model)
     expect_unused_labels_to_add_nothing(model)
   })
 }

@@ -72,8 +72,17 @@ pub fn desired(name: Str) -> List<Text> {
   in_words(rules_at(admin().get("/hosts/{name}/rules"), "rules"))
 }
 
-// Does what a host's agent would.
-pub data Machine { client: TestClient, addresses: List<Text>, installed: List<Rule> = [] }
+// Does what a host's agent would. If it numbers its check-ins, `sequence` is the last that it used.
+pub data Machine {
+  client: TestClient,
+  addresses: List<Text>,
+  installed: List<Rule> = [],
+  sequence: Int? = none,
+}
+
+pub fn Machine.next_attempt(edit self) { @sequence = @sequence.map(last => last + 1) }
+
+pub fn Machine.report(self) -> Reply { report(@client, @addresses, @installed, @sequence) }
 
 // Enrolls a host, which then checks in for the first time.
 pub fn boot(name: Str, labels: List<Text>, addresses: List<Text>) -> Machine {
@@ -84,7 +93,8 @@ pub fn boot(name: Str, labels: List<Text>, addresses: List<Text>) -> Machine {
 
 // Reports, and then follows the instructions.
 pub fn Machine.check_in(edit self) {
-  reply = report(@client, @addresses, @installed)
+  @next_attempt()
+  reply = @report()
   removed = rules_at(reply, "remove")
   @installed.append(rules_at(reply, "add"))
   @installed.retain(rule => not removed.has(rule))
