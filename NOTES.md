@@ -1,9 +1,6 @@
 # Notes
 
 ## Open questions
-- **Should check-ins be numbered?** The last to arrive is believed. So one that the agent gave up on,
-  and that arrives after its retry, brings back old addresses and rules until the next. A host can
-  then be ready by a rule that's gone, against rule 3. A number from the agent would stop that.
 - **May a host report any address that no other host has?** Today it may, even one outside the fleet,
   and that address gets its access. Administrators could instead list the networks that hosts use.
 - **Should connections follow an application to all-new hosts with new labels?** They follow hosts.
@@ -37,6 +34,7 @@
 5. Only an application's owners and the administrators can change who may reach it. A host can't
    choose its labels, or take another host's address.
 6. Testing a policy shows every recent connection that it would cut off, and changes nothing.
+7. A numbered check-in that arrives after a later one changes nothing.
 
 ## Other rules
 - A policy names only applications, and never addresses. Traffic from outside the fleet needs rules
@@ -58,7 +56,9 @@
 - A check-in's reply doesn't take away access that was granted while it was being worked out.
 - If the fleet changes while a host that's over the limit is having access taken away, that host
   counts as having confirmed nothing until its reply has been worked out again.
-- If a host's check-ins overlap, the earlier may get 409 `superseded`.
+- If a host's check-ins overlap, the earlier may get 409 `superseded` after its report was saved.
+- A number becomes a host's last just when its check-in's addresses are saved, even if the reply is
+  then an error such as `too_many_rules`. A `sequence` of null gets 400.
 - A retired host is forgotten, apart from its recent connections and labels, and its name can be
   used again. A new host or owner with an old name has none of its connections or idempotency keys.
 - An application can't be removed while another's policy names it. Removing an owner takes them off

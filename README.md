@@ -26,10 +26,10 @@ and remove. NOTES.md has the decisions that SPEC.md left open.
     api $ANN PUT /applications/db/policy '{"allow":[{"from":"web","protocol":"tcp","ports":"5432"}]}'
 
     # db1 is told to add one rule, and web1 is ready once db1 has reported it.
-    api $WEB1 POST /check-in '{"addresses":["10.0.0.4","10.0.0.5"],"installed":[]}'
-    api $DB1 POST /check-in '{"addresses":["10.0.1.1"],"installed":[]}'
+    api $WEB1 POST /check-in '{"addresses":["10.0.0.4","10.0.0.5"],"installed":[],"sequence":1}'
+    api $DB1 POST /check-in '{"addresses":["10.0.1.1"],"installed":[],"sequence":1}'
     RULE='{"protocol":"tcp","sources":"10.0.0.4-10.0.0.5","ports":"5432"}'
-    api $DB1 POST /check-in '{"addresses":["10.0.1.1"],"installed":['$RULE']}'
+    api $DB1 POST /check-in '{"addresses":["10.0.1.1"],"installed":['$RULE'],"sequence":2}'
     api $WEB1 GET /hosts/web1
 
     # An empty policy would cut web off.
@@ -52,9 +52,9 @@ and remove. NOTES.md has the decisions that SPEC.md left open.
 | `POST /applications/:name/policy/test` | admin, its owners | The same | `cut_off`, `never_allowed`, `checked`, `revision` |
 | `GET /hosts`, `/owners`, `/applications` | admin, owners | | `items`, and `next` to pass as `?from=`. `?limit=` is 1 to 1000 |
 | `GET /applications/:name` | admin, owners | | `labels`, `owners`, `allow`, `revision` |
-| `GET /hosts/:name` | admin, owners, that host | | The host, `applications`, `ready`, `waiting_for` |
+| `GET /hosts/:name` | admin, owners, that host | | The host, `applications`, `ready`, `waiting_for`, and any last `sequence` |
 | `GET /hosts/:name/rules` | admin, owners | | Its desired `rules`, and whether it's `in_sync` |
-| `POST /check-in` | host | `addresses`, `installed` | `add`, `remove`, `contested`, and sometimes `partial` |
+| `POST /check-in` | host | `addresses`, `installed`, and optionally `sequence` | `add`, `remove`, `contested`, and sometimes `partial` |
 | `POST /connections` | host | The inbound `connections` that it accepted | `recorded`, `unknown_sources` |
 | `GET /healthz` | anyone | | 200 |
 
@@ -67,6 +67,14 @@ they don't admit. It sends one check-in at a time, makes the additions before th
 checks in again to confirm them. Any check-in can be retried. `"partial": true` means that the host
 needs over 200,000 rules. It should still make the changes, which only take access away. A report may
 have 400,000 rules, so an agent that repeated interruptions have left with more sends its oldest.
+
+**An agent should number its check-ins.** It gives every attempt, retries included, a higher
+`sequence`, from 1 to 9007199254740991, and may skip numbers. It ignores the reply to an attempt that
+it has given up on. A number that isn't above the host's last gets 409 `superseded`, and once there is
+a last, a check-in without one gets 409 `sequence_needed`. Neither changes anything. An agent that has
+lost its place reads the last from `GET /hosts/:name`, and replacing the host's token clears it.
+Without numbers, the last check-in to arrive is believed. One that was held up can then bring back old
+addresses, or make another host ready by a rule that's gone, until the next check-in.
 
 ## What's proved, and what isn't
 
@@ -86,9 +94,11 @@ word for its tables and indexes. The proofs cover calls that return, and not tim
 **Readiness**
 - A host is ready only if each host that it may reach has reported rules that let it in, and was
   last sent rules that do. `waiting_for` is exactly those that haven't.
-- A check-in's first change saves the rules that were reported, and each address as either held or
-  contested. Its second saves the rules that its plan leaves the host with. Neither touches another
-  host.
+- If a host has a last number, a check-in's first change is refused just when it has no higher one,
+  and then changes nothing.
+- Otherwise that change saves the number, the rules that were reported, and each address as either
+  held or contested. The second saves the rules that its plan leaves the host with. Neither touches
+  another host.
 - That plan shuts out nothing that's allowed as it's saved, unless it has 200,000 rules. This is two
   proofs: a plan that takes access away is worked out again if a counter has moved, and a change
   that leaves the counter alone leaves all desired rules alone. Only tests put the two together.
@@ -109,7 +119,7 @@ It's proved for every route that a retired host's reported and sent rules go wit
 host gets a serial that no earlier one had, which is how connections tell them apart.
 
 These are checked as every change is saved, and not proved: who may change what, that no two hosts
-have one address, that connections and the labels that hosts give up are kept until they expire, and
+have one address, that a numbered report gives way only to a later one, that connections and the labels that hosts give up are kept until they expire, and
 that an application names only applications and owners that exist.
 
 The rest is only tested. That includes the routes and their JSON, the order of a check-in's steps,

@@ -9,7 +9,7 @@ import ./firewall { Rule }
 import ./plans { Plan }
 import ./policies
 import ./ranges
-import ./state { database, Host, RuleSets, State }
+import ./state { database, Host, RuleSets, Sequence, State }
 
 // There's room for `max_installed` rules of the longest kind.
 const large_reports = http.Options { max_body: 64 << 20, cpu: 5s }
@@ -31,7 +31,8 @@ const max_installed = 2 * policies.max_rules
 
 type InstalledRules = List<Rule> where it.size <= max_installed, "must have at most 400000 rules"
 
-data Report is Json { addresses: ReportedAddresses, installed: InstalledRules }
+data Report { addresses: ReportedAddresses, installed: InstalledRules, sequence: Sequence? }
+Report is Json { null_is_none = false }
 
 // `partial` is sent only if the host needs too many rules, so that these just take access away.
 data Instructions is Json {
@@ -41,7 +42,7 @@ data Instructions is Json {
   partial: Bool?,
 }
 
-// A check-in is safe to repeat, and a stored reply would be out of date, so this doesn't use
+// A check-in is safe to retry, and a stored reply would be out of date, so this doesn't use
 // `database.write` and its idempotency keys. It's how access is taken away, so its changes may use
 // the store's reserve, which takes only small ones.
 fn check_in(agent: Agent, request: Request, report: Report) -> Instructions {
@@ -98,10 +99,13 @@ fn draft_plan(request: Request, name: Str, installed: [Rule]) -> Plan {
 // Gives the host the addresses that no other host has, and frees those that it no longer reports.
 // Refusing the whole report instead would lock out two hosts that have swapped addresses.
 fn record_report(edit state: State, name: Str, report: Report, now: Moment) -> Host {
-  claim succeeds == (old state).hosts.has(name)
+  claim succeeds == is_next(old state, name, report)
+  claim if fails { identical(state, old state) }
   claim identical(state, State { ..old state, hosts: state.hosts, installed: state.installed })
   claim if succeeds {
-    state.installed.row(name) == report.installed and state.hosts.row(name) == result
+    state.installed.row(name) == report.installed
+      and state.hosts.row(name) == result
+      and result.sequence == report.sequence
   }
 
   claim every other: Text {
@@ -118,6 +122,8 @@ fn record_report(edit state: State, name: Str, report: Report, now: Moment) -> H
   }
 
   var host = error.found(state.hosts.get(name))
+  check_order(host, report)
+  host.sequence = report.sequence
   addresses = in_one_spelling(report.addresses)
   host.contested =
     addresses.filter(address => state.holder_of(address) is some((holder, _)) and holder != name)
@@ -127,6 +133,26 @@ fn record_report(edit state: State, name: Str, report: Report, now: Moment) -> H
   state.hosts.put(name, host)
   save_rules(edit state.installed, name, report.installed)
   host
+}
+
+// Whether there's such a host, and it has no last number or the report has a higher one.
+spec fn is_next(state: State, name: Str, report: Report) -> Bool {
+  state.hosts.row(name) is some(host) and match (host.sequence, report.sequence) {
+    (none, _) => true
+    (some(last), some(number)) => last < number
+    (some(_), none) => false
+  }
+}
+
+fn check_order(host: Host, report: Report) {
+  last = host.sequence else return
+  number = report.sequence
+    else fail error.conflict("This host numbers its check-ins.", code: "sequence_needed")
+  if number <= last { fail superseded() }
+}
+
+fn superseded() -> error.Error {
+  error.conflict("This host has checked in again since.", code: "superseded")
 }
 
 // Returns the addresses in order and without repeats.
@@ -188,10 +214,7 @@ fn record_sent(edit state: State, name: Str, check_ins: Int, rules: List<Rule>) 
     other == name or state.sent.row(other) == (old state).sent.row(other)
   }
 
-  if error.found(state.hosts.get(name)).check_ins != check_ins {
-    fail error.conflict("This host has checked in again since.", code: "superseded")
-  }
-
+  if error.found(state.hosts.get(name)).check_ins != check_ins { fail superseded() }
   save_rules(edit state.sent, name, rules)
 }
 

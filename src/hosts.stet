@@ -54,6 +54,7 @@ fn list(_: Person, request: Request, wanted: Wanted) -> Page<HostView> {
 
 data Status is Json {
   host: format.Flat<HostView>,
+  sequence: Int?,
   applications: List<Text>,
   ready: Bool,
   waiting_for: List<Text>,
@@ -64,7 +65,13 @@ fn show(caller: http.SignedIn<Text>, request: Request, name: Name) -> Status {
   database.read(request, state => {
     host = error.found(state.hosts.get(name))
     Readiness { is_ready, applications, waiting_for } = readiness.of(state, host)
-    Status { host: format.Flat(view(name, host)), applications, ready: is_ready, waiting_for }
+    Status {
+      host: format.Flat(view(name, host)),
+      sequence: host.sequence,
+      applications,
+      ready: is_ready,
+      waiting_for,
+    }
   })
 }
 
@@ -115,6 +122,7 @@ fn replace_token(admin: Admin, request: Request, name: Name) -> Response {
   database.write(request, admin, (state, _) => {
     var host = error.found(state.hosts.get(name))
     host.token_hash = codec.hex(token.hash)
+    host.sequence = none  // No check-in that was sent with the old token can be saved now.
     state.hosts.put(name, host)
     http.json_of(200, view(name, host)).with_token("token", token)
   })

@@ -9,6 +9,9 @@ import ./names { Labels, Name }
 import ./policies
 import ./ranges { Port, Ports }
 
+// The number that an agent gives a check-in. JavaScript can hold each of these exactly.
+pub type Sequence = Int where 1 <= it <= 9_007_199_254_740_991
+
 pub data Host {
   token_hash: Text,
   labels: Frozen<Labels>,  // Its connections share these.
@@ -16,7 +19,8 @@ pub data Host {
   contested: List<Addr> = [],  // It reported these too, but other hosts had them.
   checked_in_at: Moment? = none,
   check_ins: Int = 0,
-  serial: Int = 0,  // This tells it from earlier hosts with its name.
+  serial: Int = 0,             // This tells it from earlier hosts with its name.
+  sequence: Sequence? = none,  // of the check-in that `addresses` came from
 }
 
 pub data HostIndexes {
@@ -177,6 +181,12 @@ pub State is saved_state.Stored {
       only_own_changed(before.installed, installed, tx) and only_own_changed(before.sent, sent, tx)
     tx.guard_rule("only a host confirms its rules", only_own_rules)
 
+    in_order = hosts.all_changes(before.hosts, (name, was, now) => {
+      was == now or is_in_order(before, after, name)
+    }) and installed.all_changes(before.installed, (name, _, _) => is_in_order(before, after, name))
+
+    tx.guard_rule("a numbered report gives way only to a later one", is_admin or in_order)
+
     leaves_nothing = hosts.all_changes(before.hosts, (name, _, now) => {
       now is not none or not (installed.has(name) or sent.has(name))
     })
@@ -287,6 +297,11 @@ spec fn is_one_change(before: State, after: State) -> Bool {
 
 spec fn would_admit(state: State, name: Str, packet: Packet) -> Bool {
   state.hosts.row(name) is some(host) and policies.should_admit(state, host.labels, packet)
+}
+
+fn is_in_order(before: State, after: State, name: Str) -> Bool {
+  last = before.hosts.get(name)?.sequence else return true
+  after.hosts.get(name)?.sequence is some(next) and next > last
 }
 
 fn only_own_changed(before: RuleSets, after: RuleSets, tx: Tx) -> Bool {

@@ -51,6 +51,7 @@ fn is_allowed(user: User, make_edit: fn(edit State)) -> Bool {
     revision: 1,
   })
 
+  _ = before.hosts.update("db1", host => { host.sequence = 5 })
   before.installed.put("db1", [])
   before.connections.put(key, connection_to("db1"))
   before.earlier_parties.put(party_key, Moment.epoch())
@@ -85,6 +86,24 @@ test "a host changes only what it reports about itself" {
   expect not may_edit_web1(db1, host => { host.addresses = [:v4(1)] })
   expect is_allowed(root, relabel_web1)
   expect not is_allowed(each(web1, ann), relabel_web1)
+}
+
+test "a numbered report gives way only to a later one" {
+  sequence: Sequence? = each(none, 4, 5, 6)
+  rule = Rule {
+    protocol: :tcp,
+    sources: ranges.Addresses { first: :v4(1), last: :v4(1) },
+    ports: Ports { first: 1, last: 1 },
+  }
+
+  expect (sequence == 6) == is_allowed(db1, state => {
+    _ = state.hosts.update("db1", host => { host.sequence = sequence })
+    if each(true, false) {
+      state.installed.put("db1", [rule])
+    } else {
+      _ = state.hosts.update("db1", host => { host.addresses = [:v4(1)] })
+    }
+  })
 }
 
 test "the labels that a host gives up are kept until they expire" {
