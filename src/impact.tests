@@ -1,4 +1,4 @@
-import server/scenarios { Reply, day, move_clock, wait }
+import server/scenarios { Reply, day, kill, move_clock, start, wait }
 import ./scenes { Machine, add_owner, admin, allow, boot, define, desired, policy, with_server }
 
 with scenarios
@@ -11,11 +11,16 @@ fn relabel(host: Str, label: Str) {
   expect admin().put("/hosts/{host}/labels", `{"labels":["` + label + `"]}`).status() == 200
 }
 
+// Gives an application a new label, and leaves its hosts as they are.
+fn move_to(name: Str, label: Str) {
+  body = `{"labels":["` + label + `"],"owners":[]}`
+  expect admin().put("/applications/{name}", body).status() == 200
+}
+
 // Moves an application and its one host to a new label.
 fn rename_label(name: Str) {
   relabel("{name}1", "app={name}")
-  body = `{"labels":["app=` + name + `"],"owners":[]}`
-  expect admin().put("/applications/{name}", body).status() == 200
+  move_to(name, "app={name}")
 }
 
 // web and batch may both reach db, and have done.
@@ -161,5 +166,72 @@ test "a connection isn't tested with labels that its source gave up before makin
     allow("db", ["web tcp 80", "batch tcp 80"])
     _ = db1.accept("10.0.0.3", 80)
     expect try_policy(["web tcp 80"]).json_at("cut_off") == "[]"
+  })
+}
+
+fn expect_web_to_need_its_grant() {
+  reply = try_policy([])
+  expect reply.int_at("cut_off.size") == 1 and reply.int_at("checked") > 0
+  expect reply.json_at("cut_off.0.from") == `["web"]`
+  expect reply.text_at("cut_off.0.protocol") == "tcp" and reply.int_at("cut_off.0.port") == 5432
+  expect reply.text_at("cut_off.0.source_host") == "web1"
+  expect reply.text_at("cut_off.0.target_host") == "db1"
+  expect try_policy(["web tcp 5432"]).json_at("cut_off") == "[]"
+}
+
+test "a connection follows its applications to new hosts, for a week from its report" {
+  with_server(() => {
+    for name in ["web", "db"] {
+      define(name)
+      move_to(name, "{name}-blue")
+    }
+
+    allow("db", ["web tcp 5432"])
+    _ = boot("web1", ["web-blue"], ["10.0.0.4"])
+    db1 = boot("db1", ["db-blue"], ["10.0.1.1"])
+    _ = db1.accept("10.0.0.4", 5432)
+    for name in ["web", "db"] {
+      move_to(name, "{name}-green")
+      expect_web_to_need_its_grant()
+    }
+
+    move_clock(day)
+    expect db1.accept("10.0.0.4", 5432).int_at("recorded") == 1
+    expect_web_to_need_its_grant()
+    for name in ["web1", "db1"] { expect admin().delete("/hosts/{name}").status() == 204 }
+    expect_web_to_need_its_grant()
+    kill()
+    start([])
+    expect_web_to_need_its_grant()
+
+    move_clock(day * 6 - 1m)
+    expect_web_to_need_its_grant()
+    move_clock(1m)
+    expect try_policy([]).json_at("cut_off") == "[]"
+  })
+}
+
+test "an application that has moved hides no warning about one that stayed on its host" {
+  with_server(() => {
+    for name in ["web", "batch", "db"] { define(name) }
+    allow("db", ["web tcp 5432", "batch tcp 5432"])
+    _ = boot("web1", ["web", "batch"], ["10.0.0.4"])
+    _ = boot("db1", ["db"], ["10.0.1.1"]).accept("10.0.0.4", 5432)
+    move_to("web", "web-green")
+
+    reply = try_policy(["web tcp 5432"])
+    expect reply.int_at("cut_off.size") == 1 and reply.json_at("cut_off.0.from") == `["batch"]`
+    expect try_policy(["batch tcp 5432"]).json_at("cut_off") == "[]"
+  })
+}
+
+test "an application that's removed and made again keeps its connections" {
+  with_traffic(_ => {
+    expect admin().delete("/applications/db").status() == 204
+    define("db")
+    move_to("db", "db-green")
+    expect try_policy([]).int_at("never_allowed.size") == 2
+    allow("db", ["web tcp 5432", "batch tcp 5432"])
+    expect try_policy(["web tcp 5432"]).json_at("cut_off.0.from") == `["batch"]`
   })
 }
