@@ -49,6 +49,7 @@ type Step =
   | set_policy(App, Wish, Wish)
   | clear_policy(App)
   | connect(HostId, Place, Protocol, SmallPort)
+  | usual_traffic
   | wait_four_days
 
 // Each is a source, a protocol and a port.
@@ -76,7 +77,10 @@ data Party { id: Int, generation: Int }
 // A host at one end of a connection, with all the labels that it has had since it was last there.
 data End { party: Party, labels: List<Int> }
 
-data Seen { kind: Kind, source: End, target: End, day: Int }
+// A connection between the applications that two hosts ran.
+data Between { from: List<Int>, to: List<Int>, protocol: Protocol, port: Int }
+
+data Seen { kind: Kind, source: End, target: End, day: Int, as_reported: Between }
 
 data Model {
   hosts: List<ModelHost>,
@@ -92,12 +96,21 @@ fn Model.runs(self, labels: Int, id: Int) -> Bool {
 
 fn Model.apps_of(self, labels: Int) -> List<Int> { [0, 1, 2].filter(id => @runs(labels, id)) }
 
-fn Model.allows(self, kind: Kind) -> Bool {
-  @apps_of(kind.to).any(id => {
+fn Model.between(self, kind: Kind) -> Between {
+  Between {
+    from: @apps_of(kind.from),
+    to: @apps_of(kind.to),
+    protocol: kind.protocol,
+    port: kind.port,
+  }
+}
+
+fn Model.allows(self, between: Between) -> Bool {
+  between.to.any(id => {
     @apps[id] is some(app) and app.wishes.any(wish => {
-      @runs(kind.from, wish.from)
-        and wish.protocol == kind.protocol
-        and wish.first() <= kind.port <= wish.last()
+      between.from.has(wish.from)
+        and wish.protocol == between.protocol
+        and wish.first() <= between.port <= wish.last()
     })
   })
 }
@@ -106,7 +119,8 @@ fn Model.allowed_from(self, source: ModelHost, target: ModelHost) -> Packets {
   var packets = Packets()
   for protocol in Protocol.all {
     for port in 1..=3 {
-      if not @allows(Kind { from: source.labels, to: target.labels, protocol, port }) { continue }
+      kind = Kind { from: source.labels, to: target.labels, protocol, port }
+      if not @allows(@between(kind)) { continue }
       for place in source.held { packets.add((place, protocol, port)) }
     }
   }
@@ -198,11 +212,11 @@ data Warning is json.Json {
   target_host: Text,
 }
 
-fn Model.warning(self, kind: Kind, source: Int, target: Int) -> Warning {
+fn Between.warning(self, source: Int, target: Int) -> Warning {
   Warning {
-    from: @apps_of(kind.from).map(id => "a{id}"),
-    protocol: kind.protocol,
-    port: kind.port,
+    from: @from.map(id => "a{id}"),
+    protocol: @protocol,
+    port: @port,
     source_host: "h{source}",
     target_host: "h{target}",
   }
@@ -227,13 +241,13 @@ fn Model.connect(edit self, kind: Kind, source_id: Int, target_id: Int) {
     if seen.kind == kind and seen.target.party == target.party { seen.target = target }
   }
 
-  @seen.push(Seen { kind, source, target, day: @today })
+  @seen.push(Seen { kind, source, target, day: @today, as_reported: @between(kind) })
 }
 
 // The recent connections, each with the warnings that could stand for it. Any source of a kind of
 // connection counts as having reached any of its targets. Nothing that's done to a host takes one
 // away, but a later label counts only if some application uses it.
-fn Model.connections(self) -> Map<Kind, Set<Warning>> {
+fn Model.by_labels(self) -> List<(Between, Set<Warning>)> {
   var found = Map<Kind, Set<Warning>>()
   var in_use = 0
   for app in @apps { in_use = in_use | (app?.selector else 0) }
@@ -243,16 +257,34 @@ fn Model.connections(self) -> Map<Kind, Set<Warning>> {
       for from in a.source.labels {
         for to in b.target.labels {
           kind = Kind { ..a.kind, from: from & in_use, to: to & in_use }
-          found.get_or_insert(kind, Set()).add(@warning(kind, a.source.party.id, b.target.party.id))
+          warning = @between(kind).warning(a.source.party.id, b.target.party.id)
+          found.get_or_insert(kind, Set()).add(warning)
         }
       }
 
-      warning = @warning(a.kind, a.source.party.id, b.target.party.id)
+      warning = @between(a.kind).warning(a.source.party.id, b.target.party.id)
       found.get_or_insert(a.kind, Set()).add(warning)
     }
   }
 
-  found
+  found.entry_list().map(entry => (@between(entry.key), entry.value))
+}
+
+// The same connections, between the applications that made them. Nothing that's done to an
+// application takes one away, and nor does a later report.
+fn Model.by_applications(self) -> List<(Between, Set<Warning>)> {
+  var found = Map<Between, Set<Warning>>()
+  for seen in @seen.filter(seen => @today - seen.day < 7) {
+    warning = seen.as_reported.warning(seen.source.party.id, seen.target.party.id)
+    found.get_or_insert(seen.as_reported, Set()).add(warning)
+  }
+
+  // One that's found by its labels may stand for another between the same applications.
+  for (between, warnings) in @by_labels() {
+    if edit found.get(between) is some(choices) { choices.add_all(warnings) }
+  }
+
+  found.entry_list().map(entry => (entry.key, entry.value))
 }
 
 // Each of these connections has a warning in the list, and there are no others.
@@ -275,11 +307,11 @@ fn test_policy(model: Model, id: Int, wishes: List<Wish>) -> Int {
 
   var after = copy model, cut_off = List<Set<Warning>>(), never_allowed = List<Set<Warning>>()
   if edit after.apps[id] is some(app) { app.wishes = wishes }
-  for kind, warnings in model.connections() {
-    if after.allows(kind) { continue }
-    if model.allows(kind) {
+  for (between, warnings) in model.by_labels() + model.by_applications() {
+    if after.allows(between) { continue }
+    if model.allows(between) {
       cut_off.push(warnings)
-    } else if model.runs(kind.to, id) {
+    } else if between.to.has(id) {
       never_allowed.push(warnings)
     }
   }
@@ -360,6 +392,7 @@ fn take_step(edit model: Model, edit machines: List<Machine>, step: Step) {
       kind = Kind { from: model.hosts[source].labels, to: model.hosts[id].labels, protocol, port }
       model.connect(kind, source, id)
     }
+    :usual_traffic => for usual in usual_connections { take_step(edit model, edit machines, usual) }
     :wait_four_days => {
       move_clock(day * 4)
       model.today += 4
@@ -397,6 +430,12 @@ fn expect_unused_labels_to_add_nothing(model: Model) {
   expect sizes_of_tests(model) == before
 }
 
+const usual_connections: List<Step> = [
+  :connect(2, 0, :tcp, 2),
+  :connect(2, 5, :tcp, 2),
+  :connect(3, 4, :udp, 1),
+]
+
 // Each run starts with a fleet that's already at work. h0 and h1 run a0, h2 runs a1, and h3 runs
 // all three, since a2 takes two labels.
 fn opening_steps() -> List<Step> {
@@ -421,9 +460,7 @@ fn opening_steps() -> List<Step> {
     :check_in(3),
     :hold_up(2, 3),
     :hold_up(3, 2),
-    :connect(2, 0, :tcp, 2),
-    :connect(2, 5, :tcp, 2),
-    :connect(3, 4, :udp, 1),
+    :usual_traffic,
   ]
 }
 
