@@ -8,10 +8,11 @@ import server/saved_state { Tx }
 import server/verbs { Verbs }
 import ./access { Agent }
 import ./firewall { Protocol }
-import ./names { digest }
+import ./names { Labels, digest }
 import ./parties { Party, Side, seen_at }
 import ./ranges { Port }
-import ./state { database, Connection, ConnectionKey, FormerKey, PartyKey, State }
+import ./state { database, Connection, ConnectionKey, FormerKey, PartyKey, Ran, ReportKey, State }
+import ./workloads { describes, last_report }
 
 pub fn add_routes(edit router: http.Router<Text>) {
   router.with(
@@ -28,6 +29,14 @@ pub fn add_routes(edit router: http.Router<Text>) {
 
   router.background(() => {
     jobs.when_due(database, state => state.former_labels.times(it => it.expiry), forget_labels)
+  })
+
+  router.background(() => {
+    jobs.when_due(database, state => state.workloads.times(it => it.expiry), forget_workload)
+  })
+
+  router.background(() => {
+    jobs.when_due(database, state => state.earlier_reports.times(it => it.expiry), forget_report)
   })
 }
 
@@ -58,7 +67,8 @@ pub fn record(
   now: Moment,
   quota: Int = max_connections,
 ) -> Receipt {
-  // Each connection from a host's address is kept, with both of its hosts.
+  // Each connection from a host's address is kept, with both of its hosts and the applications
+  // that they run.
   claim if succeeds {
     every each in accepted { is_recorded(state, old state, name, each, now) }
   }
@@ -69,32 +79,46 @@ pub fn record(
       or seen_at(state, key, side, party) == now
   }
 
+  // Nor are the applications of an earlier report.
+  claim every key: ConnectionKey, ran: Ran {
+    last_report(state, key, ran) == last_report(old state, key, ran)
+      or last_report(state, key, ran)?.last_seen == now
+  }
+
   target = error.found(state.hosts.get(name))
   target_key = digest(target.labels)
-  var recorded = 0, unknown = Set<Addr>()
+  target_workload = workloads.save(edit state, target.labels, now)
+  var recorded = 0, unknown = Set<Addr>(), saved = Map<Labels, Int>()
   for at, each in accepted {
     invariant every done in accepted[..at] { is_recorded(state, old state, name, done, now) }
+    invariant every labels, number in saved { describes(state, number, labels) }
+    invariant describes(state, target_workload, target.labels)
+    invariant every key: ConnectionKey, ran: Ran {
+      last_report(state, key, ran) == last_report(old state, key, ran)
+        or last_report(state, key, ran)?.last_seen == now
+    }
 
     (source_host, source) = state.holder_of(each.source.unmapped()) else {
       unknown.add(each.source)
       continue
     }
 
-    parties.remember(
-      edit state,
-      (target_key, digest(source.labels), each.protocol.name, each.port),
-      Connection {
-        source_labels: source.labels,
-        target_labels: target.labels,
-        protocol: each.protocol,
-        port: each.port,
-        source_host,
-        target_host: name,
-        last_seen: now,
-        source_serial: source.serial,
-        target_serial: target.serial,
-      },
-    )
+    source_workload =
+      saved.get_or_insert_by(source.labels, () => workloads.save(edit state, source.labels, now))
+    ran = Ran { source: source_workload, target: target_workload }
+    key = (target_key, digest(source.labels), each.protocol.name, each.port)
+    parties.remember(edit state, key, Connection {
+      source_labels: source.labels,
+      target_labels: target.labels,
+      protocol: each.protocol,
+      port: each.port,
+      source_host,
+      target_host: name,
+      last_seen: now,
+      source_serial: source.serial,
+      target_serial: target.serial,
+      ran,
+    })
 
     recorded += 1
   }
@@ -131,6 +155,11 @@ spec fn is_recorded(
       and key.3 == accepted.port
       and seen_at(state, key, :source, Party { name: source_name, serial: source.serial }) == now
       and seen_at(state, key, :target, Party { name, serial: target.serial }) == now
+      and any ran: Ran {
+        last_report(state, key, ran)?.last_seen == now
+          and describes(state, ran.source, source.labels)
+          and describes(state, ran.target, target.labels)
+      }
   }
 }
 
@@ -142,4 +171,10 @@ fn forget_party(edit state: State, edit _tx: Tx, key: PartyKey) {
 
 fn forget_labels(edit state: State, edit _tx: Tx, key: FormerKey) {
   state.former_labels.remove(key)
+}
+
+fn forget_workload(edit state: State, edit _tx: Tx, number: Int) { state.workloads.remove(number) }
+
+fn forget_report(edit state: State, edit _tx: Tx, key: ReportKey) {
+  state.earlier_reports.remove(key)
 }

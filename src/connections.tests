@@ -1,6 +1,6 @@
 import server/scenarios { day, move_clock, stored_rows, wait }
 import ./names { Labels }
-import ./scenes { admin, boot, with_server }
+import ./scenes { admin, boot, define, with_server }
 import ./state { Host }
 
 test "hosts with the same labels share a connection, which is kept for a week after its last report"
@@ -79,5 +79,29 @@ test "a host's former labels are kept for a week" with scenarios {
     move_clock(1m)
     wait(5s)
     expect stored_rows("former_labels").is_empty()
+  })
+}
+
+test "the applications that made a connection are kept for a week after they last did"
+    with scenarios {
+  with_server(() => {
+    define("db")
+    _ = boot("web1", ["web"], ["10.0.0.1"])
+    db1 = boot("db1", ["db"], ["10.0.1.1"])
+    for _ in 0..2 { _ = db1.accept("10.0.0.1", 5432) }
+    expect stored_rows("workloads").size == 2 and stored_rows("earlier_reports").is_empty()
+
+    define("web")
+    move_clock(day * 7 - 1m)
+    _ = db1.accept("10.0.0.1", 5432)
+    wait(5s)
+    expect stored_rows("workloads").size == 3 and stored_rows("earlier_reports").size == 1
+
+    move_clock(1m)
+    wait(5s)
+    expect stored_rows("workloads").size == 2 and stored_rows("earlier_reports").is_empty()
+    move_clock(day * 7)
+    wait(5s)
+    expect stored_rows("workloads").is_empty()
   })
 }

@@ -253,6 +253,7 @@ fn between(source: End, target: End, stored: Connection) -> Connection {
     last_seen: min(source.last_seen, target.last_seen),
     source_serial: source.party.serial,
     target_serial: target.party.serial,
+    ran: none,  // These two may never have met.
   }
 }
 

@@ -28,8 +28,8 @@ pub fn normalized(labels: Labels) -> Labels {
   sorted
 }
 
-// Stored labels are in order, and none has a comma.
-pub fn digest(labels: Labels) -> [u8; 32] { sha256.sha256(labels.join(",")) }
+// Stored labels and names are in order, and none has a comma.
+pub fn digest(words: [Text]) -> [u8; 32] { sha256.sha256(words.join(",")) }
 
 expect is_name("web-1.example") and not is_name("") and not is_name("..") and not is_name("Web")
 expect is_label("env=prod") and not is_label("a,b")

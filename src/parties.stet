@@ -1,7 +1,8 @@
 // The hosts that have made or accepted each kind of connection. Its two sides are kept apart, so
 // this grows with the number of hosts, and not with the number of pairs.
 import ./names { Labels }
-import ./state { Connection, ConnectionKey, FormerLabels, Host, PartyKey, State }
+import ./state { Connection, ConnectionKey, FormerLabels, Host, PartyKey, Ran, State }
+import ./workloads { last_report }
 
 pub type Side = source | target
 
@@ -27,7 +28,7 @@ pub spec fn seen_at(state: State, key: ConnectionKey, side: Side, party: Party) 
   }
 }
 
-// Saves a connection, and forgets none of the hosts that were seen before.
+// Saves a connection, and forgets none of the hosts or the workloads that were seen before.
 pub fn remember(edit state: State, key: ConnectionKey, connection: Connection) {
   claim state.connections.differs_only_at(old state.connections, key)
   claim state.connections.row(key) == connection
@@ -35,6 +36,7 @@ pub fn remember(edit state: State, key: ConnectionKey, connection: Connection) {
     ..old state,
     connections: state.connections,
     earlier_parties: state.earlier_parties,
+    earlier_reports: state.earlier_reports,
   })
 
   claim every asked: ConnectionKey, side: Side, party: Party {
@@ -46,7 +48,20 @@ pub fn remember(edit state: State, key: ConnectionKey, connection: Connection) {
       }
   }
 
+  claim every asked: ConnectionKey, ran: Ran {
+    last_report(state, asked, ran)
+      == if asked == key and connection.ran == ran {
+        connection.report()
+      } else {
+        last_report(old state, asked, ran)
+      }
+  }
+
   if state.connections.get(key) is some(earlier) {
+    if earlier.ran is some(ran) and ran != connection.ran {
+      state.earlier_reports.put(workloads.key_of(key, ran), earlier.report())
+    }
+
     (source, target) = (latest(earlier, :source), latest(earlier, :target))
     if source != latest(connection, :source) {
       state.earlier_parties.put(key_of(key, :source, source), earlier.last_seen)

@@ -8,6 +8,7 @@ import ./firewall { Packet, Protocol, Rule }
 import ./names { Labels, Name }
 import ./policies
 import ./ranges { Port, Ports }
+import ./workloads
 
 // The number that an agent gives a check-in. JavaScript can hold each of these exactly.
 pub type Sequence = Int where 1 <= it <= 9_007_199_254_740_991
@@ -84,6 +85,16 @@ pub data Connection {
   last_seen: Moment,
   source_serial: Int = 0,
   target_serial: Int = 0,
+  ran: Ran? = none,  // An earlier release didn't save this.
+}
+
+// The numbers of the workloads at a connection's two ends.
+pub data Ran { source: Int, target: Int }
+
+pub data Report { source_host: Text, target_host: Text, last_seen: Moment }
+
+pub fn Connection.report(self) -> Report {
+  Report { source_host: @source_host, target_host: @target_host, last_seen: @last_seen }
 }
 
 pub fn Connection.expires_at(self) -> Moment { expiry(@last_seen) }
@@ -125,6 +136,29 @@ pub FormerIndexes is store.Indexes<FormerKey, FormerLabels> {
   }
 }
 
+// The applications that a host ran when a connection was reported. There may be many, so each such
+// list is stored once, under a number.
+pub data Workload { applications: Frozen<List<Text>>, last_seen: Moment }
+
+pub data WorkloadIndexes { digest: store.Index<[u8; 32]>, expiry: store.Due }
+
+pub WorkloadIndexes is store.Indexes<Int, Workload> {
+  fn add_keys(edit self, _number: Int, workload: Workload) {
+    @digest.add_unique(names.digest(workload.applications))
+    @expiry.add(expiry(workload.last_seen))
+  }
+}
+
+// When a connection's latest report has other workloads, the one that it replaces is kept. This is
+// the connection's key, and then the numbers of its source's workload and its target's.
+pub type ReportKey = ([u8; 32], [u8; 32], Text, Int, Int, Int)
+
+pub data ReportIndexes { expiry: store.Due }
+
+pub ReportIndexes is store.Indexes<ReportKey, Report> {
+  fn add_keys(edit self, _key: ReportKey, report: Report) { @expiry.add(expiry(report.last_seen)) }
+}
+
 // A list of rules for each host. They're long and seldom change, so they aren't in the host's row.
 pub type RuleSets = store.Table<Text, List<Rule>>
 
@@ -141,7 +175,11 @@ pub type State {
   pub earlier_parties: store.Table<PartyKey, Moment, store.InMemory, PartyIndexes> = store.Table(),
   pub former_labels: store.Table<FormerKey, FormerLabels, store.InMemory, FormerIndexes> =
     store.Table(),
+  pub workloads: store.Table<Int, Workload, store.InMemory, WorkloadIndexes> = store.Table(),
+  pub earlier_reports: store.Table<ReportKey, Report, store.InMemory, ReportIndexes> =
+    store.Table(),
   pub last_serial: Int = 0,
+  pub last_workload: Int = 0,
   pub edition: Int = 0,  // It goes up with each change that could alter a host's desired rules.
 }
 
@@ -239,6 +277,11 @@ pub State is saved_state.Stored {
 
     tx.guard_rule("the labels that a host gives up are kept until they expire", keeps_labels)
 
+    tx.guard_rule(
+      "the applications that made a connection are kept until they expire",
+      keeps_workloads(before, after, tx),
+    )
+
     same_owners = owners.all_changes(before.owners, (_, was, now) => was == now)
     tx.guard_rule("only an administrator manages owners", is_admin or same_owners)
 
@@ -302,6 +345,35 @@ spec fn would_admit(state: State, name: Str, packet: Packet) -> Bool {
 fn is_in_order(before: State, after: State, name: Str) -> Bool {
   last = before.hosts.get(name)?.sequence else return true
   after.hosts.get(name)?.sequence is some(next) and next > last
+}
+
+fn keeps_workloads(before: State, after: State, tx: Tx) -> Bool {
+  keeps_lists = after.workloads.all_changes(before.workloads, (_, was, now) => match (was, now) {
+    (some(a), some(b)) => a.applications == b.applications and a.last_seen <= b.last_seen
+    (some(a), none) => expiry(a.last_seen) <= tx.now
+    (none, _) => true
+  })
+
+  honest_connections = after.connections.all_changes(before.connections, (key, was, now) => {
+    connection = now else return true
+    ran = connection.ran else return false
+    [ran.source, ran.target].all(number => {
+      after.workloads.get(number) is some(workload) and connection.last_seen <= workload.last_seen
+    })
+      and (was?.ran is not some(then)
+        or then == ran
+        or after.earlier_reports.get(workloads.key_of(key, then)) == was?.report())
+  })
+
+  honest_reports = after.earlier_reports.all_changes(before.earlier_reports, (key, was, now) => {
+    if now is none {
+      return was is some(report) and expiry(report.last_seen) <= tx.now
+    }
+
+    now == before.connections.get((key.0, key.1, key.2, key.3))?.report()
+  })
+
+  keeps_lists and honest_connections and honest_reports
 }
 
 fn only_own_changed(before: RuleSets, after: RuleSets, tx: Tx) -> Bool {

@@ -26,7 +26,14 @@ fn connection_to(target_host: Str) -> Connection {
     source_host: "web1",
     target_host,
     last_seen: Moment.epoch(),
+    ran: Ran { source: 1, target: 2 },
   }
+}
+
+const swapped = Ran { source: 2, target: 1 }
+
+fn workload_of(name: Text) -> Workload {
+  Workload { applications: Frozen.of<List<Text>>([name]), last_seen: Moment.epoch() }
 }
 
 // Ann owns db, which web may reach, and db1 has checked in and reported a connection.
@@ -55,6 +62,8 @@ fn is_allowed(user: User, make_edit: fn(edit State)) -> Bool {
   before.installed.put("db1", [])
   before.connections.put(key, connection_to("db1"))
   before.earlier_parties.put(party_key, Moment.epoch())
+  for at, name in ["web", "db"] { before.workloads.put(at + 1, workload_of(name)) }
+  before.earlier_reports.put(workloads.key_of(key, swapped), connection_to("db0").report())
   keep_labels(edit before, "db1")
 
   var after = copy before, tx = saved_state.fake_tx(user.id, Moment.epoch(), user.role)
@@ -159,4 +168,19 @@ test "a connection's earlier hosts are kept in the same way" {
     state => state.earlier_parties.put(party_key, Moment.epoch() + 1s),
   )
   expect not is_allowed(each(root, db1), state => state.earlier_parties.remove(party_key))
+}
+
+test "the applications that made a connection are kept until they expire" {
+  moved = Connection { ..connection_to("db1"), ran: swapped }
+  expect is_allowed(db1, state => parties.remember(edit state, key, moved))
+  expect not is_allowed(db1, state => state.connections.put(key, moved))
+
+  outlives_workloads = Connection { ..connection_to("db1"), last_seen: Moment.epoch() + 1s }
+  expect not is_allowed(db1, state => state.connections.put(key, outlives_workloads))
+  expect not is_allowed(db1, state => state.workloads.put(1, workload_of("batch")))
+  expect not is_allowed(root, state => state.workloads.clear())
+  expect not is_allowed(root, state => state.earlier_reports.clear())
+  expect not is_allowed(db1, state => {
+    state.earlier_reports.put(workloads.key_of(key, swapped), connection_to("db2").report())
+  })
 }
