@@ -1,29 +1,10 @@
 # Notes
 
 ## Open questions
-- **May a host report any address that no other host has?** Today it may, even one outside the fleet,
-  and that address gets its access. Administrators could instead list the networks that hosts use.
-- **Should connections follow an application to all-new hosts with new labels?** They follow hosts.
-  So if its labels are changed to pick only new hosts, a test shows none of its traffic as cut off
-  until those have reported some. Keeping its old labels for a week would, with more false warnings.
-- **Should a policy be refused if it takes a host over the limit together with others?** Each is
-  measured alone, so one owner can stop a shared host from gaining access for another's application.
-  Measuring every host would make saving much slower.
-- **How much may the fleet store and ask for?** The quotas on connections are for each set of labels,
-  and there's no total or rate limit. A report that goes over one is refused whole, and a test doesn't
-  say that any were. If they fill the store, all but small check-ins get 507 until some expire.
-- **What about a host that needs more rules than it may have?** It can't be given exactly its rules,
-  so rules 1 and 2 can't be met, but rule 4 still is. It gains no access, and keeps what it has that
-  is still allowed. If cutting an address out of its ranges leaves over 200,000 rules, the excess is
-  dropped, and some allowed traffic with it, since that's safer than keeping a retired address.
-- **Which way do rules face?** The spec doesn't say. They admit inbound TCP and UDP, and whatever
-  they don't admit is denied. So an application's policy says who may reach it, and the hosts that
-  a host "needs" are those that it may reach.
-- **Is "ready" for good?** No. It's worked out whenever it's asked for, so a host stops being ready
-  while a host that it has come to need hasn't confirmed.
-- **May a retired host's address be used again?** Yes. It comes back only when another host checks
-  in with it, and then it has only that host's access.
-- **How recent is "recently"?** Seven days, so that a weekly job is seen.
+- **Do the applications on one host count together?** A report doesn't say which of them made or
+  accepted a connection. So it's cut off only if no policy of the target's applications lets in any
+  of the source's, even if they've since moved to different hosts. Testing each pair apart would warn
+  about applications that never used the port.
 
 ## Rules that must always hold
 1. A host's rules admit exactly what the policies allow. Combining them never lets in another
@@ -33,10 +14,13 @@
 4. A retired host's address is in nobody's rules, and its token no longer works.
 5. Only an application's owners and the administrators can change who may reach it. A host can't
    choose its labels, or take another host's address.
-6. Testing a policy shows every recent connection that it would cut off, and changes nothing.
+6. Testing a policy changes nothing, and shows every recent connection that it would cut off, both
+   between its hosts and between the applications that made it, however they've been relabeled.
 7. A numbered check-in that arrives after a later one changes nothing.
 
 ## Other rules
+- Rules admit inbound TCP and UDP, and whatever they don't admit is denied. So an application's policy
+  says who may reach it, and the hosts that a host "needs" are those that it may reach.
 - A policy names only applications, and never addresses. Traffic from outside the fleet needs rules
   that this service doesn't manage.
 - A host's rules come from all of the applications that it runs, so any of their owners can open any
@@ -45,11 +29,15 @@
   rule may be reported as a network, and is named as a range in `remove`.
 - An address belongs to the host that reported it first, until that one stops reporting it or is
   retired. Another that reports it is told that it's `contested`, and gets it at a later check-in.
+- A host may report any address that no other host has, even one outside the fleet or a retired
+  host's. That address then has only this host's access.
 - A report with a loopback, link-local, multicast or unspecified address gets 400. An IPv4-mapped
   address counts as IPv4.
 - A host isn't ready until it has an address, runs an application and has no contested address.
   Its own rules count only if it may reach itself. `in_sync` covers them. An application that has
   no hosts holds nobody up.
+- Readiness is worked out whenever it's asked for, so a host stops being ready while a host that it
+  has come to need hasn't confirmed.
 - A needed host that has never checked in holds others up. One that goes silent keeps its addresses
   and its last confirmation until it's retired.
 - A rule that a host has been told to remove, and not to replace, no longer counts as confirmed.
@@ -65,6 +53,7 @@
   their applications.
 - A policy's test is advice, and saving the policy doesn't depend on it. A `revision` that isn't the
   current one gets 409 `policy_changed`. An application that's removed and made again starts at 0.
+- "Recently" is seven days, so that a weekly job is seen.
 - Connections are timed, and tied to a source host, when they're reported. One from an address that
   no host has isn't kept. Those with the same labels at each end, protocol and port are one kind,
   and each host that made or accepted it is remembered for a week after it last did.
@@ -72,15 +61,29 @@
   that they had then and any that they've had since, even if they're retired. So a warning may name
   two hosts that never met, or labels that never did. One host stands for all whose labels are the
   same, apart from those that no application uses.
-- `from` lists every application that a connection's source runs. `never_allowed` lists the
-  connections that neither the current policies nor the new one allow.
+- A connection is also tested between the applications that its two hosts ran when it was reported,
+  under those applications' policies, for a week from that report. One that was stored by a release
+  before this rule goes by labels alone.
+- For that test, an application is known by its name. While it's removed it allows nothing and is
+  allowed nothing, and one that's made again with its name takes over its connections.
+- `from` lists every application that a connection's source runs, or in that second test, that it ran.
+  `never_allowed` lists the connections that neither the current policies nor the new one allow.
+- Each way of testing a connection gives its own answer, so after a move it can be in `cut_off` by its
+  applications and in `never_allowed` by its labels. `checked` counts it again for its applications
+  only if its labels no longer pick just those.
 - A host may have 32 labels and 256 addresses, and an application 32 labels, 100 owners and 1,000
   grants. A report may have 5,000 connections, and hosts with the same labels 100,000 kinds in all.
   Those may name 1,000,000 hosts besides their latest two, counting a host once for each kind.
+  A report that goes over a quota is refused whole, and a policy's test doesn't say that any were.
+  There's no quota for the whole fleet, and no rate limit.
 - A host may have 200,000 rules, once they're combined. A policy that by itself is over that gets
   409 `too_many_rules`, unless the current one is too and each new grant lies within a current one.
   If a host goes over, its check-ins still save its report. They get a `partial` reply if it has
   something to remove, and otherwise that error.
+- Each policy is measured alone, so one owner can take a shared host over that limit. Rules 1 and 2
+  then can't be met, but rule 4 still is. The host gains no access, and keeps what it has that is
+  still allowed. If cutting an address out of its ranges leaves over 200,000 rules, the excess is
+  dropped, and some allowed traffic with it.
 - A read gets 504 after 30 s, or 507 past 256 MB. Asking whether a host is ready can take 0.7 s for
   each needed host that has the most rules, and a policy's test has room for 300,000 connections
   or so.

@@ -110,8 +110,12 @@ word for its tables and indexes. The proofs cover calls that return, and not tim
   week's stored connections, to any host, that's allowed before saving and not after, and no others.
   Hosts count with their labels then, their current ones and those stored in between, and one may
   stand for others that run the same applications.
-- A report that's accepted keeps both hosts of each connection from a known address, and forgets no
-  earlier host. Finding the host by its address, and the labels saved with it, are only tested.
+- `cut_off` also has each of those connections that saving cuts off between the applications stored
+  with it, whatever labels they have now, or else one whose labels pick just those applications.
+  Adding these to the reply, and their `from`, are only tested.
+- A report that's accepted keeps both hosts of each connection from a known address, and the
+  applications that they run. It forgets no earlier host, and no earlier report between other
+  applications. Finding the host by its address, and the labels saved with it, are only tested.
 - Only an administrator or one of the application's owners can save its policy. If it has become too
   large, they can still take any grants out of it.
 
@@ -119,8 +123,9 @@ It's proved for every route that a retired host's reported and sent rules go wit
 host gets a serial that no earlier one had, which is how connections tell them apart.
 
 These are checked as every change is saved, and not proved: who may change what, that no two hosts
-have one address, that a numbered report gives way only to a later one, that connections and the labels that hosts give up are kept until they expire, and
-that an application names only applications and owners that exist.
+have one address, that a numbered report gives way only to a later one, that connections, their
+applications and the labels that hosts give up are kept until they expire, and that an application
+names only applications and owners that exist.
 
 The rest is only tested. That includes the routes and their JSON, the order of a check-in's steps,
 which addresses are contested, the quotas, when a policy is too large to save, and that a token stops

@@ -5,11 +5,13 @@ import server/http { Request, Response }
 import server/verbs { Verbs }
 import ./access { Admin, Person }
 import ./firewall { Protocol }
+import ./flows { Flow, Moved }
 import ./impact { Impact }
 import ./names { Labels, Name }
 import ./paging { Page, Wanted }
 import ./policies
-import ./state { database, Application, Connection, Grants, OwnerNames, Selector, State }
+import ./state { database, Application, Connection, Grants, OwnerNames, Report, Selector, State }
+import ./workloads
 
 pub fn add_routes(edit router: http.Router<Text>) {
   router.read("GET /applications", list)
@@ -89,7 +91,7 @@ fn set_policy(person: Person, request: Request, name: Name, new: NewPolicy) -> R
   })
 }
 
-// `from` is the applications that a host with the source's labels runs.
+// `from` is the applications that a host with the source's labels runs, or that the source ran.
 data ConnectionView is Json {
   from: List<Text>,
   protocol: Protocol,
@@ -110,17 +112,21 @@ data TestResult is Json {
 fn test_policy(person: Person, request: Request, name: Name, new: NewPolicy) -> TestResult {
   now = Clock.now()
   database.read(request, state => {
-    found = try_policy(state, person.caller.id, person.caller.role, name, new, now)
+    (found, moved) = try_policy(state, person.caller.id, person.caller.role, name, new, now)
     TestResult {
       revision: error.found(state.applications.get(name)).revision,
-      checked: found.checked,
-      cut_off: view_connections(state, found.cut_off),
-      never_allowed: view_connections(state, found.never_allowed),
+      checked: found.checked + moved.checked,
+      cut_off: view_connections(state, found.cut_off, moved.cut_off),
+      never_allowed: view_connections(state, found.never_allowed, moved.never_allowed),
     }
   })
 }
 
-fn view_connections(state: State, connections: [Connection]) -> List<ConnectionView> {
+fn view_connections(
+  state: State,
+  connections: [Connection],
+  moved: [Flow],
+) -> List<ConnectionView> {
   var applications = Map<Labels, List<Text>>()
   views = connections.map(connection => {
     Connection { source_labels, protocol, port, source_host, target_host, last_seen, .. } =
@@ -132,8 +138,23 @@ fn view_connections(state: State, connections: [Connection]) -> List<ConnectionV
     ConnectionView { from, protocol, port, source_host, target_host, last_seen }
   })
 
-  // One connection can be found under both its old labels and its new ones.
-  Set.of(views).keys()
+  // One connection can be found under its old labels, its new ones and its applications.
+  var distinct = Set.of(views)
+  for flow in moved { distinct.add(view_flow(state, flow)) }
+  distinct.keys()
+}
+
+fn view_flow(state: State, flow: Flow) -> ConnectionView {
+  Report { source_host, target_host, last_seen } = flow.report
+  from = workloads.applications_in(state, flow.ran.source).value
+  ConnectionView {
+    from,
+    protocol: flow.protocol,
+    port: flow.port,
+    source_host,
+    target_host,
+    last_seen,
+  }
 }
 
 // Saves the policy in a copy of the state, and compares the two.
@@ -144,12 +165,12 @@ fn try_policy(
   name: Str,
   new: NewPolicy,
   now: Moment,
-) -> Impact {
+) -> (Impact, Moved) {
   var proposed = copy state
 
   // allow(lost-edit): a test mustn't save the policy.
   _ = save_policy(edit proposed, user_id, role, name, new)
-  impact.of(state, proposed, name, now)
+  (impact.of(state, proposed, name, now), flows.moved(state, proposed, name, now))
 }
 
 // Nothing calls this. It tests a policy and then saves it, to prove that either both are refused,
@@ -167,12 +188,17 @@ pub fn test_foretells_saving(
 
   new = NewPolicy { allow, revision }
   spec before = state
-  tested: Impact? = try_policy(state, user_id, role, name, new, now) catch _ { none }
+  tested: (Impact, Moved)? = try_policy(state, user_id, role, name, new, now) catch _ { none }
   _ = save_policy(edit state, user_id, role, name, new) catch _ {
     return proof_only(tested is none)
   }
 
-  proof_only(tested is some(found) and impact.are_cut_off(found.cut_off, before, state, now))
+  (found, moved) = tested else return proof_only(false)
+  proof impact.no_flow_is_missed(found.cut_off, moved.cut_off, before, state, name, now)
+  proof_only(
+    impact.are_cut_off(found.cut_off, before, state, now)
+      and impact.are_flows_cut_off(moved.cut_off, found.cut_off, before, state, now)
+  )
 }
 
 // Returns the application as it's saved.

@@ -88,7 +88,7 @@ pub fn record(
   target = error.found(state.hosts.get(name))
   target_key = digest(target.labels)
   target_workload = workloads.save(edit state, target.labels, now)
-  var recorded = 0, unknown = Set<Addr>(), saved = Map<Labels, Int>()
+  var recorded = 0, unknown = Set<Addr>(), saved = Map<Frozen<Labels>, Int>()
   for at, each in accepted {
     invariant every done in accepted[..at] { is_recorded(state, old state, name, done, now) }
     invariant every labels, number in saved { describes(state, number, labels) }

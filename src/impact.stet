@@ -1,5 +1,6 @@
 // What a new policy would do to the connections that hosts have recently reported.
 import ./firewall { Protocol }
+import ./flows { Flow }
 import ./ranges { Port }
 import ./names { Label, Labels }
 import ./parties { Party, Side, Sighting }
@@ -103,6 +104,64 @@ spec fn differ_in_policy(current: State, proposed: State, name: Str) -> Bool {
     and every other: Text {
       other == name or current.applications.row(other) == proposed.applications.row(other)
     }
+}
+
+// Whether these are just the recent connections between applications that are allowed before and
+// not after, apart from those that one in `by_labels` stands for.
+pub spec fn are_flows_cut_off(
+  listed: [Flow],
+  by_labels: [Connection],
+  before: State,
+  after: State,
+  now: Moment,
+) -> Bool {
+  (every flow in listed { is_flow_cut_off(flow, before, after, now) }) and every flow: Flow {
+    if is_flow_cut_off(flow, before, after, now) {
+      listed.has(flow) or any each in by_labels { flows.stands_for(before, each, flow) }
+    }
+  }
+}
+
+spec fn is_flow_cut_off(flow: Flow, before: State, after: State, now: Moment) -> Bool {
+  (any key: ConnectionKey { flows.comes_from(before, key, flow, now) })
+    and flows.is_allowed(before, flow)
+    and not flows.is_allowed(after, flow)
+}
+
+// What `flows.moved` leaves out, `of` finds.
+pub proof fn no_flow_is_missed(
+  by_labels: [Connection],
+  moved: [Flow],
+  before: State,
+  after: State,
+  name: Text,
+  now: Moment,
+) {
+  require differ_in_policy(before, after, name) and identical(before.workloads, after.workloads)
+  require are_cut_off(by_labels, before, after, now)
+  require every flow: Flow {
+    moved.has(flow)
+      == (flows.has_moved(before, name, flow, now)
+        and flows.is_allowed(before, flow)
+        and not flows.is_allowed(after, flow))
+  }
+
+  claim are_flows_cut_off(moved, by_labels, before, after, now)
+
+  prove every key: ConnectionKey, stored: Connection, flow: Flow {
+    if flows.comes_from(before, key, flow, now)
+        and flows.is_allowed(before, flow)
+        and not flows.is_allowed(after, flow)
+        and before.connections.row(key) == stored
+        and flows.stands_for(before, stored, flow) {
+      any each in by_labels { flows.stands_for(before, each, flow) }
+    }
+  } by {
+    prove flows.stands_for(after, stored, flow)
+    prove is_allowed(before, stored) and not is_allowed(after, stored)
+    prove comes_from(before, key, stored, now)
+    prove lists(before, by_labels, stored)
+  }
 }
 
 // Compares two states that differ in the policy of the application `name`.

@@ -2,7 +2,7 @@
 // since an application may be given others afterwards.
 import ./names { Label, Labels }
 import ./policies
-import ./state { ConnectionKey, Ran, Report, ReportKey, State, Workload }
+import ./state { Connection, ConnectionKey, Ran, Report, ReportKey, State, Workload }
 
 // Whether this workload has the application `name`.
 pub spec fn includes(state: State, number: Int, name: Text) -> Bool {
@@ -49,6 +49,44 @@ pub fn save(edit state: State, labels: Labels, now: Moment) -> Int {
   state.last_workload
 }
 
+// A workload that has just expired has none.
+pub fn applications_in(state: State, number: Int) -> Frozen<List<Text>> {
+  claim every name: Text { result.has(name) == includes(state, number, name) }
+
+  state.workloads.get(number)?.applications else Frozen.of<List<Text>>([])
+}
+
+// The numbers of the workloads that have this application.
+pub fn with_application(state: State, name: Text) -> Set<Int> {
+  claim every number: Int { result.has(number) == includes(state, number, name) }
+
+  var found = Set<Int>()
+  for row in state.workloads.all() {
+    if row.read(workload => workload.applications.has(name)) { found.add(row.key()) }
+  }
+
+  found
+}
+
+// Works out `describes` once for all of the connections that share a workload and labels.
+pub type Matcher { known: Map<(Int, Frozen<Labels>), Bool> }
+
+pub fn Matcher.new() -> Matcher { Matcher { known: Map() } }
+
+pub spec fn Matcher.is_for(self, state: State) -> Bool {
+  every asked, answer in @known { answer == describes(state, asked.0, asked.1) }
+}
+
+pub fn Matcher.matches(edit self, state: State, number: Int, labels: Frozen<Labels>) -> Bool {
+  proved require @is_for(state)
+  claim @is_for(state) and result == describes(state, number, labels)
+
+  @known.get_or_insert_by((number, labels), () => {
+    state.workloads.get(number) is some(workload)
+      and Set.of(workload.applications) == Set.of(policies.applications_of(state, labels))
+  })
+}
+
 pub fn key_of(key: ConnectionKey, ran: Ran) -> ReportKey {
   (key.0, key.1, key.2, key.3, ran.source, ran.target)
 }
@@ -60,4 +98,28 @@ pub spec fn last_report(state: State, key: ConnectionKey, ran: Ran) -> Report? {
   } else {
     state.earlier_reports.row(key_of(key, ran))
   }
+}
+
+// The last report of a stored connection for each pair of workloads, starting with the latest.
+pub fn reports_of(state: State, key: ConnectionKey, connection: Connection) -> List<(Ran, Report)> {
+  proved require state.connections.row(key) == connection
+  claim every ran: Ran, report: Report {
+    result.has((ran, report)) == (last_report(state, key, ran) == report)
+  }
+
+  var found = List<(Ran, Report)>()
+  if connection.ran is some(latest) { found.push((latest, connection.report())) }
+  for row in state.earlier_reports.all().under(key) {
+    invariant every ran: Ran, report: Report {
+      found.has((ran, report))
+        == (last_report(state, key, ran) == report
+          and (connection.ran == ran or not _rest.rows_left().has(key_of(key, ran))))
+    }
+
+    (_, _, _, _, source, target) = row.key()
+    ran = Ran { source, target }
+    if connection.ran != ran { found.push((ran, row.value())) }
+  }
+
+  found
 }

@@ -115,6 +115,14 @@ def most_rules():
     with timed("and under a third set"):
         result = call("POST", "/applications/wide/policy/test", {"allow": policy["allow"][1:]})
     assert (result["checked"], len(result["cut_off"])) == (300_000, 2)
+    call("PUT", f"/applications/{name}", {"labels": ["green"], "owners": []})
+    define("heir", labels)  # This keeps those three sets apart.
+    with timed("and after their source's application has moved"):
+        result = call("POST", "/applications/wide/policy/test", {"allow": policy["allow"][1:]})
+    assert (result["checked"], len(result["cut_off"])) == (400_000, 2)
+    assert result["cut_off"][0]["from"] == [name]
+    call("DELETE", "/applications/heir", status=204)
+    call("PUT", f"/applications/{name}", {"labels": labels, "owners": []})
 
     # The fleet can outgrow a policy after it's saved.
     check_in(client, addresses)
@@ -223,6 +231,30 @@ def mesh(size=1000):
     assert [each["from"] for each in result["cut_off"]] == [["mesh"]]
 
 
+def many_applications():
+    """Two hosts that run 1,000 applications with the longest names, which then all move."""
+    names = [f"{number:0253}" for number in range(1000)]
+    with ThreadPoolExecutor(16) as pool:
+        list(pool.map(lambda name: define(name, ["shared"]), names))
+    grant = {"from": names[-1], "protocol": "tcp", "ports": "2-5000"}
+    call("PUT", f"/applications/{names[0]}/policy", {"allow": [{**grant, "ports": "1-5000"}]})
+    check_in(enroll("shared1", ["shared"]), ["10.4.0.1"])
+    target = enroll("shared2", ["shared"])
+    body = [{"source": "10.4.0.1", "protocol": "tcp", "port": port} for port in range(1, 5001)]
+    with timed("report connections between hosts that run 1,000 applications"):
+        call("POST", "/connections", {"connections": body}, target)
+
+    def move(name):
+        call("PUT", f"/applications/{name}", {"labels": ["moved"], "owners": []})
+
+    with ThreadPoolExecutor(16) as pool:
+        list(pool.map(move, names))
+    with timed("report them again after those have moved, and test a policy"):
+        call("POST", "/connections", {"connections": body}, target)
+        result = call("POST", f"/applications/{names[0]}/policy/test", {"allow": [grant]})
+    assert [(each["from"], each["port"]) for each in result["cut_off"]] == [(names, 1)]
+
+
 def full_memory():
     """Hosts report connections until the store has no room for more."""
     for name in ["web", "db"]:
@@ -262,6 +294,7 @@ try:
     changes = check_in(db, ["10.8.0.1"], rules)
     assert changes["remove"] == rules and changes["add"][0]["sources"] == "10.0.0.0"
     assert changes["add"][1]["sources"].startswith("10.0.0.2-")
+    many_applications()
     server.terminate()
     assert server.wait(30) == 0
 

@@ -1,0 +1,205 @@
+// What a new policy would do to recent connections between the applications that made them,
+// whatever labels those have been given since.
+import ./firewall { Protocol }
+import ./ranges { Port }
+import ./state { Connection, ConnectionKey, Grant, Ran, Report, State, expiry }
+import ./workloads { describes, includes, last_report }
+
+// A connection from one workload to another.
+pub data Flow { ran: Ran, protocol: Protocol, port: Port, report: Report }
+
+// Whether the policy of an application that the target ran lets in one that the source ran.
+pub spec fn is_allowed(state: State, flow: Flow) -> Bool {
+  any name: Text {
+    includes(state, flow.ran.target, name)
+      and state.applications.row(name) is some(application)
+      and any grant in application.allow { lets_in(state, grant, flow) }
+  }
+}
+
+spec fn lets_in(state: State, grant: Grant, flow: Flow) -> Bool {
+  grant.protocol == flow.protocol
+    and grant.ports.first <= flow.port <= grant.ports.last
+    and state.applications.row(grant.from) is not none
+    and includes(state, flow.ran.source, grant.from)
+}
+
+// Whether this kind of connection was reported between these workloads in the last week.
+pub spec fn comes_from(state: State, key: ConnectionKey, flow: Flow, now: Moment) -> Bool {
+  state.connections.row(key) is some(stored)
+    and now < stored.last_seen + 168h
+    and flow.protocol == stored.protocol
+    and flow.port == stored.port
+    and last_report(state, key, flow.ran) == flow.report
+    and now < flow.report.last_seen + 168h
+}
+
+// Whether the connection's labels pick just these workloads, so that it's tested in the same way.
+pub spec fn stands_for(state: State, connection: Connection, flow: Flow) -> Bool {
+  describes(state, flow.ran.source, connection.source_labels)
+    and describes(state, flow.ran.target, connection.target_labels)
+    and connection.protocol == flow.protocol
+    and connection.port == flow.port
+}
+
+// Whether it's a recent connection to the application `name`, which its labels no longer stand for.
+pub spec fn has_moved(state: State, name: Text, flow: Flow, now: Moment) -> Bool {
+  includes(state, flow.ran.target, name) and any key: ConnectionKey {
+    comes_from(state, key, flow, now)
+      and state.connections.row(key) is some(stored)
+      and not stands_for(state, stored, flow)
+  }
+}
+
+// These have the same meanings as in `impact.Impact`.
+pub data Moved { checked: Int, cut_off: List<Flow>, never_allowed: List<Flow> }
+
+// Compares two states that differ in the policy of the application `name`. It leaves out the
+// connections that `impact.of` finds by their labels.
+pub fn moved(current: State, proposed: State, name: Text, now: Moment) -> Moved {
+  claim every flow: Flow {
+    result.cut_off.has(flow)
+      == (has_moved(current, name, flow, now)
+        and is_allowed(current, flow)
+        and not is_allowed(proposed, flow))
+  }
+
+  claim every flow: Flow {
+    result.never_allowed.has(flow)
+      == (has_moved(current, name, flow, now)
+        and not is_allowed(current, flow)
+        and not is_allowed(proposed, flow))
+  }
+
+  // `split_by_allowed` is slow unless those with one target are together.
+  var recent = recent_flows(current, name, now)
+  recent.sort_by_int(flow => flow.ran.target)
+  (_, refused) = split_by_allowed(proposed, recent)
+  (cut_off, never_allowed) = split_by_allowed(current, refused)
+  Moved { checked: recent.size, cut_off, never_allowed }
+}
+
+fn recent_flows(state: State, name: Text, now: Moment) -> List<Flow> {
+  claim every flow: Flow { result.has(flow) == has_moved(state, name, flow, now) }
+
+  targets = workloads.with_application(state, name)
+  var found = List<Flow>(), matcher = workloads.Matcher.new()
+  for row in state.connections.all() {
+    invariant matcher.is_for(state)
+    invariant every flow in found { has_moved(state, name, flow, now) }
+    invariant every key: ConnectionKey, flow: Flow {
+      if comes_from(state, key, flow, now)
+          and includes(state, flow.ran.target, name)
+          and state.connections.row(key) is some(stored)
+          and not stands_for(state, stored, flow) {
+        _rest.rows_left().has(key) or found.has(flow)
+      }
+    }
+
+    found.append(moved_from(state, edit matcher, targets, row.key(), row.value(), now))
+  }
+
+  found
+}
+
+// Returns the connection's recent flows to these workloads that it no longer stands for.
+fn moved_from(
+  state: State,
+  edit matcher: workloads.Matcher,
+  targets: Set<Int>,
+  key: ConnectionKey,
+  stored: Connection,
+  now: Moment,
+) -> List<Flow> {
+  proved require state.connections.row(key) == stored and matcher.is_for(state)
+  claim matcher.is_for(state)
+  claim every flow: Flow {
+    result.has(flow)
+      == (comes_from(state, key, flow, now)
+        and targets.has(flow.ran.target)
+        and not stands_for(state, stored, flow))
+  }
+
+  if stored.expires_at() <= now { return [] }
+  var found = List<Flow>()
+  reports = workloads.reports_of(state, key, stored)
+  for at, (ran, report) in reports {
+    invariant matcher.is_for(state)
+    invariant every flow: Flow {
+      found.has(flow)
+        == (reports[..at].has((flow.ran, flow.report))
+          and comes_from(state, key, flow, now)
+          and targets.has(flow.ran.target)
+          and not stands_for(state, stored, flow))
+    }
+
+    if expiry(report.last_seen) <= now or not targets.has(ran.target) { continue }
+    if matcher.matches(state, ran.source, stored.source_labels)
+        and matcher.matches(state, ran.target, stored.target_labels) {
+      continue
+    }
+
+    found.push(Flow { ran, protocol: stored.protocol, port: stored.port, report })
+  }
+
+  found
+}
+
+// Returns the flows that the policies allow, and then the rest.
+fn split_by_allowed(state: State, flows: [Flow]) -> (List<Flow>, List<Flow>) {
+  claim every flow: Flow {
+    result.0.has(flow) == (flows.has(flow) and is_allowed(state, flow))
+  }
+
+  claim every flow: Flow {
+    result.1.has(flow) == (flows.has(flow) and not is_allowed(state, flow))
+  }
+
+  var allowed = List<Flow>(), refused = List<Flow>()
+  var target = 0, grants = grants_to(state, target)
+  for at, flow in flows {
+    invariant every each: Flow {
+      if each.ran.target == target {
+        grants.any(grant => lets_in(state, grant, each)) == is_allowed(state, each)
+      }
+    }
+
+    invariant every each: Flow {
+      allowed.has(each) == (flows[..at].has(each) and is_allowed(state, each))
+    }
+
+    invariant every each: Flow {
+      refused.has(each) == (flows[..at].has(each) and not is_allowed(state, each))
+    }
+
+    if flow.ran.target != target {
+      target = flow.ran.target
+      grants = grants_to(state, target)
+    }
+
+    from = workloads.applications_in(state, flow.ran.source)
+    is_let_in = grants.any(grant => {
+      grant.protocol == flow.protocol
+        and grant.ports.has(flow.port)
+        and from.has(grant.from)
+        and state.applications.has(grant.from)
+    })
+
+    if is_let_in { allowed.push(flow) } else { refused.push(flow) }
+  }
+
+  (allowed, refused)
+}
+
+// The policies of a workload's applications. One that has been removed has none.
+fn grants_to(state: State, target: Int) -> List<Grant> {
+  claim every flow: Flow {
+    if flow.ran.target == target {
+      result.any(grant => lets_in(state, grant, flow)) == is_allowed(state, flow)
+    }
+  }
+
+  workloads.applications_in(state, target)
+    .filter_map(name => state.applications.get(name))
+    .flat_map(application => application.allow)
+}
