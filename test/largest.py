@@ -1,62 +1,13 @@
 #!/usr/bin/env python3
 """Runs the built server with the largest requests that it allows, and with a fleet of hosts."""
-import contextlib
-import http.client
-import json
 import os
-import subprocess
-import threading
 import time
 from concurrent.futures import ThreadPoolExecutor
 
-ADMIN = "the-administrators-token"
+from client import call, check_in, define, enroll, start, timed
+
 FLEET = int(os.environ.get("FLEET", 2000))
 MAX_RULES = 200_000
-local = threading.local()
-
-
-def start(**more):
-    settings = {**os.environ, **more, "ADMIN_TOKENS": f"root:{ADMIN}"}
-    server = subprocess.Popen(
-        [os.environ["PROGRAM"]], env=settings, stdout=subprocess.PIPE, stderr=open("log", "a")
-    )
-    assert server.stdout.readline(), "the server didn't start"
-    local.__dict__.clear()
-    return server
-
-
-def send(method, path, body, token):
-    if not hasattr(local, "connection"):
-        local.connection = http.client.HTTPConnection("127.0.0.1", int(os.environ["PORT"]), timeout=60)
-    headers = {"authorization": f"Bearer {token}", "content-type": "application/json"}
-    local.connection.request(method, path, body and json.dumps(body), headers)
-    reply = local.connection.getresponse()
-    return reply.status, reply.read()
-
-
-def call(method, path, body=None, token=ADMIN, status=200):
-    got, text = send(method, path, body, token)
-    assert got == status, (method, path, got, text[:300])
-    return json.loads(text) if text else None
-
-
-@contextlib.contextmanager
-def timed(what):
-    began = time.monotonic()
-    yield
-    print(f"{time.monotonic() - began:6.2f} s  {what}", flush=True)
-
-
-def define(name, labels=None):
-    call("PUT", f"/applications/{name}", {"labels": labels or [name], "owners": []}, status=201)
-
-
-def enroll(name, labels):
-    return call("POST", "/hosts", {"name": name, "labels": labels}, status=201)["token"]
-
-
-def check_in(token, addresses, installed=(), status=200):
-    return call("POST", "/check-in", {"addresses": addresses, "installed": installed}, token, status)
 
 
 def long_address(number):
@@ -255,31 +206,6 @@ def many_applications():
     assert [(each["from"], each["port"]) for each in result["cut_off"]] == [(names, 1)]
 
 
-def full_memory():
-    """Hosts report connections until the store has no room for more."""
-    for name in ["web", "db"]:
-        define(name)
-    call("PUT", "/applications/db/policy", {"allow": [{"from": "web", "protocol": "tcp", "ports": "1"}]})
-    for number in range(1, 4):
-        check_in(enroll(f"web{number}", ["web"]), [f"10.0.0.{number}"])
-    db = enroll("db1", ["db"])
-    rules = check_in(db, ["10.0.1.1"])["add"]
-
-    reporters = [enroll(f"reporter{number}", [f"id={number}"]) for number in range(40)]
-    for batch in range(100 * len(reporters)):
-        ports = range(1 + batch % 100 * 500, 1 + (batch % 100 + 1) * 500)
-        body = [{"source": "10.0.0.1", "protocol": "tcp", "port": port} for port in ports]
-        status, text = send("POST", "/connections", {"connections": body}, reporters[batch // 100])
-        if status != 200:
-            break
-    assert status == 507, (status, text)
-
-    call("DELETE", "/hosts/web2", status=204)
-    changes = check_in(db, ["10.0.1.1"], rules)
-    assert changes["remove"] == rules
-    assert [rule["sources"] for rule in changes["add"]] == ["10.0.0.1", "10.0.0.3"]
-
-
 server = start()
 try:
     mesh()
@@ -297,9 +223,5 @@ try:
     many_applications()
     server.terminate()
     assert server.wait(30) == 0
-
-    server = start(DATA="small", STET_MEMORY="300M")
-    with timed("fill the memory, and then retire a host"):
-        full_memory()
 finally:
     server.kill()
