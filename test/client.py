@@ -51,5 +51,6 @@ def enroll(name, labels):
     return call("POST", "/hosts", {"name": name, "labels": labels}, status=201)["token"]
 
 
-def check_in(token, addresses, installed=(), status=200):
-    return call("POST", "/check-in", {"addresses": addresses, "installed": installed}, token, status)
+def check_in(token, addresses, installed=(), status=200, **more):
+    body = {"addresses": addresses, "installed": installed, **more}
+    return call("POST", "/check-in", body, token, status)

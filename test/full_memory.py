@@ -1,6 +1,7 @@
 #!/usr/bin/env python3
 """Runs the built server with its store full, which a simulated one's never is."""
 import itertools
+import random
 
 from client import call, check_in, define, enroll, send, start, timed
 
@@ -49,14 +50,104 @@ def retire_the_middle_host(number, token, fourth, rules):
     assert (status["ready"], status["waiting_for"]) == (False, [db])
 
 
+class Drawn:
+    """A database's numbered check-ins, while its clients come and go and it loses or gains rules."""
+
+    PORTS = [str(2 * i + 1) for i in range(1000)]
+
+    def __init__(self):
+        for name in ["client", "drawn"]:
+            define(name)
+        grants = [{"from": "client", "protocol": "tcp", "ports": port} for port in self.PORTS]
+        call("PUT", "/applications/drawn/policy", {"allow": grants})
+        self.clients = {i: enroll(f"client{i}", ["client"]) for i in range(1, 8)}
+        self.token, self.numbers = enroll("drawn1", ["drawn"]), itertools.count(1)
+        self.present, self.rules = set(), []
+        for i in self.clients:
+            self.toggle(i)
+        self.sync()
+
+    def toggle(self, i):
+        self.present ^= {i}
+        check_in(self.clients[i], [f"10.2.0.{i}"] if i in self.present else [])
+
+    def admitted(self):
+        found = set()
+        for rule in self.rules:
+            ends = [int(end.split(".")[3]) for end in rule["sources"].split("-")]
+            found |= {(i, rule["ports"]) for i in range(ends[0], ends[-1] + 1)}
+        return found
+
+    def expect_nobody_ready_too_soon(self):
+        admitted = self.admitted()
+        for i in self.present:
+            if call("GET", f"/hosts/client{i}")["ready"]:
+                assert all((i, port) in admitted for port in self.PORTS), i
+
+    def check_in(self):
+        number = next(self.numbers)
+        changes = check_in(self.token, ["10.2.1.1"], self.rules, sequence=number)
+        self.expect_nobody_ready_too_soon()
+        reported, removed = self.rules, {str(rule) for rule in changes["remove"]}
+        self.rules = [rule for rule in reported if str(rule) not in removed] + changes["add"]
+        assert self.admitted() == set(itertools.product(self.present, self.PORTS))
+        if call("GET", "/hosts/drawn1/rules")["in_sync"]:
+            assert self.rules == reported
+        assert check_in(self.token, [], reported, 409, sequence=number)["error"] == "superseded"
+
+    def sync(self):
+        for _ in range(2):
+            self.check_in()
+        assert all(call("GET", f"/hosts/client{i}")["ready"] for i in self.present)
+
+    def take_step(self, draw):
+        step = draw.choice(["toggle", "toggle", "lose", "gain", "stay"])
+        if step == "toggle":
+            self.toggle(draw.choice(list(self.clients)))
+            self.expect_nobody_ready_too_soon()
+        elif step == "lose":
+            self.rules = draw.sample(self.rules, draw.randint(0, len(self.rules)))
+        elif step == "gain":
+            stray = range(10_000, 10_000 + draw.choice([10, 1000, 10_000]))
+            self.rules = self.rules[1:] + [
+                {"protocol": "tcp", "sources": "10.2.0.9", "ports": str(port)} for port in stray
+            ]
+        self.check_in()
+
+    def lose_rules_and_gain_addresses(self):
+        """Its number is used up just if its addresses are saved, and its loss counts either way."""
+        self.rules, number = self.rules[1:], next(self.numbers)
+        addresses = [f"fd00::{i + 1:x}" for i in range(256)]
+        body = {"addresses": addresses, "installed": self.rules, "sequence": number}
+        status, _ = send("POST", "/check-in", body, self.token)
+        host = call("GET", "/hosts/drawn1")
+        assert (status, host["addresses"], host["sequence"]) == (507, ["10.2.1.1"], number - 1)
+        self.expect_nobody_ready_too_soon()
+
+
 server = start(STET_MEMORY="300M")
 try:
     check_in(enroll("source", []), ["10.9.0.1"])
-    reporters = [enroll(f"reporter{number}", [f"id={number}"]) for number in range(40)]
+    reporters = [enroll(f"reporter{number}", [f"id={number}"]) for number in range(100)]
     fleets = [set_up(number, size) for number, size in enumerate([1, 100, 1000, 10_000])]
+    drawn = Drawn()
+    fill(reporters)
+    drawn.lose_rules_and_gain_addresses()
     for number, (token, fourth, rules) in enumerate(fleets):
         fill(reporters)
         with timed(f"take a retired address out of {len(rules)} rules"):
             retire_the_middle_host(number, token, fourth, rules)
+
+    with timed("take drawn steps"):
+        draw = random.Random(1)
+        for _ in range(60):
+            fill(reporters)
+            drawn.take_step(draw)
+
+    server.terminate()
+    assert server.wait(30) == 0
+    server = start(STET_MEMORY="2G")
+    with timed("confirm its rules again once there's room"):
+        drawn.sync()
 finally:
     server.kill()
