@@ -17,6 +17,7 @@
 6. Testing a policy changes nothing, and shows every recent connection that it would cut off, both
    between its hosts and between the applications that made it, however they've been relabeled.
 7. A numbered check-in that arrives after a later one changes nothing.
+8. With numbered check-ins, neither lateness nor a full store makes a host ready by a rule that's gone.
 
 ## Other rules
 - Rules admit inbound TCP and UDP, and whatever they don't admit is denied. So an application's policy
@@ -44,6 +45,10 @@
 - A check-in's reply doesn't take away access that was granted while it was being worked out.
 - If the fleet changes while a host that's over the limit is having access taken away, that host
   counts as having confirmed nothing until its reply has been worked out again.
+- If the store has no room for a host's rules, it's still told what to add and remove. It counts as
+  having confirmed nothing until a check-in finds room, and isn't `in_sync` if its report wasn't kept.
+- If there's no room for its new addresses either, it gets 507 and its number isn't used up. Its
+  earlier rules still stop counting, unless it reported the same ones.
 - If a host's check-ins overlap, the earlier may get 409 `superseded` after its report was saved.
 - A number becomes a host's last just when its check-in's addresses are saved, even if the reply is
   then an error such as `too_many_rules`. A `sequence` of null gets 400.

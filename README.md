@@ -76,6 +76,19 @@ lost its place reads the last from `GET /hosts/:name`, and replacing the host's 
 Without numbers, the last check-in to arrive is believed. One that was held up can then bring back old
 addresses, or make another host ready by a rule that's gone, until the next check-in.
 
+## When the store is full
+
+Once three quarters of `STET_MEMORY` is in use, writes that add data get 507, until connections
+expire or the server is given more. Hosts can still be retired, and a check-in is still told what to
+add and remove. That's tested for 10,000 rules with `STET_MEMORY=300M`. These limits remain:
+- A host whose rules don't fit counts as having confirmed nothing, so those that need it aren't ready
+  until it checks in when there's room.
+- A check-in that adds many addresses at once gets 507. Ten fit, and fifty didn't.
+- A check-in needs memory of its own, about ten times its body's size, so a far larger one may be
+  refused.
+- A full disk may refuse any check-in or retirement. The host is then told to remove nothing, and the
+  service doesn't learn of rules that it has lost.
+
 ## What's proved, and what isn't
 
 These are proved of the functions that work out each answer, for any stored data, taking the store's
@@ -98,7 +111,8 @@ word for its tables and indexes. The proofs cover calls that return, and not tim
   and then changes nothing.
 - Otherwise that change saves the number, the rules that were reported, and each address as either
   held or contested. The second saves the rules that its plan leaves the host with. Neither touches
-  another host.
+  another host. Where it's told that the rules don't fit, the first leaves no other rules in their
+  place. The rest of what happens when the store is full is only tested.
 - That plan shuts out nothing that's allowed as it's saved, unless it has 200,000 rules. This is two
   proofs: a plan that takes access away is worked out again if a counter has moved, and a change
   that leaves the counter alone leaves all desired rules alone. Only tests put the two together.
@@ -132,4 +146,4 @@ which addresses are contested, the quotas, when a policy is too large to save, a
 working when it's revoked and shows in nobody else's replies. The tests compare the server with a
 model that tries every packet, over TCP, UDP, IPv4 and IPv6, as hosts and applications are relabeled
 and removed. They also race requests, and crash it. test/largest.py sends the built server 400,000
-rules, 100,000 kinds of connection and 2,000 hosts, and fills its memory.
+rules, 100,000 kinds of connection and 2,000 hosts, and test/full_memory.py fills its memory.

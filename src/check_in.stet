@@ -44,18 +44,15 @@ data Instructions is Json {
 
 // A check-in is safe to retry, and a stored reply would be out of date, so this doesn't use
 // `database.write` and its idempotency keys. It's how access is taken away, so its changes may use
-// the store's reserve, which takes only small ones.
+// the store's reserve, which takes only small ones. If its rules don't fit, it's answered all the
+// same, and the host counts as having confirmed nothing.
 fn check_in(agent: Agent, request: Request, report: Report) -> Instructions {
   // A host that stops between its additions and its removals can still report what it has.
   claim if succeeds and report.installed.size <= policies.max_rules {
     report.installed.size + result.add.size <= max_installed
   }
 
-  host = database.change(agent.caller, (state, tx) => {
-    tx.allow_when_full()
-    record_report(edit state, agent.name, report, tx.now)
-  })
-
+  host = save_report(agent, report)
   draft = draft_plan(request, agent.name, report.installed)
 
   // This has to be saved before the host can act on it, or a rule that it has removed could still
@@ -63,7 +60,11 @@ fn check_in(agent: Agent, request: Request, report: Report) -> Instructions {
   outcome = database.change(agent.caller, (state, tx) => {
     tx.allow_when_full()
     record_plan(edit state, agent.name, host.check_ins, report.installed, draft)
-  })
+  }) catch e {
+    if not is_out_of_room(e) { fail e }
+    save_sent(agent, host, [])
+    Outcome.withdrawn
+  }
 
   plan = match take outcome {
     :saved => draft
@@ -71,10 +72,9 @@ fn check_in(agent: Agent, request: Request, report: Report) -> Instructions {
     :withdrawn => {
       // No host can become ready by this one's rules meanwhile, so this plan can't go stale.
       again = draft_plan(request, agent.name, report.installed)
-      database.change(agent.caller, (state, tx) => {
-        tx.allow_when_full()
-        record_sent(edit state, agent.name, host.check_ins, again.rules)
-      })
+      save_sent(agent, host, again.rules) catch e {
+        if not is_out_of_room(e) { fail e }
+      }
 
       again
     }
@@ -89,6 +89,40 @@ fn check_in(agent: Agent, request: Request, report: Report) -> Instructions {
   }
 }
 
+fn is_out_of_room(e: error.Error) -> Bool { e.status == 507 and e.had_no_effect() }
+
+// Saves as much of the report as there's room for. Whatever doesn't fit, the host's earlier rules
+// stop counting if it no longer has them.
+fn save_report(agent: Agent, report: Report) -> Host {
+  save_addresses(agent, report, with_rules: true) catch e {
+    if not is_out_of_room(e) { fail e }
+    save_addresses(agent, report, with_rules: false) catch again {
+      if not is_out_of_room(again) { fail again }
+      database.change(agent.caller, (state, tx) => {
+        tx.allow_when_full()
+        check_order(error.found(state.hosts.get(agent.name)), report)
+        forget_other_rules(edit state.installed, agent.name, report.installed)
+      })
+
+      fail again
+    }
+  }
+}
+
+fn save_addresses(agent: Agent, report: Report, with_rules: Bool) -> Host {
+  database.change(agent.caller, (state, tx) => {
+    tx.allow_when_full()
+    record_report(edit state, agent.name, report, with_rules, tx.now)
+  })
+}
+
+fn save_sent(agent: Agent, host: Host, rules: List<Rule>) {
+  database.change(agent.caller, (state, tx) => {
+    tx.allow_when_full()
+    record_sent(edit state, agent.name, host.check_ins, rules)
+  })
+}
+
 // This can take a while, so it's kept out of the changes, where other writers would wait for it.
 fn draft_plan(request: Request, name: Str, installed: [Rule]) -> Plan {
   database.read(request, state => {
@@ -98,14 +132,24 @@ fn draft_plan(request: Request, name: Str, installed: [Rule]) -> Plan {
 
 // Gives the host the addresses that no other host has, and frees those that it no longer reports.
 // Refusing the whole report instead would lock out two hosts that have swapped addresses.
-fn record_report(edit state: State, name: Str, report: Report, now: Moment) -> Host {
+fn record_report(
+  edit state: State,
+  name: Str,
+  report: Report,
+  with_rules: Bool,
+  now: Moment,
+) -> Host {
   claim succeeds == is_next(old state, name, report)
   claim if fails { identical(state, old state) }
   claim identical(state, State { ..old state, hosts: state.hosts, installed: state.installed })
   claim if succeeds {
+    state.hosts.row(name) == result and result.sequence == report.sequence
+  }
+
+  // No rule that it didn't report is left to count as confirmed.
+  claim if succeeds {
     state.installed.row(name) == report.installed
-      and state.hosts.row(name) == result
-      and result.sequence == report.sequence
+      or (not with_rules and state.installed.row(name) is none)
   }
 
   claim every other: Text {
@@ -131,7 +175,12 @@ fn record_report(edit state: State, name: Str, report: Report, now: Moment) -> H
   host.checked_in_at = now
   host.check_ins += 1
   state.hosts.put(name, host)
-  save_rules(edit state.installed, name, report.installed)
+  if with_rules {
+    save_rules(edit state.installed, name, report.installed)
+  } else {
+    forget_other_rules(edit state.installed, name, report.installed)
+  }
+
   host
 }
 
@@ -221,4 +270,9 @@ fn record_sent(edit state: State, name: Str, check_ins: Int, rules: List<Rule>) 
 // Most check-ins change no rules, and then there's no need to write them to the disk again.
 fn save_rules(edit saved: RuleSets, name: Str, rules: List<Rule>) {
   if saved.read(name, earlier => earlier == rules) != true { saved.put(name, rules) }
+}
+
+// An empty list wouldn't do, since a host that should have no rules would then pass for in sync.
+fn forget_other_rules(edit saved: RuleSets, name: Str, rules: List<Rule>) {
+  if saved.read(name, earlier => earlier == rules) == false { saved.remove(name) }
 }

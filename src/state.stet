@@ -219,10 +219,15 @@ pub State is saved_state.Stored {
       only_own_changed(before.installed, installed, tx) and only_own_changed(before.sent, sent, tx)
     tx.guard_rule("only a host confirms its rules", only_own_rules)
 
-    in_order = hosts.all_changes(before.hosts, (name, was, now) => {
+    hosts_in_order = hosts.all_changes(before.hosts, (name, was, now) => {
       was == now or is_in_order(before, after, name)
-    }) and installed.all_changes(before.installed, (name, _, _) => is_in_order(before, after, name))
+    })
 
+    rules_in_order = installed.all_changes(before.installed, (name, _, now) => {
+      now is none or is_in_order(before, after, name)
+    })
+
+    in_order = hosts_in_order and rules_in_order
     tx.guard_rule("a numbered report gives way only to a later one", is_admin or in_order)
 
     leaves_nothing = hosts.all_changes(before.hosts, (name, _, now) => {
@@ -378,10 +383,6 @@ fn keeps_workloads(before: State, after: State, tx: Tx) -> Bool {
 
 fn only_own_changed(before: RuleSets, after: RuleSets, tx: Tx) -> Bool {
   after.all_changes(before, (name, _, now) => {
-    if now is none {
-      tx.role == access.admin_role
-    } else {
-      access.is_host(tx.user_id, tx.role, name)
-    }
+    access.is_host(tx.user_id, tx.role, name) or (now is none and tx.role == access.admin_role)
   })
 }

@@ -126,6 +126,8 @@ test "only a host confirms its rules, and they go when it's retired" {
   expect is_allowed(web1, state => state.installed.put("web1", []))
   expect not is_allowed(each(root, db1), state => state.installed.put("web1", []))
   expect not is_allowed(db1, state => state.sent.put("web1", []))
+  expect is_allowed(db1, state => state.installed.remove("db1"))
+  expect not is_allowed(each(web1, ann), state => state.installed.remove("db1"))
   expect not is_allowed(root, state => state.hosts.remove("db1"))
 }
 

@@ -5,6 +5,7 @@ import random
 
 from client import call, check_in, define, enroll, send, start, timed
 
+MANY_ADDRESSES = [f"fd00::{i + 1:x}" for i in range(256)]
 batches = itertools.count()
 
 
@@ -115,14 +116,21 @@ class Drawn:
         self.check_in()
 
     def lose_rules_and_gain_addresses(self):
-        """Its number is used up just if its addresses are saved, and its loss counts either way."""
+        """Forgetting its rules makes room for the addresses."""
         self.rules, number = self.rules[1:], next(self.numbers)
-        addresses = [f"fd00::{i + 1:x}" for i in range(256)]
-        body = {"addresses": addresses, "installed": self.rules, "sequence": number}
-        status, _ = send("POST", "/check-in", body, self.token)
+        check_in(self.token, MANY_ADDRESSES, self.rules, sequence=number)
         host = call("GET", "/hosts/drawn1")
-        assert (status, host["addresses"], host["sequence"]) == (507, ["10.2.1.1"], number - 1)
+        assert (host["addresses"], host["sequence"]) == (MANY_ADDRESSES, number)
         self.expect_nobody_ready_too_soon()
+
+
+def be_refused_for_its_addresses(token, rules):
+    """Its number isn't used up, but the loss of its one rule counts."""
+    for installed, is_ready in [(rules, True), ([], False)]:
+        check_in(token, MANY_ADDRESSES, installed, 507, sequence=1)
+        host = call("GET", "/hosts/db-1")
+        assert host["addresses"] == ["10.1.0.1"] and "sequence" not in host
+        assert call("GET", "/hosts/web-1-1")["ready"] == is_ready
 
 
 server = start(STET_MEMORY="300M")
@@ -132,6 +140,7 @@ try:
     fleets = [set_up(number, size) for number, size in enumerate([1, 100, 1000, 10_000])]
     drawn = Drawn()
     fill(reporters)
+    be_refused_for_its_addresses(fleets[0][0], fleets[0][2])
     drawn.lose_rules_and_gain_addresses()
     for number, (token, fourth, rules) in enumerate(fleets):
         fill(reporters)
