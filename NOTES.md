@@ -89,6 +89,9 @@
   then can't be met, but rule 4 still is. The host gains no access, and keeps what it has that is
   still allowed. If cutting an address out of its ranges leaves over 200,000 rules, the excess is
   dropped, and some allowed traffic with it.
+- A report of connections takes time for each application and each different set of its sources'
+  labels. With 5,000 such sets, 1,000 applications take 0.2 s, and 10,000 get 422 `over_cpu`, so an
+  agent in so large a fleet has to send smaller reports.
 - A read gets 504 after 30 s, or 507 past 256 MB. Asking whether a host is ready can take 0.7 s for
   each needed host that has the most rules, and a policy's test has room for 300,000 connections
   or so.

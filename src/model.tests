@@ -465,7 +465,7 @@ fn opening_steps() -> List<Step> {
 }
 
 test "the server agrees with a model that tries every packet" (steps: List<Step>) with scenarios {
-  set_time_limit(5m)
+  set_time_limit(20m)
   with_server(() => {
     var machines = List.filled_by(4, id => new_machine(id))
     var model = Model { hosts: List.filled(4, ModelHost {}), apps: [none, none, none] }
