@@ -20,6 +20,14 @@ def fill(reporters):
     assert status == 507, (status, text)
 
 
+def overfill():
+    """A report is refused a little before the store is full, since it takes memory itself. Small
+    check-ins may use the reserve, so these take up that slack."""
+    rules = [{"protocol": "tcp", "sources": "10.9.0.1", "ports": str(1 + i)} for i in range(100)]
+    for number in range(300):
+        check_in(enroll(f"ballast{number}", []), [], rules)
+
+
 def set_up(number, size):
     """A database has confirmed `size` rules, each for the same three web hosts."""
     web, db = f"web-{size}", f"db-{size}"
@@ -140,6 +148,7 @@ try:
     fleets = [set_up(number, size) for number, size in enumerate([1, 100, 1000, 10_000])]
     drawn = Drawn()
     fill(reporters)
+    overfill()
     be_refused_for_its_addresses(fleets[0][0], fleets[0][2])
     drawn.lose_rules_and_gain_addresses()
     for number, (token, fourth, rules) in enumerate(fleets):
