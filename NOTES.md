@@ -1,14 +1,14 @@
 # Notes
 
 ## Open questions
-- **Do the applications on one host count together?** A report doesn't say which of them made or
-  accepted a connection. So it's cut off only if no policy of the target's applications lets in any
-  of the source's, even if they've since moved to different hosts. Testing each pair apart would warn
-  about applications that never used the port.
+- **Do connections from networks have a quota?** Their addresses mustn't use one up, but their ports
+  could still fill the store. So their kinds get quotas as large as those from hosts, counted apart.
+- **Is a connection tried as from no network, if none holds its address now?** It is, as the ticket's
+  words say, so it's in `never_allowed` with `networks: []`, whatever its second try gives.
 
 ## Rules that must always hold
-1. A host's rules admit exactly what the policies allow. Combining them never lets in another
-   address or port, and never drops one.
+1. A host's rules admit exactly what the policies allow, from applications and from networks.
+   Combining them never lets in another address or port, and never drops one.
 2. A host that makes the additions and removals it's sent ends up with exactly its rules.
 3. A new host isn't reported ready until every host that it needs has confirmed rules that let it in.
 4. A retired host's address is in nobody's rules, and its token no longer works.
@@ -18,20 +18,27 @@
    between its hosts and between the applications that made it, however they've been relabeled.
 7. A numbered check-in that arrives after a later one changes nothing.
 8. With numbered check-ins, neither lateness nor a full store makes a host ready by a rule that's gone.
+9. No address is ever both a host's and a network's, and only administrators change networks.
+10. However much other traffic follows, a recent connection is still tested as from the networks that
+    held it.
 
 ## Other rules
 - Rules admit inbound TCP and UDP, and whatever they don't admit is denied. So an application's policy
   says who may reach it, and the hosts that a host "needs" are those that it may reach.
-- A policy names only applications, and never addresses. Traffic from outside the fleet needs rules
-  that this service doesn't manage.
+- A policy names applications and networks, and never addresses. A grant's `from` or `network` of null
+  gets 400, and an unknown network gets `unknown_network`.
+- A network's entry counts as IPv4-mapped if either of its ends is. A wider one, such as `::/0`, is
+  kept whole, and holds no IPv4 address.
+- Saving a network isn't refused for taking a host over the limit on rules, or for an address that a
+  host only has as `contested`. A host gets such an address at a check-in after no network holds it.
 - A host's rules come from all of the applications that it runs, so any of their owners can open any
-  of its ports. Every owner can read about every host and application.
+  of its ports. Every owner can read about every host, application and network.
 - Sources are combined into ranges, and not CIDR networks, since that takes fewer rules. An installed
   rule may be reported as a network, and is named as a range in `remove`.
 - An address belongs to the host that reported it first, until that one stops reporting it or is
   retired. Another that reports it is told that it's `contested`, and gets it at a later check-in.
-- A host may report any address that no other host has, even one outside the fleet or a retired
-  host's. That address then has only this host's access.
+- A host may report any address that no other host or network has, even one outside the fleet or a
+  retired host's. That address then has only this host's access.
 - A report with a loopback, link-local, multicast or unspecified address gets 400. An IPv4-mapped
   address counts as IPv4.
 - A host isn't ready until it has an address, runs an application and has no contested address.
@@ -60,8 +67,8 @@
   current one gets 409 `policy_changed`. An application that's removed and made again starts at 0.
 - "Recently" is seven days, so that a weekly job is seen.
 - Connections are timed, and tied to a source host, when they're reported. One from an address that
-  no host has isn't kept. Those with the same labels at each end, protocol and port are one kind,
-  and each host that made or accepted it is remembered for a week after it last did.
+  no host or network has isn't kept. Those with the same labels at each end, protocol and port are one
+  kind, and each host that made or accepted it is remembered for a week after it last did.
 - A kind of connection is tested between each of its sources and each of its targets, with the labels
   that they had then and any that they've had since, even if they're retired. So a warning may name
   two hosts that never met, or labels that never did. One host stands for all whose labels are the
@@ -69,6 +76,8 @@
 - A connection is also tested between the applications that its two hosts ran when it was reported,
   under those applications' policies, for a week from that report. One that was stored by a release
   before this rule goes by labels alone.
+- A host's applications count together, so a connection is cut off only if no policy of the target's
+  applications lets in any of the source's, even if they've since moved to different hosts.
 - For that test, an application is known by its name. While it's removed it allows nothing and is
   allowed nothing, and one that's made again with its name takes over its connections.
 - `from` lists every application that a connection's source runs, or in that second test, that it ran.
@@ -76,9 +85,16 @@
 - Each way of testing a connection gives its own answer, so after a move it can be in `cut_off` by its
   applications and in `never_allowed` by its labels. `checked` counts it again for its applications
   only if its labels no longer pick just those.
+- Connections from networks are one kind if they have the same target labels, protocol, port and
+  networks when reported. Its latest addresses go by the order within a report too, and one that's
+  reported again becomes the latest. The rest count until a week after the last of them was reported.
+- Each of a kind's addresses is tried with the later labels of each of its targets, and with the
+  applications that accepted that address. `checked` counts its two tries as one if they're as from
+  the same networks. Of entries that differ only in `last_seen`, the latest is listed.
 - A host may have 32 labels and 256 addresses, and an application 32 labels, 100 owners and 1,000
   grants. A report may have 5,000 connections, and hosts with the same labels 100,000 kinds in all.
   Those may name 1,000,000 hosts besides their latest two, counting a host once for each kind.
+  They may also have 100,000 kinds from networks, which may name 1,000,000 targets.
   A report that goes over a quota is refused whole, and a policy's test doesn't say that any were.
   There's no quota for the whole fleet, and no rate limit.
 - A host may have 200,000 rules, once they're combined. A policy that by itself is over that gets
@@ -89,9 +105,6 @@
   then can't be met, but rule 4 still is. The host gains no access, and keeps what it has that is
   still allowed. If cutting an address out of its ranges leaves over 200,000 rules, the excess is
   dropped, and some allowed traffic with it.
-- A report of connections takes time for each application and each different set of its sources'
-  labels. With 5,000 such sets, 1,000 applications take 0.2 s, and 10,000 get 422 `over_cpu`, so an
-  agent in so large a fleet has to send smaller reports.
 - A read gets 504 after 30 s, or 507 past 256 MB. Asking whether a host is ready can take 0.7 s for
   each needed host that has the most rules, and a policy's test has room for 300,000 connections
   or so.
