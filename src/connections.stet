@@ -87,8 +87,14 @@ pub fn record(
 
   target = error.found(state.hosts.get(name))
   target_key = digest(target.labels)
-  target_workload = workloads.save(edit state, target.labels, now)
-  var recorded = 0, unknown = Set<Addr>(), saved = Map<Frozen<Labels>, Int>()
+  senders = accepted.map(each => sender_at(state, each.source.unmapped()))
+  saved = workloads.save_all(
+    edit state,
+    [target.labels] + senders.filter_map(sender => sender?.labels),
+    now,
+  )
+  target_workload = saved.get(target.labels) else panic("it was just saved")
+  var recorded = 0, unknown = Set<Addr>()
   for at, each in accepted {
     invariant every done in accepted[..at] { is_recorded(state, old state, name, done, now) }
     invariant every labels, number in saved { describes(state, number, labels) }
@@ -98,13 +104,12 @@ pub fn record(
         or last_report(state, key, ran)?.last_seen == now
     }
 
-    (source_host, source) = state.holder_of(each.source.unmapped()) else {
+    source = senders[at] else {
       unknown.add(each.source)
       continue
     }
 
-    source_workload =
-      saved.get_or_insert_by(source.labels, () => workloads.save(edit state, source.labels, now))
+    source_workload = saved.get(source.labels) else panic("it was just saved")
     ran = Ran { source: source_workload, target: target_workload }
     key = (target_key, digest(source.labels), each.protocol.name, each.port)
     parties.remember(edit state, key, Connection {
@@ -112,7 +117,7 @@ pub fn record(
       target_labels: target.labels,
       protocol: each.protocol,
       port: each.port,
-      source_host,
+      source_host: source.name,
       target_host: name,
       last_seen: now,
       source_serial: source.serial,
@@ -139,6 +144,13 @@ pub fn record(
   }
 
   Receipt { recorded, unknown_sources: unknown.keys() }
+}
+
+data Sender { name: Text, serial: Int, labels: Frozen<Labels> }
+
+fn sender_at(state: State, address: Addr) -> Sender? {
+  (name, host) = try state.holder_of(address)
+  Sender { name, serial: host.serial, labels: host.labels }
 }
 
 spec fn is_recorded(

@@ -81,7 +81,7 @@ pub fn hosts_of(state: State, selector: Selector) -> List<Text> {
   found
 }
 
-fn rarest_label(state: State, selector: Selector) -> Label {
+pub fn rarest_label(state: State, selector: Selector) -> Label {
   claim selector.has(result)
 
   selector.min_by(label => state.hosts.count_by(it => it.label, label))

@@ -1,5 +1,6 @@
 // The applications that each connection's hosts ran when it was reported. Their labels don't say,
 // since an application may be given others afterwards.
+import ./catalog { Catalog }
 import ./names { Label, Labels }
 import ./policies
 import ./state { Connection, ConnectionKey, Ran, Report, ReportKey, State, Workload }
@@ -17,10 +18,42 @@ pub spec fn describes(state: State, number: Int, labels: [Label]) -> Bool {
   }
 }
 
-// Returns the number of the workload that a host with these labels has, which is then kept for
+// Returns the number of the workload for each of these hosts' labels, which is then kept for
 // another week.
-pub fn save(edit state: State, labels: Labels, now: Moment) -> Int {
-  claim describes(state, result, labels)
+pub fn save_all(
+  edit state: State,
+  hosts: [Frozen<Labels>],
+  now: Moment,
+) -> Map<Frozen<Labels>, Int> {
+  claim every labels in hosts { result.has(labels) }
+  claim every labels, number in result { describes(state, number, labels) }
+  claim identical(state, State {
+    ..old state,
+    workloads: state.workloads,
+    last_workload: state.last_workload,
+  })
+
+  distinct = Set.of(hosts).keys()
+  among = Set.of(distinct.flat_map(labels => labels.value))
+  catalog = Catalog(state, among)
+  var numbers = Map<Frozen<Labels>, Int>(), saved = Map<List<Label>, Int>()
+  for at, labels in distinct {
+    invariant every used, number in saved { describes(state, number, used) }
+    invariant every done, number in numbers { describes(state, number, done) }
+    invariant every done in distinct[..at] { numbers.has(done) }
+
+    used = catalog.used(labels)
+    numbers[labels] = saved.get_or_insert_by(
+      used,
+      () => save(edit state, Frozen.of(catalog.applications_of(used)), now),
+    )
+  }
+
+  numbers
+}
+
+fn save(edit state: State, applications: Frozen<List<Text>>, now: Moment) -> Int {
+  claim state.workloads.row(result)?.applications == applications
   claim identical(state, State {
     ..old state,
     workloads: state.workloads,
@@ -33,11 +66,10 @@ pub fn save(edit state: State, labels: Labels, now: Moment) -> Int {
     }
   }
 
-  claim every number: Int, other: Labels {
+  claim every number: Int, other: List<Label> {
     if describes(old state, number, other) { describes(state, number, other) }
   }
 
-  applications = Frozen.of(policies.applications_of(state, labels))
   found = state.workloads.find(it => it.digest, names.digest(applications))
   if found is some((number, known)) and known.applications == applications {
     state.workloads.put(number, Workload { applications, last_seen: max(known.last_seen, now) })

@@ -1,0 +1,33 @@
+#!/usr/bin/env python3
+"""Reports connections from 5,000 differently labeled hosts, in a fleet with 10,000 applications."""
+from concurrent.futures import ThreadPoolExecutor
+
+from client import call, check_in, define, enroll, start, timed
+
+ADDRESSES = [f"10.1.{number // 256}.{number % 256}" for number in range(5000)]
+
+
+def for_each(count, action):
+    with ThreadPoolExecutor(16) as pool:
+        list(pool.map(action, range(count)))
+
+
+def report_when(what, labels_of, status):
+    for_each(10_000, lambda n: call("PUT", f"/applications/a{n}", {"labels": labels_of(n), "owners": []}, status=status))
+    body = [{"source": source, "protocol": "tcp", "port": 5432} for source in ADDRESSES]
+    with timed(f"report them when {what}"):
+        receipt = call("POST", "/connections", {"connections": body}, db)
+    assert receipt == {"recorded": 5000, "unknown_sources": []}
+
+
+server = start()
+try:
+    for name in ["web", "db"]:
+        define(name)
+    db = enroll("db1", ["db"])
+    for_each(5000, lambda n: check_in(enroll(f"web{n}", ["web", f"x={n}"]), [ADDRESSES[n]]))
+    report_when("no host runs those applications", lambda n: [f"unused={n}"], 201)
+    report_when("each runs one, and they share a label", lambda n: ["web", f"x={n}"], 200)
+    report_when("each runs them all", lambda n: ["web"], 200)
+finally:
+    server.kill()
