@@ -109,6 +109,32 @@ pub fn Addresses.overlap(self, other: Addresses) -> Addresses? {
   if is_at_most(first, last) { Addresses { first, last } } else { none }
 }
 
+// Returns the part of the range that comes before `limit`.
+pub fn Addresses.below(self, limit: Addr) -> Addresses? {
+  claim match result {
+    some(part) =>
+      part.first == @first and position(part.last) == min(position(@last), position(limit) - 1)
+    none => position(limit) <= position(@first)
+  }
+
+  if is_at_most(limit, @first) { return none }
+  if not is_at_most(limit, @last) { return self }
+  Addresses { first: @first, last: limit.previous() else panic("it's after another address") }
+}
+
+// Returns the part of the range that comes after `limit`.
+pub fn Addresses.above(self, limit: Addr) -> Addresses? {
+  claim match result {
+    some(part) =>
+      part.last == @last and position(part.first) == max(position(@first), position(limit) + 1)
+    none => position(@last) <= position(limit)
+  }
+
+  if is_at_most(@last, limit) { return none }
+  if not is_at_most(@first, limit) { return self }
+  Addresses { first: limit.next() else panic("it's before another address"), last: @last }
+}
+
 pub Addresses is Shown {
   fn text(self) -> Text {
     if @first == @last { "{@first}" } else { "{@first}-{@last}" }
