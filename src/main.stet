@@ -13,6 +13,7 @@ import ./check_in
 import ./combining
 import ./connections
 import ./hosts
+import ./networks
 import ./owners
 import ./state { database }
 
@@ -23,6 +24,7 @@ fn add_routes(edit router: http.Router<Text>) {
   hosts.add_routes(edit router)
   owners.add_routes(edit router)
   applications.add_routes(edit router)
+  networks.add_routes(edit router)
   check_in.add_routes(edit router)
   connections.add_routes(edit router)
   router.health("/healthz", () => true)

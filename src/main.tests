@@ -5,7 +5,7 @@ import server/request_search
 import server/scenarios { anonymous, kill, power_loss, start }
 import server/two_worlds
 import ./scenes {
-  add_owner, admin, allow, boot, define, desired, enroll, policy, report, with_server,
+  add_owner, admin, allow, boot, define, desired, enroll, policy, put_network, report, with_server,
 }
 
 test "only an administrator enrolls a host, and its name stays taken after a crash" with scenarios {
@@ -63,6 +63,7 @@ fn set_up_team(name: Str) -> Customer {
   _ = owner.put("/applications/{name}/policy", policy(["{name} tcp 80"]))
   subnet = access_test.names.find_where(each => each == name) else panic("it's one of those names")
   address = "10.0.{subnet}.1"
+  _ = put_network("{name}-office", ["192.0.2.{subnet}"])
   var host = boot("{name}1", [name], [address, "10.0.{subnet}.2"])
   host.check_in()
   _ = host.accept(address, 80)
@@ -74,6 +75,7 @@ fn set_up_team(name: Str) -> Customer {
       "POST PUT DELETE /hosts/*",
       "POST DELETE /owners/*",
       "PUT DELETE /applications/:name",
+      "PUT DELETE /networks/:name",
     ],
     refused: [
       (host.client, "/* except /check-in /connections /hosts/:name /healthz"),
@@ -83,13 +85,14 @@ fn set_up_team(name: Str) -> Customer {
   }
 }
 
-// Owners may read about every host and application, but can change only their own.
+// Owners may read about every host, application and network, but can change only their own.
 test "each route refuses those that it isn't for" with scenarios {
   set_time_limit(5m)
   access_test.run(with_server, set_up_team, [
     :shared("GET /owners"),
     :shared("GET /hosts/*"),
     :shared("GET /applications/*"),
+    :shared("GET /networks/*"),
 
     // A policy exists to let other teams' applications in.
     :shared_input("PUT /applications/:name/policy", "from"),

@@ -111,3 +111,21 @@ pub fn Machine.accept(self, source: Str, number: Int, protocol: Protocol = :tcp)
     json.object().put("source", source).put("protocol", protocol.name).put("port", number)
   @client.post("/connections", `{"connections":[` + connection.finish() + "]}")
 }
+
+pub fn put_network(name: Str, addresses: List<Text>, except: List<Text> = []) -> Reply {
+  var body = json.object().put("addresses", addresses)
+  if not except.is_empty() { body = body.put("except", except) }
+  admin().put("/networks/{name}", body.finish())
+}
+
+// Passes the scene web1 and db1, which web1 may reach. No policy names either network yet.
+pub fn with_networks(scene: fn(edit Machine, edit Machine)) {
+  with_server(() => {
+    for name in ["web", "db"] { define(name) }
+    allow("db", ["web tcp 5432"])
+    var web1 = boot("web1", ["web"], ["10.0.0.4"]), db1 = boot("db1", ["db"], ["10.0.1.1"])
+    expect put_network("office", ["192.0.2.0/28"]).status() == 201
+    expect put_network("internet", ["0.0.0.0/0"], except: ["10.0.0.0/8"]).status() == 201
+    scene(edit web1, edit db1)
+  })
+}

@@ -4,6 +4,7 @@ import json { Json }
 import server/saved_state { Tx }
 import server/store
 import ./access
+import ./address_sets { AddressSet }
 import ./firewall { Packet, Protocol, Rule }
 import ./names { Labels, Name }
 import ./policies
@@ -50,6 +51,9 @@ pub data OwnerIndexes { token: store.Index<Text> }
 pub OwnerIndexes is store.Indexes<Text, Owner> {
   fn add_keys(edit self, _name: Text, owner: Owner) { @token.add_unique(owner.token_hash) }
 }
+
+// Addresses outside the fleet.
+pub data Network { addresses: Frozen<AddressSet> }
 
 // Lets the hosts of the application `from` reach some ports.
 pub data Grant { from: Name, protocol: Protocol, ports: Ports }
@@ -170,6 +174,7 @@ pub type State {
   pub owners: store.Table<Text, Owner, store.InMemory, OwnerIndexes> = store.Table(),
   pub applications: store.Table<Text, Application, store.InMemory, ApplicationIndexes> =
     store.Table(),
+  pub networks: store.Table<Text, Network> = store.Table(),
   pub connections: store.Table<ConnectionKey, Connection, store.InMemory, ConnectionIndexes> =
     store.Table(),
   pub earlier_parties: store.Table<PartyKey, Moment, store.InMemory, PartyIndexes> = store.Table(),
@@ -289,6 +294,9 @@ pub State is saved_state.Stored {
 
     same_owners = owners.all_changes(before.owners, (_, was, now) => was == now)
     tx.guard_rule("only an administrator manages owners", is_admin or same_owners)
+
+    same_networks = after.networks.all_changes(before.networks, (_, was, now) => was == now)
+    tx.guard_rule("only an administrator manages networks", is_admin or same_networks)
 
     only_own_policy = applications.all_changes(before.applications, (_, was, now) => {
       was is some(a)

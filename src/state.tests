@@ -36,6 +36,12 @@ fn workload_of(name: Text) -> Workload {
   Workload { applications: Frozen.of<List<Text>>([name]), last_seen: Moment.epoch() }
 }
 
+fn network_of(address: Addr) -> Network {
+  Network {
+    addresses: Frozen.of(AddressSet.of([ranges.Addresses { first: address, last: address }])),
+  }
+}
+
 // Ann owns db, which web may reach, and db1 has checked in and reported a connection.
 fn is_allowed(user: User, make_edit: fn(edit State)) -> Bool {
   var before = State {}
@@ -58,6 +64,7 @@ fn is_allowed(user: User, make_edit: fn(edit State)) -> Bool {
     revision: 1,
   })
 
+  before.networks.put("office", network_of(:v4(9)))
   _ = before.hosts.update("db1", host => { host.sequence = 5 })
   before.installed.put("db1", [])
   before.connections.put(key, connection_to("db1"))
@@ -185,4 +192,10 @@ test "the applications that made a connection are kept until they expire" {
   expect not is_allowed(db1, state => {
     state.earlier_reports.put(workloads.key_of(key, swapped), connection_to("db2").report())
   })
+}
+
+test "only an administrator manages networks" {
+  user = each(root, ann, web1)
+  expect (user == root) == is_allowed(user, state => state.networks.put("lab", network_of(:v4(8))))
+  expect (user == root) == is_allowed(user, state => state.networks.remove("office"))
 }

@@ -1,0 +1,72 @@
+// The routes for networks, which name addresses outside the fleet.
+import addr { Addr }
+import error
+import json { Json }
+import server/http { Request, Response }
+import server/verbs { Verbs }
+import ./access { Admin, Person }
+import ./address_sets { AddressSet, in_ranges }
+import ./names { Name }
+import ./paging { Page, Wanted }
+import ./ranges { Addresses }
+import ./state { database, Network, State }
+
+pub fn add_routes(edit router: http.Router<Text>) {
+  router.read("GET /networks", list)
+  router.read("GET /networks/:name", show)
+  router.write("PUT /networks/:name", put)
+  router.write("DELETE /networks/:name", remove)
+}
+
+data NetworkView is Json { name: Text, addresses: List<Addresses> }
+
+fn view(name: Str, network: Network) -> NetworkView {
+  NetworkView { name, addresses: network.addresses.ranges }
+}
+
+fn list(_: Person, request: Request, wanted: Wanted) -> Page<NetworkView> {
+  database.read(request, state => {
+    page = state.networks.all().page(wanted.from, wanted.limit, (name, row) => view(name, row))
+    Page { items: page.items, next: page.next }
+  })
+}
+
+fn show(_: Person, name: Name) -> NetworkView {
+  view(name, error.found(database.state().networks.get(name)))
+}
+
+type Entry = Addresses
+  where it.first.unmapped() == it.first and it.last.unmapped() == it.last, "can't be IPv4-mapped"
+
+type Entries = List<Entry> where it.size <= 5000, "must have at most 5000 entries"
+data Definition is Json { addresses: Entries, except: Entries = [] }
+
+fn Definition.network(self) -> Network {
+  claim if succeeds {
+    every address: Addr {
+      in_ranges(result.addresses.ranges, address)
+        == (in_ranges(@addresses, address) and not in_ranges(@except, address))
+    }
+  }
+
+  left = AddressSet.of(@addresses).without(AddressSet.of(@except))
+  error.check(not left.ranges.is_empty(), "That leaves no addresses.", code: "empty_network")
+  Network { addresses: Frozen.of(left) }
+}
+
+fn put(admin: Admin, request: Request, name: Name, new: Definition) -> Response {
+  network = new.network()
+  database.write(request, admin, (state, _) => {
+    is_new = not state.networks.has(name)
+    state.networks.put(name, network)
+    http.json_of(if is_new { 201 } else { 200 }, view(name, network))
+  })
+}
+
+fn remove(admin: Admin, request: Request, name: Name) -> Response {
+  database.write(request, admin, (state, _) => {
+    if not state.networks.has(name) { fail error.not_found() }
+    state.networks.remove(name)
+    http.empty(204)
+  })
+}
