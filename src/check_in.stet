@@ -6,6 +6,7 @@ import server/http { Request }
 import server/verbs { Verbs }
 import ./access { Agent }
 import ./firewall { Rule }
+import ./networks
 import ./plans { Plan }
 import ./policies
 import ./ranges
@@ -130,8 +131,8 @@ fn draft_plan(request: Request, name: Str, installed: [Rule]) -> Plan {
   })
 }
 
-// Gives the host the addresses that no other host has, and frees those that it no longer reports.
-// Refusing the whole report instead would lock out two hosts that have swapped addresses.
+// Gives the host the addresses that no other host or network has, and frees those that it no longer
+// reports. Refusing the whole report instead would lock out two hosts that have swapped addresses.
 fn record_report(
   edit state: State,
   name: Str,
@@ -165,12 +166,21 @@ fn record_report(
     }
   }
 
+  claim if succeeds {
+    every address in result.addresses {
+      every network: Text { not networks.holds(state, network, address) }
+    }
+  }
+
   var host = error.found(state.hosts.get(name))
   check_order(host, report)
   host.sequence = report.sequence
   addresses = in_one_spelling(report.addresses)
-  host.contested =
-    addresses.filter(address => state.holder_of(address) is some((holder, _)) and holder != name)
+  host.contested = addresses.filter(address => {
+    (state.holder_of(address) is some((holder, _)) and holder != name)
+      or not networks.holding(state, address).is_empty()
+  })
+
   host.addresses = addresses.filter(address => not host.contested.has(address))
   host.checked_in_at = now
   host.check_ins += 1

@@ -1,4 +1,4 @@
-// The routes for networks, which name addresses outside the fleet.
+// Networks, which name addresses outside the fleet, and their routes.
 import addr { Addr }
 import error
 import json { Json }
@@ -6,6 +6,7 @@ import server/http { Request, Response }
 import server/verbs { Verbs }
 import ./access { Admin, Person }
 import ./address_sets { AddressSet, in_ranges }
+import ./blocks
 import ./names { Name }
 import ./paging { Page, Wanted }
 import ./ranges { Addresses }
@@ -57,10 +58,19 @@ fn Definition.network(self) -> Network {
 fn put(admin: Admin, request: Request, name: Name, new: Definition) -> Response {
   network = new.network()
   database.write(request, admin, (state, _) => {
+    if host_in(state, network) is some((host, address)) { return address_in_use(host, address) }
     is_new = not state.networks.has(name)
     state.networks.put(name, network)
     http.json_of(if is_new { 201 } else { 200 }, view(name, network))
   })
+}
+
+data Refusal is Json { error: Text, message: Text }
+
+// This isn't an `error.Error`, since those are logged, and so their messages can't have a name.
+fn address_in_use(host: Str, address: Addr) -> Response {
+  message = "The host {host} has the address {address}."
+  http.json(409, json.encode(Refusal { error: "address_in_use", message }))
 }
 
 fn remove(admin: Admin, request: Request, name: Name) -> Response {
@@ -69,4 +79,45 @@ fn remove(admin: Admin, request: Request, name: Name) -> Response {
     state.networks.remove(name)
     http.empty(204)
   })
+}
+
+// ## Who has an address
+
+pub spec fn holds(state: State, name: Str, address: Addr) -> Bool {
+  state.networks.row(name) is some(network) and in_ranges(network.addresses.ranges, address)
+}
+
+// The names of the networks that hold this address, in order.
+pub fn holding(state: State, address: Addr) -> List<Text> {
+  claim every name: Text { result.has(name) == holds(state, name, address) }
+
+  if state.networks.size() == 0 { return [] }
+  var nearby = Set<Text>()
+  for block in blocks.around(address) {
+    nearby.extend(state.networks.all_with_key(it => it.block, block).keys())
+  }
+
+  nearby.keys()
+    .filter(name => state.networks.read(name, network => network.addresses.has(address)) == true)
+    .sorted()
+}
+
+spec fn takes_from(state: State, network: Network, name: Str) -> Bool {
+  state.hosts.row(name) is some(host)
+    and any address in host.addresses { in_ranges(network.addresses.ranges, address) }
+}
+
+// Finds a host that has one of the network's addresses.
+pub fn host_in(state: State, network: Network) -> (Text, Addr)? {
+  claim match result {
+    some((name, _)) => takes_from(state, network, name)
+    none => every name: Text { not takes_from(state, network, name) }
+  }
+
+  for row in state.hosts.all() {
+    taken = row.read(host => host.addresses.filter(address => network.addresses.has(address)))
+    if taken.first() is some(address) { return (row.key(), address) }
+  }
+
+  none
 }

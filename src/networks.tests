@@ -1,5 +1,6 @@
+import tasks
 import server/scenarios { kill, start }
-import ./scenes { add_owner, admin, define, enroll, put_network, with_networks }
+import ./scenes { add_owner, admin, boot, desired, enroll, put_network, report, with_networks }
 
 with scenarios
 
@@ -56,5 +57,42 @@ test "networks are listed in pages, and are named apart from applications" {
       == `{"items":[{"name":"web","addresses":["198.51.100.1"]}],"next":null}`
     expect admin().delete("/networks/web").status() == 204
     expect admin().get("/applications/web").status() == 200
+  })
+}
+
+test "a network can't take a host's address, and a host can't take a network's" {
+  with_networks((_, _) => {
+    refused = put_network("lab", ["10.0.0.0/24"])
+    expect refused.status() == 409 and refused.text_at("error") == "address_in_use"
+    expect refused.text_at("message").contains("web1")
+    expect admin().get("/networks/lab").status() == 404
+    expect put_network("lab", ["10.0.0.0/24"], except: ["10.0.0.4"]).status() == 201
+
+    web2 = boot("web2", ["web"], ["10.0.0.9", each("8.8.8.8", "::ffff:8.8.8.8")])
+    expect web2.report().json_at("contested") == `["8.8.8.8","10.0.0.9"]`
+    expect admin().get("/hosts/web2").json_at("ready") == "false"
+    expect desired("db1") == ["tcp 10.0.0.4 5432"]
+
+    expect admin().delete("/networks/lab").status() == 204
+    expect web2.report().json_at("contested") == `["8.8.8.8"]`
+    expect admin().get("/hosts/web2").json_at("addresses") == `["10.0.0.9"]`
+  })
+}
+
+test "an IPv6 network holds no IPv4 address" {
+  with_networks((web1, _) => {
+    expect put_network("six", ["::/0"]).status() == 201
+    expect report(web1.client, ["::ffff:10.0.0.4", "fd00::1"]).json_at("contested") == `["fd00::1"]`
+  })
+}
+
+test "when a host and a network ask for an address at once, just one gets it" {
+  with_networks((_, _) => {
+    web2 = enroll("web2", ["web"])
+    (saved, checked_in) = simulate(only: [], () => {
+      tasks.all(() => put_network("lab", ["10.0.0.9"]), () => report(web2, ["10.0.0.9"]))
+    })
+
+    expect (saved.status(), checked_in.int_at("contested.size")) is (201, 1) | (409, 0)
   })
 }

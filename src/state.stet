@@ -5,8 +5,10 @@ import server/saved_state { Tx }
 import server/store
 import ./access
 import ./address_sets { AddressSet }
+import ./blocks { Block }
 import ./firewall { Packet, Protocol, Rule }
 import ./names { Labels, Name }
+import ./networks
 import ./policies
 import ./ranges { Port, Ports }
 import ./workloads
@@ -18,7 +20,7 @@ pub data Host {
   token_hash: Text,
   labels: Frozen<Labels>,  // Its connections share these.
   addresses: List<Addr> = [],
-  contested: List<Addr> = [],  // It reported these too, but other hosts had them.
+  contested: List<Addr> = [],  // It reported these too, but other hosts or networks had them.
   checked_in_at: Moment? = none,
   check_ins: Int = 0,
   serial: Int = 0,             // This tells it from earlier hosts with its name.
@@ -54,6 +56,20 @@ pub OwnerIndexes is store.Indexes<Text, Owner> {
 
 // Addresses outside the fleet.
 pub data Network { addresses: Frozen<AddressSet> }
+
+pub data NetworkIndexes { block: store.Index<Block> }
+
+pub NetworkIndexes is store.Indexes<Text, Network> {
+  fn add_keys(edit self, _name: Text, network: Network) {
+    claim every block: Block {
+      @block.has(block)
+        == ((old @block).has(block)
+          or any range in network.addresses.ranges { blocks.holding(range) == block })
+    }
+
+    for range in network.addresses.ranges { @block.add(blocks.holding(range)) }
+  }
+}
 
 // Lets the hosts of the application `from` reach some ports.
 pub data Grant { from: Name, protocol: Protocol, ports: Ports }
@@ -174,7 +190,7 @@ pub type State {
   pub owners: store.Table<Text, Owner, store.InMemory, OwnerIndexes> = store.Table(),
   pub applications: store.Table<Text, Application, store.InMemory, ApplicationIndexes> =
     store.Table(),
-  pub networks: store.Table<Text, Network> = store.Table(),
+  pub networks: store.Table<Text, Network, store.InMemory, NetworkIndexes> = store.Table(),
   pub connections: store.Table<ConnectionKey, Connection, store.InMemory, ConnectionIndexes> =
     store.Table(),
   pub earlier_parties: store.Table<PartyKey, Moment, store.InMemory, PartyIndexes> = store.Table(),
@@ -297,6 +313,7 @@ pub State is saved_state.Stored {
 
     same_networks = after.networks.all_changes(before.networks, (_, was, now) => was == now)
     tx.guard_rule("only an administrator manages networks", is_admin or same_networks)
+    tx.guard_rule("no address is both a host's and a network's", shares_no_address(before, after))
 
     only_own_policy = applications.all_changes(before.applications, (_, was, now) => {
       was is some(a)
@@ -358,6 +375,17 @@ spec fn would_admit(state: State, name: Str, packet: Packet) -> Bool {
 fn is_in_order(before: State, after: State, name: Str) -> Bool {
   last = before.hosts.get(name)?.sequence else return true
   after.hosts.get(name)?.sequence is some(next) and next > last
+}
+
+fn shares_no_address(before: State, after: State) -> Bool {
+  after.hosts.all_new_values(
+    before.hosts,
+    host => host.addresses,
+    held => held.all(address => networks.holding(after, address).is_empty()),
+  )
+    and after.networks.all_changes(before.networks, (_, _, now) => {
+      now is not some(network) or networks.host_in(after, network) is none
+    })
 }
 
 fn keeps_workloads(before: State, after: State, tx: Tx) -> Bool {

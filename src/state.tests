@@ -66,6 +66,7 @@ fn is_allowed(user: User, make_edit: fn(edit State)) -> Bool {
 
   before.networks.put("office", network_of(:v4(9)))
   _ = before.hosts.update("db1", host => { host.sequence = 5 })
+  _ = before.hosts.update("db1", host => { host.addresses = [:v4(7)] })
   before.installed.put("db1", [])
   before.connections.put(key, connection_to("db1"))
   before.earlier_parties.put(party_key, Moment.epoch())
@@ -198,4 +199,9 @@ test "only an administrator manages networks" {
   user = each(root, ann, web1)
   expect (user == root) == is_allowed(user, state => state.networks.put("lab", network_of(:v4(8))))
   expect (user == root) == is_allowed(user, state => state.networks.remove("office"))
+}
+
+test "no address is both a host's and a network's" {
+  expect not may_edit_web1(web1, host => { host.addresses = [:v4(9)] })
+  expect not is_allowed(root, state => state.networks.put("lab", network_of(:v4(7))))
 }
