@@ -1,5 +1,6 @@
 // Turns what each address may reach into rules that can't be combined any further.
 import addr { Addr }
+import ./address_sets { AddressSet, in_ranges }
 import ./firewall { Packet, Protocol, Rule, admits, has_no_repeats }
 import ./ranges { Addresses, Ports, is_at_most, is_just_before, position, sort_key }
 
@@ -111,6 +112,97 @@ pub fn Allowed.of(given: [Run]) -> Allowed {
   }
 
   Allowed { runs }
+}
+
+// ## Overlaying networks
+
+// A network's addresses, and all that they may reach by its name.
+pub data Layer { sources: Frozen<AddressSet>, services: Frozen<Services> }
+
+pub spec fn Layer.has(self, packet: Packet) -> Bool {
+  in_ranges(@sources.ranges, packet.source)
+    and serves(@services.items, packet.protocol, packet.port)
+}
+
+// The layers may overlap. They're merged in halves, so that no range is copied once for each.
+pub fn Allowed.of_layers(layers: [Layer]) -> Allowed {
+  claim every packet: Packet {
+    result.has(packet) == any layer in layers { layer.has(packet) }
+  }
+
+  if layers.size > 1 {
+    half = layers.size / 2
+    return Allowed.of_layers(layers[..half]).union(Allowed.of_layers(layers[half..]))
+  }
+
+  layer = layers.first() else return Allowed { runs: [] }
+  proof address_sets.ranges_are_apart(layer.sources)
+  Allowed { runs: layer.sources.ranges.map(sources => Run { sources, services: layer.services }) }
+}
+
+pub fn Allowed.union(take self, take other: Allowed) -> Allowed {
+  claim every packet: Packet {
+    result.has(packet) == ((old self).has(packet) or (old other).has(packet))
+  }
+
+  if other.runs.is_empty() { return self }
+  if @runs.is_empty() { return other }
+
+  // It works down from the highest address, since that's the end of a list that's quick to shorten.
+  var runs = List<Run>(), unions = ServiceUnions {}
+  loop {
+    invariant every packet: Packet {
+      (in_runs(runs, packet) or @has(packet) or other.has(packet))
+        == ((old self).has(packet) or (old other).has(packet))
+    }
+
+    top = match (@runs.last(), other.runs.last()) {
+      (some(a), some(b)) => top_of(a, b, edit unions)
+      (some(only), none) | (none, some(only)) => only
+      (none, none) => break
+    }
+
+    @keep_below(top.sources.first)
+    other.keep_below(top.sources.first)
+    runs.push(top)
+  }
+
+  runs.reverse()
+  Allowed { runs }
+}
+
+// Returns the highest addresses in either run, for as far down as they may reach the same services.
+fn top_of(a: Run, b: Run, edit unions: ServiceUnions) -> Run {
+  if a.sources.above(b.sources.last) is some(sources) { return Run { ..a, sources } }
+  if b.sources.above(a.sources.last) is some(sources) { return Run { ..b, sources } }
+  sources = if is_at_most(a.sources.first, b.sources.first) { b.sources } else { a.sources }
+  Run { sources, services: unions.get(a.services, b.services) }
+}
+
+// This cuts only the last run.
+fn Allowed.keep_below(edit self, limit: Addr) {
+  run = @runs.pop() else return
+  if run.sources.below(limit) is some(sources) { @runs.push(Run { ..run, sources }) }
+}
+
+// Two networks may overlap in thousands of places, which all share one list of services.
+type ServiceUnions { known: Map<(Frozen<Services>, Frozen<Services>), Frozen<Services>> = Map() }
+  claim every pair, both in @known { is_union(both, pair.0, pair.1) }
+
+spec fn is_union(both: Services, a: Services, b: Services) -> Bool {
+  every protocol: Protocol, port: Int {
+    serves(both.items, protocol, port)
+      == (serves(a.items, protocol, port) or serves(b.items, protocol, port))
+  }
+}
+
+fn ServiceUnions.get(edit self, a: Frozen<Services>, b: Frozen<Services>) -> Frozen<Services> {
+  claim is_union(result, a, b)
+
+  if @known.get((a, b)) is some(both) { return both }
+  both = Frozen.of(join_ports(a.items + b.items))
+  @known[(a, b)] = both
+  both
 }
 
 // ## Making rules

@@ -1,4 +1,4 @@
-import ./sample_rules { SmallRule, count_admitting, parse_rule, parse_rules }
+import ./sample_rules { Small, SmallRule, count_admitting, parse_rule, parse_rules }
 
 // Each rule has to have one source.
 fn allowed_by(rules: [Rule]) -> Allowed {
@@ -75,4 +75,33 @@ test "trimming leaves the rules that are allowed as they were" (small: List<Smal
   rules = combine(given)
   expect allowed_by(given + parse_rules("tcp 0.0.0.7 1-6, udp 0.0.0.3 4")).trim(rules, 1000)
     == rules
+}
+
+// The rules give just its services.
+data SmallLayer { ends: List<(Small, Small)>, rules: List<SmallRule> }
+
+fn SmallLayer.layer(self) -> Layer {
+  given = @ends.map(((a, b)) => Addresses { first: :v4(u32(min(a, b))), last: :v4(u32(max(a, b))) })
+  Layer {
+    sources: Frozen.of(AddressSet.of(given)),
+    services: Frozen.of(join_ports(@rules.map(each => service_of(each.rule())))),
+  }
+}
+
+test "networks that overlap give the same rules as their addresses would, one by one" (
+  small: List<SmallLayer>,
+) {
+  layers = small.map(each => each.layer())
+  var singles = List<Rule>()
+  for number in 0..=7 {
+    sources = Addresses { first: :v4(u32(number)), last: :v4(u32(number)) }
+    for layer in layers.filter(layer => layer.sources.has(sources.first)) {
+      for service in layer.services.items {
+        singles.push(Rule { protocol: service.protocol, sources, ports: service.ports })
+      }
+    }
+  }
+
+  expect Allowed.of_layers(layers).rules(1000).sorted_by(rule => rule.sort_key())
+    == combine(singles)
 }
