@@ -10,7 +10,9 @@ import ./impact { Impact }
 import ./names { Labels, Name }
 import ./paging { Page, Wanted }
 import ./policies
-import ./state { database, Application, Connection, Grants, OwnerNames, Report, Selector, State }
+import ./state {
+  database, Application, Connection, Grant, Grants, OwnerNames, Report, Selector, State,
+}
 import ./workloads
 
 pub fn add_routes(edit router: http.Router<Text>) {
@@ -213,7 +215,7 @@ fn save_policy(
     == ((old state).applications.row(name) is some(current)
       and access.may_set_policy(user_id, role, current)
       and (new.revision else current.revision) == current.revision
-      and new.allow.all(grant => (old state).applications.has(grant.from))
+      and new.allow.all(grant => has_source(old state, grant))
       and (policies.fits(old state, Application { ..current, allow: new.allow })
         or (adds_nothing(new.allow, current.allow) and not policies.fits(old state, current))))
 
@@ -221,9 +223,7 @@ fn save_policy(
   claim if (old state).applications.row(name) is some(current)
       and access.may_set_policy(user_id, role, current)
       and new.revision is none
-      and new.allow.all(
-        grant => current.allow.has(grant) and (old state).applications.has(grant.from)
-      )
+      and new.allow.all(grant => current.allow.has(grant) and has_source(old state, grant))
       and not policies.fits(old state, current) {
     succeeds
   }
@@ -251,8 +251,13 @@ fn save_policy(
   }
 
   for at, grant in new.allow {
-    is_known = state.applications.has(grant.from)
-    error.check(is_known, "allow[{at}].from isn't an application.", code: "unknown_application")
+    if grant.from is some(from) and not state.applications.has(from) {
+      fail error.bad_request("allow[{at}].from isn't an application.", code: "unknown_application")
+    }
+
+    if grant.network is some(network) and not state.networks.has(network) {
+      fail error.bad_request("allow[{at}].network isn't a network.", code: "unknown_network")
+    }
   }
 
   // Refusing to narrow a policy that's already too large would only keep access open.
@@ -267,6 +272,11 @@ fn save_policy(
   application
 }
 
+spec fn has_source(state: State, grant: Grant) -> Bool {
+  (grant.from is some(from) and state.applications.has(from))
+    or (grant.network is some(network) and state.networks.has(network))
+}
+
 // Whether each of the new grants lies within one of the current ones.
 fn adds_nothing(new: Grants, current: Grants) -> Bool {
   new.all(grant => current.any(wider => {
@@ -274,5 +284,6 @@ fn adds_nothing(new: Grants, current: Grants) -> Bool {
       and grant.ports.last <= wider.ports.last
       and wider.protocol == grant.protocol
       and wider.from == grant.from
+      and wider.network == grant.network
   }))
 }

@@ -20,8 +20,9 @@ pub spec fn is_allowed(state: State, flow: Flow) -> Bool {
 spec fn lets_in(state: State, grant: Grant, flow: Flow) -> Bool {
   grant.protocol == flow.protocol
     and grant.ports.first <= flow.port <= grant.ports.last
-    and state.applications.row(grant.from) is not none
-    and includes(state, flow.ran.source, grant.from)
+    and grant.from is some(client)
+    and state.applications.row(client) is not none
+    and includes(state, flow.ran.source, client)
 }
 
 // Whether this kind of connection was reported between these workloads in the last week.
@@ -181,8 +182,9 @@ fn split_by_allowed(state: State, flows: [Flow]) -> (List<Flow>, List<Flow>) {
     is_let_in = grants.any(grant => {
       grant.protocol == flow.protocol
         and grant.ports.has(flow.port)
-        and from.has(grant.from)
-        and state.applications.has(grant.from)
+        and grant.from is some(client)
+        and from.has(client)
+        and state.applications.has(client)
     })
 
     if is_let_in { allowed.push(flow) } else { refused.push(flow) }

@@ -11,6 +11,7 @@ import ./access { Admin, Person }
 import ./paging { Page, Wanted }
 import ./firewall { Changes, Packet, Rule }
 import ./names { Labels, Name }
+import ./networks
 import ./parties
 import ./policies
 import ./readiness { Readiness }
@@ -139,14 +140,24 @@ fn remove_host(edit state: State, name: Str, now: Moment) {
   claim succeeds == (old state).hosts.has(name)
   claim if succeeds { state.hosts.row(name) is none }
 
-  // No host is left with a rule for an address that only this one had, and none loses any other.
+  // Every host still admits just what it did from networks and from the other hosts.
   claim if succeeds {
     every labels: Labels, packet: Packet {
-      policies.should_admit(state, labels, packet) == any other: Text {
-        other != name
-          and (old state).hosts.row(other) is some(host)
-          and host.addresses.has(packet.source)
-          and policies.allows(old state, host.labels, labels, packet.protocol, packet.port)
+      policies.should_admit(state, labels, packet)
+        == (policies.allows_from_network(old state, labels, packet) or any other: Text {
+          other != name
+            and (old state).hosts.row(other) is some(host)
+            and host.addresses.has(packet.source)
+            and policies.allows(old state, host.labels, labels, packet.protocol, packet.port)
+        })
+    }
+  }
+
+  // No host is left with a rule for an address that only this one had.
+  claim if succeeds {
+    every labels: Labels, packet: Packet {
+      if is_only_holder(old state, name, packet.source) {
+        not policies.should_admit(state, labels, packet)
       }
     }
   }
@@ -155,4 +166,14 @@ fn remove_host(edit state: State, name: Str, now: Moment) {
   state.hosts.remove(name)
   state.installed.remove(name)
   state.sent.remove(name)
+}
+
+// The store's rules make this true of each of a host's addresses.
+spec fn is_only_holder(state: State, name: Str, address: Addr) -> Bool {
+  every other: Text {
+    not networks.holds(state, other, address)
+      and (other == name
+        or state.hosts.row(other) is not some(host)
+        or not host.addresses.has(address))
+  }
 }

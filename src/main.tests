@@ -60,10 +60,10 @@ test "when a host's check-ins overlap, the latest is answered" with scenarios {
 fn set_up_team(name: Str) -> Customer {
   owner = add_owner(name)
   define(name, [name])
-  _ = owner.put("/applications/{name}/policy", policy(["{name} tcp 80"]))
   subnet = access_test.names.find_where(each => each == name) else panic("it's one of those names")
   address = "10.0.{subnet}.1"
   _ = put_network("{name}-office", ["192.0.2.{subnet}"])
+  _ = owner.put("/applications/{name}/policy", policy(["{name} tcp 80", "@{name}-office tcp 22"]))
   var host = boot("{name}1", [name], [address, "10.0.{subnet}.2"])
   host.check_in()
   _ = host.accept(address, 80)
@@ -94,9 +94,11 @@ test "each route refuses those that it isn't for" with scenarios {
     :shared("GET /applications/*"),
     :shared("GET /networks/*"),
 
-    // A policy exists to let other teams' applications in.
+    // A policy exists to let other teams' applications in, and any network.
     :shared_input("PUT /applications/:name/policy", "from"),
     :shared_input("POST /applications/:name/policy/test", "from"),
+    :shared_input("PUT /applications/:name/policy", "network"),
+    :shared_input("POST /applications/:name/policy/test", "network"),
 
     // So a host may have rules for any team's addresses, and be reached from them.
     :shared_input("POST /check-in", "sources"),

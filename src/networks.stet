@@ -73,9 +73,14 @@ fn address_in_use(host: Str, address: Addr) -> Response {
   http.json(409, json.encode(Refusal { error: "address_in_use", message }))
 }
 
+// A grant can't outlive the network that it names, or the next to take that name would get it.
 fn remove(admin: Admin, request: Request, name: Name) -> Response {
   database.write(request, admin, (state, _) => {
     if not state.networks.has(name) { fail error.not_found() }
+    if state.applications.count_by(it => it.network, name) > 0 {
+      fail error.conflict("A policy names this network.", code: "in_use")
+    }
+
     state.networks.remove(name)
     http.empty(204)
   })

@@ -126,7 +126,7 @@ fn still_allowed(state: State, labels: [Label], installed: [Rule], limit: Size) 
     }
   }
 
-  var rules = policies.allowed_by(state, policies.permits_to(state, labels)).trim(installed, limit)
+  var rules = policies.allowed_to(state, labels).trim(installed, limit)
   rules.truncate(limit)
   rules
 }

@@ -1,11 +1,14 @@
 // What the policies allow, and the rules that each host should therefore have.
 import addr { Addr }
 import error
-import ./combining { Allowed, Run, Service, Services, ends_before, in_runs, is_compact, serves }
+import ./combining {
+  Allowed, Layer, Run, Service, Services, ends_before, in_runs, is_compact, serves,
+}
 import ./firewall { Packet, Protocol, Rule, admits }
 import ./names { Label, Labels }
+import ./networks
 import ./ranges { Addresses, Port, Ports }
-import ./state { Application, Selector, State }
+import ./state { Application, Grant, Selector, State }
 
 // ## What the policies mean
 
@@ -21,12 +24,21 @@ pub spec fn grants(
   protocol: Protocol,
   port: Int,
 ) -> Bool {
-  any grant in application.allow {
-    grant.protocol == protocol
-      and grant.ports.first <= port <= grant.ports.last
-      and state.applications.row(grant.from) is some(client)
-      and runs(source, client)
-  }
+  any grant in application.allow { lets_in(state, grant, source, protocol, port) }
+}
+
+spec fn lets_in(
+  state: State,
+  grant: Grant,
+  source: [Label],
+  protocol: Protocol,
+  port: Int,
+) -> Bool {
+  grant.protocol == protocol
+    and grant.ports.first <= port <= grant.ports.last
+    and grant.from is some(from)
+    and state.applications.row(from) is some(client)
+    and runs(source, client)
 }
 
 // Whether some policy lets a host with the labels `source` reach one with the labels `target`.
@@ -41,6 +53,23 @@ pub spec fn allows(
     state.applications.row(name) is some(application)
       and runs(target, application)
       and grants(state, application, source, protocol, port)
+  }
+}
+
+// Whether this grant lets the packet in by a network that holds its source.
+spec fn opens_to(state: State, grant: Grant, packet: Packet) -> Bool {
+  grant.protocol == packet.protocol
+    and grant.ports.first <= packet.port <= grant.ports.last
+    and grant.network is some(network)
+    and networks.holds(state, network, packet.source)
+}
+
+// Whether some policy lets a network send this packet to a host with the labels `target`.
+pub spec fn allows_from_network(state: State, target: [Label], packet: Packet) -> Bool {
+  any name: Text {
+    state.applications.row(name) is some(application)
+      and runs(target, application)
+      and any grant in application.allow { opens_to(state, grant, packet) }
   }
 }
 
@@ -103,35 +132,46 @@ pub fn permits_of(state: State, application: Application) -> List<Permit> {
       == grants(state, application, source, protocol, port)
   }
 
-  application.allow.map(grant => {
-    client =
-      state.applications.get(grant.from) else panic("a policy names only applications that exist")
+  permits_in(state, application.allow)
+}
+
+// It leaves out the grants to networks.
+fn permits_in(state: State, allow: [Grant]) -> List<Permit> {
+  claim every source: Labels, protocol: Protocol, port: Port {
+    result.any(permit => permit.allows(source, protocol, port))
+      == any grant in allow { lets_in(state, grant, source, protocol, port) }
+  }
+
+  allow.filter_map(grant => {
+    client = state.applications.get(try grant.from)
+      else panic("a policy names only applications that exist")
     Permit { from: client.labels, protocol: grant.protocol, ports: grant.ports }
   })
 }
 
-// Everything that's allowed to reach a host with these labels.
+// The grants of all the applications that a host with these labels runs.
+fn policies_of(state: State, target: [Label]) -> List<Grant> {
+  claim every grant: Grant {
+    result.has(grant) == any name: Text {
+      state.applications.row(name) is some(application)
+        and runs(target, application)
+        and application.allow.has(grant)
+    }
+  }
+
+  applications_of(state, target)
+    .filter_map(name => state.applications.get(name))
+    .flat_map(application => application.allow)
+}
+
+// The applications that are allowed to reach a host with these labels.
 pub fn permits_to(state: State, target: [Label]) -> List<Permit> {
   claim every source: Labels, protocol: Protocol, port: Port {
     result.any(permit => permit.allows(source, protocol, port))
       == allows(state, source, target, protocol, port)
   }
 
-  var permits = List<Permit>()
-  running = applications_of(state, target)
-  for at, name in running {
-    invariant every source: Labels, protocol: Protocol, port: Port {
-      permits.any(permit => permit.allows(source, protocol, port)) == any done in running[..at] {
-        state.applications.row(done) is some(earlier)
-          and grants(state, earlier, source, protocol, port)
-      }
-    }
-
-    application = state.applications.get(name) else panic("it was just found")
-    permits.append(permits_of(state, application))
-  }
-
-  permits
+  permits_in(state, policies_of(state, target))
 }
 
 spec fn is_permitted(permits: [Permit], source: [Label], protocol: Protocol, port: Int) -> Bool {
@@ -184,7 +224,7 @@ spec fn is_permitted_from(state: State, permits: [Permit], name: Str, packet: Pa
 }
 
 // The packets that the permits let in from the addresses that hosts have now.
-pub fn allowed_by(state: State, permits: [Permit]) -> Allowed {
+fn allowed_from_hosts(state: State, permits: [Permit]) -> Allowed {
   claim every packet: Packet {
     result.has(packet) == any name: Text { is_permitted_from(state, permits, name, packet) }
   }
@@ -256,6 +296,33 @@ fn runs_for(addresses: [Addr], services: Frozen<Services>) -> List<Run> {
   addresses.map(address => Run { sources: Addresses { first: address, last: address }, services })
 }
 
+// The packets that these grants let in from the addresses that networks have now.
+fn allowed_from_networks(state: State, allow: [Grant]) -> Allowed {
+  claim every packet: Packet {
+    result.has(packet) == any grant in allow { opens_to(state, grant, packet) }
+  }
+
+  by_network = allow.filter(grant => grant.network is not none).group_by(grant => grant.network)
+  Allowed.of_layers(by_network.filter_map((name, given) => layer_of(state, try name, given)))
+}
+
+fn layer_of(state: State, name: Str, allow: [Grant]) -> Layer {
+  network = state.networks.get(name) else panic("a policy names only networks that exist")
+  services = allow.map(grant => Service { protocol: grant.protocol, ports: grant.ports })
+  Layer { sources: network.addresses, services: Frozen.of(combining.join_ports(services)) }
+}
+
+fn allowed_by(state: State, allow: [Grant]) -> Allowed {
+  allowed_from_hosts(state, permits_in(state, allow)).union(allowed_from_networks(state, allow))
+}
+
+// The packets that a host with these labels should admit.
+pub fn allowed_to(state: State, target: [Label]) -> Allowed {
+  claim every packet: Packet { result.has(packet) == should_admit(state, target, packet) }
+
+  allowed_by(state, policies_of(state, target))
+}
+
 // ## A host's rules
 
 // The most rules that one host may have.
@@ -267,12 +334,13 @@ pub fn too_many_rules() -> error.Error {
 
 // Whether a host that ran only this application would be within the limit.
 pub fn fits(state: State, application: Application) -> Bool {
-  allowed_by(state, permits_of(state, application)).rules(max_rules).size <= max_rules
+  allowed_by(state, application.allow).rules(max_rules).size <= max_rules
 }
 
-// Whether the policies let some enrolled host send this packet to one with the labels `target`.
+// Whether the policies let a network or an enrolled host send this packet to a host with the labels
+// `target`.
 pub spec fn should_admit(state: State, target: [Label], packet: Packet) -> Bool {
-  any name: Text {
+  allows_from_network(state, target, packet) or any name: Text {
     state.hosts.row(name) is some(host)
       and host.addresses.has(packet.source)
       and allows(state, host.labels, target, packet.protocol, packet.port)
@@ -300,12 +368,13 @@ pub fn desired_rules(state: State, labels: [Label], limit: Size = max_rules) -> 
     every packet: Packet { admits(rules, packet) == should_admit(state, labels, packet) }
   }
 
-  // Whatever the policies say, an address that belongs to no enrolled host isn't let in.
+  // Whatever the policies say, an address that belongs to no enrolled host or network isn't let in.
   claim if result is some(rules) {
     every packet: Packet {
       if admits(rules, packet) {
         any name: Text {
-          state.hosts.row(name) is some(host) and host.addresses.has(packet.source)
+          (state.hosts.row(name) is some(host) and host.addresses.has(packet.source))
+            or networks.holds(state, name, packet.source)
         }
       }
     }
@@ -316,7 +385,7 @@ pub fn desired_rules(state: State, labels: [Label], limit: Size = max_rules) -> 
   // They're refused only if there are too many even when they're combined.
   claim if result is none { needs_over(state, labels, limit) }
 
-  rules = allowed_by(state, permits_to(state, labels)).rules(limit)
+  rules = allowed_to(state, labels).rules(limit)
 
   // Even if these stop early, they're right as far as they go, which is what justifies a refusal.
   prove is_start_of_rules(state, labels, rules)

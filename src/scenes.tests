@@ -34,11 +34,16 @@ pub fn define(name: Str, owners: List<Text> = []) {
   expect admin().put("/applications/{name}", body).status() is 200 | 201
 }
 
-// Writes a policy's JSON from grants such as "web tcp 5432".
+// Writes a policy's JSON from grants such as "web tcp 5432", or "@office tcp 22" for a network.
 pub fn policy(grants: [Text]) -> Text {
   items = grants.map(grant => {
     [from, protocol, ports] = grant.words().list() else panic("a grant has three words")
-    json.object().put("from", from).put("protocol", protocol).put("ports", ports).finish()
+    field = if from.starts_with("@") { "network" } else { "from" }
+    json.object()
+      .put(field, from.trim_prefix("@"))
+      .put("protocol", protocol)
+      .put("ports", ports)
+      .finish()
   })
 
   `{"allow":[` + items.join(",") + "]}"

@@ -71,9 +71,11 @@ pub NetworkIndexes is store.Indexes<Text, Network> {
   }
 }
 
-// Lets the hosts of the application `from` reach some ports.
-pub data Grant { from: Name, protocol: Protocol, ports: Ports }
-pub Grant is Json
+// Lets the hosts of the application `from`, or the addresses of a network, reach some ports.
+pub data Grant { from: Name?, network: Name? = none, protocol: Protocol, ports: Ports }
+  where (from is none) != (network is none), "must have either from or network"
+
+pub Grant is Json { null_is_none = false }
 
 pub type Grants = List<Grant> where it.size <= 1000, "must have at most 1000 grants"
 pub type OwnerNames = List<Name> where it.size <= 100, "must have at most 100 owners"
@@ -84,12 +86,19 @@ pub type Selector = Labels where it.size >= 1, "must have a label"
 // `allow` is the application's policy, and `revision` counts the times that it has been set.
 pub data Application { labels: Selector, owners: OwnerNames, allow: Grants, revision: Int }
 
-pub data ApplicationIndexes { owner: store.Index<Text>, source: store.Index<Text> }
+pub data ApplicationIndexes {
+  owner: store.Index<Text>,
+  source: store.Index<Text>,
+  network: store.Index<Text>,
+}
 
 pub ApplicationIndexes is store.Indexes<Text, Application> {
   fn add_keys(edit self, _name: Text, application: Application) {
     for owner in application.owners { @owner.add(owner) }
-    for grant in application.allow { @source.add(grant.from) }
+    for grant in application.allow {
+      if grant.from is some(from) { @source.add(from) }
+      if grant.network is some(network) { @network.add(network) }
+    }
   }
 }
 
@@ -328,10 +337,21 @@ pub State is saved_state.Stored {
     // Otherwise, whatever took a removed name next would inherit its rights.
     sources_exist = applications.all_changes(before.applications, (name, _, now) => {
       application = now else return applications.count_by(it => it.source, name) == 0
-      application.allow.all(grant => applications.has(grant.from))
+      application.allow.all(grant => grant.from is not some(from) or applications.has(from))
     })
 
     tx.guard_rule("a policy names only applications that exist", sources_exist)
+
+    networks_exist = applications.all_new_values(
+      before.applications,
+      row => row.allow,
+      allow => allow.all(grant => grant.network is not some(name) or after.networks.has(name)),
+    )
+      and after.networks.all_changes(before.networks, (name, _, now) => {
+        now is not none or applications.count_by(it => it.network, name) == 0
+      })
+
+    tx.guard_rule("a policy names only networks that exist", networks_exist)
 
     owners_exist = applications.all_new_values(
       before.applications,
@@ -360,12 +380,18 @@ fn next_edition(before: State, after: State) -> Int {
 
   same_applications =
     after.applications.all_changes(before.applications, (_, was, now) => was == now)
-  if same_hosts and same_applications { before.edition } else { before.edition + 1 }
+  same_networks = after.networks.all_changes(before.networks, (_, was, now) => was == now)
+  if same_hosts and same_applications and same_networks {
+    before.edition
+  } else {
+    before.edition + 1
+  }
 }
 
 spec fn is_one_change(before: State, after: State) -> Bool {
   after.hosts.has_same_origin(before.hosts)
     and after.applications.has_same_origin(before.applications)
+    and after.networks.has_same_origin(before.networks)
 }
 
 spec fn would_admit(state: State, name: Str, packet: Packet) -> Bool {

@@ -17,6 +17,8 @@ fn grant_to(from: Name) -> Grant {
   Grant { from, protocol: :tcp, ports: Ports { first: 1, last: 1 } }
 }
 
+fn grant_to_network(network: Name) -> Grant { Grant { ..grant_to("web"), from: none, network } }
+
 fn connection_to(target_host: Str) -> Connection {
   Connection {
     source_labels: Frozen.of<Labels>(["web"]),
@@ -42,7 +44,7 @@ fn network_of(address: Addr) -> Network {
   }
 }
 
-// Ann owns db, which web may reach, and db1 has checked in and reported a connection.
+// Ann owns db, which web and vpn may reach, and db1 has checked in and reported a connection.
 fn is_allowed(user: User, make_edit: fn(edit State)) -> Bool {
   var before = State {}
   for name in ["ann", "bo"] { before.owners.put(name, Owner { token_hash: name }) }
@@ -60,10 +62,11 @@ fn is_allowed(user: User, make_edit: fn(edit State)) -> Bool {
   before.applications.put("db", Application {
     labels: ["db"],
     owners: ["ann"],
-    allow: [grant_to("web")],
+    allow: [grant_to("web"), grant_to_network("vpn")],
     revision: 1,
   })
 
+  before.networks.put("vpn", network_of(:v4(9)))
   before.networks.put("office", network_of(:v4(9)))
   _ = before.hosts.update("db1", host => { host.sequence = 5 })
   _ = before.hosts.update("db1", host => { host.addresses = [:v4(7)] })
@@ -152,6 +155,8 @@ test "an application names only what exists" {
   expect not may_edit_db(root, row => { row.owners = ["nobody"] })
   expect not is_allowed(root, state => state.applications.remove("web"))
   expect not is_allowed(root, state => state.owners.remove("ann"))
+  expect not may_edit_db(root, row => { row.allow = [grant_to_network("web")] })
+  expect not is_allowed(root, state => state.networks.remove("vpn"))
 }
 
 test "a connection is reported by its target, and kept until it expires" {
