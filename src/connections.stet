@@ -9,9 +9,11 @@ import server/verbs { Verbs }
 import ./access { Agent }
 import ./firewall { Protocol }
 import ./names { Labels, digest }
+import ./networks
 import ./parties { Party, Side, seen_at }
 import ./ranges { Port }
 import ./state { database, Connection, ConnectionKey, FormerKey, PartyKey, Ran, ReportKey, State }
+import ./visits { EarlierKey, Kind, KindKey, Visit, VisitorKey }
 import ./workloads { describes, last_report }
 
 pub fn add_routes(edit router: http.Router<Text>) {
@@ -38,6 +40,18 @@ pub fn add_routes(edit router: http.Router<Text>) {
   router.background(() => {
     jobs.when_due(database, state => state.earlier_reports.times(it => it.expiry), forget_report)
   })
+
+  router.background(() => {
+    jobs.when_due(database, state => state.visits.kinds.times(it => it.expiry), forget_kind)
+  })
+
+  router.background(() => {
+    jobs.when_due(database, state => state.visits.visitors.times(it => it.expiry), forget_visitor)
+  })
+
+  router.background(() => {
+    jobs.when_due(database, state => state.visits.earlier.times(it => it.expiry), forget_visit)
+  })
 }
 
 // For all of the hosts that have one set of labels.
@@ -59,7 +73,7 @@ fn report_connections(agent: Agent, request: Request, report: Report) -> Respons
   })
 }
 
-// A source that isn't a host is only sent back, since no policy could ever allow it.
+// A source that no host or network has is only sent back, since no policy could ever allow it.
 pub fn record(
   edit state: State,
   name: Str,
@@ -94,6 +108,12 @@ pub fn record(
     now,
   )
   target_workload = saved.get(target.labels) else panic("it was just saved")
+  visit = Visit {
+    target: Party { name, serial: target.serial },
+    workload: target_workload,
+    last_seen: now,
+  }
+
   var recorded = 0, unknown = Set<Addr>()
   for at, each in accepted {
     invariant every done in accepted[..at] { is_recorded(state, old state, name, done, now) }
@@ -105,7 +125,12 @@ pub fn record(
     }
 
     source = senders[at] else {
-      unknown.add(each.source)
+      if record_visit(edit state, target_key, target.labels, each, visit) {
+        recorded += 1
+      } else {
+        unknown.add(each.source)
+      }
+
       continue
     }
 
@@ -128,7 +153,23 @@ pub fn record(
     recorded += 1
   }
 
-  if state.connections.count_under(target_key) > quota {
+  check_quota(
+    state.connections.count_under(target_key),
+    state.earlier_parties.count_under(target_key),
+    quota,
+  )
+
+  // These are counted apart, so that the public can't use up the fleet's quota.
+  check_quota(
+    state.visits.kinds.count_under(target_key),
+    state.visits.earlier.count_under(target_key),
+    quota,
+  )
+  Receipt { recorded, unknown_sources: unknown.keys() }
+}
+
+fn check_quota(kinds: Int, earlier_hosts: Int, quota: Int) {
+  if kinds > quota {
     fail error.conflict(
       "Hosts with these labels have reported over {quota} kinds of connection.",
       code: "too_many_connections",
@@ -136,14 +177,29 @@ pub fn record(
   }
 
   max_parties = quota * parties_per_connection
-  if state.earlier_parties.count_under(target_key) > max_parties {
+  if earlier_hosts > max_parties {
     fail error.conflict(
       "The connections to hosts with these labels name over {max_parties} earlier hosts.",
       code: "too_many_connections",
     )
   }
+}
 
-  Receipt { recorded, unknown_sources: unknown.keys() }
+// Returns false if no network holds the source.
+fn record_visit(
+  edit state: State,
+  target_key: [u8; 32],
+  target_labels: Frozen<Labels>,
+  accepted: Accepted,
+  visit: Visit,
+) -> Bool {
+  Accepted { source, protocol, port } = accepted
+  holders = networks.holding(state, source.unmapped())
+  if holders.is_empty() { return false }
+  key = (target_key, digest(holders), protocol.name, port)
+  kind = Kind { target_labels, networks: Frozen.of(holders), protocol, port }
+  state.visits.remember(key, kind, source.unmapped(), visit)
+  true
 }
 
 data Sender { name: Text, serial: Int, labels: Frozen<Labels> }
@@ -189,4 +245,14 @@ fn forget_workload(edit state: State, edit _tx: Tx, number: Int) { state.workloa
 
 fn forget_report(edit state: State, edit _tx: Tx, key: ReportKey) {
   state.earlier_reports.remove(key)
+}
+
+fn forget_kind(edit state: State, edit _tx: Tx, key: KindKey) { state.visits.kinds.remove(key) }
+
+fn forget_visitor(edit state: State, edit _tx: Tx, key: VisitorKey) {
+  state.visits.visitors.remove(key)
+}
+
+fn forget_visit(edit state: State, edit _tx: Tx, key: EarlierKey) {
+  state.visits.earlier.remove(key)
 }

@@ -1,7 +1,9 @@
 import server/scenarios { day, move_clock, stored_rows, wait }
+import ./address_sets { AddressSet }
 import ./names { Labels }
+import ./ranges { Addresses }
 import ./scenes { admin, boot, define, with_server }
-import ./state { Host }
+import ./state { Host, Network }
 
 test "hosts with the same labels share a connection, which is kept for a week after its last report"
     with scenarios {
@@ -43,6 +45,27 @@ test "at the quota, a connection can be reported again but a new one is refused"
   }
 
   new = Accepted { ..known, port: 2 }
+  expect record(edit state, "db1", [new], Moment.epoch(), quota: 1) fails error.Error {
+    status: 409,
+    ..,
+  }
+}
+
+test "a network's addresses use no quota, and its kinds of connection have their own" {
+  var state = State {}
+  state.hosts.put("db1", Host {
+    token_hash: "",
+    labels: Frozen.of<Labels>([]),
+    addresses: [:v4(0)],
+  })
+
+  addresses = Frozen.of(AddressSet.of([Addresses { first: :v4(1), last: :v4(999) }]))
+  state.networks.put("internet", Network { addresses })
+
+  seen =
+    List.filled_by(1000, number => Accepted { source: :v4(u32(number)), protocol: :tcp, port: 1 })
+  expect record(edit state, "db1", seen, Moment.epoch(), quota: 1).recorded == 1000
+  new = Accepted { ..seen[1], port: 2 }
   expect record(edit state, "db1", [new], Moment.epoch(), quota: 1) fails error.Error {
     status: 409,
     ..,

@@ -66,7 +66,7 @@ fn set_up_team(name: Str) -> Customer {
   _ = owner.put("/applications/{name}/policy", policy(["{name} tcp 80", "@{name}-office tcp 22"]))
   var host = boot("{name}1", [name], [address, "10.0.{subnet}.2"])
   host.check_in()
-  _ = host.accept(address, 80)
+  _ = host.accept_all([address, "192.0.2.{subnet}"], 80)
   _ = owner.post("/applications/{name}/policy/test", policy([]))
   Customer {
     people: [owner, host.client],

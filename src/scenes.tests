@@ -112,9 +112,25 @@ pub fn Machine.sync(edit self) {
 
 // Reports a connection to this host.
 pub fn Machine.accept(self, source: Str, number: Int, protocol: Protocol = :tcp) -> Reply {
-  connection =
-    json.object().put("source", source).put("protocol", protocol.name).put("port", number)
-  @client.post("/connections", `{"connections":[` + connection.finish() + "]}")
+  @accept_all([source], number, protocol)
+}
+
+pub fn Machine.accept_all(
+  self,
+  sources: List<Text>,
+  number: Int,
+  protocol: Protocol = :tcp,
+) -> Reply {
+  items = sources.map(source => {
+    json.object().put("source", source).put("protocol", protocol.name).put("port", number).finish()
+  })
+
+  @client.post("/connections", `{"connections":[` + items.join(",") + "]}")
+}
+
+// Each batch has different ones.
+pub fn public_addresses(batch: Int, count: Size) -> List<Text> {
+  List.filled_by(count, at => "11.{batch}.{at / 256}.{at % 256}")
 }
 
 pub fn put_network(name: Str, addresses: List<Text>, except: List<Text> = []) -> Reply {

@@ -11,6 +11,7 @@ import ./names { Labels, Name }
 import ./networks
 import ./policies
 import ./ranges { Port, Ports }
+import ./visits { Visits }
 import ./workloads
 
 // The number that an agent gives a check-in. JavaScript can hold each of these exactly.
@@ -208,6 +209,7 @@ pub type State {
   pub workloads: store.Table<Int, Workload, store.InMemory, WorkloadIndexes> = store.Table(),
   pub earlier_reports: store.Table<ReportKey, Report, store.InMemory, ReportIndexes> =
     store.Table(),
+  pub visits: Visits = Visits {},
   pub last_serial: Int = 0,
   pub last_workload: Int = 0,
   pub edition: Int = 0,  // It goes up with each change that could alter a host's desired rules.
@@ -315,6 +317,11 @@ pub State is saved_state.Stored {
     tx.guard_rule(
       "the applications that made a connection are kept until they expire",
       keeps_workloads(before, after, tx),
+    )
+
+    tx.guard_rule(
+      "a connection from a network is reported by a host, and kept until it expires",
+      after.visits.keeps_recent(before.visits, tx.role == access.host_role, tx.now),
     )
 
     same_owners = owners.all_changes(before.owners, (_, was, now) => was == now)

@@ -44,6 +44,18 @@ fn network_of(address: Addr) -> Network {
   }
 }
 
+fn add_visit(edit state: State, last_seen: Moment) {
+  kind = visits.Kind {
+    target_labels: Frozen.of<Labels>(["db"]),
+    networks: Frozen.of<List<Text>>(["office"]),
+    protocol: :tcp,
+    port: 5432,
+  }
+
+  target = parties.Party { name: "db1", serial: 0 }
+  state.visits.remember(key, kind, :v4(9), visits.Visit { target, workload: 2, last_seen })
+}
+
 // Ann owns db, which web and vpn may reach, and db1 has checked in and reported a connection.
 fn is_allowed(user: User, make_edit: fn(edit State)) -> Bool {
   var before = State {}
@@ -76,6 +88,7 @@ fn is_allowed(user: User, make_edit: fn(edit State)) -> Bool {
   for at, name in ["web", "db"] { before.workloads.put(at + 1, workload_of(name)) }
   before.earlier_reports.put(workloads.key_of(key, swapped), connection_to("db0").report())
   keep_labels(edit before, "db1")
+  add_visit(edit before, Moment.epoch())
 
   var after = copy before, tx = saved_state.fake_tx(user.id, Moment.epoch(), user.role)
   make_edit(edit after)
@@ -209,4 +222,11 @@ test "only an administrator manages networks" {
 test "no address is both a host's and a network's" {
   expect not may_edit_web1(web1, host => { host.addresses = [:v4(9)] })
   expect not is_allowed(root, state => state.networks.put("lab", network_of(:v4(7))))
+}
+
+test "a connection from a network is reported by a host, and kept until it expires" {
+  expect is_allowed(db1, state => add_visit(edit state, Moment.epoch() + 1s))
+  expect not is_allowed(each(root, ann), state => add_visit(edit state, Moment.epoch() + 1s))
+  expect not is_allowed(db1, state => state.visits.kinds.clear())
+  expect not is_allowed(db1, state => state.visits.visitors.clear())
 }

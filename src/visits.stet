@@ -1,0 +1,151 @@
+// Connections from networks, which are called visits. What's stored for one kind of visit grows
+// with the hosts that accept it, and not with the addresses that make it.
+import addr { Addr }
+import server/store
+import ./firewall { Protocol }
+import ./names { Labels }
+import ./parties { Party }
+import ./ranges { Port }
+import ./state { expiry }
+
+// `networks` are those that held the address when it was reported.
+pub data Kind {
+  target_labels: Frozen<Labels>,
+  networks: Frozen<List<Text>>,
+  protocol: Protocol,
+  port: Port,
+}
+
+// Hashes of the target's labels and of the networks, and then the protocol and the port.
+pub type KindKey = ([u8; 32], [u8; 32], Text, Int)
+
+const max_addresses = 100
+
+type Latest = List<Addr> where it.size <= max_addresses
+
+// `addresses` ends with the one that was reported last.
+pub data Traffic { kind: Kind, addresses: Latest, last_seen: Moment }
+
+// The host that accepted a connection, and the workload that it had then.
+pub data Visit { target: Party, workload: Int, last_seen: Moment }
+
+// One of a kind's latest addresses, or all of the rest. `elsewhere_at` is when it last reached a
+// host or a workload that a later visit has replaced.
+pub data Visitor { latest: Visit, elsewhere_at: Moment? }
+
+// The kind's key, and then the address's family and its two halves. The rest have the family 0.
+pub type VisitorKey = ([u8; 32], [u8; 32], Text, Int, Int, u64, u64)
+
+pub fn visitor_key(key: KindKey, source: Addr?) -> VisitorKey {
+  match source {
+    none => (key.0, key.1, key.2, key.3, 0, 0, 0)
+    some(:v4(number)) => (key.0, key.1, key.2, key.3, 4, 0, u64(number))
+    some(:v6(high, low)) => (key.0, key.1, key.2, key.3, 6, high, low)
+  }
+}
+
+// A visit that's replaced is kept under its host and under its workload, without its address.
+pub type EarlierKey = ([u8; 32], [u8; 32], Text, Int, Text, Text, Int)
+
+fn host_key(key: KindKey, visit: Visit) -> EarlierKey {
+  (key.0, key.1, key.2, key.3, "host", visit.target.name, visit.target.serial)
+}
+
+fn workload_key(key: KindKey, visit: Visit) -> EarlierKey {
+  (key.0, key.1, key.2, key.3, "workload", "", visit.workload)
+}
+
+pub data TrafficIndexes { expiry: store.Due }
+
+pub TrafficIndexes is store.Indexes<KindKey, Traffic> {
+  fn add_keys(edit self, _key: KindKey, traffic: Traffic) { @expiry.add(expiry(traffic.last_seen)) }
+}
+
+pub data VisitorIndexes { expiry: store.Due }
+
+pub VisitorIndexes is store.Indexes<VisitorKey, Visitor> {
+  fn add_keys(edit self, _key: VisitorKey, visitor: Visitor) {
+    @expiry.add(expiry(visitor.latest.last_seen))
+  }
+}
+
+pub data EarlierIndexes { expiry: store.Due }
+
+pub EarlierIndexes is store.Indexes<EarlierKey, Visit> {
+  fn add_keys(edit self, _key: EarlierKey, visit: Visit) { @expiry.add(expiry(visit.last_seen)) }
+}
+
+pub data Visits {
+  kinds: store.Table<KindKey, Traffic, store.InMemory, TrafficIndexes> = store.Table(),
+  visitors: store.Table<VisitorKey, Visitor, store.InMemory, VisitorIndexes> = store.Table(),
+  earlier: store.Table<EarlierKey, Visit, store.InMemory, EarlierIndexes> = store.Table(),
+}
+
+pub Visits is store.Tables
+
+// Saves a visit. If its kind then has too many addresses, the oldest joins the rest.
+pub fn Visits.remember(edit self, key: KindKey, kind: Kind, address: Addr, visit: Visit) {
+  before = @kinds.get(key) else Traffic { kind, addresses: [], last_seen: visit.last_seen }
+  if before.kind != kind { panic("no two kinds have one key") }
+  var addresses = before.addresses.filter(each => each != address)
+  if addresses.size == max_addresses { @add_to_rest(key, addresses.remove(0)) }
+  addresses.push(address)
+  @add(key, address, Visitor { latest: visit, elsewhere_at: none })
+  @kinds.put(key, Traffic { kind, addresses, last_seen: max(before.last_seen, visit.last_seen) })
+}
+
+fn Visits.add_to_rest(edit self, key: KindKey, address: Addr) {
+  visitor = @visitors.get(visitor_key(key, address)) else return  // It has expired.
+  @add(key, none, visitor)
+  @visitors.remove(visitor_key(key, address))
+}
+
+fn Visits.add(edit self, key: KindKey, source: Addr?, new: Visitor) {
+  known = @visitors.get(visitor_key(key, source)) else new
+  (older, newer) = if known.latest.last_seen <= new.latest.last_seen {
+    (known, new)
+  } else {
+    (new, known)
+  }
+
+  var elsewhere_at = later_of(older.elsewhere_at, newer.elsewhere_at)
+  replaced = older.latest
+  if replaced.target != newer.latest.target or replaced.workload != newer.latest.workload {
+    @keep_earlier(host_key(key, replaced), replaced)
+    @keep_earlier(workload_key(key, replaced), replaced)
+    elsewhere_at = later_of(elsewhere_at, replaced.last_seen)
+  }
+
+  @visitors.put(visitor_key(key, source), Visitor { latest: newer.latest, elsewhere_at })
+}
+
+fn Visits.keep_earlier(edit self, key: EarlierKey, visit: Visit) {
+  if @earlier.get(key) is some(known) and visit.last_seen <= known.last_seen { return }
+  @earlier.put(key, visit)
+}
+
+fn later_of(a: Moment?, b: Moment?) -> Moment? { max(a else return b, b else return a) }
+
+// Whether a change has lost no row that's still recent, apart from an address that joined the rest.
+pub fn Visits.keeps_recent(self, before: Visits, may_add: Bool, now: Moment) -> Bool {
+  @kinds.all_changes(before.kinds, (_, was, new) => {
+    may_change(was?.last_seen, new?.last_seen, may_add, now)
+  })
+    and @earlier.all_changes(before.earlier, (_, was, new) => {
+      may_change(was?.last_seen, new?.last_seen, may_add, now)
+    })
+    and @visitors.all_changes(before.visitors, (key, was, new) => {
+      last_seen = was?.latest.last_seen
+      if may_change(last_seen, new?.latest.last_seen, may_add, now) { return true }
+      rest = @visitors.get(visitor_key((key.0, key.1, key.2, key.3), none))
+      may_change(last_seen, rest?.latest.last_seen, may_add, now)
+    })
+}
+
+// These are when a row was last seen, before a change and after it.
+fn may_change(was: Moment?, new: Moment?, may_add: Bool, now: Moment) -> Bool {
+  match new {
+    some(last_seen) => may_add and (was else last_seen) <= last_seen
+    none => was is not some(last_seen) or expiry(last_seen) <= now
+  }
+}
