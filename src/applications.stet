@@ -1,4 +1,5 @@
 // The routes for applications, which administrators define, and for their policies.
+import addr { Addr }
 import error
 import json { Json }
 import server/http { Request, Response }
@@ -13,6 +14,7 @@ import ./policies
 import ./state {
   database, Application, Connection, Grant, Grants, OwnerNames, Report, Selector, State,
 }
+import ./trials { Trial, Tried }
 import ./workloads
 
 pub fn add_routes(edit router: http.Router<Text>) {
@@ -94,11 +96,14 @@ fn set_policy(person: Person, request: Request, name: Name, new: NewPolicy) -> R
 }
 
 // `from` is the applications that a host with the source's labels runs, or that the source ran.
+// One from a network has `networks`, and usually `source`, in place of `source_host`.
 data ConnectionView is Json {
   from: List<Text>,
+  source: Addr? = none,
+  networks: Frozen<List<Text>>? = none,
   protocol: Protocol,
   port: Int,
-  source_host: Text,
+  source_host: Text?,
   target_host: Text,
   last_seen: Moment,
 }
@@ -114,12 +119,13 @@ data TestResult is Json {
 fn test_policy(person: Person, request: Request, name: Name, new: NewPolicy) -> TestResult {
   now = Clock.now()
   database.read(request, state => {
-    (found, moved) = try_policy(state, person.caller.id, person.caller.role, name, new, now)
+    (found, moved, tried) = try_policy(state, person.caller.id, person.caller.role, name, new, now)
     TestResult {
       revision: error.found(state.applications.get(name)).revision,
-      checked: found.checked + moved.checked,
-      cut_off: view_connections(state, found.cut_off, moved.cut_off),
-      never_allowed: view_connections(state, found.never_allowed, moved.never_allowed),
+      checked: found.checked + moved.checked + tried.checked,
+      cut_off: view_connections(state, found.cut_off, moved.cut_off) + view_trials(tried.cut_off),
+      never_allowed: view_connections(state, found.never_allowed, moved.never_allowed)
+        + view_trials(tried.never_allowed),
     }
   })
 }
@@ -159,6 +165,33 @@ fn view_flow(state: State, flow: Flow) -> ConnectionView {
   }
 }
 
+// Of the trials that would differ only in `last_seen`, it lists the latest.
+fn view_trials(tried: [Trial]) -> List<ConnectionView> {
+  var views = List<ConnectionView>()
+  var listed_at = Map<(Addr?, Frozen<List<Text>>, Protocol, Int, Text), Size>()
+  for trial in tried {
+    Trial { source, networks, protocol, port, target } = trial
+    at = listed_at.get_or_insert((source, networks, protocol, port, target.host), views.size)
+    if at < views.size {
+      views[at].last_seen = max(views[at].last_seen, target.last_seen)
+      continue
+    }
+
+    views.push(ConnectionView {
+      from: [],
+      source,
+      networks,
+      protocol,
+      port,
+      source_host: none,
+      target_host: target.host,
+      last_seen: target.last_seen,
+    })
+  }
+
+  views
+}
+
 // Saves the policy in a copy of the state, and compares the two.
 fn try_policy(
   state: State,
@@ -167,12 +200,16 @@ fn try_policy(
   name: Str,
   new: NewPolicy,
   now: Moment,
-) -> (Impact, Moved) {
+) -> (Impact, Moved, Tried) {
   var proposed = copy state
 
   // allow(lost-edit): a test mustn't save the policy.
   _ = save_policy(edit proposed, user_id, role, name, new)
-  (impact.of(state, proposed, name, now), flows.moved(state, proposed, name, now))
+  (
+    impact.of(state, proposed, name, now),
+    flows.moved(state, proposed, name, now),
+    trials.of(state, proposed, name, now),
+  )
 }
 
 // Nothing calls this. It tests a policy and then saves it, to prove that either both are refused,
@@ -190,12 +227,15 @@ pub fn test_foretells_saving(
 
   new = NewPolicy { allow, revision }
   spec before = state
-  tested: (Impact, Moved)? = try_policy(state, user_id, role, name, new, now) catch _ { none }
+  tested: (Impact, Moved, Tried)? = try_policy(state, user_id, role, name, new, now) catch _ {
+    none
+  }
+
   _ = save_policy(edit state, user_id, role, name, new) catch _ {
     return proof_only(tested is none)
   }
 
-  (found, moved) = tested else return proof_only(false)
+  (found, moved, _) = tested else return proof_only(false)
   proof impact.no_flow_is_missed(found.cut_off, moved.cut_off, before, state, name, now)
   proof_only(
     impact.are_cut_off(found.cut_off, before, state, now)

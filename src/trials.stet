@@ -1,0 +1,151 @@
+// What a new policy would do to recent connections from networks.
+import addr { Addr }
+import ./firewall { Protocol }
+import ./names { Labels }
+import ./networks
+import ./parties
+import ./policies
+import ./ranges { Port }
+import ./state { State, expiry }
+import ./visits { Kind, KindKey, Traffic, Visit, Visitor, visitor_key }
+import ./workloads
+
+// A host that accepted a connection, with the applications that it's tried as running.
+pub data Target { host: Text, applications: Frozen<List<Text>>, last_seen: Moment }
+
+// One way of trying a connection. It has no `source` if it stands for the rest of a kind's
+// addresses.
+pub data Trial {
+  source: Addr?,
+  networks: Frozen<List<Text>>,
+  protocol: Protocol,
+  port: Port,
+  target: Target,
+}
+
+// These have the same meanings as in `impact.Impact`.
+pub data Tried { checked: Int = 0, cut_off: List<Trial> = [], never_allowed: List<Trial> = [] }
+
+// Compares two states that differ in the policy of the application `name`.
+pub fn of(current: State, proposed: State, name: Text, now: Moment) -> Tried {
+  var tried = Tried {}, picked = Picked()
+  for row in current.visits.kinds.all() {
+    for trial in trials_of(current, edit picked, row.key(), row.value(), name, now) {
+      tried.checked += 1
+      if is_let_in(proposed, trial) { continue }
+      if is_let_in(current, trial) {
+        tried.cut_off.push(trial)
+      } else {
+        tried.never_allowed.push(trial)
+      }
+    }
+  }
+
+  tried
+}
+
+fn is_let_in(state: State, trial: Trial) -> Bool {
+  trial.target.applications.any(name => {
+    state.applications.read(name, application => application.allow.any(grant => {
+      grant.protocol == trial.protocol
+        and grant.ports.has(trial.port)
+        and grant.network is some(network)
+        and trial.networks.has(network)
+    })) == true
+  })
+}
+
+// The ways to try one kind's recent connections to the application `name`.
+fn trials_of(
+  state: State,
+  edit picked: Picked,
+  key: KindKey,
+  traffic: Traffic,
+  name: Text,
+  now: Moment,
+) -> List<Trial> {
+  kind = traffic.kind
+  replaced = state.visits.earlier.all().under(key).values()
+  earlier = targets_of(state, edit picked, kind, replaced, name, now)
+  var found = List<Trial>()
+  for source in traffic.addresses.map<Addr?>(address => address) + [none] {
+    visitor = state.visits.visitors.get(visitor_key(key, source)) else continue
+    latest = targets_of(state, edit picked, kind, [visitor.latest], name, now)
+    targets = distinct(latest + reached_by(visitor, earlier, now))
+    found.append(trials_from(state, kind, source, targets))
+  }
+
+  found
+}
+
+// Which of its kind's earlier targets a visitor reached isn't stored, so if it reached any, they
+// all count. A needless warning is better than a missed one.
+fn reached_by(visitor: Visitor, earlier: [Target], now: Moment) -> List<Target> {
+  last_seen = visitor.elsewhere_at else return []
+  if expiry(last_seen) <= now { return [] }
+  earlier.map(target => Target { ..target, last_seen: min(target.last_seen, last_seen) })
+}
+
+fn trials_from(state: State, kind: Kind, source: Addr?, targets: [Target]) -> List<Trial> {
+  if targets.is_empty() { return [] }
+  networks_to_try(state, kind, source).flat_map(holders => targets.map(target => {
+    Trial { source, networks: holders, protocol: kind.protocol, port: kind.port, target }
+  }))
+}
+
+fn networks_to_try(state: State, kind: Kind, source: Addr?) -> List<Frozen<List<Text>>> {
+  holders = networks.holding(state, source else return [kind.networks])
+  if holders == kind.networks.value { return [kind.networks] }
+  together = Set.of(holders + kind.networks.value).keys().sorted()
+  if together == holders { [Frozen.of(holders)] } else { [Frozen.of(holders), Frozen.of(together)] }
+}
+
+// ## Following a target
+
+// The applications that each set of labels picks, as far as that's been looked up.
+type Picked = Map<Frozen<Labels>, Frozen<List<Text>>>
+
+// The targets of the recent visits that run the application `name`, starting with the latest.
+fn targets_of(
+  state: State,
+  edit picked: Picked,
+  kind: Kind,
+  given: [Visit],
+  name: Text,
+  now: Moment,
+) -> List<Target> {
+  recent =
+    given.filter(visit => now < expiry(visit.last_seen)).sorted_by(visit => now - visit.last_seen)
+  var found = List<Target>()
+  for visit in recent { found.append(follow(state, edit picked, kind, visit)) }
+  distinct(found).filter(target => target.applications.has(name))
+}
+
+// A host counts with its labels then, with any that it has had since, and with its workload then.
+fn follow(state: State, edit picked: Picked, kind: Kind, visit: Visit) -> List<Target> {
+  var lists = List<Frozen<List<Text>>>()
+  for labels in [kind.target_labels] + parties.labels_since(state, visit.target, visit.last_seen) {
+    lists.push(
+      picked.get_or_insert_by(labels, () => Frozen.of(policies.applications_of(state, labels)))
+    )
+  }
+
+  lists.push(workloads.applications_in(state, visit.workload))
+  lists.map(applications => Target {
+    host: visit.target.name,
+    applications,
+    last_seen: visit.last_seen,
+  })
+}
+
+// The first host stands for any others that run the same applications.
+fn distinct(targets: [Target]) -> List<Target> {
+  var found = List<Target>(), known = Set<Frozen<List<Text>>>()
+  for target in targets {
+    if known.has(target.applications) { continue }
+    known.add(target.applications)
+    found.push(target)
+  }
+
+  found
+}
