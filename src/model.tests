@@ -3,19 +3,21 @@
 import json
 import server/scenarios { as_user, day, move_clock }
 import ./firewall { Protocol, Rule }
-import ./scenes { Machine, admin, enroll, policy, report, rules_at, with_server }
+import ./scenes { Machine, admin, enroll, policy, put_network, report, rules_at, with_server }
 
 type HostId = Int where 0 <= it <= 3
 type App = Int where 0 <= it <= 2
+type Net = Int where 0 <= it <= 2
 type SmallPort = Int where 1 <= it <= 3
 
 // Each family's addresses are consecutive, and carry from one part into the next.
 const addresses: List<Text> = [
   "10.0.0.254", "10.0.0.255", "10.0.1.0", "10.0.1.1",
-  "fd00::ffff:ffff:ffff:ffff", "fd00:0:0:1::", "fd00:0:0:1::1",
+  "fd00::ffff:ffff:ffff:ffff", "fd00:0:0:1::", "fd00:0:0:1::1", "fd00:0:0:1::2",
 ]
 
-type Place = Int where 0 <= it <= 6  // in `addresses`
+type Place = Int where 0 <= it <= 7  // in `addresses`
+type PlaceBits = Int where 0 <= it <= 255
 
 // A set of labels has a bit for each.
 type LabelBits = Int where 0 <= it <= 7
@@ -30,6 +32,7 @@ fn label_names(bits: Int) -> List<Text> {
   names
 }
 
+// In an application's `openings`, `from` is a network.
 data Wish { from: App, protocol: Protocol, one_end: SmallPort, other_end: SmallPort }
 
 fn Wish.first(self) -> Int { min(@one_end, @other_end) }
@@ -48,6 +51,9 @@ type Step =
   | remove(App)
   | set_policy(App, Wish, Wish)
   | clear_policy(App)
+  | open(App, Wish, Wish)
+  | save_network(Net, PlaceBits, spares_hosts: Bool)
+  | remove_network(Net)
   | connect(HostId, Place, Protocol, SmallPort)
   | usual_traffic
   | wait_four_days
@@ -68,7 +74,7 @@ data ModelHost {
 // A check-in that's still on its way, and whose agent has given up on it.
 data HeldUp { id: Int, sender: Machine, wanted: List<Int>, is_revoked: Bool = false }
 
-data ModelApp { selector: Int, wishes: List<Wish> = [] }
+data ModelApp { selector: Int, wishes: List<Wish> = [], openings: List<Wish> = [] }
 
 // A kind of connection, by the labels at each end.
 data Kind { from: Int, to: Int, protocol: Protocol, port: Int }
@@ -82,10 +88,25 @@ data Between { from: List<Int>, to: List<Int>, protocol: Protocol, port: Int }
 
 data Seen { kind: Kind, source: End, target: End, day: Int, as_reported: Between }
 
+// A connection from a network. `labels` are all that its target has had since, starting with those
+// that it had then, and `ran` is what it ran then.
+data Visit {
+  place: Int,
+  networks: List<Int>,
+  protocol: Protocol,
+  port: Int,
+  target: Party,
+  labels: List<Int>,
+  ran: List<Int>,
+  day: Int,
+}
+
 data Model {
   hosts: List<ModelHost>,
   apps: List<ModelApp?>,
   seen: List<Seen> = [],  // every connection that was ever reported
+  visits: List<Visit> = [],
+  networks: List<List<Int>> = [[], [], []],  // One that has no places doesn't exist.
   held_up: List<HeldUp> = [],
   today: Int = 0,
 }
@@ -128,9 +149,29 @@ fn Model.allowed_from(self, source: ModelHost, target: ModelHost) -> Packets {
   packets
 }
 
+fn Model.holders(self, place: Int) -> List<Int> { [0, 1, 2].filter(id => @networks[id].has(place)) }
+
+fn Model.is_open(self, networks: [Int], apps: [Int], protocol: Protocol, port: Int) -> Bool {
+  apps.any(id => {
+    @apps[id] is some(app) and app.openings.any(wish => {
+      networks.has(wish.from) and wish.protocol == protocol and wish.first() <= port <= wish.last()
+    })
+  })
+}
+
 fn Model.allowed_to(self, target: ModelHost) -> Packets {
   var packets = Packets()
   for source in @hosts { packets.add_all(@allowed_from(source, target)) }
+  for place in 0..addresses.size {
+    for protocol in Protocol.all {
+      for port in 1..=3 {
+        if @is_open(@holders(place), @apps_of(target.labels), protocol, port) {
+          packets.add((place, protocol, port))
+        }
+      }
+    }
+  }
+
   packets
 }
 
@@ -168,7 +209,10 @@ fn new_machine(id: Int) -> Machine {
 
 fn Model.believe(edit self, id: Int, sender: Machine, wanted: List<Int>) {
   @hosts[id].held = []
-  @hosts[id].held = wanted.filter(place => not @hosts.any(host => host.held.has(place)))
+  @hosts[id].held = wanted.filter(place => {
+    @holders(place).is_empty() and not @hosts.any(host => host.held.has(place))
+  })
+
   @hosts[id].is_contested = @hosts[id].held != wanted
   @hosts[id].confirmed = admitted(sender.installed).intersection(@allowed_to(@hosts[id]))
   @hosts[id].sequence = sender.sequence
@@ -208,8 +252,10 @@ data Warning is json.Json {
   from: List<Text>,
   protocol: Protocol,
   port: Int,
-  source_host: Text,
+  source_host: Text = "",
   target_host: Text,
+  source: Text = "",
+  networks: List<Text> = [],
 }
 
 fn Between.warning(self, source: Int, target: Int) -> Warning {
@@ -230,6 +276,10 @@ fn Model.relabel(edit self, id: Int, labels: Int) {
   for edit seen in @seen {
     if seen.source.party == party { seen.source.labels.push(labels) }
     if seen.target.party == party { seen.target.labels.push(labels) }
+  }
+
+  for edit visit in @visits {
+    if visit.target == party { visit.labels.push(labels) }
   }
 }
 
@@ -287,26 +337,95 @@ fn Model.by_applications(self) -> List<(Between, Set<Warning>)> {
   found.entry_list().map(entry => (entry.key, entry.value))
 }
 
+fn Visit.is_like(self, other: Visit) -> Bool {
+  (@labels[0], @protocol, @port) == (other.labels[0], other.protocol, other.port)
+    and @networks == other.networks
+}
+
+fn Model.visit(edit self, id: Int, place: Int, protocol: Protocol, port: Int) {
+  (networks, labels) = (@holders(place), @hosts[id].labels)
+  if networks.is_empty() { return }
+  (target, ran) = (@party(id), @apps_of(labels))
+  new = Visit { place, networks, protocol, port, target, labels: [labels], ran, day: @today }
+  for edit visit in @visits {
+    if visit.is_like(new) and visit.place == place and visit.target == target {
+      visit.labels = [labels]
+    }
+  }
+
+  @visits.push(new)
+}
+
+// One way of trying a visit, and the warning that it would give.
+data Trial { networks: List<Int>, apps: List<Int>, warning: Warning }
+
+// Tries the source of one visit with the target of another.
+fn Model.trials(self, from: Visit, to: Visit) -> List<Trial> {
+  now = @holders(from.place)
+  together = [0, 1, 2].filter(id => now.has(id) or from.networks.has(id))
+  ways = to.labels.map(labels => @apps_of(labels)) + [to.ran]
+  [now, together].flat_map(networks => ways.map(apps => {
+    warning = Warning {
+      from: [],
+      protocol: from.protocol,
+      port: from.port,
+      target_host: "h{to.target.id}",
+      source: addresses[from.place],
+      networks: networks.map(id => "n{id}"),
+    }
+
+    Trial { networks, apps, warning }
+  }))
+}
+
+// Each recent visit has its warnings in the list, though they may name another host that runs the
+// same applications. Any other warning pairs the source and the target of two visits of one kind.
+fn expect_visits(listed: Str, model: Model, belongs: fn(Trial) -> Bool) {
+  warnings = json.decode<List<Warning>>(listed).filter(warning => warning.source != "")
+  expect Set.of(warnings).size == warnings.size
+
+  recent = model.visits.filter(visit => model.today - visit.day < 7)
+  possible = recent
+    .flat_map(a => recent.filter(b => a.is_like(b)).flat_map(b => model.trials(a, b)))
+    .filter(trial => belongs(trial) and warnings.has(trial.warning))
+  expect Set.of(warnings) == Set.of(possible.map(trial => trial.warning))
+  for needed in recent.flat_map(visit => model.trials(visit, visit)).filter(belongs) {
+    expect possible.any(trial => {
+      trial.apps == needed.apps
+        and Warning { ..trial.warning, target_host: needed.warning.target_host } == needed.warning
+    })
+  }
+}
+
+fn Model.lets_in(self, trial: Trial) -> Bool {
+  @is_open(trial.networks, trial.apps, trial.warning.protocol, trial.warning.port)
+}
+
 // Each of these connections has a warning in the list, and there are no others.
 fn expect_warnings(listed: Str, connections: [Set<Warning>]) {
-  warnings = Set.of(json.decode<List<Warning>>(listed))
+  warnings = Set.of(json.decode<List<Warning>>(listed).filter(warning => warning.source == ""))
   for choices in connections { expect warnings.has_any(choices) }
   for warning in warnings { expect connections.any(choices => choices.has(warning)) }
 }
 
-fn policy_of(wishes: [Wish]) -> Text {
-  policy(wishes.map(wish => "a{wish.from} {wish.protocol.name} {wish.first()}-{wish.last()}"))
+fn Wish.words(self) -> Text { "{@from} {@protocol.name} {@first()}-{@last()}" }
+
+fn policy_of(wishes: [Wish], openings: [Wish]) -> Text {
+  policy(
+    wishes.map<Text>(wish => "a{wish.words()}") + openings.map<Text>(wish => "@n{wish.words()}")
+  )
 }
 
 // Returns the status that saving the policy should get too.
-fn test_policy(model: Model, id: Int, wishes: List<Wish>) -> Int {
-  reply = admin().post("/applications/a{id}/policy/test", policy_of(wishes))
+fn test_policy(model: Model, id: Int, wishes: List<Wish>, openings: List<Wish>) -> Int {
+  reply = admin().post("/applications/a{id}/policy/test", policy_of(wishes, openings))
   is_known = wishes.all(wish => model.apps[wish.from] is not none)
+    and openings.all(wish => not model.networks[wish.from].is_empty())
   expect reply.status() == if model.apps[id] is none { 404 } else if is_known { 200 } else { 400 }
   if reply.status() != 200 { return reply.status() }
 
   var after = copy model, cut_off = List<Set<Warning>>(), never_allowed = List<Set<Warning>>()
-  if edit after.apps[id] is some(app) { app.wishes = wishes }
+  after.apps[id] = model.apps[id].map(app => ModelApp { ..app, wishes, openings })
   for (between, warnings) in model.by_labels() + model.by_applications() {
     if after.allows(between) { continue }
     if model.allows(between) {
@@ -318,14 +437,22 @@ fn test_policy(model: Model, id: Int, wishes: List<Wish>) -> Int {
 
   expect_warnings(reply.json_at("cut_off"), cut_off)
   expect_warnings(reply.json_at("never_allowed"), never_allowed)
+  expect_visits(reply.json_at("cut_off"), model, trial => {
+    model.lets_in(trial) and not after.lets_in(trial)
+  })
+
+  expect_visits(reply.json_at("never_allowed"), model, trial => {
+    trial.apps.has(id) and not model.lets_in(trial) and not after.lets_in(trial)
+  })
+
   200
 }
 
-fn set_policy(edit model: Model, id: Int, wishes: List<Wish>) {
-  status = test_policy(model, id, wishes)
-  expect admin().put("/applications/a{id}/policy", policy_of(wishes)).status() == status
+fn set_policy(edit model: Model, id: Int, wishes: List<Wish>, openings: List<Wish>) {
+  status = test_policy(model, id, wishes, openings)
+  expect admin().put("/applications/a{id}/policy", policy_of(wishes, openings)).status() == status
   if status != 200 { return }
-  if edit model.apps[id] is some(app) { app.wishes = wishes }
+  model.apps[id] = model.apps[id].map(app => ModelApp { ..app, wishes, openings })
 }
 
 fn remove_application(edit model: Model, id: Int) {
@@ -336,6 +463,29 @@ fn remove_application(edit model: Model, id: Int) {
   expect admin().delete("/applications/a{id}").status()
     == if model.apps[id] is none { 404 } else if is_named { 409 } else { 204 }
   if not is_named { model.apps[id] = none }
+}
+
+fn save_network(edit model: Model, id: Int, bits: Int, spares_hosts: Bool) {
+  given = [0, 1, 2, 3, 4, 5, 6, 7].filter(place => (bits & (1 << place)) != 0)
+  held = model.hosts.flat_map(host => host.held)
+  except: List<Int> = if spares_hosts { held } else { [] }
+  left = given.filter(place => not except.has(place))
+  reply = put_network("n{id}", given.map(at => addresses[at]), except.map(at => addresses[at]))
+  if left.is_empty() {
+    expect reply.status() == 400
+  } else if left.any(place => held.has(place)) {
+    expect reply.text_at("error") == "address_in_use"
+  } else {
+    expect reply.status() == if model.networks[id].is_empty() { 201 } else { 200 }
+    model.networks[id] = left
+  }
+}
+
+fn remove_network(edit model: Model, id: Int) {
+  is_named = model.apps.any(each => each is some(app) and app.openings.any(wish => wish.from == id))
+  expect admin().delete("/networks/n{id}").status()
+    == if model.networks[id].is_empty() { 404 } else if is_named { 409 } else { 204 }
+  if not is_named { model.networks[id] = [] }
 }
 
 fn take_step(edit model: Model, edit machines: List<Machine>, step: Step) {
@@ -384,11 +534,15 @@ fn take_step(edit model: Model, edit machines: List<Machine>, step: Step) {
       model.apps[id] = ModelApp { selector, wishes: model.apps[id]?.wishes else [] }
     }
     :remove(id) => remove_application(edit model, id)
-    :set_policy(id, a, b) => set_policy(edit model, id, [a, b])
-    :clear_policy(id) => set_policy(edit model, id, [])
+    :set_policy(id, a, b) => set_policy(edit model, id, [a, b], model.apps[id]?.openings else [])
+    :clear_policy(id) => set_policy(edit model, id, [], [])
+    :open(id, a, b) => set_policy(edit model, id, model.apps[id]?.wishes else [], [a, b])
+    :save_network(id, bits, spares_hosts) => save_network(edit model, id, bits, spares_hosts)
+    :remove_network(id) => remove_network(edit model, id)
     :connect(id, place, protocol, port) => {
       expect machines[id].accept(addresses[place], port, protocol).status() == 200
-      source = model.hosts.find_where(host => host.held.has(place)) else return
+      source = model.hosts.find_where(host => host.held.has(place))
+        else return model.visit(id, place, protocol, port)
       kind = Kind { from: model.hosts[source].labels, to: model.hosts[id].labels, protocol, port }
       model.connect(kind, source, id)
     }
@@ -409,7 +563,7 @@ fn compare(model: Model) {
     expect json.parse(status.body).at("sequence").opt_int() == host.sequence
   }
 
-  for id in 0..3 { _ = test_policy(model, id, []) }
+  for id in 0..3 { _ = test_policy(model, id, [], []) }
 }
 
 // How much each application's test looks at, and how much it lists.
@@ -434,10 +588,13 @@ const usual_connections: List<Step> = [
   :connect(2, 0, :tcp, 2),
   :connect(2, 5, :tcp, 2),
   :connect(3, 4, :udp, 1),
+  :connect(0, 6, :tcp, 2),
+  :connect(1, 6, :tcp, 2),
+  :connect(3, 7, :tcp, 1),
 ]
 
 // Each run starts with a fleet that's already at work. h0 and h1 run a0, h2 runs a1, and h3 runs
-// all three, since a2 takes two labels.
+// all three, since a2 takes two labels. Two networks overlap, and may both reach a0.
 fn opening_steps() -> List<Step> {
   low = Wish { from: 0, protocol: :tcp, one_end: 1, other_end: 2 }
   high = Wish { from: 1, protocol: :tcp, one_end: 2, other_end: 3 }
@@ -451,6 +608,9 @@ fn opening_steps() -> List<Step> {
     :label(3, 3),
     :set_policy(1, low, high),
     :set_policy(2, Wish { ..low, protocol: :udp }, Wish { ..high, from: 2 }),
+    :save_network(0, 0b1100_0000, false),
+    :save_network(1, 0b0100_0000, false),
+    :open(0, low, high),
     :move(0, 0, 4),
     :move(1, 1, 5),
     :move(2, 3, 3),
