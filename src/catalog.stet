@@ -1,6 +1,6 @@
 // Finds the applications of many hosts at once, without trying every application on each of them.
-import ./names { Label }
-import ./policies { picks }
+import ./names { Label, Labels }
+import ./policies { picks, runs }
 import ./state { Selector, State }
 
 data Entry { name: Text, selector: Selector }
@@ -57,19 +57,55 @@ pub fn Catalog.used(self, labels: [Label]) -> List<Label> {
 
 // Gives the same list as `policies.applications_of`.
 pub fn Catalog.applications_of(self, labels: [Label]) -> List<Text> {
-  claim every name: Text {
-    result.has(name) == any label in labels {
-      @filed.get(label) is some(entries)
-        and any entry in entries { entry.name == name and picks(entry.selector, labels) }
-    }
-  }
+  claim every name: Text { result.has(name) == @finds(labels, labels, name) }
 
   var found = Set<Text>()
-  for label in labels {
-    for entry in @filed.get(label) else continue {
+  for at, label in labels {
+    invariant every name: Text { found.has(name) == @finds(labels[..at], labels, name) }
+
+    entries = @filed.get(label) else continue
+    spec before = found
+    for count, entry in entries {
+      invariant every name: Text {
+        found.has(name) == (before.has(name) or is_picked(entries[..count], labels, name))
+      }
+
       if picks(entry.selector, labels) { found.add(entry.name) }
     }
   }
 
   found.keys().sorted()
+}
+
+// Whether the application is filed under one of `under`, and picks a host with these labels.
+pub spec fn Catalog.finds(self, under: [Label], labels: [Label], name: Text) -> Bool {
+  any label in under {
+    @filed.get(label) is some(entries) and is_picked(entries, labels, name)
+  }
+}
+
+spec fn is_picked(entries: [Entry], labels: [Label], name: Text) -> Bool {
+  any entry in entries { entry.name == name and picks(entry.selector, labels) }
+}
+
+// The labels that a host uses pick the same applications as all of its labels, and the catalog
+// finds just those.
+pub proof fn Catalog.is_exact(self, state: State, among: Set<Label>, labels: Labels) {
+  require @is_for(state, among) and every label in labels { among.has(label) }
+
+  spec used = @used(labels)
+  claim every name: Text {
+    if state.applications.row(name) is some(application) {
+      runs(used, application) == runs(labels, application)
+    }
+  } by {
+    prove @covers(state, among, name)
+  }
+
+  claim every name: Text {
+    @finds(used, used, name)
+      == (state.applications.row(name) is some(application) and runs(used, application))
+  } by {
+    prove @covers(state, among, name)
+  }
 }

@@ -42,11 +42,13 @@ pub fn save_all(
     invariant every done, number in numbers { describes(state, number, done) }
     invariant every done in distinct[..at] { numbers.has(done) }
 
+    proof catalog.is_exact(old state, among, labels)
     used = catalog.used(labels)
-    numbers[labels] = saved.get_or_insert_by(
-      used,
-      () => save(edit state, Frozen.of(catalog.applications_of(used)), now),
-    )
+    number = saved.get(used) else save(edit state, Frozen.of(catalog.applications_of(used)), now)
+    prove describes(state, number, used)
+    prove describes(state, number, labels)
+    saved[used] = number
+    numbers[labels] = number
   }
 
   numbers
