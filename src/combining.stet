@@ -132,6 +132,8 @@ pub fn Allowed.of_layers(layers: [Layer]) -> Allowed {
 
   if layers.size > 1 {
     half = layers.size / 2
+
+    // allow(may-not-terminate): each call has half as many layers.
     return Allowed.of_layers(layers[..half]).union(Allowed.of_layers(layers[half..]))
   }
 
@@ -156,6 +158,16 @@ pub fn Allowed.union(take self, take other: Allowed) -> Allowed {
         == ((old self).has(packet) or (old other).has(packet))
     }
 
+    invariant every i in 0..runs.size {
+      every j in i + 1..runs.size {
+        position(runs[j].sources.last) < position(runs[i].sources.first)
+      }
+    }
+
+    invariant every done in runs {
+      @is_below(done.sources.first) and other.is_below(done.sources.first)
+    }
+
     top = match (@runs.last(), other.runs.last()) {
       (some(a), some(b)) => top_of(a, b, edit unions)
       (some(only), none) | (none, some(only)) => only
@@ -173,14 +185,37 @@ pub fn Allowed.union(take self, take other: Allowed) -> Allowed {
 
 // Returns the highest addresses in either run, for as far down as they may reach the same services.
 fn top_of(a: Run, b: Run, edit unions: ServiceUnions) -> Run {
+  claim result.sources.last == a.sources.last or result.sources.last == b.sources.last
+  claim position(a.sources.first) <= position(result.sources.first)
+  claim position(b.sources.first) <= position(result.sources.first)
+  claim every packet: Packet {
+    result.has(packet)
+      == (position(result.sources.first) <= position(packet.source)
+        and (a.has(packet) or b.has(packet)))
+  }
+
   if a.sources.above(b.sources.last) is some(sources) { return Run { ..a, sources } }
   if b.sources.above(a.sources.last) is some(sources) { return Run { ..b, sources } }
   sources = if is_at_most(a.sources.first, b.sources.first) { b.sources } else { a.sources }
   Run { sources, services: unions.get(a.services, b.services) }
 }
 
+spec fn Allowed.is_below(self, limit: Addr) -> Bool {
+  every run in @runs { position(run.sources.last) < position(limit) }
+}
+
 // This cuts only the last run.
 fn Allowed.keep_below(edit self, limit: Addr) {
+  proved require if @runs.last() is some(run) { position(run.sources.first) <= position(limit) }
+  claim @is_below(limit)
+  claim every packet: Packet {
+    (old self).has(packet)
+      == (@has(packet)
+        or (position(limit) <= position(packet.source)
+          and (old @runs).last() is some(run)
+          and run.has(packet)))
+  }
+
   run = @runs.pop() else return
   if run.sources.below(limit) is some(sources) { @runs.push(Run { ..run, sources }) }
 }

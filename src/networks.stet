@@ -6,7 +6,7 @@ import server/http { Request, Response }
 import server/verbs { Verbs }
 import ./access { Admin, Person }
 import ./address_sets { AddressSet, in_ranges }
-import ./blocks
+import ./blocks { Block }
 import ./names { Name }
 import ./paging { Page, Wanted }
 import ./ranges { Addresses }
@@ -98,13 +98,23 @@ pub fn holding(state: State, address: Addr) -> List<Text> {
 
   if state.networks.size() == 0 { return [] }
   var nearby = Set<Text>()
-  for block in blocks.around(address) {
+  around = blocks.around(address)
+  for at, block in around {
+    invariant every name: Text {
+      if around[..at].any(done => is_filed_under(state, name, done)) { nearby.has(name) }
+    }
+
     nearby.extend(state.networks.all_with_key(it => it.block, block).keys())
   }
 
   nearby.keys()
     .filter(name => state.networks.read(name, network => network.addresses.has(address)) == true)
     .sorted()
+}
+
+spec fn is_filed_under(state: State, name: Str, block: Block) -> Bool {
+  state.networks.row(name) is some(network)
+    and any range in network.addresses.ranges { blocks.holding(range) == block }
 }
 
 spec fn takes_from(state: State, network: Network, name: Str) -> Bool {

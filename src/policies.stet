@@ -302,17 +302,50 @@ fn allowed_from_networks(state: State, allow: [Grant]) -> Allowed {
     result.has(packet) == any grant in allow { opens_to(state, grant, packet) }
   }
 
-  by_network = allow.filter(grant => grant.network is not none).group_by(grant => grant.network)
-  Allowed.of_layers(by_network.filter_map((name, given) => layer_of(state, try name, given)))
+  var layers = List<Layer>()
+  by_network = allow.group_by(grant => grant.network)
+  for network, given in by_network {
+    invariant every packet: Packet {
+      (any layer in layers { layer.has(packet) }) == any grant in allow {
+        not _rest.has(grant.network) and opens_to(state, grant, packet)
+      }
+    }
+
+    prove every grant: Grant {
+      given.has(grant) == (allow.has(grant) and grant.network == network)
+    }
+
+    if network is some(name) { layers.push(layer_of(state, name, given)) }
+  }
+
+  Allowed.of_layers(layers)
 }
 
 fn layer_of(state: State, name: Str, allow: [Grant]) -> Layer {
+  claim every packet: Packet {
+    result.has(packet)
+      == (networks.holds(state, name, packet.source) and any grant in allow {
+        grant.protocol == packet.protocol and grant.ports.first <= packet.port <= grant.ports.last
+      })
+  }
+
   network = state.networks.get(name) else panic("a policy names only networks that exist")
   services = allow.map(grant => Service { protocol: grant.protocol, ports: grant.ports })
   Layer { sources: network.addresses, services: Frozen.of(combining.join_ports(services)) }
 }
 
 fn allowed_by(state: State, allow: [Grant]) -> Allowed {
+  claim every packet: Packet {
+    result.has(packet)
+      == ((any grant in allow { opens_to(state, grant, packet) }) or any name: Text {
+        state.hosts.row(name) is some(host)
+          and host.addresses.has(packet.source)
+          and any grant in allow {
+            lets_in(state, grant, host.labels, packet.protocol, packet.port)
+          }
+      })
+  }
+
   allowed_from_hosts(state, permits_in(state, allow)).union(allowed_from_networks(state, allow))
 }
 
@@ -320,7 +353,18 @@ fn allowed_by(state: State, allow: [Grant]) -> Allowed {
 pub fn allowed_to(state: State, target: [Label]) -> Allowed {
   claim every packet: Packet { result.has(packet) == should_admit(state, target, packet) }
 
-  allowed_by(state, policies_of(state, target))
+  allow = policies_of(state, target)
+  prove every packet: Packet {
+    allows_from_network(state, target, packet)
+      == any grant in allow { opens_to(state, grant, packet) }
+  }
+
+  prove every source: Labels, protocol: Protocol, port: Port {
+    allows(state, source, target, protocol, port)
+      == any grant in allow { lets_in(state, grant, source, protocol, port) }
+  }
+
+  allowed_by(state, allow)
 }
 
 // ## A host's rules
