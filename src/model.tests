@@ -531,7 +531,7 @@ fn take_step(edit model: Model, edit machines: List<Machine>, step: Step) {
       body = json.object().put("labels", label_names(selector)).put("owners", List<Text>()).finish()
       expect admin().put("/applications/a{id}", body).status()
         == if model.apps[id] is none { 201 } else { 200 }
-      model.apps[id] = ModelApp { selector, wishes: model.apps[id]?.wishes else [] }
+      model.apps[id] = ModelApp { ..(model.apps[id] else ModelApp { selector }), selector }
     }
     :remove(id) => remove_application(edit model, id)
     :set_policy(id, a, b) => set_policy(edit model, id, [a, b], model.apps[id]?.openings else [])
