@@ -88,9 +88,12 @@
 - Connections from networks are one kind if they have the same target labels, protocol, port and
   networks when reported. Its latest addresses go by the order within a report too, and one that's
   reported again becomes the latest. The rest count until a week after the last of them was reported.
-- Each of a kind's addresses is tried with the later labels of each of its targets, and with the
-  applications that accepted that address. `checked` counts its two tries as one if they're as from
-  the same networks. Of entries that differ only in `last_seen`, the latest is listed.
+- An address from a network is tried with the host that accepted it last, by that host's labels then
+  and since, and by the applications that it ran. If other hosts or applications accepted it that week
+  too, it's tried with all that have lost an address of its kind to another, so a warning may name a
+  host that it never reached. Those are followed from when they last accepted that kind.
+- `checked` counts an address's two tries as one if they're as from the same networks. Of its entries
+  that differ only in `last_seen`, the latest is listed.
 - A host may have 32 labels and 256 addresses, and an application 32 labels, 100 owners and 1,000
   grants. A report may have 5,000 connections, and hosts with the same labels 100,000 kinds in all.
   Those may name 1,000,000 hosts besides their latest two, counting a host once for each kind.

@@ -378,6 +378,15 @@ fn Model.trials(self, from: Visit, to: Visit) -> List<Trial> {
   }))
 }
 
+// Once its address has gone elsewhere, a visit's host is followed from when that last accepted its
+// kind, as it is for a connection from a host.
+fn followed(visit: Visit, recent: [Visit]) -> Visit {
+  alike = recent.filter(other => other.is_like(visit))
+  if alike.last_where(other => other.place == visit.place) == visit { return visit }
+  last = alike.last_where(other => other.target == visit.target) else panic("it's one of them")
+  Visit { ..visit, labels: last.labels }
+}
+
 // Each recent visit has its warnings in the list, though they may name another host that runs the
 // same applications. Any other warning pairs the source and the target of two visits of one kind.
 fn expect_visits(listed: Str, model: Model, belongs: fn(Trial) -> Bool) {
@@ -389,7 +398,8 @@ fn expect_visits(listed: Str, model: Model, belongs: fn(Trial) -> Bool) {
     .flat_map(a => recent.filter(b => a.is_like(b)).flat_map(b => model.trials(a, b)))
     .filter(trial => belongs(trial) and warnings.has(trial.warning))
   expect Set.of(warnings) == Set.of(possible.map(trial => trial.warning))
-  for needed in recent.flat_map(visit => model.trials(visit, visit)).filter(belongs) {
+  own = recent.flat_map(visit => model.trials(visit, followed(visit, recent)))
+  for needed in own.filter(belongs) {
     expect possible.any(trial => {
       trial.apps == needed.apps
         and Warning { ..trial.warning, target_host: needed.warning.target_host } == needed.warning

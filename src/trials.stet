@@ -7,7 +7,7 @@ import ./parties
 import ./policies
 import ./ranges { Port }
 import ./state { State, expiry }
-import ./visits { Kind, KindKey, Traffic, Visit, Visitor, visitor_key }
+import ./visits { Kind, KindKey, Reached, Traffic, Visit, Visitor, visitor_key }
 import ./workloads
 
 // A host that accepted a connection, with the applications that it's tried as running.
@@ -65,12 +65,12 @@ fn trials_of(
   now: Moment,
 ) -> List<Trial> {
   kind = traffic.kind
-  replaced = state.visits.earlier.all().under(key).values()
-  earlier = targets_of(state, edit picked, kind, replaced, name, now)
+  earlier = targets_of(state, edit picked, kind, state.visits.replaced(key), name, now)
   var found = List<Trial>()
   for source in traffic.addresses.map<Addr?>(address => address) + [none] {
     visitor = state.visits.visitors.get(visitor_key(key, source)) else continue
-    latest = targets_of(state, edit picked, kind, [visitor.latest], name, now)
+    reached = Reached { hosts: [visitor.latest], workloads: [visitor.latest] }
+    latest = targets_of(state, edit picked, kind, reached, name, now)
     targets = distinct(latest + reached_by(visitor, earlier, now))
     found.append(trials_from(state, kind, source, targets))
   }
@@ -105,37 +105,37 @@ fn networks_to_try(state: State, kind: Kind, source: Addr?) -> List<Frozen<List<
 // The applications that each set of labels picks, as far as that's been looked up.
 type Picked = Map<Frozen<Labels>, Frozen<List<Text>>>
 
-// The targets of the recent visits that run the application `name`, starting with the latest.
+// The recent targets that run the application `name`, starting with the latest. A host counts with
+// its labels then, with any that it has had since, and with its workload then.
 fn targets_of(
   state: State,
   edit picked: Picked,
   kind: Kind,
-  given: [Visit],
+  reached: Reached,
   name: Text,
   now: Moment,
 ) -> List<Target> {
-  recent =
-    given.filter(visit => now < expiry(visit.last_seen)).sorted_by(visit => now - visit.last_seen)
   var found = List<Target>()
-  for visit in recent { found.append(follow(state, edit picked, kind, visit)) }
+  for visit in reached.hosts {
+    had = [kind.target_labels] + parties.labels_since(state, visit.target, visit.last_seen)
+    for labels in had {
+      applications =
+        picked.get_or_insert_by(labels, () => Frozen.of(policies.applications_of(state, labels)))
+      found.push(running(visit, applications))
+    }
+  }
+
+  for visit in reached.workloads {
+    found.push(running(visit, workloads.applications_in(state, visit.workload)))
+  }
+
+  found.retain(target => now < expiry(target.last_seen))
+  found.sort_by(target => now - target.last_seen)
   distinct(found).filter(target => target.applications.has(name))
 }
 
-// A host counts with its labels then, with any that it has had since, and with its workload then.
-fn follow(state: State, edit picked: Picked, kind: Kind, visit: Visit) -> List<Target> {
-  var lists = List<Frozen<List<Text>>>()
-  for labels in [kind.target_labels] + parties.labels_since(state, visit.target, visit.last_seen) {
-    lists.push(
-      picked.get_or_insert_by(labels, () => Frozen.of(policies.applications_of(state, labels)))
-    )
-  }
-
-  lists.push(workloads.applications_in(state, visit.workload))
-  lists.map(applications => Target {
-    host: visit.target.name,
-    applications,
-    last_seen: visit.last_seen,
-  })
+fn running(visit: Visit, applications: Frozen<List<Text>>) -> Target {
+  Target { host: visit.target.name, applications, last_seen: visit.last_seen }
 }
 
 // The first host stands for any others that run the same applications.

@@ -109,6 +109,23 @@ test "a host is followed to its new labels after others have taken its traffic" 
   })
 }
 
+test "labels that a host gave up before it last accepted a connection don't count" {
+  with_visits(web1 => {
+    web2 = boot("web2", ["web"], ["10.0.0.5"])
+    define("api")
+    for label in ["api", "web"] { relabel("web1", label) }
+    if each(true, false) {
+      _ = admin().put("/applications/cache", `{"labels":["web"],"owners":[]}`)
+    }
+
+    move_clock(1m)
+    _ = web2.accept_all(["192.0.2.7", "8.8.8.8"], 22)
+    expect listed("never_allowed", application: "api").size == 2
+    _ = web1.accept_all(["192.0.2.7", "8.8.8.8"], 22)
+    expect listed("never_allowed", application: "api").is_empty()
+  })
+}
+
 test "an entry isn't repeated, though its address is in two kinds" {
   with_visits(web1 => {
     _ = put_network("desk", ["192.0.2.7"])

@@ -91,6 +91,9 @@ pub fn Visits.remember(edit self, key: KindKey, kind: Kind, address: Addr, visit
   if addresses.size == max_addresses { @add_to_rest(key, addresses.remove(0)) }
   addresses.push(address)
   @add(key, address, Visitor { latest: visit, elsewhere_at: none })
+
+  // A host is followed from when it last accepted this kind of connection.
+  if @earlier.has(host_key(key, visit)) { @keep_earlier(host_key(key, visit), visit) }
   @kinds.put(key, Traffic { kind, addresses, last_seen: max(before.last_seen, visit.last_seen) })
 }
 
@@ -122,6 +125,16 @@ fn Visits.add(edit self, key: KindKey, source: Addr?, new: Visitor) {
 fn Visits.keep_earlier(edit self, key: EarlierKey, visit: Visit) {
   if @earlier.get(key) is some(known) and visit.last_seen <= known.last_seen { return }
   @earlier.put(key, visit)
+}
+
+// The visits that stand for the hosts and the workloads that accepted a connection.
+pub data Reached { hosts: List<Visit>, workloads: List<Visit> }
+
+pub fn Visits.replaced(self, key: KindKey) -> Reached {
+  Reached {
+    hosts: @earlier.all().under((key.0, key.1, key.2, key.3, "host")).values(),
+    workloads: @earlier.all().under((key.0, key.1, key.2, key.3, "workload")).values(),
+  }
 }
 
 fn later_of(a: Moment?, b: Moment?) -> Moment? { max(a else return b, b else return a) }
