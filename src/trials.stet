@@ -115,10 +115,12 @@ fn targets_of(
   name: Text,
   now: Moment,
 ) -> List<Target> {
+  selector = state.applications.get(name)?.labels else panic("the caller has found it")
   var found = List<Target>()
   for visit in reached.hosts {
     had = [kind.target_labels] + parties.labels_since(state, visit.target, visit.last_seen)
     for labels in had {
+      if not policies.picks(selector, labels) { continue }
       applications =
         picked.get_or_insert_by(labels, () => Frozen.of(policies.applications_of(state, labels)))
       found.push(running(visit, applications))
