@@ -94,10 +94,31 @@ fn trials_from(state: State, kind: Kind, source: Addr?, targets: [Target]) -> Li
 }
 
 fn networks_to_try(state: State, kind: Kind, source: Addr?) -> List<Frozen<List<Text>>> {
+  // It's tried as from those that hold it now, and as from those and the ones that held it.
+  claim every tried in result {
+    is_as_now(state, source, tried) or is_as_both(state, kind, source, tried)
+  }
+
+  claim any tried in result { is_as_both(state, kind, source, tried) }
+  claim source is none or any tried in result { is_as_now(state, source, tried) }
+
   holders = networks.holding(state, source else return [kind.networks])
   if holders == kind.networks.value { return [kind.networks] }
   together = Set.of(holders + kind.networks.value).keys().sorted()
   if together == holders { [Frozen.of(holders)] } else { [Frozen.of(holders), Frozen.of(together)] }
+}
+
+spec fn is_as_now(state: State, source: Addr?, tried: [Text]) -> Bool {
+  source is some(address)
+    and every name: Text { tried.has(name) == networks.holds(state, name, address) }
+}
+
+spec fn is_as_both(state: State, kind: Kind, source: Addr?, tried: [Text]) -> Bool {
+  every name: Text {
+    tried.has(name)
+      == (kind.networks.has(name)
+        or (source is some(address) and networks.holds(state, name, address)))
+  }
 }
 
 // ## Following a target

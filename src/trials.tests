@@ -8,11 +8,16 @@ with scenarios
 
 data Entry is Json { source: Text = "rest", networks: List<Text>, target_host: Text }
 
-// Tests a policy, and writes each entry of one list as "192.0.2.7 internet,office web1".
-fn listed(list: Str, grants: List<Text> = [], application: Str = "web") -> List<Text> {
+// Tests a policy, and returns one list of the reply.
+fn entries_in(list: Str, grants: List<Text> = [], application: Str = "web") -> List<Entry> {
   reply = admin().post("/applications/{application}/policy/test", policy(grants))
-  entries = json.try_decode<List<Entry>>(reply.json_at(list)) else panic("those are not entries")
-  entries.map(entry => "{entry.source} {entry.networks.join(",")} {entry.target_host}")
+  json.try_decode<List<Entry>>(reply.json_at(list)) else panic("those are not entries")
+}
+
+// Writes each entry as "192.0.2.7 internet,office web1".
+fn listed(list: Str, grants: List<Text> = [], application: Str = "web") -> List<Text> {
+  entries_in(list, grants, application)
+    .map(entry => "{entry.source} {entry.networks.join(",")} {entry.target_host}")
 }
 
 fn relabel(host: Str, label: Str) {
@@ -94,6 +99,53 @@ test "all but the latest 100 addresses give one entry, and crowd out no other ki
     expected = (last[200..] + ["rest"]).map<Text>(source => "{source} internet web1")
     expect listed("cut_off", ["@office tcp 443"]) == expected
     expect listed("cut_off").sorted() == (expected + [from_office]).sorted()
+  })
+}
+
+type Small = Int where 0 <= it <= 2
+
+// A flood is 60 addresses in 11.N.0.0/24, which the office may be moved to.
+type Event = flood(Small, is_to_web1: Bool) | move_office(Small) | wait_three_days
+
+data Seen { source: Text, networks: List<Text>, day: Int }
+
+test "whatever follows, a recent connection is tested as from the networks that held it" (
+  events: List<Event>,
+) {
+  set_time_limit(5m)
+  with_networks((web1, _) => {
+    web2 = boot("web2", ["web"], ["10.0.0.5"])
+    allow("web", ["@internet tcp 443", "@office tcp 443"])
+    var seen = List<Seen>(), office: Int? = none, today = 0
+    opening: List<Event> = [:flood(0, true), :flood(1, true)]
+    for event in opening + events {
+      match event {
+        :flood(batch, is_to_web1) => {
+          sources = public_addresses(batch, 60)
+          expect (if is_to_web1 { web1 } else { web2 }).accept_all(sources, 443).status() == 200
+          networks: List<Text> = if office == batch { ["internet", "office"] } else { ["internet"] }
+          seen.append(sources.map(source => Seen { source, networks, day: today }))
+        }
+        :move_office(batch) => {
+          expect put_network("office", ["11.{batch}.0.0/24"]).status() == 200
+          office = batch
+        }
+        :wait_three_days => {
+          move_clock(day * 3)
+          today += 3
+        }
+      }
+    }
+
+    recent = seen.filter(each => today - each.day < 7)
+    cut_off = entries_in("cut_off")
+    expect cut_off.is_empty() == recent.is_empty()
+    for each in recent {
+      expect cut_off.any(entry => {
+        (entry.source == each.source and each.networks.all(name => entry.networks.has(name)))
+          or (entry.source == "rest" and entry.networks == each.networks)
+      })
+    }
   })
 }
 

@@ -83,8 +83,32 @@ pub data Visits {
 
 pub Visits is store.Tables
 
+// Whether a visit from this address at the time `since` still counts, by itself or among the rest.
+spec fn Visits.counts(self, key: KindKey, address: Addr, since: Moment) -> Bool {
+  @kinds.row(key) is some(traffic)
+    and since <= traffic.last_seen
+    and (@has_seen(key, none, since)
+      or (traffic.addresses.has(address) and @has_seen(key, address, since)))
+}
+
+spec fn Visits.has_seen(self, key: KindKey, source: Addr?, since: Moment) -> Bool {
+  @visitors.row(visitor_key(key, source)) is some(visitor) and since <= visitor.latest.last_seen
+}
+
 // Saves a visit. If its kind then has too many addresses, the oldest joins the rest.
 pub fn Visits.remember(edit self, key: KindKey, kind: Kind, address: Addr, visit: Visit) {
+  claim @counts(key, address, visit.last_seen)
+  claim @kinds.row(key) is some(traffic)
+    and traffic.kind == kind
+    and traffic.addresses.last() == address
+
+  // It crowds out no earlier visit, and none loses the networks that held its address.
+  claim every other: KindKey, source: Addr, since: Moment {
+    if (old self).counts(other, source, since) {
+      @counts(other, source, since) and @kinds.row(other)?.kind == (old @kinds).row(other)?.kind
+    }
+  }
+
   before = @kinds.get(key) else Traffic { kind, addresses: [], last_seen: visit.last_seen }
   if before.kind != kind { panic("no two kinds have one key") }
   var addresses = before.addresses.filter(each => each != address)
@@ -104,6 +128,13 @@ fn Visits.add_to_rest(edit self, key: KindKey, address: Addr) {
 }
 
 fn Visits.add(edit self, key: KindKey, source: Addr?, new: Visitor) {
+  claim identical(@kinds, old @kinds)
+  claim every other: KindKey, from: Addr?, since: Moment {
+    @has_seen(other, from, since)
+      == ((old self).has_seen(other, from, since)
+        or (other == key and from == source and since <= new.latest.last_seen))
+  }
+
   known = @visitors.get(visitor_key(key, source)) else new
   (older, newer) = if known.latest.last_seen <= new.latest.last_seen {
     (known, new)
