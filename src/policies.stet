@@ -159,6 +159,11 @@ fn policies_of(state: State, target: [Label]) -> List<Grant> {
     }
   }
 
+  claim every source: Labels, protocol: Protocol, port: Port {
+    allows(state, source, target, protocol, port)
+      == any grant in result { lets_in(state, grant, source, protocol, port) }
+  }
+
   applications_of(state, target)
     .filter_map(name => state.applications.get(name))
     .flat_map(application => application.allow)
@@ -357,11 +362,6 @@ pub fn allowed_to(state: State, target: [Label]) -> Allowed {
   prove every packet: Packet {
     allows_from_network(state, target, packet)
       == any grant in allow { opens_to(state, grant, packet) }
-  }
-
-  prove every source: Labels, protocol: Protocol, port: Port {
-    allows(state, source, target, protocol, port)
-      == any grant in allow { lets_in(state, grant, source, protocol, port) }
   }
 
   allowed_by(state, allow)
