@@ -3,7 +3,8 @@
 An HTTP service that turns statements such as "web may reach db on TCP 5432" into compact inbound
 firewall rules for each host, and keeps them current as addresses change. Administrators enroll and
 label hosts, owners write their applications' policies, and each host checks in to learn what to add
-and remove. NOTES.md has the decisions that SPEC.md left open.
+and remove. A policy may also let in networks outside the fleet. NOTES.md has the decisions that
+SPEC.md left open.
 
 ## Running it
 
@@ -36,6 +37,13 @@ and remove. NOTES.md has the decisions that SPEC.md left open.
     api $DB1 POST /connections '{"connections":[{"source":"10.0.0.4","protocol":"tcp","port":5432}]}'
     api $ANN POST /applications/db/policy/test '{"allow":[]}'
 
+    # web1 is told to add two rules for the public, and an empty policy would cut off 8.8.8.8.
+    api $ADMIN PUT /networks/internet '{"addresses":["0.0.0.0/0"],"except":["10.0.0.0/8"]}'
+    api $ADMIN PUT /applications/web/policy '{"allow":[{"network":"internet","protocol":"tcp","ports":"443"}]}'
+    api $WEB1 POST /check-in '{"addresses":["10.0.0.4","10.0.0.5"],"installed":[],"sequence":2}'
+    api $WEB1 POST /connections '{"connections":[{"source":"8.8.8.8","protocol":"tcp","port":443}]}'
+    api $ADMIN POST /applications/web/policy/test '{"allow":[]}'
+
 ## Routes
 
 | Route | Who | Body | Reply |
@@ -50,7 +58,10 @@ and remove. NOTES.md has the decisions that SPEC.md left open.
 | `DELETE /applications/:name` | admin | | 204 |
 | `PUT /applications/:name/policy` | admin, its owners | `allow`, and optionally the `revision` it replaces | The application |
 | `POST /applications/:name/policy/test` | admin, its owners | The same | `cut_off`, `never_allowed`, `checked`, `revision` |
-| `GET /hosts`, `/owners`, `/applications` | admin, owners | | `items`, and `next` to pass as `?from=`. `?limit=` is 1 to 1000 |
+| `PUT /networks/:name` | admin | `addresses`, and optionally `except` | `name`, and the `addresses` that are left |
+| `DELETE /networks/:name` | admin | | 204, or 409 `in_use` while a policy names it |
+| `GET /networks/:name` | admin, owners | | `name`, `addresses` |
+| `GET /hosts`, `/owners`, `/applications`, `/networks` | admin, owners | | `items`, and `next` to pass as `?from=`. `?limit=` is 1 to 1000 |
 | `GET /applications/:name` | admin, owners | | `labels`, `owners`, `allow`, `revision` |
 | `GET /hosts/:name` | admin, owners, that host | | The host, `applications`, `ready`, `waiting_for`, and any last `sequence` |
 | `GET /hosts/:name/rules` | admin, owners | | Its desired `rules`, and whether it's `in_sync` |
@@ -76,6 +87,26 @@ lost its place reads the last from `GET /hosts/:name`, and replacing the host's 
 Without numbers, the last check-in to arrive is believed. One that was held up can then bring back old
 addresses, or make another host ready by a rule that's gone, until the next check-in.
 
+## Networks
+
+A network names addresses outside the fleet, such as an office's or a load balancer's, and a grant has
+either `from` or `network`. `addresses` and `except` each list up to 5,000 IPv4 or IPv6 addresses,
+ranges or CIDR networks. Networks may overlap each other, but not hosts. Saving one that includes a
+host's address gets 409 `address_in_use`, and a host that reports an address in one is told that it's
+`contested`.
+
+A connection from a network is kept for seven days. A policy's test tries it as from the networks that
+hold its address now, and as from those together with the ones that held it then. Its entry has
+`source`, the `networks` that it was tried as, `from: []` and no `source_host`.
+
+**Connections with the same target labels, protocol, port and networks keep only their latest 100
+addresses.** The rest are tried together, as from the networks that held them, and give one entry with
+no `source`.
+
+A report gets one second of CPU time, and each connection takes longer the more networks hold its
+address. 5,000 connections that were each in 400 networks took half of that. With 1,000 they got 422
+`over_cpu`, and had to be sent in smaller reports.
+
 ## When the store is full
 
 Once three quarters of `STET_MEMORY` is in use, writes that add data get 507, until connections
@@ -95,14 +126,27 @@ These are proved of the functions that work out each answer, for any stored data
 word for its tables and indexes. The proofs cover calls that return, and not time or memory.
 
 **Rules**
-- A host's desired rules admit exactly the addresses and ports that the policies allow, and no
-  address that no enrolled host has. No two of them overlap, or could be joined into one.
+- A host's desired rules admit exactly the addresses and ports that the policies allow, from
+  applications and from networks, and no address that no enrolled host or network has. No two of them
+  overlap, or could be joined into one.
 - They're refused only if over 200,000 such rules are left after combining.
 - Making the additions and removals leaves a host with exactly its desired rules. If those are
   refused, it's left admitting only what it admitted before and is still allowed, and all of that
   unless it ends up with 200,000 different rules.
 - A host that has at most 200,000 rules is never told to add more than its next report may list.
-- Retiring a host takes its addresses out of what every host should admit, and nobody else's.
+- Retiring a host takes its addresses out of what every host should admit, and nobody else's. That
+  no network or other host has them too is checked as every change is saved.
+
+**Networks**
+- A network has exactly its `addresses` less its `except`, as the fewest ranges, in order. Reading
+  and refusing its entries are only tested.
+- A check-in gives a host no address that a network holds, and the search for a host that has one of
+  a network's addresses misses none.
+- Saving a connection from a network loses no earlier one. Each is still there, by its address or among
+  the rest, under the networks that held it. Which addresses are the latest 100 is only tested.
+- An address is tried as from just the two sets of networks above, and the rest as from those that
+  held them. Finding these connections for a policy's test, following their targets, and whether the
+  policy allows them are only tested.
 
 **Readiness**
 - A host is ready only if each host that it may reach has reported rules that let it in, and was
@@ -121,13 +165,13 @@ word for its tables and indexes. The proofs cover calls that return, and not tim
 
 **Testing a policy**
 - A test is refused just when saving the policy would be. Otherwise `cut_off` has each of the last
-  week's stored connections, to any host, that's allowed before saving and not after, and no others.
-  Hosts count with their labels then, their current ones and those stored in between, and one may
-  stand for others that run the same applications.
+  week's stored connections between any two hosts that's allowed before saving and not after, and no
+  others between hosts. Hosts count with their labels then, their current ones and those stored in
+  between, and one may stand for others that run the same applications.
 - `cut_off` also has each of those connections that saving cuts off between the applications stored
   with it, whatever labels they have now, or else one whose labels pick just those applications.
   Adding these to the reply, and their `from`, are only tested.
-- A report that's accepted keeps both hosts of each connection from a known address, and the
+- A report that's accepted keeps both hosts of each connection from a host's address, and the
   applications that they run. It forgets no earlier host, and no earlier report between other
   applications. Finding the host by its address, and the labels saved with it, are only tested.
 - Only an administrator or one of the application's owners can save its policy. If it has become too
@@ -137,13 +181,15 @@ It's proved for every route that a retired host's reported and sent rules go wit
 host gets a serial that no earlier one had, which is how connections tell them apart.
 
 These are checked as every change is saved, and not proved: who may change what, that no two hosts
-have one address, that a numbered report gives way only to a later one, that connections, their
-applications and the labels that hosts give up are kept until they expire, and that an application
-names only applications and owners that exist.
+have one address, that no host has a network's, that a numbered report gives way only to a later one,
+that connections, their applications and the labels that hosts give up are kept until they expire, and
+that an application names only applications, networks and owners that exist.
 
 The rest is only tested. That includes the routes and their JSON, the order of a check-in's steps,
 which addresses are contested, the quotas, when a policy is too large to save, and that a token stops
 working when it's revoked and shows in nobody else's replies. The tests compare the server with a
-model that tries every packet, over TCP, UDP, IPv4 and IPv6, as hosts and applications are relabeled
-and removed. They also race requests, and crash it. test/largest.py sends the built server 400,000
-rules, 100,000 kinds of connection and 2,000 hosts, and test/full_memory.py fills its memory.
+model that tries every packet, over TCP, UDP, IPv4 and IPv6, as hosts, applications and networks are
+changed and removed. They also race requests, and crash it. test/largest.py sends the built server
+400,000 rules, 100,000 kinds of connection and 2,000 hosts, and test/full_memory.py fills its memory.
+test/large_networks.py sends it the largest networks and a million public addresses, and
+test/many_labels.py a report from 5,000 hosts among 10,000 applications.
