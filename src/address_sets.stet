@@ -61,7 +61,6 @@ pub fn AddressSet.of(given: [Addresses]) -> AddressSet {
 pub fn AddressSet.has(self, address: Addr) -> Bool {
   claim result == in_ranges(@ranges, address)
 
-  proof ranges_are_apart(self)
   @ranges.get(@count_below(address)) is some(range) and range.has(address)
 }
 
@@ -91,7 +90,6 @@ fn AddressSet.gaps_in(self, whole: Addresses) -> List<Addresses> {
     in_ranges(result, address) == (whole.has(address) and not in_ranges(@ranges, address))
   }
 
-  proof ranges_are_apart(self)
   var gaps = List<Addresses>(), rest = whole
   for at in @count_below(whole.first)..@ranges.size {
     invariant every address: Addr {

@@ -28,7 +28,6 @@ pub fn holding(range: Addresses) -> Block {
     if range.has(address) { around(address).has(block_of(range.first, bytes)) }
   } by {
     shares_block(range, address, bytes)
-    is_around(address, bytes)
   }
 
   block_of(range.first, bytes)
@@ -38,13 +37,6 @@ pub fn holding(range: Addresses) -> Block {
 proof fn shares_block(range: Addresses, address: Addr, bytes: ByteCount) {
   require range.has(address) and block_of(range.first, bytes) == block_of(range.last, bytes)
   claim block_of(address, bytes) == block_of(range.first, bytes) by { cases bytes }
-}
-
-proof fn is_around(address: Addr, bytes: ByteCount) {
-  require if address is :v4(_) { bytes <= 4 }
-  claim around(address).has(block_of(address, bytes))
-
-  prove around(address)[bytes] == block_of(address, bytes)
 }
 
 type ByteCount = Int where 0 <= it <= 16

@@ -98,14 +98,10 @@ pub proof fn Catalog.is_exact(self, state: State, among: Set<Label>, labels: Lab
     if state.applications.row(name) is some(application) {
       runs(used, application) == runs(labels, application)
     }
-  } by {
-    prove @covers(state, among, name)
   }
 
   claim every name: Text {
     @finds(used, used, name)
       == (state.applications.row(name) is some(application) and runs(used, application))
-  } by {
-    prove @covers(state, among, name)
   }
 }

@@ -138,7 +138,6 @@ pub fn Allowed.of_layers(layers: [Layer]) -> Allowed {
   }
 
   layer = layers.first() else return Allowed { runs: [] }
-  proof address_sets.ranges_are_apart(layer.sources)
   Allowed { runs: layer.sources.ranges.map(sources => Run { sources, services: layer.services }) }
 }
 

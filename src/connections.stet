@@ -119,10 +119,6 @@ pub fn record(
     invariant every done in accepted[..at] { is_recorded(state, old state, name, done, now) }
     invariant every labels, number in saved { describes(state, number, labels) }
     invariant describes(state, target_workload, target.labels)
-    invariant every key: ConnectionKey, ran: Ran {
-      last_report(state, key, ran) == last_report(old state, key, ran)
-        or last_report(state, key, ran)?.last_seen == now
-    }
 
     source = senders[at] else {
       if record_visit(edit state, target_key, target.labels, each, visit) {

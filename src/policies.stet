@@ -358,13 +358,7 @@ fn allowed_by(state: State, allow: [Grant]) -> Allowed {
 pub fn allowed_to(state: State, target: [Label]) -> Allowed {
   claim every packet: Packet { result.has(packet) == should_admit(state, target, packet) }
 
-  allow = policies_of(state, target)
-  prove every packet: Packet {
-    allows_from_network(state, target, packet)
-      == any grant in allow { opens_to(state, grant, packet) }
-  }
-
-  allowed_by(state, allow)
+  allowed_by(state, policies_of(state, target))
 }
 
 // ## A host's rules

@@ -46,7 +46,6 @@ pub fn save_all(
     used = catalog.used(labels)
     number = saved.get(used) else save(edit state, Frozen.of(catalog.applications_of(used)), now)
     prove describes(state, number, used)
-    prove describes(state, number, labels)
     saved[used] = number
     numbers[labels] = number
   }
