@@ -135,19 +135,18 @@ fn view_connections(
   connections: [Connection],
   moved: [Flow],
 ) -> List<ConnectionView> {
-  var applications = Map<Labels, List<Text>>()
-  views = connections.map(connection => {
+  // One connection can be found under its old labels, its new ones and its applications.
+  var distinct = Set<ConnectionView>(), applications = Map<Labels, List<Text>>()
+  for connection in connections {
     Connection { source_labels, protocol, port, source_host, target_host, last_seen, .. } =
       connection
     from = applications.get_or_insert_by(
       source_labels,
       () => policies.applications_of(state, source_labels),
     )
-    ConnectionView { from, protocol, port, source_host, target_host, last_seen }
-  })
+    distinct.add(ConnectionView { from, protocol, port, source_host, target_host, last_seen })
+  }
 
-  // One connection can be found under its old labels, its new ones and its applications.
-  var distinct = Set.of(views)
   for flow in moved { distinct.add(view_flow(state, flow)) }
   distinct.keys()
 }
