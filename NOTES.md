@@ -1,10 +1,10 @@
 # Notes
 
 ## Open questions
-- **Do connections from networks have a quota?** Their addresses mustn't use one up, but their ports
-  could still fill the store. So their kinds get quotas as large as those from hosts, counted apart.
-- **Is a connection tried as from no network, if none holds its address now?** It is, as the ticket's
-  words say, so it's in `never_allowed` with `networks: []`, whatever its second try gives.
+- **Should a retired host's address go back to a network that gave way to it?** It doesn't, since
+  SPEC.md and rule 4 say that it disappears from every host's rules, and retiring a host would
+  otherwise give it the network's access. But whoever gets that public address next is shut out, and
+  each such address splits a rule. To give its addresses back, a host checks in without them first.
 
 ## Rules that must always hold
 1. A host's rules admit exactly what the policies allow, from applications and from networks.
@@ -21,6 +21,8 @@
 9. No address is ever both a host's and a network's, and only administrators change networks.
 10. However much other traffic follows, a recent connection is still tested as from the networks that
     held it.
+11. A grant to a network never lets in an address that a host holds.
+12. A network that doesn't give way never loses an address to a host.
 
 ## Other rules
 - Rules admit inbound TCP and UDP, and whatever they don't admit is denied. So an application's policy
@@ -30,7 +32,11 @@
 - A network's entry counts as IPv4-mapped if either of its ends is. A wider one, such as `::/0`, is
   kept whole, and holds no IPv4 address.
 - Saving a network isn't refused for taking a host over the limit on rules, or for an address that a
-  host only has as `contested`. A host gets such an address at a check-in after no network holds it.
+  host only has as `contested`. A host gets such an address at its next check-in once every network
+  that includes it gives way.
+- If a host is retired with an address that a network gave way for, every network that gives way
+  leaves it out, even one that's saved later. That lasts until another host gets the address, or no
+  such network includes it. A network that doesn't give way may be saved with it, and then holds it.
 - A host's rules come from all of the applications that it runs, so any of their owners can open any
   of its ports. Every owner can read about every host, application and network.
 - Sources are combined into ranges, and not CIDR networks, since that takes fewer rules. An installed
@@ -38,7 +44,7 @@
 - An address belongs to the host that reported it first, until that one stops reporting it or is
   retired. Another that reports it is told that it's `contested`, and gets it at a later check-in.
 - A host may report any address that no other host or network has, even one outside the fleet or a
-  retired host's. That address then has only this host's access.
+  retired host's, and any that a network gives way for. That address then has only this host's access.
 - A report with a loopback, link-local, multicast or unspecified address gets 400. An IPv4-mapped
   address counts as IPv4.
 - A host isn't ready until it has an address, runs an application and has no contested address.
@@ -88,6 +94,8 @@
 - Connections from networks are one kind if they have the same target labels, protocol, port and
   networks when reported. Its latest addresses go by the order within a report too, and one that's
   reported again becomes the latest. The rest count until a week after the last of them was reported.
+- An address that no network holds now, as when a host has it, is tried as from none. So it's in
+  `never_allowed` with `networks: []`, whatever its second try gives.
 - An address from a network is tried with the host that accepted it last, by that host's labels then
   and since, and by the applications that it ran. If other hosts or applications accepted it that week
   too, it's tried with all that have lost an address of its kind to another, so a warning may name a
@@ -97,7 +105,7 @@
 - A host may have 32 labels and 256 addresses, and an application 32 labels, 100 owners and 1,000
   grants. A report may have 5,000 connections, and hosts with the same labels 100,000 kinds in all.
   Those may name 1,000,000 hosts besides their latest two, counting a host once for each kind.
-  They may also have 100,000 kinds from networks, which may name 1,000,000 targets.
+  Apart from those, they may have 100,000 kinds from networks, which may name 1,000,000 targets.
   A report that goes over a quota is refused whole, and a policy's test doesn't say that any were.
   There's no quota for the whole fleet, and no rate limit.
 - A host may have 200,000 rules, once they're combined. A policy that by itself is over that gets
