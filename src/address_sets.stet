@@ -85,7 +85,7 @@ pub fn AddressSet.without(self, other: AddressSet) -> AddressSet {
 }
 
 // Returns the parts of `whole` that aren't in the set.
-fn AddressSet.gaps_in(self, whole: Addresses) -> List<Addresses> {
+pub fn AddressSet.gaps_in(self, whole: Addresses) -> List<Addresses> {
   claim every address: Addr {
     in_ranges(result, address) == (whole.has(address) and not in_ranges(@ranges, address))
   }

@@ -141,6 +141,16 @@ pub fn Allowed.of_layers(layers: [Layer]) -> Allowed {
   Allowed { runs: layer.sources.ranges.map(sources => Run { sources, services: layer.services }) }
 }
 
+pub fn Allowed.without(self, left_out: AddressSet) -> Allowed {
+  claim every packet: Packet {
+    result.has(packet) == (@has(packet) and not in_ranges(left_out.ranges, packet.source))
+  }
+
+  Allowed.of(@runs.flat_map(run => {
+    left_out.gaps_in(run.sources).map(sources => Run { ..run, sources })
+  }))
+}
+
 pub fn Allowed.union(take self, take other: Allowed) -> Allowed {
   claim every packet: Packet {
     result.has(packet) == ((old self).has(packet) or (old other).has(packet))

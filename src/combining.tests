@@ -105,3 +105,14 @@ test "networks that overlap give the same rules as their addresses would, one by
   expect Allowed.of_layers(layers).rules(1000).sorted_by(rule => rule.sort_key())
     == combine(singles)
 }
+
+test "leaving out addresses gives the same rules as if they'd never been allowed" (
+  small: List<SmallRule>,
+  numbers: List<Small>,
+) {
+  given = small.map(each => each.rule())
+  left_out = numbers.map(number => Addresses { first: :v4(u32(number)), last: :v4(u32(number)) })
+  rules = allowed_by(given).without(AddressSet.of(left_out)).rules(1000)
+  expect rules.sorted_by(rule => rule.sort_key())
+    == combine(given.filter(rule => not left_out.has(rule.sources)))
+}
