@@ -131,8 +131,9 @@ fn draft_plan(request: Request, name: Str, installed: [Rule]) -> Plan {
   })
 }
 
-// Gives the host the addresses that no other host or network has, and frees those that it no longer
-// reports. Refusing the whole report instead would lock out two hosts that have swapped addresses.
+// Gives the host the addresses that no other host has and no network insists on, and frees those
+// that it no longer reports. Refusing the whole report instead would lock out two hosts that have
+// swapped addresses.
 fn record_report(
   edit state: State,
   name: Str,
@@ -178,7 +179,7 @@ fn record_report(
   addresses = in_one_spelling(report.addresses)
   host.contested = addresses.filter(address => {
     (state.holder_of(address) is some((holder, _)) and holder != name)
-      or not networks.holding(state, address).is_empty()
+      or not networks.all_give_way(state, address)
   })
 
   host.addresses = addresses.filter(address => not host.contested.has(address))

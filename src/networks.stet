@@ -19,10 +19,12 @@ pub fn add_routes(edit router: http.Router<Text>) {
   router.write("DELETE /networks/:name", remove)
 }
 
-data NetworkView is Json { name: Text, addresses: List<Addresses> }
+// `gives_way` is sent only if it's true.
+data NetworkView is Json { name: Text, addresses: List<Addresses>, gives_way: Bool? }
 
 fn view(name: Str, network: Network) -> NetworkView {
-  NetworkView { name, addresses: network.addresses.ranges }
+  gives_way: Bool? = if network.gives_way { true } else { none }
+  NetworkView { name, addresses: network.addresses.ranges, gives_way }
 }
 
 fn list(_: Person, request: Request, wanted: Wanted) -> Page<NetworkView> {
@@ -40,9 +42,10 @@ type Entry = Addresses
   where it.first.unmapped() == it.first and it.last.unmapped() == it.last, "can't be IPv4-mapped"
 
 type Entries = List<Entry> where it.size <= 5000, "must have at most 5000 entries"
-data Definition is Json { addresses: Entries, except: Entries = [] }
+data Definition is Json { addresses: Entries, except: Entries = [], gives_way: Bool = false }
 
 fn Definition.network(self) -> Network {
+  claim if succeeds { result.gives_way == @gives_way }
   claim if succeeds {
     every address: Addr {
       in_ranges(result.addresses.ranges, address)
@@ -52,13 +55,16 @@ fn Definition.network(self) -> Network {
 
   left = AddressSet.of(@addresses).without(AddressSet.of(@except))
   error.check(not left.ranges.is_empty(), "That leaves no addresses.", code: "empty_network")
-  Network { addresses: Frozen.of(left) }
+  Network { addresses: Frozen.of(left), gives_way: @gives_way }
 }
 
 fn put(admin: Admin, request: Request, name: Name, new: Definition) -> Response {
   network = new.network()
   database.write(request, admin, (state, _) => {
-    if host_in(state, network) is some((host, address)) { return address_in_use(host, address) }
+    if not network.gives_way and host_in(state, network) is some((host, address)) {
+      return address_in_use(host, address)
+    }
+
     is_new = not state.networks.has(name)
     state.networks.put(name, network)
     http.json_of(if is_new { 201 } else { 200 }, view(name, network))
@@ -88,13 +94,63 @@ fn remove(admin: Admin, request: Request, name: Name) -> Response {
 
 // ## Who has an address
 
-pub spec fn holds(state: State, name: Str, address: Addr) -> Bool {
+pub spec fn includes(state: State, name: Str, address: Addr) -> Bool {
   state.networks.row(name) is some(network) and in_ranges(network.addresses.ranges, address)
+}
+
+pub spec fn gives_way(state: State, name: Str) -> Bool {
+  state.networks.row(name) is some(network) and network.gives_way
+}
+
+// Whether the networks that give way have to leave this address out.
+pub spec fn is_taken(state: State, address: Addr) -> Bool {
+  any name: Text {
+    state.hosts.row(name) is some(host) and host.addresses.has(address)
+  }
+}
+
+pub spec fn holds(state: State, name: Str, address: Addr) -> Bool {
+  includes(state, name, address) and not (gives_way(state, name) and is_taken(state, address))
 }
 
 // The names of the networks that hold this address, in order.
 pub fn holding(state: State, address: Addr) -> List<Text> {
   claim every name: Text { result.has(name) == holds(state, name, address) }
+
+  found = including(state, address)
+  if found.is_empty() or state.holder_of(address) is none { return found }
+  found.filter(name => not is_giving_way(state, name))
+}
+
+// Whether no network stands in the way of a host that reports this address.
+pub fn all_give_way(state: State, address: Addr) -> Bool {
+  claim result == every name: Text {
+    if includes(state, name, address) { gives_way(state, name) }
+  }
+
+  including(state, address).all(name => is_giving_way(state, name))
+}
+
+pub fn is_giving_way(state: State, name: Str) -> Bool {
+  claim result == gives_way(state, name)
+
+  state.networks.read(name, network => network.gives_way) == true
+}
+
+// All that the networks which give way have to leave out.
+pub fn taken(state: State) -> AddressSet {
+  claim every address: Addr {
+    in_ranges(result.ranges, address) == is_taken(state, address)
+  }
+
+  var addresses = List<Addr>()
+  for row in state.hosts.all() { addresses.append(row.read(host => host.addresses)) }
+  AddressSet.of(addresses.map(address => Addresses { first: address, last: address }))
+}
+
+// The names of the networks that were saved with this address, in order.
+fn including(state: State, address: Addr) -> List<Text> {
+  claim every name: Text { result.has(name) == includes(state, name, address) }
 
   if state.networks.size() == 0 { return [] }
   var nearby = Set<Text>()

@@ -1,6 +1,9 @@
 import tasks
-import server/scenarios { kill, start }
-import ./scenes { add_owner, admin, boot, desired, enroll, put_network, report, with_networks }
+import server/scenarios { Reply, kill, start }
+import ./scenes {
+  Machine, add_owner, admin, allow, boot, desired, enroll, in_words, policy, put_network, report,
+  rules_at, with_networks,
+}
 
 with scenarios
 
@@ -94,5 +97,158 @@ test "when a host and a network ask for an address at once, just one gets it" {
     })
 
     expect (saved.status(), checked_in.int_at("contested.size")) is (201, 1) | (409, 0)
+  })
+}
+
+// ## Giving way
+
+// web allows the internet, which gives way, and edge1 hasn't checked in.
+fn with_edge(scene: fn(edit Machine, edit Machine, edit Machine)) {
+  with_networks((web1, db1) => {
+    expect save_internet().status() == 200
+    allow("web", ["@internet tcp 443"])
+    var edge1 = Machine { client: enroll("edge1", ["web"]), addresses: ["203.0.113.9"] }
+    scene(edit web1, edit db1, edit edge1)
+  })
+}
+
+fn save_internet() -> Reply {
+  put_network("internet", ["0.0.0.0/0"], except: ["10.0.0.0/8"], gives_way: true)
+}
+
+fn on_port(number: Int, sources: [Text]) -> List<Text> {
+  sources.map(source => "tcp {source} {number}")
+}
+
+const around_edge1: List<Text> = [
+  "0.0.0.0-9.255.255.255", "11.0.0.0-203.0.113.8", "203.0.113.10-255.255.255.255",
+]
+
+test "a host gets an address that a network gives way for, and keeps it after a crash" {
+  with_edge((_, db1, edge1) => {
+    expect edge1.report().json_at("contested") == "[]"
+    expect admin().get("/hosts/edge1").json_at("ready") == "false"
+    db1.sync()
+    if each(false, true) {
+      kill()
+      start([])
+    }
+
+    expect desired("db1") == on_port(5432, ["10.0.0.4", "203.0.113.9"])
+    expect admin().get("/hosts/edge1").json_at("ready") == "true"
+    expect desired("web1") == on_port(443, around_edge1)
+
+    internet = `{"name":"internet","addresses":["0.0.0.0-9.255.255.255",`
+      + `"11.0.0.0-255.255.255.255"],"gives_way":true}`
+    office = `{"name":"office","addresses":["192.0.2.0-192.0.2.15"]}`
+    expect admin().get("/networks/internet").body == internet
+    expect admin().get("/networks/office").body == office
+    expect admin().get("/networks").json_at("items") == "[{internet},{office}]"
+    expect save_internet().body == internet
+  })
+}
+
+test "an address that a host gives up is the network's again" {
+  with_edge((web1, _, edge1) => {
+    edge1.check_in()
+    web1.sync()
+    expect admin().get("/hosts/web1/rules").json_at("in_sync") == "true"
+    _ = report(edge1.client, ["203.0.113.20"])
+    expect admin().get("/hosts/web1/rules").json_at("in_sync") == "false"
+    reply = web1.report()
+    expect in_words(rules_at(reply, "remove")) == on_port(443, around_edge1[1..])
+    expect in_words(rules_at(reply, "add"))
+      == on_port(443, ["11.0.0.0-203.0.113.19", "203.0.113.21-255.255.255.255"])
+  })
+}
+
+test "an address is contested if another host has it, or one of its networks doesn't give way" {
+  with_edge((web1, db1, edge1) => {
+    expect report(edge1.client, ["192.0.2.7", "192.0.2.16"]).json_at("contested") == `["192.0.2.7"]`
+    db1.sync()
+    status = admin().get("/hosts/edge1")
+    expect status.json_at("addresses") == `["192.0.2.16"]` and status.json_at("ready") == "false"
+    expect report(web1.client, ["10.0.0.4", "192.0.2.16"]).json_at("contested") == `["192.0.2.16"]`
+  })
+}
+
+test "a network may be saved with hosts' addresses only while it gives way" {
+  with_edge((_, _, _) => {
+    expect put_network("all", ["0.0.0.0/0"]).text_at("error") == "address_in_use"
+    expect put_network("all", ["0.0.0.0/0"], gives_way: true).status() == 201
+    allow("db", ["web tcp 5432", "@all tcp 22"])
+    expect desired("db1")
+      == on_port(22, ["0.0.0.0-10.0.0.3", "10.0.0.5-10.0.1.0", "10.0.1.2-255.255.255.255"])
+        + on_port(5432, ["10.0.0.4"])
+
+    for ending in [`,"gives_way":false}`, "}"] {
+      reply = admin().put("/networks/all", `{"addresses":["0.0.0.0/0"]` + ending)
+      expect reply.status() == 409 and reply.text_at("error") == "address_in_use"
+    }
+
+    for value in [`"yes"`, `"true"`, "null", "1"] {
+      body = `{"addresses":["0.0.0.0/0"],"gives_way":` + value + "}"
+      expect admin().put("/networks/all", body).status() == 400
+    }
+
+    expect admin().get("/networks/all").json_at("gives_way") == "true"
+    expect not put_network("all", ["11.0.0.0/8"]).contains("gives_way")
+  })
+}
+
+test "a host's address is let in by its application, and combined with the network's" {
+  with_edge((_, _, edge1) => {
+    edge1.check_in()
+    allow("web", ["@internet tcp 443", "web tcp 443"])
+    expect desired("web1")
+      == on_port(443, ["0.0.0.0-9.255.255.255", "10.0.0.4", "11.0.0.0-255.255.255.255"])
+  })
+}
+
+test "a connection from an address that a network gave way for is the host's" {
+  with_edge((web1, _, edge1) => {
+    edge1.check_in()
+    expect web1.accept_all(["203.0.113.9", "8.8.8.8"], 443).int_at("recorded") == 2
+    reply = admin().post("/applications/web/policy/test", policy([]))
+    expect reply.int_at("cut_off.size") == 1 and reply.int_at("never_allowed.size") == 1
+    expect reply.text_at("cut_off.0.source") == "8.8.8.8"
+    expect reply.json_at("cut_off.0.networks") == `["internet"]`
+    expect reply.json_at("never_allowed.0.from") == `["web"]`
+    expect reply.text_at("never_allowed.0.source_host") == "edge1"
+  })
+}
+
+test "an earlier connection is still tried as from the network, once a host has its address" {
+  with_edge((web1, _, edge1) => {
+    _ = web1.accept("203.0.113.9", 443)
+    edge1.check_in()
+    reply = admin().post("/applications/web/policy/test", policy([]))
+    expect reply.int_at("cut_off.size") == 1 and reply.int_at("never_allowed.size") == 1
+    expect reply.json_at("cut_off.0.networks") == `["internet"]`
+    expect reply.json_at("never_allowed.0.networks") == "[]"
+  })
+}
+
+test "a network may give way for its only address" {
+  with_edge((_, _, edge1) => {
+    expect put_network("spare", ["2001:db8::1"], gives_way: true).status() == 201
+    allow("db", ["web tcp 5432", "@spare tcp 22"])
+    with_spare: List<Text> = ["tcp 2001:db8::1 22", "tcp 10.0.0.4 5432"]
+    expect desired("db1") == with_spare
+    expect report(edge1.client, ["2001:db8::1"]).json_at("contested") == "[]"
+    expect desired("db1") == on_port(5432, ["10.0.0.4", "2001:db8::1"])
+    expect put_network("spare", ["2001:db8::1"], gives_way: true).status() == 200
+    _ = report(edge1.client, [])
+    expect desired("db1") == with_spare
+  })
+}
+
+test "when a network stops giving way as a host asks for an address, just one gets it" {
+  with_edge((_, _, edge1) => {
+    (saved, checked_in) = simulate(only: [], () => {
+      tasks.all(() => put_network("internet", ["203.0.113.0/24"]), () => edge1.report())
+    })
+
+    expect (saved.status(), checked_in.int_at("contested.size")) is (200, 1) | (409, 0)
   })
 }

@@ -301,10 +301,34 @@ fn runs_for(addresses: [Addr], services: Frozen<Services>) -> List<Run> {
   addresses.map(address => Run { sources: Addresses { first: address, last: address }, services })
 }
 
-// The packets that these grants let in from the addresses that networks have now.
+// The packets that these grants let in from the addresses that networks hold now. Hosts' addresses
+// are left out after the networks are merged, so that it's done just once.
 fn allowed_from_networks(state: State, allow: [Grant]) -> Allowed {
   claim every packet: Packet {
     result.has(packet) == any grant in allow { opens_to(state, grant, packet) }
+  }
+
+  firm = allowed_as_saved(state, allow.filter(grant => not gives_way(state, grant)))
+  yielding = allow.filter(grant => gives_way(state, grant))
+  if yielding.is_empty() { return firm }
+  firm.union(allowed_as_saved(state, yielding).without(networks.taken(state)))
+}
+
+fn gives_way(state: State, grant: Grant) -> Bool {
+  grant.network is some(name) and networks.is_giving_way(state, name)
+}
+
+// Whether this grant would let the packet in, if its network didn't give way.
+spec fn opens_as_saved(state: State, grant: Grant, packet: Packet) -> Bool {
+  grant.protocol == packet.protocol
+    and grant.ports.first <= packet.port <= grant.ports.last
+    and grant.network is some(network)
+    and networks.includes(state, network, packet.source)
+}
+
+fn allowed_as_saved(state: State, allow: [Grant]) -> Allowed {
+  claim every packet: Packet {
+    result.has(packet) == any grant in allow { opens_as_saved(state, grant, packet) }
   }
 
   var layers = List<Layer>()
@@ -312,7 +336,7 @@ fn allowed_from_networks(state: State, allow: [Grant]) -> Allowed {
   for network, given in by_network {
     invariant every packet: Packet {
       (any layer in layers { layer.has(packet) }) == any grant in allow {
-        not _rest.has(grant.network) and opens_to(state, grant, packet)
+        not _rest.has(grant.network) and opens_as_saved(state, grant, packet)
       }
     }
 
@@ -329,7 +353,7 @@ fn allowed_from_networks(state: State, allow: [Grant]) -> Allowed {
 fn layer_of(state: State, name: Str, allow: [Grant]) -> Layer {
   claim every packet: Packet {
     result.has(packet)
-      == (networks.holds(state, name, packet.source) and any grant in allow {
+      == (networks.includes(state, name, packet.source) and any grant in allow {
         grant.protocol == packet.protocol and grant.ports.first <= packet.port <= grant.ports.last
       })
   }

@@ -42,8 +42,10 @@ pub spec fn position(address: Addr) -> Int {
   }
 }
 
-// Sorts addresses as `position` does.
-pub fn sort_key(address: Addr) -> (Bool, u64, u64) {
+pub type AddressKey = (Bool, u64, u64)
+
+// Sorts addresses as `position` does. No two have the same key.
+pub fn sort_key(address: Addr) -> AddressKey {
   match address {
     :v4(number) => (false, 0, u64(number))
     :v6(high, low) => (true, high, low)

@@ -133,9 +133,15 @@ pub fn public_addresses(batch: Int, count: Size) -> List<Text> {
   List.filled_by(count, at => "11.{batch}.{at / 256}.{at % 256}")
 }
 
-pub fn put_network(name: Str, addresses: List<Text>, except: List<Text> = []) -> Reply {
+pub fn put_network(
+  name: Str,
+  addresses: List<Text>,
+  except: List<Text> = [],
+  gives_way: Bool = false,
+) -> Reply {
   var body = json.object().put("addresses", addresses)
   if not except.is_empty() { body = body.put("except", except) }
+  if gives_way { body = body.put("gives_way", true) }
   admin().put("/networks/{name}", body.finish())
 }
 

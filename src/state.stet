@@ -10,7 +10,7 @@ import ./firewall { Packet, Protocol, Rule }
 import ./names { Labels, Name }
 import ./networks
 import ./policies
-import ./ranges { Port, Ports }
+import ./ranges { AddressKey, Port, Ports, sort_key }
 import ./visits { Visits }
 import ./workloads
 
@@ -30,7 +30,7 @@ pub data Host {
 
 pub data HostIndexes {
   token: store.Index<Text>,
-  address: store.Index<Text>,
+  address: store.Index<AddressKey>,
   label: store.Index<Text>,
 }
 
@@ -40,9 +40,14 @@ pub HostIndexes is store.Indexes<Text, Host> {
       @label.has(label) == ((old @label).has(label) or any given in host.labels { given == label })
     }
 
+    claim every key: AddressKey {
+      @address.has(key)
+        == ((old @address).has(key) or any held in host.addresses { sort_key(held) == key })
+    }
+
     @token.add_unique(host.token_hash)
     for label in host.labels { @label.add(label) }
-    for address in host.addresses { @address.add_unique("{address}") }
+    for address in host.addresses { @address.add_unique(sort_key(address)) }
   }
 }
 
@@ -55,8 +60,9 @@ pub OwnerIndexes is store.Indexes<Text, Owner> {
   fn add_keys(edit self, _name: Text, owner: Owner) { @token.add_unique(owner.token_hash) }
 }
 
-// Addresses outside the fleet.
-pub data Network { addresses: Frozen<AddressSet> }
+// Addresses outside the fleet. If it gives way, they may include some that hosts have, which it
+// doesn't hold meanwhile.
+pub data Network { addresses: Frozen<AddressSet>, gives_way: Bool = false }
 
 pub data NetworkIndexes { block: store.Index<Block> }
 
@@ -220,7 +226,7 @@ pub State is store.Tables
 pub const database = saved_state.Database<State>.new()
 
 pub fn State.holder_of(self, address: Addr) -> (Text, Host)? {
-  @hosts.find(it => it.address, "{address}")
+  @hosts.find(it => it.address, sort_key(address))
 }
 
 pub State is saved_state.Stored {
@@ -414,10 +420,10 @@ fn shares_no_address(before: State, after: State) -> Bool {
   after.hosts.all_new_values(
     before.hosts,
     host => host.addresses,
-    held => held.all(address => networks.holding(after, address).is_empty()),
+    held => held.all(address => networks.all_give_way(after, address)),
   )
     and after.networks.all_changes(before.networks, (_, _, now) => {
-      now is not some(network) or networks.host_in(after, network) is none
+      now is not some(network) or network.gives_way or networks.host_in(after, network) is none
     })
 }
 

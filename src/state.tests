@@ -44,6 +44,8 @@ fn network_of(address: Addr) -> Network {
   }
 }
 
+fn giving_way(address: Addr) -> Network { Network { ..network_of(address), gives_way: true } }
+
 fn add_visit(edit state: State, last_seen: Moment) {
   kind = visits.Kind {
     target_labels: Frozen.of<Labels>(["db"]),
@@ -80,6 +82,8 @@ fn is_allowed(user: User, make_edit: fn(edit State)) -> Bool {
 
   before.networks.put("vpn", network_of(:v4(9)))
   before.networks.put("office", network_of(:v4(9)))
+  before.networks.put("cloud", giving_way(:v4(7)))
+  before.networks.put("spare", giving_way(:v4(5)))
   _ = before.hosts.update("db1", host => { host.sequence = 5 })
   _ = before.hosts.update("db1", host => { host.addresses = [:v4(7)] })
   before.installed.put("db1", [])
@@ -222,6 +226,17 @@ test "only an administrator manages networks" {
 test "no address is both a host's and a network's" {
   expect not may_edit_web1(web1, host => { host.addresses = [:v4(9)] })
   expect not is_allowed(root, state => state.networks.put("lab", network_of(:v4(7))))
+}
+
+test "a host may have an address only if every network that includes it gives way" {
+  expect is_allowed(root, state => state.networks.put("lab", giving_way(:v4(7))))
+  expect may_edit_web1(web1, host => { host.addresses = [:v4(5)] })
+  expect not is_allowed(root, state => {
+    state.networks.put("vpn", giving_way(:v4(9)))
+    _ = state.hosts.update("web1", host => { host.addresses = [:v4(9)] })
+  })
+
+  expect not is_allowed(root, state => state.networks.put("cloud", network_of(:v4(7))))
 }
 
 test "a connection from a network is reported by a host, and kept until it expires" {
