@@ -143,7 +143,24 @@ fn record_report(
 ) -> Host {
   claim succeeds == is_next(old state, name, report)
   claim if fails { identical(state, old state) }
-  claim identical(state, State { ..old state, hosts: state.hosts, installed: state.installed })
+  claim identical(state, State {
+    ..old state,
+    hosts: state.hosts,
+    installed: state.installed,
+    retired: state.retired,
+  })
+
+  // It frees no retired host's address, unless this host gets it.
+  claim every address: Addr {
+    key = ranges.sort_key(address)
+    state.retired.row(key)
+      == if succeeds and result.addresses.has(address) {
+        none
+      } else {
+        (old state).retired.row(key)
+      }
+  }
+
   claim if succeeds {
     state.hosts.row(name) == result and result.sequence == report.sequence
   }
@@ -186,6 +203,7 @@ fn record_report(
   host.checked_in_at = now
   host.check_ins += 1
   state.hosts.put(name, host)
+  for address in host.addresses { state.retired.remove(ranges.sort_key(address)) }
   if with_rules {
     save_rules(edit state.installed, name, report.installed)
   } else {

@@ -14,6 +14,7 @@ import ./names { Labels, Name }
 import ./networks
 import ./parties
 import ./policies
+import ./ranges { sort_key }
 import ./readiness { Readiness }
 import ./state { database, Host, State }
 
@@ -162,7 +163,14 @@ fn remove_host(edit state: State, name: Str, now: Moment) {
     }
   }
 
-  parties.keep_labels(edit state, name, error.found(state.hosts.get(name)), now)
+  host = error.found(state.hosts.get(name))
+  parties.keep_labels(edit state, name, host, now)
+
+  // Otherwise retiring a host would give it the access of the networks that gave way to it.
+  for address in host.addresses.filter(address => networks.any_gives_way(state, address)) {
+    state.retired.put(sort_key(address), address)
+  }
+
   state.hosts.remove(name)
   state.installed.remove(name)
   state.sent.remove(name)

@@ -9,7 +9,7 @@ import ./address_sets { AddressSet, in_ranges }
 import ./blocks { Block }
 import ./names { Name }
 import ./paging { Page, Wanted }
-import ./ranges { Addresses }
+import ./ranges { Addresses, sort_key }
 import ./state { database, Network, State }
 
 pub fn add_routes(edit router: http.Router<Text>) {
@@ -67,6 +67,7 @@ fn put(admin: Admin, request: Request, name: Name, new: Definition) -> Response 
 
     is_new = not state.networks.has(name)
     state.networks.put(name, network)
+    forget_retired(edit state)
     http.json_of(if is_new { 201 } else { 200 }, view(name, network))
   })
 }
@@ -88,8 +89,21 @@ fn remove(admin: Admin, request: Request, name: Name) -> Response {
     }
 
     state.networks.remove(name)
+    forget_retired(edit state)
     http.empty(204)
   })
+}
+
+// Forgets the retired hosts' addresses that no network gives way for any longer.
+fn forget_retired(edit state: State) {
+  var unused = state.retired.all().values()
+  for row in state.networks.all() {
+    if unused.is_empty() { return }
+    network = row.value()
+    if network.gives_way { unused.retain(address => not network.addresses.has(address)) }
+  }
+
+  for address in unused { state.retired.remove(sort_key(address)) }
 }
 
 // ## Who has an address
@@ -104,7 +118,7 @@ pub spec fn gives_way(state: State, name: Str) -> Bool {
 
 // Whether the networks that give way have to leave this address out.
 pub spec fn is_taken(state: State, address: Addr) -> Bool {
-  any name: Text {
+  state.retired.row(sort_key(address)) is not none or any name: Text {
     state.hosts.row(name) is some(host) and host.addresses.has(address)
   }
 }
@@ -118,7 +132,7 @@ pub fn holding(state: State, address: Addr) -> List<Text> {
   claim every name: Text { result.has(name) == holds(state, name, address) }
 
   found = including(state, address)
-  if found.is_empty() or state.holder_of(address) is none { return found }
+  if state.holder_of(address) is none and not state.retired.has(sort_key(address)) { return found }
   found.filter(name => not is_giving_way(state, name))
 }
 
@@ -129,6 +143,12 @@ pub fn all_give_way(state: State, address: Addr) -> Bool {
   }
 
   including(state, address).all(name => is_giving_way(state, name))
+}
+
+pub fn any_gives_way(state: State, address: Addr) -> Bool {
+  claim result == any name: Text { includes(state, name, address) and gives_way(state, name) }
+
+  including(state, address).any(name => is_giving_way(state, name))
 }
 
 pub fn is_giving_way(state: State, name: Str) -> Bool {
@@ -145,6 +165,11 @@ pub fn taken(state: State) -> AddressSet {
 
   var addresses = List<Addr>()
   for row in state.hosts.all() { addresses.append(row.read(host => host.addresses)) }
+  for row in state.retired.all() {
+    if row.key() != sort_key(row.value()) { panic("an address is saved under its own key") }
+    addresses.push(row.value())
+  }
+
   AddressSet.of(addresses.map(address => Addresses { first: address, last: address }))
 }
 

@@ -243,6 +243,73 @@ test "a network may give way for its only address" {
   })
 }
 
+const whole_internet: List<Text> = ["0.0.0.0-9.255.255.255", "11.0.0.0-255.255.255.255"]
+
+// edge1 has been retired with 203.0.113.9.
+fn with_retired_edge(scene: fn(Machine)) {
+  with_edge((web1, _, edge1) => {
+    edge1.check_in()
+    expect admin().delete("/hosts/edge1").status() == 204
+    scene(web1)
+  })
+}
+
+test "a retired host's address is in nobody's rules, though a network gave way for it" {
+  with_retired_edge(web1 => {
+    kill()
+    start([])
+    expect desired("web1") == on_port(443, around_edge1)
+    expect desired("db1") == ["tcp 10.0.0.4 5432"]
+    expect web1.accept("203.0.113.9", 443).json_at("unknown_sources") == `["203.0.113.9"]`
+
+    // Neither of these is meant to let it back in.
+    _ = boot("edge1", ["web"], [])
+    expect save_internet().status() == 200
+    expect desired("web1") == on_port(443, around_edge1)
+  })
+}
+
+test "another host may have a retired one's address, and give it back to the network" {
+  with_retired_edge(_ => {
+    edge2 = boot("edge2", ["web"], ["203.0.113.9"])
+    expect desired("db1") == on_port(5432, ["10.0.0.4", "203.0.113.9"])
+    _ = report(edge2.client, [])
+    expect admin().delete("/hosts/edge2").status() == 204
+    expect desired("web1") == on_port(443, whole_internet)
+  })
+}
+
+test "a network that doesn't give way may be saved with a retired host's address" {
+  with_retired_edge(web1 => {
+    expect put_network("partner", ["203.0.113.9"]).status() == 201
+    allow("web", ["@internet tcp 443", "@partner tcp 22"])
+    expect desired("web1") == ["tcp 203.0.113.9 22"] + on_port(443, around_edge1)
+    expect report(web1.client, ["203.0.113.9"]).json_at("contested") == `["203.0.113.9"]`
+  })
+}
+
+test "a retired host's address is forgotten once no network gives way for it" {
+  with_retired_edge(_ => {
+    _ = put_network("cloud", ["203.0.113.0/24"], gives_way: true)
+    _ = put_network("internet", ["11.0.0.0/8"], gives_way: true)
+    is_removed = each(true, false)
+    if is_removed { expect admin().delete("/networks/cloud").status() == 204 }
+    _ = save_internet()
+    expect desired("web1") == on_port(443, if is_removed { whole_internet } else { around_edge1 })
+  })
+}
+
+test "a check-in that races with its host's retirement leaves its address in nobody's rules" {
+  with_edge((_, _, edge1) => {
+    edge1.check_in()
+    _ = simulate(only: [], () => {
+      tasks.all(() => edge1.report(), () => admin().delete("/hosts/edge1"))
+    })
+
+    expect desired("web1") == on_port(443, around_edge1)
+  })
+}
+
 test "when a network stops giving way as a host asks for an address, just one gets it" {
   with_edge((_, _, edge1) => {
     (saved, checked_in) = simulate(only: [], () => {

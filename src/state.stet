@@ -198,6 +198,9 @@ pub ReportIndexes is store.Indexes<ReportKey, Report> {
 // A list of rules for each host. They're long and seldom change, so they aren't in the host's row.
 pub type RuleSets = store.Table<Text, List<Rule>>
 
+// The addresses that retired hosts had, which the networks that give way still leave out.
+pub type Retired = store.Table<AddressKey, Addr>
+
 // A key that's a Text is a name.
 pub type State {
   pub hosts: store.Table<Text, Host, store.InMemory, HostIndexes> = store.Table(),
@@ -207,6 +210,7 @@ pub type State {
   pub applications: store.Table<Text, Application, store.InMemory, ApplicationIndexes> =
     store.Table(),
   pub networks: store.Table<Text, Network, store.InMemory, NetworkIndexes> = store.Table(),
+  pub retired: Retired = store.Table(),
   pub connections: store.Table<ConnectionKey, Connection, store.InMemory, ConnectionIndexes> =
     store.Table(),
   pub earlier_parties: store.Table<PartyKey, Moment, store.InMemory, PartyIndexes> = store.Table(),
@@ -336,6 +340,10 @@ pub State is saved_state.Stored {
     same_networks = after.networks.all_changes(before.networks, (_, was, now) => was == now)
     tx.guard_rule("only an administrator manages networks", is_admin or same_networks)
     tx.guard_rule("no address is both a host's and a network's", shares_no_address(before, after))
+    tx.guard_rule(
+      "a retired host's address doesn't pass to a network that gave way",
+      keeps_retired_out(before, after, is_admin),
+    )
 
     only_own_policy = applications.all_changes(before.applications, (_, was, now) => {
       was is some(a)
@@ -394,7 +402,8 @@ fn next_edition(before: State, after: State) -> Int {
   same_applications =
     after.applications.all_changes(before.applications, (_, was, now) => was == now)
   same_networks = after.networks.all_changes(before.networks, (_, was, now) => was == now)
-  if same_hosts and same_applications and same_networks {
+  same_retired = after.retired.all_changes(before.retired, (_, was, now) => was == now)
+  if same_hosts and same_applications and same_networks and same_retired {
     before.edition
   } else {
     before.edition + 1
@@ -405,6 +414,7 @@ spec fn is_one_change(before: State, after: State) -> Bool {
   after.hosts.has_same_origin(before.hosts)
     and after.applications.has_same_origin(before.applications)
     and after.networks.has_same_origin(before.networks)
+    and after.retired.has_same_origin(before.retired)
 }
 
 spec fn would_admit(state: State, name: Str, packet: Packet) -> Bool {
@@ -424,6 +434,18 @@ fn shares_no_address(before: State, after: State) -> Bool {
   )
     and after.networks.all_changes(before.networks, (_, _, now) => {
       now is not some(network) or network.gives_way or networks.host_in(after, network) is none
+    })
+}
+
+fn keeps_retired_out(before: State, after: State, is_admin: Bool) -> Bool {
+  after.hosts.all_changes(before.hosts, (_, was, now) => match (was, now) {
+    (some(host), none) => host.addresses.all(address => networks.holding(after, address).is_empty())
+    else => true
+  })
+    and after.retired.all_changes(before.retired, (_, was, now) => match (was, now) {
+      (some(address), none) =>
+        after.holder_of(address) is not none or not networks.any_gives_way(after, address)
+      else => is_admin
     })
 }
 

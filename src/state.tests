@@ -84,6 +84,7 @@ fn is_allowed(user: User, make_edit: fn(edit State)) -> Bool {
   before.networks.put("office", network_of(:v4(9)))
   before.networks.put("cloud", giving_way(:v4(7)))
   before.networks.put("spare", giving_way(:v4(5)))
+  before.retired.put(sort_key(:v4(5)), :v4(5))
   _ = before.hosts.update("db1", host => { host.sequence = 5 })
   _ = before.hosts.update("db1", host => { host.addresses = [:v4(7)] })
   before.installed.put("db1", [])
@@ -237,6 +238,19 @@ test "a host may have an address only if every network that includes it gives wa
   })
 
   expect not is_allowed(root, state => state.networks.put("cloud", network_of(:v4(7))))
+}
+
+test "a retired host's address doesn't pass to a network that gave way" {
+  is_kept = each(true, false)
+  expect is_kept == is_allowed(root, state => {
+    keep_labels(edit state, "db1")
+    state.hosts.remove("db1")
+    state.installed.remove("db1")
+    if is_kept { state.retired.put(sort_key(:v4(7)), :v4(7)) }
+  })
+
+  expect not is_allowed(each(root, web1), state => state.retired.clear())
+  expect not is_allowed(web1, state => state.retired.put(sort_key(:v4(8)), :v4(8)))
 }
 
 test "a connection from a network is reported by a host, and kept until it expires" {
