@@ -52,7 +52,7 @@ type Step =
   | set_policy(App, Wish, Wish)
   | clear_policy(App)
   | open(App, Wish, Wish)
-  | save_network(Net, PlaceBits, spares_hosts: Bool)
+  | save_network(Net, PlaceBits, spares_hosts: Bool, gives_way: Bool)
   | remove_network(Net)
   | connect(HostId, Place, Protocol, SmallPort)
   | usual_traffic
@@ -107,6 +107,8 @@ data Model {
   seen: List<Seen> = [],  // every connection that was ever reported
   visits: List<Visit> = [],
   networks: List<List<Int>> = [[], [], []],  // One that has no places doesn't exist.
+  gives_way: List<Bool> = [false, false, false],
+  retired: List<Int> = [],  // the places that hosts were retired with, while networks gave way
   held_up: List<HeldUp> = [],
   today: Int = 0,
 }
@@ -149,7 +151,18 @@ fn Model.allowed_from(self, source: ModelHost, target: ModelHost) -> Packets {
   packets
 }
 
-fn Model.holders(self, place: Int) -> List<Int> { [0, 1, 2].filter(id => @networks[id].has(place)) }
+fn Model.including(self, place: Int) -> List<Int> {
+  [0, 1, 2].filter(id => @networks[id].has(place))
+}
+
+fn Model.holders(self, place: Int) -> List<Int> {
+  if @hosts.any(host => host.held.has(place)) { return [] }
+  @including(place).filter(id => not (@gives_way[id] and @retired.has(place)))
+}
+
+fn Model.forget_retired(edit self) {
+  @retired = @retired.filter(place => @including(place).any(id => @gives_way[id]))
+}
 
 fn Model.is_open(self, networks: [Int], apps: [Int], protocol: Protocol, port: Int) -> Bool {
   apps.any(id => {
@@ -210,9 +223,11 @@ fn new_machine(id: Int) -> Machine {
 fn Model.believe(edit self, id: Int, sender: Machine, wanted: List<Int>) {
   @hosts[id].held = []
   @hosts[id].held = wanted.filter(place => {
-    @holders(place).is_empty() and not @hosts.any(host => host.held.has(place))
+    @including(place).all(network => @gives_way[network])
+      and not @hosts.any(host => host.held.has(place))
   })
 
+  @retired = @retired.filter(place => not @hosts[id].held.has(place))
   @hosts[id].is_contested = @hosts[id].held != wanted
   @hosts[id].confirmed = admitted(sender.installed).intersection(@allowed_to(@hosts[id]))
   @hosts[id].sequence = sender.sequence
@@ -475,19 +490,22 @@ fn remove_application(edit model: Model, id: Int) {
   if not is_named { model.apps[id] = none }
 }
 
-fn save_network(edit model: Model, id: Int, bits: Int, spares_hosts: Bool) {
+fn save_network(edit model: Model, id: Int, bits: Int, spares_hosts: Bool, gives_way: Bool) {
   given = [0, 1, 2, 3, 4, 5, 6, 7].filter(place => (bits & (1 << place)) != 0)
   held = model.hosts.flat_map(host => host.held)
   except: List<Int> = if spares_hosts { held } else { [] }
   left = given.filter(place => not except.has(place))
-  reply = put_network("n{id}", given.map(at => addresses[at]), except.map(at => addresses[at]))
+  reply =
+    put_network("n{id}", given.map(at => addresses[at]), except.map(at => addresses[at]), gives_way)
   if left.is_empty() {
     expect reply.status() == 400
-  } else if left.any(place => held.has(place)) {
+  } else if not gives_way and left.any(place => held.has(place)) {
     expect reply.text_at("error") == "address_in_use"
   } else {
     expect reply.status() == if model.networks[id].is_empty() { 201 } else { 200 }
     model.networks[id] = left
+    model.gives_way[id] = gives_way
+    model.forget_retired()
   }
 }
 
@@ -496,6 +514,7 @@ fn remove_network(edit model: Model, id: Int) {
   expect admin().delete("/networks/n{id}").status()
     == if model.networks[id].is_empty() { 404 } else if is_named { 409 } else { 204 }
   if not is_named { model.networks[id] = [] }
+  model.forget_retired()
 }
 
 fn take_step(edit model: Model, edit machines: List<Machine>, step: Step) {
@@ -534,8 +553,15 @@ fn take_step(edit model: Model, edit machines: List<Machine>, step: Step) {
       expect admin().delete("/hosts/h{id}").status() == 204
       expect report(machines[id].client, []).status() == 401
       model.revoke(id)
+      held = model.hosts[id].held
       model.hosts[id] = ModelHost { generation: model.hosts[id].generation + 1 }
+      model.retired.extend(held)
+      model.forget_retired()
       machines[id] = new_machine(id)
+      for other in 0..4 {
+        rules = rules_at(admin().get("/hosts/h{other}/rules"), "rules")
+        expect not admitted(rules).any(packet => held.has(packet.0))
+      }
     }
     :define(id, selector) => {
       body = json.object().put("labels", label_names(selector)).put("owners", List<Text>()).finish()
@@ -547,7 +573,8 @@ fn take_step(edit model: Model, edit machines: List<Machine>, step: Step) {
     :set_policy(id, a, b) => set_policy(edit model, id, [a, b], model.apps[id]?.openings else [])
     :clear_policy(id) => set_policy(edit model, id, [], [])
     :open(id, a, b) => set_policy(edit model, id, model.apps[id]?.wishes else [], [a, b])
-    :save_network(id, bits, spares_hosts) => save_network(edit model, id, bits, spares_hosts)
+    :save_network(id, bits, spares_hosts, gives_way) =>
+      save_network(edit model, id, bits, spares_hosts, gives_way)
     :remove_network(id) => remove_network(edit model, id)
     :connect(id, place, protocol, port) => {
       expect machines[id].accept(addresses[place], port, protocol).status() == 200
@@ -618,8 +645,8 @@ fn opening_steps() -> List<Step> {
     :label(3, 3),
     :set_policy(1, low, high),
     :set_policy(2, Wish { ..low, protocol: :udp }, Wish { ..high, from: 2 }),
-    :save_network(0, 0b1100_0000, false),
-    :save_network(1, 0b0100_0000, false),
+    :save_network(0, 0b1100_0000, false, false),
+    :save_network(1, 0b0100_0000, false, false),
     :open(0, low, high),
     :move(0, 0, 4),
     :move(1, 1, 5),
@@ -634,12 +661,22 @@ fn opening_steps() -> List<Step> {
   ]
 }
 
-test "the server agrees with a model that tries every packet" (steps: List<Step>) with scenarios {
+// A third network may reach a1. It overlaps the other two, and gives way to most of the hosts.
+fn steps_to_give_way() -> List<Step> {
+  wish = Wish { from: 2, protocol: :tcp, one_end: 2, other_end: 3 }
+  [:save_network(2, 0b0111_1011, false, true), :open(1, wish, Wish { ..wish, protocol: :udp })]
+}
+
+test "the server agrees with a model that tries every packet" (
+  steps: List<Step>,
+  starts_giving_way: Bool,
+) with scenarios {
   set_time_limit(20m)
   with_server(() => {
     var machines = List.filled_by(4, id => new_machine(id))
     var model = Model { hosts: List.filled(4, ModelHost {}), apps: [none, none, none] }
-    for step in opening_steps() { take_step(edit model, edit machines, step) }
+    opening = opening_steps() + if starts_giving_way { steps_to_give_way() } else { [] }
+    for step in opening { take_step(edit model, edit machines, step) }
     compare(model)
     for step in steps {
       take_step(edit model, edit machines, step)
