@@ -23,7 +23,9 @@ pub fn add_routes(edit router: http.Router<Text>) {
   router.with(access.time_to_forget, group => group.write("POST /hosts", add))
   router.write("PUT /hosts/:name/labels", set_labels)
   router.write("POST /hosts/:name/token", replace_token)
-  router.write("DELETE /hosts/:name", retire)
+
+  // This takes longer the more networks give way to the host.
+  router.with(http.Options { cpu: 5s }, group => group.write("DELETE /hosts/:name", retire))
 
   // These can take half a second for a host with the most rules.
   router.with(http.Options { slow: :cut, cpu: 5s }, group => {

@@ -15,8 +15,12 @@ import ./state { database, Network, State }
 pub fn add_routes(edit router: http.Router<Text>) {
   router.read("GET /networks", list)
   router.read("GET /networks/:name", show)
-  router.write("PUT /networks/:name", put)
-  router.write("DELETE /networks/:name", remove)
+
+  // These may have the addresses of many retired hosts to forget.
+  router.with(http.Options { cpu: 5s }, group => {
+    group.write("PUT /networks/:name", put)
+    group.write("DELETE /networks/:name", remove)
+  })
 }
 
 // `gives_way` is sent only if it's true.
@@ -94,16 +98,10 @@ fn remove(admin: Admin, request: Request, name: Name) -> Response {
   })
 }
 
-// Forgets the retired hosts' addresses that no network gives way for any longer.
 fn forget_retired(edit state: State) {
-  var unused = state.retired.all().values()
-  for row in state.networks.all() {
-    if unused.is_empty() { return }
-    network = row.value()
-    if network.gives_way { unused.retain(address => not network.addresses.has(address)) }
+  for address in outside_giving_way(state, state.retired.all().values()) {
+    state.retired.remove(sort_key(address))
   }
-
-  for address in unused { state.retired.remove(sort_key(address)) }
 }
 
 // ## Who has an address
@@ -149,6 +147,19 @@ pub fn any_gives_way(state: State, address: Addr) -> Bool {
   claim result == any name: Text { includes(state, name, address) and gives_way(state, name) }
 
   including(state, address).any(name => is_giving_way(state, name))
+}
+
+// Keeps the addresses that no network gives way for. There may be too many to look up one by one.
+pub fn outside_giving_way(state: State, take addresses: List<Addr>) -> List<Addr> {
+  for row in state.networks.all() {
+    if addresses.is_empty() { break }
+    network = row.value()
+    if network.gives_way {
+      addresses.retain(address => not network.addresses.has(address))
+    }
+  }
+
+  addresses
 }
 
 pub fn is_giving_way(state: State, name: Str) -> Bool {

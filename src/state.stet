@@ -438,15 +438,22 @@ fn shares_no_address(before: State, after: State) -> Bool {
 }
 
 fn keeps_retired_out(before: State, after: State, is_admin: Bool) -> Bool {
-  after.hosts.all_changes(before.hosts, (_, was, now) => match (was, now) {
+  leaves_out = after.hosts.all_changes(before.hosts, (_, was, now) => match (was, now) {
     (some(host), none) => host.addresses.all(address => networks.holding(after, address).is_empty())
     else => true
   })
-    and after.retired.all_changes(before.retired, (_, was, now) => match (was, now) {
-      (some(address), none) =>
-        after.holder_of(address) is not none or not networks.any_gives_way(after, address)
-      else => is_admin
-    })
+
+  var forgotten = List<Addr>()
+  honest = after.retired.all_changes(before.retired, (_, was, now) => {
+    if was is some(address) and now is none {
+      if after.holder_of(address) is not none { return true }
+      forgotten.push(address)
+    }
+
+    is_admin
+  })
+
+  leaves_out and honest and networks.outside_giving_way(after, forgotten) == forgotten
 }
 
 fn keeps_workloads(before: State, after: State, tx: Tx) -> Bool {

@@ -141,15 +141,31 @@ def be_refused_for_its_addresses(token, rules):
         assert call("GET", "/hosts/web-1-1")["ready"] == is_ready
 
 
+def set_up_public():
+    """A network gives way to a host that has the most addresses."""
+    call("PUT", "/networks/cloud", {"addresses": ["2600::-2600::101"], "gives_way": True}, status=201)
+    define("edge")
+    grant = {"network": "cloud", "protocol": "tcp", "ports": "443"}
+    call("PUT", "/applications/edge/policy", {"allow": [grant]})
+    check_in(enroll("public1", []), [f"2600::{i + 1:x}" for i in range(256)])
+    return enroll("edge1", ["edge"])
+
+
+def retire_the_public_host(token):
+    call("DELETE", "/hosts/public1", status=204)
+    assert [rule["sources"] for rule in check_in(token, [])["add"]] == ["2600::", "2600::101"]
+
+
 server = start(STET_MEMORY="300M")
 try:
     check_in(enroll("source", []), ["10.9.0.1"])
     reporters = [enroll(f"reporter{number}", [f"id={number}"]) for number in range(100)]
     fleets = [set_up(number, size) for number, size in enumerate([1, 100, 1000, 10_000])]
-    drawn = Drawn()
+    drawn, edge1 = Drawn(), set_up_public()
     fill(reporters)
     overfill()
     be_refused_for_its_addresses(fleets[0][0], fleets[0][2])
+    retire_the_public_host(edge1)
     drawn.lose_rules_and_gain_addresses()
     for number, (token, fourth, rules) in enumerate(fleets):
         fill(reporters)
