@@ -58,6 +58,12 @@ pub fn AddressSet.of(given: [Addresses]) -> AddressSet {
   AddressSet { ranges: joined }
 }
 
+pub fn AddressSet.of_each(given: [Addr]) -> AddressSet {
+  claim every address: Addr { in_ranges(result.ranges, address) == given.has(address) }
+
+  AddressSet.of(given.map(address => Addresses { first: address, last: address }))
+}
+
 pub fn AddressSet.has(self, address: Addr) -> Bool {
   claim result == in_ranges(@ranges, address)
 

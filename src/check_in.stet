@@ -10,6 +10,7 @@ import ./networks
 import ./plans { Plan }
 import ./policies
 import ./ranges
+import ./retired
 import ./state { database, Host, RuleSets, Sequence, State }
 
 // There's room for `max_installed` rules of the longest kind.
@@ -152,13 +153,8 @@ fn record_report(
 
   // It frees no retired host's address, unless this host gets it.
   claim every address: Addr {
-    key = ranges.sort_key(address)
-    state.retired.row(key)
-      == if succeeds and result.addresses.has(address) {
-        none
-      } else {
-        (old state).retired.row(key)
-      }
+    retired.has(state.retired, address)
+      == (retired.has(old state.retired, address) and (fails or not result.addresses.has(address)))
   }
 
   claim if succeeds {
@@ -190,6 +186,15 @@ fn record_report(
     }
   }
 
+  // It takes nothing from another host or from a network that doesn't give way, and gets the rest.
+  claim if succeeds {
+    every address in result.addresses { is_free_for(old state, name, address) }
+  }
+
+  claim if succeeds {
+    every address in result.contested { not is_free_for(old state, name, address) }
+  }
+
   var host = error.found(state.hosts.get(name))
   check_order(host, report)
   host.sequence = report.sequence
@@ -203,7 +208,7 @@ fn record_report(
   host.checked_in_at = now
   host.check_ins += 1
   state.hosts.put(name, host)
-  for address in host.addresses { state.retired.remove(ranges.sort_key(address)) }
+  retired.remove(edit state.retired, host.addresses)
   if with_rules {
     save_rules(edit state.installed, name, report.installed)
   } else {
@@ -211,6 +216,12 @@ fn record_report(
   }
 
   host
+}
+
+spec fn is_free_for(state: State, name: Str, address: Addr) -> Bool {
+  networks.is_open_to_hosts(state, address) and every other: Text {
+    other == name or state.hosts.row(other) is not some(host) or not host.addresses.has(address)
+  }
 }
 
 // Whether there's such a host, and it has no last number or the report has a higher one.

@@ -14,8 +14,8 @@ import ./names { Labels, Name }
 import ./networks
 import ./parties
 import ./policies
-import ./ranges { sort_key }
 import ./readiness { Readiness }
+import ./retired
 import ./state { database, Host, State }
 
 pub fn add_routes(edit router: http.Router<Text>) {
@@ -169,13 +169,14 @@ fn remove_host(edit state: State, name: Str, now: Moment) {
   parties.keep_labels(edit state, name, host, now)
 
   // Otherwise retiring a host would give it the access of the networks that gave way to it.
-  for address in host.addresses.filter(address => networks.any_gives_way(state, address)) {
-    state.retired.put(sort_key(address), address)
-  }
-
+  kept_out = host.addresses.filter(address => networks.any_gives_way(state, address))
+  retired.add(edit state.retired, kept_out)
   state.hosts.remove(name)
   state.installed.remove(name)
   state.sent.remove(name)
+  prove every network: Text, address: Addr {
+    networks.holds(state, network, address) == networks.holds(old state, network, address)
+  }
 }
 
 // The store's rules make this true of each of a host's addresses.

@@ -9,7 +9,8 @@ import ./address_sets { AddressSet, in_ranges }
 import ./blocks { Block }
 import ./names { Name }
 import ./paging { Page, Wanted }
-import ./ranges { Addresses, sort_key }
+import ./ranges { Addresses }
+import ./retired
 import ./state { database, Network, State }
 
 pub fn add_routes(edit router: http.Router<Text>) {
@@ -98,10 +99,14 @@ fn remove(admin: Admin, request: Request, name: Name) -> Response {
   })
 }
 
+// Forgets the retired hosts' addresses that no network gives way for any longer.
 fn forget_retired(edit state: State) {
-  for address in outside_giving_way(state, state.retired.all().values()) {
-    state.retired.remove(sort_key(address))
+  claim every name: Text, address: Addr {
+    holds(state, name, address) == holds(old state, name, address)
   }
+
+  unused = outside_giving_way(state, retired.addresses(state.retired))
+  retired.remove(edit state.retired, unused)
 }
 
 // ## Who has an address
@@ -116,7 +121,11 @@ pub spec fn gives_way(state: State, name: Str) -> Bool {
 
 // Whether the networks that give way have to leave this address out.
 pub spec fn is_taken(state: State, address: Addr) -> Bool {
-  state.retired.row(sort_key(address)) is not none or any name: Text {
+  is_held(state, address) or retired.has(state.retired, address)
+}
+
+spec fn is_held(state: State, address: Addr) -> Bool {
+  any name: Text {
     state.hosts.row(name) is some(host) and host.addresses.has(address)
   }
 }
@@ -130,15 +139,19 @@ pub fn holding(state: State, address: Addr) -> List<Text> {
   claim every name: Text { result.has(name) == holds(state, name, address) }
 
   found = including(state, address)
-  if state.holder_of(address) is none and not state.retired.has(sort_key(address)) { return found }
+  if state.holder_of(address) is none and not retired.has(state.retired, address) { return found }
   found.filter(name => not is_giving_way(state, name))
+}
+
+pub spec fn is_open_to_hosts(state: State, address: Addr) -> Bool {
+  every name: Text {
+    if includes(state, name, address) { gives_way(state, name) }
+  }
 }
 
 // Whether no network stands in the way of a host that reports this address.
 pub fn all_give_way(state: State, address: Addr) -> Bool {
-  claim result == every name: Text {
-    if includes(state, name, address) { gives_way(state, name) }
-  }
+  claim result == is_open_to_hosts(state, address)
 
   including(state, address).all(name => is_giving_way(state, name))
 }
@@ -151,7 +164,22 @@ pub fn any_gives_way(state: State, address: Addr) -> Bool {
 
 // Keeps the addresses that no network gives way for. There may be too many to look up one by one.
 pub fn outside_giving_way(state: State, take addresses: List<Addr>) -> List<Addr> {
+  claim every address: Addr {
+    result.has(address)
+      == ((old addresses).has(address)
+        and not any name: Text { includes(state, name, address) and gives_way(state, name) })
+  }
+
   for row in state.networks.all() {
+    invariant every address: Addr {
+      addresses.has(address)
+        == ((old addresses).has(address) and not any name: Text {
+          not _rest.rows_left().has(name)
+            and includes(state, name, address)
+            and gives_way(state, name)
+        })
+    }
+
     if addresses.is_empty() { break }
     network = row.value()
     if network.gives_way {
@@ -174,14 +202,26 @@ pub fn taken(state: State) -> AddressSet {
     in_ranges(result.ranges, address) == is_taken(state, address)
   }
 
-  var addresses = List<Addr>()
-  for row in state.hosts.all() { addresses.append(row.read(host => host.addresses)) }
-  for row in state.retired.all() {
-    if row.key() != sort_key(row.value()) { panic("an address is saved under its own key") }
-    addresses.push(row.value())
+  AddressSet.of_each(held_addresses(state) + retired.addresses(state.retired))
+}
+
+fn held_addresses(state: State) -> List<Addr> {
+  claim every address: Addr { result.has(address) == is_held(state, address) }
+
+  var found = List<Addr>()
+  for row in state.hosts.all() {
+    invariant every address: Addr {
+      found.has(address) == any name: Text {
+        not _rest.rows_left().has(name)
+          and state.hosts.row(name) is some(host)
+          and host.addresses.has(address)
+      }
+    }
+
+    found.append(row.read(host => host.addresses))
   }
 
-  AddressSet.of(addresses.map(address => Addresses { first: address, last: address }))
+  found
 }
 
 // The names of the networks that were saved with this address, in order.

@@ -442,6 +442,21 @@ pub fn desired_rules(state: State, labels: [Label], limit: Size = max_rules) -> 
     }
   }
 
+  // A network that gives way doesn't let in a host, even a retired one.
+  claim if result is some(rules) {
+    every packet: Packet {
+      if admits(rules, packet)
+          and networks.is_taken(state, packet.source)
+          and networks.is_open_to_hosts(state, packet.source) {
+        any name: Text {
+          state.hosts.row(name) is some(host)
+            and host.addresses.has(packet.source)
+            and allows(state, host.labels, labels, packet.protocol, packet.port)
+        }
+      }
+    }
+  }
+
   claim if result is some(rules) { rules.size <= limit and is_compact(rules) }
 
   // They're refused only if there are too many even when they're combined.

@@ -11,6 +11,7 @@ import ./names { Labels, Name }
 import ./networks
 import ./policies
 import ./ranges { AddressKey, Port, Ports, sort_key }
+import ./retired { Retired }
 import ./visits { Visits }
 import ./workloads
 
@@ -198,9 +199,6 @@ pub ReportIndexes is store.Indexes<ReportKey, Report> {
 // A list of rules for each host. They're long and seldom change, so they aren't in the host's row.
 pub type RuleSets = store.Table<Text, List<Rule>>
 
-// The addresses that retired hosts had, which the networks that give way still leave out.
-pub type Retired = store.Table<AddressKey, Addr>
-
 // A key that's a Text is a name.
 pub type State {
   pub hosts: store.Table<Text, Host, store.InMemory, HostIndexes> = store.Table(),
@@ -230,6 +228,11 @@ pub State is store.Tables
 pub const database = saved_state.Database<State>.new()
 
 pub fn State.holder_of(self, address: Addr) -> (Text, Host)? {
+  claim every name: Text {
+    (result is some((holder, _)) and holder == name)
+      == (@hosts.row(name) is some(host) and host.addresses.has(address))
+  }
+
   @hosts.find(it => it.address, sort_key(address))
 }
 
