@@ -28,13 +28,7 @@ pub fn add(edit saved: Retired, given: [Addr]) {
     has(saved, address) == (has(old saved, address) or given.has(address))
   }
 
-  for at, each in given {
-    invariant every address: Addr {
-      has(saved, address) == (has(old saved, address) or given[..at].has(address))
-    }
-
-    saved.put(sort_key(each), each)
-  }
+  for each in given { saved.put(sort_key(each), each) }
 }
 
 pub fn remove(edit saved: Retired, given: [Addr]) {
@@ -42,11 +36,5 @@ pub fn remove(edit saved: Retired, given: [Addr]) {
     has(saved, address) == (has(old saved, address) and not given.has(address))
   }
 
-  for at, each in given {
-    invariant every address: Addr {
-      has(saved, address) == (has(old saved, address) and not given[..at].has(address))
-    }
-
-    saved.remove(sort_key(each))
-  }
+  for each in given { saved.remove(sort_key(each)) }
 }
