@@ -58,9 +58,9 @@ SPEC.md left open.
 | `DELETE /applications/:name` | admin | | 204 |
 | `PUT /applications/:name/policy` | admin, its owners | `allow`, and optionally the `revision` it replaces | The application |
 | `POST /applications/:name/policy/test` | admin, its owners | The same | `cut_off`, `never_allowed`, `checked`, `revision` |
-| `PUT /networks/:name` | admin | `addresses`, and optionally `except` | `name`, and the `addresses` that are left |
+| `PUT /networks/:name` | admin | `addresses`, and optionally `except` and `gives_way` | `name`, the `addresses` that are left, and `gives_way` if it's true |
 | `DELETE /networks/:name` | admin | | 204, or 409 `in_use` while a policy names it |
-| `GET /networks/:name` | admin, owners | | `name`, `addresses` |
+| `GET /networks/:name` | admin, owners | | `name`, `addresses`, and `gives_way` if it's true |
 | `GET /hosts`, `/owners`, `/applications`, `/networks` | admin, owners | | `items`, and `next` to pass as `?from=`. `?limit=` is 1 to 1000 |
 | `GET /applications/:name` | admin, owners | | `labels`, `owners`, `allow`, `revision` |
 | `GET /hosts/:name` | admin, owners, that host | | The host, `applications`, `ready`, `waiting_for`, and any last `sequence` |
@@ -91,9 +91,24 @@ addresses, or make another host ready by a rule that's gone, until the next chec
 
 A network names addresses outside the fleet, such as an office's or a load balancer's, and a grant has
 either `from` or `network`. `addresses` and `except` each list up to 5,000 IPv4 or IPv6 addresses,
-ranges or CIDR networks. Networks may overlap each other, but not hosts. Saving one that includes a
-host's address gets 409 `address_in_use`, and a host that reports an address in one is told that it's
+ranges or CIDR networks. Networks may overlap each other. Unless it gives way, saving one that includes
+a host's address gets 409 `address_in_use`, and a host that reports an address in it is told that it's
 `contested`.
+
+**Save a network with `"gives_way": true` if hosts get their addresses from it,** as they do public
+ones. It's false if it's left out, also when replacing.
+
+    api $ADMIN PUT /networks/internet '{"addresses":["0.0.0.0/0"],"except":["10.0.0.0/8"],"gives_way":true}'
+
+A host gets an address if no other host has it, and every network that includes it gives way. Grants
+to those networks then leave it out, and a connection from it is that host's. When the host checks in
+without it, it's theirs again. Other hosts learn of either change at their next check-in. Reading the
+network still shows its `addresses` as they were saved.
+
+**Retiring a host doesn't give its addresses back,** since they have to disappear from every host's
+rules. Networks that give way leave each one out until another host gets it, or none of them includes
+it any longer. So have a host check in with no addresses before it's retired, if it has really given
+them up. To give one back later, save those networks with it in `except`, and then again without.
 
 A connection from a network is kept for seven days. A policy's test tries it as from the networks that
 hold its address now, and as from those together with the ones that held it then. Its entry has
@@ -135,13 +150,16 @@ word for its tables and indexes. The proofs cover calls that return, and not tim
   unless it ends up with 200,000 different rules.
 - A host that has at most 200,000 rules is never told to add more than its next report may list.
 - Retiring a host takes its addresses out of what every host should admit, and nobody else's. That
-  no network or other host has them too is checked as every change is saved.
+  no network or other host has them too is checked as every change is saved. None of them passes to a
+  network that gave way.
 
 **Networks**
-- A network has exactly its `addresses` less its `except`, as the fewest ranges, in order. Reading
+- A network is saved with exactly its `addresses` less its `except`, as the fewest ranges, in order. Reading
   and refusing its entries are only tested.
-- A check-in gives a host no address that a network holds, and the search for a host that has one of
-  a network's addresses misses none.
+- A check-in gives a host just the reported addresses that no other host has, and that no network
+  includes without giving way. The search for a host that has one of a network's addresses misses none.
+- A grant to a network that gives way lets in no address that a host holds, or that's kept as a retired
+  host's. That no other network includes a host's address is checked as every change is saved.
 - Saving a connection from a network loses no earlier one. Each is still there, by its address or among
   the rest, under the networks that held it. Which addresses are the latest 100 is only tested.
 - An address is tried as from just the two sets of networks above, and the rest as from those that
@@ -181,15 +199,18 @@ It's proved for every route that a retired host's reported and sent rules go wit
 host gets a serial that no earlier one had, which is how connections tell them apart.
 
 These are checked as every change is saved, and not proved: who may change what, that no two hosts
-have one address, that no host has a network's, that a numbered report gives way only to a later one,
-that connections, their applications and the labels that hosts give up are kept until they expire, and
-that an application names only applications, networks and owners that exist.
+have one address, that no host has one from a network that doesn't give way, that a retired host's
+address stays out of those that do until a host gets it or none of them includes it, that a numbered
+report gives way only to a later one, that connections, their applications and the labels that hosts
+give up are kept until they expire, and that an application names only applications, networks and
+owners that exist.
 
-The rest is only tested. That includes the routes and their JSON, the order of a check-in's steps,
-which addresses are contested, the quotas, when a policy is too large to save, and that a token stops
-working when it's revoked and shows in nobody else's replies. The tests compare the server with a
-model that tries every packet, over TCP, UDP, IPv4 and IPv6, as hosts, applications and networks are
-changed and removed. They also race requests, and crash it. test/largest.py sends the built server
-400,000 rules, 100,000 kinds of connection and 2,000 hosts, and test/full_memory.py fills its memory.
-test/large_networks.py sends it the largest networks and a million public addresses, and
-test/many_labels.py a report from 5,000 hosts among 10,000 applications.
+The rest is only tested. That includes the routes and their JSON, the order of a check-in's steps, the
+quotas, when a policy is too large to save, and that a token stops working when it's revoked and shows
+in nobody else's replies. The tests compare the server with a model that tries every packet, over TCP,
+UDP, IPv4 and IPv6, as hosts, applications and networks are changed and removed. They also race
+requests, and crash it. test/largest.py sends the built server 400,000 rules, 100,000 kinds of
+connection and 2,000 hosts, and test/full_memory.py fills its memory. test/large_networks.py sends it
+the largest networks and a million public addresses, test/giving_way.py 1,000 networks that give way
+and 200,000 addresses for one to leave out, and test/many_labels.py a report from 5,000 hosts among
+10,000 applications.
