@@ -154,8 +154,8 @@ word for its tables and indexes. The proofs cover calls that return, and not tim
   network that gave way.
 
 **Networks**
-- A network is saved with exactly its `addresses` less its `except`, as the fewest ranges, in order. Reading
-  and refusing its entries are only tested.
+- A network is saved with exactly its `addresses` less its `except`, as the fewest ranges, in order.
+  Reading and refusing its entries are only tested.
 - A check-in gives a host just the reported addresses that no other host has, and that no network
   includes without giving way. The search for a host that has one of a network's addresses misses none.
 - A grant to a network that gives way lets in no address that a host holds, or that's kept as a retired
