@@ -138,72 +138,81 @@ add and remove. That's tested for 10,000 rules with `STET_MEMORY=300M`. These li
 ## What's proved, and what isn't
 
 These are proved of the functions that work out each answer, for any stored data, taking the store's
-word for its tables and indexes. The proofs cover calls that return, and not time or memory.
+word for its tables and indexes. They don't cover running out of time or memory, so a very large request
+may be refused whatever they say. A host's "desired rules" are what it should have now. Its firewall
+keeps the old ones until it has checked in and made the changes.
 
 **Rules**
 - A host's desired rules admit exactly the addresses and ports that the policies allow, from
-  applications and from networks, and no address that no enrolled host or network has. No two of them
-  overlap, or could be joined into one.
+  applications and from networks. Each address that they admit is an enrolled host's or a network's. No
+  two rules overlap, or could be joined into one.
 - They're refused only if over 200,000 such rules are left after combining.
-- Making the additions and removals leaves a host with exactly its desired rules. If those are
-  refused, it's left admitting only what it admitted before and is still allowed, and all of that
-  unless it ends up with 200,000 different rules.
+- Making the additions and removals leaves a host with exactly its desired rules. If those are refused,
+  it gains no access and loses what's no longer allowed. It keeps the rest, unless that takes 200,000
+  rules or more, when allowed traffic may be dropped.
 - A host that has at most 200,000 rules is never told to add more than its next report may list.
-- Retiring a host takes its addresses out of what every host should admit, and nobody else's. That
-  no network or other host has them too is checked as every change is saved. None of them passes to a
-  network that gave way.
+- Retiring a host takes the addresses that it holds out of every host's desired rules, even where a
+  network gave way to it, and takes out no others. This relies on nothing else holding them, which is
+  checked as every change is saved. It doesn't cover its `contested` addresses, or later changes: a
+  network that's saved afterwards can let a retired address in again.
 
 **Networks**
 - A network is saved with exactly its `addresses` less its `except`, as the fewest ranges, in order.
-  Reading and refusing its entries are only tested.
-- A check-in gives a host just the reported addresses that no other host has, and that no network
-  includes without giving way. The search for a host that has one of a network's addresses misses none.
-- A grant to a network that gives way lets in no address that a host holds, or that's kept as a retired
-  host's. That no other network includes a host's address is checked as every change is saved.
-- Saving a connection from a network loses no earlier one. Each is still there, by its address or among
-  the rest, under the networks that held it. Which addresses are the latest 100 is only tested.
-- An address is tried as from just the two sets of networks above, and the rest as from those that
-  held them. Finding these connections for a policy's test, following their targets, and whether the
-  policy allows them are only tested.
+  Reading its entries, and which networks are refused, are only tested.
+- A check-in gives a host a reported address just when no other host has it, and every network that
+  includes it gives way.
+- A grant to a network that gives way lets in no address that a host holds, or that's being kept out as
+  a retired host's. That no other network includes a host's address is checked as every change is saved.
+- Once a connection from a network is stored, later ones don't crowd it out or change the networks that
+  it's stored under. It stays by its address, or among the rest.
+- A policy's test tries a stored address as from the networks that hold it now, and as from those
+  together with the ones that it's stored under. The rest are tried only as from the latter.
+- Everything else about these connections is only tested: that a report stores them, under the right
+  networks and with the latest 100 addresses, and that a policy's test finds them, follows their targets
+  and warns of them.
 
 **Readiness**
+
+A check-in saves the host's report first, and then the rules that its reply leaves the host with.
 - A host is ready only if each host that it may reach has reported rules that let it in, and was
   last sent rules that do. `waiting_for` is exactly those that haven't.
-- If a host has a last number, a check-in's first change is refused just when it has no higher one,
-  and then changes nothing.
-- Otherwise that change saves the number, the rules that were reported, and each address as either
-  held or contested. The second saves the rules that its plan leaves the host with. Neither touches
-  another host. Where it's told that the rules don't fit, the first leaves no other rules in their
-  place. The rest of what happens when the store is full is only tested.
-- That plan shuts out nothing that's allowed as it's saved, unless it has 200,000 rules. This is two
-  proofs: a plan that takes access away is worked out again if a counter has moved, and a change
-  that leaves the counter alone leaves all desired rules alone. Only tests put the two together.
-- If the counter has moved and the host is over the limit, the second change saves no rules instead.
-  Working out and saving its plan after that is only tested.
+- Once a host has numbered a check-in, its report is refused just when it has no higher number, and
+  then changes nothing.
+- Otherwise the report's number and rules are saved, and each address as either held or contested. So are
+  the rules that the reply leaves it with. No other host's addresses, report or reply are changed.
+- If a report is saved without its rules for lack of room, no rule that it left out still counts as
+  confirmed. The rest of what happens when the store is full is only tested.
+- A reply takes away no access that's allowed when it's saved, unless it leaves the host with 200,000
+  rules. This is proved in two halves, which only tests put together: a reply that takes access away is
+  worked out again if a counter has moved, and any change to desired rules moves that counter.
+- If the counter has moved and the host is over the limit, it counts as having confirmed nothing.
+  Working out and saving its reply after that is only tested.
 
 **Testing a policy**
-- A test is refused just when saving the policy would be. Otherwise `cut_off` has each of the last
-  week's stored connections between any two hosts that's allowed before saving and not after, and no
-  others between hosts. Hosts count with their labels then, their current ones and those stored in
-  between, and one may stand for others that run the same applications.
-- `cut_off` also has each of those connections that saving cuts off between the applications stored
-  with it, whatever labels they have now, or else one whose labels pick just those applications.
-  Adding these to the reply, and their `from`, are only tested.
+- A test is refused for the same reasons as saving the policy. Otherwise `cut_off` has each of the last
+  week's stored connections between hosts that's allowed before saving and not after. Hosts count with
+  their labels then, their current ones and those stored in between, and one may stand for others that
+  run the same applications.
+- `cut_off` also has each of those connections that saving cuts off between the applications that made
+  it, whatever labels they have now. It has no other connections between hosts. Putting the two lists
+  into the reply, and each entry's `from`, are only tested.
 - A report that's accepted keeps both hosts of each connection from a host's address, and the
   applications that they run. It forgets no earlier host, and no earlier report between other
   applications. Finding the host by its address, and the labels saved with it, are only tested.
-- Only an administrator or one of the application's owners can save its policy. If it has become too
-  large, they can still take any grants out of it.
+- Only an administrator or one of the application's owners can save its policy. If it has come to need
+  too many rules, that doesn't stop them from taking grants out. Running out of time can: see REVIEWS.md.
 
 It's proved for every route that a retired host's reported and sent rules go with it, and that a new
-host gets a serial that no earlier one had, which is how connections tell them apart.
+host is never given an earlier one's serial number, which is how connections tell hosts apart.
 
-These are checked as every change is saved, and not proved: who may change what, that no two hosts
-have one address, that no host has one from a network that doesn't give way, that a retired host's
-address stays out of those that do until a host gets it or none of them includes it, that a numbered
-report gives way only to a later one, that connections, their applications and the labels that hosts
-give up are kept until they expire, and that an application names only applications, networks and
-owners that exist.
+These are checked as every change is saved, and not proved:
+- Who may change what.
+- No two hosts have one address, and no host has one from a network that doesn't give way.
+- A retired host's address stays out of the networks that give way, until a host gets it or none of them
+  includes it.
+- A numbered report is replaced only by a later one.
+- Connections, their applications and the labels that hosts give up are kept until they expire.
+- An application names only applications, networks and owners that exist.
 
 The rest is only tested. That includes the routes and their JSON, the order of a check-in's steps, the
 quotas, when a policy is too large to save, and that a token stops working when it's revoked and shows
