@@ -1,5 +1,8 @@
 import server/scenarios { Reply, day, kill, move_clock, start, wait }
-import ./scenes { Machine, add_owner, admin, allow, boot, define, desired, policy, with_server }
+import ./scenes {
+  Machine, add_owner, admin, allow, boot, define, desired, enroll, policy, put_network, report,
+  with_networks, with_server,
+}
 
 with scenarios
 
@@ -233,5 +236,77 @@ test "an application that's removed and made again keeps its connections" {
     expect try_policy([]).int_at("never_allowed.size") == 2
     allow("db", ["web tcp 5432", "batch tcp 5432"])
     expect try_policy(["web tcp 5432"]).json_at("cut_off.0.from") == `["batch"]`
+  })
+}
+
+// batch may reach db too. Its host has been retired with this address, and db1 has reported
+// nothing yet.
+fn with_retired_batch(address: Text, scene: fn(Machine)) {
+  with_networks((_, db1) => {
+    _ = put_network("internet", ["0.0.0.0/0"], except: ["10.0.0.0/8"], gives_way: true)
+    define("batch")
+    allow("db", ["web tcp 5432", "batch tcp 5432"])
+    _ = boot("batch1", ["batch"], [address])
+    expect admin().delete("/hosts/batch1").status() == 204
+    scene(db1)
+  })
+}
+
+const one_recorded = `{"recorded":1,"unknown_sources":[]}`
+
+fn is_unknown(reply: Reply, address: Text) -> Bool {
+  reply.int_at("recorded") == 0 and reply.json_at("unknown_sources") == "[\"{address}\"]"
+}
+
+fn cuts_off_only(reply: Reply, application: Text, host: Text) -> Bool {
+  reply.int_at("cut_off.size") == 1
+    and reply.json_at("cut_off.0.from") == "[\"{application}\"]"
+    and reply.text_at("cut_off.0.source_host") == host
+}
+
+test "a connection that's reported in the week after its source was retired counts as that host's" {
+  address: Text = each("10.0.2.1", "203.0.113.9")
+  with_retired_batch(address, db1 => {
+    kill()
+    start([])
+    _ = enroll("batch1", ["web"])
+    expect db1.accept(address, 5432).body == one_recorded
+    expect cuts_off_only(try_policy(["web tcp 5432"]), "batch", "batch1")
+    expect desired("db1") == ["tcp 10.0.0.4 5432"]
+
+    move_clock(day * 7 - 1m)
+    expect db1.accept("::ffff:{address}", 5432).body == one_recorded
+    move_clock(each(1m, day + 1m))
+    expect is_unknown(db1.accept(address, 5432), address)
+    expect cuts_off_only(try_policy(["web tcp 5432"]), "batch", "batch1")
+  })
+}
+
+test "a connection from a retired host's address is a network's, while that holds it" {
+  with_retired_batch("203.0.113.9", db1 => {
+    _ = db1.accept("203.0.113.9", 5432)
+    expect put_network("lab", ["203.0.113.9"]).status() == 201
+    expect db1.accept("203.0.113.9", 22).body == one_recorded
+    reply = try_policy(["web tcp 5432"])
+    expect cuts_off_only(reply, "batch", "batch1")
+    expect reply.int_at("never_allowed.size") == 1 and reply.int_at("never_allowed.0.port") == 22
+    expect reply.text_at("never_allowed.0.source") == "203.0.113.9"
+    expect reply.json_at("never_allowed.0.networks") == `["lab"]`
+    expect not reply.json_at("never_allowed.0").contains("source_host")
+
+    expect admin().delete("/networks/lab").status() == 204
+    _ = db1.accept("203.0.113.9", 23)
+    expect try_policy([]).text_at("never_allowed.0.source_host") == "batch1"
+  })
+}
+
+test "a retired host's address stops counting as its own once another host gets it" {
+  with_retired_batch("10.0.2.1", db1 => {
+    web2 = enroll("web2", ["web"])
+    expect report(web2, ["10.0.2.1"]).json_at("contested") == "[]"
+    _ = db1.accept("10.0.2.1", 5432)
+    expect cuts_off_only(try_policy([]), "web", "web2")
+    _ = report(web2, ["10.0.0.5"])
+    expect is_unknown(db1.accept("10.0.2.1", 5432), "10.0.2.1")
   })
 }
