@@ -101,6 +101,9 @@ data Visit {
   day: Int,
 }
 
+// A host that was retired with this place, which no host has had since.
+data Departed { place: Int, party: Party, labels: Int, day: Int }
+
 data Model {
   hosts: List<ModelHost>,
   apps: List<ModelApp?>,
@@ -109,6 +112,7 @@ data Model {
   networks: List<List<Int>> = [[], [], []],  // One that has no places doesn't exist.
   gives_way: List<Bool> = [false, false, false],
   retired: List<Int> = [],  // the places that hosts were retired with, while networks gave way
+  departed: List<Departed> = [],
   held_up: List<HeldUp> = [],
   today: Int = 0,
 }
@@ -228,6 +232,7 @@ fn Model.believe(edit self, id: Int, sender: Machine, wanted: List<Int>) {
   })
 
   @retired = @retired.filter(place => not @hosts[id].held.has(place))
+  @departed = @departed.filter(gone => not @hosts[id].held.has(gone.place))
   @hosts[id].is_contested = @hosts[id].held != wanted
   @hosts[id].confirmed = admitted(sender.installed).intersection(@allowed_to(@hosts[id]))
   @hosts[id].sequence = sender.sequence
@@ -298,8 +303,19 @@ fn Model.relabel(edit self, id: Int, labels: Int) {
   }
 }
 
-fn Model.connect(edit self, kind: Kind, source_id: Int, target_id: Int) {
-  source = End { party: @party(source_id), labels: [kind.from] }
+// The host that a connection from this place counts as from, and its labels.
+fn Model.sender(self, place: Int) -> (Party, Int)? {
+  if @hosts.find_where(host => host.held.has(place)) is some(id) {
+    return (@party(id), @hosts[id].labels)
+  }
+
+  if not @holders(place).is_empty() { return none }
+  gone = try @departed.first_where(each => each.place == place and @today - each.day < 7)
+  (gone.party, gone.labels)
+}
+
+fn Model.connect(edit self, kind: Kind, sender: Party, target_id: Int) {
+  source = End { party: sender, labels: [kind.from] }
   target = End { party: @party(target_id), labels: [kind.to] }
   for edit seen in @seen {
     if seen.kind == kind and seen.source.party == source.party { seen.source = source }
@@ -553,7 +569,11 @@ fn take_step(edit model: Model, edit machines: List<Machine>, step: Step) {
       expect admin().delete("/hosts/h{id}").status() == 204
       expect report(machines[id].client, []).status() == 401
       model.revoke(id)
-      held = model.hosts[id].held
+      ModelHost { held, labels, .. } = copy model.hosts[id]
+      for place in held {
+        model.departed.push(Departed { place, party: model.party(id), labels, day: model.today })
+      }
+
       model.hosts[id] = ModelHost { generation: model.hosts[id].generation + 1 }
       model.retired.extend(held)
       model.forget_retired()
@@ -577,11 +597,12 @@ fn take_step(edit model: Model, edit machines: List<Machine>, step: Step) {
       save_network(edit model, id, bits, spares_hosts, gives_way)
     :remove_network(id) => remove_network(edit model, id)
     :connect(id, place, protocol, port) => {
-      expect machines[id].accept(addresses[place], port, protocol).status() == 200
-      source = model.hosts.find_where(host => host.held.has(place))
-        else return model.visit(id, place, protocol, port)
-      kind = Kind { from: model.hosts[source].labels, to: model.hosts[id].labels, protocol, port }
-      model.connect(kind, source, id)
+      is_known = model.sender(place) is not none or not model.holders(place).is_empty()
+      reply = machines[id].accept(addresses[place], port, protocol)
+      expect (reply.int_at("recorded"), reply.int_at("unknown_sources.size"))
+        == if is_known { (1, 0) } else { (0, 1) }
+      (source, from) = model.sender(place) else return model.visit(id, place, protocol, port)
+      model.connect(Kind { from, to: model.hosts[id].labels, protocol, port }, source, id)
     }
     :usual_traffic => for usual in usual_connections { take_step(edit model, edit machines, usual) }
     :wait_four_days => {
