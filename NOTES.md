@@ -23,6 +23,8 @@
     held it.
 11. A grant to a network never lets in an address that a host holds.
 12. A network that doesn't give way never loses an address to a host.
+13. A policy's test counts a connection from a recently retired host's address as that host's, until
+    another host or a network has the address.
 
 ## Other rules
 - Rules admit inbound TCP and UDP, and whatever they don't admit is denied. So an application's policy
@@ -65,16 +67,18 @@
 - If a host's check-ins overlap, the earlier may get 409 `superseded` after its report was saved.
 - A number becomes a host's last just when its check-in's addresses are saved, even if the reply is
   then an error such as `too_many_rules`. A `sequence` of null gets 400.
-- A retired host is forgotten, apart from its recent connections and labels, and its name can be
-  used again. A new host or owner with an old name has none of its connections or idempotency keys.
+- A retired host is forgotten, apart from its recent connections, labels and addresses, and its name can
+  be used again. A new host or owner with an old name has none of its connections or idempotency keys.
+- A retired host's address counts as its own again if a network stops holding it within the week, but
+  not if another host has had it. One that it only had as `contested` never does.
 - An application can't be removed while another's policy names it. Removing an owner takes them off
   their applications.
 - A policy's test is advice, and saving the policy doesn't depend on it. A `revision` that isn't the
   current one gets 409 `policy_changed`. An application that's removed and made again starts at 0.
 - "Recently" is seven days, so that a weekly job is seen.
-- Connections are timed, and tied to a source host, when they're reported. One from an address that
-  no host or network has isn't kept. Those with the same labels at each end, protocol and port are one
-  kind, and each host that made or accepted it is remembered for a week after it last did.
+- Connections are timed, and tied to a source host, when they're reported. One that counts as no host's
+  or network's isn't kept. Those with the same labels at each end, protocol and port are one kind, and
+  each host that made or accepted it is remembered for a week after it last did.
 - A kind of connection is tested between each of its sources and each of its targets, with the labels
   that they had then and any that they've had since, even if they're retired. So a warning may name
   two hosts that never met, or labels that never did. One host stands for all whose labels are the

@@ -87,6 +87,13 @@ lost its place reads the last from `GET /hosts/:name`, and replacing the host's 
 Without numbers, the last check-in to arrive is believed. One that was held up can then bring back old
 addresses, or make another host ready by a rule that's gone, until the next check-in.
 
+**A late report of a connection counts as from whoever holds the address by then,** since it doesn't say
+when the connection was made. For seven days after a host is retired, an address that it held still
+counts as its own, with its last labels. That ends once another host gets the address, and while a
+network holds it, the connection is the network's. An address that's being kept out of a network isn't
+held by it. None of this changes any host's rules, or who may take the address. Hosts that were retired
+while the store was full, or by an earlier release, aren't remembered in this way.
+
 ## Networks
 
 A network names addresses outside the fleet, such as an office's or a load balancer's, and a grant has
@@ -129,6 +136,7 @@ expire or the server is given more. Hosts can still be retired, and a check-in i
 add and remove. That's tested for 10,000 rules with `STET_MEMORY=300M`. These limits remain:
 - A host whose rules don't fit counts as having confirmed nothing, so those that need it aren't ready
   until it checks in when there's room.
+- A retired host's addresses aren't remembered, so a later report of one gets it in `unknown_sources`.
 - A check-in that adds many addresses at once gets 507. Ten fit, and fifty didn't.
 - A check-in needs memory of its own, about ten times its body's size, so a far larger one may be
   refused.

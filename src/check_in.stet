@@ -6,12 +6,13 @@ import server/http { Request }
 import server/verbs { Verbs }
 import ./access { Agent }
 import ./firewall { Rule }
+import ./last_holders
 import ./networks
 import ./plans { Plan }
 import ./policies
 import ./ranges
 import ./retired
-import ./state { database, Host, RuleSets, Sequence, State }
+import ./state { database, Host, RuleSets, Sequence, State, is_out_of_room }
 
 // There's room for `max_installed` rules of the longest kind.
 const large_reports = http.Options { max_body: 64 << 20, cpu: 5s }
@@ -91,8 +92,6 @@ fn check_in(agent: Agent, request: Request, report: Report) -> Instructions {
   }
 }
 
-fn is_out_of_room(e: error.Error) -> Bool { e.status == 507 and e.had_no_effect() }
-
 // Saves as much of the report as there's room for. Whatever doesn't fit, the host's earlier rules
 // stop counting if it no longer has them.
 fn save_report(agent: Agent, report: Report) -> Host {
@@ -149,12 +148,25 @@ fn record_report(
     hosts: state.hosts,
     installed: state.installed,
     retired: state.retired,
+    last_holders: state.last_holders,
   })
 
   // It frees no retired host's address, unless this host gets it.
   claim every address: Addr {
     retired.has(state.retired, address)
       == (retired.has(old state.retired, address) and (fails or not result.addresses.has(address)))
+  }
+
+  // An address stops counting as a retired host's just when this host gets it.
+  claim if succeeds {
+    every address: Addr {
+      last_holders.of(state.last_holders, address)
+        == if result.addresses.has(address) {
+          none
+        } else {
+          last_holders.of(old state.last_holders, address)
+        }
+    }
   }
 
   claim if succeeds {
@@ -209,6 +221,7 @@ fn record_report(
   host.check_ins += 1
   state.hosts.put(name, host)
   retired.remove(edit state.retired, host.addresses)
+  last_holders.remove(edit state.last_holders, host.addresses)
   if with_rules {
     save_rules(edit state.installed, name, report.installed)
   } else {

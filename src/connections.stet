@@ -8,11 +8,14 @@ import server/saved_state { Tx }
 import server/verbs { Verbs }
 import ./access { Agent }
 import ./firewall { Protocol }
+import ./last_holders
 import ./names { Labels, digest }
 import ./networks
 import ./parties { Party, Side, seen_at }
-import ./ranges { Port }
-import ./state { database, Connection, ConnectionKey, FormerKey, PartyKey, Ran, ReportKey, State }
+import ./ranges { AddressKey, Port }
+import ./state {
+  database, Connection, ConnectionKey, FormerKey, PartyKey, Ran, ReportKey, State, expiry,
+}
 import ./visits { EarlierKey, Kind, KindKey, Visit, VisitorKey }
 import ./workloads { describes, last_report }
 
@@ -31,6 +34,10 @@ pub fn add_routes(edit router: http.Router<Text>) {
 
   router.background(() => {
     jobs.when_due(database, state => state.former_labels.times(it => it.expiry), forget_labels)
+  })
+
+  router.background(() => {
+    jobs.when_due(database, state => state.last_holders.times(it => it.expiry), forget_holder)
   })
 
   router.background(() => {
@@ -73,7 +80,7 @@ fn report_connections(agent: Agent, request: Request, report: Report) -> Respons
   })
 }
 
-// A source that no host or network has is only sent back, since no policy could ever allow it.
+// A source that counts as no host's or network's is only sent back, since no policy could allow it.
 pub fn record(
   edit state: State,
   name: Str,
@@ -81,7 +88,7 @@ pub fn record(
   now: Moment,
   quota: Int = max_connections,
 ) -> Receipt {
-  // Each connection from a host's address is kept, with both of its hosts and the applications
+  // Each connection that counts as a host's is kept, with both of its hosts and the applications
   // that they run.
   claim if succeeds {
     every each in accepted { is_recorded(state, old state, name, each, now) }
@@ -101,7 +108,7 @@ pub fn record(
 
   target = error.found(state.hosts.get(name))
   target_key = digest(target.labels)
-  senders = accepted.map(each => sender_at(state, each.source.unmapped()))
+  senders = accepted.map(each => sender_at(state, each.source.unmapped(), now))
   saved = workloads.save_all(
     edit state,
     [target.labels] + senders.filter_map(sender => sender?.labels),
@@ -200,9 +207,30 @@ fn record_visit(
 
 data Sender { name: Text, serial: Int, labels: Frozen<Labels> }
 
-fn sender_at(state: State, address: Addr) -> Sender? {
-  (name, host) = try state.holder_of(address)
-  Sender { name, serial: host.serial, labels: host.labels }
+// The host that has this address, or else the retired one that a connection from it counts as from.
+fn sender_at(state: State, address: Addr, now: Moment) -> Sender? {
+  claim if state.holder_of(address) is some((name, host)) {
+    result == Sender { name, serial: host.serial, labels: host.labels }
+  } else if last_holders.of(state.last_holders, address) is some(last)
+      and now < last.retired_at + 168h
+      and state.former_labels.row(last.host) is some(former)
+      and every network: Text { not networks.holds(state, network, address) } {
+    result == Sender { name: last.host.0, serial: last.host.1, labels: former.labels }
+  } else {
+    result is none
+  }
+
+  if state.holder_of(address) is some((name, host)) {
+    return Sender { name, serial: host.serial, labels: host.labels }
+  }
+
+  last = try last_holders.of(state.last_holders, address)
+  if expiry(last.retired_at) <= now or not networks.holding(state, address).is_empty() {
+    return none
+  }
+
+  (name, serial, _) = last.host
+  Sender { name, serial, labels: try state.former_labels.get(last.host)?.labels }
 }
 
 spec fn is_recorded(
@@ -212,12 +240,12 @@ spec fn is_recorded(
   accepted: Accepted,
   now: Moment,
 ) -> Bool {
-  (source_name, source) = before.holder_of(accepted.source.unmapped()) else return true
+  source = sender_at(before, accepted.source.unmapped(), now) else return true
   target = before.hosts.row(name) else return false
   any key: ConnectionKey {
     key.2 == accepted.protocol.name
       and key.3 == accepted.port
-      and seen_at(state, key, :source, Party { name: source_name, serial: source.serial }) == now
+      and seen_at(state, key, :source, Party { name: source.name, serial: source.serial }) == now
       and seen_at(state, key, :target, Party { name, serial: target.serial }) == now
       and any ran: Ran {
         last_report(state, key, ran)?.last_seen == now
@@ -235,6 +263,10 @@ fn forget_party(edit state: State, edit _tx: Tx, key: PartyKey) {
 
 fn forget_labels(edit state: State, edit _tx: Tx, key: FormerKey) {
   state.former_labels.remove(key)
+}
+
+fn forget_holder(edit state: State, edit _tx: Tx, key: AddressKey) {
+  state.last_holders.remove(key)
 }
 
 fn forget_workload(edit state: State, edit _tx: Tx, number: Int) { state.workloads.remove(number) }

@@ -92,16 +92,16 @@ test "the hosts that a connection names have a quota too" {
   }
 }
 
-test "a host's former labels are kept for a week" with scenarios {
+test "a retired host's labels and addresses are kept for a week" with scenarios {
   with_server(() => {
     _ = boot("web1", ["web"], ["10.0.0.1"])
     expect admin().delete("/hosts/web1").status() == 204
     move_clock(day * 7 - 1m)
     wait(5s)
-    expect stored_rows("former_labels").size == 1
+    expect stored_rows("former_labels").size == 1 and stored_rows("last_holders").size == 1
     move_clock(1m)
     wait(5s)
-    expect stored_rows("former_labels").is_empty()
+    expect stored_rows("former_labels").is_empty() and stored_rows("last_holders").is_empty()
   })
 }
 

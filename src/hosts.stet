@@ -4,19 +4,21 @@ import codec
 import error
 import format
 import json { Json }
+import runtime
 import server/auth
 import server/http { Request, Response }
 import server/verbs { Verbs }
 import ./access { Admin, Person }
 import ./paging { Page, Wanted }
 import ./firewall { Changes, Packet, Rule }
+import ./last_holders { LastHolder }
 import ./names { Labels, Name }
 import ./networks
 import ./parties
 import ./policies
 import ./readiness { Readiness }
 import ./retired
-import ./state { database, Host, State }
+import ./state { database, Host, State, is_out_of_room }
 
 pub fn add_routes(edit router: http.Router<Text>) {
   router.read("GET /hosts", list)
@@ -132,14 +134,29 @@ fn replace_token(admin: Admin, request: Request, name: Name) -> Response {
   })
 }
 
+// A full store mustn't stop this, so the host's addresses are remembered only if there's room.
 fn retire(admin: Admin, request: Request, name: Name) -> Response {
+  save_retirement(admin, request, name, remembers: not is_memory_short()) catch e {
+    if not is_out_of_room(e) { fail e }
+    save_retirement(admin, request, name, remembers: false)
+  }
+}
+
+// The store would let an administrator go on into its reserve, which check-ins need.
+fn is_memory_short() -> Bool {
+  runtime.read(:memory_limit) is some(limit)
+    and runtime.read(:memory_long_lived) is some(used)
+    and used >= limit / 4 * 3
+}
+
+fn save_retirement(admin: Admin, request: Request, name: Name, remembers: Bool) -> Response {
   database.write(request, admin, (state, tx) => {
-    remove_host(edit state, name, tx.now)
+    remove_host(edit state, name, remembers, tx.now)
     http.empty(204)
   })
 }
 
-fn remove_host(edit state: State, name: Str, now: Moment) {
+fn remove_host(edit state: State, name: Str, remembers: Bool, now: Moment) {
   claim succeeds == (old state).hosts.has(name)
   claim if succeeds { state.hosts.row(name) is none }
 
@@ -165,8 +182,21 @@ fn remove_host(edit state: State, name: Str, now: Moment) {
     }
   }
 
+  // Each of its addresses is remembered with its name, its serial and its last labels.
+  claim if remembers and (old state).hosts.row(name) is some(host) {
+    every address in host.addresses {
+      last_holders.of(state.last_holders, address) is some(holder)
+        and (holder.host.0, holder.host.1, holder.retired_at) == (name, host.serial, now)
+        and state.former_labels.row(holder.host)?.labels == host.labels
+    }
+  }
+
   host = error.found(state.hosts.get(name))
   parties.keep_labels(edit state, name, host, now)
+  if remembers {
+    holder = LastHolder { host: parties.former_key(name, host), retired_at: now }
+    last_holders.add(edit state.last_holders, host.addresses, holder)
+  }
 
   // Otherwise retiring a host would give it the access of the networks that gave way to it.
   kept_out = host.addresses.filter(address => networks.any_gives_way(state, address))

@@ -260,7 +260,10 @@ test "a retired host's address is in nobody's rules, though a network gave way f
     start([])
     expect desired("web1") == on_port(443, around_edge1)
     expect desired("db1") == ["tcp 10.0.0.4 5432"]
-    expect web1.accept("203.0.113.9", 443).json_at("unknown_sources") == `["203.0.113.9"]`
+    expect web1.accept("203.0.113.9", 443).int_at("recorded") == 1
+    reply = admin().post("/applications/web/policy/test", policy([]))
+    expect reply.json_at("cut_off") == "[]" and reply.int_at("never_allowed.size") == 1
+    expect reply.text_at("never_allowed.0.source_host") == "edge1"
 
     // Neither of these is meant to let it back in.
     _ = boot("edge1", ["web"], [])

@@ -1,7 +1,7 @@
 // The hosts that have made or accepted each kind of connection. Its two sides are kept apart, so
 // this grows with the number of hosts, and not with the number of pairs.
 import ./names { Labels }
-import ./state { Connection, ConnectionKey, FormerLabels, Host, PartyKey, Ran, State }
+import ./state { Connection, ConnectionKey, FormerKey, FormerLabels, Host, PartyKey, Ran, State }
 import ./workloads { last_report }
 
 pub type Side = source | target
@@ -103,8 +103,11 @@ pub fn of(state: State, key: ConnectionKey, connection: Connection, side: Side) 
 
 // Call this before a host is relabeled or retired.
 pub fn keep_labels(edit state: State, name: Str, host: Host, now: Moment) {
-  key = (name, host.serial, names.digest(host.labels))
-  state.former_labels.put(key, FormerLabels { labels: host.labels, until: now })
+  state.former_labels.put(former_key(name, host), FormerLabels { labels: host.labels, until: now })
+}
+
+pub fn former_key(name: Str, host: Host) -> FormerKey {
+  (name, host.serial, names.digest(host.labels))
 }
 
 // Whether the host has had these labels at some time from `since` on. Another with its name

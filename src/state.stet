@@ -1,5 +1,6 @@
 // The stored data, and the rules that every change to it has to follow.
 import addr { Addr }
+import error
 import json { Json }
 import server/saved_state { Tx }
 import server/store
@@ -7,8 +8,10 @@ import ./access
 import ./address_sets { AddressSet }
 import ./blocks { Block }
 import ./firewall { Packet, Protocol, Rule }
+import ./last_holders { LastHolder, LastHolders }
 import ./names { Labels, Name }
 import ./networks
+import ./parties
 import ./policies
 import ./ranges { AddressKey, Port, Ports, sort_key }
 import ./retired { Retired }
@@ -209,6 +212,7 @@ pub type State {
     store.Table(),
   pub networks: store.Table<Text, Network, store.InMemory, NetworkIndexes> = store.Table(),
   pub retired: Retired = store.Table(),
+  pub last_holders: LastHolders = store.Table(),
   pub connections: store.Table<ConnectionKey, Connection, store.InMemory, ConnectionIndexes> =
     store.Table(),
   pub earlier_parties: store.Table<PartyKey, Moment, store.InMemory, PartyIndexes> = store.Table(),
@@ -226,6 +230,8 @@ pub type State {
 pub State is store.Tables
 
 pub const database = saved_state.Database<State>.new()
+
+pub fn is_out_of_room(e: error.Error) -> Bool { e.status == 507 and e.had_no_effect() }
 
 pub fn State.holder_of(self, address: Addr) -> (Text, Host)? {
   claim every name: Text {
@@ -326,6 +332,11 @@ pub State is saved_state.Stored {
       })
 
     tx.guard_rule("the labels that a host gives up are kept until they expire", keeps_labels)
+
+    tx.guard_rule(
+      "an address counts as a retired host's until that expires or another host gets it",
+      keeps_last_holders(before, after, tx.now),
+    )
 
     tx.guard_rule(
       "the applications that made a connection are kept until they expire",
@@ -457,6 +468,23 @@ fn keeps_retired_out(before: State, after: State, is_admin: Bool) -> Bool {
   })
 
   leaves_out and honest and networks.outside_giving_way(after, forgotten) == forgotten
+}
+
+fn keeps_last_holders(before: State, after: State, now: Moment) -> Bool {
+  honest = after.last_holders.all_changes(before.last_holders, (address, was, new) => match new {
+    some(holder) => before.hosts.find(it => it.address, address) is some((name, host))
+      and not after.hosts.has(name)
+      and holder == LastHolder { host: parties.former_key(name, host), retired_at: now }
+    none => after.hosts.count_by(it => it.address, address) > 0
+      or (was is some(holder) and expiry(holder.retired_at) <= now)
+  })
+
+  honest
+    and after.hosts.all_new_values(
+      before.hosts,
+      host => host.addresses,
+      held => held.all(address => last_holders.of(after.last_holders, address) is none),
+    )
 }
 
 fn keeps_workloads(before: State, after: State, tx: Tx) -> Bool {

@@ -1,6 +1,5 @@
 // These tests break each of `State.rules` on purpose. The routes never do, so nothing else would
 // notice if one were weakened.
-import ./parties
 
 data User { id: Text, role: Int }
 
@@ -87,6 +86,7 @@ fn is_allowed(user: User, make_edit: fn(edit State)) -> Bool {
   before.retired.put(sort_key(:v4(5)), :v4(5))
   _ = before.hosts.update("db1", host => { host.sequence = 5 })
   _ = before.hosts.update("db1", host => { host.addresses = [:v4(7)] })
+  before.last_holders.put(sort_key(:v4(6)), last_holder(before, "web1"))
   before.installed.put("db1", [])
   before.connections.put(key, connection_to("db1"))
   before.earlier_parties.put(party_key, Moment.epoch())
@@ -108,6 +108,11 @@ fn may_edit_web1(user: User, make_edit: fn(edit Host)) -> Bool {
 fn keep_labels(edit state: State, name: Str) {
   host = state.hosts.get(name) else panic("there's such a host")
   parties.keep_labels(edit state, name, host, Moment.epoch())
+}
+
+fn last_holder(state: State, name: Str) -> LastHolder {
+  host = state.hosts.get(name) else panic("there's such a host")
+  LastHolder { host: parties.former_key(name, host), retired_at: Moment.epoch() }
 }
 
 fn relabel_web1(edit state: State) {
@@ -251,6 +256,24 @@ test "a retired host's address doesn't pass to a network that gave way" {
 
   expect not is_allowed(each(root, web1), state => state.retired.clear())
   expect not is_allowed(web1, state => state.retired.put(sort_key(:v4(8)), :v4(8)))
+}
+
+test "an address counts as a retired host's until that expires or another host gets it" {
+  (name, address, is_retired) = (each("db1", "web1"), each(Addr.v4(7), :v4(8)), each(true, false))
+  expect (name == "db1" and address == :v4(7) and is_retired) == is_allowed(root, state => {
+    state.last_holders.put(sort_key(address), last_holder(state, name))
+    if not is_retired { return }
+    state.hosts.remove("db1")
+    state.installed.remove("db1")
+    state.retired.put(sort_key(:v4(7)), :v4(7))
+  })
+
+  expect not is_allowed(root, state => state.last_holders.clear())
+  expect not may_edit_web1(web1, host => { host.addresses = [:v4(6)] })
+  expect is_allowed(web1, state => {
+    _ = state.hosts.update("web1", host => { host.addresses = [:v4(6)] })
+    state.last_holders.clear()
+  })
 }
 
 test "a connection from a network is reported by a host, and kept until it expires" {

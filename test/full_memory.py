@@ -156,10 +156,33 @@ def retire_the_public_host(token):
     assert [rule["sources"] for rule in check_in(token, [])["add"]] == ["2600::", "2600::101"]
 
 
-server = start(STET_MEMORY="300M")
-try:
+def set_up_reporters():
     check_in(enroll("source", []), ["10.9.0.1"])
-    reporters = [enroll(f"reporter{number}", [f"id={number}"]) for number in range(100)]
+    return [enroll(f"reporter{number}", [f"id={number}"]) for number in range(100)]
+
+
+def retire_more_than_can_be_remembered(count=1000):
+    """Remembering all of their addresses would use up the reserve that check-ins need."""
+    reporters = set_up_reporters()
+    for number in range(count):
+        check_in(enroll(f"job{number}", []), [f"fd01::{number + 1:x}:{i + 1:x}" for i in range(256)])
+    fill(reporters)
+    overfill()
+    for number in range(count):
+        call("DELETE", f"/hosts/job{number}", status=204)
+        stale = [{"protocol": "tcp", "sources": f"fd01::{number + 1:x}:1", "ports": "5432"}]
+        assert check_in(reporters[number % 100], [], stale)["remove"] == stale
+
+
+server = start(STET_MEMORY="100M", DATA="small")
+try:
+    with timed("retire hosts that have the most addresses"):
+        retire_more_than_can_be_remembered()
+    server.kill()
+    server.wait()
+
+    server = start(STET_MEMORY="300M")
+    reporters = set_up_reporters()
     fleets = [set_up(number, size) for number, size in enumerate([1, 100, 1000, 10_000])]
     drawn, edge1 = Drawn(), set_up_public()
     fill(reporters)
