@@ -6,6 +6,7 @@ import os
 import subprocess
 import threading
 import time
+from concurrent.futures import ThreadPoolExecutor
 
 ADMIN = "the-administrators-token"
 local = threading.local()
@@ -37,10 +38,17 @@ def call(method, path, body=None, token=ADMIN, status=200):
 
 
 @contextlib.contextmanager
-def timed(what):
+def timed(what, limit=None):
     began = time.monotonic()
     yield
-    print(f"{time.monotonic() - began:6.2f} s  {what}", flush=True)
+    took = time.monotonic() - began
+    print(f"{took:6.2f} s  {what}", flush=True)
+    assert limit is None or took < limit, f"it took over {limit} s to {what}"
+
+
+def for_each(count, action):
+    with ThreadPoolExecutor(16) as pool:
+        return list(pool.map(action, range(count)))
 
 
 def define(name, labels=None):

@@ -1,15 +1,8 @@
 #!/usr/bin/env python3
 """Reports connections from 5,000 differently labeled hosts, in a fleet with 10,000 applications."""
-from concurrent.futures import ThreadPoolExecutor
-
-from client import call, check_in, define, enroll, start, timed
+from client import call, check_in, define, enroll, for_each, start, timed
 
 ADDRESSES = [f"10.1.{number // 256}.{number % 256}" for number in range(5000)]
-
-
-def for_each(count, action):
-    with ThreadPoolExecutor(16) as pool:
-        list(pool.map(action, range(count)))
 
 
 def report_when(what, labels_of, status):
