@@ -15,10 +15,15 @@ import ./connections
 import ./hosts
 import ./networks
 import ./owners
+import ./policies
+import ./readiness
 import ./state { database }
 
 // Trimming takes as long as a host likes, so it's never done where other writers would wait for it.
 claim never uses combining.Allowed.trim except [check_in.draft_plan]
+
+// Trying every application is for a request about one host. One about many needs a `Catalog`.
+claim never uses policies.applications_of except [readiness.of, policies.allowed_to]
 
 fn add_routes(edit router: http.Router<Text>) {
   hosts.add_routes(edit router)

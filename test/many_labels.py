@@ -22,5 +22,8 @@ try:
     report_when("no host runs those applications", lambda n: [f"unused={n}"], 201)
     report_when("each runs one, and they share a label", lambda n: ["web", f"x={n}"], 200)
     report_when("each runs them all", lambda n: ["web"], 200)
+    with timed("test a policy against them", limit=10):
+        result = call("POST", "/applications/db/policy/test", {"allow": [{"from": "web", "protocol": "tcp", "ports": "5432"}]})
+    assert result["checked"] >= 5000 and result["cut_off"] == []
 finally:
     server.kill()
