@@ -5,10 +5,11 @@ import json { Json }
 import server/http { Request, Response }
 import server/verbs { Verbs }
 import ./access { Admin, Person }
+import ./catalog { Finder }
 import ./firewall { Protocol }
 import ./flows { Flow, Moved }
 import ./impact { Impact }
-import ./names { Labels, Name }
+import ./names { Name }
 import ./paging { Page, Wanted }
 import ./policies
 import ./state {
@@ -136,14 +137,13 @@ fn view_connections(
   moved: [Flow],
 ) -> List<ConnectionView> {
   // One connection can be found under its old labels, its new ones and its applications.
-  var distinct = Set<ConnectionView>(), applications = Map<Labels, List<Text>>()
+  var distinct = Set<ConnectionView>(), finder = Finder(state)
   for connection in connections {
+    invariant finder.is_for(state)
+
     Connection { source_labels, protocol, port, source_host, target_host, last_seen, .. } =
       connection
-    from = applications.get_or_insert_by(
-      source_labels,
-      () => policies.applications_of(state, source_labels),
-    )
+    from = finder.applications_of(state, source_labels).value
     distinct.add(ConnectionView { from, protocol, port, source_host, target_host, last_seen })
   }
 

@@ -26,8 +26,10 @@ test "a catalog finds what trying every application would" (
   }
 
   catalog = Catalog(state, Set.of(hosts.flat_map(bits => labels_of(bits))))
+  var finder = Finder(state)
   for bits in hosts {
     labels = labels_of(bits)
+    expect finder.applications_of(state, labels).value == policies.applications_of(state, labels)
     expect catalog.applications_of(catalog.used(labels)) == policies.applications_of(state, labels)
   }
 }

@@ -84,7 +84,7 @@ fn recent_flows(state: State, name: Text, now: Moment) -> List<Flow> {
   claim every flow: Flow { result.has(flow) == has_moved(state, name, flow, now) }
 
   targets = workloads.with_application(state, name)
-  var found = List<Flow>(), matcher = workloads.Matcher.new()
+  var found = List<Flow>(), matcher = workloads.Matcher(state)
   for row in state.connections.all() {
     invariant matcher.is_for(state)
     invariant every flow in found { has_moved(state, name, flow, now) }

@@ -1,4 +1,5 @@
 // What a new policy would do to the connections that hosts have recently reported.
+import ./catalog { Finder }
 import ./firewall { Protocol }
 import ./flows { Flow }
 import ./ranges { Port }
@@ -399,13 +400,10 @@ fn split_by_allowed(
   }
 
   var allowed = List<Connection>(), refused = List<Connection>()
-  var target: Labels = [], permits = policies.permits_to(state, target)
+  var cache = PermitCache { finder: Finder(state) }
+  var target: Labels = [], by_policy = cache.permits_to(state, target)
   for at, connection in connections {
-    invariant every source: Labels, protocol: Protocol, port: Port {
-      permits.any(permit => permit.allows(source, protocol, port))
-        == allows(state, source, target, protocol, port)
-    }
-
+    invariant cache.is_for(state) and are_permits_to(state, target, by_policy)
     invariant every each: Connection {
       allowed.has(each) == (connections[..at].has(each) and is_allowed(state, each))
     }
@@ -416,10 +414,10 @@ fn split_by_allowed(
 
     if connection.target_labels.value != target {
       target = connection.target_labels.value
-      permits = policies.permits_to(state, target)
+      by_policy = cache.permits_to(state, target)
     }
 
-    if permits.any(permit => is_for(permit, connection)) {
+    if by_policy.any(permits => permits.any(permit => is_for(permit, connection))) {
       allowed.push(connection)
     } else {
       refused.push(connection)
@@ -433,4 +431,62 @@ fn is_for(permit: Permit, connection: Connection) -> Bool {
   permit.protocol == connection.protocol
     and permit.ports.has(connection.port)
     and picks(permit.from, connection.source_labels)
+}
+
+// Many targets run one application, whose permits are looked up just once.
+type PermitCache { finder: Finder, known: Map<Text, Frozen<List<Permit>>> = Map() }
+
+spec fn PermitCache.is_for(self, state: State) -> Bool {
+  @finder.is_for(state) and every name, permits in @known { are_permits_of(state, name, permits) }
+}
+
+spec fn are_permits_of(state: State, name: Text, permits: [Permit]) -> Bool {
+  every source: Labels, protocol: Protocol, port: Port {
+    permits.any(permit => permit.allows(source, protocol, port))
+      == lets_in(state, name, source, protocol, port)
+  }
+}
+
+spec fn lets_in(state: State, name: Text, source: Labels, protocol: Protocol, port: Port) -> Bool {
+  state.applications.row(name) is some(application)
+    and policies.grants(state, application, source, protocol, port)
+}
+
+spec fn are_permits_to(state: State, target: Labels, by_policy: [Frozen<List<Permit>>]) -> Bool {
+  every source: Labels, protocol: Protocol, port: Port {
+    by_policy.any(permits => permits.any(permit => permit.allows(source, protocol, port)))
+      == allows(state, source, target, protocol, port)
+  }
+}
+
+// The permits of each application that a host with these labels runs, if it has any.
+fn PermitCache.permits_to(edit self, state: State, target: Labels) -> List<Frozen<List<Permit>>> {
+  proved require @is_for(state)
+  claim @is_for(state) and are_permits_to(state, target, result)
+
+  var found = List<Frozen<List<Permit>>>()
+  names = @finder.applications_of(state, target)
+  for at, name in names {
+    invariant @is_for(state)
+    invariant every source: Labels, protocol: Protocol, port: Port {
+      found.any(permits => permits.any(permit => permit.allows(source, protocol, port)))
+        == any done in names[..at] { lets_in(state, done, source, protocol, port) }
+    }
+
+    permits = @permits_of(state, name)
+    if not permits.is_empty() { found.push(permits) }
+  }
+
+  found
+}
+
+fn PermitCache.permits_of(edit self, state: State, name: Text) -> Frozen<List<Permit>> {
+  proved require @is_for(state)
+  claim @is_for(state) and are_permits_of(state, name, result)
+
+  if @known.get(name) is some(permits) { return permits }
+  application = state.applications.get(name) else panic("the finder has just found it")
+  permits = Frozen.of(policies.permits_of(state, application))
+  @known[name] = permits
+  permits
 }

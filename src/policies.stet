@@ -110,7 +110,7 @@ pub fn hosts_of(state: State, selector: Selector) -> List<Text> {
   found
 }
 
-pub fn rarest_label(state: State, selector: Selector) -> Label {
+fn rarest_label(state: State, selector: Selector) -> Label {
   claim selector.has(result)
 
   selector.min_by(label => state.hosts.count_by(it => it.label, label))
@@ -167,16 +167,6 @@ fn policies_of(state: State, target: [Label]) -> List<Grant> {
   applications_of(state, target)
     .filter_map(name => state.applications.get(name))
     .flat_map(application => application.allow)
-}
-
-// The applications that are allowed to reach a host with these labels.
-pub fn permits_to(state: State, target: [Label]) -> List<Permit> {
-  claim every source: Labels, protocol: Protocol, port: Port {
-    result.any(permit => permit.allows(source, protocol, port))
-      == allows(state, source, target, protocol, port)
-  }
-
-  permits_in(state, policies_of(state, target))
 }
 
 spec fn is_permitted(permits: [Permit], source: [Label], protocol: Protocol, port: Int) -> Bool {

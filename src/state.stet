@@ -98,6 +98,7 @@ pub type Selector = Labels where it.size >= 1, "must have a label"
 pub data Application { labels: Selector, owners: OwnerNames, allow: Grants, revision: Int }
 
 pub data ApplicationIndexes {
+  label: store.Index<Text>,
   owner: store.Index<Text>,
   source: store.Index<Text>,
   network: store.Index<Text>,
@@ -105,6 +106,7 @@ pub data ApplicationIndexes {
 
 pub ApplicationIndexes is store.Indexes<Text, Application> {
   fn add_keys(edit self, _name: Text, application: Application) {
+    for label in application.labels { @label.add(label) }
     for owner in application.owners { @owner.add(owner) }
     for grant in application.allow {
       if grant.from is some(from) { @source.add(from) }

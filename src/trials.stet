@@ -1,12 +1,12 @@
 // What a new policy would do to recent connections from networks.
 import addr { Addr }
+import ./catalog { Finder }
 import ./firewall { Protocol }
-import ./names { Labels }
 import ./networks
 import ./parties
 import ./policies
 import ./ranges { Port }
-import ./state { State, expiry }
+import ./state { Selector, State, expiry }
 import ./visits { Kind, KindKey, Reached, Traffic, Visit, Visitor, visitor_key }
 import ./workloads
 
@@ -26,11 +26,18 @@ pub data Trial {
 // These have the same meanings as in `impact.Impact`.
 pub data Tried { checked: Int = 0, cut_off: List<Trial> = [], never_allowed: List<Trial> = [] }
 
+// The application whose policy is being tested.
+data Tested { name: Text, selector: Selector }
+
 // Compares two states that differ in the policy of the application `name`.
 pub fn of(current: State, proposed: State, name: Text, now: Moment) -> Tried {
-  var tried = Tried {}, picked = Picked()
+  selector = current.applications.get(name)?.labels else panic("the caller has found it")
+  tested = Tested { name, selector }
+  var tried = Tried {}, finder = Finder(current)
   for row in current.visits.kinds.all() {
-    for trial in trials_of(current, edit picked, row.key(), row.value(), name, now) {
+    invariant finder.is_for(current)
+
+    for trial in trials_of(current, edit finder, row.key(), row.value(), tested, now) {
       tried.checked += 1
       if is_let_in(proposed, trial) { continue }
       if is_let_in(current, trial) {
@@ -55,22 +62,25 @@ fn is_let_in(state: State, trial: Trial) -> Bool {
   })
 }
 
-// The ways to try one kind's recent connections to the application `name`.
+// The ways to try one kind's recent connections to the application.
 fn trials_of(
   state: State,
-  edit picked: Picked,
+  edit finder: Finder,
   key: KindKey,
   traffic: Traffic,
-  name: Text,
+  tested: Tested,
   now: Moment,
 ) -> List<Trial> {
+  proved require finder.is_for(state)
+  claim finder.is_for(state)
+
   kind = traffic.kind
-  earlier = targets_of(state, edit picked, kind, state.visits.replaced(key), name, now)
+  earlier = targets_of(state, edit finder, kind, state.visits.replaced(key), tested, now)
   var found = List<Trial>()
   for source in traffic.addresses.map<Addr?>(address => address) + [none] {
     visitor = state.visits.visitors.get(visitor_key(key, source)) else continue
     reached = Reached { hosts: [visitor.latest], workloads: [visitor.latest] }
-    latest = targets_of(state, edit picked, kind, reached, name, now)
+    latest = targets_of(state, edit finder, kind, reached, tested, now)
     targets = distinct(latest + reached_by(visitor, earlier, now))
     found.append(trials_from(state, kind, source, targets))
   }
@@ -123,28 +133,25 @@ spec fn is_as_both(state: State, kind: Kind, source: Addr?, tried: [Text]) -> Bo
 
 // ## Following a target
 
-// The applications that each set of labels picks, as far as that's been looked up.
-type Picked = Map<Frozen<Labels>, Frozen<List<Text>>>
-
-// The recent targets that run the application `name`, starting with the latest. A host counts with
-// its labels then, with any that it has had since, and with its workload then.
+// The recent targets that run the application, starting with the latest. A host counts with its
+// labels then, with any that it has had since, and with its workload then.
 fn targets_of(
   state: State,
-  edit picked: Picked,
+  edit finder: Finder,
   kind: Kind,
   reached: Reached,
-  name: Text,
+  tested: Tested,
   now: Moment,
 ) -> List<Target> {
-  selector = state.applications.get(name)?.labels else panic("the caller has found it")
+  proved require finder.is_for(state)
+  claim finder.is_for(state)
+
   var found = List<Target>()
   for visit in reached.hosts {
     had = [kind.target_labels] + parties.labels_since(state, visit.target, visit.last_seen)
     for labels in had {
-      if not policies.picks(selector, labels) { continue }
-      applications =
-        picked.get_or_insert_by(labels, () => Frozen.of(policies.applications_of(state, labels)))
-      found.push(running(visit, applications))
+      if not policies.picks(tested.selector, labels) { continue }
+      found.push(running(visit, finder.applications_of(state, labels)))
     }
   }
 
@@ -154,7 +161,7 @@ fn targets_of(
 
   found.retain(target => now < expiry(target.last_seen))
   found.sort_by(target => now - target.last_seen)
-  distinct(found).filter(target => target.applications.has(name))
+  distinct(found).filter(target => target.applications.has(tested.name))
 }
 
 fn running(visit: Visit, applications: Frozen<List<Text>>) -> Target {

@@ -29,10 +29,10 @@ def cut_off(name, what):
         return call("POST", f"/applications/{name}/policy/test", {"allow": []})["cut_off"]
 
 
-def expect_each_host_once(entries):
-    assert len(entries) == HOSTS
+def expect_each_host_once(entries, count=HOSTS):
+    assert len(entries) == count
     assert {each["source_host"]: each["from"] for each in entries} == {
-        f"h{k}": [f"a{k % APPLICATIONS}", "prod"] for k in range(HOSTS)
+        f"h{k}": [f"a{k % APPLICATIONS}", "prod"] for k in range(count)
     }
 
 
@@ -42,16 +42,16 @@ def from_every_host():
     expect_each_host_once(cut_off("db", "against a connection from each host"))
 
 
-def to_every_host():
-    """Each is reached by its neighbor, and from an address of its own in a network."""
+def to_many_hosts(count=APPLICATIONS):
+    """Each is reached by another of them, and from an address of its own in a network."""
     call("PUT", "/networks/office", {"addresses": ["11.0.0.0/8"]}, status=201)
     grants = [{**source, "protocol": "tcp", "ports": "22"} for source in [{"from": "prod"}, {"network": "office"}]]
     unused = [{"from": f"a{i}", "protocol": "udp", "ports": str(1 + i)} for i in range(998)]
     call("PUT", "/applications/prod/policy", {"allow": unused + grants})
-    for_each(HOSTS, lambda k: report(tokens[k], [ADDRESSES[k - 1], str(ip_address("11.0.0.0") + k)], 22))
-    entries = cut_off("prod", "of 1,000 grants against connections to each host")
-    expect_each_host_once([each for each in entries if "source_host" in each])
-    assert sorted(each["target_host"] for each in entries if "source" in each) == sorted(f"h{k}" for k in range(HOSTS))
+    for_each(count, lambda k: report(tokens[k], [ADDRESSES[(k + 1) % count], str(ip_address("11.0.0.0") + k)], 22))
+    entries = cut_off("prod", "of 1,000 grants against connections to many hosts")
+    expect_each_host_once([each for each in entries if "source_host" in each], count)
+    assert sorted(each["target_host"] for each in entries if "source" in each) == sorted(f"h{k}" for k in range(count))
 
 
 def after_moving():
@@ -71,7 +71,7 @@ try:
     allow("db", [("prod", 5432)])
     for_each(APPLICATIONS, lambda i: allow(f"a{i}", [(f"a{(i + j + 1) % APPLICATIONS}", 1000 + 2 * j) for j in range(20)]))
     from_every_host()
-    to_every_host()
+    to_many_hosts()
     after_moving()
 finally:
     server.kill()

@@ -25,5 +25,7 @@ try:
     with timed("test a policy against them", limit=10):
         result = call("POST", "/applications/db/policy/test", {"allow": [{"from": "web", "protocol": "tcp", "ports": "5432"}]})
     assert result["checked"] >= 5000 and result["cut_off"] == []
+    for_each(5000, lambda n: call("DELETE", f"/hosts/web{n}", status=204))
+    report_when("they've been retired, and each ran one", lambda n: ["web", f"x={n}"], 200)
 finally:
     server.kill()
