@@ -1,6 +1,8 @@
 import tasks
 import server/scenarios
-import ./scenes { add_owner, admin, allow, boot, define, in_words, policy, with_server }
+import ./scenes {
+  add_owner, admin, allow, boot, define, in_words, policy, put_network, with_server,
+}
 
 with scenarios
 
@@ -100,5 +102,18 @@ test "a policy that fits can't be cut into more rules than a host may have" {
     _ = boot("crowd1", ["crowd"], List.filled_by(256, i => "10.1.{i}.1"))
     narrower = policy(List.filled_by(1000, i => "crowd udp {2 * i + 1}"))
     expect admin().put("/applications/db/policy", narrower).text_at("error") == "too_many_rules"
+  })
+}
+
+test "a grant can be taken out, even if the rules that are left no longer combine" {
+  with_server(() => {
+    ann = add_owner("ann")
+    define("db", ["ann"])
+    _ = put_network("scattered", List.filled_by(201, i => "11.0.{i}.1"))
+    _ = put_network("around", ["11.0.0.0/16"])
+    rest = List.filled_by(999, i => "@scattered udp {2 * i + 1}")
+    allow("db", rest + ["@around udp 1-2000"])
+    expect ann.post("/applications/db/policy/test", policy(rest)).status() == 200
+    expect ann.put("/applications/db/policy", policy(rest)).int_at("allow.size") == 999
   })
 }
