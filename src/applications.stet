@@ -258,12 +258,11 @@ fn save_policy(
       and (policies.fits(old state, Application { ..current, allow: new.allow })
         or (adds_nothing(new.allow, current.allow) and not policies.fits(old state, current))))
 
-  // An owner can take any grants out of a policy that the fleet has outgrown.
+  // An owner can take any grants out of any policy.
   claim if (old state).applications.row(name) is some(current)
       and access.may_set_policy(user_id, role, current)
       and new.revision is none
-      and new.allow.all(grant => current.allow.has(grant) and has_source(old state, grant))
-      and not policies.fits(old state, current) {
+      and new.allow.all(grant => current.allow.has(grant) and has_source(old state, grant)) {
     succeeds
   }
 

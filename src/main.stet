@@ -22,6 +22,9 @@ import ./state { database }
 // Trimming takes as long as a host likes, so it's never done where other writers would wait for it.
 claim never uses combining.Allowed.trim except [check_in.draft_plan]
 
+// Measuring a policy takes longer the larger its networks are, so it's done only in a read.
+claim never uses policies.fits except [saved_state.Database.read]
+
 // Trying every application is for a request about one host. One about many needs a `Catalog`.
 claim never uses policies.applications_of except [readiness.of, policies.allowed_to]
 
