@@ -25,6 +25,7 @@
 12. A network that doesn't give way never loses an address to a host.
 13. A policy's test counts a connection from a recently retired host's address as that host's, until
     another host or a network has the address.
+14. An owner can always take a grant out of a policy.
 
 ## Other rules
 - Rules admit inbound TCP and UDP, and whatever they don't admit is denied. So an application's policy
@@ -116,6 +117,8 @@
   409 `too_many_rules`, unless the current one is too and each new grant lies within a current one.
   If a host goes over, its check-ins still save its report. They get a `partial` reply if it has
   something to remove, and otherwise that error.
+- A policy whose grants are all in the current one is saved without being measured, by rule 14. So
+  taking out a grant that joined other rules up can take a host over the limit, with no warning.
 - Each policy is measured alone, so one owner can take a shared host over that limit. Rules 1 and 2
   then can't be met, but rule 4 still is. The host gains no access, and keeps what it has that is
   still allowed. If cutting an address out of its ranges leaves over 200,000 rules, the excess is

@@ -23,7 +23,10 @@ pub fn add_routes(edit router: http.Router<Text>) {
   router.read("GET /applications/:name", show)
   router.write("PUT /applications/:name", put)
   router.write("DELETE /applications/:name", remove)
-  router.write("PUT /applications/:name/policy", set_policy)
+  router.with(http.Options { cpu: 5s }, group => {
+    group.write("PUT /applications/:name/policy", set_policy)
+  })
+
   router.with(http.Options { slow: :cut, cpu: 5s }, group => {
     group.read("POST /applications/:name/policy/test", test_policy)
   })
@@ -90,10 +93,32 @@ fn remove(admin: Admin, request: Request, name: Name) -> Response {
 // `revision` is that of the policy which this one is meant to replace.
 data NewPolicy is Json { allow: Grants, revision: Int? }
 
+// The policy is measured first, since other writers would have to wait for that. It's measured
+// again if the answer depended on a policy that has been replaced meanwhile.
 fn set_policy(person: Person, request: Request, name: Name, new: NewPolicy) -> Response {
-  database.write(request, person.caller, (state, tx) => {
-    http.json_of(200, view(name, save_policy(edit state, tx.user_id, tx.role, name, new)))
-  })
+  loop {
+    size = read_size(person, request, name, new)
+    response = database.write(request, person.caller, (state, tx) => {
+      if state.applications.read(name, current => new.allow.size < current.allow.size) == true {
+        tx.allow_when_full()
+      }
+
+      saved = save_policy(edit state, tx.user_id, tx.role, name, new, size) else {
+        tx.rollback()
+        return http.empty(measure_again)
+      }
+
+      http.json_of(200, view(name, saved))
+    })
+
+    if response.status != measure_again { return response }
+  }
+}
+
+const measure_again = 428  // This status is never sent.
+
+fn read_size(person: Person, request: Request, name: Name, new: NewPolicy) -> PolicySize {
+  database.read(request, state => measure(state, person.caller.id, person.caller.role, name, new))
 }
 
 // `from` is the applications that a host with the source's labels runs, or that the source ran.
@@ -203,7 +228,7 @@ fn try_policy(
   var proposed = copy state
 
   // allow(lost-edit): a test mustn't save the policy.
-  _ = save_policy(edit proposed, user_id, role, name, new)
+  _ = measure_and_save(edit proposed, user_id, role, name, new)
   (
     impact.of(state, proposed, name, now),
     flows.moved(state, proposed, name, now),
@@ -230,7 +255,7 @@ pub fn test_foretells_saving(
     none
   }
 
-  _ = save_policy(edit state, user_id, role, name, new) catch _ {
+  _ = measure_and_save(edit state, user_id, role, name, new) catch _ {
     return proof_only(tested is none)
   }
 
@@ -242,8 +267,8 @@ pub fn test_foretells_saving(
   )
 }
 
-// Returns the application as it's saved.
-fn save_policy(
+// What `set_policy` does if nothing changes between its two steps.
+fn measure_and_save(
   edit state: State,
   user_id: Str,
   role: Int,
@@ -255,28 +280,95 @@ fn save_policy(
       and access.may_set_policy(user_id, role, current)
       and (new.revision else current.revision) == current.revision
       and new.allow.all(grant => has_source(old state, grant))
-      and (policies.fits(old state, Application { ..current, allow: new.allow })
+      and (new.allow.all(grant => current.allow.has(grant))
+        or policies.fits(old state, Application { ..current, allow: new.allow })
         or (adds_nothing(new.allow, current.allow) and not policies.fits(old state, current))))
 
-  // An owner can take any grants out of any policy.
+  claim if succeeds { has_policy(state, old state, name, new.allow, result) }
+
+  size = measure(state, user_id, role, name, new)
+  save_policy(edit state, user_id, role, name, new, size) else panic("it has just been measured")
+}
+
+// Whether the application has been given this policy, and is all that has changed.
+spec fn has_policy(
+  state: State,
+  before: State,
+  name: Str,
+  allow: Grants,
+  saved: Application,
+) -> Bool {
+  identical(state, State { ..before, applications: state.applications })
+    and state.applications.differs_only_at(before.applications, name)
+    and state.applications.row(name) == saved
+    and before.applications.row(name) is some(current)
+    and saved.allow == allow
+    and saved.labels == current.labels
+    and saved.owners == current.owners
+    and saved.revision == current.revision + 1
+}
+
+// How a new policy stands with the limit on rules. One that's over it is excused if it narrows a
+// current one that is too, since refusing it would only keep access open.
+type PolicySize = unmeasured | fits | over(current: Grants, is_excused: Bool)
+
+// It leaves a policy unmeasured if its size makes no difference.
+fn measure(state: State, user_id: Str, role: Int, name: Str, new: NewPolicy) -> PolicySize {
+  current = check_request(state, user_id, role, name, new) catch _ { return :unmeasured }
+  if only_takes_out(new.allow, current.allow) { return :unmeasured }
+  if policies.fits(state, Application { ..current, allow: new.allow }) { return :fits }
+  :over(current.allow, adds_nothing(new.allow, current.allow) and not policies.fits(state, current))
+}
+
+// Returns the application as it's saved, or none if the policy has to be measured again.
+fn save_policy(
+  edit state: State,
+  user_id: Str,
+  role: Int,
+  name: Str,
+  new: NewPolicy,
+  size: PolicySize,
+) -> Application? {
+  claim if succeeds {
+    (old state).applications.row(name) is some(current)
+      and access.may_set_policy(user_id, role, current)
+  }
+
+  // An owner can take any grants out of any policy, whether or not it could be measured.
   claim if (old state).applications.row(name) is some(current)
       and access.may_set_policy(user_id, role, current)
-      and new.revision is none
+      and (new.revision else current.revision) == current.revision
       and new.allow.all(grant => current.allow.has(grant) and has_source(old state, grant)) {
-    succeeds
+    succeeds and result is not none
   }
 
-  claim identical(state, State { ..old state, applications: state.applications })
-  claim if succeeds and (old state).applications.row(name) is some(current) {
-    state.applications.differs_only_at(old state.applications, name)
-      and state.applications.row(name) == result
-      and result.allow == new.allow
-      and result.labels == current.labels
-      and result.owners == current.owners
-      and result.revision == current.revision + 1
+  claim if succeeds and result is some(saved) {
+    has_policy(state, old state, name, new.allow, saved)
+  } else {
+    identical(state, old state)
   }
 
-  var application = error.found(state.applications.get(name))
+  var application = check_request(state, user_id, role, name, new)
+  if not only_takes_out(new.allow, application.allow) {
+    match size {
+      :fits => {}
+      :over(current, is_excused) if current == application.allow => if not is_excused {
+        fail policies.too_many_rules()
+      }
+      else => return none
+    }
+  }
+
+  application.allow = new.allow
+  application.revision += 1
+  state.applications.put(name, application)
+  application
+}
+
+// Returns the application as it is now, unless the policy is refused for something besides its
+// size.
+fn check_request(state: State, user_id: Str, role: Int, name: Str, new: NewPolicy) -> Application {
+  application = error.found(state.applications.get(name))
   if not access.may_set_policy(user_id, role, application) {
     fail error.forbidden("You don't own this application.", code: "not_owner")
   }
@@ -298,21 +390,17 @@ fn save_policy(
     }
   }
 
-  // Refusing to narrow a policy that's already too large would only keep access open.
-  if not policies.fits(state, Application { ..application, allow: new.allow })
-      and (not adds_nothing(new.allow, application.allow) or policies.fits(state, application)) {
-    fail policies.too_many_rules()
-  }
-
-  application.allow = new.allow
-  application.revision += 1
-  state.applications.put(name, application)
   application
 }
 
 spec fn has_source(state: State, grant: Grant) -> Bool {
   (grant.from is some(from) and state.applications.has(from))
     or (grant.network is some(network) and state.networks.has(network))
+}
+
+fn only_takes_out(new: Grants, current: Grants) -> Bool {
+  present = Set.of(current)
+  new.all(grant => present.has(grant))
 }
 
 // Whether each of the new grants lies within one of the current ones.

@@ -72,6 +72,33 @@ test "of two policies that replace the same revision at once, only one is saved"
   })
 }
 
+test "of policies that are saved at once without a revision, each is saved" {
+  with_server(() => {
+    define("db")
+    grants: List<Text> = ["db tcp 1", "db tcp 3", "db tcp 5"]
+    allow("db", grants)
+
+    // Each only takes grants out, until another has been saved.
+    revisions = simulate(only: [], () => tasks.map_index(3, i => {
+      keyed = admin().with_header("idempotency-key", "save-{i}")
+      keyed.put("/applications/db/policy", policy([grants[i]])).int_at("revision")
+    }))
+
+    expect revisions.sorted() == [2, 3, 4]
+  })
+}
+
+test "a save that's repeated with its key gets its first reply, though its revision is past" {
+  with_server(() => {
+    define("db")
+    keyed = admin().with_header("idempotency-key", "once")
+    body = `{"allow":[{"from":"db","protocol":"tcp","ports":"1"}],"revision":0}`
+    for _ in 0..2 {
+      expect keyed.put("/applications/db/policy", body).int_at("revision") == 1
+    }
+  })
+}
+
 test "a policy that the fleet has outgrown can lose access, but can't gain any" {
   with_server(() => {
     for name in ["db", "web", "crowd"] { define(name) }

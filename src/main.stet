@@ -23,7 +23,7 @@ import ./state { database }
 claim never uses combining.Allowed.trim except [check_in.draft_plan]
 
 // Measuring a policy takes longer the larger its networks are, so it's done only in a read.
-claim never uses policies.fits except [saved_state.Database.read]
+claim never uses policies.fits except [applications.read_size, applications.test_policy]
 
 // Trying every application is for a request about one host. One about many needs a `Catalog`.
 claim never uses policies.applications_of except [readiness.of, policies.allowed_to]

@@ -22,17 +22,19 @@ def start(**more):
     return server
 
 
-def send(method, path, body, token):
+def send(method, path, body, token, key=None):
     if not hasattr(local, "connection"):
         local.connection = http.client.HTTPConnection("127.0.0.1", int(os.environ["PORT"]), timeout=60)
     headers = {"authorization": f"Bearer {token}", "content-type": "application/json"}
+    if key:
+        headers["idempotency-key"] = key
     local.connection.request(method, path, body and json.dumps(body), headers)
     reply = local.connection.getresponse()
     return reply.status, reply.read()
 
 
-def call(method, path, body=None, token=ADMIN, status=200):
-    got, text = send(method, path, body, token)
+def call(method, path, body=None, token=ADMIN, status=200, key=None):
+    got, text = send(method, path, body, token, key)
     assert got == status, (method, path, got, text[:300])
     return json.loads(text) if text else None
 

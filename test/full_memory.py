@@ -156,6 +156,20 @@ def retire_the_public_host(token):
     assert [rule["sources"] for rule in check_in(token, [])["add"]] == ["2600::", "2600::101"]
 
 
+def set_up_owned():
+    token = call("POST", "/owners", {"name": "ann"}, status=201)["token"]
+    call("PUT", "/applications/owned", {"labels": ["owned"], "owners": ["ann"]}, status=201)
+    grants = [{"from": "owned", "protocol": "tcp", "ports": str(1 + i)} for i in range(1000)]
+    call("PUT", "/applications/owned/policy", {"allow": grants}, token)
+    return token, grants
+
+
+def take_grants_out(token, grants):
+    """Each request's key takes more room than one grant frees."""
+    for size in [999, 998, 500, 1, 0]:
+        call("PUT", "/applications/owned/policy", {"allow": grants[:size]}, token, key=f"down-to-{size}")
+
+
 def set_up_reporters():
     check_in(enroll("source", []), ["10.9.0.1"])
     return [enroll(f"reporter{number}", [f"id={number}"]) for number in range(100)]
@@ -184,11 +198,12 @@ try:
     server = start(STET_MEMORY="300M")
     reporters = set_up_reporters()
     fleets = [set_up(number, size) for number, size in enumerate([1, 100, 1000, 10_000])]
-    drawn, edge1 = Drawn(), set_up_public()
+    drawn, edge1, owned = Drawn(), set_up_public(), set_up_owned()
     fill(reporters)
     overfill()
     be_refused_for_its_addresses(fleets[0][0], fleets[0][2])
     retire_the_public_host(edge1)
+    take_grants_out(*owned)
     drawn.lose_rules_and_gain_addresses()
     for number, (token, fourth, rules) in enumerate(fleets):
         fill(reporters)
