@@ -35,10 +35,17 @@ def while_enrolling(action):
     return done.result()
 
 
+def peak_megabytes():
+    with open(f"/proc/{server.pid}/status") as status:
+        return next(int(line.split()[1]) for line in status if line.startswith("VmHWM")) // 1024
+
+
 def test_and_save(what, grants, status=200):
+    call("PUT", "/applications/web/policy", {"allow": []})
     for method, path in [("POST", "policy/test"), ("PUT", "policy")]:
         with timed(f"{method} {path}, with {what}", limit=10):
             while_enrolling(lambda: call(method, f"/applications/web/{path}", {"allow": grants}, status=status))
+        assert peak_megabytes() < 400, f"the server grew to {peak_megabytes()} MB"
 
 
 def expect_rules(wanted):
@@ -52,6 +59,34 @@ def on_separate_ports(networks):
     expect_rules([(sources, str(10_000 + 2 * i)) for i in range(1000) for sources in networks[i]])
 
 
+def on_ports_that_meet():
+    """However the ports lie, the work goes by the ranges and the rules."""
+    apart = [grant(f"n{i}", 10_000 + 2 * i) for i in range(999)]
+    call("PUT", "/networks/wide", {"addresses": ["11.0.0.0-99.255.255.255"]}, status=201)
+    test_and_save("a wide network on every port", apart + [grant("wide", "1-65535")])
+    call("PUT", "/networks/wide", {"addresses": ["11.0.0.0-119.255.255.255"]})
+    expect_rules([("11.0.0.0-119.255.255.255", "1-65535")])
+
+    test_and_save("neighboring ports", [grant(f"n{i}", 10_000 + i) for i in range(600)])
+    test_and_save("ports within ports", [grant(f"n{i}", f"{10_000 - i}-{10_000 + i}") for i in range(1000)])
+    for widest in [1, 5, 50, 5000]:
+        starts = [draw.randrange(1, 60_000) for _ in range(1000)]
+        ports = [f"{first}-{first + draw.randrange(widest)}" for first in starts]
+        test_and_save(f"drawn ranges of up to {widest} ports", [grant(f"n{i}", ports[i]) for i in range(1000)])
+
+
+def over_the_limit():
+    """A policy is refused as cheaply, and a host that it has outgrown still loses access."""
+    apart = [grant(f"n{i}", 10_000 + 2 * i) for i in range(1000)]
+    call("PUT", "/applications/web/policy", {"allow": apart})
+    save_networks(400, 200)
+    stale = [{"protocol": "tcp", "sources": "10.0.0.9", "ports": "10000-12000"}]
+    with timed("take a rule away while it's over the limit", limit=10):
+        changes = while_enrolling(lambda: check_in(web1, ["10.0.0.4"], stale))
+    assert changes == {"add": [], "remove": stale, "contested": [], "partial": True}
+    test_and_save("too many rules", apart, status=409)
+
+
 draw = random.Random(1)
 server = start(STET_MEMORY="1G")
 try:
@@ -59,5 +94,7 @@ try:
     web1 = enroll("web1", ["web"])
     networks = save_networks(100, 201)
     on_separate_ports(networks)
+    on_ports_that_meet()
+    over_the_limit()
 finally:
     server.kill()
