@@ -2,7 +2,7 @@
 import addr { Addr }
 import ./address_sets { AddressSet, in_ranges }
 import ./firewall { Packet, Protocol, Rule, admits, has_no_repeats }
-import ./ranges { Addresses, Ports, is_at_most, is_just_before, position, sort_key }
+import ./ranges { Addresses, Port, Ports, is_at_most, is_just_before, position, sort_key }
 
 // ## Joining ports
 
@@ -13,6 +13,19 @@ pub spec fn serves(services: [Service], protocol: Protocol, port: Int) -> Bool {
     service.protocol == protocol and service.ports.first <= port <= service.ports.last
   }
 }
+
+pub spec fn Service.has(self, packet: Packet) -> Bool {
+  @protocol == packet.protocol and @ports.first <= packet.port <= @ports.last
+}
+
+// A port's place on one line of numbers, where TCP's come before UDP's and don't touch them.
+pub fn slot(protocol: Protocol, port: Port) -> Int {
+  if protocol is :tcp { port } else { (1 << 17) + port }
+}
+
+// A service has the slots in `start..stop`.
+pub fn start(service: Service) -> Int { slot(service.protocol, service.ports.first) }
+pub fn stop(service: Service) -> Int { slot(service.protocol, service.ports.last) + 1 }
 
 // Whether `b` comes after `a`, and doesn't touch it.
 spec fn leaves_gap(a: Service, b: Service) -> Bool {
@@ -62,6 +75,26 @@ pub fn join_ports(given: [Service]) -> Services {
   Services { items }
 }
 
+pub fn Services.starting_in(self, from: Int, to: Int) -> Services {
+  claim every service: Service {
+    result.items.has(service) == (@items.has(service) and from <= start(service) < to)
+  }
+
+  Services { items: @items.filter(service => from <= start(service) < to) }
+}
+
+fn Services.stopping_in(self, from: Int, to: Int) -> Services {
+  claim is_part(result, self, from, to)
+
+  Services { items: @items.filter(service => from <= stop(service) < to) }
+}
+
+spec fn is_part(part: Services, whole: Services, from: Int, to: Int) -> Bool {
+  every service: Service {
+    part.items.has(service) == (whole.items.has(service) and from <= stop(service) < to)
+  }
+}
+
 // ## Joining addresses
 
 // Neighboring addresses that may all reach the same services.
@@ -76,8 +109,7 @@ pub spec fn in_runs(runs: [Run], packet: Packet) -> Bool {
   any run in runs { run.has(packet) }
 }
 
-// The packets that a host should admit. This stays small even if it would take too many rules,
-// since runs share their services.
+// Packets that a host should admit. Runs share their services.
 pub type Allowed { pub readonly runs: List<Run> }
   claim every i in 0..@runs.size {
     every j in i + 1..@runs.size {
@@ -114,9 +146,102 @@ pub fn Allowed.of(given: [Run]) -> Allowed {
   Allowed { runs }
 }
 
-// ## Overlaying networks
+pub spec fn Allowed.stops_in(self, from: Int, to: Int) -> Bool {
+  every run in @runs {
+    every service in run.services.items { from <= stop(service) < to }
+  }
+}
 
-// A network's addresses, and all that they may reach by its name.
+pub spec fn Run.has_stopping_in(self, packet: Packet, from: Int, to: Int) -> Bool {
+  @sources.has(packet.source)
+    and any service in @services.items { from <= stop(service) < to and service.has(packet) }
+}
+
+pub fn Allowed.stopping_in(self, from: Int, to: Int) -> Allowed {
+  claim result.stops_in(from, to)
+  claim every packet: Packet {
+    result.has(packet) == any run in @runs { run.has_stopping_in(packet, from, to) }
+  }
+
+  var runs = List<Run>(), parts = Map<Frozen<Services>, Frozen<Services>>()
+  for at, run in @runs {
+    invariant every whole, part in parts { is_part(part, whole, from, to) }
+    invariant every done in runs {
+      every later in @runs[at..] { position(done.sources.last) < position(later.sources.first) }
+    }
+
+    invariant every done in runs {
+      every service in done.services.items { from <= stop(service) < to }
+    }
+
+    invariant every packet: Packet {
+      in_runs(runs, packet) == any done in @runs[..at] { done.has_stopping_in(packet, from, to) }
+    }
+
+    items = run.services.items
+    if not items.any(service => from <= stop(service) < to) { continue }
+    services = if items.all(service => from <= stop(service) < to) {
+      run.services
+    } else {
+      parts.get_or_insert_by(run.services, () => Frozen.of(run.services.stopping_in(from, to)))
+    }
+
+    runs.push(Run { ..run, services })
+  }
+
+  Allowed { runs }
+}
+
+pub spec fn Allowed.has_next_port(self, packet: Packet) -> Bool {
+  packet.port < 65_535 and @has(Packet { ..packet, port: packet.port + 1 })
+}
+
+// If every service reaches `from`, then no packet below that is on a service's last port.
+pub proof fn Allowed.goes_on(self, packet: Packet, from: Int, to: Int) {
+  require @stops_in(from, to)
+  claim if @has(packet) and slot(packet.protocol, packet.port) + 1 < from { @has_next_port(packet) }
+}
+
+// The converse of that.
+pub proof fn Allowed.stops_from(self, from: Int) {
+  require every packet: Packet {
+    if @has(packet) and slot(packet.protocol, packet.port) + 1 < from { @has_next_port(packet) }
+  }
+
+  claim every run in @runs {
+    every service in run.services.items { from <= stop(service) }
+  } by {
+    spec last = Packet {
+      protocol: service.protocol,
+      source: run.sources.first,
+      port: service.ports.last,
+    }
+
+    prove run.has(last) and @has(last)
+    prove last.port == 65_535 or not run.has(Packet { ..last, port: last.port + 1 })
+    prove not @has_next_port(last)
+  }
+}
+
+// For one address, the services that stop before a cut leave a gap below the rest.
+pub proof fn Allowed.parts_are_apart(self, from: Int, cut: Int, to: Int) {
+  claim every a in @runs {
+    every b in @runs {
+      every done: Packet, later: Packet {
+        if a.has_stopping_in(done, from, cut)
+            and b.has_stopping_in(later, cut, to)
+            and done.source == later.source
+            and done.protocol == later.protocol {
+          done.port + 1 < later.port
+        }
+      }
+    }
+  }
+}
+
+// ## Overlaying sources
+
+// A network's or an application's addresses, and what they may reach by its name.
 pub data Layer { sources: Frozen<AddressSet>, services: Frozen<Services> }
 
 pub spec fn Layer.has(self, packet: Packet) -> Bool {
@@ -185,7 +310,13 @@ pub fn Allowed.union(take self, take other: Allowed) -> Allowed {
 
     @keep_below(top.sources.first)
     other.keep_below(top.sources.first)
-    runs.push(top)
+    if runs.last() is some(above)
+        and top.sources.joined(above.sources) is some(sources)
+        and top.services == above.services {
+      runs[runs.size - 1] = Run { ..top, sources }
+    } else {
+      runs.push(top)
+    }
   }
 
   runs.reverse()
@@ -268,11 +399,11 @@ pub spec fn is_compact(rules: [Rule]) -> Bool {
   }
 }
 
-// Returns the rules that admit these packets. They depend only on what's admitted, so rewording a
-// policy doesn't disturb any host. It goes up through the addresses, and stops at the first that
-// takes it over the limit.
+// Returns the rules that admit these packets. It goes up through the addresses, and stops at the
+// first that takes it over the limit.
 pub fn Allowed.rules(self, limit: Size) -> List<Rule> {
   claim is_compact(result)
+  claim every rule in result { @has_service(service_of(rule)) }
   claim every packet: Packet {
     if admits(result, packet) { @has(packet) }
   }
@@ -286,12 +417,17 @@ pub fn Allowed.rules(self, limit: Size) -> List<Rule> {
   var joiner = Joiner {}
   for at, run in @runs {
     invariant every packet: Packet { admits(joiner.rules, packet) == in_runs(@runs[..at], packet) }
+    invariant every rule in joiner.rules { @has_service(service_of(rule)) }
 
     if joiner.rules.size > limit { return joiner.rules }
     joiner.add_run(run)
   }
 
   joiner.rules
+}
+
+pub spec fn Allowed.has_service(self, service: Service) -> Bool {
+  any run in @runs { run.services.items.has(service) }
 }
 
 pub spec fn ends_before(rules: [Rule], address: Addr) -> Bool {
@@ -301,7 +437,7 @@ pub spec fn ends_before(rules: [Rule], address: Addr) -> Bool {
 // `latest` has the position of each service's latest rule, which the next may be able to widen.
 type Joiner { rules: List<Rule> = [], latest: Map<Service, Size> = Map() }
 
-fn service_of(rule: Rule) -> Service { Service { protocol: rule.protocol, ports: rule.ports } }
+pub fn service_of(rule: Rule) -> Service { Service { protocol: rule.protocol, ports: rule.ports } }
 
 spec fn Joiner.is_tidy(self) -> Bool {
   is_compact(@rules)
@@ -317,6 +453,10 @@ fn Joiner.add_run(edit self, run: Run) {
   proved require @is_tidy() and ends_before(@rules, run.sources.first)
   claim @is_tidy()
   claim every rule in @rules { position(rule.sources.last) <= position(run.sources.last) }
+  claim every rule in @rules {
+    (old @rules).has(rule) or run.services.items.has(service_of(rule))
+  }
+
   claim every packet: Packet {
     admits(@rules, packet) == (admits(old @rules, packet) or run.has(packet))
   }

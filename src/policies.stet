@@ -1,13 +1,13 @@
 // What the policies allow, and the rules that each host should therefore have.
 import addr { Addr }
 import error
-import ./combining {
-  Allowed, Layer, Run, Service, Services, ends_before, in_runs, is_compact, serves,
-}
+import ./address_sets { AddressSet }
+import ./combining { Layer, Service, is_compact }
 import ./firewall { Packet, Protocol, Rule, admits }
+import ./layers { Layers }
 import ./names { Label, Labels }
 import ./networks
-import ./ranges { Addresses, Port, Ports }
+import ./ranges { Port, Ports }
 import ./state { Application, Grant, Selector, State }
 
 // ## What the policies mean
@@ -169,139 +169,79 @@ fn policies_of(state: State, target: [Label]) -> List<Grant> {
     .flat_map(application => application.allow)
 }
 
-spec fn is_permitted(permits: [Permit], source: [Label], protocol: Protocol, port: Int) -> Bool {
-  permits.any(permit => permit.allows(source, protocol, port))
-}
-
-// What the permits let a host with these labels reach.
-fn services_for(permits: [Permit], source: [Label]) -> Services {
-  claim every protocol: Protocol, port: Int {
-    serves(result.items, protocol, port) == is_permitted(permits, source, protocol, port)
+// The addresses that the hosts with all of the selector's labels have now.
+fn addresses_of(state: State, selector: Selector) -> List<Addr> {
+  claim every address: Addr {
+    result.has(address) == any name: Text { is_picked_with(state, selector, name, address) }
   }
 
-  combining.join_ports(permits
-    .filter(permit => picks(permit.from, source))
-    .map(permit => Service { protocol: permit.protocol, ports: permit.ports }))
-}
-
-// Hosts that differ only in labels that no permit asks for share one answer.
-type ServiceCache {
-  permits: List<Permit>,
-  asked_for: Set<Label>,
-  known: Map<List<Label>, Frozen<Services>> = Map(),
-}
-  claim every permit in @permits {
-    every label in permit.from { @asked_for.has(label) }
-  }
-  claim every labels, services in @known {
-    every protocol: Protocol, port: Int {
-      serves(services.items, protocol, port) == is_permitted(@permits, labels, protocol, port)
-    }
-  }
-
-fn ServiceCache.get(edit self, source: [Label]) -> Frozen<Services> {
-  claim @permits == old @permits
-  claim every protocol: Protocol, port: Int {
-    serves(result.items, protocol, port) == is_permitted(@permits, source, protocol, port)
-  }
-
-  labels = source.filter(label => @asked_for.has(label))
-  if @known.get(labels) is some(services) { return services }
-  services = Frozen.of(services_for(@permits, labels))
-  @known[labels] = services
-  services
-}
-
-spec fn is_permitted_from(state: State, permits: [Permit], name: Str, packet: Packet) -> Bool {
-  state.hosts.row(name) is some(host)
-    and host.addresses.has(packet.source)
-    and is_permitted(permits, host.labels, packet.protocol, packet.port)
-}
-
-// The packets that the permits let in from the addresses that hosts have now.
-fn allowed_from_hosts(state: State, permits: [Permit]) -> Allowed {
-  claim every packet: Packet {
-    result.has(packet) == any name: Text { is_permitted_from(state, permits, name, packet) }
-  }
-
-  selectors = Set.of(permits.map(permit => permit.from)).keys()
-  var cache = ServiceCache { permits, asked_for: Set.of(selectors.flat_map(selector => selector)) }
-  var runs = List<Run>(), added = Set<Text>()
-  for at, selector in selectors {
-    invariant cache.permits == permits
-    invariant are_runs_of(state, permits, added, runs)
-    invariant every name: Text {
-      if selectors[..at].any(done => is_picked(state, done, name)) { added.has(name) }
-    }
-
-    add_runs(state, selector, edit cache, edit added, edit runs)
-  }
-
-  Allowed.of(runs)
-}
-
-spec fn is_picked(state: State, selector: Selector, name: Str) -> Bool {
-  state.hosts.row(name) is some(host) and picks(selector, host.labels)
-}
-
-spec fn are_runs_of(state: State, permits: [Permit], names: Set<Text>, runs: [Run]) -> Bool {
-  every packet: Packet {
-    in_runs(runs, packet) == any name: Text {
-      names.has(name) and is_permitted_from(state, permits, name, packet)
-    }
-  }
-}
-
-// Adds a run for each address of the hosts that the selector picks, unless they've been added.
-fn add_runs(
-  state: State,
-  selector: Selector,
-  edit cache: ServiceCache,
-  edit added: Set<Text>,
-  edit runs: List<Run>,
-) {
-  proved require are_runs_of(state, cache.permits, added, runs)
-  claim cache.permits == old cache.permits and are_runs_of(state, cache.permits, added, runs)
-  claim every name: Text {
-    if (old added).has(name) or is_picked(state, selector, name) { added.has(name) }
-  }
-
+  var found = List<Addr>()
   for row in state.hosts.all_with_key(it => it.label, rarest_label(state, selector)) {
-    invariant cache.permits == old cache.permits and are_runs_of(state, cache.permits, added, runs)
-    invariant every name: Text {
-      if (old added).has(name) or is_picked(state, selector, name) {
-        added.has(name) or (is_picked(state, selector, name) and _rest.rows_left().has(name))
+    invariant every address: Addr {
+      found.has(address) == any name: Text {
+        not _rest.rows_left().has(name) and is_picked_with(state, selector, name, address)
       }
     }
 
-    (name, host) = (row.key(), row.value())
-    if picks(selector, host.labels) and not added.has(name) {
-      added.add(name)
-      runs.append(runs_for(host.addresses, cache.get(host.labels)))
+    host = row.value()
+    if picks(selector, host.labels) { found.extend(host.addresses) }
+  }
+
+  found
+}
+
+spec fn is_picked_with(state: State, selector: Selector, name: Str, address: Addr) -> Bool {
+  state.hosts.row(name) is some(host)
+    and picks(selector, host.labels)
+    and host.addresses.has(address)
+}
+
+// Whether this permit lets the packet in from the host that has its source.
+spec fn Permit.admits(self, state: State, packet: Packet) -> Bool {
+  @protocol == packet.protocol
+    and @ports.first <= packet.port <= @ports.last
+    and any name: Text { is_picked_with(state, @from, name, packet.source) }
+}
+
+fn layers_of_hosts(state: State, permits: [Permit]) -> List<Layer> {
+  claim every packet: Packet {
+    (any layer in result { layer.has(packet) })
+      == any permit in permits { permit.admits(state, packet) }
+  }
+
+  var found = List<Layer>()
+  by_selector = permits.group_by(permit => permit.from)
+  for selector, given in by_selector {
+    invariant every packet: Packet {
+      (any layer in found { layer.has(packet) })
+        == any permit in permits { not _rest.has(permit.from) and permit.admits(state, packet) }
     }
+
+    prove every permit: Permit {
+      given.has(permit) == (permits.has(permit) and permit.from == selector)
+    }
+
+    found.push(layer_of_hosts(state, selector, given))
   }
+
+  found
 }
 
-fn runs_for(addresses: [Addr], services: Frozen<Services>) -> List<Run> {
+fn layer_of_hosts(state: State, selector: Selector, permits: [Permit]) -> Layer {
   claim every packet: Packet {
-    in_runs(result, packet)
-      == (addresses.has(packet.source) and serves(services.items, packet.protocol, packet.port))
+    result.has(packet)
+      == ((any name: Text { is_picked_with(state, selector, name, packet.source) })
+        and any permit in permits {
+          permit.protocol == packet.protocol
+            and permit.ports.first <= packet.port <= permit.ports.last
+        })
   }
 
-  addresses.map(address => Run { sources: Addresses { first: address, last: address }, services })
-}
-
-// The packets that these grants let in from the addresses that networks hold now. Hosts' addresses
-// are left out after the networks are merged, so that it's done just once.
-fn allowed_from_networks(state: State, allow: [Grant]) -> Allowed {
-  claim every packet: Packet {
-    result.has(packet) == any grant in allow { opens_to(state, grant, packet) }
+  services = permits.map(permit => Service { protocol: permit.protocol, ports: permit.ports })
+  Layer {
+    sources: Frozen.of(AddressSet.of_each(addresses_of(state, selector))),
+    services: Frozen.of(combining.join_ports(services)),
   }
-
-  firm = allowed_as_saved(state, allow.filter(grant => not gives_way(state, grant)))
-  yielding = allow.filter(grant => gives_way(state, grant))
-  if yielding.is_empty() { return firm }
-  firm.union(allowed_as_saved(state, yielding).without(networks.taken(state)))
 }
 
 fn gives_way(state: State, grant: Grant) -> Bool {
@@ -316,16 +256,17 @@ spec fn opens_as_saved(state: State, grant: Grant, packet: Packet) -> Bool {
     and networks.includes(state, network, packet.source)
 }
 
-fn allowed_as_saved(state: State, allow: [Grant]) -> Allowed {
+fn layers_of_networks(state: State, allow: [Grant]) -> List<Layer> {
   claim every packet: Packet {
-    result.has(packet) == any grant in allow { opens_as_saved(state, grant, packet) }
+    (any layer in result { layer.has(packet) })
+      == any grant in allow { opens_as_saved(state, grant, packet) }
   }
 
-  var layers = List<Layer>()
+  var found = List<Layer>()
   by_network = allow.group_by(grant => grant.network)
   for network, given in by_network {
     invariant every packet: Packet {
-      (any layer in layers { layer.has(packet) }) == any grant in allow {
+      (any layer in found { layer.has(packet) }) == any grant in allow {
         not _rest.has(grant.network) and opens_as_saved(state, grant, packet)
       }
     }
@@ -334,13 +275,13 @@ fn allowed_as_saved(state: State, allow: [Grant]) -> Allowed {
       given.has(grant) == (allow.has(grant) and grant.network == network)
     }
 
-    if network is some(name) { layers.push(layer_of(state, name, given)) }
+    if network is some(name) { found.push(layer_of_network(state, name, given)) }
   }
 
-  Allowed.of_layers(layers)
+  found
 }
 
-fn layer_of(state: State, name: Str, allow: [Grant]) -> Layer {
+fn layer_of_network(state: State, name: Str, allow: [Grant]) -> Layer {
   claim every packet: Packet {
     result.has(packet)
       == (networks.includes(state, name, packet.source) and any grant in allow {
@@ -353,7 +294,7 @@ fn layer_of(state: State, name: Str, allow: [Grant]) -> Layer {
   Layer { sources: network.addresses, services: Frozen.of(combining.join_ports(services)) }
 }
 
-fn allowed_by(state: State, allow: [Grant]) -> Allowed {
+fn allowed_by(state: State, allow: [Grant]) -> Layers {
   claim every packet: Packet {
     result.has(packet)
       == ((any grant in allow { opens_to(state, grant, packet) }) or any name: Text {
@@ -365,11 +306,15 @@ fn allowed_by(state: State, allow: [Grant]) -> Allowed {
       })
   }
 
-  allowed_from_hosts(state, permits_in(state, allow)).union(allowed_from_networks(state, allow))
+  from_hosts = layers_of_hosts(state, permits_in(state, allow))
+  firm = layers_of_networks(state, allow.filter(grant => not gives_way(state, grant)))
+  yielding = layers_of_networks(state, allow.filter(grant => gives_way(state, grant)))
+  taken = if yielding.is_empty() { AddressSet.of([]) } else { networks.taken(state) }
+  Layers { firm: from_hosts + firm, yielding, taken }
 }
 
 // The packets that a host with these labels should admit.
-pub fn allowed_to(state: State, target: [Label]) -> Allowed {
+pub fn allowed_to(state: State, target: [Label]) -> Layers {
   claim every packet: Packet { result.has(packet) == should_admit(state, target, packet) }
 
   allowed_by(state, policies_of(state, target))
@@ -399,17 +344,12 @@ pub spec fn should_admit(state: State, target: [Label], packet: Packet) -> Bool 
   }
 }
 
-// Whether these are fully combined rules for all that the policies allow, up to some address.
-spec fn is_start_of_rules(state: State, target: [Label], rules: [Rule]) -> Bool {
-  is_compact(rules) and every packet: Packet {
-    admits(rules, packet)
-      == (should_admit(state, target, packet) and not ends_before(rules, packet.source))
-  }
-}
-
+// Whether what the policies allow takes over `limit` rules, even when they're fully combined.
 pub spec fn needs_over(state: State, target: [Label], limit: Int) -> Bool {
-  any rules: List<Rule> {
-    rules.size > limit and is_start_of_rules(state, target, rules)
+  any allowed: Layers, rules: List<Rule> {
+    rules.size > limit
+      and allowed.begin_with(rules)
+      and every packet: Packet { allowed.has(packet) == should_admit(state, target, packet) }
   }
 }
 
@@ -452,10 +392,11 @@ pub fn desired_rules(state: State, labels: [Label], limit: Size = max_rules) -> 
   // They're refused only if there are too many even when they're combined.
   claim if result is none { needs_over(state, labels, limit) }
 
-  rules = allowed_to(state, labels).rules(limit)
+  allowed = allowed_to(state, labels)
+  rules = allowed.rules(limit)
 
   // Even if these stop early, they're right as far as they go, which is what justifies a refusal.
-  prove is_start_of_rules(state, labels, rules)
+  prove allowed.begin_with(rules)
   if rules.size > limit { return none }
   rules.sorted_by(rule => rule.sort_key())
 }

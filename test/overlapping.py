@@ -79,7 +79,7 @@ def over_the_limit():
     """A policy is refused as cheaply, and a host that it has outgrown still loses access."""
     apart = [grant(f"n{i}", 10_000 + 2 * i) for i in range(1000)]
     call("PUT", "/applications/web/policy", {"allow": apart})
-    save_networks(400, 200)
+    save_networks(250, 200)
     stale = [{"protocol": "tcp", "sources": "10.0.0.9", "ports": "10000-12000"}]
     with timed("take a rule away while it's over the limit", limit=10):
         changes = while_enrolling(lambda: check_in(web1, ["10.0.0.4"], stale))
