@@ -22,8 +22,13 @@ import ./state { database }
 // Trimming takes as long as a host likes, so it's never done where other writers would wait for it.
 claim never uses combining.Allowed.trim except [check_in.draft_plan]
 
-// Measuring a policy takes longer the larger its networks are, so it's done only in a read.
-claim never uses policies.fits except [applications.read_size, applications.test_policy]
+// Working out rules takes longer the larger the fleet and its networks are, so only reads do it.
+claim never uses policies.allowed_by except [
+  applications.read_size,
+  applications.test_policy,
+  check_in.draft_plan,
+  hosts.show_rules,
+]
 
 // Trying every application is for a request about one host. One about many needs a `Catalog`.
 claim never uses policies.applications_of except [readiness.of, policies.allowed_to]

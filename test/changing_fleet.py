@@ -49,6 +49,14 @@ def move_unlabeled(turn):
     check_in(unlabeled, [f"10.0.1.{turn % 2}"])
 
 
+def move_allowed(turn):
+    check_in(lb2, [f"10.0.2.{2 * turn % 256}"])
+
+
+def change_network(turn):
+    save("spare", [f"192.0.2.{turn % 2}"], 200)
+
+
 def set_up_few_rules():
     """This host has twice as many ranges to merge, which come to one rule."""
     save("around", ["11.0.0.0/8"], 201)
@@ -76,5 +84,12 @@ try:
     for token, rules in installed.items():
         changes = while_changing("an unrelated host moves", move_unlabeled, token, rules)
         assert changes == {"add": [], "remove": [rule_for("10.0.0.9")], "contested": []}
+
+    lb2 = enroll("lb2", ["lb"])
+    save("spare", ["192.0.2.9"], 201)
+    for what, change in [("a network changes", change_network), ("a host that it lets in moves", move_allowed)]:
+        changes = while_changing(what, change, web1, installed[web1])
+        assert changes["remove"] == [rule_for("10.0.0.9")]
+        assert [rule["sources"][:7] for rule in changes["add"]] in ([], ["10.0.2."])
 finally:
     server.kill()
