@@ -26,6 +26,8 @@
 13. A policy's test counts a connection from a recently retired host's address as that host's, until
     another host or a network has the address.
 14. An owner can always take a grant out of a policy.
+15. A host that's within the limit on rules is told to remove a retired host's address, even while the
+    fleet changes.
 
 ## Other rules
 - Rules admit inbound TCP and UDP, and whatever they don't admit is denied. So an application's policy
@@ -58,9 +60,11 @@
 - A needed host that has never checked in holds others up. One that goes silent keeps its addresses
   and its last confirmation until it's retired.
 - A rule that a host has been told to remove, and not to replace, no longer counts as confirmed.
-- A check-in's reply doesn't take away access that was granted while it was being worked out.
-- If the fleet changes while a host that's over the limit is having access taken away, that host
-  counts as having confirmed nothing until its reply has been worked out again.
+- A check-in's reply doesn't take away access that was granted while it was being worked out. It's
+  worked out again, and meanwhile the host that was granted it may not be ready.
+- A host counts as having confirmed nothing, until its reply has been worked out once more, if that
+  may have happened twice in one check-in, or if it's over the limit and the fleet changes at all
+  while it's having access taken away.
 - If the store has no room for a host's rules, it's still told what to add and remove. It counts as
   having confirmed nothing until a check-in finds room, and isn't `in_sync` if its report wasn't kept.
 - If there's no room for its new addresses either, it gets 507 and its number isn't used up. Its

@@ -56,33 +56,7 @@ fn check_in(agent: Agent, request: Request, report: Report) -> Instructions {
   }
 
   host = save_report(agent, report)
-  draft = draft_plan(request, agent.name, report.installed)
-
-  // This has to be saved before the host can act on it, or a rule that it has removed could still
-  // count as confirmed.
-  outcome = database.change(agent.caller, (state, tx) => {
-    tx.allow_when_full()
-    record_plan(edit state, agent.name, host.check_ins, report.installed, draft)
-  }) catch e {
-    if not is_out_of_room(e) { fail e }
-    save_sent(agent, host, [])
-    Outcome.withdrawn
-  }
-
-  plan = match take outcome {
-    :saved => draft
-    :revised(revised) => revised
-    :withdrawn => {
-      // No host can become ready by this one's rules meanwhile, so this plan can't go stale.
-      again = draft_plan(request, agent.name, report.installed)
-      save_sent(agent, host, again.rules) catch e {
-        if not is_out_of_room(e) { fail e }
-      }
-
-      again
-    }
-  }
-
+  plan = settle_plan(agent, request, host, report.installed)
   if not plan.is_whole and plan.changes.remove.is_empty() { fail policies.too_many_rules() }
   Instructions {
     add: plan.changes.add,
@@ -90,6 +64,37 @@ fn check_in(agent: Agent, request: Request, report: Report) -> Instructions {
     contested: host.contested,
     partial: if plan.is_whole { none } else { true },
   }
+}
+
+// The plan has to be saved before the host can act on it, or a rule that it has removed could still
+// count as confirmed. Once it is, no host can become ready by a rule that it removes. One may have
+// done so before, if the fleet has changed, so it's then compared with the policies again.
+fn settle_plan(agent: Agent, request: Request, host: Host, installed: [Rule]) -> Plan {
+  for _ in 0..2 {
+    draft = draft_plan(request, agent.name, installed)
+    outcome = database.change(agent.caller, (state, tx) => {
+      tx.allow_when_full()
+      record_plan(edit state, agent.name, host.check_ins, draft)
+    }) catch e {
+      if not is_out_of_room(e) { fail e }
+      break
+    }
+
+    match outcome {
+      :saved => return draft
+      :stale => if still_holds(request, agent.name, draft) { return draft }
+      :withdrawn => break
+    }
+  }
+
+  // No host can become ready by this one's rules meanwhile, so this plan can't go stale.
+  save_sent(agent, host, [])
+  plan = draft_plan(request, agent.name, installed)
+  save_sent(agent, host, plan.rules) catch e {
+    if not is_out_of_room(e) { fail e }
+  }
+
+  plan
 }
 
 // Saves as much of the report as there's room for. Whatever doesn't fit, the host's earlier rules
@@ -128,6 +133,12 @@ fn save_sent(agent: Agent, host: Host, rules: List<Rule>) {
 fn draft_plan(request: Request, name: Str, installed: [Rule]) -> Plan {
   database.read(request, state => {
     plans.of(state, error.found(state.hosts.get(name)).labels, installed)
+  })
+}
+
+fn still_holds(request: Request, name: Str, draft: Plan) -> Bool {
+  database.read(request, state => {
+    draft.still_holds(state, error.found(state.hosts.get(name)).labels)
   })
 }
 
@@ -269,43 +280,37 @@ fn in_one_spelling(reported: [Addr]) -> List<Addr> {
 }
 
 // `withdrawn` means that the host counts as having confirmed nothing, until another plan is saved.
-type Outcome = saved | revised(Plan) | withdrawn
+type Outcome = saved | stale | withdrawn
 
-// Saves the rules that the host is about to be told to have. Another host may have become ready on
-// the strength of a rule that the draft removes, so a stale draft is replaced, or is withdrawn if
-// the host is over the limit, since a partial plan takes too long to work out here.
-fn record_plan(
-  edit state: State,
-  name: Str,
-  check_ins: Int,
-  installed: [Rule],
-  draft: Plan,
-) -> Outcome {
+// Saves the rules that the host is about to be told to have, and says whether they may take away
+// access that has been granted since. Such a draft is withdrawn if the host is over the limit, as
+// there are no desired rules to compare it with.
+fn record_plan(edit state: State, name: Str, check_ins: Int, draft: Plan) -> Outcome {
   claim succeeds == ((old state).hosts.row(name)?.check_ins == check_ins)
   claim identical(state, State { ..old state, sent: state.sent })
   claim every other: Text {
     other == name or state.sent.row(other) == (old state).sent.row(other)
   }
 
-  // A plan is saved only if it's up to date, or shuts out no packet that's allowed at this moment.
+  // A plan is settled only if it's up to date, or shuts out no packet that's allowed at this
+  // moment.
   claim if succeeds and (old state).hosts.row(name) is some(host) {
     state.sent.row(name) is some(sent) and match result {
       :saved => sent == draft.rules
         and (not draft.cuts_off(old state, host.labels) or draft.is_from(old state))
-      :revised(plan) => sent == plan.rules and not plan.cuts_off(old state, host.labels)
-      :withdrawn =>
-        sent.is_empty() and policies.needs_over(old state, host.labels, policies.max_rules)
+      :stale => sent == draft.rules
+      :withdrawn => sent.is_empty() and not draft.is_whole
     }
   }
 
-  if not draft.is_stale(state) {
-    record_sent(edit state, name, check_ins, draft.rules)
-    return :saved
+  is_stale = draft.is_stale(state)
+  if is_stale and not draft.is_whole {
+    record_sent(edit state, name, check_ins, [])
+    return :withdrawn
   }
 
-  revised = plans.whole(state, error.found(state.hosts.get(name)).labels, installed)
-  record_sent(edit state, name, check_ins, revised?.rules else [])
-  if revised is some(plan) { :revised(plan) } else { :withdrawn }
+  record_sent(edit state, name, check_ins, draft.rules)
+  if is_stale { :stale } else { :saved }
 }
 
 fn record_sent(edit state: State, name: Str, check_ins: Int, rules: List<Rule>) {

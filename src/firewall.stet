@@ -17,6 +17,16 @@ pub spec fn Rule.admits(self, packet: Packet) -> Bool {
     and @ports.first <= packet.port <= @ports.last
 }
 
+pub fn Rule.overlap(self, other: Rule) -> Rule? {
+  claim every packet: Packet {
+    (result is some(both) and both.admits(packet)) == (@admits(packet) and other.admits(packet))
+  }
+
+  if @protocol != other.protocol { return none }
+  ports = try @ports.overlap(other.ports)
+  Rule { protocol: @protocol, sources: try @sources.overlap(other.sources), ports }
+}
+
 pub spec fn admits(rules: [Rule], packet: Packet) -> Bool {
   any rule in rules { rule.admits(packet) }
 }

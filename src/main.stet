@@ -27,6 +27,7 @@ claim never uses policies.allowed_by except [
   applications.read_size,
   applications.test_policy,
   check_in.draft_plan,
+  check_in.still_holds,
   hosts.show_rules,
 ]
 

@@ -36,6 +36,20 @@ pub fn Plan.is_stale(self, state: State) -> Bool {
   @takes_away and @edition != state.edition
 }
 
+// The most pairs of rules that `still_holds` compares, which takes about as long as a large plan.
+const max_pairs = 10_000_000
+
+// Whether it takes away nothing that this later state allows. It says no if it can't easily tell.
+pub fn Plan.still_holds(self, state: State, labels: [Label]) -> Bool {
+  claim if result { not @cuts_off(state, labels) }
+
+  desired = policies.desired_rules(state, labels) else return false
+  gained = firewall.changes(@rules, desired).add
+  gained.size * @changes.remove.size <= max_pairs and gained.all(rule => {
+    @changes.remove.all(gone => rule.overlap(gone) is not some(both) or is_covered(both, @rules))
+  })
+}
+
 // Tests pass a small one.
 pub type Limit = Size where it <= policies.max_rules
 
@@ -73,18 +87,11 @@ pub fn of(
     }
   }
 
-  if whole(state, labels, installed, limit) is some(plan) { return plan }
-  between(state, installed, still_allowed(state, labels, installed, limit), is_whole: false)
-}
+  if policies.desired_rules(state, labels, limit) is some(rules) {
+    return between(state, installed, rules, is_whole: true)
+  }
 
-// Returns none if the host's desired rules are over the limit.
-pub fn whole(
-  state: State,
-  labels: [Label],
-  installed: [Rule],
-  limit: Limit = policies.max_rules,
-) -> Plan? {
-  between(state, installed, try policies.desired_rules(state, labels, limit), is_whole: true)
+  between(state, installed, still_allowed(state, labels, installed, limit), is_whole: false)
 }
 
 fn between(state: State, installed: [Rule], take rules: List<Rule>, is_whole: Bool) -> Plan {

@@ -52,6 +52,13 @@ test "a plan goes stale only if it takes access away and the fleet has changed s
   expect of(shrunk, ["web"], installed).is_stale(later)
 }
 
+test "a stale plan still holds, unless it takes away an address that has been allowed since" {
+  installed = parse_rules("tcp 0.0.0.1-0.0.0.3 80, tcp 0.0.0.1-0.0.0.3 443")
+  plan = of(fleet([1, 3]), ["web"], installed)
+  expect plan.still_holds(fleet(each<List<u32>>([1, 3], [1], [1, 3, 4], [0, 1, 9], [])), ["web"])
+  expect not plan.still_holds(fleet(each<List<u32>>([1, 2, 3], [2])), ["web"])
+}
+
 test "a host that was interrupted between its additions and removals loses nothing that fits" {
   installed = parse_rules(
     "tcp 0.0.0.1-0.0.0.3 80, tcp 0.0.0.1 80, tcp 0.0.0.3 80, "

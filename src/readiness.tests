@@ -152,3 +152,43 @@ test "a host that's ready keeps its rule in the same race, if the target is over
     if delay < 1s { expect is_kept }
   })
 }
+
+test "hosts that are ready keep their rules, however the fleet changes during a check-in" {
+  set_time_limit(5m)
+  with_web_and_db(() => {
+    _ = (boot("old", ["web"], ["10.0.0.1", "10.0.0.5"]), boot("stays", ["web"], ["10.0.0.3"]))
+    var db1 = boot("db1", ["db"], ["10.0.1.1"])
+    db1.check_in()
+    expect admin().delete("/hosts/old").status() == 204
+    (a, b, mover) = (enroll("a", ["web"]), enroll("b", ["web"]), enroll("mover", ["web"]))
+
+    // These two take the retired host's addresses, and the last delay is after the check-in.
+    (delay_a, delay_b) = (each(500ms, 1500ms, 20s), each(500ms, 1500ms, 2500ms, 3500ms, 20s))
+    set_disk_fault(:slow(1s))
+    (reply, _, _, seen) = tasks.all(
+      () => report(db1.client, db1.addresses, db1.installed),
+      () => tasks.map_index(2, i => {
+        wait(if i == 0 { delay_a } else { delay_b })
+        if i == 0 { report(a, ["10.0.0.1"]) } else { report(b, ["10.0.0.5"]) }
+      }),
+      () => tasks.map_index(12, i => {
+        wait(250ms + 1s * i)
+        report(mover, ["10.0.2.{i}"])
+      }),
+      () => List.filled_by(48, _ => {
+        wait(250ms)
+        (is_ready("a"), is_ready("b"), is_ready("stays"))
+      }),
+    )
+
+    removed = in_words(rules_at(reply, "remove"))
+    (keeps_a, keeps_b) =
+      (not removed.has("tcp 10.0.0.1 5432"), not removed.has("tcp 10.0.0.5 5432"))
+    expect seen.any(each => each.0) == keeps_a and is_ready("a") == keeps_a
+    expect seen.any(each => each.1) == keeps_b and is_ready("b") == keeps_b
+    expect is_ready("stays")
+
+    // db1's confirmations are withdrawn only if both of its drafts took an allowed address away.
+    if delay_a == 20s or delay_b == 20s or delay_a == delay_b { expect seen.all(each => each.2) }
+  })
+}
