@@ -164,8 +164,6 @@ fn view_connections(
   // One connection can be found under its old labels, its new ones and its applications.
   var distinct = Set<ConnectionView>(), finder = Finder(state)
   for connection in connections {
-    invariant finder.is_for(state)
-
     Connection { source_labels, protocol, port, source_host, target_host, last_seen, .. } =
       connection
     from = finder.applications_of(state, source_labels).value

@@ -144,7 +144,6 @@ pub fn Finder.used(self, state: State, labels: Labels) -> Labels {
     }
   }
 
-  proof @catalog.is_exact(state, none, labels)
   @catalog.used(labels)
 }
 

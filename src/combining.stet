@@ -417,7 +417,6 @@ pub fn Allowed.rules(self, limit: Size) -> List<Rule> {
   var joiner = Joiner {}
   for at, run in @runs {
     invariant every packet: Packet { admits(joiner.rules, packet) == in_runs(@runs[..at], packet) }
-    invariant every rule in joiner.rules { @has_service(service_of(rule)) }
 
     if joiner.rules.size > limit { return joiner.rules }
     joiner.add_run(run)

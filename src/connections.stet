@@ -124,7 +124,6 @@ pub fn record(
   var recorded = 0, unknown = Set<Addr>()
   for at, each in accepted {
     invariant every done in accepted[..at] { is_recorded(state, old state, name, done, now) }
-    invariant every labels, number in saved { describes(state, number, labels) }
     invariant describes(state, target_workload, target.labels)
 
     source = senders[at] else {

@@ -86,7 +86,6 @@ fn recent_flows(state: State, name: Text, now: Moment) -> List<Flow> {
   targets = workloads.with_application(state, name)
   var found = List<Flow>(), matcher = workloads.Matcher(state)
   for row in state.connections.all() {
-    invariant matcher.is_for(state)
     invariant every flow in found { has_moved(state, name, flow, now) }
     invariant every key: ConnectionKey, flow: Flow {
       if comes_from(state, key, flow, now)
@@ -125,7 +124,6 @@ fn moved_from(
   var found = List<Flow>()
   reports = workloads.reports_of(state, key, stored)
   for at, (ran, report) in reports {
-    invariant matcher.is_for(state)
     invariant every flow: Flow {
       found.has(flow)
         == (reports[..at].has((flow.ran, flow.report))

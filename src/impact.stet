@@ -158,9 +158,9 @@ pub proof fn no_flow_is_missed(
       any each in by_labels { flows.stands_for(before, each, flow) }
     }
   } by {
+    // The stored connection is cut off just as the flow is, so it's listed by its labels.
     prove flows.stands_for(after, stored, flow)
     prove is_allowed(before, stored) and not is_allowed(after, stored)
-    prove comes_from(before, key, stored, now)
     prove lists(before, by_labels, stored)
   }
 }
@@ -467,7 +467,6 @@ fn PermitCache.permits_to(edit self, state: State, target: Labels) -> List<Froze
   var found = List<Frozen<List<Permit>>>()
   names = @finder.applications_of(state, target)
   for at, name in names {
-    invariant @is_for(state)
     invariant every source: Labels, protocol: Protocol, port: Port {
       found.any(permits => permits.any(permit => permit.allows(source, protocol, port)))
         == any done in names[..at] { lets_in(state, done, source, protocol, port) }

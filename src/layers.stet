@@ -239,17 +239,12 @@ proof fn Layers.add_slice(
     stay_apart(a, b)
   }
 
-  prove is_compact(rules + more)
-  prove @widen_none(rules + more)
   prove every rule in rules + more {
     every later: Packet {
       if @has(later) and not admits(rules + more, later) and is_beside(later, rule) {
         later.port < 65_535 and @has(Packet { ..later, port: later.port + 1 })
       }
     }
-  } by {
-    before.open.goes_on(later, before.cut, last_cut)
-    after.open.goes_on(later, after.cut, last_cut)
   }
 }
 

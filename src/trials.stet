@@ -35,8 +35,6 @@ pub fn of(current: State, proposed: State, name: Text, now: Moment) -> Tried {
   tested = Tested { name, selector }
   var tried = Tried {}, finder = Finder(current)
   for row in current.visits.kinds.all() {
-    invariant finder.is_for(current)
-
     for trial in trials_of(current, edit finder, row.key(), row.value(), tested, now) {
       tried.checked += 1
       if is_let_in(proposed, trial) { continue }

@@ -39,7 +39,6 @@ pub fn save_all(
   var numbers = Map<Frozen<Labels>, Int>(), saved = Map<List<Label>, Int>()
   for at, labels in distinct {
     invariant every used, number in saved { describes(state, number, used) }
-    invariant every done, number in numbers { describes(state, number, done) }
     invariant every done in distinct[..at] { numbers.has(done) }
 
     proof catalog.is_exact(old state, among, labels)
