@@ -80,7 +80,8 @@ pub fn Services.starting_in(self, from: Int, to: Int) -> Services {
     result.items.has(service) == (@items.has(service) and from <= start(service) < to)
   }
 
-  Services { items: @items.filter(service => from <= start(service) < to) }
+  later = @items[@items.partition_point(service => start(service) < from)..]
+  Services { items: copy later[..later.partition_point(service => start(service) < to)] }
 }
 
 fn Services.stopping_in(self, from: Int, to: Int) -> Services {

@@ -2,13 +2,13 @@
 import addr { Addr }
 import error
 import ./address_sets { AddressSet }
-import ./combining { Layer, Service, is_compact }
+import ./combining { Layer, Service, Services, is_compact, serves }
 import ./firewall { Packet, Protocol, Rule, admits }
 import ./layers { Layers }
 import ./names { Label, Labels }
 import ./networks
 import ./ranges { Port, Ports }
-import ./state { Application, Grant, Selector, State }
+import ./state { Application, Grant, Host, Selector, State }
 
 // ## What the policies mean
 
@@ -169,78 +169,134 @@ fn policies_of(state: State, target: [Label]) -> List<Grant> {
     .flat_map(application => application.allow)
 }
 
-// The addresses that the hosts with all of the selector's labels have now.
-fn addresses_of(state: State, selector: Selector) -> List<Addr> {
-  claim every address: Addr {
-    result.has(address) == any name: Text { is_picked_with(state, selector, name, address) }
-  }
-
-  var found = List<Addr>()
-  for row in state.hosts.all_with_key(it => it.label, rarest_label(state, selector)) {
-    invariant every address: Addr {
-      found.has(address) == any name: Text {
-        not _rest.rows_left().has(name) and is_picked_with(state, selector, name, address)
-      }
-    }
-
-    host = row.value()
-    if picks(selector, host.labels) { found.extend(host.addresses) }
-  }
-
-  found
+spec fn is_permitted(permits: [Permit], source: [Label], protocol: Protocol, port: Int) -> Bool {
+  permits.any(permit => permit.allows(source, protocol, port))
 }
 
-spec fn is_picked_with(state: State, selector: Selector, name: Str, address: Addr) -> Bool {
+// What the permits let a host with these labels reach.
+fn services_for(permits: [Permit], source: [Label]) -> Services {
+  claim every protocol: Protocol, port: Int {
+    serves(result.items, protocol, port) == is_permitted(permits, source, protocol, port)
+  }
+
+  combining.join_ports(permits
+    .filter(permit => picks(permit.from, source))
+    .map(permit => Service { protocol: permit.protocol, ports: permit.ports }))
+}
+
+spec fn is_permitted_from(state: State, permits: [Permit], name: Str, packet: Packet) -> Bool {
   state.hosts.row(name) is some(host)
-    and picks(selector, host.labels)
-    and host.addresses.has(address)
+    and host.addresses.has(packet.source)
+    and is_permitted(permits, host.labels, packet.protocol, packet.port)
 }
 
-// Whether this permit lets the packet in from the host that has its source.
-spec fn Permit.admits(self, state: State, packet: Packet) -> Bool {
-  @protocol == packet.protocol
-    and @ports.first <= packet.port <= @ports.last
-    and any name: Text { is_picked_with(state, @from, name, packet.source) }
-}
-
+// The packets that the permits let in from the addresses that hosts have now. Each host is in just
+// one layer, which it shares with those that differ only in labels that no permit asks for.
 fn layers_of_hosts(state: State, permits: [Permit]) -> List<Layer> {
   claim every packet: Packet {
     (any layer in result { layer.has(packet) })
-      == any permit in permits { permit.admits(state, packet) }
+      == any name: Text { is_permitted_from(state, permits, name, packet) }
   }
 
   var found = List<Layer>()
-  by_selector = permits.group_by(permit => permit.from)
-  for selector, given in by_selector {
+  groups = group_hosts(state, Set.of(permits.map(permit => permit.from)).keys())
+  for labels, addresses in groups.addresses {
     invariant every packet: Packet {
-      (any layer in found { layer.has(packet) })
-        == any permit in permits { not _rest.has(permit.from) and permit.admits(state, packet) }
+      (any layer in found { layer.has(packet) }) == any done: List<Label> {
+        not _rest.has(done)
+          and groups.has(done, packet.source)
+          and is_permitted(permits, done, packet.protocol, packet.port)
+      }
     }
 
-    prove every permit: Permit {
-      given.has(permit) == (permits.has(permit) and permit.from == selector)
-    }
+    found.push(Layer {
+      sources: Frozen.of(AddressSet.of_each(addresses)),
+      services: Frozen.of(services_for(permits, labels)),
+    })
+  }
 
-    found.push(layer_of_hosts(state, selector, given))
+  prove every host: Host, protocol: Protocol, port: Int {
+    is_permitted(permits, groups.key_of(host), protocol, port)
+      == is_permitted(permits, host.labels, protocol, port)
   }
 
   found
 }
 
-fn layer_of_hosts(state: State, selector: Selector, permits: [Permit]) -> Layer {
-  claim every packet: Packet {
-    result.has(packet)
-      == ((any name: Text { is_picked_with(state, selector, name, packet.source) })
-        and any permit in permits {
-          permit.protocol == packet.protocol
-            and permit.ports.first <= packet.port <= permit.ports.last
-        })
+// The addresses of the hosts in `names`, by those of their labels that are asked for.
+type Groups {
+  asked_for: Set<Label>,
+  names: Set<Text> = Set(),
+  addresses: Map<List<Label>, List<Addr>> = Map(),
+}
+
+fn Groups.key_of(self, host: Host) -> List<Label> {
+  host.labels.filter(label => @asked_for.has(label))
+}
+
+spec fn Groups.has(self, labels: List<Label>, address: Addr) -> Bool {
+  @addresses.get(labels) is some(group) and group.has(address)
+}
+
+spec fn Groups.is_for(self, state: State) -> Bool {
+  every labels: List<Label>, address: Addr {
+    @has(labels, address) == any name: Text {
+      @names.has(name)
+        and state.hosts.row(name) is some(host)
+        and host.addresses.has(address)
+        and @key_of(host) == labels
+    }
+  }
+}
+
+spec fn is_picked(state: State, selector: Selector, name: Str) -> Bool {
+  state.hosts.row(name) is some(host) and picks(selector, host.labels)
+}
+
+fn group_hosts(state: State, selectors: [Selector]) -> Groups {
+  claim result.is_for(state)
+  claim every selector in selectors {
+    (every label in selector { result.asked_for.has(label) }) and every name: Text {
+      if is_picked(state, selector, name) { result.names.has(name) }
+    }
   }
 
-  services = permits.map(permit => Service { protocol: permit.protocol, ports: permit.ports })
-  Layer {
-    sources: Frozen.of(AddressSet.of_each(addresses_of(state, selector))),
-    services: Frozen.of(combining.join_ports(services)),
+  var groups = Groups { asked_for: Set.of(selectors.flat_map(selector => selector)) }
+  spec asked_for = groups.asked_for
+  for at, selector in selectors {
+    invariant groups.is_for(state) and identical(groups.asked_for, asked_for)
+    invariant every name: Text {
+      if selectors[..at].any(done => is_picked(state, done, name)) { groups.names.has(name) }
+    }
+
+    groups.add(state, selector)
+  }
+
+  groups
+}
+
+// Adds the hosts that the selector picks, unless they've been added.
+fn Groups.add(edit self, state: State, selector: Selector) {
+  proved require @is_for(state)
+  claim @is_for(state) and identical(@asked_for, old @asked_for)
+  claim every name: Text {
+    if (old @names).has(name) or is_picked(state, selector, name) { @names.has(name) }
+  }
+
+  for row in state.hosts.all_with_key(it => it.label, rarest_label(state, selector)) {
+    invariant @is_for(state) and identical(@asked_for, old @asked_for)
+    invariant every name: Text {
+      if (old @names).has(name) or is_picked(state, selector, name) {
+        @names.has(name) or (is_picked(state, selector, name) and _rest.rows_left().has(name))
+      }
+    }
+
+    (name, host) = (row.key(), row.value())
+    if picks(selector, host.labels) and not @names.has(name) {
+      @names.add(name)
+      labels = @key_of(host)
+      @addresses.get_or_insert(labels, []).extend(host.addresses)
+    }
   }
 }
 

@@ -22,6 +22,11 @@ def start(**more):
     return server
 
 
+def peak_megabytes(server):
+    with open(f"/proc/{server.pid}/status") as status:
+        return next(int(line.split()[1]) for line in status if line.startswith("VmHWM")) // 1024
+
+
 def send(method, path, body, token, key=None):
     if not hasattr(local, "connection"):
         local.connection = http.client.HTTPConnection("127.0.0.1", int(os.environ["PORT"]), timeout=60)

@@ -6,7 +6,7 @@ import time
 from concurrent.futures import ThreadPoolExecutor
 from ipaddress import ip_address
 
-from client import call, check_in, define, enroll, start, timed
+from client import call, check_in, define, enroll, peak_megabytes, start, timed
 
 FIRST, LAST = int(ip_address("11.0.0.0")), int(ip_address("120.0.0.0"))
 numbers = itertools.count()
@@ -35,17 +35,12 @@ def while_enrolling(action):
     return done.result()
 
 
-def peak_megabytes():
-    with open(f"/proc/{server.pid}/status") as status:
-        return next(int(line.split()[1]) for line in status if line.startswith("VmHWM")) // 1024
-
-
 def test_and_save(what, grants, status=200):
     call("PUT", "/applications/web/policy", {"allow": []})
     for method, path in [("POST", "policy/test"), ("PUT", "policy")]:
         with timed(f"{method} {path}, with {what}", limit=10):
             while_enrolling(lambda: call(method, f"/applications/web/{path}", {"allow": grants}, status=status))
-        assert peak_megabytes() < 400, f"the server grew to {peak_megabytes()} MB"
+        assert peak_megabytes(server) < 400, f"the server grew to {peak_megabytes(server)} MB"
 
 
 def expect_rules(wanted):
