@@ -21,26 +21,36 @@ pub spec fn Layers.has(self, packet: Packet) -> Bool {
 // This is above every service's `stop`.
 const last_cut = 1 << 18
 
+// A slice's work is about its first ports times its ranges, and it ends once that's this much.
+// Tests pass less.
+const usual_work = 20_000
+
+// Each slice also goes through all that's carried over into it, so there can't be too many.
 const max_slices = 128
 
-// How many different first ports a slice has, unless that makes too many. Tests pass a small one.
-type Width = Size where it >= 1
-
-const usual_width = 8
-
 // Where each slice ends.
-fn Layers.cuts(self, width: Width) -> List<Int> {
+fn Layers.cuts(self, work: Int) -> List<Int> {
   claim result.last() == last_cut
 
-  var starts = Set<Int>()
+  var ranges_at = Map<Int, Int>()
   for layer in @firm + @yielding {
-    for service in layer.services.items { starts.add(start(service)) }
+    for service in layer.services.items {
+      ranges_at.get_or_insert(start(service), 0) += layer.sources.ranges.size
+    }
   }
 
-  in_order = starts.keys().sorted()
-  step = max(width, in_order.size.ceil_div(max_slices))
-  var cuts = List<Int>()
-  for at in step..in_order.size by step { cuts.push(in_order[at]) }
+  var cuts = List<Int>(), starts = 0, range_count = 0
+  for entry in ranges_at.entry_list().sorted_by(each => each.key) {
+    if starts * range_count >= work and starts * max_slices >= ranges_at.size {
+      cuts.push(entry.key)
+      starts = 0
+      range_count = 0
+    }
+
+    starts += 1
+    range_count += entry.value
+  }
+
   cuts.push(last_cut)
   cuts
 }
@@ -173,12 +183,12 @@ spec fn is_beside(packet: Packet, rule: Rule) -> Bool {
 
 // Returns the rules that admit these packets. They depend only on what's admitted, so rewording a
 // policy doesn't disturb any host. It stops once it's over the limit.
-pub fn Layers.rules(self, limit: Size, width: Width = usual_width) -> List<Rule> {
+pub fn Layers.rules(self, limit: Size, work: Int = usual_work) -> List<Rule> {
   claim @begin_with(result)
   claim result.size > limit or every packet: Packet { admits(result, packet) == @has(packet) }
 
   var rules = List<Rule>(), sweep = Sweep {}
-  cuts = @cuts(width)
+  cuts = @cuts(work)
   for at, cut in cuts {
     invariant rules.size <= limit and @have_reached(sweep, rules)
     invariant at == 0 or sweep.cut == cuts[at - 1]
@@ -268,7 +278,7 @@ proof fn stay_apart(a: Rule, b: Rule) {
 }
 
 // Cuts out of these rules whatever isn't allowed. It stops once it's over the limit.
-pub fn Layers.trim(self, rules: [Rule], limit: Size, width: Width = usual_width) -> List<Rule> {
+pub fn Layers.trim(self, rules: [Rule], limit: Size, work: Int = usual_work) -> List<Rule> {
   claim every packet: Packet {
     if admits(result, packet) { admits(rules, packet) and @has(packet) }
   }
@@ -280,7 +290,7 @@ pub fn Layers.trim(self, rules: [Rule], limit: Size, width: Width = usual_width)
   claim has_no_repeats(result)
 
   var kept = Set<Rule>(), sweep = Sweep {}
-  cuts = @cuts(width)
+  cuts = @cuts(work)
   for at, cut in cuts {
     invariant at == 0 or sweep.cut == cuts[at - 1]
     invariant every packet: Packet {

@@ -3,7 +3,7 @@ import ./firewall { Protocol }
 import ./ranges { Addresses, Ports }
 
 type Small = Int where 1 <= it <= 9
-type SmallWidth = Size where 1 <= it <= 3
+type SmallWork = Int where 1 <= it <= 20
 data Span { one_end: Small, other_end: Small }
 
 fn Span.sources(self) -> Addresses {
@@ -48,25 +48,25 @@ fn in_order(rules: [Rule]) -> List<Rule> { rules.sorted_by(rule => rule.sort_key
 test "slices give the same rules as all of the ports at once, and go over just the same limits" (
   small: List<SmallLayer>,
   taken: Span,
-  width: SmallWidth,
+  work: SmallWork,
 ) {
   layers = layers_of(small, taken)
   whole = in_order(layers.all_at_once().rules(1000))
-  expect in_order(layers.rules(whole.size, width)) == whole
-  for limit in 0..whole.size { expect layers.rules(limit, width).size > limit }
+  expect in_order(layers.rules(whole.size, work)) == whole
+  for limit in 0..whole.size { expect layers.rules(limit, work).size > limit }
 }
 
 test "slices trim rules as all of the ports at once would" (
   small: List<SmallLayer>,
   taken: Span,
   installed: List<(Span, SmallService)>,
-  width: SmallWidth,
+  work: SmallWork,
 ) {
   layers = layers_of(small, taken)
   rules = installed.map(((span, each)) => {
     Rule { protocol: each.protocol, sources: span.sources(), ports: each.service().ports }
   })
 
-  expect Set.of(layers.trim(rules, 10_000, width))
+  expect Set.of(layers.trim(rules, 10_000, work))
     == Set.of(layers.all_at_once().trim(rules, 10_000))
 }
