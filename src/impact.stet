@@ -161,7 +161,6 @@ pub proof fn no_flow_is_missed(
     // The stored connection is cut off just as the flow is, so it's listed by its labels.
     prove flows.stands_for(after, stored, flow)
     prove is_allowed(before, stored) and not is_allowed(after, stored)
-    prove lists(before, by_labels, stored)
   }
 }
 

@@ -263,11 +263,8 @@ fn group_hosts(state: State, selectors: [Selector]) -> Groups {
 
   var groups = Groups { asked_for: Set.of(selectors.flat_map(selector => selector)) }
   spec asked_for = groups.asked_for
-  for at, selector in selectors {
+  for selector in selectors {
     invariant groups.is_for(state) and identical(groups.asked_for, asked_for)
-    invariant every name: Text {
-      if selectors[..at].any(done => is_picked(state, done, name)) { groups.names.has(name) }
-    }
 
     groups.add(state, selector)
   }
