@@ -285,7 +285,11 @@ fn measure_and_save(
   claim if succeeds { has_policy(state, old state, name, new.allow, result) }
 
   size = measure(state, user_id, role, name, new)
-  save_policy(edit state, user_id, role, name, new, size) else panic("it has just been measured")
+  saved = save_policy(edit state, user_id, role, name, new, size)
+
+  // So `set_policy` goes around again only if something has changed.
+  prove saved is not none
+  saved else panic("it has just been measured")
 }
 
 // Whether the application has been given this policy, and is all that has changed.
