@@ -5,6 +5,9 @@
   SPEC.md and rule 4 say that it disappears from every host's rules, and retiring a host would
   otherwise give it the network's access. But whoever gets that public address next is shut out, and
   each such address splits a rule. To give its addresses back, a host checks in without them first.
+- **Should rule 15 hold for policies that are too large to work out?** It doesn't past about two million
+  ranges, which README.md gives. Networks can grow to that after a policy is saved, and its hosts'
+  check-ins then fail until grants are taken out. A limit on networks would prevent it, but none is given.
 
 ## Rules that must always hold
 1. A host's rules admit exactly what the policies allow, from applications and from networks.

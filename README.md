@@ -129,19 +129,32 @@ A report gets one second of CPU time, and each connection takes longer the more 
 address. 5,000 connections that were each in 400 networks took half of that. With 1,000 they got 422
 `over_cpu`, and had to be sent in smaller reports.
 
+## Large policies
+
+Working out a policy or a host's rules takes time and memory by the address ranges that the grants name,
+counting a network's once for each of its grants. **Up to about two million ranges can be worked out,**
+such as 400 networks of 5,000, and that takes a few seconds. More may fit if they join up or are on
+different ports. Otherwise the request runs out of memory or time, and gets 500, 503, 504 or 507. A
+policy isn't saved then, and a host that runs it is told nothing, not even to remove a rule.
+
+**Grants can always be taken out.** A policy whose grants are all in the current one is tested and saved
+without working out its rules, however large it is. Any other change, even narrowing a grant's ports, has
+to be worked out, so take grants out first.
+
 ## When the store is full
 
 Once three quarters of `STET_MEMORY` is in use, writes that add data get 507, until connections
-expire or the server is given more. Hosts can still be retired, and a check-in is still told what to
-add and remove. That's tested for 10,000 rules with `STET_MEMORY=300M`. These limits remain:
+expire or the server is given more. Hosts can still be retired, grants can be taken out, and a check-in
+is still told what to add and remove. That's tested for 10,000 rules with `STET_MEMORY=300M`. These limits
+remain:
 - A host whose rules don't fit counts as having confirmed nothing, so those that need it aren't ready
   until it checks in when there's room.
-- A retired host's addresses aren't remembered, so a later report of one gets it in `unknown_sources`.
+- A retired host's addresses aren't remembered, so a later connection from one isn't kept.
 - A check-in that adds many addresses at once gets 507. Ten fit, and fifty didn't.
 - A check-in needs memory of its own, about ten times its body's size, so a far larger one may be
   refused.
-- A full disk may refuse any check-in or retirement. The host is then told to remove nothing, and the
-  service doesn't learn of rules that it has lost.
+- A full disk may refuse any check-in, retirement or policy. The host is then told to remove nothing, and
+  the service doesn't learn of rules that it has lost.
 
 ## What's proved, and what isn't
 
@@ -190,25 +203,37 @@ A check-in saves the host's report first, and then the rules that its reply leav
   the rules that the reply leaves it with. No other host's addresses, report or reply are changed.
 - If a report is saved without its rules for lack of room, no rule that it left out still counts as
   confirmed. The rest of what happens when the store is full is only tested.
-- A reply takes away no access that's allowed when it's saved, unless it leaves the host with 200,000
-  rules. This is proved in two halves, which only tests put together: a reply that takes access away is
-  worked out again if a counter has moved, and any change to desired rules moves that counter.
-- If the counter has moved and the host is over the limit, it counts as having confirmed nothing.
-  Working out and saving its reply after that is only tested.
+- A reply takes away no access that's allowed when it's saved, or else when it's checked just afterwards,
+  unless it leaves the host with 200,000 rules. This is proved in three parts, which only tests put
+  together: a reply that takes access away is marked for checking if a counter has moved, any change to
+  desired rules moves that counter, and it passes the check only if it takes away nothing that's allowed.
+- If the counter has moved and the reply is for a host that's over the limit, that counts as having
+  confirmed nothing. Working out and saving a reply after that, or after a failed check, is only tested.
 
 **Testing a policy**
-- A test is refused for the same reasons as saving the policy. Otherwise `cut_off` has each of the last
-  week's stored connections between hosts that's allowed before saving and not after. Hosts count with
-  their labels then, their current ones and those stored in between, and one may stand for others that
-  run the same applications.
+- A test is refused for the same reasons as saving the policy, if nothing changes meanwhile. Otherwise
+  `cut_off` has each of the last week's stored connections between hosts that's allowed before saving and
+  not after. Hosts count with their labels then, their current ones and those stored in between, and one
+  may stand for others that run the same applications.
 - `cut_off` also has each of those connections that saving cuts off between the applications that made
   it, whatever labels they have now. It has no other connections between hosts. Putting the two lists
   into the reply, and each entry's `from`, are only tested.
-- A report that's accepted keeps both hosts of each connection from a host's address, and the
+- A reported connection counts as from the host that has its address. If none does, it counts as from
+  the retired host that's remembered for that address, just when that was retired in the last seven days,
+  its labels are still stored and no network holds the address.
+- A retirement that remembers a host's addresses stores its name, serial and last labels for each. A
+  check-in ends that for just the addresses that its host gets. Whether there's room to remember them is
+  only tested.
+- A report that's accepted keeps both hosts of each connection that counts as a host's, and the
   applications that they run. It forgets no earlier host, and no earlier report between other
-  applications. Finding the host by its address, and the labels saved with it, are only tested.
-- Only an administrator or one of the application's owners can save its policy. If it has come to need
-  too many rules, that doesn't stop them from taking grants out. Running out of time can: see REVIEWS.md.
+  applications. The labels saved with it are only tested.
+- Only an administrator or one of the application's owners can save its policy. They can take any grants
+  out of it, whatever its size, unless they name a `revision` that's past. That its rules aren't worked
+  out then, and that a full store allows it, are only tested.
+
+The compiler checks that rules are worked out only by five functions that read the store, so no writer
+waits for that, and that a policy's test and a report of connections don't call the search through every
+application for one host.
 
 It's proved for every route that a retired host's reported and sent rules go with it, and that a new
 host is never given an earlier one's serial number, which is how connections tell hosts apart.
@@ -218,6 +243,8 @@ These are checked as every change is saved, and not proved:
 - No two hosts have one address, and no host has one from a network that doesn't give way.
 - A retired host's address stays out of the networks that give way, until a host gets it or none of them
   includes it.
+- An address is remembered only for the host that's retired with it, and until that expires or another
+  host gets it.
 - A numbered report is replaced only by a later one.
 - Connections, their applications and the labels that hosts give up are kept until they expire.
 - An application names only applications, networks and owners that exist.
@@ -230,4 +257,7 @@ requests, and crash it. test/largest.py sends the built server 400,000 rules, 10
 connection and 2,000 hosts, and test/full_memory.py fills its memory. test/large_networks.py sends it
 the largest networks and a million public addresses, test/giving_way.py 1,000 networks that give way
 and 200,000 addresses for one to leave out, and test/many_labels.py a report from 5,000 hosts among
-10,000 applications.
+10,000 applications. test/many_applications.py tests policies among 10,000 hosts and 2,000 applications,
+test/overlapping.py and test/shared_hosts.py bound the memory that overlapping sources take,
+test/many_ranges.py saves policies of up to 1,500,000 ranges, and test/changing_fleet.py takes a rule out
+of 189,811 while the fleet changes.
