@@ -1,6 +1,6 @@
 import tasks
 import server/scenarios { Reply, wait }
-import ./scenes { add_owner, admin, define, enroll, policy, report, with_server }
+import ./scenes { add_owner, admin, define, enroll, policy, report, retire, with_server }
 
 with scenarios
 
@@ -20,7 +20,7 @@ test "a retired host's check-in that's on its way doesn't pass for the next host
     reply = overtake(
       () => report(web1, ["10.0.0.1"]),
       () => {
-        expect admin().delete("/hosts/web1").status() == 204
+        retire("web1")
         _ = enroll("web1", [])
       },
     )

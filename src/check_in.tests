@@ -1,7 +1,8 @@
 import tasks
 import server/scenarios { Reply, as_user, kill, start, wait }
 import ./scenes {
-  add_owner, admin, allow, boot, define, desired, enroll, in_words, report, rules_at, with_server,
+  add_owner, admin, allow, boot, define, desired, enroll, in_words, report, retire, rules_at,
+  with_server, with_web_and_db,
 }
 
 with scenarios
@@ -35,7 +36,7 @@ test "only a host with a current token can check in" {
     expect report(web1, []).status() == 401
     expect report(renewed, []).status() == 200
 
-    expect admin().delete("/hosts/web1").status() == 204
+    retire("web1")
     _ = enroll("web1", [])
     expect report(renewed, []).status() == 401
   })
@@ -64,9 +65,7 @@ test "of two hosts that report one address at once, only one gets it" {
 }
 
 test "a host is sent only what it has to add and remove" {
-  with_server(() => {
-    for name in ["web", "db"] { define(name) }
-    allow("db", ["web tcp 5432"])
+  with_web_and_db(() => {
     _ = (boot("web1", ["web"], ["10.0.0.1"]), boot("web9", ["web"], ["10.0.0.9"]))
     var db1 = boot("db1", ["db"], ["10.0.1.1"])
     expect admin().get("/hosts/db1/rules").json_at("in_sync") == "false"
@@ -98,9 +97,7 @@ test "a rule is known by what it admits, and one that nobody asked for is remove
 }
 
 test "a check-in that races with its host's retirement doesn't bring the address back" {
-  with_server(() => {
-    for name in ["web", "db"] { define(name) }
-    allow("db", ["web tcp 5432"])
+  with_web_and_db(() => {
     var db1 = boot("db1", ["db"], ["10.0.1.1"])
     web1 = boot("web1", ["web"], ["10.0.0.1"])
     db1.sync()
@@ -122,14 +119,12 @@ fn is_conflict(reply: Reply, code: Str) -> Bool {
 }
 
 test "a check-in that arrives after a later one doesn't make a host ready by a rule that's gone" {
-  with_server(() => {
-    for name in ["web", "db"] { define(name) }
-    allow("db", ["web tcp 5432"])
+  with_web_and_db(() => {
     _ = boot("web1", ["web"], ["10.0.0.4"])
     db1 = enroll("db1", ["db"])
     rules = rules_at(report(db1, ["10.0.1.1"], sequence: 1), "add")
     expect in_words(rules) == ["tcp 10.0.0.4 5432"]
-    expect admin().delete("/hosts/web1").status() == 204
+    retire("web1")
     expect rules_at(report(db1, ["10.0.1.1"], rules, sequence: 3), "remove") == rules
 
     _ = boot("web2", ["web"], ["10.0.0.4"])
@@ -146,9 +141,7 @@ test "a check-in that arrives after a later one doesn't make a host ready by a r
 }
 
 test "a late check-in doesn't bring back an old address, even after a restart" {
-  with_server(() => {
-    for name in ["web", "db"] { define(name) }
-    allow("db", ["web tcp 5432"])
+  with_web_and_db(() => {
     _ = boot("db1", ["db"], ["10.0.1.1"])
     web1 = boot("web1", ["web"], ["10.0.0.4"]).client
     expect report(web1, ["10.0.0.9"], sequence: 20).status() == 200
@@ -188,7 +181,7 @@ test "a new token, or a new host with an old name, starts without a number" {
     renewed = if each(true, false) {
       as_user("web1").with_login(admin().post("/hosts/web1/token", ""))
     } else {
-      expect admin().delete("/hosts/web1").status() == 204
+      retire("web1")
       enroll("web1", [])
     }
 

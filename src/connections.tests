@@ -2,7 +2,7 @@ import server/scenarios { day, move_clock, stored_rows, wait }
 import ./address_sets { AddressSet }
 import ./names { Labels }
 import ./ranges { Addresses }
-import ./scenes { admin, boot, define, with_server }
+import ./scenes { boot, define, retire, with_server }
 import ./state { Host, Network }
 
 test "hosts with the same labels share a connection, which is kept for a week after its last report"
@@ -95,7 +95,7 @@ test "the hosts that a connection names have a quota too" {
 test "a retired host's labels and addresses are kept for a week" with scenarios {
   with_server(() => {
     _ = boot("web1", ["web"], ["10.0.0.1"])
-    expect admin().delete("/hosts/web1").status() == 204
+    retire("web1")
     move_clock(day * 7 - 1m)
     wait(5s)
     expect stored_rows("former_labels").size == 1 and stored_rows("last_holders").size == 1

@@ -1,5 +1,5 @@
 import server/scenarios
-import ./scenes { add_owner, admin, boot, define, enroll, policy, with_server }
+import ./scenes { add_owner, admin, boot, define, enroll, test_policy, with_server }
 
 with scenarios
 
@@ -29,7 +29,7 @@ test "a new host's report is recorded, though a retired one with its name used t
       var host = boot("host1", [name], ["10.0.1.1"])
       host.client = host.client.with_header("idempotency-key", "report-1")
       expect host.accept("10.0.0.1", 5432).int_at("recorded") == 1
-      expect admin().post("/applications/{name}/policy/test", policy([])).int_at("checked") == 1
+      expect test_policy(name, []).int_at("checked") == 1
       expect admin().delete("/hosts/host1").status() == 204
     }
   })

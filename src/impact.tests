@@ -1,28 +1,16 @@
 import server/scenarios { Reply, day, kill, move_clock, start, wait }
 import ./scenes {
-  Machine, add_owner, admin, allow, boot, define, desired, enroll, policy, put_network, report,
-  with_networks, with_server,
+  Machine, add_owner, admin, allow, boot, define, desired, enroll, move_to, policy, put_network,
+  relabel, report, retire, test_policy, with_networks, with_server,
 }
 
 with scenarios
 
-fn try_policy(grants: [Text]) -> Reply {
-  admin().post("/applications/db/policy/test", policy(grants))
-}
-
-fn relabel(host: Str, label: Str) {
-  expect admin().put("/hosts/{host}/labels", `{"labels":["` + label + `"]}`).status() == 200
-}
-
-// Gives an application a new label, and leaves its hosts as they are.
-fn move_to(name: Str, label: Str) {
-  body = `{"labels":["` + label + `"],"owners":[]}`
-  expect admin().put("/applications/{name}", body).status() == 200
-}
+fn try_policy(grants: [Text]) -> Reply { test_policy("db", grants) }
 
 // Moves an application and its one host to a new label.
 fn rename_label(name: Str) {
-  relabel("{name}1", "app={name}")
+  relabel("{name}1", ["app={name}"])
   move_to(name, "app={name}")
 }
 
@@ -60,7 +48,7 @@ test "a connection that another application's policy allows isn't cut off" {
 
 test "a connection counts for a week, even after its source is retired and its address is reused" {
   with_traffic(_ => {
-    expect admin().delete("/hosts/batch1").status() == 204
+    retire("batch1")
     _ = boot("web2", ["web"], ["10.0.0.2"])
     move_clock(day * 7 - 1m)
     expect try_policy(["web tcp 5432"]).json_at("cut_off.0.from") == `["batch"]`
@@ -88,7 +76,7 @@ test "a connection still counts after its hosts and their applications get new l
 
 test "a connection is listed once after its source gets one more label" {
   with_traffic(_ => {
-    expect admin().put("/hosts/batch1/labels", `{"labels":["batch","rack=1"]}`).status() == 200
+    relabel("batch1", ["batch", "rack=1"])
     expect try_policy(["web tcp 5432"]).int_at("cut_off.size") == 1
   })
 }
@@ -97,15 +85,15 @@ test "a new host doesn't take over the connections of a retired one with its nam
   with_traffic(_ => {
     define("reports")
     allow("db", ["web tcp 5432", "batch tcp 5432", "reports tcp 5432"])
-    expect admin().delete("/hosts/web1").status() == 204
+    retire("web1")
     _ = boot("web1", ["reports"], ["10.0.0.1"])
     expect try_policy(["web tcp 5432", "batch tcp 5432"]).json_at("cut_off") == "[]"
     expect try_policy(["batch tcp 5432"]).json_at("cut_off.0.from") == `["web"]`
 
     // Nor does a new target.
-    expect admin().delete("/hosts/db1").status() == 204
+    retire("db1")
     _ = boot("db1", ["reports"], ["10.0.1.1"])
-    expect admin().post("/applications/reports/policy/test", policy([])).int_at("checked") == 0
+    expect test_policy("reports", []).int_at("checked") == 0
   })
 }
 
@@ -116,7 +104,7 @@ test "a connection follows each host that made it, and not only the latest" {
     _ = boot("web2", ["web"], ["10.0.0.3"])
     move_clock(day)
     _ = db1.accept("10.0.0.3", 5432)
-    expect admin().put("/hosts/web1/labels", `{"labels":["canary"]}`).status() == 200
+    relabel("web1", ["canary"])
 
     without_canary: List<Text> = ["web tcp 5432", "batch tcp 5432"]
     reply = try_policy(without_canary)
@@ -135,8 +123,8 @@ test "a connection follows each host that accepted it" {
     define("archive")
     allow("archive", ["web tcp 5432"])
     _ = boot("db2", ["db", "monitored"], ["10.0.1.2"]).accept("10.0.0.1", 5432)
-    expect admin().put("/hosts/db1/labels", `{"labels":["archive"]}`).status() == 200
-    reply = admin().post("/applications/archive/policy/test", policy([]))
+    relabel("db1", ["archive"])
+    reply = test_policy("archive", [])
     expect reply.int_at("cut_off.size") == 1 and reply.text_at("cut_off.0.target_host") == "db1"
   })
 }
@@ -146,8 +134,8 @@ test "a connection still counts after its application gets a new label, and then
     name = each("batch", "db")
     rename_label(name)
     _ = boot("{name}2", ["app={name}"], ["10.0.2.1"])
-    if each(true, false) { relabel("{name}1", "draining") }
-    expect admin().delete("/hosts/{name}1").status() == 204
+    if each(true, false) { relabel("{name}1", ["draining"]) }
+    retire("{name}1")
     expect try_policy(["web tcp 5432"]).json_at("cut_off.0.from") == `["batch"]`
   })
 }
@@ -156,7 +144,7 @@ test "a connection still counts after one end gets a new label, and the other a 
   with_traffic(_ => {
     rename_label("db")
     _ = boot("batch2", ["batch"], ["10.0.2.1"])
-    relabel("batch1", "spare")
+    relabel("batch1", ["spare"])
     expect try_policy(["web tcp 5432"]).json_at("cut_off.0.from") == `["batch"]`
   })
 }
@@ -164,7 +152,7 @@ test "a connection still counts after one end gets a new label, and the other a 
 test "a connection isn't tested with labels that its source gave up before making it" {
   with_traffic(db1 => {
     _ = boot("web2", ["batch"], ["10.0.0.3"])
-    relabel("web2", "web")
+    relabel("web2", ["web"])
     wait(1s)
     allow("db", ["web tcp 80", "batch tcp 80"])
     _ = db1.accept("10.0.0.3", 80)
@@ -201,7 +189,7 @@ test "a connection follows its applications to new hosts, for a week from its re
     move_clock(day)
     expect db1.accept("10.0.0.4", 5432).int_at("recorded") == 1
     expect_web_to_need_its_grant()
-    for name in ["web1", "db1"] { expect admin().delete("/hosts/{name}").status() == 204 }
+    for name in ["web1", "db1"] { retire("{name}") }
     expect_web_to_need_its_grant()
     kill()
     start([])
@@ -247,7 +235,7 @@ fn with_retired_batch(address: Text, scene: fn(Machine)) {
     define("batch")
     allow("db", ["web tcp 5432", "batch tcp 5432"])
     _ = boot("batch1", ["batch"], [address])
-    expect admin().delete("/hosts/batch1").status() == 204
+    retire("batch1")
     scene(db1)
   })
 }

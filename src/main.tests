@@ -6,6 +6,7 @@ import server/scenarios { anonymous, kill, power_loss, start }
 import server/two_worlds
 import ./scenes {
   add_owner, admin, allow, boot, define, desired, enroll, policy, put_network, report, with_server,
+  with_web_and_db,
 }
 
 test "only an administrator enrolls a host, and its name stays taken after a crash" with scenarios {
@@ -21,9 +22,7 @@ test "only an administrator enrolls a host, and its name stays taken after a cra
 
 test "whatever fails, an acknowledged retirement holds, and a host isn't ready too soon"
     with scenarios {
-  with_server(() => {
-    for name in ["web", "db"] { define(name) }
-    allow("db", ["web tcp 5432"])
+  with_web_and_db(() => {
     _ = boot("old", ["web"], ["10.0.0.1"])
     var db1 = boot("db1", ["db"], ["10.0.1.1"])
     db1.check_in()

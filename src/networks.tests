@@ -1,8 +1,8 @@
 import tasks
 import server/scenarios { Reply, kill, start }
 import ./scenes {
-  Machine, add_owner, admin, allow, boot, desired, enroll, in_words, policy, put_network, report,
-  rules_at, with_networks,
+  Machine, add_owner, admin, allow, boot, desired, enroll, in_words, put_network, report, retire,
+  rules_at, test_policy, with_networks,
 }
 
 with scenarios
@@ -209,7 +209,7 @@ test "a connection from an address that a network gave way for is the host's" {
   with_edge((web1, _, edge1) => {
     edge1.check_in()
     expect web1.accept_all(["203.0.113.9", "8.8.8.8"], 443).int_at("recorded") == 2
-    reply = admin().post("/applications/web/policy/test", policy([]))
+    reply = test_policy("web", [])
     expect reply.int_at("cut_off.size") == 1 and reply.int_at("never_allowed.size") == 1
     expect reply.text_at("cut_off.0.source") == "8.8.8.8"
     expect reply.json_at("cut_off.0.networks") == `["internet"]`
@@ -222,7 +222,7 @@ test "an earlier connection is still tried as from the network, once a host has 
   with_edge((web1, _, edge1) => {
     _ = web1.accept("203.0.113.9", 443)
     edge1.check_in()
-    reply = admin().post("/applications/web/policy/test", policy([]))
+    reply = test_policy("web", [])
     expect reply.int_at("cut_off.size") == 1 and reply.int_at("never_allowed.size") == 1
     expect reply.json_at("cut_off.0.networks") == `["internet"]`
     expect reply.json_at("never_allowed.0.networks") == "[]"
@@ -249,7 +249,7 @@ const whole_internet: List<Text> = ["0.0.0.0-9.255.255.255", "11.0.0.0-255.255.2
 fn with_retired_edge(scene: fn(Machine)) {
   with_edge((web1, _, edge1) => {
     edge1.check_in()
-    expect admin().delete("/hosts/edge1").status() == 204
+    retire("edge1")
     scene(web1)
   })
 }
@@ -261,7 +261,7 @@ test "a retired host's address is in nobody's rules, though a network gave way f
     expect desired("web1") == on_port(443, around_edge1)
     expect desired("db1") == ["tcp 10.0.0.4 5432"]
     expect web1.accept("203.0.113.9", 443).int_at("recorded") == 1
-    reply = admin().post("/applications/web/policy/test", policy([]))
+    reply = test_policy("web", [])
     expect reply.json_at("cut_off") == "[]" and reply.int_at("never_allowed.size") == 1
     expect reply.text_at("never_allowed.0.source_host") == "edge1"
 
@@ -277,7 +277,7 @@ test "another host may have a retired one's address, and give it back to the net
     edge2 = boot("edge2", ["web"], ["203.0.113.9"])
     expect desired("db1") == on_port(5432, ["10.0.0.4", "203.0.113.9"])
     _ = report(edge2.client, [])
-    expect admin().delete("/hosts/edge2").status() == 204
+    retire("edge2")
     expect desired("web1") == on_port(443, whole_internet)
   })
 }

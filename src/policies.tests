@@ -1,7 +1,7 @@
 import server/scenarios
 import ./scenes {
-  admin, allow, boot, define, desired, enroll, in_words, policy, put_network, report, with_networks,
-  with_server,
+  admin, allow, boot, define, desired, enroll, in_words, policy, put_network, relabel, report,
+  retire, with_networks, with_server,
 }
 
 test "rules follow addresses, labels and retirements" with scenarios {
@@ -14,11 +14,11 @@ test "rules follow addresses, labels and retirements" with scenarios {
     expect desired("db1") == ["tcp 10.0.0.1-10.0.0.3 5432-5433"]
     expect desired("web1").is_empty()
 
-    expect admin().delete("/hosts/web2").status() == 204
+    retire("web2")
     expect desired("db1") == ["tcp 10.0.0.1 5432-5433", "tcp 10.0.0.3 5432-5433"]
 
     _ = report(webs[0], ["fd00::1"])
-    expect admin().put("/hosts/web3/labels", `{"labels":[]}`).status() == 200
+    relabel("web3", [])
     expect desired("db1") == ["tcp fd00::1 5432-5433"]
   })
 }
@@ -51,7 +51,7 @@ test "2,048 neighbors on 100 ports take 100 rules, and the first can be retired"
       _ = boot("h{i}", if i % 2 == 0 { ["web"] } else { [other] }, addresses)
     }
 
-    expect admin().delete("/hosts/first").status() == 204
+    retire("first")
     db1.check_in()
     expect in_words(db1.installed) == ports.map(port => "tcp 10.0.0.0-10.0.7.255 {port}")
   })
@@ -103,7 +103,7 @@ test "a network is combined with hosts, and its changes reach them" with scenari
     expect in_words(db1.installed) == ["tcp 10.0.0.4-10.0.0.6 5432"]
     expect admin().get("/hosts/web1").json_at("ready") == "true"
 
-    expect admin().delete("/hosts/web1").status() == 204
+    retire("web1")
     db1.sync()
     expect in_words(db1.installed) == ["tcp 10.0.0.5-10.0.0.6 5432"]
 
@@ -125,7 +125,7 @@ test "a retired host's address goes even if a network has grown past the limit o
     wider = policy(office + ["@internet udp 1"])
     expect admin().put("/applications/db/policy", wider).text_at("error") == "too_many_rules"
 
-    expect admin().delete("/hosts/web1").status() == 204
+    retire("web1")
     expect db1.report().json_at("partial") == "true"
     db1.check_in()
     expect db1.installed.is_empty()

@@ -1,19 +1,13 @@
 import tasks
 import server/scenarios { set_disk_fault, wait }
-import ./scenes { admin, allow, boot, define, enroll, in_words, report, rules_at, with_server }
+import ./scenes {
+  admin, allow, boot, define, enroll, in_words, report, retire, rules_at, with_web_and_db,
+}
 
 with scenarios
 
 fn is_ready(name: Str) -> Bool { admin().get("/hosts/{name}").json_at("ready") == "true" }
 fn waiting_for(name: Str) -> Text { admin().get("/hosts/{name}").json_at("waiting_for") }
-
-fn with_web_and_db(scene: fn()) {
-  with_server(() => {
-    for name in ["web", "db"] { define(name) }
-    allow("db", ["web tcp 5432"])
-    scene()
-  })
-}
 
 test "a new host is ready once every host that it needs has confirmed" {
   with_web_and_db(() => {
@@ -34,7 +28,7 @@ test "a new host is ready once every host that it needs has confirmed" {
     // db1 restarts, and has lost its rules.
     _ = report(db1.client, db1.addresses, [])
     expect waiting_for("web1") == `["db1"]`
-    expect admin().delete("/hosts/db1").status() == 204
+    retire("db1")
     expect is_ready("web1")
   })
 }
@@ -55,7 +49,7 @@ test "a rule that's being removed doesn't make the next host with that address r
     _ = boot("old", ["web"], ["10.0.0.1"])
     var db1 = boot("db1", ["db"], ["10.0.1.1"])
     db1.check_in()
-    expect admin().delete("/hosts/old").status() == 204
+    retire("old")
     db1.check_in()  // It reports the rule, and then removes it.
 
     _ = boot("new", ["web"], ["10.0.0.1"])
@@ -82,7 +76,7 @@ test "a host that's ready keeps its rule, if it takes a retired one's address du
     _ = boot("old", ["web"], ["10.0.0.1"])
     var db1 = boot("db1", ["db"], ["10.0.1.1"])
     db1.check_in()
-    expect admin().delete("/hosts/old").status() == 204
+    retire("old")
     new = enroll("new", ["web"])
 
     delay = each(0ms, 500ms, 1500ms, 2500ms)
@@ -118,7 +112,7 @@ test "a host that's ready keeps its rule in the same race, if the target is over
     }))
 
     _ = boot("crowd1", ["crowd"], List.filled_by(256, i => "10.1.{i}.1"))
-    expect admin().delete("/hosts/old").status() == 204
+    retire("old")
     (new, mover) = (enroll("new", ["web"]), enroll("mover", []))
 
     delay = each(500ms, 1500ms, 2500ms, 3500ms)
@@ -159,7 +153,7 @@ test "hosts that are ready keep their rules, however the fleet changes during a 
     _ = (boot("old", ["web"], ["10.0.0.1", "10.0.0.5"]), boot("stays", ["web"], ["10.0.0.3"]))
     var db1 = boot("db1", ["db"], ["10.0.1.1"])
     db1.check_in()
-    expect admin().delete("/hosts/old").status() == 204
+    retire("old")
     (a, b, mover) = (enroll("a", ["web"]), enroll("b", ["web"]), enroll("mover", ["web"]))
 
     // These two take the retired host's addresses, and the last delay is after the check-in.

@@ -21,6 +21,13 @@ pub fn enroll(name: Str, labels: List<Text>) -> TestClient {
   as_user(name).with_login(reply)
 }
 
+pub fn relabel(host: Str, labels: List<Text>) {
+  body = json.object().put("labels", labels).finish()
+  expect admin().put("/hosts/{host}/labels", body).status() == 200
+}
+
+pub fn retire(host: Str) { expect admin().delete("/hosts/{host}").status() == 204 }
+
 // Returns a client that calls as the new owner.
 pub fn add_owner(name: Str) -> TestClient {
   reply = admin().post("/owners", json.object().put("name", name).finish())
@@ -32,6 +39,12 @@ pub fn add_owner(name: Str) -> TestClient {
 pub fn define(name: Str, owners: List<Text> = []) {
   body = json.object().put("labels", [name]).put("owners", owners).finish()
   expect admin().put("/applications/{name}", body).status() is 200 | 201
+}
+
+// Gives an application a new label, and leaves its hosts as they are.
+pub fn move_to(name: Str, label: Text) {
+  body = json.object().put("labels", [label]).put("owners", List<Text>()).finish()
+  expect admin().put("/applications/{name}", body).status() == 200
 }
 
 // Writes a policy's JSON from grants such as "web tcp 5432", or "@office tcp 22" for a network.
@@ -51,6 +64,10 @@ pub fn policy(grants: [Text]) -> Text {
 
 pub fn allow(application: Str, grants: [Text]) {
   expect admin().put("/applications/{application}/policy", policy(grants)).status() == 200
+}
+
+pub fn test_policy(application: Str, grants: [Text]) -> Reply {
+  admin().post("/applications/{application}/policy/test", policy(grants))
 }
 
 data CheckIn is json.Json { addresses: List<Text>, installed: List<Rule>, sequence: Int? }
@@ -145,11 +162,18 @@ pub fn put_network(
   admin().put("/networks/{name}", body.finish())
 }
 
-// Passes the scene web1 and db1, which web1 may reach. No policy names either network yet.
-pub fn with_networks(scene: fn(edit Machine, edit Machine)) {
+// db allows web on TCP 5432, and neither has a host yet.
+pub fn with_web_and_db(scene: fn()) {
   with_server(() => {
     for name in ["web", "db"] { define(name) }
     allow("db", ["web tcp 5432"])
+    scene()
+  })
+}
+
+// Passes the scene web1 and db1, which web1 may reach. No policy names either network yet.
+pub fn with_networks(scene: fn(edit Machine, edit Machine)) {
+  with_web_and_db(() => {
     var web1 = boot("web1", ["web"], ["10.0.0.4"]), db1 = boot("db1", ["db"], ["10.0.1.1"])
     expect put_network("office", ["192.0.2.0/28"]).status() == 201
     expect put_network("internet", ["0.0.0.0/0"], except: ["10.0.0.0/8"]).status() == 201

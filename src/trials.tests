@@ -1,7 +1,8 @@
 import json { Json }
 import server/scenarios { day, kill, move_clock, start }
 import ./scenes {
-  Machine, admin, allow, boot, define, policy, public_addresses, put_network, with_networks,
+  Machine, admin, allow, boot, define, move_to, public_addresses, put_network, relabel, retire,
+  test_policy, with_networks,
 }
 
 with scenarios
@@ -10,7 +11,7 @@ data Entry is Json { source: Text = "rest", networks: List<Text>, target_host: T
 
 // Tests a policy, and returns one list of the reply.
 fn entries_in(list: Str, grants: List<Text> = [], application: Str = "web") -> List<Entry> {
-  reply = admin().post("/applications/{application}/policy/test", policy(grants))
+  reply = test_policy(application, grants)
   json.try_decode<List<Entry>>(reply.json_at(list)) else panic("those are not entries")
 }
 
@@ -18,10 +19,6 @@ fn entries_in(list: Str, grants: List<Text> = [], application: Str = "web") -> L
 fn listed(list: Str, grants: List<Text> = [], application: Str = "web") -> List<Text> {
   entries_in(list, grants, application)
     .map(entry => "{entry.source} {entry.networks.join(",")} {entry.target_host}")
-}
-
-fn relabel(host: Str, label: Str) {
-  expect admin().put("/hosts/{host}/labels", `{"labels":["` + label + `"]}`).status() == 200
 }
 
 // web allows only the office on port 22, but has been reached from the internet too.
@@ -38,7 +35,7 @@ const from_office: Text = "192.0.2.7 internet,office web1"
 
 test "a connection is allowed if any of its networks is" {
   with_visits(_ => {
-    reply = admin().post("/applications/web/policy/test", policy([]))
+    reply = test_policy("web", [])
     expect reply.int_at("checked") == 2
     expect reply.json_at("cut_off.0").starts_with(
       `{"from":[],"source":"192.0.2.7","networks":["internet","office"],`
@@ -63,9 +60,9 @@ test "a connection counts for a week, whatever is done to its networks and its t
     allow("web", ["@office tcp 22", "@dns tcp 22"])
     both: List<Text> = [from_office, "8.8.8.8 dns,internet web1"]
     expect listed("cut_off").sorted() == both
-    _ = admin().put("/applications/web", `{"labels":["green"],"owners":[]}`)
+    move_to("web", "green")
     expect listed("cut_off").sorted() == both
-    expect admin().delete("/hosts/web1").status() == 204
+    retire("web1")
     kill()
     start([])
     move_clock(day * 7 - 1m)
@@ -155,8 +152,8 @@ test "a host is followed to its new labels after others have taken its traffic" 
     _ = web2.accept_all(["192.0.2.7", "192.0.2.8"] + public_addresses(0, 200), 22)
     define("api")
     allow("api", ["@internet tcp 22"])
-    relabel("web1", "api")
-    expect admin().delete("/hosts/web1").status() == 204
+    relabel("web1", ["api"])
+    retire("web1")
     expect listed("cut_off", application: "api").sorted() == [from_office, "rest internet web1"]
   })
 }
@@ -165,7 +162,7 @@ test "labels that a host gave up before it last accepted a connection don't coun
   with_visits(web1 => {
     web2 = boot("web2", ["web"], ["10.0.0.5"])
     define("api")
-    for label in ["api", "web"] { relabel("web1", label) }
+    for label in ["api", "web"] { relabel("web1", [label]) }
     if each(true, false) {
       _ = admin().put("/applications/cache", `{"labels":["web"],"owners":[]}`)
     }
@@ -184,7 +181,7 @@ test "an entry isn't repeated, though its address is in two kinds" {
     move_clock(day)
     _ = web1.accept("192.0.2.7", 22)
     expect listed("cut_off") == ["192.0.2.7 desk,internet,office web1"]
-    reply = admin().post("/applications/web/policy/test", policy([]))
+    reply = test_policy("web", [])
     expect reply.text_at("cut_off.0.last_seen").starts_with("2027-03-02")
   })
 }
