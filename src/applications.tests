@@ -1,7 +1,8 @@
 import tasks
-import server/scenarios
+import server/scenarios { Reply, TestClient }
 import ./scenes {
-  add_owner, admin, allow, boot, define, in_words, policy, put_network, with_server,
+  add_owner, admin, allow, boot, define, in_words, policy, put_network, rules_at, with_networks,
+  with_server,
 }
 
 with scenarios
@@ -58,6 +59,28 @@ test "bad definitions and policies are refused" {
     }
 
     expect admin().put("/applications/db/policy", `{}`).status() == 400
+  })
+}
+
+// Returns the status and the error, which have to be the same for saving the policy and testing it.
+fn refusal(client: TestClient, name: Str, body: Str) -> (Int, Text) {
+  saved = client.put("/applications/{name}/policy", body)
+  tested = client.post("/applications/{name}/policy/test", body)
+  expect tested.status() == saved.status() and tested.body == saved.body
+  (saved.status(), saved.text_at("error"))
+}
+
+test "a policy is refused for its application, its caller, its revision and then each grant" {
+  with_networks((_, _) => {
+    (ann, bo) = (add_owner("ann"), add_owner("bo"))
+    define("db", ["ann"])
+    grants = policy(["@nowhere tcp 1", "nobody tcp 1"]).trim_suffix("}")
+    (past, current) = (grants + `,"revision":0}`, grants + `,"revision":1}`)
+    expect refusal(bo, "nothing", past).0 == 404
+    expect refusal(bo, "db", past) == (403, "not_owner")
+    expect refusal(ann, "db", past) == (409, "policy_changed")
+    expect refusal(ann, "db", current) == (400, "unknown_network")
+    expect admin().get("/applications/db").int_at("revision") == 1
   })
 }
 
@@ -142,5 +165,24 @@ test "a grant can be taken out, even if the rules that are left no longer combin
     allow("db", rest + ["@around udp 1-2000"])
     expect ann.post("/applications/db/policy/test", policy(rest)).status() == 200
     expect ann.put("/applications/db/policy", policy(rest)).int_at("allow.size") == 999
+  })
+}
+
+test "a host that's taken over the limit by taking a grant out is still told to remove its rule" {
+  set_time_limit(5m)
+  with_networks((web1, _) => {
+    _ = put_network("scattered", List.filled_by(201, i => "11.0.{i}.1"))
+    _ = put_network("around", ["11.0.0.0/16"])
+    rest = List.filled_by(999, i => "@scattered tcp {2 * i + 1}")
+    allow("web", rest + ["@around tcp 1-2000"])
+    web1.check_in()
+    expect in_words(web1.installed) == ["tcp 11.0.0.0-11.0.255.255 1-2000"]
+
+    allow("web", rest)
+    refused = admin().get("/hosts/web1/rules")
+    expect refused.status() == 409 and refused.text_at("error") == "too_many_rules"
+    reply = web1.report()
+    expect reply.status() == 200 and reply.json_at("partial") == "true"
+    expect rules_at(reply, "remove") == web1.installed and reply.int_at("add.size") == 200_000
   })
 }

@@ -298,3 +298,51 @@ test "a retired host's address stops counting as its own once another host gets 
     expect is_unknown(db1.accept("10.0.2.1", 5432), "10.0.2.1")
   })
 }
+
+test "an address that a retired host only had as contested doesn't count as its own" {
+  with_networks((web1, db1) => {
+    web2 = enroll("web2", ["web"])
+    expect report(web2, ["10.0.0.4", "10.0.0.5"]).json_at("contested") == `["10.0.0.4"]`
+    retire("web2")
+    _ = report(web1.client, ["10.0.0.6"])
+    expect db1.accept_all(["10.0.0.4", "10.0.0.5"], 5432).body
+      == `{"recorded":1,"unknown_sources":["10.0.0.4"]}`
+    expect cuts_off_only(try_policy([]), "web", "web2")
+  })
+}
+
+test "an address counts as the last host's that was retired with it, by that one's last labels" {
+  with_networks((_, db1) => {
+    define("batch")
+    allow("db", ["web tcp 5432", "batch tcp 5432"])
+    retire("web1")
+    _ = boot("job1", ["web"], ["10.0.0.4"])
+    relabel("job1", ["batch"])
+    retire("job1")
+    _ = db1.accept("10.0.0.4", 5432)
+    reply = try_policy([])
+    expect reply.int_at("checked") == 1 and cuts_off_only(reply, "batch", "job1")
+  })
+}
+
+test "connections are listed by their labels, then by their applications, and then from networks" {
+  with_networks((_, db1) => {
+    define("batch")
+    _ = boot("batch1", ["batch"], ["10.0.2.1"])
+    allow("db", ["web tcp 5432", "batch tcp 5432", "@office tcp 5432"])
+    _ = db1.accept_all(["192.0.2.7", "10.0.2.1", "10.0.0.4"], 5432)
+    move_to("batch", "green")
+
+    reply = try_policy([])
+    expect reply.int_at("checked") == 4 and reply.int_at("cut_off.size") == 3
+    expect is_from(reply, "cut_off.0", "web1", `["web"]`)
+    expect is_from(reply, "cut_off.1", "batch1", `["batch"]`)
+    expect reply.text_at("cut_off.2.source") == "192.0.2.7"
+    expect reply.int_at("never_allowed.size") == 1
+    expect is_from(reply, "never_allowed.0", "batch1", "[]")
+  })
+}
+
+fn is_from(reply: Reply, entry: Str, host: Str, applications: Str) -> Bool {
+  reply.text_at("{entry}.source_host") == host and reply.json_at("{entry}.from") == applications
+}

@@ -302,6 +302,43 @@ test "a retired host's address is forgotten once no network gives way for it" {
   })
 }
 
+test "a retired host's address is given back by saving the network with it in except, and again" {
+  with_edge((web1, _, _) => {
+    _ = boot("guest", [], ["203.0.113.9"])
+    retire("guest")
+    expect desired("web1") == on_port(443, around_edge1)
+    except: List<Text> = ["10.0.0.0/8", "203.0.113.9"]
+    expect put_network("internet", ["0.0.0.0/0"], except, gives_way: true).status() == 200
+    expect save_internet().status() == 200
+    expect desired("web1") == on_port(443, whole_internet)
+
+    _ = web1.accept("203.0.113.9", 443)
+    reply = test_policy("web", [])
+    expect reply.int_at("cut_off.size") == 1 and reply.text_at("cut_off.0.source") == "203.0.113.9"
+    expect reply.json_at("cut_off.0.networks") == `["internet"]`
+    expect not reply.json_at("cut_off.0").contains("source_host")
+  })
+}
+
+test "a network's only address is given back by turning gives_way off and on" {
+  with_networks((_, _) => {
+    only: List<Text> = ["2001:db8::1"]
+    expect put_network("spare", only, gives_way: true).status() == 201
+    allow("web", ["@spare tcp 22"])
+    _ = boot("guest", [], only)
+    retire("guest")
+    expect desired("web1").is_empty()
+
+    refused = put_network("spare", only, except: only, gives_way: true)
+    expect refused.status() == 400 and refused.text_at("error") == "empty_network"
+    for gives_way in [false, true] {
+      expect put_network("spare", only, [], gives_way).status() == 200
+    }
+
+    expect desired("web1") == on_port(22, only)
+  })
+}
+
 test "a check-in that races with its host's retirement leaves its address in nobody's rules" {
   with_edge((_, _, edge1) => {
     edge1.check_in()
