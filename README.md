@@ -256,8 +256,8 @@ UDP, IPv4 and IPv6, as hosts, applications and networks are changed and removed.
 requests, and crash it. test/largest.py sends the built server 400,000 rules, 100,000 kinds of
 connection and 2,000 hosts, and test/full_memory.py fills its memory. test/large_networks.py sends it
 the largest networks and a million public addresses, test/giving_way.py 1,000 networks that give way
-and 200,000 addresses for one to leave out, and test/many_labels.py a report from 5,000 hosts among
-10,000 applications. test/many_applications.py tests policies among 10,000 hosts and 2,000 applications,
+and 200,000 addresses for one to leave out, and test/report_in_large_fleet.py a report from 5,000 hosts among
+10,000 applications. test/policy_test_in_large_fleet.py tests policies among 10,000 hosts and 2,000 applications,
 test/overlapping.py and test/shared_hosts.py bound the memory that overlapping sources take,
 test/many_ranges.py saves policies of up to 1,500,000 ranges, and test/changing_fleet.py takes a rule out
 of 189,811 while the fleet changes.

@@ -3,7 +3,10 @@
 import itertools
 import random
 
-from client import call, check_in, define, enroll, send, start, timed
+from client import (
+    allow, call, check_in, connections, define, enroll, grant, retire, running, save_network, send,
+    shut_down, timed,
+)
 
 MANY_ADDRESSES = [f"fd00::{i + 1:x}" for i in range(256)]
 batches = itertools.count()
@@ -13,8 +16,8 @@ def fill(reporters):
     """Hosts report connections until the store has no room for more."""
     for batch in batches:
         ports = range(1 + batch % 100 * 500, 1 + (batch % 100 + 1) * 500)
-        body = [{"source": "10.9.0.1", "protocol": "tcp", "port": port} for port in ports]
-        status, text = send("POST", "/connections", {"connections": body}, reporters[batch // 100])
+        body = {"connections": connections(["10.9.0.1"], ports)}
+        status, text = send("POST", "/connections", body, reporters[batch // 100])
         if status != 200:
             break
     assert status == 507, (status, text)
@@ -35,8 +38,7 @@ def set_up(number, size):
     define(web)
     for at in range(0, size, 1000):  # That's as many grants as one policy may have.
         define(f"{db}-{at}", [db])
-        grants = [{"from": web, "protocol": "tcp", "ports": port} for port in ports[at : at + 1000]]
-        call("PUT", f"/applications/{db}-{at}/policy", {"allow": grants})
+        allow(f"{db}-{at}", [grant(web, port) for port in ports[at : at + 1000]])
     for i in [1, 2, 3]:
         check_in(enroll(f"{web}-{i}", [web]), [f"10.0.{number}.{i}"])
     token, fourth = enroll(db, [db]), enroll(f"{web}-4", [web])
@@ -49,7 +51,7 @@ def set_up(number, size):
 
 def retire_the_middle_host(number, token, fourth, rules):
     web, db = f"web-{len(rules)}", f"db-{len(rules)}"
-    call("DELETE", f"/hosts/{web}-2", status=204)
+    retire(f"{web}-2")
     changes = check_in(token, [f"10.1.{number}.1"], rules)
     assert changes["remove"] == rules
     assert changes["add"] == [{**rule, "sources": f"10.0.{number}.{i}"} for rule in rules for i in [1, 3]]
@@ -67,8 +69,7 @@ class Drawn:
     def __init__(self):
         for name in ["client", "drawn"]:
             define(name)
-        grants = [{"from": "client", "protocol": "tcp", "ports": port} for port in self.PORTS]
-        call("PUT", "/applications/drawn/policy", {"allow": grants})
+        allow("drawn", [grant("client", port) for port in self.PORTS])
         self.clients = {i: enroll(f"client{i}", ["client"]) for i in range(1, 8)}
         self.token, self.numbers = enroll("drawn1", ["drawn"]), itertools.count(1)
         self.present, self.rules = set(), []
@@ -143,31 +144,30 @@ def be_refused_for_its_addresses(token, rules):
 
 def set_up_public():
     """A network gives way to a host that has the most addresses."""
-    call("PUT", "/networks/cloud", {"addresses": ["2600::-2600::101"], "gives_way": True}, status=201)
+    save_network("cloud", ["2600::-2600::101"], gives_way=True)
     define("edge")
-    grant = {"network": "cloud", "protocol": "tcp", "ports": "443"}
-    call("PUT", "/applications/edge/policy", {"allow": [grant]})
+    allow("edge", [grant("@cloud", 443)])
     check_in(enroll("public1", []), [f"2600::{i + 1:x}" for i in range(256)])
     return enroll("edge1", ["edge"])
 
 
 def retire_the_public_host(token):
-    call("DELETE", "/hosts/public1", status=204)
+    retire("public1")
     assert [rule["sources"] for rule in check_in(token, [])["add"]] == ["2600::", "2600::101"]
 
 
 def set_up_owned():
     token = call("POST", "/owners", {"name": "ann"}, status=201)["token"]
-    call("PUT", "/applications/owned", {"labels": ["owned"], "owners": ["ann"]}, status=201)
-    grants = [{"from": "owned", "protocol": "tcp", "ports": str(1 + i)} for i in range(1000)]
-    call("PUT", "/applications/owned/policy", {"allow": grants}, token)
+    define("owned", owners=["ann"])
+    grants = [grant("owned", 1 + i) for i in range(1000)]
+    allow("owned", grants, token=token)
     return token, grants
 
 
 def take_grants_out(token, grants):
     """Each request's key takes more room than one grant frees."""
     for size in [999, 998, 500, 1, 0]:
-        call("PUT", "/applications/owned/policy", {"allow": grants[:size]}, token, key=f"down-to-{size}")
+        allow("owned", grants[:size], token=token, key=f"down-to-{size}")
 
 
 def set_up_reporters():
@@ -183,19 +183,16 @@ def retire_more_than_can_be_remembered(count=1000):
     fill(reporters)
     overfill()
     for number in range(count):
-        call("DELETE", f"/hosts/job{number}", status=204)
+        retire(f"job{number}")
         stale = [{"protocol": "tcp", "sources": f"fd01::{number + 1:x}:1", "ports": "5432"}]
         assert check_in(reporters[number % 100], [], stale)["remove"] == stale
 
 
-server = start(STET_MEMORY="100M", DATA="small")
-try:
+with running(STET_MEMORY="100M", DATA="small"):
     with timed("retire hosts that have the most addresses"):
         retire_more_than_can_be_remembered()
-    server.kill()
-    server.wait()
 
-    server = start(STET_MEMORY="300M")
+with running(STET_MEMORY="300M") as server:
     reporters = set_up_reporters()
     fleets = [set_up(number, size) for number, size in enumerate([1, 100, 1000, 10_000])]
     drawn, edge1, owned = Drawn(), set_up_public(), set_up_owned()
@@ -215,11 +212,8 @@ try:
         for _ in range(60):
             fill(reporters)
             drawn.take_step(draw)
+    shut_down(server)
 
-    server.terminate()
-    assert server.wait(30) == 0
-    server = start(STET_MEMORY="2G")
+with running(STET_MEMORY="2G"):
     with timed("confirm its rules again once there's room"):
         drawn.sync()
-finally:
-    server.kill()

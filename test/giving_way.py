@@ -2,18 +2,10 @@
 """Runs the built server with the most networks that give way, and the most addresses left out."""
 from ipaddress import ip_address
 
-from client import call, check_in, define, enroll, start, timed
+from client import allow, call, check_in, define, enroll, grant, retire, running, save_network, timed
 
 FIRST, LAST = ip_address("2600::"), ip_address("2600::ff:ffff")
-
-
-def save(name, addresses=f"{FIRST}-{LAST}", status=201):
-    call("PUT", f"/networks/{name}", {"addresses": [addresses], "gives_way": True}, status=status)
-
-
-def allow(networks):
-    grants = [{"network": name, "protocol": "tcp", "ports": "443"} for name in networks]
-    call("PUT", "/applications/edge/policy", {"allow": grants})
+CLOUD = [f"{FIRST}-{LAST}"]
 
 
 def boot(number):
@@ -30,42 +22,39 @@ def expect_gaps(token, hosts):
 def most_that_give_way(edge1):
     names = [f"cloud{number:04}" for number in range(1000)]
     for name in names:
-        save(name)
-    allow(names)
+        save_network(name, CLOUD, gives_way=True)
+    allow("edge", [grant(f"@{name}", 443) for name in names])
     with timed("be given 256 addresses by 1,000 networks"):
         boot(0)
     expect_gaps(edge1, 1)
     with timed("be retired with them"):
-        call("DELETE", "/hosts/public0", status=204)
+        retire("public0")
     expect_gaps(edge1, 1)
-    allow([])
+    allow("edge", [])
     for name in names:
         call("DELETE", f"/networks/{name}", status=204)
 
 
 def most_left_out(edge1, hosts=781):
     """That's as many hosts as the limit on rules has room for."""
-    save("cloud")
+    save_network("cloud", CLOUD, gives_way=True)
     for number in range(hosts):
         boot(number)
     with timed(f"allow a network that gives way for {256 * hosts} addresses"):
-        allow(["cloud"])
+        allow("edge", [grant("@cloud", 443)])
     with timed("be sent its rules"):
         expect_gaps(edge1, hosts)
     for number in range(1, hosts):
-        call("DELETE", f"/hosts/public{number}", status=204)
+        retire(f"public{number}")
     expect_gaps(edge1, hosts)
     with timed("forget the addresses of those that were retired"):
-        save("cloud", str(FIRST), status=200)
-    save("cloud", status=200)
+        save_network("cloud", [str(FIRST)], gives_way=True, status=200)
+    save_network("cloud", CLOUD, gives_way=True, status=200)
     expect_gaps(edge1, 1)
 
 
-server = start()
-try:
+with running():
     define("edge")
     edge1 = enroll("edge1", ["edge"])
     most_that_give_way(edge1)
     most_left_out(edge1)
-finally:
-    server.kill()

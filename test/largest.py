@@ -1,10 +1,11 @@
 #!/usr/bin/env python3
 """Runs the built server with the largest requests that it allows, and with a fleet of hosts."""
 import os
-import time
-from concurrent.futures import ThreadPoolExecutor
 
-from client import call, check_in, define, enroll, start, timed
+from client import (
+    allow, call, check_in, connections, define, enroll, for_each, grant, meanwhile, relabel, report,
+    retire, running, shut_down, test_policy, timed,
+)
 
 FLEET = int(os.environ.get("FLEET", 2000))
 MAX_RULES = 200_000
@@ -23,13 +24,13 @@ def most_rules():
     client, target = enroll("client", labels), enroll("target", ["wide"])
     addresses = [long_address(2 * i) for i in range(256)]
     ports = [10_000 + 3 * i for i in range(1000)]
-    policy = {"allow": [{"from": name, "protocol": "tcp", "ports": f"{p}-{p + 1}"} for p in ports]}
+    grants = [grant(name, f"{p}-{p + 1}") for p in ports]
 
     check_in(client, addresses)
-    assert call("PUT", "/applications/wide/policy", policy, status=409)["error"] == "too_many_rules"
+    assert allow("wide", grants, status=409)["error"] == "too_many_rules"
     check_in(client, addresses[:200])
     with timed("save the largest policy"):
-        call("PUT", "/applications/wide/policy", policy)
+        allow("wide", grants)
     with timed("be sent the most rules"):
         rules = check_in(target, ["10.9.0.1"])["add"]
     assert len(rules) == MAX_RULES
@@ -46,34 +47,33 @@ def most_rules():
         changes = check_in(target, ["10.9.0.1"], longest + rules)
     assert changes == {"add": [], "remove": longest, "contested": []}
 
-    def report(batch, status=200):
-        seen = [(("tcp", "udp")[i % 2], 1 + i // 2) for i in range(batch * 5000, (batch + 1) * 5000)]
-        body = [{"source": addresses[0], "protocol": protocol, "port": port} for protocol, port in seen]
-        call("POST", "/connections", {"connections": body}, target, status)
+    def batch_of(number):
+        numbers = range(1 + number * 2500, 1 + (number + 1) * 2500)
+        return connections(addresses[:1], numbers, "tcp") + connections(addresses[:1], numbers, "udp")
 
     with timed("report the most connections"):
-        for batch in range(20):
-            report(batch)
-    report(20, status=409)
+        for number in range(20):
+            report(target, batch_of(number))
+    report(target, batch_of(20), status=409)
     with timed("test a policy against them"):
-        result = call("POST", "/applications/wide/policy/test", {"allow": policy["allow"][1:]})
+        result = test_policy("wide", grants[1:])
     assert (result["checked"], len(result["cut_off"])) == (100_000, 2)
-    call("PUT", "/hosts/target/labels", {"labels": ["wide", *labels[1:]]})
+    relabel("target", ["wide", *labels[1:]])
     with timed("test it again, under both old labels and new"):
-        result = call("POST", "/applications/wide/policy/test", {"allow": policy["allow"][1:]})
+        result = test_policy("wide", grants[1:])
     assert (result["checked"], len(result["cut_off"])) == (200_000, 2)
-    call("PUT", "/hosts/target/labels", {"labels": ["wide", *labels[2:]]})
+    relabel("target", ["wide", *labels[2:]])
     with timed("and under a third set"):
-        result = call("POST", "/applications/wide/policy/test", {"allow": policy["allow"][1:]})
+        result = test_policy("wide", grants[1:])
     assert (result["checked"], len(result["cut_off"])) == (300_000, 2)
-    call("PUT", f"/applications/{name}", {"labels": ["green"], "owners": []})
+    define(name, ["green"], status=200)
     define("heir", labels)  # This keeps those three sets apart.
     with timed("and after their source's application has moved"):
-        result = call("POST", "/applications/wide/policy/test", {"allow": policy["allow"][1:]})
+        result = test_policy("wide", grants[1:])
     assert (result["checked"], len(result["cut_off"])) == (400_000, 2)
     assert result["cut_off"][0]["from"] == [name]
     call("DELETE", "/applications/heir", status=204)
-    call("PUT", f"/applications/{name}", {"labels": labels, "owners": []})
+    define(name, labels, status=200)
 
     # The fleet can outgrow a policy after it's saved.
     check_in(client, addresses)
@@ -87,7 +87,7 @@ def most_rules():
     gone = [rule for rule in rules if rule["sources"] == addresses[0]]
     assert len(gone) == 1000
     assert changes == {"add": [], "remove": gone, "contested": [], "partial": True}
-    call("PUT", "/applications/wide/policy", {"allow": []})
+    allow("wide", [])
     assert check_in(target, ["10.9.0.1"])["add"] == []
 
 
@@ -95,25 +95,20 @@ def slow_plan():
     """A host that's over the limit reports rules that each have to be cut at 2,000 addresses."""
     for name in ["crowd", "busy"]:
         define(name)
-    grants = [{"from": "crowd", "protocol": "tcp", "ports": str(2 * i + 1)} for i in range(100)]
-    call("PUT", "/applications/busy/policy", {"allow": grants})
+    allow("busy", [grant("crowd", 2 * i + 1) for i in range(100)])
     for number in range(16):
         check_in(enroll(f"crowd{number}", ["crowd"]), [f"10.7.{number}.{2 * i}" for i in range(128)])
     busy, other = enroll("busy1", ["busy"]), enroll("other", [])
     wide = [{"protocol": "udp", "sources": "0.0.0.0/0", "ports": str(1 + i)} for i in range(20_000)]
 
-    # Meanwhile another host keeps moving, so the plan is out of date by the time that it's saved.
-    with timed("take them away while the fleet changes"), ThreadPoolExecutor(1) as pool:
-        began, waits = time.monotonic(), []
-        reply = pool.submit(check_in, busy, ["10.6.0.1"], wide)
-        while not reply.done():
-            sent = time.monotonic()
-            check_in(other, [f"10.6.1.{len(waits) % 2}"])
-            waits.append(time.monotonic() - sent)
-            time.sleep(0.02)
-        took = time.monotonic() - began
-    assert reply.result()["partial"] and len(reply.result()["remove"]) == len(wide)
-    assert max(waits) < took / 4, f"another host waited {max(waits):.2f} s of {took:.2f}"
+    def move_other(turn):
+        check_in(other, [f"10.6.1.{turn % 2}"])
+
+    # The plan is out of date by the time that it's saved.
+    with timed("take them away while the fleet changes"):
+        changes, waited, took = meanwhile(lambda: check_in(busy, ["10.6.0.1"], wide), move_other, pause=0.02)
+    assert changes["partial"] and len(changes["remove"]) == len(wide)
+    assert waited < took / 4, f"another host waited {waited:.2f} s of {took:.2f}"
 
 
 def fleet():
@@ -121,8 +116,7 @@ def fleet():
     for name in ["web", "db"]:
         define(name)
     for name, source in [("web", "db"), ("db", "web")]:
-        grant = {"from": source, "protocol": "tcp", "ports": "5432"}
-        call("PUT", f"/applications/{name}/policy", {"allow": [grant]})
+        allow(name, [grant(source, 5432)])
     db = enroll("db1", ["db"])
     check_in(db, ["10.8.0.1"])
 
@@ -130,8 +124,8 @@ def fleet():
         token, addresses = enroll(f"web{number}", ["web"]), [f"10.0.{number // 256}.{number % 256}"]
         check_in(token, addresses, check_in(token, addresses)["add"])
 
-    with timed(f"enroll {FLEET} hosts, which each check in twice"), ThreadPoolExecutor(16) as pool:
-        list(pool.map(boot, range(FLEET)))
+    with timed(f"enroll {FLEET} hosts, which each check in twice"):
+        for_each(FLEET, boot)
     with timed("combine their addresses"):
         rules = check_in(db, ["10.8.0.1"])["add"]
     assert len(rules) == 1
@@ -143,85 +137,64 @@ def fleet():
     sources = [f"10.0.{number // 256}.{number % 256}" for number in range(FLEET)]
     with timed("report a connection from each of them on 100 ports"):
         for port in range(5432, 5532):
-            body = [{"source": source, "protocol": "tcp", "port": port} for source in sources]
             for at in range(0, FLEET, 5000):
-                call("POST", "/connections", {"connections": body[at : at + 5000]}, db)
+                report(db, connections(sources[at : at + 5000], [port]))
     define("canary")
-    call("PUT", "/hosts/web7/labels", {"labels": ["web", "canary"]})
+    relabel("web7", ["web", "canary"])
     with timed("test a policy against them, with one host relabeled"):
-        result = call("POST", "/applications/db/policy/test", {"allow": []})
+        result = test_policy("db", [])
     assert result["checked"] == 200
     assert [(each["from"], each["source_host"]) for each in result["cut_off"]] == [
         (["web"], f"web{FLEET - 1}"),
         (["canary", "web"], "web7"),
     ]
-    call("DELETE", "/hosts/web1", status=204)
+    retire("web1")
     return db, rules
 
 
 def mesh(size=1000):
     """Hosts that each accept a connection from the next, and then get a label of their own."""
     define("mesh")
-    call("PUT", "/applications/mesh/policy", {"allow": [{"from": "mesh", "protocol": "udp", "ports": "1"}]})
+    allow("mesh", [grant("mesh", 1, "udp")])
     addresses = [f"10.5.{number // 256}.{number % 256}" for number in range(size)]
-
-    def connect(number):
-        seen = {"source": addresses[number - 1], "protocol": "udp", "port": 1}
-        call("POST", "/connections", {"connections": [seen]}, tokens[number])
-
-    def relabel(number):
-        call("PUT", f"/hosts/mesh{number}/labels", {"labels": ["mesh", f"id={number}"]})
-
-    with ThreadPoolExecutor(16) as pool:
-        tokens = list(pool.map(lambda number: enroll(f"mesh{number}", ["mesh"]), range(size)))
-        list(pool.map(check_in, tokens, [[address] for address in addresses]))
-        list(pool.map(connect, range(size)))
-        list(pool.map(relabel, range(size)))
+    tokens = for_each(size, lambda n: enroll(f"mesh{n}", ["mesh"]))
+    for_each(size, lambda n: check_in(tokens[n], [addresses[n]]))
+    for_each(size, lambda n: report(tokens[n], connections([addresses[n - 1]], [1], "udp")))
+    for_each(size, lambda n: relabel(f"mesh{n}", ["mesh", f"id={n}"]))
     with timed(f"test a policy between {size} hosts that were each given a label"):
-        result = call("POST", "/applications/mesh/policy/test", {"allow": []})
+        result = test_policy("mesh", [])
     assert [each["from"] for each in result["cut_off"]] == [["mesh"]]
 
 
-def many_applications():
+def longest_application_lists():
     """Two hosts that run 1,000 applications with the longest names, which then all move."""
     names = [f"{number:0253}" for number in range(1000)]
-    with ThreadPoolExecutor(16) as pool:
-        list(pool.map(lambda name: define(name, ["shared"]), names))
-    grant = {"from": names[-1], "protocol": "tcp", "ports": "2-5000"}
-    call("PUT", f"/applications/{names[0]}/policy", {"allow": [{**grant, "ports": "1-5000"}]})
+    for_each(len(names), lambda n: define(names[n], ["shared"]))
+    allow(names[0], [grant(names[-1], "1-5000")])
     check_in(enroll("shared1", ["shared"]), ["10.4.0.1"])
     target = enroll("shared2", ["shared"])
-    body = [{"source": "10.4.0.1", "protocol": "tcp", "port": port} for port in range(1, 5001)]
+    accepted = connections(["10.4.0.1"], range(1, 5001))
     with timed("report connections between hosts that run 1,000 applications"):
-        call("POST", "/connections", {"connections": body}, target)
+        report(target, accepted)
 
-    def move(name):
-        call("PUT", f"/applications/{name}", {"labels": ["moved"], "owners": []})
-
-    with ThreadPoolExecutor(16) as pool:
-        list(pool.map(move, names))
+    for_each(len(names), lambda n: define(names[n], ["moved"], status=200))
     with timed("report them again after those have moved, and test a policy"):
-        call("POST", "/connections", {"connections": body}, target)
-        result = call("POST", f"/applications/{names[0]}/policy/test", {"allow": [grant]})
+        report(target, accepted)
+        result = test_policy(names[0], [grant(names[-1], "2-5000")])
     assert [(each["from"], each["port"]) for each in result["cut_off"]] == [(names, 1)]
 
 
-server = start()
-try:
+with running():
     mesh()
     most_rules()
     slow_plan()
     db, rules = fleet()
-    server.kill()
-    server.wait()
-    with timed("start again after a kill"):
-        server = start()
+
+# It starts again after being killed.
+with running() as server:
     assert call("GET", "/hosts/web0")["ready"]
     changes = check_in(db, ["10.8.0.1"], rules)
     assert changes["remove"] == rules and changes["add"][0]["sources"] == "10.0.0.0"
     assert changes["add"][1]["sources"].startswith("10.0.0.2-")
-    many_applications()
-    server.terminate()
-    assert server.wait(30) == 0
-finally:
-    server.kill()
+    longest_application_lists()
+    shut_down(server)

@@ -1,20 +1,20 @@
 #!/usr/bin/env python3
 """Reports connections from 5,000 differently labeled hosts, in a fleet with 10,000 applications."""
-from client import call, check_in, define, enroll, for_each, start, timed
+from client import (
+    check_in, connections, define, enroll, for_each, grant, report, retire, running, test_policy,
+    timed,
+)
 
 ADDRESSES = [f"10.1.{number // 256}.{number % 256}" for number in range(5000)]
 
 
 def report_when(what, labels_of, status):
-    for_each(10_000, lambda n: call("PUT", f"/applications/a{n}", {"labels": labels_of(n), "owners": []}, status=status))
-    body = [{"source": source, "protocol": "tcp", "port": 5432} for source in ADDRESSES]
+    for_each(10_000, lambda n: define(f"a{n}", labels_of(n), status=status))
     with timed(f"report them when {what}"):
-        receipt = call("POST", "/connections", {"connections": body}, db)
-    assert receipt == {"recorded": 5000, "unknown_sources": []}
+        report(db, connections(ADDRESSES, [5432]))
 
 
-server = start()
-try:
+with running():
     for name in ["web", "db"]:
         define(name)
     db = enroll("db1", ["db"])
@@ -23,9 +23,7 @@ try:
     report_when("each runs one, and they share a label", lambda n: ["web", f"x={n}"], 200)
     report_when("each runs them all", lambda n: ["web"], 200)
     with timed("test a policy against them", limit=10):
-        result = call("POST", "/applications/db/policy/test", {"allow": [{"from": "web", "protocol": "tcp", "ports": "5432"}]})
+        result = test_policy("db", [grant("web", 5432)])
     assert result["checked"] >= 5000 and result["cut_off"] == []
-    for_each(5000, lambda n: call("DELETE", f"/hosts/web{n}", status=204))
+    for_each(5000, lambda n: retire(f"web{n}"))
     report_when("they've been retired, and each ran one", lambda n: ["web", f"x={n}"], 200)
-finally:
-    server.kill()
