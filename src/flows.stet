@@ -1,6 +1,7 @@
 // What a new policy would do to recent connections between the applications that made them,
 // whatever labels those have been given since.
 import ./firewall { Protocol }
+import ./impact { Impact }
 import ./ranges { Port }
 import ./state { Connection, ConnectionKey, Grant, Ran, Report, State, expiry }
 import ./workloads { describes, includes, last_report }
@@ -52,12 +53,9 @@ pub spec fn has_moved(state: State, name: Text, flow: Flow, now: Moment) -> Bool
   }
 }
 
-// These have the same meanings as in `impact.Impact`.
-pub data Moved { checked: Int, cut_off: List<Flow>, never_allowed: List<Flow> }
-
 // Compares two states that differ in the policy of the application `name`. It leaves out the
 // connections that `impact.of` finds by their labels.
-pub fn moved(current: State, proposed: State, name: Text, now: Moment) -> Moved {
+pub fn moved(current: State, proposed: State, name: Text, now: Moment) -> Impact<Flow> {
   claim every flow: Flow {
     result.cut_off.has(flow)
       == (has_moved(current, name, flow, now)
@@ -77,7 +75,7 @@ pub fn moved(current: State, proposed: State, name: Text, now: Moment) -> Moved 
   recent.sort_by_int(flow => flow.ran.target)
   (_, refused) = split_by_allowed(proposed, recent)
   (cut_off, never_allowed) = split_by_allowed(current, refused)
-  Moved { checked: recent.size, cut_off, never_allowed }
+  Impact { checked: recent.size, cut_off, never_allowed }
 }
 
 fn recent_flows(state: State, name: Text, now: Moment) -> List<Flow> {

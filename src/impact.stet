@@ -10,7 +10,7 @@ import ./state { Connection, ConnectionKey, Selector, State, expiry }
 
 // `cut_off` are allowed now and wouldn't be. `never_allowed` aren't allowed either way, but were
 // accepted all the same, as happens before a host first installs its rules.
-pub data Impact { checked: Int, cut_off: List<Connection>, never_allowed: List<Connection> }
+pub data Impact<T> { checked: Int = 0, cut_off: List<T> = [], never_allowed: List<T> = [] }
 
 spec fn is_allowed(state: State, connection: Connection) -> Bool {
   allows(
@@ -165,7 +165,7 @@ pub proof fn no_flow_is_missed(
 }
 
 // Compares two states that differ in the policy of the application `name`.
-pub fn of(current: State, proposed: State, name: Str, now: Moment) -> Impact {
+pub fn of(current: State, proposed: State, name: Str, now: Moment) -> Impact<Connection> {
   proved require differ_in_policy(current, proposed, name)
   claim are_cut_off(result.cut_off, current, proposed, now)
   claim every each in result.never_allowed { is_never_allowed(each, current, proposed, name, now) }

@@ -16,6 +16,8 @@ import ./hosts
 import ./networks
 import ./owners
 import ./policies
+import ./policy_saving
+import ./policy_testing
 import ./readiness
 import ./state { database }
 
@@ -24,11 +26,11 @@ claim never uses combining.Allowed.trim except [check_in.draft_plan]
 
 // Working out rules takes longer the larger the fleet and its networks are, so only reads do it.
 claim never uses policies.allowed_by except [
-  applications.read_size,
-  applications.test_policy,
   check_in.draft_plan,
   check_in.still_holds,
   hosts.show_rules,
+  policy_saving.read_size,
+  policy_testing.test_policy,
 ]
 
 // Trying every application is for a request about one host. One about many needs a `Catalog`.
@@ -38,6 +40,8 @@ fn add_routes(edit router: http.Router<Text>) {
   hosts.add_routes(edit router)
   owners.add_routes(edit router)
   applications.add_routes(edit router)
+  policy_saving.add_routes(edit router)
+  policy_testing.add_routes(edit router)
   networks.add_routes(edit router)
   check_in.add_routes(edit router)
   connections.add_routes(edit router)

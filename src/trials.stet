@@ -2,6 +2,7 @@
 import addr { Addr }
 import ./catalog { Finder }
 import ./firewall { Protocol }
+import ./impact { Impact }
 import ./networks
 import ./parties
 import ./policies
@@ -23,17 +24,14 @@ pub data Trial {
   target: Target,
 }
 
-// These have the same meanings as in `impact.Impact`.
-pub data Tried { checked: Int = 0, cut_off: List<Trial> = [], never_allowed: List<Trial> = [] }
-
 // The application whose policy is being tested.
 data Tested { name: Text, selector: Selector }
 
 // Compares two states that differ in the policy of the application `name`.
-pub fn of(current: State, proposed: State, name: Text, now: Moment) -> Tried {
+pub fn of(current: State, proposed: State, name: Text, now: Moment) -> Impact<Trial> {
   selector = current.applications.get(name)?.labels else panic("the caller has found it")
   tested = Tested { name, selector }
-  var tried = Tried {}, finder = Finder(current)
+  var tried = Impact<Trial> {}, finder = Finder(current)
   for row in current.visits.kinds.all() {
     for trial in trials_of(current, edit finder, row.key(), row.value(), tested, now) {
       tried.checked += 1
