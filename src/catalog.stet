@@ -1,17 +1,37 @@
-// Finds the applications of many hosts at once, without trying every application on each of them.
+// Finds which applications hosts run, without trying every application on each of them. A request
+// about many hosts makes a `Catalog`, and asks it about them all. One about a single host calls
+// `policies.applications_of`, which is quicker than making a catalog.
 import ./names { Label, Labels }
 import ./policies { picks, runs }
 import ./state { Selector, State }
 
 data Entry { name: Text, selector: Selector }
 
-// Each application is filed under the least common of its labels.
-pub type Catalog { filed: Map<Label, List<Entry>>, in_use: Set<Label> }
+// Each application is filed under the least common of its labels. `known` has the answers so far,
+// which hosts share if they use the same labels.
+pub type Catalog {
+  filed: Map<Label, List<Entry>> = Map(),
+  in_use: Set<Label> = Set(),
+  known: Map<List<Label>, Frozen<List<Text>>> = Map(),
+}
+  claim every used, names in @known {
+    every name: Text { names.has(name) == @finds(used, used, name) }
+  }
 
-// Whether it has each application that a host could run if it had only labels from `among`. If
-// that's none, a host may have any.
-pub spec fn Catalog.is_for(self, state: State, among: Set<Label>?) -> Bool {
-  @is_true_to(state) and every name: Text { @covers(state, among, name) }
+// Whether it can be asked about any host.
+pub spec fn Catalog.is_for(self, state: State) -> Bool {
+  @is_true_to(state) and every name: Text { @covers(state, name) }
+}
+
+// Whether it can be asked about a host with these labels.
+pub spec fn Catalog.is_for_host(self, state: State, labels: [Label]) -> Bool {
+  @is_true_to(state) and every name: Text {
+    if is_run(state, labels, name) { @covers(state, name) }
+  }
+}
+
+spec fn is_run(state: State, labels: [Label], name: Text) -> Bool {
+  state.applications.row(name) is some(application) and runs(labels, application)
 }
 
 spec fn Catalog.is_true_to(self, state: State) -> Bool {
@@ -20,32 +40,45 @@ spec fn Catalog.is_true_to(self, state: State) -> Bool {
   }
 }
 
-spec fn Catalog.covers(self, state: State, among: Set<Label>?, name: Text) -> Bool {
+spec fn Catalog.covers(self, state: State, name: Text) -> Bool {
   selector = state.applications.row(name)?.labels else return true
-  if are_among(selector, among) {
-    (every label in selector { @in_use.has(label) }) and any label in selector {
-      @filed.get(label) is some(entries) and entries.has(Entry { name, selector })
-    }
-  } else {
-    true
+  (every label in selector { @in_use.has(label) }) and any label in selector {
+    @filed.get(label) is some(entries) and entries.has(Entry { name, selector })
   }
 }
 
-pub fn are_among(labels: [Label], among: Set<Label>?) -> Bool {
-  among is not some(given) or labels.all(label => given.has(label))
+pub fn Catalog.new(state: State) -> Catalog {
+  claim result.is_for(state)
+
+  Catalog.of_those(state, _ => true)
 }
 
-pub fn Catalog.new(state: State, among: Set<Label>?) -> Catalog {
-  claim result.is_for(state, among)
+// Files only the applications that these hosts could run, which is far quicker if they're few.
+pub fn Catalog.for_hosts(state: State, hosts: [Frozen<Labels>]) -> Catalog {
+  claim every labels in hosts { result.is_for_host(state, labels) }
 
-  var catalog = Catalog { filed: Map(), in_use: Set() }
+  given = Set.of(hosts.flat_map(labels => labels.value))
+  Catalog.of_those(state, selector => selector.all(label => given.has(label)))
+}
+
+fn Catalog.of_those(state: State, is_wanted: pure fn(Selector) -> Bool) -> Catalog {
+  claim result.is_true_to(state)
+  claim every name: Text {
+    if state.applications.row(name) is some(application) and is_wanted(application.labels) {
+      result.covers(state, name)
+    }
+  }
+
+  var catalog = Catalog {}
   for row in state.applications.all() {
-    invariant catalog.is_true_to(state)
+    invariant catalog.known.is_empty() and catalog.is_true_to(state)
     invariant every name: Text {
-      _rest.rows_left().has(name) or catalog.covers(state, among, name)
+      if state.applications.row(name) is some(application) and is_wanted(application.labels) {
+        _rest.rows_left().has(name) or catalog.covers(state, name)
+      }
     }
 
-    if not row.read(application => are_among(application.labels, among)) { continue }
+    if not row.read(application => is_wanted(application.labels)) { continue }
     selector = row.read(application => application.labels)
     catalog.in_use.extend(selector)
     catalog.filed.get_or_insert(least_common(state, selector), [])
@@ -71,7 +104,23 @@ pub fn Catalog.used(self, labels: [Label]) -> List<Label> {
 }
 
 // Gives the same list as `policies.applications_of`.
-pub fn Catalog.applications_of(self, labels: [Label]) -> List<Text> {
+pub fn Catalog.applications_of(edit self, state: State, labels: Labels) -> Frozen<List<Text>> {
+  proved require @is_for_host(state, labels)
+  claim identical(self, Catalog { ..old self, known: @known })
+  claim every name: Text {
+    result.has(name)
+      == (state.applications.row(name) is some(application) and runs(labels, application))
+  }
+
+  proof @is_exact(state, labels)
+  used = @used(labels)
+  if @known.get(used) is some(names) { return names }
+  names = Frozen.of(@search(used))
+  @known[used] = names
+  names
+}
+
+fn Catalog.search(self, labels: [Label]) -> List<Text> {
   claim every name: Text { result.has(name) == @finds(labels, labels, name) }
 
   var found = Set<Text>()
@@ -93,7 +142,7 @@ pub fn Catalog.applications_of(self, labels: [Label]) -> List<Text> {
 }
 
 // Whether the application is filed under one of `under`, and picks a host with these labels.
-pub spec fn Catalog.finds(self, under: [Label], labels: [Label], name: Text) -> Bool {
+spec fn Catalog.finds(self, under: [Label], labels: [Label], name: Text) -> Bool {
   any label in under {
     @filed.get(label) is some(entries) and is_picked(entries, labels, name)
   }
@@ -105,8 +154,8 @@ spec fn is_picked(entries: [Entry], labels: [Label], name: Text) -> Bool {
 
 // The labels that a host uses pick the same applications as all of its labels, and the catalog
 // finds just those.
-pub proof fn Catalog.is_exact(self, state: State, among: Set<Label>?, labels: Labels) {
-  require @is_for(state, among) and are_among(labels, among)
+pub proof fn Catalog.is_exact(self, state: State, labels: Labels) {
+  require @is_for_host(state, labels)
 
   spec used = @used(labels)
   claim every name: Text {
@@ -119,47 +168,4 @@ pub proof fn Catalog.is_exact(self, state: State, among: Set<Label>?, labels: La
     @finds(used, used, name)
       == (state.applications.row(name) is some(application) and runs(used, application))
   }
-}
-
-// A catalog for hosts that aren't known beforehand. Those that use the same labels share an answer.
-pub type Finder { catalog: Catalog, known: Map<List<Label>, Frozen<List<Text>>> = Map() }
-  claim every used, names in @known {
-    every name: Text { names.has(name) == @catalog.finds(used, used, name) }
-  }
-
-pub spec fn Finder.is_for(self, state: State) -> Bool { @catalog.is_for(state, none) }
-
-pub fn Finder.new(state: State) -> Finder {
-  claim result.is_for(state)
-
-  Finder { catalog: Catalog(state, none) }
-}
-
-// Returns the labels that pick the same applications as these do.
-pub fn Finder.used(self, state: State, labels: Labels) -> Labels {
-  proved require @is_for(state)
-  claim every name: Text {
-    if state.applications.row(name) is some(application) {
-      runs(result, application) == runs(labels, application)
-    }
-  }
-
-  @catalog.used(labels)
-}
-
-// Gives the same list as `policies.applications_of`.
-pub fn Finder.applications_of(edit self, state: State, labels: Labels) -> Frozen<List<Text>> {
-  proved require @is_for(state)
-  claim @is_for(state)
-  claim every name: Text {
-    result.has(name)
-      == (state.applications.row(name) is some(application) and runs(labels, application))
-  }
-
-  proof @catalog.is_exact(state, none, labels)
-  used = @catalog.used(labels)
-  if @known.get(used) is some(names) { return names }
-  names = Frozen.of(@catalog.applications_of(used))
-  @known[used] = names
-  names
 }

@@ -25,11 +25,11 @@ test "a catalog finds what trying every application would" (
     })
   }
 
-  catalog = Catalog(state, Set.of(hosts.flat_map(bits => labels_of(bits))))
-  var finder = Finder(state)
-  for bits in hosts {
-    labels = labels_of(bits)
-    expect finder.applications_of(state, labels).value == policies.applications_of(state, labels)
-    expect catalog.applications_of(catalog.used(labels)) == policies.applications_of(state, labels)
+  all_labels = hosts.map(bits => Frozen.of<Labels>(labels_of(bits)))
+  var whole = Catalog(state), narrow = Catalog.for_hosts(state, all_labels)
+  for labels in all_labels {
+    expected = policies.applications_of(state, labels)
+    expect whole.applications_of(state, labels).value == expected
+    expect narrow.applications_of(state, narrow.used(labels)).value == expected
   }
 }

@@ -1,7 +1,9 @@
 // What a new policy would do to recent connections between the applications that made them,
 // whatever labels those have been given since.
+import ./catalog { Catalog }
 import ./firewall { Protocol }
 import ./impact { Impact }
+import ./names { Labels }
 import ./ranges { Port }
 import ./state { Connection, ConnectionKey, Grant, Ran, Report, State, expiry }
 import ./workloads { describes, includes, last_report }
@@ -55,7 +57,15 @@ pub spec fn has_moved(state: State, name: Text, flow: Flow, now: Moment) -> Bool
 
 // Compares two states that differ in the policy of the application `name`. It leaves out the
 // connections that `impact.of` finds by their labels.
-pub fn moved(current: State, proposed: State, name: Text, now: Moment) -> Impact<Flow> {
+pub fn moved(
+  current: State,
+  proposed: State,
+  edit catalog: Catalog,
+  name: Text,
+  now: Moment,
+) -> Impact<Flow> {
+  proved require catalog.is_for(current)
+  claim catalog.is_for(current)
   claim every flow: Flow {
     result.cut_off.has(flow)
       == (has_moved(current, name, flow, now)
@@ -71,19 +81,22 @@ pub fn moved(current: State, proposed: State, name: Text, now: Moment) -> Impact
   }
 
   // `split_by_allowed` is slow unless those with one target are together.
-  var recent = recent_flows(current, name, now)
+  var recent = recent_flows(current, edit catalog, name, now)
   recent.sort_by_int(flow => flow.ran.target)
   (_, refused) = split_by_allowed(proposed, recent)
   (cut_off, never_allowed) = split_by_allowed(current, refused)
   Impact { checked: recent.size, cut_off, never_allowed }
 }
 
-fn recent_flows(state: State, name: Text, now: Moment) -> List<Flow> {
+fn recent_flows(state: State, edit catalog: Catalog, name: Text, now: Moment) -> List<Flow> {
+  proved require catalog.is_for(state)
+  claim catalog.is_for(state)
   claim every flow: Flow { result.has(flow) == has_moved(state, name, flow, now) }
 
   targets = workloads.with_application(state, name)
-  var found = List<Flow>(), matcher = workloads.Matcher(state)
+  var found = List<Flow>(), compared = Comparisons {}
   for row in state.connections.all() {
+    invariant catalog.is_for(state) and compared.are_for(state)
     invariant every flow in found { has_moved(state, name, flow, now) }
     invariant every key: ConnectionKey, flow: Flow {
       if comes_from(state, key, flow, now)
@@ -94,7 +107,9 @@ fn recent_flows(state: State, name: Text, now: Moment) -> List<Flow> {
       }
     }
 
-    found.append(moved_from(state, edit matcher, targets, row.key(), row.value(), now))
+    found.append(
+      moved_from(state, edit catalog, edit compared, targets, row.key(), row.value(), now)
+    )
   }
 
   found
@@ -103,14 +118,16 @@ fn recent_flows(state: State, name: Text, now: Moment) -> List<Flow> {
 // Returns the connection's recent flows to these workloads that it no longer stands for.
 fn moved_from(
   state: State,
-  edit matcher: workloads.Matcher,
+  edit catalog: Catalog,
+  edit compared: Comparisons,
   targets: Set<Int>,
   key: ConnectionKey,
   stored: Connection,
   now: Moment,
 ) -> List<Flow> {
-  proved require state.connections.row(key) == stored and matcher.is_for(state)
-  claim matcher.is_for(state)
+  proved require state.connections.row(key) == stored
+  proved require catalog.is_for(state) and compared.are_for(state)
+  claim catalog.is_for(state) and compared.are_for(state)
   claim every flow: Flow {
     result.has(flow)
       == (comes_from(state, key, flow, now)
@@ -131,8 +148,8 @@ fn moved_from(
     }
 
     if expiry(report.last_seen) <= now or not targets.has(ran.target) { continue }
-    if matcher.matches(state, ran.source, stored.source_labels)
-        and matcher.matches(state, ran.target, stored.target_labels) {
+    if compared.matches(state, edit catalog, ran.source, stored.source_labels)
+        and compared.matches(state, edit catalog, ran.target, stored.target_labels) {
       continue
     }
 
@@ -140,6 +157,34 @@ fn moved_from(
   }
 
   found
+}
+
+// Whether each workload is still what some labels pick. Many connections share both, and the lists
+// that are compared can be long.
+type Comparisons { known: Map<(Int, Frozen<Labels>), Bool> = Map() }
+
+spec fn Comparisons.are_for(self, state: State) -> Bool {
+  every asked, answer in @known { answer == describes(state, asked.0, asked.1) }
+}
+
+fn Comparisons.matches(
+  edit self,
+  state: State,
+  edit catalog: Catalog,
+  number: Int,
+  labels: Frozen<Labels>,
+) -> Bool {
+  proved require catalog.is_for(state) and @are_for(state)
+  claim catalog.is_for(state) and @are_for(state) and result == describes(state, number, labels)
+
+  if @known.get((number, labels)) is some(answer) { return answer }
+  proof catalog.is_exact(state, labels)
+  used = Frozen.of<Labels>(catalog.used(labels))
+  answer = @known.get((number, used))
+    else workloads.has_just(state, number, catalog.applications_of(state, used))
+  @known[(number, used)] = answer
+  @known[(number, labels)] = answer
+  answer
 }
 
 // Returns the flows that the policies allow, and then the rest.

@@ -1,5 +1,5 @@
 // What a new policy would do to the connections that hosts have recently reported.
-import ./catalog { Finder }
+import ./catalog { Catalog }
 import ./firewall { Protocol }
 import ./flows { Flow }
 import ./ranges { Port }
@@ -165,8 +165,15 @@ pub proof fn no_flow_is_missed(
 }
 
 // Compares two states that differ in the policy of the application `name`.
-pub fn of(current: State, proposed: State, name: Str, now: Moment) -> Impact<Connection> {
-  proved require differ_in_policy(current, proposed, name)
+pub fn of(
+  current: State,
+  proposed: State,
+  edit catalog: Catalog,
+  name: Str,
+  now: Moment,
+) -> Impact<Connection> {
+  proved require differ_in_policy(current, proposed, name) and catalog.is_for(current)
+  claim catalog.is_for(current)
   claim are_cut_off(result.cut_off, current, proposed, now)
   claim every each in result.never_allowed { is_never_allowed(each, current, proposed, name, now) }
   claim every each: Connection {
@@ -183,9 +190,9 @@ pub fn of(current: State, proposed: State, name: Str, now: Moment) -> Impact<Con
     }
   }
 
-  recent = recent_connections(current, selector, now)
-  (_, refused) = split_by_allowed(proposed, recent)
-  (cut_off, never_allowed) = split_by_allowed(current, refused)
+  recent = recent_connections(current, catalog, selector, now)
+  (_, refused) = split_by_allowed(proposed, edit catalog, recent)
+  (cut_off, never_allowed) = split_by_allowed(current, edit catalog, refused)
   Impact { checked: recent.size, cut_off, never_allowed }
 }
 
@@ -193,8 +200,13 @@ spec fn is_selector(state: State, selector: Selector) -> Bool {
   any name: Text { state.applications.row(name)?.labels == selector }
 }
 
-fn recent_connections(state: State, selector: Selector, now: Moment) -> List<Connection> {
-  proved require is_selector(state, selector)
+fn recent_connections(
+  state: State,
+  catalog: Catalog,
+  selector: Selector,
+  now: Moment,
+) -> List<Connection> {
+  proved require catalog.is_for(state) and is_selector(state, selector)
   claim every each in result {
     was_seen(state, each, now) and picks(selector, each.target_labels)
   }
@@ -205,7 +217,6 @@ fn recent_connections(state: State, selector: Selector, now: Moment) -> List<Con
     }
   }
 
-  in_use = labels_in_use(state)
   var as_made = List<Connection>(), relabeled = List<Connection>()
   for row in state.connections.all() {
     invariant every key: ConnectionKey, each: Connection {
@@ -216,7 +227,7 @@ fn recent_connections(state: State, selector: Selector, now: Moment) -> List<Con
 
     (key, stored) = (row.key(), row.value())
     if stored.expires_at() <= now { continue }
-    relabeled.append(with_new_labels(state, in_use, key, stored, selector, now))
+    relabeled.append(with_new_labels(state, catalog, key, stored, selector, now))
     if picks(selector, stored.target_labels) { as_made.push(stored) }
   }
 
@@ -226,35 +237,17 @@ fn recent_connections(state: State, selector: Selector, now: Moment) -> List<Con
   as_made
 }
 
-spec fn has_all_in_use(state: State, labels: Set<Label>) -> Bool {
-  every name: Text {
-    if state.applications.row(name) is some(application) {
-      every label in application.labels { labels.has(label) }
-    }
-  }
-}
-
-// The labels that some application picks its hosts by.
-fn labels_in_use(state: State) -> Set<Label> {
-  claim has_all_in_use(state, result)
-
-  var labels = Set<Label>()
-  for row in state.applications.all() { labels.extend(row.read(application => application.labels)) }
-
-  labels
-}
-
 // Returns the connection again for each other pair of labels that its hosts have had.
 fn with_new_labels(
   state: State,
-  in_use: Set<Label>,
+  catalog: Catalog,
   key: ConnectionKey,
   stored: Connection,
   selector: Selector,
   now: Moment,
 ) -> List<Connection> {
   proved require state.connections.row(key) == stored and now < stored.last_seen + 168h
-  proved require has_all_in_use(state, in_use) and is_selector(state, selector)
+  proved require catalog.is_for(state) and is_selector(state, selector)
   claim every each in result {
     comes_from(state, key, each, now) and picks(selector, each.target_labels)
   }
@@ -265,10 +258,10 @@ fn with_new_labels(
     }
   }
 
-  targets = ends(state, in_use, key, stored, :target, stored.target_labels, now)
+  targets = ends(state, catalog, key, stored, :target, stored.target_labels, now)
     .filter(end => picks(selector, end.labels))
   if targets.is_empty() { return [] }
-  sources = ends(state, in_use, key, stored, :source, stored.source_labels, now)
+  sources = ends(state, catalog, key, stored, :source, stored.source_labels, now)
   other_pairs(sources, targets, stored)
 }
 
@@ -320,7 +313,7 @@ fn between(source: End, target: End, stored: Connection) -> Connection {
 // count, or giving each host one of its own would make a pair of every source and every target.
 fn ends(
   state: State,
-  in_use: Set<Label>,
+  catalog: Catalog,
   key: ConnectionKey,
   stored: Connection,
   side: Side,
@@ -328,7 +321,7 @@ fn ends(
   now: Moment,
 ) -> List<End> {
   proved require state.connections.row(key) == stored and now < stored.last_seen + 168h
-  proved require has_all_in_use(state, in_use)
+  proved require catalog.is_for(state)
   claim every end in result {
     took_part(state, key, side, end.party, then, end.labels, now)
   }
@@ -340,15 +333,15 @@ fn ends(
   }
 
   first = End { party: parties.latest(stored, side), labels: then, last_seen: stored.last_seen }
-  var found: List<End> = [first], known = Set.of([used(in_use, then)])
+  var found: List<End> = [first], known = Set.of([catalog.used(then)])
   sightings = parties.of(state, key, stored, side)
   for at, sighting in sightings {
-    invariant known.has(used(in_use, then))
-    invariant every each in known { found.any(end => used(in_use, end.labels) == each) }
+    invariant known.has(catalog.used(then))
+    invariant every each in known { found.any(end => catalog.used(end.labels) == each) }
     invariant every done in sightings[..at] {
       expiry(done.last_seen) <= now or every labels: Labels {
         if parties.has_had(state, done.party, labels, done.last_seen) {
-          known.has(used(in_use, labels))
+          known.has(catalog.used(labels))
         }
       }
     }
@@ -359,16 +352,16 @@ fn ends(
     spec before = known
     for count, labels in had {
       invariant every each in before { known.has(each) }
-      invariant every each in had[..count] { known.has(used(in_use, each)) }
+      invariant every each in had[..count] { known.has(catalog.used(each)) }
 
-      if labels == then or known.has(used(in_use, labels)) { continue }
-      known.add(used(in_use, labels))
+      if labels == then or known.has(catalog.used(labels)) { continue }
+      known.add(catalog.used(labels))
       found.push(End { party, labels, last_seen })
     }
   }
 
   prove every a: Labels, b: Labels {
-    if used(in_use, a) == used(in_use, b) { are_alike(state, a, b) }
+    if catalog.used(a) == catalog.used(b) { are_alike(state, a, b) }
   }
 
   prove every party: Party {
@@ -380,16 +373,15 @@ fn ends(
   found
 }
 
-fn used(in_use: Set<Label>, labels: Labels) -> List<Label> {
-  labels.filter(label => in_use.has(label))
-}
-
 // Returns the connections that the policies allow, and then the rest. A target's permits are
 // looked up once for all of its connections that are next to each other.
 fn split_by_allowed(
   state: State,
+  edit catalog: Catalog,
   connections: [Connection],
 ) -> (List<Connection>, List<Connection>) {
+  proved require catalog.is_for(state)
+  claim catalog.is_for(state)
   claim every each: Connection {
     result.0.has(each) == (connections.has(each) and is_allowed(state, each))
   }
@@ -399,10 +391,12 @@ fn split_by_allowed(
   }
 
   var allowed = List<Connection>(), refused = List<Connection>()
-  var cache = PermitCache { finder: Finder(state) }
-  var target: Labels = [], by_policy = cache.permits_to(state, target)
+  var cache = PermitCache {}
+  var target: Labels = [], by_policy = cache.permits_to(state, edit catalog, target)
   for at, connection in connections {
-    invariant cache.is_for(state) and are_permits_to(state, target, by_policy)
+    invariant catalog.is_for(state)
+      and cache.is_for(state)
+      and are_permits_to(state, target, by_policy)
     invariant every each: Connection {
       allowed.has(each) == (connections[..at].has(each) and is_allowed(state, each))
     }
@@ -413,7 +407,7 @@ fn split_by_allowed(
 
     if connection.target_labels.value != target {
       target = connection.target_labels.value
-      by_policy = cache.permits_to(state, target)
+      by_policy = cache.permits_to(state, edit catalog, target)
     }
 
     if by_policy.any(permits => permits.any(permit => is_for(permit, connection))) {
@@ -432,11 +426,11 @@ fn is_for(permit: Permit, connection: Connection) -> Bool {
     and picks(permit.from, connection.source_labels)
 }
 
-// Many targets run one application, whose permits are looked up just once.
-type PermitCache { finder: Finder, known: Map<Text, Frozen<List<Permit>>> = Map() }
+// Each application's permits, which are looked up just once however many targets run it.
+type PermitCache { known: Map<Text, Frozen<List<Permit>>> = Map() }
 
 spec fn PermitCache.is_for(self, state: State) -> Bool {
-  @finder.is_for(state) and every name, permits in @known { are_permits_of(state, name, permits) }
+  every name, permits in @known { are_permits_of(state, name, permits) }
 }
 
 spec fn are_permits_of(state: State, name: Text, permits: [Permit]) -> Bool {
@@ -459,12 +453,17 @@ spec fn are_permits_to(state: State, target: Labels, by_policy: [Frozen<List<Per
 }
 
 // The permits of each application that a host with these labels runs, if it has any.
-fn PermitCache.permits_to(edit self, state: State, target: Labels) -> List<Frozen<List<Permit>>> {
-  proved require @is_for(state)
-  claim @is_for(state) and are_permits_to(state, target, result)
+fn PermitCache.permits_to(
+  edit self,
+  state: State,
+  edit catalog: Catalog,
+  target: Labels,
+) -> List<Frozen<List<Permit>>> {
+  proved require catalog.is_for(state) and @is_for(state)
+  claim catalog.is_for(state) and @is_for(state) and are_permits_to(state, target, result)
 
   var found = List<Frozen<List<Permit>>>()
-  names = @finder.applications_of(state, target)
+  names = catalog.applications_of(state, target)
   for at, name in names {
     invariant every source: Labels, protocol: Protocol, port: Port {
       found.any(permits => permits.any(permit => permit.allows(source, protocol, port)))
@@ -483,7 +482,7 @@ fn PermitCache.permits_of(edit self, state: State, name: Text) -> Frozen<List<Pe
   claim @is_for(state) and are_permits_of(state, name, result)
 
   if @known.get(name) is some(permits) { return permits }
-  application = state.applications.get(name) else panic("the finder has just found it")
+  application = state.applications.get(name) else panic("the catalog has just found it")
   permits = Frozen.of(policies.permits_of(state, application))
   @known[name] = permits
   permits

@@ -5,7 +5,7 @@ import json { Json }
 import server/http { Request }
 import server/verbs { Verbs }
 import ./access { Person }
-import ./catalog { Finder }
+import ./catalog { Catalog }
 import ./firewall { Protocol }
 import ./flows { Flow }
 import ./impact { Impact }
@@ -47,28 +47,37 @@ fn test_policy(person: Person, request: Request, name: Name, new: NewPolicy) -> 
   database.read(request, state => {
     Findings { by_labels, by_applications, from_networks } =
       try_policy(state, person.caller.id, person.caller.role, name, new, now)
+    var catalog = Catalog(state)
     TestResult {
       revision: error.found(state.applications.get(name)).revision,
       checked: by_labels.checked + by_applications.checked + from_networks.checked,
-      cut_off: view_connections(state, by_labels.cut_off, by_applications.cut_off)
+      cut_off: view_connections(state, edit catalog, by_labels.cut_off, by_applications.cut_off)
         + view_trials(from_networks.cut_off),
-      never_allowed: view_connections(state, by_labels.never_allowed, by_applications.never_allowed)
-        + view_trials(from_networks.never_allowed),
+      never_allowed: view_connections(
+        state,
+        edit catalog,
+        by_labels.never_allowed,
+        by_applications.never_allowed,
+      ) + view_trials(from_networks.never_allowed),
     }
   })
 }
 
 fn view_connections(
   state: State,
+  edit catalog: Catalog,
   connections: [Connection],
   moved: [Flow],
 ) -> List<ConnectionView> {
+  proved require catalog.is_for(state)
+  claim catalog.is_for(state)
+
   // One connection can be found under its old labels, its new ones and its applications.
-  var distinct = Set<ConnectionView>(), finder = Finder(state)
+  var distinct = Set<ConnectionView>()
   for connection in connections {
     Connection { source_labels, protocol, port, source_host, target_host, last_seen, .. } =
       connection
-    from = finder.applications_of(state, source_labels).value
+    from = catalog.applications_of(state, source_labels).value
     distinct.add(ConnectionView { from, protocol, port, source_host, target_host, last_seen })
   }
 
@@ -137,10 +146,11 @@ fn try_policy(
 
   // allow(lost-edit): a test mustn't save the policy.
   _ = measure_and_save(edit proposed, user_id, role, name, new)
+  var catalog = Catalog(state)
   Findings {
-    by_labels: impact.of(state, proposed, name, now),
-    by_applications: flows.moved(state, proposed, name, now),
-    from_networks: trials.of(state, proposed, name, now),
+    by_labels: impact.of(state, proposed, edit catalog, name, now),
+    by_applications: flows.moved(state, proposed, edit catalog, name, now),
+    from_networks: trials.of(state, proposed, edit catalog, name, now),
   }
 }
 

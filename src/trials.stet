@@ -1,6 +1,6 @@
 // What a new policy would do to recent connections from networks.
 import addr { Addr }
-import ./catalog { Finder }
+import ./catalog { Catalog }
 import ./firewall { Protocol }
 import ./impact { Impact }
 import ./networks
@@ -28,12 +28,21 @@ pub data Trial {
 data Tested { name: Text, selector: Selector }
 
 // Compares two states that differ in the policy of the application `name`.
-pub fn of(current: State, proposed: State, name: Text, now: Moment) -> Impact<Trial> {
+pub fn of(
+  current: State,
+  proposed: State,
+  edit catalog: Catalog,
+  name: Text,
+  now: Moment,
+) -> Impact<Trial> {
+  proved require catalog.is_for(current)
+  claim catalog.is_for(current)
+
   selector = current.applications.get(name)?.labels else panic("the caller has found it")
   tested = Tested { name, selector }
-  var tried = Impact<Trial> {}, finder = Finder(current)
+  var tried = Impact<Trial> {}
   for row in current.visits.kinds.all() {
-    for trial in trials_of(current, edit finder, row.key(), row.value(), tested, now) {
+    for trial in trials_of(current, edit catalog, row.key(), row.value(), tested, now) {
       tried.checked += 1
       if is_let_in(proposed, trial) { continue }
       if is_let_in(current, trial) {
@@ -61,22 +70,22 @@ fn is_let_in(state: State, trial: Trial) -> Bool {
 // The ways to try one kind's recent connections to the application.
 fn trials_of(
   state: State,
-  edit finder: Finder,
+  edit catalog: Catalog,
   key: KindKey,
   traffic: Traffic,
   tested: Tested,
   now: Moment,
 ) -> List<Trial> {
-  proved require finder.is_for(state)
-  claim finder.is_for(state)
+  proved require catalog.is_for(state)
+  claim catalog.is_for(state)
 
   kind = traffic.kind
-  earlier = targets_of(state, edit finder, kind, state.visits.replaced(key), tested, now)
+  earlier = targets_of(state, edit catalog, kind, state.visits.replaced(key), tested, now)
   var found = List<Trial>()
   for source in traffic.addresses.map<Addr?>(address => address) + [none] {
     visitor = state.visits.visitors.get(visitor_key(key, source)) else continue
     reached = Reached { hosts: [visitor.latest], workloads: [visitor.latest] }
-    latest = targets_of(state, edit finder, kind, reached, tested, now)
+    latest = targets_of(state, edit catalog, kind, reached, tested, now)
     targets = distinct(latest + reached_by(visitor, earlier, now))
     found.append(trials_from(state, kind, source, targets))
   }
@@ -133,21 +142,21 @@ spec fn is_as_both(state: State, kind: Kind, source: Addr?, tried: [Text]) -> Bo
 // labels then, with any that it has had since, and with its workload then.
 fn targets_of(
   state: State,
-  edit finder: Finder,
+  edit catalog: Catalog,
   kind: Kind,
   reached: Reached,
   tested: Tested,
   now: Moment,
 ) -> List<Target> {
-  proved require finder.is_for(state)
-  claim finder.is_for(state)
+  proved require catalog.is_for(state)
+  claim catalog.is_for(state)
 
   var found = List<Target>()
   for visit in reached.hosts {
     had = [kind.target_labels] + parties.labels_since(state, visit.target, visit.last_seen)
     for labels in had {
       if not policies.picks(tested.selector, labels) { continue }
-      found.push(running(visit, finder.applications_of(state, labels)))
+      found.push(running(visit, catalog.applications_of(state, labels)))
     }
   }
 

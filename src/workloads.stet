@@ -1,6 +1,6 @@
 // The applications that each connection's hosts ran when it was reported. Their labels don't say,
 // since an application may be given others afterwards.
-import ./catalog { Catalog, Finder }
+import ./catalog { Catalog }
 import ./names { Label, Labels }
 import ./policies
 import ./state { Connection, ConnectionKey, Ran, Report, ReportKey, State, Workload }
@@ -34,16 +34,16 @@ pub fn save_all(
   })
 
   distinct = Set.of(hosts).keys()
-  among: Set<Label>? = Set.of(distinct.flat_map(labels => labels.value))
-  catalog = Catalog(state, among)
+  var catalog = Catalog.for_hosts(state, distinct)
   var numbers = Map<Frozen<Labels>, Int>(), saved = Map<List<Label>, Int>()
   for at, labels in distinct {
     invariant every used, number in saved { describes(state, number, used) }
     invariant every done in distinct[..at] { numbers.has(done) }
+    invariant every each in distinct { catalog.is_for_host(old state, each) }
 
-    proof catalog.is_exact(old state, among, labels)
+    proof catalog.is_exact(old state, labels)
     used = catalog.used(labels)
-    number = saved.get(used) else save(edit state, Frozen.of(catalog.applications_of(used)), now)
+    number = saved.get(used) else save(edit state, catalog.applications_of(state, labels), now)
     prove describes(state, number, used)
     saved[used] = number
     numbers[labels] = number
@@ -100,31 +100,8 @@ pub fn with_application(state: State, name: Text) -> Set<Int> {
   found
 }
 
-// Works out `describes` once for all of the connections that share a workload and labels.
-pub type Matcher { finder: Finder, known: Map<(Int, Frozen<Labels>), Bool> = Map() }
-
-pub fn Matcher.new(state: State) -> Matcher { Matcher { finder: Finder(state) } }
-
-pub spec fn Matcher.is_for(self, state: State) -> Bool {
-  @finder.is_for(state)
-    and every asked, answer in @known { answer == describes(state, asked.0, asked.1) }
-}
-
-pub fn Matcher.matches(edit self, state: State, number: Int, labels: Frozen<Labels>) -> Bool {
-  proved require @is_for(state)
-  claim @is_for(state) and result == describes(state, number, labels)
-
-  if @known.get((number, labels)) is some(answer) { return answer }
-  used = Frozen.of(@finder.used(state, labels))
-  answer =
-    @known.get((number, used)) else has_just(state, number, @finder.applications_of(state, used))
-  @known[(number, used)] = answer
-  @known[(number, labels)] = answer
-  answer
-}
-
 // `wanted` may be far longer than the workload, so it stops at the first that's missing.
-fn has_just(state: State, number: Int, wanted: [Text]) -> Bool {
+pub fn has_just(state: State, number: Int, wanted: [Text]) -> Bool {
   own = Set.of(state.workloads.get(number)?.applications else return false)
   wanted.all(name => own.has(name)) and Set.of(wanted).has_all(own)
 }
