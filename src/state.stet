@@ -1,4 +1,6 @@
-// The stored data, and the rules that every change to it has to follow.
+// The stored data. state_rules.stet has the rules that every change to it has to follow.
+part state_rules
+
 import addr { Addr }
 import error
 import json { Json }
@@ -255,151 +257,10 @@ pub State is saved_state.Stored {
 
   // The routes refuse all of these themselves. This is for the day that one has a bug.
   fn rules(before: State, after: State, edit tx: Tx) {
-    State { hosts, installed, sent, owners, applications, connections, .. } = after
-    is_admin = tx.role == access.admin_role
-
-    only_own_report = hosts.all_changes(before.hosts, (name, was, now) => {
-      access.is_host(tx.user_id, tx.role, name)
-        and was is some(a)
-        and now is some(b)
-        and a.labels == b.labels
-        and a.token_hash == b.token_hash
-    })
-
-    tx.guard_rule("a host changes only what it reports about itself", is_admin or only_own_report)
-
-    only_own_rules =
-      only_own_changed(before.installed, installed, tx) and only_own_changed(before.sent, sent, tx)
-    tx.guard_rule("only a host confirms its rules", only_own_rules)
-
-    hosts_in_order = hosts.all_changes(before.hosts, (name, was, now) => {
-      was == now or is_in_order(before, after, name)
-    })
-
-    rules_in_order = installed.all_changes(before.installed, (name, _, now) => {
-      now is none or is_in_order(before, after, name)
-    })
-
-    in_order = hosts_in_order and rules_in_order
-    tx.guard_rule("a numbered report gives way only to a later one", is_admin or in_order)
-
-    leaves_nothing = hosts.all_changes(before.hosts, (name, _, now) => {
-      now is not none or not (installed.has(name) or sent.has(name))
-    })
-
-    kept_leaves_nothing =
-      tx.keeps_rule("a retired host's rules don't pass to the next with its name", leaves_nothing)
-    proved require kept_leaves_nothing
-
-    own_serials = after.last_serial >= before.last_serial
-      and hosts.all_changes(before.hosts, (_, was, now) => match (was, now) {
-        (some(a), some(b)) => a.serial == b.serial
-        (none, some(new)) => before.last_serial < new.serial <= after.last_serial
-        (_, none) => true
-      })
-
-    kept_own_serials =
-      tx.keeps_rule("a host keeps its serial, which no earlier host had", own_serials)
-    proved require kept_own_serials
-
-    honest_connections = connections.all_changes(before.connections, (_, was, now) => match now {
-      some(connection) => access.is_host(tx.user_id, tx.role, connection.target_host)
-      none => was is some(connection) and connection.expires_at() <= tx.now
-    })
-
-    tx.guard_rule(
-      "a connection is reported by its target, and kept until it expires",
-      honest_connections,
-    )
-
-    honest_parties = after.earlier_parties.all_changes(before.earlier_parties, (key, was, now) => {
-      if now is none {
-        return was is some(last_seen) and expiry(last_seen) <= tx.now
-      }
-
-      connections.get((key.0, key.1, key.2, key.3)) is some(connection)
-        and access.is_host(tx.user_id, tx.role, connection.target_host)
-    })
-
-    tx.guard_rule("a connection's earlier hosts are kept in the same way", honest_parties)
-
-    keeps_labels = hosts.all_changes(before.hosts, (name, was, now) => {
-      host = was else return true
-      now?.labels == host.labels
-        or after.former_labels.get((name, host.serial, names.digest(host.labels)))
-          == FormerLabels { labels: host.labels, until: tx.now }
-    })
-      and after.former_labels.all_changes(before.former_labels, (_, was, now) => {
-        if now is none { was is some(former) and expiry(former.until) <= tx.now } else { is_admin }
-      })
-
-    tx.guard_rule("the labels that a host gives up are kept until they expire", keeps_labels)
-
-    tx.guard_rule(
-      "an address counts as a retired host's until that expires or another host gets it",
-      keeps_last_holders(before, after, tx.now),
-    )
-
-    tx.guard_rule(
-      "the applications that made a connection are kept until they expire",
-      keeps_workloads(before, after, tx),
-    )
-
-    tx.guard_rule(
-      "a connection from a network is reported by a host, and kept until it expires",
-      after.visits.keeps_recent(before.visits, tx.role == access.host_role, tx.now),
-    )
-
-    same_owners = owners.all_changes(before.owners, (_, was, now) => was == now)
-    tx.guard_rule("only an administrator manages owners", is_admin or same_owners)
-
-    same_networks = after.networks.all_changes(before.networks, (_, was, now) => was == now)
-    tx.guard_rule("only an administrator manages networks", is_admin or same_networks)
-    tx.guard_rule("no address is both a host's and a network's", shares_no_address(before, after))
-    tx.guard_rule(
-      "a retired host's address doesn't pass to a network that gave way",
-      keeps_retired_out(before, after, is_admin),
-    )
-
-    only_own_policy = applications.all_changes(before.applications, (_, was, now) => {
-      was is some(a)
-        and now is some(b)
-        and a.labels == b.labels
-        and a.owners == b.owners
-        and access.may_set_policy(tx.user_id, tx.role, a)
-    })
-
-    tx.guard_rule("an owner changes only their own policies", is_admin or only_own_policy)
-
-    // Otherwise, whatever took a removed name next would inherit its rights.
-    sources_exist = applications.all_changes(before.applications, (name, _, now) => {
-      application = now else return applications.count_by(it => it.source, name) == 0
-      application.allow.all(grant => grant.from is not some(from) or applications.has(from))
-    })
-
-    tx.guard_rule("a policy names only applications that exist", sources_exist)
-
-    networks_exist = applications.all_new_values(
-      before.applications,
-      row => row.allow,
-      allow => allow.all(grant => grant.network is not some(name) or after.networks.has(name)),
-    )
-      and after.networks.all_changes(before.networks, (name, _, now) => {
-        now is not none or applications.count_by(it => it.network, name) == 0
-      })
-
-    tx.guard_rule("a policy names only networks that exist", networks_exist)
-
-    owners_exist = applications.all_new_values(
-      before.applications,
-      row => row.owners,
-      listed => listed.all(name => owners.has(name)),
-    )
-      and owners.all_changes(before.owners, (name, _, now) => {
-        now is not none or applications.count_by(it => it.owner, name) == 0
-      })
-
-    tx.guard_rule("an application's owners exist", owners_exist)
+    check_host_rules(before, after, edit tx)
+    check_history_rules(before, after, edit tx)
+    check_network_rules(before, after, edit tx)
+    check_application_rules(before, after, edit tx)
   }
 }
 
@@ -435,91 +296,4 @@ spec fn is_one_change(before: State, after: State) -> Bool {
 
 spec fn would_admit(state: State, name: Str, packet: Packet) -> Bool {
   state.hosts.row(name) is some(host) and policies.should_admit(state, host.labels, packet)
-}
-
-fn is_in_order(before: State, after: State, name: Str) -> Bool {
-  last = before.hosts.get(name)?.sequence else return true
-  after.hosts.get(name)?.sequence is some(next) and next > last
-}
-
-fn shares_no_address(before: State, after: State) -> Bool {
-  after.hosts.all_new_values(
-    before.hosts,
-    host => host.addresses,
-    held => held.all(address => networks.all_give_way(after, address)),
-  )
-    and after.networks.all_changes(before.networks, (_, _, now) => {
-      now is not some(network) or network.gives_way or networks.host_in(after, network) is none
-    })
-}
-
-fn keeps_retired_out(before: State, after: State, is_admin: Bool) -> Bool {
-  leaves_out = after.hosts.all_changes(before.hosts, (_, was, now) => match (was, now) {
-    (some(host), none) => host.addresses.all(address => networks.holding(after, address).is_empty())
-    else => true
-  })
-
-  var forgotten = List<Addr>()
-  honest = after.retired.all_changes(before.retired, (_, was, now) => {
-    if was is some(address) and now is none {
-      if after.holder_of(address) is not none { return true }
-      forgotten.push(address)
-    }
-
-    is_admin
-  })
-
-  leaves_out and honest and networks.outside_giving_way(after, forgotten) == forgotten
-}
-
-fn keeps_last_holders(before: State, after: State, now: Moment) -> Bool {
-  honest = after.last_holders.all_changes(before.last_holders, (address, was, new) => match new {
-    some(holder) => before.hosts.find(it => it.address, address) is some((name, host))
-      and not after.hosts.has(name)
-      and holder == LastHolder { host: parties.former_key(name, host), retired_at: now }
-    none => after.hosts.count_by(it => it.address, address) > 0
-      or (was is some(holder) and expiry(holder.retired_at) <= now)
-  })
-
-  honest
-    and after.hosts.all_new_values(
-      before.hosts,
-      host => host.addresses,
-      held => held.all(address => last_holders.of(after.last_holders, address) is none),
-    )
-}
-
-fn keeps_workloads(before: State, after: State, tx: Tx) -> Bool {
-  keeps_lists = after.workloads.all_changes(before.workloads, (_, was, now) => match (was, now) {
-    (some(a), some(b)) => a.applications == b.applications and a.last_seen <= b.last_seen
-    (some(a), none) => expiry(a.last_seen) <= tx.now
-    (none, _) => true
-  })
-
-  honest_connections = after.connections.all_changes(before.connections, (key, was, now) => {
-    connection = now else return true
-    ran = connection.ran else return false
-    [ran.source, ran.target].all(number => {
-      after.workloads.get(number) is some(workload) and connection.last_seen <= workload.last_seen
-    })
-      and (was?.ran is not some(then)
-        or then == ran
-        or after.earlier_reports.get(workloads.key_of(key, then)) == was?.report())
-  })
-
-  honest_reports = after.earlier_reports.all_changes(before.earlier_reports, (key, was, now) => {
-    if now is none {
-      return was is some(report) and expiry(report.last_seen) <= tx.now
-    }
-
-    now == before.connections.get((key.0, key.1, key.2, key.3))?.report()
-  })
-
-  keeps_lists and honest_connections and honest_reports
-}
-
-fn only_own_changed(before: RuleSets, after: RuleSets, tx: Tx) -> Bool {
-  after.all_changes(before, (name, _, now) => {
-    access.is_host(tx.user_id, tx.role, name) or (now is none and tx.role == access.admin_role)
-  })
 }
