@@ -6,12 +6,12 @@ import server/http { Request }
 import server/verbs { Verbs }
 import ./access { Agent }
 import ./firewall { Rule }
-import ./last_holders
+import ./kept_out
 import ./networks
 import ./plans { Plan }
 import ./policies
 import ./ranges
-import ./retired
+import ./retired_senders
 import ./state { database, Host, RuleSets, Sequence, State, is_out_of_room }
 
 // There's room for `max_installed` rules of the longest kind.
@@ -34,8 +34,8 @@ const max_installed = 2 * policies.max_rules
 
 type InstalledRules = List<Rule> where it.size <= max_installed, "must have at most 400000 rules"
 
-data Report { addresses: ReportedAddresses, installed: InstalledRules, sequence: Sequence? }
-Report is Json { null_is_none = false }
+data HostReport { addresses: ReportedAddresses, installed: InstalledRules, sequence: Sequence? }
+HostReport is Json { null_is_none = false }
 
 // `partial` is sent only if the host needs too many rules, so that these just take access away.
 data Instructions is Json {
@@ -49,7 +49,7 @@ data Instructions is Json {
 // `database.write` and its idempotency keys. It's how access is taken away, so its changes may use
 // the store's reserve, which takes only small ones. If its rules don't fit, it's answered all the
 // same, and the host counts as having confirmed nothing.
-fn check_in(agent: Agent, request: Request, report: Report) -> Instructions {
+fn check_in(agent: Agent, request: Request, report: HostReport) -> Instructions {
   // A host that stops between its additions and its removals can still report what it has.
   claim if succeeds and report.installed.size <= policies.max_rules {
     report.installed.size + result.add.size <= max_installed
@@ -99,7 +99,7 @@ fn settle_plan(agent: Agent, request: Request, host: Host, installed: [Rule]) ->
 
 // Saves as much of the report as there's room for. Whatever doesn't fit, the host's earlier rules
 // stop counting if it no longer has them.
-fn save_report(agent: Agent, report: Report) -> Host {
+fn save_report(agent: Agent, report: HostReport) -> Host {
   save_addresses(agent, report, with_rules: true) catch e {
     if not is_out_of_room(e) { fail e }
     save_addresses(agent, report, with_rules: false) catch again {
@@ -115,7 +115,7 @@ fn save_report(agent: Agent, report: Report) -> Host {
   }
 }
 
-fn save_addresses(agent: Agent, report: Report, with_rules: Bool) -> Host {
+fn save_addresses(agent: Agent, report: HostReport, with_rules: Bool) -> Host {
   database.change(agent.caller, (state, tx) => {
     tx.allow_when_full()
     record_report(edit state, agent.name, report, with_rules, tx.now)
@@ -148,7 +148,7 @@ fn still_holds(request: Request, name: Str, draft: Plan) -> Bool {
 fn record_report(
   edit state: State,
   name: Str,
-  report: Report,
+  report: HostReport,
   with_rules: Bool,
   now: Moment,
 ) -> Host {
@@ -158,24 +158,25 @@ fn record_report(
     ..old state,
     hosts: state.hosts,
     installed: state.installed,
-    retired: state.retired,
-    last_holders: state.last_holders,
+    kept_out: state.kept_out,
+    retired_senders: state.retired_senders,
   })
 
   // It frees no retired host's address, unless this host gets it.
   claim every address: Addr {
-    retired.has(state.retired, address)
-      == (retired.has(old state.retired, address) and (fails or not result.addresses.has(address)))
+    kept_out.has(state.kept_out, address)
+      == (kept_out.has(old state.kept_out, address)
+        and (fails or not result.addresses.has(address)))
   }
 
   // An address stops counting as a retired host's just when this host gets it.
   claim if succeeds {
     every address: Addr {
-      last_holders.of(state.last_holders, address)
+      retired_senders.of(state.retired_senders, address)
         == if result.addresses.has(address) {
           none
         } else {
-          last_holders.of(old state.last_holders, address)
+          retired_senders.of(old state.retired_senders, address)
         }
     }
   }
@@ -231,8 +232,8 @@ fn record_report(
   host.checked_in_at = now
   host.check_ins += 1
   state.hosts.put(name, host)
-  retired.remove(edit state.retired, host.addresses)
-  last_holders.remove(edit state.last_holders, host.addresses)
+  kept_out.remove(edit state.kept_out, host.addresses)
+  retired_senders.remove(edit state.retired_senders, host.addresses)
   if with_rules {
     save_rules(edit state.installed, name, report.installed)
   } else {
@@ -249,7 +250,7 @@ spec fn is_free_for(state: State, name: Str, address: Addr) -> Bool {
 }
 
 // Whether there's such a host, and it has no last number or the report has a higher one.
-spec fn is_next(state: State, name: Str, report: Report) -> Bool {
+spec fn is_next(state: State, name: Str, report: HostReport) -> Bool {
   state.hosts.row(name) is some(host) and match (host.sequence, report.sequence) {
     (none, _) => true
     (some(last), some(number)) => last < number
@@ -257,7 +258,7 @@ spec fn is_next(state: State, name: Str, report: Report) -> Bool {
   }
 }
 
-fn check_order(host: Host, report: Report) {
+fn check_order(host: Host, report: HostReport) {
   last = host.sequence else return
   number = report.sequence
     else fail error.conflict("This host numbers its check-ins.", code: "sequence_needed")

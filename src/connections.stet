@@ -8,7 +8,7 @@ import server/saved_state { Tx }
 import server/verbs { Verbs }
 import ./access { Agent }
 import ./firewall { Protocol }
-import ./last_holders
+import ./retired_senders
 import ./names { Labels, digest }
 import ./networks
 import ./parties { Party, Side, seen_at }
@@ -37,7 +37,7 @@ pub fn add_routes(edit router: http.Router<Text>) {
   })
 
   router.background(() => {
-    jobs.when_due(database, state => state.last_holders.times(it => it.expiry), forget_holder)
+    jobs.when_due(database, state => state.retired_senders.times(it => it.expiry), forget_sender)
   })
 
   router.background(() => {
@@ -69,14 +69,14 @@ pub data Accepted { source: Addr, protocol: Protocol, port: Port }
 pub Accepted is Json
 
 type Batch = List<Accepted> where it.size <= 5000, "must have at most 5000 connections"
-data Report is Json { connections: Batch }
+data NewConnections is Json { connections: Batch }
 
 pub data Receipt { recorded: Int, unknown_sources: List<Addr> }
 pub Receipt is Json
 
-fn report_connections(agent: Agent, request: Request, report: Report) -> Response {
+fn report_connections(agent: Agent, request: Request, new: NewConnections) -> Response {
   database.write(request, agent.caller, (state, tx) => {
-    http.json_of(200, record(edit state, agent.name, report.connections, tx.now))
+    http.json_of(200, record(edit state, agent.name, new.connections, tx.now))
   })
 }
 
@@ -144,10 +144,10 @@ pub fn record(
       target_labels: target.labels,
       protocol: each.protocol,
       port: each.port,
-      source_host: source.name,
+      source_host: source.party.name,
       target_host: name,
       last_seen: now,
-      source_serial: source.serial,
+      source_serial: source.party.serial,
       target_serial: target.serial,
       ran,
     })
@@ -204,32 +204,31 @@ fn record_visit(
   true
 }
 
-data Sender { name: Text, serial: Int, labels: Frozen<Labels> }
+data Sender { party: Party, labels: Frozen<Labels> }
 
 // The host that has this address, or else the retired one that a connection from it counts as from.
 fn sender_at(state: State, address: Addr, now: Moment) -> Sender? {
   claim if state.holder_of(address) is some((name, host)) {
-    result == Sender { name, serial: host.serial, labels: host.labels }
-  } else if last_holders.of(state.last_holders, address) is some(last)
+    result == Sender { party: Party { name, serial: host.serial }, labels: host.labels }
+  } else if retired_senders.of(state.retired_senders, address) is some(last)
       and now < last.retired_at + 168h
-      and state.former_labels.row(last.host) is some(former)
+      and state.former_labels.row(last.former_key) is some(former)
       and every network: Text { not networks.holds(state, network, address) } {
-    result == Sender { name: last.host.0, serial: last.host.1, labels: former.labels }
+    result == Sender { party: last.party(), labels: former.labels }
   } else {
     result is none
   }
 
   if state.holder_of(address) is some((name, host)) {
-    return Sender { name, serial: host.serial, labels: host.labels }
+    return Sender { party: Party { name, serial: host.serial }, labels: host.labels }
   }
 
-  last = try last_holders.of(state.last_holders, address)
+  last = try retired_senders.of(state.retired_senders, address)
   if expiry(last.retired_at) <= now or not networks.holding(state, address).is_empty() {
     return none
   }
 
-  (name, serial, _) = last.host
-  Sender { name, serial, labels: try state.former_labels.get(last.host)?.labels }
+  Sender { party: last.party(), labels: try state.former_labels.get(last.former_key)?.labels }
 }
 
 spec fn is_recorded(
@@ -244,7 +243,7 @@ spec fn is_recorded(
   any key: ConnectionKey {
     key.2 == accepted.protocol.name
       and key.3 == accepted.port
-      and seen_at(state, key, :source, Party { name: source.name, serial: source.serial }) == now
+      and seen_at(state, key, :source, source.party) == now
       and seen_at(state, key, :target, Party { name, serial: target.serial }) == now
       and any ran: Ran {
         last_report(state, key, ran)?.last_seen == now
@@ -264,8 +263,8 @@ fn forget_labels(edit state: State, edit _tx: Tx, key: FormerKey) {
   state.former_labels.remove(key)
 }
 
-fn forget_holder(edit state: State, edit _tx: Tx, key: AddressKey) {
-  state.last_holders.remove(key)
+fn forget_sender(edit state: State, edit _tx: Tx, key: AddressKey) {
+  state.retired_senders.remove(key)
 }
 
 fn forget_workload(edit state: State, edit _tx: Tx, number: Int) { state.workloads.remove(number) }

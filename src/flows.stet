@@ -5,11 +5,11 @@ import ./firewall { Protocol }
 import ./impact { Impact }
 import ./names { Labels }
 import ./ranges { Port }
-import ./state { Connection, ConnectionKey, Grant, Ran, Report, State, expiry }
+import ./state { Connection, ConnectionKey, Grant, Ran, ConnectionReport, State, expiry }
 import ./workloads { describes, includes, last_report }
 
 // A connection from one workload to another.
-pub data Flow { ran: Ran, protocol: Protocol, port: Port, report: Report }
+pub data Flow { ran: Ran, protocol: Protocol, port: Port, report: ConnectionReport }
 
 // Whether the policy of an application that the target ran lets in one that the source ran.
 pub spec fn is_allowed(state: State, flow: Flow) -> Bool {

@@ -9,15 +9,15 @@ import server/auth
 import server/http { Request, Response }
 import server/verbs { Verbs }
 import ./access { Admin, Person }
-import ./paging { Page, Wanted }
 import ./firewall { Changes, Packet, Rule }
-import ./last_holders { LastHolder }
+import ./kept_out
 import ./names { Labels, Name }
 import ./networks
-import ./parties
+import ./paging { Page, Wanted }
+import ./parties { Party }
 import ./policies
 import ./readiness { Readiness }
-import ./retired
+import ./retired_senders { RetiredSender }
 import ./state { database, Host, State, is_out_of_room }
 
 pub fn add_routes(edit router: http.Router<Text>) {
@@ -185,22 +185,23 @@ fn remove_host(edit state: State, name: Str, remembers: Bool, now: Moment) {
   // Each of its addresses is remembered with its name, its serial and its last labels.
   claim if remembers and (old state).hosts.row(name) is some(host) {
     every address in host.addresses {
-      last_holders.of(state.last_holders, address) is some(holder)
-        and (holder.host.0, holder.host.1, holder.retired_at) == (name, host.serial, now)
-        and state.former_labels.row(holder.host)?.labels == host.labels
+      retired_senders.of(state.retired_senders, address) is some(sender)
+        and sender.party() == Party { name, serial: host.serial }
+        and sender.retired_at == now
+        and state.former_labels.row(sender.former_key)?.labels == host.labels
     }
   }
 
   host = error.found(state.hosts.get(name))
   parties.keep_labels(edit state, name, host, now)
   if remembers {
-    holder = LastHolder { host: parties.former_key(name, host), retired_at: now }
-    last_holders.add(edit state.last_holders, host.addresses, holder)
+    sender = RetiredSender { former_key: parties.former_key(name, host), retired_at: now }
+    retired_senders.add(edit state.retired_senders, host.addresses, sender)
   }
 
   // Otherwise retiring a host would give it the access of the networks that gave way to it.
-  kept_out = host.addresses.filter(address => networks.any_gives_way(state, address))
-  retired.add(edit state.retired, kept_out)
+  given_way = host.addresses.filter(address => networks.any_gives_way(state, address))
+  kept_out.add(edit state.kept_out, given_way)
   state.hosts.remove(name)
   state.installed.remove(name)
   state.sent.remove(name)

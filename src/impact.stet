@@ -2,10 +2,10 @@
 import ./catalog { Catalog }
 import ./firewall { Protocol }
 import ./flows { Flow }
-import ./ranges { Port }
 import ./names { Label, Labels }
 import ./parties { Party, Side, Sighting }
 import ./policies { Permit, allows, picks }
+import ./ranges { Port }
 import ./state { Connection, ConnectionKey, Selector, State, expiry }
 
 // `cut_off` are allowed now and wouldn't be. `never_allowed` aren't allowed either way, but were

@@ -7,10 +7,10 @@ import server/verbs { Verbs }
 import ./access { Admin, Person }
 import ./address_sets { AddressSet, in_ranges }
 import ./blocks { Block }
+import ./kept_out
 import ./names { Name }
 import ./paging { Page, Wanted }
 import ./ranges { Addresses }
-import ./retired
 import ./state { database, Network, State }
 
 pub fn add_routes(edit router: http.Router<Text>) {
@@ -72,7 +72,7 @@ fn put(admin: Admin, request: Request, name: Name, new: Definition) -> Response 
 
     is_new = not state.networks.has(name)
     state.networks.put(name, network)
-    forget_retired(edit state)
+    forget_kept_out(edit state)
     http.json_of(if is_new { 201 } else { 200 }, view(name, network))
   })
 }
@@ -94,19 +94,19 @@ fn remove(admin: Admin, request: Request, name: Name) -> Response {
     }
 
     state.networks.remove(name)
-    forget_retired(edit state)
+    forget_kept_out(edit state)
     http.empty(204)
   })
 }
 
-// Forgets the retired hosts' addresses that no network gives way for any longer.
-fn forget_retired(edit state: State) {
+// Forgets the kept-out addresses that no network gives way for any longer.
+fn forget_kept_out(edit state: State) {
   claim every name: Text, address: Addr {
     holds(state, name, address) == holds(old state, name, address)
   }
 
-  unused = outside_giving_way(state, retired.addresses(state.retired))
-  retired.remove(edit state.retired, unused)
+  unused = outside_giving_way(state, kept_out.addresses(state.kept_out))
+  kept_out.remove(edit state.kept_out, unused)
 }
 
 // ## Who has an address
@@ -121,7 +121,7 @@ pub spec fn gives_way(state: State, name: Str) -> Bool {
 
 // Whether the networks that give way have to leave this address out.
 pub spec fn is_taken(state: State, address: Addr) -> Bool {
-  is_held(state, address) or retired.has(state.retired, address)
+  is_held(state, address) or kept_out.has(state.kept_out, address)
 }
 
 spec fn is_held(state: State, address: Addr) -> Bool {
@@ -139,7 +139,7 @@ pub fn holding(state: State, address: Addr) -> List<Text> {
   claim every name: Text { result.has(name) == holds(state, name, address) }
 
   found = including(state, address)
-  if state.holder_of(address) is none and not retired.has(state.retired, address) { return found }
+  if state.holder_of(address) is none and not kept_out.has(state.kept_out, address) { return found }
   found.filter(name => not is_giving_way(state, name))
 }
 
@@ -202,7 +202,7 @@ pub fn taken(state: State) -> AddressSet {
     in_ranges(result.ranges, address) == is_taken(state, address)
   }
 
-  AddressSet.of_each(held_addresses(state) + retired.addresses(state.retired))
+  AddressSet.of_each(held_addresses(state) + kept_out.addresses(state.kept_out))
 }
 
 fn held_addresses(state: State) -> List<Addr> {

@@ -11,7 +11,7 @@ import ./flows { Flow }
 import ./impact { Impact }
 import ./names { Name }
 import ./policy_saving { NewPolicy, measure_and_save }
-import ./state { database, Connection, Grants, Report, State }
+import ./state { database, Connection, Grants, ConnectionReport, State }
 import ./trials { Trial }
 import ./workloads
 
@@ -86,7 +86,7 @@ fn view_connections(
 }
 
 fn view_flow(state: State, flow: Flow) -> ConnectionView {
-  Report { source_host, target_host, last_seen } = flow.report
+  ConnectionReport { source_host, target_host, last_seen } = flow.report
   from = workloads.applications_in(state, flow.ran.source).value
   ConnectionView {
     from,

@@ -10,13 +10,13 @@ import ./access
 import ./address_sets { AddressSet }
 import ./blocks { Block }
 import ./firewall { Packet, Protocol, Rule }
-import ./last_holders { LastHolder, LastHolders }
+import ./kept_out { KeptOut }
 import ./names { Labels, Name }
 import ./networks
 import ./parties
 import ./policies
 import ./ranges { AddressKey, Port, Ports, sort_key }
-import ./retired { Retired }
+import ./retired_senders { RetiredSender, RetiredSenders }
 import ./visits { Visits }
 import ./workloads
 
@@ -135,10 +135,10 @@ pub data Connection {
 // The numbers of the workloads at a connection's two ends.
 pub data Ran { source: Int, target: Int }
 
-pub data Report { source_host: Text, target_host: Text, last_seen: Moment }
+pub data ConnectionReport { source_host: Text, target_host: Text, last_seen: Moment }
 
-pub fn Connection.report(self) -> Report {
-  Report { source_host: @source_host, target_host: @target_host, last_seen: @last_seen }
+pub fn Connection.report(self) -> ConnectionReport {
+  ConnectionReport { source_host: @source_host, target_host: @target_host, last_seen: @last_seen }
 }
 
 pub fn Connection.expires_at(self) -> Moment { expiry(@last_seen) }
@@ -199,8 +199,10 @@ pub type ReportKey = ([u8; 32], [u8; 32], Text, Int, Int, Int)
 
 pub data ReportIndexes { expiry: store.Due }
 
-pub ReportIndexes is store.Indexes<ReportKey, Report> {
-  fn add_keys(edit self, _key: ReportKey, report: Report) { @expiry.add(expiry(report.last_seen)) }
+pub ReportIndexes is store.Indexes<ReportKey, ConnectionReport> {
+  fn add_keys(edit self, _key: ReportKey, report: ConnectionReport) {
+    @expiry.add(expiry(report.last_seen))
+  }
 }
 
 // A list of rules for each host. They're long and seldom change, so they aren't in the host's row.
@@ -215,15 +217,15 @@ pub type State {
   pub applications: store.Table<Text, Application, store.InMemory, ApplicationIndexes> =
     store.Table(),
   pub networks: store.Table<Text, Network, store.InMemory, NetworkIndexes> = store.Table(),
-  pub retired: Retired = store.Table(),
-  pub last_holders: LastHolders = store.Table(),
+  pub kept_out: KeptOut = store.Table(),
+  pub retired_senders: RetiredSenders = store.Table(),
   pub connections: store.Table<ConnectionKey, Connection, store.InMemory, ConnectionIndexes> =
     store.Table(),
   pub earlier_parties: store.Table<PartyKey, Moment, store.InMemory, PartyIndexes> = store.Table(),
   pub former_labels: store.Table<FormerKey, FormerLabels, store.InMemory, FormerIndexes> =
     store.Table(),
   pub workloads: store.Table<Int, Workload, store.InMemory, WorkloadIndexes> = store.Table(),
-  pub earlier_reports: store.Table<ReportKey, Report, store.InMemory, ReportIndexes> =
+  pub earlier_reports: store.Table<ReportKey, ConnectionReport, store.InMemory, ReportIndexes> =
     store.Table(),
   pub visits: Visits = Visits {},
   pub last_serial: Int = 0,
@@ -231,7 +233,11 @@ pub type State {
   pub edition: Int = 0,  // It goes up with each change that could alter a host's desired rules.
 }
 
-pub State is store.Tables
+// These two keep the names that they were first stored under.
+pub State is store.Tables {
+  kept_out as "retired"
+  retired_senders as "last_holders"
+}
 
 pub const database = saved_state.Database<State>.new()
 
@@ -279,8 +285,8 @@ fn next_edition(before: State, after: State) -> Int {
   same_applications =
     after.applications.all_changes(before.applications, (_, was, now) => was == now)
   same_networks = after.networks.all_changes(before.networks, (_, was, now) => was == now)
-  same_retired = after.retired.all_changes(before.retired, (_, was, now) => was == now)
-  if same_hosts and same_applications and same_networks and same_retired {
+  same_kept_out = after.kept_out.all_changes(before.kept_out, (_, was, now) => was == now)
+  if same_hosts and same_applications and same_networks and same_kept_out {
     before.edition
   } else {
     before.edition + 1
@@ -291,7 +297,7 @@ spec fn is_one_change(before: State, after: State) -> Bool {
   after.hosts.has_same_origin(before.hosts)
     and after.applications.has_same_origin(before.applications)
     and after.networks.has_same_origin(before.networks)
-    and after.retired.has_same_origin(before.retired)
+    and after.kept_out.has_same_origin(before.kept_out)
 }
 
 spec fn would_admit(state: State, name: Str, packet: Packet) -> Bool {

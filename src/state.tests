@@ -83,10 +83,10 @@ fn is_allowed(user: User, make_edit: fn(edit State)) -> Bool {
   before.networks.put("office", network_of(:v4(9)))
   before.networks.put("cloud", giving_way(:v4(7)))
   before.networks.put("spare", giving_way(:v4(5)))
-  before.retired.put(sort_key(:v4(5)), :v4(5))
+  before.kept_out.put(sort_key(:v4(5)), :v4(5))
   _ = before.hosts.update("db1", host => { host.sequence = 5 })
   _ = before.hosts.update("db1", host => { host.addresses = [:v4(7)] })
-  before.last_holders.put(sort_key(:v4(6)), last_holder(before, "web1"))
+  before.retired_senders.put(sort_key(:v4(6)), as_sender(before, "web1"))
   before.installed.put("db1", [])
   before.connections.put(key, connection_to("db1"))
   before.earlier_parties.put(party_key, Moment.epoch())
@@ -110,9 +110,9 @@ fn keep_labels(edit state: State, name: Str) {
   parties.keep_labels(edit state, name, host, Moment.epoch())
 }
 
-fn last_holder(state: State, name: Str) -> LastHolder {
+fn as_sender(state: State, name: Str) -> RetiredSender {
   host = state.hosts.get(name) else panic("there's such a host")
-  LastHolder { host: parties.former_key(name, host), retired_at: Moment.epoch() }
+  RetiredSender { former_key: parties.former_key(name, host), retired_at: Moment.epoch() }
 }
 
 fn relabel_web1(edit state: State) {
@@ -251,28 +251,28 @@ test "a retired host's address doesn't pass to a network that gave way" {
     keep_labels(edit state, "db1")
     state.hosts.remove("db1")
     state.installed.remove("db1")
-    if is_kept { state.retired.put(sort_key(:v4(7)), :v4(7)) }
+    if is_kept { state.kept_out.put(sort_key(:v4(7)), :v4(7)) }
   })
 
-  expect not is_allowed(each(root, web1), state => state.retired.clear())
-  expect not is_allowed(web1, state => state.retired.put(sort_key(:v4(8)), :v4(8)))
+  expect not is_allowed(each(root, web1), state => state.kept_out.clear())
+  expect not is_allowed(web1, state => state.kept_out.put(sort_key(:v4(8)), :v4(8)))
 }
 
 test "an address counts as a retired host's until that expires or another host gets it" {
   (name, address, is_retired) = (each("db1", "web1"), each(Addr.v4(7), :v4(8)), each(true, false))
   expect (name == "db1" and address == :v4(7) and is_retired) == is_allowed(root, state => {
-    state.last_holders.put(sort_key(address), last_holder(state, name))
+    state.retired_senders.put(sort_key(address), as_sender(state, name))
     if not is_retired { return }
     state.hosts.remove("db1")
     state.installed.remove("db1")
-    state.retired.put(sort_key(:v4(7)), :v4(7))
+    state.kept_out.put(sort_key(:v4(7)), :v4(7))
   })
 
-  expect not is_allowed(root, state => state.last_holders.clear())
+  expect not is_allowed(root, state => state.retired_senders.clear())
   expect not may_edit_web1(web1, host => { host.addresses = [:v4(6)] })
   expect is_allowed(web1, state => {
     _ = state.hosts.update("web1", host => { host.addresses = [:v4(6)] })
-    state.last_holders.clear()
+    state.retired_senders.clear()
   })
 }
 

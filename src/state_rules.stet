@@ -99,7 +99,7 @@ fn check_history_rules(before: State, after: State, edit tx: Tx) {
   )
   tx.guard_rule(
     "an address counts as a retired host's until that expires or another host gets it",
-    keeps_last_holders(before, after, tx.now),
+    keeps_retired_senders(before, after, tx.now),
   )
 
   tx.guard_rule(
@@ -145,20 +145,23 @@ fn keeps_labels(before: State, after: State, tx: Tx) -> Bool {
   })
 }
 
-fn keeps_last_holders(before: State, after: State, now: Moment) -> Bool {
-  honest = after.last_holders.all_changes(before.last_holders, (address, was, new) => match new {
-    some(holder) => before.hosts.find(it => it.address, address) is some((name, host))
-      and not after.hosts.has(name)
-      and holder == LastHolder { host: parties.former_key(name, host), retired_at: now }
-    none => after.hosts.count_by(it => it.address, address) > 0
-      or (was is some(holder) and expiry(holder.retired_at) <= now)
-  })
+fn keeps_retired_senders(before: State, after: State, now: Moment) -> Bool {
+  honest = after.retired_senders.all_changes(
+    before.retired_senders,
+    (address, was, new) => match new {
+      some(sender) => before.hosts.find(it => it.address, address) is some((name, host))
+        and not after.hosts.has(name)
+        and sender == RetiredSender { former_key: parties.former_key(name, host), retired_at: now }
+      none => after.hosts.count_by(it => it.address, address) > 0
+        or (was is some(sender) and expiry(sender.retired_at) <= now)
+    },
+  )
 
   honest
     and after.hosts.all_new_values(
       before.hosts,
       host => host.addresses,
-      held => held.all(address => last_holders.of(after.last_holders, address) is none),
+      held => held.all(address => retired_senders.of(after.retired_senders, address) is none),
     )
 }
 
@@ -228,7 +231,7 @@ fn keeps_retired_out(before: State, after: State, is_admin: Bool) -> Bool {
   })
 
   var forgotten = List<Addr>()
-  honest = after.retired.all_changes(before.retired, (_, was, now) => {
+  honest = after.kept_out.all_changes(before.kept_out, (_, was, now) => {
     if was is some(address) and now is none {
       if after.holder_of(address) is not none { return true }
       forgotten.push(address)

@@ -3,7 +3,7 @@
 import ./catalog { Catalog }
 import ./names { Label, Labels }
 import ./policies
-import ./state { Connection, ConnectionKey, Ran, Report, ReportKey, State, Workload }
+import ./state { Connection, ConnectionKey, Ran, ConnectionReport, ReportKey, State, Workload }
 
 // Whether this workload has the application `name`.
 pub spec fn includes(state: State, number: Int, name: Text) -> Bool {
@@ -111,7 +111,7 @@ pub fn key_of(key: ConnectionKey, ran: Ran) -> ReportKey {
 }
 
 // The last report of this kind of connection between hosts with these workloads.
-pub spec fn last_report(state: State, key: ConnectionKey, ran: Ran) -> Report? {
+pub spec fn last_report(state: State, key: ConnectionKey, ran: Ran) -> ConnectionReport? {
   if state.connections.row(key) is some(connection) and connection.ran == ran {
     connection.report()
   } else {
@@ -120,16 +120,20 @@ pub spec fn last_report(state: State, key: ConnectionKey, ran: Ran) -> Report? {
 }
 
 // The last report of a stored connection for each pair of workloads, starting with the latest.
-pub fn reports_of(state: State, key: ConnectionKey, connection: Connection) -> List<(Ran, Report)> {
+pub fn reports_of(
+  state: State,
+  key: ConnectionKey,
+  connection: Connection,
+) -> List<(Ran, ConnectionReport)> {
   proved require state.connections.row(key) == connection
-  claim every ran: Ran, report: Report {
+  claim every ran: Ran, report: ConnectionReport {
     result.has((ran, report)) == (last_report(state, key, ran) == report)
   }
 
-  var found = List<(Ran, Report)>()
+  var found = List<(Ran, ConnectionReport)>()
   if connection.ran is some(latest) { found.push((latest, connection.report())) }
   for row in state.earlier_reports.all().under(key) {
-    invariant every ran: Ran, report: Report {
+    invariant every ran: Ran, report: ConnectionReport {
       found.has((ran, report))
         == (last_report(state, key, ran) == report
           and (connection.ran == ran or not _rest.rows_left().has(key_of(key, ran))))

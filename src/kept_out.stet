@@ -1,13 +1,14 @@
-// The addresses that retired hosts had, which the networks that give way still leave out.
+// The addresses that are kept out of the networks that give way, and so out of every host's rules,
+// because a host was retired with them. They never expire.
 import addr { Addr }
 import server/store
 import ./ranges { AddressKey, sort_key }
 
-pub type Retired = store.Table<AddressKey, Addr>
+pub type KeptOut = store.Table<AddressKey, Addr>
 
-pub fn has(saved: Retired, address: Addr) -> Bool { saved.has(sort_key(address)) }
+pub fn has(saved: KeptOut, address: Addr) -> Bool { saved.has(sort_key(address)) }
 
-pub fn addresses(saved: Retired) -> List<Addr> {
+pub fn addresses(saved: KeptOut) -> List<Addr> {
   claim every address: Addr { result.has(address) == has(saved, address) }
 
   var found = List<Addr>()
@@ -23,7 +24,7 @@ pub fn addresses(saved: Retired) -> List<Addr> {
   found
 }
 
-pub fn add(edit saved: Retired, given: [Addr]) {
+pub fn add(edit saved: KeptOut, given: [Addr]) {
   claim every address: Addr {
     has(saved, address) == (has(old saved, address) or given.has(address))
   }
@@ -31,7 +32,7 @@ pub fn add(edit saved: Retired, given: [Addr]) {
   for each in given { saved.put(sort_key(each), each) }
 }
 
-pub fn remove(edit saved: Retired, given: [Addr]) {
+pub fn remove(edit saved: KeptOut, given: [Addr]) {
   claim every address: Addr {
     has(saved, address) == (has(old saved, address) and not given.has(address))
   }
