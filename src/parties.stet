@@ -1,5 +1,6 @@
 // The hosts that have made or accepted each kind of connection. Its two sides are kept apart, so
 // this grows with the number of hosts, and not with the number of pairs.
+import ./keys
 import ./names { Labels }
 import ./state { Connection, ConnectionKey, FormerKey, FormerLabels, Host, PartyKey, Ran, State }
 import ./workloads { last_report }
@@ -16,7 +17,7 @@ pub fn latest(connection: Connection, side: Side) -> Party {
 }
 
 fn key_of(key: ConnectionKey, side: Side, party: Party) -> PartyKey {
-  (key.0, key.1, key.2, key.3, side.name, party.name, party.serial)
+  keys.with_3(key, side.name, party.name, party.serial)
 }
 
 // When the host was last reported on this side of this kind of connection.
@@ -86,14 +87,14 @@ pub fn of(state: State, key: ConnectionKey, connection: Connection, side: Side) 
 
   newest = latest(connection, side)
   var found: List<Sighting> = [Sighting { party: newest, last_seen: connection.last_seen }]
-  for row in state.earlier_parties.all().under((key.0, key.1, key.2, key.3, side.name)) {
+  for row in state.earlier_parties.all().under(keys.with_1<Text>(key, side.name)) {
     invariant every each: Sighting {
       found.has(each)
         == (seen_at(state, key, side, each.party) == each.last_seen
           and (each.party == newest or not _rest.rows_left().has(key_of(key, side, each.party))))
     }
 
-    (_, _, _, _, _, name, serial) = row.key()
+    (.., name, serial) = row.key()
     party = Party { name, serial }
     if party != newest { found.push(Sighting { party, last_seen: row.value() }) }
   }

@@ -1,5 +1,6 @@
-// The stored data. state_rules.stet has the rules that every change to it has to follow.
-part state_rules
+// The stored data. This file has the fleet and its policies, history.stet has the recent
+// connections, and state_rules.stet has the rules that every change has to follow.
+part history, state_rules
 
 import addr { Addr }
 import error
@@ -11,6 +12,7 @@ import ./address_sets { AddressSet }
 import ./blocks { Block }
 import ./firewall { Packet, Protocol, Rule }
 import ./kept_out { KeptOut }
+import ./keys
 import ./names { Labels, Name }
 import ./networks
 import ./parties
@@ -117,94 +119,6 @@ pub ApplicationIndexes is store.Indexes<Text, Application> {
   }
 }
 
-// A connection is remembered by the labels that its two ends had, so it still speaks for their
-// applications after those hosts are replaced. The hosts' names are from its latest report.
-pub data Connection {
-  source_labels: Frozen<Labels>,  // A policy's test copies many rows, which share these.
-  target_labels: Frozen<Labels>,
-  protocol: Protocol,
-  port: Port,
-  source_host: Text,
-  target_host: Text,
-  last_seen: Moment,
-  source_serial: Int = 0,
-  target_serial: Int = 0,
-  ran: Ran? = none,  // An earlier release didn't save this.
-}
-
-// The numbers of the workloads at a connection's two ends.
-pub data Ran { source: Int, target: Int }
-
-pub data ConnectionReport { source_host: Text, target_host: Text, last_seen: Moment }
-
-pub fn Connection.report(self) -> ConnectionReport {
-  ConnectionReport { source_host: @source_host, target_host: @target_host, last_seen: @last_seen }
-}
-
-pub fn Connection.expires_at(self) -> Moment { expiry(@last_seen) }
-
-pub fn expiry(last_seen: Moment) -> Moment { last_seen + 7 * 24h }
-
-// Hashes of the target's labels and of the source's, and then the protocol and the port.
-pub type ConnectionKey = ([u8; 32], [u8; 32], Text, Int)
-
-pub data ConnectionIndexes { expiry: store.Due }
-
-pub ConnectionIndexes is store.Indexes<ConnectionKey, Connection> {
-  fn add_keys(edit self, _key: ConnectionKey, connection: Connection) {
-    @expiry.add(connection.expires_at())
-  }
-}
-
-// When a connection's latest report names another host, the one that it replaces is kept, since
-// that may be relabeled later. This is the connection's key, and then the side that the host was
-// on, its name and its serial. The row is when it was last seen there.
-pub type PartyKey = ([u8; 32], [u8; 32], Text, Int, Text, Text, Int)
-
-pub data PartyIndexes { expiry: store.Due }
-
-pub PartyIndexes is store.Indexes<PartyKey, Moment> {
-  fn add_keys(edit self, _key: PartyKey, last_seen: Moment) { @expiry.add(expiry(last_seen)) }
-}
-
-// Labels that a host had until it was relabeled or retired. Its connections are tested with these
-// too. The key is its name, its serial and their hash.
-pub data FormerLabels { labels: Frozen<Labels>, until: Moment }
-pub type FormerKey = (Text, Int, [u8; 32])
-
-pub data FormerIndexes { expiry: store.Due }
-
-pub FormerIndexes is store.Indexes<FormerKey, FormerLabels> {
-  fn add_keys(edit self, _key: FormerKey, former: FormerLabels) {
-    @expiry.add(expiry(former.until))
-  }
-}
-
-// The applications that a host ran when a connection was reported. There may be many, so each such
-// list is stored once, under a number.
-pub data Workload { applications: Frozen<List<Text>>, last_seen: Moment }
-
-pub data WorkloadIndexes { digest: store.Index<[u8; 32]>, expiry: store.Due }
-
-pub WorkloadIndexes is store.Indexes<Int, Workload> {
-  fn add_keys(edit self, _number: Int, workload: Workload) {
-    @digest.add_unique(names.digest(workload.applications))
-    @expiry.add(expiry(workload.last_seen))
-  }
-}
-
-// When a connection's latest report has other workloads, the one that it replaces is kept. This is
-// the connection's key, and then the numbers of its source's workload and its target's.
-pub type ReportKey = ([u8; 32], [u8; 32], Text, Int, Int, Int)
-
-pub data ReportIndexes { expiry: store.Due }
-
-pub ReportIndexes is store.Indexes<ReportKey, ConnectionReport> {
-  fn add_keys(edit self, _key: ReportKey, report: ConnectionReport) {
-    @expiry.add(expiry(report.last_seen))
-  }
-}
-
 // A list of rules for each host. They're long and seldom change, so they aren't in the host's row.
 pub type RuleSets = store.Table<Text, List<Rule>>
 
@@ -217,8 +131,12 @@ pub type State {
   pub applications: store.Table<Text, Application, store.InMemory, ApplicationIndexes> =
     store.Table(),
   pub networks: store.Table<Text, Network, store.InMemory, NetworkIndexes> = store.Table(),
+
+  // The addresses of retired hosts. The first table bears on rules, and the second on reports.
   pub kept_out: KeptOut = store.Table(),
   pub retired_senders: RetiredSenders = store.Table(),
+
+  // Recent connections, as history.stet explains.
   pub connections: store.Table<ConnectionKey, Connection, store.InMemory, ConnectionIndexes> =
     store.Table(),
   pub earlier_parties: store.Table<PartyKey, Moment, store.InMemory, PartyIndexes> = store.Table(),
@@ -228,6 +146,7 @@ pub type State {
   pub earlier_reports: store.Table<ReportKey, ConnectionReport, store.InMemory, ReportIndexes> =
     store.Table(),
   pub visits: Visits = Visits {},
+
   pub last_serial: Int = 0,
   pub last_workload: Int = 0,
   pub edition: Int = 0,  // It goes up with each change that could alter a host's desired rules.

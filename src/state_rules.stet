@@ -126,7 +126,7 @@ fn keeps_parties(before: State, after: State, tx: Tx) -> Bool {
       return was is some(last_seen) and expiry(last_seen) <= tx.now
     }
 
-    after.connections.get((key.0, key.1, key.2, key.3)) is some(connection)
+    after.connections.get(keys.without_3(key)) is some(connection)
       and access.is_host(tx.user_id, tx.role, connection.target_host)
   })
 }
@@ -188,7 +188,7 @@ fn keeps_workloads(before: State, after: State, tx: Tx) -> Bool {
       return was is some(report) and expiry(report.last_seen) <= tx.now
     }
 
-    now == before.connections.get((key.0, key.1, key.2, key.3))?.report()
+    now == before.connections.get(keys.without_2(key))?.report()
   })
 
   keeps_lists and honest_connections and honest_reports

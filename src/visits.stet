@@ -3,6 +3,7 @@
 import addr { Addr }
 import server/store
 import ./firewall { Protocol }
+import ./keys
 import ./names { Labels }
 import ./parties { Party }
 import ./ranges { Port }
@@ -16,8 +17,7 @@ pub data Kind {
   port: Port,
 }
 
-// Hashes of the target's labels and of the networks, and then the protocol and the port.
-pub type KindKey = ([u8; 32], [u8; 32], Text, Int)
+pub type KindKey = keys.Kind
 
 const max_addresses = 100
 
@@ -34,25 +34,25 @@ pub data Visit { target: Party, workload: Int, last_seen: Moment }
 pub data Visitor { latest: Visit, elsewhere_at: Moment? }
 
 // The kind's key, and then the address's family and its two halves. The rest have the family 0.
-pub type VisitorKey = ([u8; 32], [u8; 32], Text, Int, Int, u64, u64)
+pub type VisitorKey = keys.With3<Int, u64, u64>
 
 pub fn visitor_key(key: KindKey, source: Addr?) -> VisitorKey {
   match source {
-    none => (key.0, key.1, key.2, key.3, 0, 0, 0)
-    some(:v4(number)) => (key.0, key.1, key.2, key.3, 4, 0, u64(number))
-    some(:v6(high, low)) => (key.0, key.1, key.2, key.3, 6, high, low)
+    none => keys.with_3(key, 0, 0, 0)
+    some(:v4(number)) => keys.with_3(key, 4, 0, u64(number))
+    some(:v6(high, low)) => keys.with_3(key, 6, high, low)
   }
 }
 
 // A visit that's replaced is kept under its host and under its workload, without its address.
-pub type EarlierKey = ([u8; 32], [u8; 32], Text, Int, Text, Text, Int)
+pub type EarlierKey = keys.With3<Text, Text, Int>
 
 fn host_key(key: KindKey, visit: Visit) -> EarlierKey {
-  (key.0, key.1, key.2, key.3, "host", visit.target.name, visit.target.serial)
+  keys.with_3(key, "host", visit.target.name, visit.target.serial)
 }
 
 fn workload_key(key: KindKey, visit: Visit) -> EarlierKey {
-  (key.0, key.1, key.2, key.3, "workload", "", visit.workload)
+  keys.with_3(key, "workload", "", visit.workload)
 }
 
 pub data TrafficIndexes { expiry: store.Due }
@@ -163,8 +163,8 @@ pub data Reached { hosts: List<Visit>, workloads: List<Visit> }
 
 pub fn Visits.replaced(self, key: KindKey) -> Reached {
   Reached {
-    hosts: @earlier.all().under((key.0, key.1, key.2, key.3, "host")).values(),
-    workloads: @earlier.all().under((key.0, key.1, key.2, key.3, "workload")).values(),
+    hosts: @earlier.all().under(keys.with_1<Text>(key, "host")).values(),
+    workloads: @earlier.all().under(keys.with_1<Text>(key, "workload")).values(),
   }
 }
 
@@ -181,7 +181,7 @@ pub fn Visits.keeps_recent(self, before: Visits, may_add: Bool, now: Moment) -> 
     and @visitors.all_changes(before.visitors, (key, was, new) => {
       last_seen = was?.latest.last_seen
       if may_change(last_seen, new?.latest.last_seen, may_add, now) { return true }
-      rest = @visitors.get(visitor_key((key.0, key.1, key.2, key.3), none))
+      rest = @visitors.get(visitor_key(keys.without_3(key), none))
       may_change(last_seen, rest?.latest.last_seen, may_add, now)
     })
 }

@@ -1,6 +1,7 @@
 // The applications that each connection's hosts ran when it was reported. Their labels don't say,
 // since an application may be given others afterwards.
 import ./catalog { Catalog }
+import ./keys
 import ./names { Label, Labels }
 import ./policies
 import ./state { Connection, ConnectionKey, Ran, ConnectionReport, ReportKey, State, Workload }
@@ -107,7 +108,7 @@ pub fn has_just(state: State, number: Int, wanted: [Text]) -> Bool {
 }
 
 pub fn key_of(key: ConnectionKey, ran: Ran) -> ReportKey {
-  (key.0, key.1, key.2, key.3, ran.source, ran.target)
+  keys.with_2(key, ran.source, ran.target)
 }
 
 // The last report of this kind of connection between hosts with these workloads.
@@ -139,7 +140,7 @@ pub fn reports_of(
           and (connection.ran == ran or not _rest.rows_left().has(key_of(key, ran))))
     }
 
-    (_, _, _, _, source, target) = row.key()
+    (.., source, target) = row.key()
     ran = Ran { source, target }
     if connection.ran != ran { found.push((ran, row.value())) }
   }
