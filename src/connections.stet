@@ -3,20 +3,16 @@ import addr { Addr }
 import error
 import json { Json }
 import server/http { Request, Response }
-import server/jobs
-import server/saved_state { Tx }
 import server/verbs { Verbs }
 import ./access { Agent }
 import ./firewall { Protocol }
-import ./retired_senders
 import ./names { Labels, digest }
 import ./networks
 import ./parties { Party, Side, seen_at }
-import ./ranges { AddressKey, Port }
-import ./state {
-  database, Connection, ConnectionKey, FormerKey, PartyKey, Ran, ReportKey, State, expiry,
-}
-import ./visits { EarlierKey, Kind, KindKey, Visit, VisitorKey }
+import ./ranges { Port }
+import ./retired_senders
+import ./state { database, Connection, ConnectionKey, Ran, State, expiry }
+import ./visits { Kind, Visit }
 import ./workloads { describes, last_report }
 
 pub fn add_routes(edit router: http.Router<Text>) {
@@ -24,41 +20,6 @@ pub fn add_routes(edit router: http.Router<Text>) {
     http.Options { cpu: 1s },
     group => group.write("POST /connections", report_connections),
   )
-  router.background(() => {
-    jobs.when_due(database, state => state.connections.times(it => it.expiry), forget)
-  })
-
-  router.background(() => {
-    jobs.when_due(database, state => state.earlier_parties.times(it => it.expiry), forget_party)
-  })
-
-  router.background(() => {
-    jobs.when_due(database, state => state.former_labels.times(it => it.expiry), forget_labels)
-  })
-
-  router.background(() => {
-    jobs.when_due(database, state => state.retired_senders.times(it => it.expiry), forget_sender)
-  })
-
-  router.background(() => {
-    jobs.when_due(database, state => state.workloads.times(it => it.expiry), forget_workload)
-  })
-
-  router.background(() => {
-    jobs.when_due(database, state => state.earlier_reports.times(it => it.expiry), forget_report)
-  })
-
-  router.background(() => {
-    jobs.when_due(database, state => state.visits.kinds.times(it => it.expiry), forget_kind)
-  })
-
-  router.background(() => {
-    jobs.when_due(database, state => state.visits.visitors.times(it => it.expiry), forget_visitor)
-  })
-
-  router.background(() => {
-    jobs.when_due(database, state => state.visits.earlier.times(it => it.expiry), forget_visit)
-  })
 }
 
 // For all of the hosts that have one set of labels.
@@ -251,34 +212,4 @@ spec fn is_recorded(
           and describes(state, ran.target, target.labels)
       }
   }
-}
-
-fn forget(edit state: State, edit _tx: Tx, key: ConnectionKey) { state.connections.remove(key) }
-
-fn forget_party(edit state: State, edit _tx: Tx, key: PartyKey) {
-  state.earlier_parties.remove(key)
-}
-
-fn forget_labels(edit state: State, edit _tx: Tx, key: FormerKey) {
-  state.former_labels.remove(key)
-}
-
-fn forget_sender(edit state: State, edit _tx: Tx, key: AddressKey) {
-  state.retired_senders.remove(key)
-}
-
-fn forget_workload(edit state: State, edit _tx: Tx, number: Int) { state.workloads.remove(number) }
-
-fn forget_report(edit state: State, edit _tx: Tx, key: ReportKey) {
-  state.earlier_reports.remove(key)
-}
-
-fn forget_kind(edit state: State, edit _tx: Tx, key: KindKey) { state.visits.kinds.remove(key) }
-
-fn forget_visitor(edit state: State, edit _tx: Tx, key: VisitorKey) {
-  state.visits.visitors.remove(key)
-}
-
-fn forget_visit(edit state: State, edit _tx: Tx, key: EarlierKey) {
-  state.visits.earlier.remove(key)
 }

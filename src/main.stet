@@ -12,6 +12,7 @@ import ./applications
 import ./check_in
 import ./combining
 import ./connections
+import ./expiring
 import ./hosts
 import ./networks
 import ./owners
@@ -45,6 +46,7 @@ fn add_routes(edit router: http.Router<Text>) {
   networks.add_routes(edit router)
   check_in.add_routes(edit router)
   connections.add_routes(edit router)
+  expiring.add_jobs(edit router)
   router.health("/healthz", () => true)
 }
 
