@@ -12,7 +12,7 @@ import ./plans { Plan }
 import ./policies
 import ./ranges
 import ./retired_senders
-import ./state { database, Host, RuleSets, Sequence, State, is_out_of_room }
+import ./state { database, Host, RuleSets, Sequence, State, if_room, is_out_of_room }
 
 // There's room for `max_installed` rules of the longest kind.
 const large_reports = http.Options { max_body: 64 << 20, cpu: 5s }
@@ -46,9 +46,8 @@ data Instructions is Json {
 }
 
 // A check-in is safe to retry, and a stored reply would be out of date, so this doesn't use
-// `database.write` and its idempotency keys. It's how access is taken away, so its changes may use
-// the store's reserve, which takes only small ones. If its rules don't fit, it's answered all the
-// same, and the host counts as having confirmed nothing.
+// `database.write` and its idempotency keys. If its rules don't fit in the store, it's answered all
+// the same, and the host counts as having confirmed nothing.
 fn check_in(agent: Agent, request: Request, report: HostReport) -> Instructions {
   // A host that stops between its additions and its removals can still report what it has.
   claim if succeeds and report.installed.size <= policies.max_rules {
@@ -66,67 +65,52 @@ fn check_in(agent: Agent, request: Request, report: HostReport) -> Instructions 
   }
 }
 
-// The plan has to be saved before the host can act on it, or a rule that it has removed could still
-// count as confirmed. Once it is, no host can become ready by a rule that it removes. One may have
-// done so before, if the fleet has changed, so it's then compared with the policies again.
-fn settle_plan(agent: Agent, request: Request, host: Host, installed: [Rule]) -> Plan {
-  for _ in 0..2 {
-    draft = draft_plan(request, agent.name, installed)
-    outcome = database.change(agent.caller, (state, tx) => {
-      tx.allow_when_full()
-      record_plan(edit state, agent.name, host.check_ins, draft)
-    }) catch e {
-      if not is_out_of_room(e) { fail e }
-      break
-    }
-
-    match outcome {
-      :saved => return draft
-      :stale => if still_holds(request, agent.name, draft) { return draft }
-      :withdrawn => break
-    }
-  }
-
-  // No host can become ready by this one's rules meanwhile, so this plan can't go stale.
-  save_sent(agent, host, [])
-  plan = draft_plan(request, agent.name, installed)
-  save_sent(agent, host, plan.rules) catch e {
-    if not is_out_of_room(e) { fail e }
-  }
-
-  plan
-}
+// ## Its steps
 
 // Saves as much of the report as there's room for. Whatever doesn't fit, the host's earlier rules
 // stop counting if it no longer has them.
 fn save_report(agent: Agent, report: HostReport) -> Host {
-  save_addresses(agent, report, with_rules: true) catch e {
-    if not is_out_of_room(e) { fail e }
-    save_addresses(agent, report, with_rules: false) catch again {
-      if not is_out_of_room(again) { fail again }
-      database.change(agent.caller, (state, tx) => {
-        tx.allow_when_full()
-        check_order(error.found(state.hosts.get(agent.name)), report)
-        forget_other_rules(edit state.installed, agent.name, report.installed)
-      })
-
-      fail again
-    }
+  if if_room(() => save_whole_report(agent, report)) is some(host) { return host }
+  save_addresses(agent, report) catch e {
+    if is_out_of_room(e) { forget_lost_rules(agent, report) }
+    fail e
   }
 }
 
-fn save_addresses(agent: Agent, report: HostReport, with_rules: Bool) -> Host {
-  database.change(agent.caller, (state, tx) => {
-    tx.allow_when_full()
-    record_report(edit state, agent.name, report, with_rules, tx.now)
-  })
+// How an attempt to settle on a plan ended. It's `overtaken` if it may take away access that was
+// granted meanwhile, and `unsaved` if it was withdrawn or there was no room for it.
+type Attempt = settled(Plan) | overtaken | unsaved
+
+// The plan has to be saved before the host can act on it, or a rule that it has removed could still
+// count as confirmed. A first plan that's overtaken gets a second try before the last resort, since
+// that leaves every host that needs this one not ready for a while.
+fn settle_plan(agent: Agent, request: Request, host: Host, installed: [Rule]) -> Plan {
+  var attempt = try_plan(agent, request, host, installed)
+  if attempt is :overtaken { attempt = try_plan(agent, request, host, installed) }
+  match take attempt {
+    :settled(plan) => plan
+    :overtaken | :unsaved => plan_while_withdrawn(agent, request, host, installed)
+  }
 }
 
-fn save_sent(agent: Agent, host: Host, rules: List<Rule>) {
-  database.change(agent.caller, (state, tx) => {
-    tx.allow_when_full()
-    record_sent(edit state, agent.name, host.check_ins, rules)
-  })
+// Once a plan is saved, no host can become ready by a rule that it removes. One may have done so
+// before, if the fleet has changed, so it's then compared with the policies again.
+fn try_plan(agent: Agent, request: Request, host: Host, installed: [Rule]) -> Attempt {
+  draft = draft_plan(request, agent.name, installed)
+  outcome = if_room(() => save_plan(agent, host, draft)) else return :unsaved
+  match outcome {
+    :saved => :settled(draft)
+    :stale => if still_holds(request, agent.name, draft) { :settled(draft) } else { :overtaken }
+    :withdrawn => :unsaved
+  }
+}
+
+// No host can become ready by this one's rules meanwhile, so this plan can't go stale.
+fn plan_while_withdrawn(agent: Agent, request: Request, host: Host, installed: [Rule]) -> Plan {
+  save_sent(agent, host, [])
+  plan = draft_plan(request, agent.name, installed)
+  _ = if_room(() => save_sent(agent, host, plan.rules))
+  plan
 }
 
 // This can take a while, so it's kept out of the changes, where other writers would wait for it.
@@ -140,6 +124,43 @@ fn still_holds(request: Request, name: Str, draft: Plan) -> Bool {
   database.read(request, state => {
     draft.still_holds(state, error.found(state.hosts.get(name)).labels)
   })
+}
+
+// ## Saving
+
+// A check-in is how access is taken away, so its changes may use the store's reserve, which takes
+// only small ones.
+fn save<T: Copy + Owned>(
+  agent: Agent,
+  change: pure fn(edit State, Moment) -> T fails error.Error,
+) -> T {
+  database.change(agent.caller, (state, tx) => {
+    tx.allow_when_full()
+    change(edit state, tx.now)
+  })
+}
+
+fn save_whole_report(agent: Agent, report: HostReport) -> Host {
+  save(agent, (state, now) => record_report(edit state, agent.name, report, with_rules: true, now))
+}
+
+fn save_addresses(agent: Agent, report: HostReport) -> Host {
+  save(agent, (state, now) => record_report(edit state, agent.name, report, with_rules: false, now))
+}
+
+fn forget_lost_rules(agent: Agent, report: HostReport) {
+  save(agent, (state, _) => {
+    check_order(error.found(state.hosts.get(agent.name)), report)
+    forget_other_rules(edit state.installed, agent.name, report.installed)
+  })
+}
+
+fn save_plan(agent: Agent, host: Host, draft: Plan) -> Outcome {
+  save(agent, (state, _) => record_plan(edit state, agent.name, host.check_ins, draft))
+}
+
+fn save_sent(agent: Agent, host: Host, rules: List<Rule>) {
+  save(agent, (state, _) => record_sent(edit state, agent.name, host.check_ins, rules))
 }
 
 // Gives the host the addresses that no other host has and no network insists on, and frees those

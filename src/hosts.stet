@@ -18,7 +18,7 @@ import ./parties { Party }
 import ./policies
 import ./readiness { Readiness }
 import ./retired_senders { RetiredSender }
-import ./state { database, Host, State, is_out_of_room }
+import ./state { database, Host, State, if_room }
 
 pub fn add_routes(edit router: http.Router<Text>) {
   router.read("GET /hosts", list)
@@ -136,10 +136,8 @@ fn replace_token(admin: Admin, request: Request, name: Name) -> Response {
 
 // A full store mustn't stop this, so the host's addresses are remembered only if there's room.
 fn retire(admin: Admin, request: Request, name: Name) -> Response {
-  save_retirement(admin, request, name, remembers: not is_memory_short()) catch e {
-    if not is_out_of_room(e) { fail e }
-    save_retirement(admin, request, name, remembers: false)
-  }
+  if_room(() => save_retirement(admin, request, name, remembers: not is_memory_short()))
+    else save_retirement(admin, request, name, remembers: false)
 }
 
 // The store would let an administrator go on into its reserve, which check-ins need.

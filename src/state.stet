@@ -162,6 +162,14 @@ pub const database = saved_state.Database<State>.new()
 
 pub fn is_out_of_room(e: error.Error) -> Bool { e.status == 507 and e.had_no_effect() }
 
+// Makes a change, or returns none if the store has no room for it.
+pub fn if_room<T>(change: fn() -> T fails error.Error) -> T? {
+  change() catch e {
+    if is_out_of_room(e) { return none }
+    fail e
+  }
+}
+
 pub fn State.holder_of(self, address: Addr) -> (Text, Host)? {
   claim every name: Text {
     (result is some((holder, _)) and holder == name)
