@@ -2,98 +2,9 @@
 import addr { Addr }
 import ./address_sets { AddressSet, in_ranges }
 import ./firewall { Packet, Protocol, Rule, admits, has_no_repeats }
-import ./ranges { Addresses, Port, Ports, is_at_most, is_just_before, position, sort_key }
-
-// ## Joining ports
-
-pub data Service { protocol: Protocol, ports: Ports }
-
-pub spec fn serves(services: [Service], protocol: Protocol, port: Int) -> Bool {
-  any service in services {
-    service.protocol == protocol and service.ports.first <= port <= service.ports.last
-  }
-}
-
-pub spec fn Service.has(self, packet: Packet) -> Bool {
-  @protocol == packet.protocol and @ports.first <= packet.port <= @ports.last
-}
-
-// A port's place on one line of numbers, where TCP's come before UDP's and don't touch them.
-pub fn slot(protocol: Protocol, port: Port) -> Int {
-  if protocol is :tcp { port } else { (1 << 17) + port }
-}
-
-// A service has the slots in `start..stop`.
-pub fn start(service: Service) -> Int { slot(service.protocol, service.ports.first) }
-pub fn stop(service: Service) -> Int { slot(service.protocol, service.ports.last) + 1 }
-
-// Whether `b` comes after `a`, and doesn't touch it.
-spec fn leaves_gap(a: Service, b: Service) -> Bool {
-  (a.protocol is :tcp and b.protocol is :udp)
-    or (a.protocol == b.protocol and a.ports.last + 1 < b.ports.first)
-}
-
-// All that one source may reach.
-pub type Services { pub readonly items: List<Service> }
-  claim every i in 0..@items.size {
-    every j in i + 1..@items.size { leaves_gap(@items[i], @items[j]) }
-  }
-
-pub fn join_ports(given: [Service]) -> Services {
-  claim every protocol: Protocol, port: Int {
-    serves(result.items, protocol, port) == serves(given, protocol, port)
-  }
-
-  in_order = given.sorted_by(service => (service.protocol is :udp, service.ports.first))
-  var items = List<Service>()
-  for at, service in in_order {
-    invariant every protocol: Protocol, port: Int {
-      serves(items, protocol, port) == serves(in_order[..at], protocol, port)
-    }
-
-    invariant if items.last() is some(previous) {
-      every later in in_order[at..] {
-        (previous.protocol is :tcp and later.protocol is :udp)
-          or (previous.protocol == later.protocol and previous.ports.first <= later.ports.first)
-      }
-    }
-
-    if items.last() is some(previous)
-        and previous.protocol == service.protocol
-        and service.ports.first <= previous.ports.last + 1 {
-      ports = Ports {
-        first: previous.ports.first,
-        last: max(previous.ports.last, service.ports.last),
-      }
-
-      items[items.size - 1] = Service { protocol: service.protocol, ports }
-    } else {
-      items.push(service)
-    }
-  }
-
-  Services { items }
-}
-
-pub fn Services.starting_in(self, from: Int, to: Int) -> Services {
-  claim every service: Service {
-    result.items.has(service) == (@items.has(service) and from <= start(service) < to)
-  }
-
-  later = @items[@items.partition_point(service => start(service) < from)..]
-  Services { items: copy later[..later.partition_point(service => start(service) < to)] }
-}
-
-fn Services.stopping_in(self, from: Int, to: Int) -> Services {
-  claim is_part(result, self, from, to)
-
-  Services { items: @items.filter(service => from <= stop(service) < to) }
-}
-
-spec fn is_part(part: Services, whole: Services, from: Int, to: Int) -> Bool {
-  every service: Service {
-    part.items.has(service) == (whole.items.has(service) and from <= stop(service) < to)
-  }
+import ./ranges { Addresses, is_at_most, position, sort_key }
+import ./services {
+  Service, Services, is_part, join_ports, leaves_gap, serves, service_of, slot, stop,
 }
 
 // ## Joining addresses
@@ -120,7 +31,7 @@ pub type Allowed { pub readonly runs: List<Run> }
 
 pub spec fn Allowed.has(self, packet: Packet) -> Bool { in_runs(@runs, packet) }
 
-// No address may be given twice.
+// The runs may be in any order, but mustn't overlap.
 pub fn Allowed.of(given: [Run]) -> Allowed {
   claim every packet: Packet { result.has(packet) == in_runs(given, packet) }
 
@@ -130,9 +41,7 @@ pub fn Allowed.of(given: [Run]) -> Allowed {
     invariant every packet: Packet { in_runs(runs, packet) == in_runs(in_order[..at], packet) }
 
     if runs.last() is some(previous) {
-      if is_at_most(run.sources.first, previous.sources.last) {
-        panic("no two hosts have one address")
-      }
+      if is_at_most(run.sources.first, previous.sources.last) { panic("no address is given twice") }
 
       if previous.services == run.services
           and previous.sources.joined(run.sources) is some(sources) {
@@ -242,29 +151,14 @@ pub proof fn Allowed.parts_are_apart(self, from: Int, cut: Int, to: Int) {
 
 // ## Overlaying sources
 
-// A network's or an application's addresses, and what they may reach by its name.
-pub data Layer { sources: Frozen<AddressSet>, services: Frozen<Services> }
-
-pub spec fn Layer.has(self, packet: Packet) -> Bool {
-  in_ranges(@sources.ranges, packet.source)
-    and serves(@services.items, packet.protocol, packet.port)
-}
-
-// The layers may overlap. They're merged in halves, so that no range is copied once for each.
-pub fn Allowed.of_layers(layers: [Layer]) -> Allowed {
+pub fn Allowed.of_set(sources: AddressSet, services: Frozen<Services>) -> Allowed {
   claim every packet: Packet {
-    result.has(packet) == any layer in layers { layer.has(packet) }
+    result.has(packet)
+      == (in_ranges(sources.ranges, packet.source)
+        and serves(services.items, packet.protocol, packet.port))
   }
 
-  if layers.size > 1 {
-    half = layers.size / 2
-
-    // allow(may-not-terminate): each call has half as many layers.
-    return Allowed.of_layers(layers[..half]).union(Allowed.of_layers(layers[half..]))
-  }
-
-  layer = layers.first() else return Allowed { runs: [] }
-  Allowed { runs: layer.sources.ranges.map(sources => Run { sources, services: layer.services }) }
+  Allowed { runs: sources.ranges.map(range => Run { sources: range, services }) }
 }
 
 pub fn Allowed.without(self, left_out: AddressSet) -> Allowed {
@@ -437,8 +331,6 @@ pub spec fn ends_before(rules: [Rule], address: Addr) -> Bool {
 // `latest` has the position of each service's latest rule, which the next may be able to widen.
 type Joiner { rules: List<Rule> = [], latest: Map<Service, Size> = Map() }
 
-pub fn service_of(rule: Rule) -> Service { Service { protocol: rule.protocol, ports: rule.ports } }
-
 spec fn Joiner.is_tidy(self) -> Bool {
   is_compact(@rules)
     and (every service, at in @latest { at < @rules.size and service_of(@rules[at]) == service })
@@ -568,22 +460,6 @@ fn Allowed.runs_within(self, sources: Addresses) -> [Run] {
 
   later = @runs[@runs.partition_point(run => not is_at_most(sources.first, run.sources.last))..]
   later[..later.partition_point(run => is_at_most(run.sources.first, sources.last))]
-}
-
-fn Services.within(self, wanted: Service) -> [Service] {
-  claim every port: Int {
-    if wanted.ports.has(port) {
-      serves(result, wanted.protocol, port) == serves(@items, wanted.protocol, port)
-    }
-  }
-
-  later = @items[@items.partition_point(service => ends_sooner(service, wanted))..]
-  later[..later.partition_point(service => not ends_sooner(wanted, service))]
-}
-
-fn ends_sooner(a: Service, b: Service) -> Bool {
-  (a.protocol is :tcp and b.protocol is :udp)
-    or (a.protocol == b.protocol and a.ports.last < b.ports.first)
 }
 
 fn Joiner.add_overlap(edit self, rule: Rule, run: Run) {

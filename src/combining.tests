@@ -1,3 +1,4 @@
+import ./layers { Layer }
 import ./sample_rules { Small, SmallRule, count_admitting, parse_rule, parse_rules }
 
 // Each rule has to have one source.
@@ -91,19 +92,18 @@ fn SmallLayer.layer(self) -> Layer {
 test "networks that overlap give the same rules as their addresses would, one by one" (
   small: List<SmallLayer>,
 ) {
-  layers = small.map(each => each.layer())
+  given = small.map(each => each.layer())
   var singles = List<Rule>()
   for number in 0..=7 {
     sources = Addresses { first: :v4(u32(number)), last: :v4(u32(number)) }
-    for layer in layers.filter(layer => layer.sources.has(sources.first)) {
+    for layer in given.filter(layer => layer.sources.has(sources.first)) {
       for service in layer.services.items {
         singles.push(Rule { protocol: service.protocol, sources, ports: service.ports })
       }
     }
   }
 
-  expect Allowed.of_layers(layers).rules(1000).sorted_by(rule => rule.sort_key())
-    == combine(singles)
+  expect layers.merge(given).rules(1000).sorted_by(rule => rule.sort_key()) == combine(singles)
 }
 
 test "leaving out addresses gives the same rules as if they'd never been allowed" (

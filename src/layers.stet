@@ -1,11 +1,36 @@
 // Works out the rules for sources that may overlap, by going up through the ports a few at a time.
 // Taking them all at once would need a long list of services for each stretch of addresses.
 import ./address_sets { AddressSet, in_ranges }
-import ./combining {
-  Allowed, Layer, are_apart, ends_before, is_compact, service_of, slot, start, stop,
-}
+import ./combining { Allowed, are_apart, ends_before, is_compact }
 import ./firewall { Packet, Rule, admits, has_no_repeats }
 import ./ranges { position }
+import ./services { Services, end_of_slots, serves, service_of, slot, start, stop }
+
+// Addresses that may all reach the same services. They're a network's, or those of the hosts that a
+// policy can't tell apart.
+pub data Layer { sources: Frozen<AddressSet>, services: Frozen<Services> }
+
+pub spec fn Layer.has(self, packet: Packet) -> Bool {
+  in_ranges(@sources.ranges, packet.source)
+    and serves(@services.items, packet.protocol, packet.port)
+}
+
+// The layers may overlap. They're merged in halves, so that no range is copied once for each.
+pub fn merge(layers: [Layer]) -> Allowed {
+  claim every packet: Packet {
+    result.has(packet) == any layer in layers { layer.has(packet) }
+  }
+
+  if layers.size > 1 {
+    half = layers.size / 2
+
+    // allow(may-not-terminate): each call has half as many layers.
+    return merge(layers[..half]).union(merge(layers[half..]))
+  }
+
+  layer = layers.first() else return Allowed.of([])
+  Allowed.of_set(layer.sources, layer.services)
+}
 
 // All that a host should admit. The addresses in `taken` are left out of the `yielding` layers.
 pub data Layers { firm: List<Layer>, yielding: List<Layer>, taken: AddressSet }
@@ -18,9 +43,6 @@ pub spec fn Layers.has(self, packet: Packet) -> Bool {
 
 // ## Cutting them into slices
 
-// This is above every service's `stop`.
-const last_cut = 1 << 18
-
 // A slice's work is about its first ports times its ranges, and it ends once that's this much.
 // Tests pass less.
 const usual_work = 20_000
@@ -30,7 +52,7 @@ const max_slices = 128
 
 // Where each slice ends.
 fn Layers.cuts(self, work: Int) -> List<Int> {
-  claim result.last() == last_cut
+  claim result.last() == end_of_slots
 
   var ranges_at = Map<Int, Int>()
   for layer in @firm + @yielding {
@@ -51,7 +73,7 @@ fn Layers.cuts(self, work: Int) -> List<Int> {
     range_count += entry.value
   }
 
-  cuts.push(last_cut)
+  cuts.push(end_of_slots)
   cuts
 }
 
@@ -92,17 +114,17 @@ fn overlay(layers: [Layer], from: Int, to: Int) -> Allowed {
     }
   }
 
-  Allowed.of_layers(parts)
+  merge(parts)
 }
 
 // The services that start below `cut` have been merged. `open` has those that reach it, which a
 // later one may yet widen.
 type Sweep { cut: Int = 0, open: Allowed = Allowed.of([]) }
-  claim @open.stops_in(@cut, last_cut)
+  claim @open.stops_in(@cut, end_of_slots)
 
 // Whether the packet is in a slice that's still to come.
 spec fn Layers.remains(self, sweep: Sweep, packet: Packet) -> Bool {
-  sweep.open.has(packet) or @starts(packet, sweep.cut, last_cut)
+  sweep.open.has(packet) or @starts(packet, sweep.cut, end_of_slots)
 }
 
 // Whether `later` is on a higher port that doesn't touch the other's, if that's all they differ in.
@@ -124,7 +146,7 @@ spec fn Layers.is_slice(self, before: Sweep, slice: Allowed, after: Sweep) -> Bo
 
 // Returns the services that stop before this cut, each as wide as it will ever be.
 fn Layers.next_slice(self, edit sweep: Sweep, cut: Int) -> Allowed {
-  require sweep.cut <= cut <= last_cut
+  require sweep.cut <= cut <= end_of_slots
   claim sweep.cut == cut and @is_slice(old sweep, result, sweep)
 
   spec before = sweep
@@ -135,12 +157,12 @@ fn Layers.next_slice(self, edit sweep: Sweep, cut: Int) -> Allowed {
       merged.has_next_port(packet)
     }
   } by {
-    before.open.goes_on(packet, from, last_cut)
+    before.open.goes_on(packet, from, end_of_slots)
   }
 
   proof merged.stops_from(from)
-  proof merged.parts_are_apart(from, cut, last_cut)
-  sweep = Sweep { cut, open: merged.stopping_in(cut, last_cut) }
+  proof merged.parts_are_apart(from, cut, end_of_slots)
+  sweep = Sweep { cut, open: merged.stopping_in(cut, end_of_slots) }
   merged.stopping_in(from, cut)
 }
 

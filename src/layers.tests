@@ -1,6 +1,6 @@
-import ./combining { Service }
 import ./firewall { Protocol }
 import ./ranges { Addresses, Ports }
+import ./services { Service, join_ports }
 
 type Small = Int where 1 <= it <= 9
 type SmallWork = Int where 1 <= it <= 20
@@ -27,7 +27,7 @@ data SmallLayer { spans: (Span, Span), services: (SmallService, SmallService), g
 fn SmallLayer.layer(self) -> Layer {
   Layer {
     sources: Frozen.of(AddressSet.of([@spans.0.sources(), @spans.1.sources()])),
-    services: Frozen.of(combining.join_ports([@services.0.service(), @services.1.service()])),
+    services: Frozen.of(join_ports([@services.0.service(), @services.1.service()])),
   }
 }
 
@@ -39,9 +39,7 @@ fn layers_of(small: [SmallLayer], taken: Span) -> Layers {
   }
 }
 
-fn Layers.all_at_once(self) -> Allowed {
-  Allowed.of_layers(@firm).union(Allowed.of_layers(@yielding).without(@taken))
-}
+fn Layers.all_at_once(self) -> Allowed { merge(@firm).union(merge(@yielding).without(@taken)) }
 
 fn in_order(rules: [Rule]) -> List<Rule> { rules.sorted_by(rule => rule.sort_key()) }
 

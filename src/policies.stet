@@ -2,12 +2,13 @@
 import addr { Addr }
 import error
 import ./address_sets { AddressSet }
-import ./combining { Layer, Service, Services, is_compact, serves }
+import ./combining { is_compact }
 import ./firewall { Packet, Protocol, Rule, admits }
-import ./layers { Layers }
+import ./layers { Layer, Layers }
 import ./names { Label, Labels }
 import ./networks
 import ./ranges { Port, Ports }
+import ./services { Service, Services, join_ports, serves }
 import ./state { Application, Grant, Host, Selector, State }
 
 // ## What the policies mean
@@ -179,7 +180,7 @@ fn services_for(permits: [Permit], source: [Label]) -> Services {
     serves(result.items, protocol, port) == is_permitted(permits, source, protocol, port)
   }
 
-  combining.join_ports(permits
+  join_ports(permits
     .filter(permit => picks(permit.from, source))
     .map(permit => Service { protocol: permit.protocol, ports: permit.ports }))
 }
@@ -344,7 +345,7 @@ fn layer_of_network(state: State, name: Str, allow: [Grant]) -> Layer {
 
   network = state.networks.get(name) else panic("a policy names only networks that exist")
   services = allow.map(grant => Service { protocol: grant.protocol, ports: grant.ports })
-  Layer { sources: network.addresses, services: Frozen.of(combining.join_ports(services)) }
+  Layer { sources: network.addresses, services: Frozen.of(join_ports(services)) }
 }
 
 fn allowed_by(state: State, allow: [Grant]) -> Layers {
