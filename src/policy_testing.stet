@@ -48,17 +48,14 @@ fn test_policy(person: Person, request: Request, name: Name, new: NewPolicy) -> 
     Findings { by_labels, by_applications, from_networks } =
       try_policy(state, person.caller.id, person.caller.role, name, new, now)
     var catalog = Catalog(state)
+    cut_off = view_connections(state, edit catalog, by_labels.cut_off, by_applications.cut_off)
+    never_allowed =
+      view_connections(state, edit catalog, by_labels.never_allowed, by_applications.never_allowed)
     TestResult {
       revision: error.found(state.applications.get(name)).revision,
       checked: by_labels.checked + by_applications.checked + from_networks.checked,
-      cut_off: view_connections(state, edit catalog, by_labels.cut_off, by_applications.cut_off)
-        + view_trials(from_networks.cut_off),
-      never_allowed: view_connections(
-        state,
-        edit catalog,
-        by_labels.never_allowed,
-        by_applications.never_allowed,
-      ) + view_trials(from_networks.never_allowed),
+      cut_off: cut_off + view_trials(from_networks.cut_off),
+      never_allowed: never_allowed + view_trials(from_networks.never_allowed),
     }
   })
 }
