@@ -193,6 +193,22 @@ pub fn of(
   recent = recent_connections(current, catalog, selector, now)
   (_, refused) = split_by_allowed(proposed, edit catalog, recent)
   (cut_off, never_allowed) = split_by_allowed(current, edit catalog, refused)
+  prove every each in recent {
+    cut_off.has(each) == (is_allowed(current, each) and not is_allowed(proposed, each))
+      and never_allowed.has(each)
+        == (not is_allowed(current, each) and not is_allowed(proposed, each))
+  }
+
+  prove every a: Connection, b: Connection {
+    if are_alike(current, a.source_labels, b.source_labels)
+        and are_alike(current, a.target_labels, b.target_labels)
+        and a.protocol == b.protocol
+        and a.port == b.port {
+      is_allowed(current, a) == is_allowed(current, b)
+        and is_allowed(proposed, a) == is_allowed(proposed, b)
+    }
+  }
+
   Impact { checked: recent.size, cut_off, never_allowed }
 }
 
@@ -223,6 +239,10 @@ fn recent_connections(
       if comes_from(state, key, each, now) and picks(selector, each.target_labels) {
         _rest.rows_left().has(key) or lists(state, as_made, each) or lists(state, relabeled, each)
       }
+    }
+
+    invariant every each in as_made + relabeled {
+      was_seen(state, each, now) and picks(selector, each.target_labels)
     }
 
     (key, stored) = (row.key(), row.value())

@@ -194,6 +194,19 @@ pub State is saved_state.Stored {
     check_history_rules(before, after, edit tx)
     check_network_rules(before, after, edit tx)
     check_application_rules(before, after, edit tx)
+
+    // These two are also proved of every route, which the prover does only for lines in here.
+    kept_leaves_no_rules = tx.keeps_rule(
+      "a retired host's rules don't pass to the next with its name",
+      leaves_no_rules(before, after),
+    )
+    proved require kept_leaves_no_rules
+
+    kept_own_serials = tx.keeps_rule(
+      "a host keeps its serial, which no earlier host had",
+      has_own_serials(before, after),
+    )
+    proved require kept_own_serials
   }
 }
 

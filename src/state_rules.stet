@@ -1,5 +1,5 @@
-// The rules that every change to the stored data has to follow. A `guard_rule` is checked as each
-// change is saved, and a `keeps_rule` is also proved of every route.
+// The rules that every change to the stored data has to follow. `State.rules` checks them as each
+// change is saved.
 part of state
 
 // ## Hosts
@@ -15,18 +15,6 @@ fn check_host_rules(before: State, after: State, edit tx: Tx) {
     "a numbered report gives way only to a later one",
     is_admin or reports_are_in_order(before, after),
   )
-
-  kept_leaves_no_rules = tx.keeps_rule(
-    "a retired host's rules don't pass to the next with its name",
-    leaves_no_rules(before, after),
-  )
-  proved require kept_leaves_no_rules
-
-  kept_own_serials = tx.keeps_rule(
-    "a host keeps its serial, which no earlier host had",
-    has_own_serials(before, after),
-  )
-  proved require kept_own_serials
 }
 
 fn only_own_report(before: State, after: State, tx: Tx) -> Bool {
