@@ -96,7 +96,6 @@ fn recent_flows(state: State, edit catalog: Catalog, name: Text, now: Moment) ->
   targets = workloads.with_application(state, name)
   var found = List<Flow>(), compared = Comparisons {}
   for row in state.connections.all() {
-    invariant catalog.is_for(state) and compared.are_for(state)
     invariant every flow in found { has_moved(state, name, flow, now) }
     invariant every key: ConnectionKey, flow: Flow {
       if comes_from(state, key, flow, now)

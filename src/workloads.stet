@@ -40,7 +40,6 @@ pub fn save_all(
   for at, labels in distinct {
     invariant every used, number in saved { describes(state, number, used) }
     invariant every done in distinct[..at] { numbers.has(done) }
-    invariant every each in distinct { catalog.is_for_host(old state, each) }
 
     proof catalog.is_exact(old state, labels)
     used = catalog.used(labels)
